@@ -1,0 +1,44 @@
+# Notes
+
+## Open questions
+The brief leaves these open. Each says what the app does today.
+
+- **Does a trade count when it's agreed, or when the goods change hands?** When it's agreed, which is the only condition that the brief gives. Ticking off a handover is a private reminder, and moves no rate.
+- **Can a trade be undone?** No. A mistaken one stays in the ledger, and later trades push it out of the rate.
+- **Does a trade get too old to count?** No. The last five are the last five, so each rate shows when its goods were last traded.
+- **Which good does an estimate go through, if several would do?** The one whose weaker half has the most trades, counting up to five. If that's a tie, it's the one whose staler half was traded most recently.
+- **Who is crew?** Whoever a steward has invited. If anyone could join, a stranger with two accounts could set every rate.
+
+## Rules that always hold
+
+### Who may see and do what
+- **A visitor** can sign in or reset their password, and sees nothing else.
+- **A crew member** sees the goods, every offer, every trade, and the rates and their charts. They post offers and withdraw their own, and accept or counter other people's.
+- **A steward** is a crew member who also keeps the list of goods, invites and disables crew, and can take any offer down.
+- **An admin** is a steward who also gives out roles.
+- A haggle is seen only by the two people in it. Not even an admin sees it. The amounts that it ends on are public if they become a trade.
+- Only stewards and admins see email addresses.
+
+### Trades
+- A trade counts only after both people have agreed to the same amounts. One of them named those amounts, and the other accepted them.
+- Each offer trades once.
+- Nobody trades with themselves.
+- Nobody offers, counters or accepts in someone else's name.
+- Nobody is held to amounts that they've taken back or replaced, or to an offer that has been withdrawn or has run out.
+- An offer never changes once it's posted. It can only be withdrawn.
+- A trade is never changed or removed.
+- An offer swaps two different goods from the list, in whole amounts from 1 to 999.
+
+### Rates
+- The rate between two goods is the middle ratio of their last five trades, whichever of the two was offered. If they have fewer than five, it's the latest one's.
+- Two goods get an estimate only if they've never been swapped, and only through one other good that both have been swapped for.
+- An estimate is labeled as one wherever it's shown.
+- Offers and counters never move a rate.
+
+### Goods
+- Only a steward changes the list of goods.
+- No two goods have the same name.
+- Once a good has been in an offer, its name and its unit never change, so an old trade always means what it meant.
+- A good is never removed. It can be retired, which stops new offers of it.
+
+## Other rules
