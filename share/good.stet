@@ -1,0 +1,51 @@
+// The things that the crew trade, and how they're written in a sentence.
+
+// A form shows the message that follows each `where`.
+pub type GoodName = Text
+  where not it.is_blank() and it.char_count() <= 30, "Enter a name of up to 30 characters."
+
+pub type Unit = Text
+  where not it.is_blank() and it.char_count() <= 15, "Enter a unit of up to 15 characters."
+
+pub table Picture | emoji: Str {
+  chocolate       | "🍫"
+  coffee          | "☕"
+  tea             | "🍵"
+  cookie          | "🍪"
+  candy           | "🍬"
+  honey           | "🍯"
+  nuts            | "🥜"
+  popcorn         | "🍿"
+  noodles         | "🍜"
+  chili           | "🌶️"
+  cheese          | "🧀"
+  meat            | "🥓"
+  can             | "🥫"
+  orange          | "🍊"
+  apple           | "🍎"
+  greens          | "🥬"
+  soda            | "🥤"
+  beer            | "🍺"
+  wine            | "🍷"
+  socks           | "🧦"
+  lotion          | "🧴"
+  battery         | "🔋"
+  book            | "📚"
+  parcel          | "📦"
+}
+
+// `name` is written as it would be in the middle of a sentence. `unit` and `units` are what it's
+// counted in, such as "bar" and "bars".
+pub data Details { name: GoodName, unit: Unit, units: Unit, picture: Picture }
+
+pub data Good { key id: Text, details: Details, is_retired: Bool }
+
+pub fn Good.name(self) -> Text { @details.name }
+
+pub fn Good.emoji(self) -> Text { @details.picture.emoji }
+
+// The name as it's written by itself, or at the start of a sentence.
+pub fn Good.title(self) -> Text {
+  first = @details.name.first_bytes(1)
+  "{first.upper_ascii()}{@details.name.strip_prefix(first) else ""}"
+}

@@ -1,0 +1,39 @@
+// The frame around the screens that need an account.
+import avatar { Avatar }
+import icons { Icon }
+import router
+import ../../src/account
+import ./layout { Layout }
+
+pub view Shell(children: view()) in Layout {
+  live name = await Server.account.my_name()
+  live is_steward = await Server.account.is_steward()
+
+  // Keeps every screen up to date with what the rest of the crew are doing.
+  task live { await Server.follow_changes() }
+
+  <div class="shell">
+    <header>
+      <a class="brand" href="/"><img src="/icon.svg" alt=""/>"What Chocolate Goes For"</a>
+      <nav>
+        <a href="/" aria-current={current([""])}><Icon name={icons.package}/>"Goods"</a>
+        if @is_steward {
+          <a href="/people" aria-current={current(["people"])}>
+            <Icon name={icons.users}/>"People"
+          </a>
+        }
+      </nav>
+      <a class="me" href="/account" aria-label="Your account">
+        <Avatar name={@name}/>
+        <span class="wide-only">{@name}</span>
+      </a>
+    </header>
+    <main class="flow">children()</main>
+  </div>
+}
+
+// Marks a link as the current one if the address begins with one of these sections.
+fn current(sections: [Str]) -> Literal? {
+  segments = router.segments()
+  if sections.has(segments.first() else "") { "page" } else { none }
+}
