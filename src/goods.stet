@@ -1,9 +1,10 @@
 // The list of goods, which everyone reads and the stewards keep.
 import server/backend { User }
 import ../share/good { Good }
+import ./rows
 import ./state { State }
 
-fn shown(id: Str, saved: state.Good) -> Good {
+fn shown(id: Str, saved: rows.Good) -> Good {
   Good { id, details: saved.details, is_retired: saved.is_retired }
 }
 

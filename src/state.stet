@@ -1,30 +1,28 @@
 // What the server saves, and the rules that it follows. Rows are held in memory, and each change is
 // synced to a log on disk before the reply is sent.
-import unicode
 import server/members
+import server/private_rows { Private }
 import server/saved_state
 import server/store
-import ../share/good { Details }
 import ./roles { Role }
+import ./rows { Good, GoodIndexes, Haggle, Offer, OfferIndexes, Trade, TradeIndexes }
+import ./rules
 
 // A form shows the message that follows each `where`.
 pub type UserName = Text
   where not it.is_blank() and it.char_count() <= 100, "Enter a name of up to 100 characters."
 
-pub data Good { details: Details, is_retired: Bool = false }
-
-pub data GoodIndexes { name: store.Index<Text> }
-
-pub GoodIndexes is store.Indexes<Text, Good> {
-  fn add_keys(edit self, _id: Text, good: Good) {
-    @name.add_unique(unicode.name_key(good.details.name))
-  }
-}
-
 pub type State {
   // By user id. Show these to others, and not email addresses.
   pub names: store.Table<Text, UserName> = store.Table(),
   pub goods: store.Table<Text, Good, store.InMemory, GoodIndexes> = store.Table(),
+  pub offers: store.Table<Text, Offer, store.InMemory, OfferIndexes> = store.Table(),
+
+  // By the offer's id and the taker's. The taker is the row's owner.
+  pub haggles: store.Table<(Text, Text), Private<Haggle>> = store.Table(),
+
+  // By the offer's id, so an offer has no room for a second trade.
+  pub trades: store.Table<Text, Trade, store.InMemory, TradeIndexes> = store.Table(),
 }
 
 pub State is store.Tables
@@ -51,15 +49,58 @@ pub State is saved_state.Stored {
   // saved. `stet prove` also shows that no mutation can break one that has a `proved require`.
   fn rules(before: State, after: State, edit tx: saved_state.Tx) {
     // A new table won't compile until it's listed here.
-    State { names, goods } = after
+    State { names, goods, offers, haggles, trades } = after
     is_steward = tx.role >= Role.steward.rank()
+    author = rules.Author { id: tx.user_id, is_steward, now: tx.now }
 
-    only_own_name = names.all_changes(before.names, (member_id, _, _) => member_id == tx.user_id)
+    only_own_name = names.all_changes(before.names, (member_id, _, _) => member_id == author.id)
     tx.guard_rule("only a steward can set someone else's name", only_own_name or is_steward)
 
     by_steward = goods.all_changes(before.goods, (_, _, good) => is_steward and good is not none)
     kept_by_steward =
       tx.keeps_rule("only a steward changes a good, and none is removed", by_steward)
     proved require kept_by_steward
+
+    same_meaning = goods.all_changes(before.goods, (id, old_good, new_good) => {
+      rules.keeps_meaning(after, id, old_good, new_good)
+    })
+
+    kept_meaning = tx.keeps_rule("a good that's been offered keeps its name and unit", same_meaning)
+    proved require kept_meaning
+
+    own_offers = offers.all_changes(before.offers, (_, old_offer, new_offer) => {
+      offer = new_offer else return false
+      was = old_offer else return rules.is_posting(before, author, offer)
+      rules.is_withdrawing(author, was, offer)
+    })
+
+    kept_offers =
+      tx.keeps_rule("an offer is its poster's own, and can only be withdrawn", own_offers)
+    proved require kept_offers
+
+    own_moves = haggles.all_changes(before.haggles, (key, _, haggle) => {
+      haggle is some(stored) and rules.is_own_move(before, author, key.0, key.1, stored)
+    })
+
+    kept_moves = tx.keeps_rule("nobody counters in someone else's name", own_moves)
+    proved require kept_moves
+
+    trades_once = trades.all_old_rows(before.trades, _ => false)
+    kept_once = tx.keeps_rule("each offer trades once, and a trade never changes", trades_once)
+    proved require kept_once
+
+    while_open = trades.all_changes(before.trades, (offer_id, _, new_trade) => {
+      new_trade is some(trade) and rules.fits_open_offer(before, author, offer_id, trade)
+    })
+
+    kept_open = tx.keeps_rule("only an open offer can be traded", while_open)
+    proved require kept_open
+
+    agreed = trades.all_changes(before.trades, (offer_id, _, new_trade) => {
+      new_trade is some(trade) and rules.both_agree(before, author, offer_id, trade)
+    })
+
+    kept_agreed = tx.keeps_rule("both people agree to a trade's amounts", agreed)
+    proved require kept_agreed
   }
 }

@@ -1,14 +1,58 @@
 // These tests break each rule in `State.rules` on purpose. The mutations never do, so nothing else
 // would notice if a rule were weakened or removed.
+import ../share/amounts { Amount, Amounts }
+import ../share/good { Details }
+import ./rows { Move, Step }
 
-fn good(name: Str) -> Good {
-  Good { details: Details { name, unit: "bar", units: "bars", picture: :parcel } }
+fn good(name: Str, unit: Str = "bar") -> Good {
+  Good { details: Details { name, unit, units: "bars", picture: :parcel } }
 }
 
+fn for_one(offered: Amount) -> Amounts { Amounts { offered, wanted: 1 } }
+
+fn offer_by(poster_id: Str) -> Offer {
+  Offer {
+    poster_id,
+    offered_id: "chocolate",
+    wanted_id: "coffee",
+    amounts: for_one(3),
+    note: "",
+    posted_at: Moment.epoch(),
+    closes_at: Moment.epoch() + 1h,
+  }
+}
+
+fn haggle(taker_id: Str, by_id: Str, step: Step) -> Private<Haggle> {
+  Private(taker_id, Haggle { latest: Move { by_id, step, note: "", at: Moment.epoch() } })
+}
+
+fn trade_with(taker_id: Str, bars: Amount) -> Trade {
+  Trade {
+    number: 2,
+    poster_id: "ann",
+    taker_id,
+    offered_id: "chocolate",
+    wanted_id: "coffee",
+    amounts: for_one(bars),
+    at: Moment.epoch(),
+  }
+}
+
+// Ann has an open offer of three bars for a bag. Bo has asked her for five, she has proposed four
+// to Cy, and Di has walked away. She has three other offers, which are over.
 fn sample_state() -> State {
-  var sample = State {}
-  sample.goods.insert("chocolate", good("chocolate"))
-  sample
+  var db = State {}
+  for name in ["chocolate", "coffee", "tea"] { db.goods.insert(name, good(name)) }
+  db.goods.insert("beer", Good { ..good("beer"), is_retired: true })
+  db.offers.insert("open", offer_by("ann"))
+  db.haggles.insert(("open", "bo"), haggle("bo", "bo", :propose(for_one(5))))
+  db.haggles.insert(("open", "cy"), haggle("cy", "ann", :propose(for_one(4))))
+  db.haggles.insert(("open", "di"), haggle("di", "di", :walk_away))
+  db.offers.insert("withdrawn", Offer { ..offer_by("ann"), is_withdrawn: true })
+  db.offers.insert("expired", Offer { ..offer_by("ann"), closes_at: Moment.epoch() })
+  db.offers.insert("traded", offer_by("ann"))
+  db.trades.insert("traded", Trade { ..trade_with("bo", 3), number: 1 })
+  db
 }
 
 // Returns whether the rules let `user_id` make this edit to the sample. Sam is the only steward.
@@ -21,6 +65,10 @@ fn is_allowed(user_id: Str, make_edit: fn(edit State)) -> Bool {
   tx.broken_rule is none
 }
 
+fn may_trade(user_id: Str, trade: Trade, offer_id: Str = "open") -> Bool {
+  is_allowed(user_id, db => db.trades.put(offer_id, trade))
+}
+
 test "only a steward can set someone else's name" {
   expect is_allowed(each("ann", "sam"), db => db.names.put("ann", "Ann"))
   expect not is_allowed("bo", db => db.names.put("ann", "Ann"))
@@ -28,6 +76,83 @@ test "only a steward can set someone else's name" {
 
 test "only a steward changes a good, and none is removed" {
   expect is_allowed("sam", db => db.goods.put("honey", good("honey")))
-  expect not is_allowed("ann", db => db.goods.put(each("honey", "chocolate"), good("honey")))
-  expect not is_allowed("sam", db => db.goods.remove("chocolate"))
+  expect not is_allowed("ann", db => db.goods.put(each("honey", "tea"), good("honey")))
+  expect not is_allowed("sam", db => db.goods.remove("tea"))
+}
+
+test "a good that's been offered keeps its name and unit" {
+  id = each("chocolate", "coffee")
+  expect is_allowed("sam", db => db.goods.put("tea", good("green tea", "box")))
+  expect is_allowed("sam", db => db.goods.put(id, Good { ..good(id), is_retired: true }))
+  expect not is_allowed("sam", db => db.goods.put(id, good("cabbage")))
+  expect not is_allowed("sam", db => db.goods.put(id, good(id, "crumb")))
+}
+
+test "an offer is posted in its poster's own name, for goods that are on the list" {
+  expect is_allowed("bo", db => db.offers.put("new", offer_by("bo")))
+  expect not is_allowed(each("bo", "sam"), db => db.offers.put("new", offer_by("ann")))
+  for id in ["beer", "gold"] {
+    expect not is_allowed("bo", db => db.offers.put("new", Offer {
+      ..offer_by("bo"),
+      wanted_id: id,
+    }))
+
+    expect not is_allowed("bo", db => db.offers.put("new", Offer {
+      ..offer_by("bo"),
+      offered_id: id,
+    }))
+  }
+}
+
+test "an offer can only be withdrawn, by its poster or a steward" {
+  withdrawn = Offer { ..offer_by("ann"), is_withdrawn: true }
+  expect is_allowed(each("ann", "sam"), db => db.offers.put("open", withdrawn))
+  expect not is_allowed("bo", db => db.offers.put("open", withdrawn))
+  expect not is_allowed("ann", db => db.offers.put("open", Offer {
+    ..withdrawn,
+    amounts: for_one(1),
+  }))
+
+  expect not is_allowed("ann", db => db.offers.put("withdrawn", offer_by("ann")))
+  expect not is_allowed("ann", db => db.offers.remove("open"))
+}
+
+test "nobody counters in someone else's name" {
+  step = Step.propose(for_one(9))
+  for id in ["ann", "bo"] {
+    expect is_allowed(id, db => db.haggles.put(("open", "bo"), haggle("bo", id, step)))
+  }
+
+  expect not is_allowed("bo", db => db.haggles.put(("open", "bo"), haggle("bo", "ann", step)))
+  expect not is_allowed("sam", db => db.haggles.put(("open", "bo"), haggle("bo", "sam", step)))
+  expect not is_allowed("ann", db => db.haggles.put(("open", "ann"), haggle("ann", "ann", step)))
+  expect not is_allowed("bo", db => db.haggles.put(("open", "bo"), haggle("cy", "bo", step)))
+}
+
+test "each offer trades once, and a trade never changes" {
+  expect not may_trade("cy", trade_with("cy", 3), offer_id: "traded")
+  expect not is_allowed(each("ann", "bo", "sam"), db => db.trades.remove("traded"))
+}
+
+test "only an open offer can be traded, and only for its own goods" {
+  expect not may_trade("bo", trade_with("bo", 3), offer_id: each("withdrawn", "expired", "none"))
+  expect not may_trade("bo", Trade { ..trade_with("bo", 3), wanted_id: "tea" })
+  expect not may_trade("bo", Trade { ..trade_with("bo", 3), offered_id: "tea" })
+  expect not may_trade("bo", Trade { ..trade_with("bo", 3), poster_id: "cy" })
+}
+
+// This tries every author, taker and amount.
+test "both people agree to a trade's amounts" {
+  var allowed = List<Text>()
+  for author in ["ann", "bo", "cy", "di", "sam"] {
+    for taker in ["bo", "cy", "di"] {
+      for bars in 1..=6 {
+        if may_trade(author, trade_with(taker, bars)) {
+          allowed.push("{author}: {bars} to {taker}")
+        }
+      }
+    }
+  }
+
+  expect allowed == ["ann: 5 to bo", "bo: 3 to bo", "cy: 3 to cy", "cy: 4 to cy", "di: 3 to di"]
 }

@@ -1,0 +1,9 @@
+// How much of each good changes hands.
+
+pub type Amount = Int where 1 <= it <= 999, "Enter a whole number from 1 to 999."
+
+// These are always from the side of whoever posted the offer, even in someone else's counter. The
+// poster gives `offered`, and gets `wanted`.
+pub data Amounts { offered: Amount, wanted: Amount }
+
+pub type Note = Text where it.char_count() <= 200, "Keep the note to 200 characters."

@@ -1,0 +1,65 @@
+// The rows that the server saves, and their indexes. The page has its own types, so nothing that's
+// added here reaches a browser by accident.
+import unicode
+import server/store
+import ../share/amounts { Amounts, Note }
+import ../share/good { Details }
+
+pub data Good { details: Details, is_retired: Bool = false }
+
+pub data GoodIndexes { name: store.Index<Text> }
+
+pub GoodIndexes is store.Indexes<Text, Good> {
+  fn add_keys(edit self, _id: Text, good: Good) {
+    @name.add_unique(unicode.name_key(good.details.name))
+  }
+}
+
+// By posting one, its poster agrees to trade these amounts with anyone until `closes_at`.
+pub data Offer {
+  poster_id: Text,
+  offered_id: Text,
+  wanted_id: Text,
+  amounts: Amounts,
+  note: Note,
+  posted_at: Moment,
+  closes_at: Moment,
+  is_withdrawn: Bool = false,
+} where offered_id != wanted_id
+
+pub data OfferIndexes { poster: store.Index<Text>, good: store.Index<Text> }
+
+pub OfferIndexes is store.Indexes<Text, Offer> {
+  fn add_keys(edit self, _id: Text, offer: Offer) {
+    @poster.add(offer.poster_id)
+    @good.add(offer.offered_id)
+    @good.add(offer.wanted_id)
+  }
+}
+
+// In a haggle, either person may propose amounts, which they then stand by, or walk away.
+pub type Step = propose(Amounts) | walk_away
+
+pub data Move { by_id: Text, step: Step, note: Note, at: Moment }
+
+// The counters between an offer's poster and one other person, the taker. Only the latest move
+// binds anyone.
+pub data Haggle { latest: Move, earlier: List<Move> = [] }
+
+// `number` counts the trades from 1, in the order that they were agreed. The rates go by that and
+// not by `at`, since a station's clock can be set back.
+pub data Trade {
+  number: Int,
+  poster_id: Text,
+  taker_id: Text,
+  offered_id: Text,
+  wanted_id: Text,
+  amounts: Amounts,
+  at: Moment,
+} where poster_id != taker_id and offered_id != wanted_id
+
+pub data TradeIndexes { number: store.Index<Int> }
+
+pub TradeIndexes is store.Indexes<Text, Trade> {
+  fn add_keys(edit self, _offer_id: Text, trade: Trade) { @number.add_unique(trade.number) }
+}

@@ -1,0 +1,75 @@
+// The tests that `State.rules` makes of each change. They share no code with the mutations or with
+// access.stet, so that one slip can't both make a bad change and let it through.
+import server/private_rows { Private }
+import ../share/amounts { Amounts }
+import ./rows { Good, Haggle, Offer, Trade }
+import ./state { State }
+
+// Who is making a change, and when.
+pub data Author { id: Text, is_steward: Bool, now: Moment }
+
+// A good that has been in an offer may change its picture or be retired, and that's all.
+pub fn keeps_meaning(after: State, id: Str, old_good: Good?, new_good: Good?) -> Bool {
+  was = old_good?.details else return true
+  now = new_good?.details else return false
+  is_same = (was.name, was.unit, was.units) == (now.name, now.unit, now.units)
+  is_same or after.offers.count_by(it => it.good, id) == 0
+}
+
+pub fn is_posting(before: State, author: Author, offer: Offer) -> Bool {
+  offer.poster_id == author.id
+    and before.goods.get(offer.offered_id)?.is_retired == false
+    and before.goods.get(offer.wanted_id)?.is_retired == false
+}
+
+pub fn is_withdrawing(author: Author, was: Offer, offer: Offer) -> Bool {
+  (was.poster_id == author.id or author.is_steward) and offer == Offer { ..was, is_withdrawn: true }
+}
+
+// A haggle's latest move is in its author's own name, and they're one of its two people.
+pub fn is_own_move(
+  before: State,
+  author: Author,
+  offer_id: Str,
+  taker_id: Str,
+  stored: Private<Haggle>,
+) -> Bool {
+  offer = before.offers.get(offer_id) else return false
+  haggle = stored.read(private_rows.read_as(taker_id)) else return false
+  haggle.latest.by_id == author.id
+    and taker_id != offer.poster_id
+    and (author.id == taker_id or author.id == offer.poster_id)
+}
+
+// The trade is between the poster and the goods of an offer that's still open.
+pub fn fits_open_offer(before: State, author: Author, offer_id: Str, trade: Trade) -> Bool {
+  offer = before.offers.get(offer_id) else return false
+  not offer.is_withdrawn
+    and author.now < offer.closes_at
+    and trade.poster_id == offer.poster_id
+    and trade.offered_id == offer.offered_id
+    and trade.wanted_id == offer.wanted_id
+}
+
+// The author agrees by making the trade. The other person has to have agreed already, either by
+// posting these amounts or by proposing them in the latest move of their haggle.
+pub fn both_agree(before: State, author: Author, offer_id: Str, trade: Trade) -> Bool {
+  if author.id == trade.taker_id {
+    before.offers.get(offer_id)?.amounts == trade.amounts
+      or standing_amounts(before, offer_id, trade.taker_id, trade.poster_id) == trade.amounts
+  } else {
+    author.id == trade.poster_id
+      and standing_amounts(before, offer_id, trade.taker_id, trade.taker_id) == trade.amounts
+  }
+}
+
+// The amounts that `by_id` stands by in a haggle, if any.
+fn standing_amounts(before: State, offer_id: Str, taker_id: Str, by_id: Str) -> Amounts? {
+  stored = try before.haggles.get((offer_id, taker_id))
+  haggle = try stored.read(private_rows.read_as(taker_id))
+  if haggle.latest.by_id == by_id and haggle.latest.step is :propose(amounts) {
+    amounts
+  } else {
+    none
+  }
+}
