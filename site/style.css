@@ -34,3 +34,9 @@ h1 { font-size: 2rem }
 .sign-in-again > .row { order: -1 }
 .sign-in-again::backdrop { background: var(--background) }
 fieldset[name=code] { display: contents }
+
+/* Cards in a grid, and the pictures of goods. */
+.tiles { display: grid; grid-template-columns: repeat(auto-fill, minmax(min(100%, 20rem), 1fr)); gap: 1rem; padding: 0; list-style: none }
+.tiles:empty { display: none }
+.two-up { display: grid; grid-template-columns: 1fr 1fr; gap: 0.75rem }
+.picture { display: grid; place-items: center; flex: none; width: 3rem; height: 3rem; border-radius: 50%; background: var(--muted); font-size: 1.6rem }

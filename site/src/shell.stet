@@ -16,8 +16,9 @@ pub view Shell(children: view()) in Layout {
     <header>
       <a class="brand" href="/"><img src="/icon.svg" alt=""/>"What Chocolate Goes For"</a>
       <nav>
-        <a href="/" aria-current={current([""])}><Icon name={icons.package}/>"Goods"</a>
+        <a href="/" aria-current={current([""])}><Icon name={icons.pin}/>"Board"</a>
         if @is_steward {
+          <a href="/goods" aria-current={current(["goods"])}><Icon name={icons.package}/>"Goods"</a>
           <a href="/people" aria-current={current(["people"])}>
             <Icon name={icons.users}/>"People"
           </a>
