@@ -1,4 +1,5 @@
 // The things that the crew trade, and how they're written in a sentence.
+import ./amounts { Amounts }
 
 // A form shows the message that follows each `where`.
 pub type GoodName = Text
@@ -49,3 +50,23 @@ pub fn Good.title(self) -> Text {
   first = @details.name.first_bytes(1)
   "{first.upper_ascii()}{@details.name.strip_prefix(first) else ""}"
 }
+
+pub fn Good.unit_for(self, amount: Int) -> Text {
+  if amount == 1 { @details.unit } else { @details.units }
+}
+
+// As in "3 bars".
+pub fn Good.count(self, amount: Int) -> Text { "{amount} {@unit_for(amount)}" }
+
+// As in "3 bars of chocolate".
+pub fn Good.amount(self, amount: Int) -> Text { "{@count(amount)} of {@details.name}" }
+
+// The two goods in an offer. Its poster gives `offered`, and gets `wanted`.
+pub data Pair { offered: Good, wanted: Good }
+
+// As in "3 bars of chocolate for 1 bag of coffee".
+pub fn Pair.describe(self, amounts: Amounts) -> Text {
+  "{@offered.amount(amounts.offered)} for {@wanted.amount(amounts.wanted)}"
+}
+
+pub fn Pair.has(self, id: Str) -> Bool { @offered.id == id or @wanted.id == id }

@@ -40,3 +40,12 @@ fieldset[name=code] { display: contents }
 .tiles:empty { display: none }
 .two-up { display: grid; grid-template-columns: 1fr 1fr; gap: 0.75rem }
 .picture { display: grid; place-items: center; flex: none; width: 3rem; height: 3rem; border-radius: 50%; background: var(--muted); font-size: 1.6rem }
+
+/* A row of goods to choose from, which scrolls sideways on a phone. */
+.chips { display: flex; flex-wrap: wrap; gap: 0.4rem }
+.chips > button { flex: none; border-radius: 2rem }
+.chips > [aria-pressed=true] { background: var(--foreground); color: var(--background) }
+@media (width < 40rem) { .chips { flex-wrap: nowrap; overflow-x: auto; padding-block: 0.25rem } }
+
+.amount-of { display: grid; grid-template-columns: 6rem 1fr; gap: 0.5rem }
+.amount-of :is(input, select) { width: 100% }

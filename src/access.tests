@@ -1,9 +1,13 @@
+import calls { Edit }
 import server/access_test { Customer }
 import server/scenarios { anonymous }
 import server/two_worlds
+import ../share/good { Details }
 import ./account { joined, signed_in }
+import ./helpers { post }
 import ./main { play }
 import ./people { invited }
+import ./goods
 
 // This fails if a user can see or change what's another's, or use what's only for staff. It finds
 // each export by itself, so keep it when you replace the example. If the app is meant to share
@@ -14,6 +18,8 @@ test "each route keeps users apart" with scenarios {
     :shared("/_calls/account/join"),
     :shared("/_calls/reset/*"),
     :shared("/_calls/goods/list"),
+    :shared("/_calls/offers/board"),
+    :shared("/_calls/offers/post"),
   ])
 }
 
@@ -46,6 +52,10 @@ fn set_up_users(name: Str) -> Customer {
   expect signed_out.post("/_calls/sign_out", "").status() == 204
   ((clerk, _), (leaver, leaver_id)) =
     (invited("clerk-{name}", :steward), invited("left-{name}", :steward))
+  admin.send(Server.goods.add_usual_treats())
+  jam = Details { name: "{name} jam", unit: "jar", units: "jars", picture: :honey }
+  _ = admin.send(Server.goods.update(admin.send(Server.goods.add(jam)), Edit.of(jam, jam)))
+  _ = post(user, 3, "chocolate", 1, "coffee")
   Customer {
     people: [user],
     staff: [copy admin, copy clerk],  // They may see every user's data.

@@ -2,13 +2,17 @@
 import calls { Edit }
 import unicode
 import server/backend { Staff, Tx, User }
-import ../share/good { Details, Good, GoodName, Unit }
+import ../share/good { Details, Good, GoodName, Pair, Unit }
 import ./rows
 import ./state { State }
 
 // Goods are never removed, so this can't fail for an id that's in a saved row.
 pub fn find(db: State, id: Str) -> Good {
   shown(id, db.goods.get(id) else fail calls.not_found("That isn't on the list of goods."))
+}
+
+pub fn pair(db: State, offered_id: Str, wanted_id: Str) -> Pair {
+  Pair { offered: find(db, offered_id), wanted: find(db, wanted_id) }
 }
 
 fn shown(id: Str, saved: rows.Good) -> Good {

@@ -1,14 +1,9 @@
-import test_tabs { css }
-import server/scenarios { TestClient, anonymous }
+import test_tabs { css, role }
+import server/scenarios { anonymous }
 import ./account { joined, signed_in }
+import ./helpers { good_named, post }
 import ./main { play }
 import ./people { invited }
-
-// Returns the good with this name, as `viewer` sees it.
-pub fn good_named(viewer: TestClient, name: Str) -> Good {
-  copy (viewer.send(Server.goods.list()).first_where(it => it.name() == name)
-    else panic("not listed"))
-}
 
 const jerky = Details { name: "jerky", unit: "strip", units: "strips", picture: :meat }
 
@@ -70,12 +65,32 @@ test "two goods can't share a name, however it's typed" with scenarios, test_tab
 test "the crew can't keep the list, by the page or without it" with scenarios, test_tabs {
   play(() => {
     (id, ann) = (signed_in("admin").send(Server.goods.add(jerky)), joined("ann"))
-    expect not ann.open_tab("/").is_visible("Goods")
+    expect not ann.open_tab("/").is_visible(role(:link, "Goods"))
     expect not ann.open_tab("/goods").is_visible("Add a good")
     expect ann.send(Server.goods.add(Details { ..jerky, name: "gold" })) fails e
       and e.kind is :forbidden
     expect ann.send(Server.goods.update(id, Edit.of(jerky, jerky))) fails e and e.kind is :forbidden
     expect ann.send(Server.goods.set_retired(id, true)) fails e and e.kind is :forbidden
     expect ann.send(Server.goods.add_usual_treats()) fails e and e.kind is :forbidden
+  })
+}
+
+test "once a good has been offered, only its picture can change" with scenarios, test_tabs {
+  play(() => {
+    admin = signed_in("admin")
+    admin.send(Server.goods.add_usual_treats())
+    id = admin.send(Server.goods.add(jerky))
+    _ = post(joined("ann"), 1, "tea", 2, "jerky")
+    for details in [Details { ..jerky, name: "tofu" }, Details { ..jerky, units: "crates" }] {
+      expect admin.send(Server.goods.update(id, Edit.of(jerky, details))) fails e
+        and e.message == "This has been in an offer, so only its picture can change now."
+    }
+
+    tab = admin.open_tab("/goods")
+    tab.click("Edit jerky")
+    expect tab.attribute("Name", "readonly") is not none
+    tab.click("can")
+    tab.click("Save")
+    expect good_named(admin, "jerky").details == Details { ..jerky, picture: :can }
   })
 }

@@ -24,16 +24,21 @@ pub data Offer {
   note: Note,
   posted_at: Moment,
   closes_at: Moment,
-  is_withdrawn: Bool = false,
+  withdrawn_by: Text? = none,  // the poster's id, or that of a steward who took it down
 } where offered_id != wanted_id
 
-pub data OfferIndexes { poster: store.Index<Text>, good: store.Index<Text> }
+pub data OfferIndexes {
+  poster: store.Index<Text>,
+  good: store.Index<Text>,
+  closing: store.Index<Moment>,
+}
 
 pub OfferIndexes is store.Indexes<Text, Offer> {
   fn add_keys(edit self, _id: Text, offer: Offer) {
     @poster.add(offer.poster_id)
     @good.add(offer.offered_id)
     @good.add(offer.wanted_id)
+    @closing.add(offer.closes_at)
   }
 }
 

@@ -23,7 +23,8 @@ pub fn is_posting(before: State, author: Author, offer: Offer) -> Bool {
 }
 
 pub fn is_withdrawing(author: Author, was: Offer, offer: Offer) -> Bool {
-  (was.poster_id == author.id or author.is_steward) and offer == Offer { ..was, is_withdrawn: true }
+  (was.poster_id == author.id or author.is_steward)
+    and offer == Offer { ..was, withdrawn_by: author.id }
 }
 
 // A haggle's latest move is in its author's own name, and they're one of its two people.
@@ -44,7 +45,7 @@ pub fn is_own_move(
 // The trade is between the poster and the goods of an offer that's still open.
 pub fn fits_open_offer(before: State, author: Author, offer_id: Str, trade: Trade) -> Bool {
   offer = before.offers.get(offer_id) else return false
-  not offer.is_withdrawn
+  offer.withdrawn_by is none
     and author.now < offer.closes_at
     and trade.poster_id == offer.poster_id
     and trade.offered_id == offer.offered_id

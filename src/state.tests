@@ -48,7 +48,7 @@ fn sample_state() -> State {
   db.haggles.insert(("open", "bo"), haggle("bo", "bo", :propose(for_one(5))))
   db.haggles.insert(("open", "cy"), haggle("cy", "ann", :propose(for_one(4))))
   db.haggles.insert(("open", "di"), haggle("di", "di", :walk_away))
-  db.offers.insert("withdrawn", Offer { ..offer_by("ann"), is_withdrawn: true })
+  db.offers.insert("withdrawn", Offer { ..offer_by("ann"), withdrawn_by: "ann" })
   db.offers.insert("expired", Offer { ..offer_by("ann"), closes_at: Moment.epoch() })
   db.offers.insert("traded", offer_by("ann"))
   db.trades.insert("traded", Trade { ..trade_with("bo", 3), number: 1 })
@@ -105,9 +105,9 @@ test "an offer is posted in its poster's own name, for goods that are on the lis
 }
 
 test "an offer can only be withdrawn, by its poster or a steward" {
-  withdrawn = Offer { ..offer_by("ann"), is_withdrawn: true }
-  expect is_allowed(each("ann", "sam"), db => db.offers.put("open", withdrawn))
-  expect not is_allowed("bo", db => db.offers.put("open", withdrawn))
+  id = each("ann", "sam", "bo")
+  withdrawn = Offer { ..offer_by("ann"), withdrawn_by: id }
+  expect is_allowed(id, db => db.offers.put("open", withdrawn)) == (id != "bo")
   expect not is_allowed("ann", db => db.offers.put("open", Offer {
     ..withdrawn,
     amounts: for_one(1),

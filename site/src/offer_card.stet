@@ -1,0 +1,71 @@
+// An offer, as it's pinned to the board.
+import avatar { Avatar }
+import icons { Icon }
+import widgets/dialog
+import widgets/relative_time { RelativeTime }
+import ../../share/good { Good }
+import ../../src/offers { Offer }
+
+// `children` are the buttons.
+pub view OfferCard(offer: Offer, children: view()) {
+  <article class="card offer" class.mine={offer.is_mine} aria-label={summary(offer)}>
+    <header>
+      <Avatar name={offer.poster}/>
+      <strong>
+        if offer.is_mine { "Your offer" } else { {offer.poster} }
+      </strong>
+      <small class="muted">
+        match offer.status {
+          :open => { "Closes " <RelativeTime at={offer.closes_at}/> }
+          :traded => "Traded"
+          :withdrawn => "Withdrawn"
+          :expired => "Ran out"
+        }
+      </small>
+    </header>
+    <div class="terms">
+      <Side
+        verb={if offer.is_mine { "You give" } else { "Gives" }}
+        good={offer.goods.offered}
+        amount={offer.amounts.offered}
+      />
+      <Icon name={icons.arrow_left_right}/>
+      <Side
+        verb={if offer.is_mine { "You want" } else { "Wants" }}
+        good={offer.goods.wanted}
+        amount={offer.amounts.wanted}
+      />
+    </div>
+    if not offer.note.is_blank() { <p class="note">"“{offer.note.trim()}”"</p> }
+    <footer class="row">children()</footer>
+  </article>
+}
+
+view Side(verb: Str, good: Good, amount: Int) {
+  <div class="half">
+    <small class="muted">{verb}</small>
+    <span class="picture" aria-hidden="true">{good.emoji()}</span>
+    <strong>{good.count(amount)}</strong>
+    <span>"of {good.name()}"</span>
+  </div>
+}
+
+// Tells one offer from another, for those who can't see which card a button is on.
+pub fn summary(offer: Offer) -> Text { "{offer.poster}'s {offer.goods.describe(offer.amounts)}" }
+
+pub view WithdrawButton(offer: Offer) {
+  live verb = if offer.is_mine { "Withdraw" } else { "Take down" }
+
+  <button
+    class="ghost end"
+    aria-label="{@verb} {summary(offer)}"
+    on.click={
+      detail = "{offer.goods.describe(offer.amounts)}. Any counters to it end too."
+      if await dialog.confirm("{@verb} this offer?", detail, accept: @verb, is_destructive: true) {
+        await Server.offers.withdraw(offer.id)
+      }
+    }
+  >
+    {@verb}
+  </button>
+}

@@ -1,0 +1,92 @@
+// The dialog in which someone posts an offer.
+import calls { Seen }
+import widgets/dialog
+import widgets/toasts
+import ../../share/amounts { Amount, Amounts, Note }
+import ../../share/good { Good, Pair }
+import ../../share/term { Term }
+import ../../src/offers
+import ./layout { Field }
+
+pub view OfferForm(goods: List<Good>, on.close) {
+  var offered_id = ""
+  var wanted_id = ""
+  var offered_amount: Amount? = 1
+  var wanted_amount: Amount? = 1
+  live pair = pair_of(goods, @offered_id, @wanted_id)
+
+  action post(amounts: Amounts, note: Note, term: Term) {
+    skip if running
+
+    chosen = @pair else fail calls.invalid("Choose what you give, and what you want for it.")
+    _ = await Server.offers.post(Seen.of(chosen), amounts, note, term)
+    toasts.show("Your offer is on the board.", kind: :success)
+    await on.close()
+  }
+
+  <dialog.Dialog aria-label="Post an offer" on.close={on.close()}>
+    <form on.submit={post(form)}>
+      <h2>"Post an offer"</h2>
+      <Side
+        label="You give"
+        name="offered"
+        goods={goods}
+        id={edit @offered_id}
+        amount={edit @offered_amount}
+      />
+      <Side
+        label="You want"
+        name="wanted"
+        goods={goods}
+        id={edit @wanted_id}
+        amount={edit @wanted_amount}
+      />
+      <Field label="Note" name="note" placeholder="Dark, 70%, still in the wrapper"/>
+      <label>
+        "Open for"
+        <select name="term" value="week">
+          for term in Term.all key term { <option value={term}>{term.label}</option> }
+        </select>
+      </label>
+      <small class="muted">
+        "Anyone can accept these amounts until then, unless you withdraw it."
+      </small>
+      <footer>
+        <button type="button" on.click={on.close()}>"Cancel"</button>
+        <button class="primary">"Post"</button>
+      </footer>
+    </form>
+  </dialog.Dialog>
+}
+
+// One half of an offer: a good, and how much of it.
+view Side(label: Str, name: Literal, goods: List<Good>, edit id: Text, edit amount: Amount?) {
+  <fieldset class="amount-of">
+    <legend>{label}</legend>
+    <div>
+      <input
+        name={name}
+        aria-label="{label}: amount"
+        inputmode="numeric"
+        value={edit @amount}
+        required
+      />
+    </div>
+    <div>
+      <select aria-label="{label}: good" value={edit @id}>
+        <option value="">"Choose a good"</option>
+        for good in goods if not good.is_retired or good.id == @id {
+          <option value={good.id}>
+            "{good.emoji()} {good.unit_for(@amount else 1)} of {good.name()}"
+          </option>
+        }
+      </select>
+    </div>
+  </fieldset>
+}
+
+fn pair_of(goods: [Good], offered_id: Str, wanted_id: Str) -> Pair? {
+  offered = try goods.first_where(good => good.id == offered_id)
+  wanted = try goods.first_where(good => good.id == wanted_id)
+  Pair { offered, wanted }
+}

@@ -1,0 +1,32 @@
+// What the scenes share. They name goods as the crew would, and these find the ids.
+import calls { Seen }
+import server/scenarios { TestClient }
+import ../share/amounts { Amount, Amounts }
+import ../share/good { Good, Pair }
+import ./account { signed_in }
+import ./goods
+import ./main { play }
+import ./offers
+
+// Plays a scene on a board that has the usual treats.
+pub fn play_stocked(scene: fn()) {
+  play(() => {
+    signed_in("admin").send(Server.goods.add_usual_treats())
+    scene()
+  })
+}
+
+pub fn good_named(viewer: TestClient, name: Str) -> Good {
+  listed = viewer.send(Server.goods.list())
+  copy (listed.first_where(good => good.name() == name) else panic("not listed"))
+}
+
+pub fn pair_named(viewer: TestClient, offered: Str, wanted: Str) -> Pair {
+  Pair { offered: good_named(viewer, offered), wanted: good_named(viewer, wanted) }
+}
+
+// Posts an offer that's open for a week, and returns its id.
+pub fn post(poster: TestClient, give: Amount, offered: Str, get: Amount, wanted: Str) -> Text {
+  pair = Seen.of(pair_named(poster, offered, wanted))
+  poster.send(Server.offers.post(pair, Amounts { offered: give, wanted: get }, "", :week))
+}

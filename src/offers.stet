@@ -1,0 +1,91 @@
+// Posting offers, reading them and withdrawing them.
+import calls { Seen }
+import server/backend { Now, Tx, User }
+import ../share/amounts { Amounts, Note }
+import ../share/good { Good, Pair }
+import ../share/term { Term }
+import ./access { Status }
+import ./account
+import ./goods
+import ./rows
+import ./state { State }
+
+pub data Offer {
+  key id: Text,
+  poster: Text,
+  goods: Pair,
+  amounts: Amounts,
+  note: Text,
+  posted_at: Moment,
+  closes_at: Moment,
+  status: Status,
+  is_mine: Bool,
+  may_withdraw: Bool,
+}
+
+pub fn shown(db: State, user: User, id: Str, now: Moment) -> Offer {
+  saved = access.offer(db, id)
+  status = access.status(db, id, saved, now)
+  Offer {
+    id,
+    poster: account.name_of(db, saved.poster_id),
+    goods: goods.pair(db, saved.offered_id, saved.wanted_id),
+    amounts: saved.amounts,
+    note: saved.note,
+    posted_at: saved.posted_at,
+    closes_at: saved.closes_at,
+    status,
+    is_mine: access.is_poster(user, saved),
+    may_withdraw: status is :open and access.may_withdraw(user, saved),
+  }
+}
+
+// The open offers, newest first.
+export query board(user: User, db: State, now: Now) -> List<Offer> {
+  ids = db.offers.all_by(it => it.closing).from(now).keys().sorted().reversed()
+  ids.map(id => shown(db, user, id, now)).filter(offer => offer.status is :open)
+}
+
+// A steward can change a good's unit until it's first offered, so this takes the goods as the
+// poster saw them, and not just their ids.
+export mutation post(
+  user: User,
+  edit db: State,
+  edit tx: Tx,
+  seen: Seen<Pair>,
+  amounts: Amounts,
+  note: Note,
+  term: Term,
+) -> Text {
+  pair = goods.pair(db, seen.value.offered.id, seen.value.wanted.id)
+  if pair.offered.id == pair.wanted.id { fail calls.invalid("Choose two different goods.") }
+  if pair.offered.is_retired { fail retired(pair.offered) }
+  if pair.wanted.is_retired { fail retired(pair.wanted) }
+  seen.check_unchanged(
+    pair,
+    "The steward has just changed one of those goods. Check it, and post again.",
+  )
+
+  id = tx.new_id()
+  offer = rows.Offer {
+    poster_id: user.id,
+    offered_id: pair.offered.id,
+    wanted_id: pair.wanted.id,
+    amounts,
+    note,
+    posted_at: tx.now,
+    closes_at: tx.now + term.length,
+  }
+
+  db.offers.insert(id, offer)
+  id
+}
+
+fn retired(good: Good) -> calls.CallError {
+  calls.invalid("The steward has retired {good.name()}, so it can't be in a new offer.")
+}
+
+export mutation withdraw(user: User, edit db: State, edit tx: Tx, id: Text) {
+  saved = access.offer_to_withdraw(db, user, id, tx.now)
+  db.offers.put(id, rows.Offer { ..saved, withdrawn_by: user.id })
+}

@@ -1,0 +1,110 @@
+import calls { Edit }
+import test_tabs { css }
+import server/scenarios { becomes_true, wait }
+import ../share/good { Details }
+import ./account { joined, signed_in }
+import ./helpers { good_named, pair_named, play_stocked, post }
+
+with scenarios
+
+const one_for_one = Amounts { offered: 1, wanted: 1 }
+
+test "an offer appears on the rest of the crew's boards as it's posted" with test_tabs {
+  play_stocked(() => {
+    (ann, bo) = (joined("ann").open_tab("/"), joined("bo").open_tab("/"))
+    ann.click("Post an offer")
+    ann.type("You give: amount", "3")
+    ann.type("You give: good", "🍫 bars of chocolate")
+    ann.type("You want: good", "☕ bag of coffee")
+    ann.type("Note", "The dark kind")
+    ann.click("Post")
+    expect ann.texts(css(".terms"))
+      == ["You give 🍫 3 bars of chocolate You want ☕ 1 bag of coffee"]
+    expect becomes_true(5s, () => bo.is_visible("“The dark kind”"))
+    expect bo.texts(css(".terms")) == ["Gives 🍫 3 bars of chocolate Wants ☕ 1 bag of coffee"]
+    expect bo.is_visible("ann") and bo.is_visible("1 open offer")
+  })
+}
+
+test "a mistake in an offer is explained" with test_tabs {
+  play_stocked(() => {
+    tab = joined("ann").open_tab("/")
+    tab.click("Post an offer")
+    tab.click("Post")
+    expect tab.is_visible("Choose what you give, and what you want for it.")
+    tab.type("You give: good", "🍵 box of tea")
+    tab.type("You want: good", "🍵 box of tea")
+    tab.click("Post")
+    expect tab.is_visible("Choose two different goods.")
+    tab.type("You want: amount", each("0", "1000"))
+    tab.click("Post")
+    expect tab.is_visible("Enter a whole number from 1 to 999.")
+  })
+}
+
+test "the board has the newest offer first, and can be narrowed to one good" with test_tabs {
+  play_stocked(() => {
+    ann = joined("ann")
+    _ = post(ann, 3, "chocolate", 1, "coffee")
+    _ = post(ann, 2, "tea", 1, "honey")
+    _ = post(ann, 1, "honey", 5, "chocolate")
+    tab = joined("bo").open_tab("/")
+    expect tab.texts(css(".half strong"))
+      == ["1 jar", "5 bars", "2 boxes", "1 jar", "3 bars", "1 bag"]
+    tab.click("Chocolate")
+    expect tab.texts(css(".half strong")) == ["1 jar", "5 bars", "3 bars", "1 bag"]
+  })
+}
+
+test "only its poster or a steward can take an offer off the board" with test_tabs {
+  play_stocked(() => {
+    (ann, bo) = (joined("ann"), joined("bo"))
+    id = post(ann, 3, "chocolate", 1, "coffee")
+    expect bo.open_tab("/").count(css(".offer button"), showing: "Take down") == 0
+    expect bo.send(Server.offers.withdraw(id)) fails e and e.message == "That isn't your offer."
+
+    (person, verb) = if each(true, false) {
+      (copy ann, "Withdraw")
+    } else {
+      (signed_in("admin"), "Take down")
+    }
+
+    tab = person.open_tab("/")
+    tab.click("{verb} ann's 3 bars of chocolate for 1 bag of coffee")
+    tab.click(css("dialog button", text: verb))
+    expect tab.is_visible("0 open offers") and bo.send(Server.offers.board()).is_empty()
+  })
+}
+
+test "an offer leaves the board when its time is up" {
+  play_stocked(() => {
+    ann = joined("ann")
+    _ = post(ann, 3, "chocolate", 1, "coffee")
+    wait(167h + 59m)
+    expect ann.send(Server.offers.board()).size == 1
+    wait(1m)
+    expect ann.send(Server.offers.board()).is_empty()
+  })
+}
+
+test "a retired good can't be in a new offer, but those that are open stay" {
+  play_stocked(() => {
+    ann = joined("ann")
+    _ = post(ann, 3, "chocolate", 1, "coffee")
+    signed_in("admin").send(Server.goods.set_retired(good_named(ann, "coffee").id, true))
+    expect post(ann, 1, "coffee", 1, "tea") fails e and e.message.contains("has retired coffee")
+    expect post(ann, 1, "tea", 1, "coffee") fails e and e.message.contains("has retired coffee")
+    expect ann.send(Server.offers.board()).size == 1
+  })
+}
+
+test "an offer of bars isn't posted as crates if the steward changes the unit meanwhile" {
+  play_stocked(() => {
+    ann = joined("ann")
+    pair = pair_named(ann, "chocolate", "coffee")
+    crates = Edit.of(pair.offered.details, Details { ..pair.offered.details, unit: "crate" })
+    _ = signed_in("admin").send(Server.goods.update(pair.offered.id, crates))
+    expect ann.send(Server.offers.post(Seen.of(pair), one_for_one, "", :day)) fails e
+      and e.message.contains("has just changed one of those goods")
+  })
+}
