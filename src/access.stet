@@ -45,3 +45,19 @@ pub fn offer_to_withdraw(db: State, user: User, id: Str, now: Moment) -> Offer {
   if not may_withdraw(user, saved) { fail calls.forbidden("That isn't your offer.") }
   saved
 }
+
+// An offer that the user may accept as it was posted.
+pub fn offer_to_take(db: State, user: User, id: Str, now: Moment) -> Offer {
+  // The rules would all hold if every trade were refused, so this claims exactly when one may go
+  // on.
+  claim succeeds
+    == (db.offers.row(id) is some(found)
+      and found.poster_id != user.id
+      and found.withdrawn_by is none
+      and now < found.closes_at
+      and db.trades.row(id) is none)
+
+  saved = open_offer(db, id, now)
+  if is_poster(user, saved) { fail calls.forbidden("You can't trade with yourself.") }
+  saved
+}

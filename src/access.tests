@@ -20,6 +20,8 @@ test "each route keeps users apart" with scenarios {
     :shared("/_calls/goods/list"),
     :shared("/_calls/offers/board"),
     :shared("/_calls/offers/post"),
+    :shared("/_calls/trades/accept_offer"),
+    :shared("/_calls/trades/ledger"),
   ])
 }
 

@@ -2,7 +2,8 @@
 import icons { Icon }
 import ../../src/goods
 import ../../src/offers
-import ./offer_card { OfferCard, WithdrawButton }
+import ./offer_buttons { AcceptButton, WithdrawButton }
+import ./offer_card { OfferCard }
 import ./offer_form { OfferForm }
 import ./shell { Shell }
 
@@ -47,6 +48,7 @@ view BoardScreen(edit good: Text = "") at "/" in Shell {
     for offer in @shown {
       <li>
         <OfferCard offer={offer}>
+          if not offer.is_mine { <AcceptButton offer={offer}/> }
           if offer.may_withdraw { <WithdrawButton offer={offer}/> }
         </OfferCard>
       </li>

@@ -1,7 +1,6 @@
 // An offer, as it's pinned to the board.
 import avatar { Avatar }
 import icons { Icon }
-import widgets/dialog
 import widgets/relative_time { RelativeTime }
 import ../../share/good { Good }
 import ../../src/offers { Offer }
@@ -52,20 +51,3 @@ view Side(verb: Str, good: Good, amount: Int) {
 
 // Tells one offer from another, for those who can't see which card a button is on.
 pub fn summary(offer: Offer) -> Text { "{offer.poster}'s {offer.goods.describe(offer.amounts)}" }
-
-pub view WithdrawButton(offer: Offer) {
-  live verb = if offer.is_mine { "Withdraw" } else { "Take down" }
-
-  <button
-    class="ghost end"
-    aria-label="{@verb} {summary(offer)}"
-    on.click={
-      detail = "{offer.goods.describe(offer.amounts)}. Any counters to it end too."
-      if await dialog.confirm("{@verb} this offer?", detail, accept: @verb, is_destructive: true) {
-        await Server.offers.withdraw(offer.id)
-      }
-    }
-  >
-    {@verb}
-  </button>
-}

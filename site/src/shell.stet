@@ -17,6 +17,9 @@ pub view Shell(children: view()) in Layout {
       <a class="brand" href="/"><img src="/icon.svg" alt=""/>"What Chocolate Goes For"</a>
       <nav>
         <a href="/" aria-current={current([""])}><Icon name={icons.pin}/>"Board"</a>
+        <a href="/ledger" aria-current={current(["ledger"])}>
+          <Icon name={icons.book_open}/>"Ledger"
+        </a>
         if @is_steward {
           <a href="/goods" aria-current={current(["goods"])}><Icon name={icons.package}/>"Goods"</a>
           <a href="/people" aria-current={current(["people"])}>

@@ -1,0 +1,66 @@
+// Making trades, and the ledger of them, which the whole crew may read.
+import server/backend { Tx, User }
+import ../share/amounts { Amounts }
+import ../share/good { Pair }
+import ./access
+import ./account
+import ./goods
+import ./rows
+import ./state { State }
+
+// `id` is the offer's.
+pub data Trade {
+  key id: Text,
+  number: Int,
+  at: Moment,
+  poster: Text,
+  taker: Text,
+  goods: Pair,
+  amounts: Amounts,
+}
+
+pub fn shown(db: State, id: Str, saved: rows.Trade) -> Trade {
+  Trade {
+    id,
+    number: saved.number,
+    at: saved.at,
+    poster: account.name_of(db, saved.poster_id),
+    taker: account.name_of(db, saved.taker_id),
+    goods: goods.pair(db, saved.offered_id, saved.wanted_id),
+    amounts: saved.amounts,
+  }
+}
+
+// Every trade, newest first.
+export query ledger(_user: User, db: State) -> List<Trade> {
+  newest_first = db.trades.all_by(it => it.number).reversed().to_list()
+  newest_first.map(((id, saved)) => shown(db, id, saved))
+}
+
+// Accepts an offer as it was posted. Neither an offer nor its goods can change, so the id is enough
+// to say what the taker agreed to.
+export mutation accept_offer(user: User, edit db: State, edit tx: Tx, id: Text) {
+  offer = access.offer_to_take(db, user, id, tx.now)
+  record(edit db, id, offer, user.id, offer.amounts, tx.now)
+}
+
+pub fn record(
+  edit db: State,
+  offer_id: Str,
+  offer: rows.Offer,
+  taker_id: Str,
+  amounts: Amounts,
+  at: Moment,
+) {
+  trade = rows.Trade {
+    number: db.trades.size() + 1,
+    poster_id: offer.poster_id,
+    taker_id,
+    offered_id: offer.offered_id,
+    wanted_id: offer.wanted_id,
+    amounts,
+    at,
+  }
+
+  db.trades.insert(offer_id, trade)
+}
