@@ -27,6 +27,6 @@ pub fn pair_named(viewer: TestClient, offered: Str, wanted: Str) -> Pair {
 
 // Posts an offer that's open for a week, and returns its id.
 pub fn post(poster: TestClient, give: Amount, offered: Str, get: Amount, wanted: Str) -> Text {
-  pair = Seen.of(pair_named(poster, offered, wanted))
+  pair = Seen.of(some(pair_named(poster, offered, wanted)))
   poster.send(Server.offers.post(pair, Amounts { offered: give, wanted: get }, "", :week))
 }

@@ -52,12 +52,13 @@ export mutation post(
   user: User,
   edit db: State,
   edit tx: Tx,
-  seen: Seen<Pair>,
+  seen: Seen<Pair?>,
   amounts: Amounts,
   note: Note,
   term: Term,
 ) -> Text {
-  pair = goods.pair(db, seen.value.offered.id, seen.value.wanted.id)
+  chosen = seen.value else fail calls.invalid("Choose what you give, and what you want for it.")
+  pair = goods.pair(db, chosen.offered.id, chosen.wanted.id)
   if pair.offered.id == pair.wanted.id { fail calls.invalid("Choose two different goods.") }
   if pair.offered.is_retired { fail retired(pair.offered) }
   if pair.wanted.is_retired { fail retired(pair.wanted) }

@@ -104,7 +104,24 @@ test "an offer of bars isn't posted as crates if the steward changes the unit me
     pair = pair_named(ann, "chocolate", "coffee")
     crates = Edit.of(pair.offered.details, Details { ..pair.offered.details, unit: "crate" })
     _ = signed_in("admin").send(Server.goods.update(pair.offered.id, crates))
-    expect ann.send(Server.offers.post(Seen.of(pair), one_for_one, "", :day)) fails e
+    expect ann.send(Server.offers.post(Seen.of(some(pair)), one_for_one, "", :day)) fails e
       and e.message.contains("has just changed one of those goods")
+  })
+}
+
+test "nor is it if the form has caught up with that change by itself" with test_tabs {
+  play_stocked(() => {
+    ann = joined("ann")
+    tab = ann.open_tab("/")
+    tab.click("Post an offer")
+    tab.type("You give: good", "🍫 bar of chocolate")
+    tab.type("You want: good", "☕ bag of coffee")
+    chocolate = good_named(ann, "chocolate")
+    crates = Edit.of(chocolate.details, Details { ..chocolate.details, unit: "crate" })
+    _ = signed_in("admin").send(Server.goods.update(chocolate.id, crates))
+    wait(5s)
+    tab.click("Post")
+    expect tab.has_text(css("body"), "has changed since")
+    expect ann.send(Server.offers.board()).is_empty()
   })
 }

@@ -1,5 +1,5 @@
 // The dialog in which someone posts an offer.
-import calls { Seen }
+import calls
 import widgets/dialog
 import widgets/toasts
 import ../../share/amounts { Amount, Amounts, Note }
@@ -14,12 +14,12 @@ pub view OfferForm(goods: List<Good>, on.close) {
   var offered_amount: Amount? = 1
   var wanted_amount: Amount? = 1
   live pair = pair_of(goods, @offered_id, @wanted_id)
+  live decision = calls.deciding_on(@pair)
 
   action post(amounts: Amounts, note: Note, term: Term) {
     skip if running
 
-    chosen = @pair else fail calls.invalid("Choose what you give, and what you want for it.")
-    _ = await Server.offers.post(Seen.of(chosen), amounts, note, term)
+    _ = await Server.offers.post(@decision.seen, amounts, note, term)
     toasts.show("Your offer is on the board.", kind: :success)
     await on.close()
   }
