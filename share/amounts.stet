@@ -7,3 +7,6 @@ pub type Amount = Int where 1 <= it <= 999, "Enter a whole number from 1 to 999.
 pub data Amounts { offered: Amount, wanted: Amount }
 
 pub type Note = Text where it.char_count() <= 200, "Keep the note to 200 characters."
+
+// In a haggle, either person may propose amounts, which they then stand by, or walk away.
+pub type Step = propose(Amounts) | walk_away

@@ -2,8 +2,9 @@
 // test the user themselves.
 import calls
 import server/backend { User }
+import server/private_rows
 import ./roles { Role }
-import ./rows { Offer }
+import ./rows { Haggle, Move, Offer }
 import ./state { State }
 
 // ## Offers
@@ -61,3 +62,39 @@ pub fn offer_to_take(db: State, user: User, id: Str, now: Moment) -> Offer {
   if is_poster(user, saved) { fail calls.forbidden("You can't trade with yourself.") }
   saved
 }
+
+// ## Haggles
+// A haggle is between an offer's poster and one taker. Nobody else may learn that it exists.
+
+// Returns none if there's no such haggle, or if the user isn't in it.
+pub fn haggle(db: State, user: User, offer_id: Str, taker_id: Str) -> Haggle? {
+  claim if result is not none {
+    user.id == taker_id or db.offers.row(offer_id)?.poster_id == user.id
+  }
+
+  if user.id != taker_id and db.offers.get(offer_id)?.poster_id != user.id { return none }
+  stored = try db.haggles.get((offer_id, taker_id))
+  copy try stored.read(private_rows.read_as(taker_id))
+}
+
+// The takers whose haggles on this offer the user may see. For anyone but its poster that's just
+// themselves, whether or not they've begun one.
+pub fn takers(db: State, user: User, offer_id: Str) -> List<Text> {
+  if not is_poster(user, offer(db, offer_id)) { return [user.id] }
+  db.haggles.all().under(offer_id).keys().map(key => key.1)
+}
+
+// Returns the offer if it's open, and the user may make a move in this haggle.
+pub fn offer_to_haggle(db: State, user: User, offer_id: Str, taker_id: Str, now: Moment) -> Offer {
+  saved = open_offer(db, offer_id, now)
+  is_party = if is_poster(user, saved) {
+    taker_id != user.id and db.haggles.has((offer_id, taker_id))
+  } else {
+    taker_id == user.id
+  }
+
+  if not is_party { fail calls.not_found("There's no such counter.") }
+  saved
+}
+
+pub fn is_own(user: User, move: Move) -> Bool { move.by_id == user.id }

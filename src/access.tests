@@ -2,9 +2,11 @@ import calls { Edit }
 import server/access_test { Customer }
 import server/scenarios { anonymous }
 import server/two_worlds
+import ../share/amounts { Amounts }
 import ../share/good { Details }
 import ./account { joined, signed_in }
-import ./helpers { post }
+import ./haggles
+import ./helpers { counter, play_stocked, position, post }
 import ./main { play }
 import ./people { invited }
 import ./goods
@@ -18,6 +20,7 @@ test "each route keeps users apart" with scenarios {
     :shared("/_calls/account/join"),
     :shared("/_calls/reset/*"),
     :shared("/_calls/goods/list"),
+    :shared("/_calls/haggles/on_offer"),
     :shared("/_calls/offers/board"),
     :shared("/_calls/offers/post"),
     :shared("/_calls/trades/accept_offer"),
@@ -26,8 +29,7 @@ test "each route keeps users apart" with scenarios {
 }
 
 // The test above lets a `:shared` route send anything. This one plays a scene twice, changing only
-// a secret, and fails if any route then sends an outsider something different. Copy it for each
-// thing that your app hides, such as a private title or a bid.
+// a secret, and fails if any route then sends an outsider something different. So does the next.
 test "only stewards can tell what a member's email address is" with scenarios {
   set_time_limit(5m)
   two_worlds.run(play, worlds => {
@@ -37,6 +39,20 @@ test "only stewards can tell what a member's email address is" with scenarios {
       outsiders: [bo, anonymous()],
       () => admin.post_call(Server.people.invite("Ann", "ann@example.com", :crew)),
       () => admin.post_call(Server.people.invite("Ann", "amy@example.com", :crew)),
+    )
+  })
+}
+
+test "nobody else can tell that there's a haggle, even an admin" with scenarios {
+  set_time_limit(5m)
+  two_worlds.run(play_stocked, worlds => {
+    (ann, bo, cy) = (joined("ann"), joined("bo"), joined("cy"))
+    id = post(ann, 3, "chocolate", 1, "coffee")
+    asking = Server.haggles.counter(position(bo, id), Amounts { offered: 5, wanted: 1 }, "Please")
+    _ = worlds.secretly(
+      owner: bo,
+      outsiders: [cy, signed_in("admin"), anonymous()],
+      () => bo.post_call(asking),
     )
   })
 }
@@ -57,7 +73,9 @@ fn set_up_users(name: Str) -> Customer {
   admin.send(Server.goods.add_usual_treats())
   jam = Details { name: "{name} jam", unit: "jar", units: "jars", picture: :honey }
   _ = admin.send(Server.goods.update(admin.send(Server.goods.add(jam)), Edit.of(jam, jam)))
-  _ = post(user, 3, "chocolate", 1, "coffee")
+  (open, settled) = (post(user, 3, "chocolate", 1, "coffee"), post(user, 2, "tea", 1, "honey"))
+  for id in [open, copy settled] { counter(clerk, id, 4, 1) }
+  user.send(Server.haggles.accept(position(user, settled)))
   Customer {
     people: [user],
     staff: [copy admin, copy clerk],  // They may see every user's data.

@@ -5,6 +5,7 @@ import ../share/amounts { Amount, Amounts }
 import ../share/good { Good, Pair }
 import ./account { signed_in }
 import ./goods
+import ./haggles { Position }
 import ./main { play }
 import ./offers
 
@@ -29,4 +30,14 @@ pub fn pair_named(viewer: TestClient, offered: Str, wanted: Str) -> Pair {
 pub fn post(poster: TestClient, give: Amount, offered: Str, get: Amount, wanted: Str) -> Text {
   pair = Seen.of(some(pair_named(poster, offered, wanted)))
   poster.send(Server.offers.post(pair, Amounts { offered: give, wanted: get }, "", :week))
+}
+
+// Where the viewer's first haggle on an offer stands now.
+pub fn position(viewer: TestClient, offer_id: Str) -> Seen<Position> {
+  Seen.of(viewer.send(Server.haggles.on_offer(offer_id))[0].position)
+}
+
+// The amounts are from the poster's side, whoever proposes them.
+pub fn counter(by: TestClient, offer_id: Str, offered: Amount, wanted: Amount) {
+  by.send(Server.haggles.counter(position(by, offer_id), Amounts { offered, wanted }, ""))
 }

@@ -4,6 +4,7 @@ import server/http
 import ./account
 import ./account_mail
 import ./goods
+import ./haggles
 import ./offers
 import ./people
 import ./reset
@@ -21,6 +22,7 @@ pub fn config() -> http.Config {
 pub fn add(edit router: backend.Router) {
   account.add_routes(edit router)
   goods.add_routes(edit router)
+  haggles.add_routes(edit router)
   offers.add_routes(edit router)
   people.add_routes(edit router)
   reset.add_routes(edit router)

@@ -2,7 +2,7 @@
 // added here reaches a browser by accident.
 import unicode
 import server/store
-import ../share/amounts { Amounts, Note }
+import ../share/amounts { Amounts, Note, Step }
 import ../share/good { Details }
 
 pub data Good { details: Details, is_retired: Bool = false }
@@ -41,9 +41,6 @@ pub OfferIndexes is store.Indexes<Text, Offer> {
     @closing.add(offer.closes_at)
   }
 }
-
-// In a haggle, either person may propose amounts, which they then stand by, or walk away.
-pub type Step = propose(Amounts) | walk_away
 
 pub data Move { by_id: Text, step: Step, note: Note, at: Moment }
 

@@ -1,8 +1,8 @@
 // These tests break each rule in `State.rules` on purpose. The mutations never do, so nothing else
 // would notice if a rule were weakened or removed.
-import ../share/amounts { Amount, Amounts }
+import ../share/amounts { Amount, Amounts, Step }
 import ../share/good { Details }
-import ./rows { Move, Step }
+import ./rows { Move }
 
 fn good(name: Str, unit: Str = "bar") -> Good {
   Good { details: Details { name, unit, units: "bars", picture: :parcel } }

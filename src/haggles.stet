@@ -1,0 +1,129 @@
+// Countering an offer. The two people take turns to propose amounts, until one accepts the other's
+// or walks away.
+import calls { Seen }
+import server/backend { Now, Tx, User }
+import server/private_rows { Private }
+import ../share/amounts { Amounts, Note, Step }
+import ./access
+import ./account
+import ./rows
+import ./state { State }
+import ./trades
+
+// Where a haggle stood when someone decided on their move. `standing` is what the latest move
+// proposed, if anything. `move_count` tells that from the same amounts proposed at another time.
+pub data Position { offer_id: Text, taker_id: Text, move_count: Int, standing: Amounts? }
+
+pub data Move { is_mine: Bool, step: Step, note: Text, at: Moment }
+
+// It's `:idle` if no amounts are on the table, and `:over` once the offer is.
+pub type Turn = idle | mine | theirs | over
+
+pub data Haggle { position: Position, partner: Text, moves: List<Move>, turn: Turn }
+
+fn all_moves(saved: rows.Haggle?) -> List<rows.Move> {
+  haggle = saved else return []
+  haggle.earlier + [haggle.latest]
+}
+
+fn standing(saved: rows.Haggle?) -> Amounts? {
+  if saved?.latest.step is some(:propose(amounts)) { amounts } else { none }
+}
+
+fn position(offer_id: Str, taker_id: Str, saved: rows.Haggle?) -> Position {
+  Position { offer_id, taker_id, move_count: all_moves(saved).size, standing: standing(saved) }
+}
+
+fn turn(user: User, saved: rows.Haggle?) -> Turn {
+  latest = saved?.latest else return :idle
+  if latest.step is :walk_away { return :idle }
+  if access.is_own(user, latest) { :theirs } else { :mine }
+}
+
+pub fn shown(db: State, user: User, offer_id: Str, taker_id: Str, now: Moment) -> Haggle {
+  offer = access.offer(db, offer_id)
+  saved = access.haggle(db, user, offer_id, taker_id)
+  Haggle {
+    position: position(offer_id, taker_id, saved),
+    partner: account.name_of(
+      db,
+      if access.is_poster(user, offer) { taker_id } else { offer.poster_id },
+    ),
+    moves: all_moves(saved).map(move => {
+      Move { is_mine: access.is_own(user, move), step: move.step, note: move.note, at: move.at }
+    }),
+    turn: if access.status(db, offer_id, offer, now) is :open { turn(user, saved) } else { :over },
+  }
+}
+
+// An offer's poster gets all of its haggles. Anyone else gets their own, which may have no moves
+// yet.
+export query on_offer(user: User, db: State, now: Now, id: Text) -> List<Haggle> {
+  access.takers(db, user, id).map(taker_id => shown(db, user, id, taker_id, now))
+}
+
+// Returns the offer and the haggle, if the user may move and has seen the latest move.
+fn up_to_date(
+  db: State,
+  user: User,
+  seen: Seen<Position>,
+  now: Moment,
+) -> (rows.Offer, rows.Haggle?) {
+  Position { offer_id, taker_id, .. } = seen.value
+  offer = access.offer_to_haggle(db, user, offer_id, taker_id, now)
+  saved = access.haggle(db, user, offer_id, taker_id)
+  seen.check_unchanged(
+    position(offer_id, taker_id, saved),
+    "There's been a new move since you looked. Read it first.",
+  )
+  (offer, saved)
+}
+
+fn add_move(edit db: State, at: Position, saved: rows.Haggle?, latest: rows.Move) {
+  haggle = rows.Haggle { latest, earlier: all_moves(saved) }
+  db.haggles.put((at.offer_id, at.taker_id), Private(at.taker_id, haggle))
+}
+
+// Puts new amounts on the table, in place of any that either person had proposed.
+export mutation counter(
+  user: User,
+  edit db: State,
+  edit tx: Tx,
+  seen: Seen<Position>,
+  amounts: Amounts,
+  note: Note,
+) {
+  (offer, saved) = up_to_date(db, user, seen, tx.now)
+  is_as_posted = amounts == offer.amounts and not access.is_poster(user, offer)
+  if is_as_posted or (turn(user, saved) is :mine and standing(saved) == amounts) {
+    fail calls.invalid("They've already agreed to those amounts, so you can just accept.")
+  }
+
+  add_move(edit db, seen.value, saved, rows.Move {
+    by_id: user.id,
+    step: :propose(amounts),
+    note,
+    at: tx.now,
+  })
+}
+
+// Takes the amounts off the table, whoever proposed them.
+export mutation walk_away(user: User, edit db: State, edit tx: Tx, seen: Seen<Position>) {
+  (_, saved) = up_to_date(db, user, seen, tx.now)
+  if standing(saved) is none { fail calls.invalid(nothing_proposed) }
+  add_move(edit db, seen.value, saved, rows.Move {
+    by_id: user.id,
+    step: :walk_away,
+    note: "",
+    at: tx.now,
+  })
+}
+
+export mutation accept(user: User, edit db: State, edit tx: Tx, seen: Seen<Position>) {
+  (offer, saved) = up_to_date(db, user, seen, tx.now)
+  amounts = standing(saved) else fail calls.invalid(nothing_proposed)
+  if turn(user, saved) is not :mine { fail calls.forbidden("You can't accept your own counter.") }
+  trades.record(edit db, seen.value.offer_id, offer, seen.value.taker_id, amounts, tx.now)
+}
+
+const nothing_proposed = "There are no amounts on the table."

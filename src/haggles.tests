@@ -1,0 +1,143 @@
+import tasks
+import server/scenarios { TestClient, wait }
+import ./account { joined, signed_in }
+import ./helpers { counter, play_stocked, post }
+import ./offers
+
+with scenarios
+
+// Ann has offered three bars for a bag, and Bo has asked for five.
+fn play_countered(scene: fn(TestClient, TestClient, Text) fails calls.CallError) {
+  play_stocked(() => {
+    (ann, bo) = (joined("ann"), joined("bo"))
+    id = post(ann, 3, "chocolate", 1, "coffee")
+    counter(bo, id, 5, 1)
+    scene(ann, bo, id)
+  })
+}
+
+fn ledger(viewer: TestClient) -> List<Text> {
+  viewer.send(Server.trades.ledger())
+    .map(trade => "{trade.taker}: {trade.goods.describe(trade.amounts)}")
+}
+
+test "a counter is no trade until the other person accepts it" {
+  play_countered((ann, bo, id) => {
+    expect bo.send(Server.haggles.accept(helpers.position(bo, id))) fails e
+      and e.message == "You can't accept your own counter."
+    expect ledger(ann).is_empty()
+    ann.send(Server.haggles.accept(helpers.position(ann, id)))
+    expect ledger(ann) == ["bo: 5 bars of chocolate for 1 bag of coffee"]
+  })
+}
+
+test "the poster can counter back, and then it's the taker who accepts" {
+  play_countered((ann, bo, id) => {
+    counter(ann, id, 7, 2)
+    expect ann.send(Server.haggles.accept(helpers.position(ann, id))) fails e
+      and e.kind is :forbidden
+    bo.send(Server.haggles.accept(helpers.position(bo, id)))
+    expect ledger(ann) == ["bo: 7 bars of chocolate for 2 bags of coffee"]
+  })
+}
+
+test "nobody is held to amounts that they've replaced, or accepts ones that they haven't seen" {
+  play_countered((ann, bo, id) => {
+    seen = helpers.position(ann, id)
+    counter(bo, id, 50, 1)
+    expect ann.send(Server.haggles.accept(seen)) fails e and e.message.contains("a new move")
+
+    forged = Position {
+      ..helpers.position(ann, id).value,
+      standing: Amounts { offered: 1, wanted: 9 },
+    }
+
+    expect ann.send(Server.haggles.accept(Seen.of(forged))) fails e
+      and e.message.contains("a new move")
+    expect ledger(ann).is_empty()
+  })
+}
+
+test "once either person walks away there's nothing to accept, until one of them tries again" {
+  play_countered((ann, bo, id) => {
+    leaver = if each(true, false) { copy ann } else { copy bo }
+    leaver.send(Server.haggles.walk_away(helpers.position(leaver, id)))
+    expect ann.send(Server.haggles.accept(helpers.position(ann, id))) fails e
+      and e.message == nothing_proposed
+    counter(bo, id, 4, 1)
+    ann.send(Server.haggles.accept(helpers.position(ann, id)))
+    expect ledger(ann) == ["bo: 4 bars of chocolate for 1 bag of coffee"]
+  })
+}
+
+test "a counter has to differ from what the other person has agreed to" {
+  play_countered((ann, bo, id) => {
+    expect counter(bo, id, 3, 1) fails e and e.message.contains("you can just accept")
+    expect counter(ann, id, 5, 1) fails e and e.message.contains("you can just accept")
+    counter(ann, id, 3, 1)  // She may hold out for what she posted.
+  })
+}
+
+test "a counter ends with its offer" {
+  play_countered((ann, bo, id) => {
+    match each("traded", "withdrawn", "run out") {
+      "traded" => joined("cy").send(Server.trades.accept_offer(id))
+      "withdrawn" => ann.send(Server.offers.withdraw(id))
+      else => wait(168h)
+    }
+
+    expect ann.send(Server.haggles.on_offer(id))[0].turn is :over
+    expect ann.send(Server.haggles.accept(helpers.position(ann, id))) fails e
+      and e.message.starts_with("That offer has")
+    expect counter(bo, id, 4, 1) fails e and e.message.starts_with("That offer has")
+  })
+}
+
+test "nobody else can read a haggle or move in it, even an admin" {
+  play_countered((_, bo, id) => {
+    (other, bos) =
+      (if each(true, false) { joined("cy") } else { signed_in("admin") }, helpers.position(bo, id))
+    expect other.send(Server.haggles.on_offer(id)).all(haggle => haggle.moves.is_empty())
+    expect other.send(Server.haggles.accept(bos)) fails e and e.kind is :not_found
+    expect other.send(Server.haggles.walk_away(bos)) fails e and e.kind is :not_found
+    expect other.send(Server.haggles.counter(bos, Amounts { offered: 1, wanted: 9 }, "")) fails e
+      and e.kind is :not_found
+  })
+}
+
+test "if a counter is accepted as it's taken back, exactly one of the two happens" {
+  play_countered((ann, bo, id) => {
+    seen = helpers.position(bo, id)
+    simulate(only: [], () => {
+      replies = tasks.map_index(2, i => {
+        if i == 0 {
+          ann.post_call(Server.haggles.accept(seen))
+        } else {
+          bo.post_call(Server.haggles.walk_away(seen))
+        }
+      })
+
+      expect replies.count(reply => reply.status() == 200) == 1
+      expect ledger(ann).size == (if replies[0].status() == 200 { 1 } else { 0 })
+    })
+  })
+}
+
+test "if a counter is accepted as someone else takes the offer, it trades once" {
+  play_countered((ann, _, id) => {
+    (cy, seen) = (joined("cy"), helpers.position(ann, id))
+    simulate(only: [], () => {
+      replies = tasks.map_index(2, i => {
+        if i == 0 {
+          ann.post_call(Server.haggles.accept(seen))
+        } else {
+          cy.post_call(Server.trades.accept_offer(id))
+        }
+      })
+
+      expect replies.count(reply => reply.status() == 200) == 1
+      winner = if replies[0].status() == 200 { "bo: 5" } else { "cy: 3" }
+      expect ledger(ann) == ["{winner} bars of chocolate for 1 bag of coffee"]
+    })
+  })
+}
