@@ -49,3 +49,10 @@ fieldset[name=code] { display: contents }
 
 .amount-of { display: grid; grid-template-columns: 6rem 1fr; gap: 0.5rem }
 .amount-of :is(input, select) { width: 100% }
+
+/* A main column with a narrower one beside it. They stack on a small screen. */
+.with-aside { display: grid; grid-template-columns: minmax(0, 1fr); gap: 1.5rem; align-items: start }
+@media (width >= 56rem) {
+  .with-aside { grid-template-columns: minmax(0, 1fr) 21rem }
+  .with-aside.aside-first { grid-template-columns: 23rem minmax(0, 1fr) }
+}

@@ -22,9 +22,11 @@ test "each route keeps users apart" with scenarios {
     :shared("/_calls/goods/list"),
     :shared("/_calls/haggles/on_offer"),
     :shared("/_calls/offers/board"),
+    :shared("/_calls/offers/one"),
     :shared("/_calls/offers/post"),
     :shared("/_calls/trades/accept_offer"),
     :shared("/_calls/trades/ledger"),
+    :shared("/_calls/trades/of_offer"),
   ])
 }
 

@@ -1,4 +1,5 @@
 import tasks
+import test_tabs { css, in_row }
 import server/scenarios { TestClient, wait }
 import ./account { joined, signed_in }
 import ./helpers { counter, play_stocked, post }
@@ -139,5 +140,68 @@ test "if a counter is accepted as someone else takes the offer, it trades once" 
       winner = if replies[0].status() == 200 { "bo: 5" } else { "cy: 3" }
       expect ledger(ann) == ["{winner} bars of chocolate for 1 bag of coffee"]
     })
+  })
+}
+
+// ## Through the page
+
+test "two people haggle to a trade, and each reads the amounts from their own side" with test_tabs {
+  play_stocked(() => {
+    poster = joined("ann")
+    _ = post(poster, 3, "chocolate", 1, "coffee")
+    (ann, bo) = (poster.open_tab("/"), joined("bo").open_tab("/"))
+    ann.click("Counters to ann's 3 bars of chocolate for 1 bag of coffee")
+    expect ann.has_text(css("main"), "Nobody has countered yet")
+    bo.click("Counter ann's 3 bars of chocolate for 1 bag of coffee")
+    bo.click("Send counter")
+    expect bo.is_visible("They've already agreed to those amounts, so you can just accept.")
+    bo.type("You get", "5")
+    bo.type("Note", "It's the good beans")
+    bo.click("Send counter")
+    expect bo.is_visible("Waiting for ann") and not bo.is_visible("Accept these amounts")
+
+    wait(2s)
+    expect ann.is_visible("Your turn") and ann.is_visible("“It's the good beans”")
+    ann.click("Counter")
+    ann.type("You give", "7")
+    ann.type("You get", "2")
+    ann.click("Send counter")
+    expect ann.texts(css(".moves strong")) == [
+      "You give 5 bars of chocolate, and get 1 bag of coffee.",
+      "You give 7 bars of chocolate, and get 2 bags of coffee.",
+    ]
+
+    wait(2s)
+    bo.click("Accept these amounts")
+    expect bo.has_text(css("dialog"), "You give 2 bags of coffee, and get 7 bars of chocolate.")
+    bo.click("Shake on it")
+    wait(2s)
+    outcome = "ann traded 7 bars of chocolate for 2 bags of coffee with bo on Mar 1, 2027."
+    expect ann.is_visible(outcome) and bo.is_visible(outcome)
+    expect bo.count(css("main button")) == 0
+  })
+}
+
+test "amounts that change behind the question aren't accepted" with test_tabs {
+  play_countered((ann, bo, id) => {
+    tab = ann.open_tab("/offers/{id}")
+    tab.click("Accept these amounts")
+    counter(bo, id, 50, 1)
+    wait(2s)
+    tab.click("Shake on it")
+    expect tab.has_text(css("body"), "has changed since")
+    expect ledger(ann).is_empty()
+  })
+}
+
+test "the poster answers each of several counters by itself" with test_tabs {
+  play_countered((ann, bo, id) => {
+    counter(joined("cy"), id, 4, 1)
+    tab = ann.open_tab("/offers/{id}")
+    tab.click(in_row("You and bo", "Decline"))
+    expect bo.open_tab("/offers/{id}").has_text(css(".moves"), "ann walked away")
+    tab.click("Accept these amounts")
+    tab.click("Shake on it")
+    expect ledger(ann) == ["cy: 4 bars of chocolate for 1 bag of coffee"]
   })
 }

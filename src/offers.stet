@@ -46,6 +46,8 @@ export query board(user: User, db: State, now: Now) -> List<Offer> {
   ids.map(id => shown(db, user, id, now)).filter(offer => offer.status is :open)
 }
 
+export query one(user: User, db: State, now: Now, id: Text) -> Offer { shown(db, user, id, now) }
+
 // A steward can change a good's unit until it's first offered, so this takes the goods as the
 // poster saw them, and not just their ids.
 export mutation post(

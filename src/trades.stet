@@ -37,6 +37,11 @@ export query ledger(_user: User, db: State) -> List<Trade> {
   newest_first.map(((id, saved)) => shown(db, id, saved))
 }
 
+// The trade that an offer became, if it did.
+export query of_offer(_user: User, db: State, id: Text) -> Trade? {
+  shown(db, id, try db.trades.get(id))
+}
+
 // Accepts an offer as it was posted. Neither an offer nor its goods can change, so the id is enough
 // to say what the taker agreed to.
 export mutation accept_offer(user: User, edit db: State, edit tx: Tx, id: Text) {

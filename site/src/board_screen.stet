@@ -3,7 +3,7 @@ import icons { Icon }
 import ../../src/goods
 import ../../src/offers
 import ./offer_buttons { AcceptButton, WithdrawButton }
-import ./offer_card { OfferCard }
+import ./offer_card { OfferCard, summary }
 import ./offer_form { OfferForm }
 import ./shell { Shell }
 
@@ -48,7 +48,16 @@ view BoardScreen(edit good: Text = "") at "/" in Shell {
     for offer in @shown {
       <li>
         <OfferCard offer={offer}>
-          if not offer.is_mine { <AcceptButton offer={offer}/> }
+          if offer.is_mine {
+            <a class="button" href="/offers/{offer.id}" aria-label="Counters to {summary(offer)}">
+              "Counters"
+            </a>
+          } else {
+            <AcceptButton offer={offer}/>
+            <a class="button" href="/offers/{offer.id}" aria-label="Counter {summary(offer)}">
+              "Counter"
+            </a>
+          }
           if offer.may_withdraw { <WithdrawButton offer={offer}/> }
         </OfferCard>
       </li>

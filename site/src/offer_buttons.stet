@@ -21,11 +21,16 @@ pub view AcceptButton(offer: Offer) {
   </button>
 }
 
-pub fn confirm_trade(offer: Offer, amounts: Amounts, partner: Str) -> Bool {
+// As in "You give 3 bars of chocolate, and get 1 bag of coffee."
+pub fn from_my_side(offer: Offer, amounts: Amounts) -> Text {
   offered = offer.goods.offered.amount(amounts.offered)
   wanted = offer.goods.wanted.amount(amounts.wanted)
   (give, get) = if offer.is_mine { (offered, wanted) } else { (wanted, offered) }
-  detail = "You give {give}, and get {get}. A trade can't be undone."
+  "You give {give}, and get {get}."
+}
+
+pub fn confirm_trade(offer: Offer, amounts: Amounts, partner: Str) -> Bool {
+  detail = "{from_my_side(offer, amounts)} A trade can't be undone."
   await dialog.confirm("Trade with {partner}?", detail, accept: "Shake on it")
 }
 

@@ -1,0 +1,143 @@
+// The moves between two people, and the next ones that this person can make.
+import calls
+import widgets/relative_time { RelativeTime }
+import ../../share/amounts { Amount, Amounts, Note }
+import ../../share/good { Good }
+import ../../src/haggles { Haggle, Move, Turn }
+import ../../src/offers { Offer }
+import ./layout { Field }
+import ./offer_buttons { celebrate, confirm_trade, from_my_side }
+
+pub view HaggleCard(offer: Offer, haggle: Haggle) {
+  live decision = calls.deciding_on(haggle.position)
+  var is_countering = false
+
+  action accept(amounts: Amounts) {
+    skip if running
+
+    if not await confirm_trade(offer, amounts, haggle.partner) { return }
+    await Server.haggles.accept(@decision.seen)
+    celebrate(haggle.partner)
+  }
+
+  fn counter(amounts: Amounts, note: Note) {
+    await Server.haggles.counter(@decision.seen, amounts, note)
+    @is_countering = false
+  }
+
+  <article class="card stack" aria-label="Haggle with {haggle.partner}">
+    <header class="row">
+      <hgroup>
+        <h2>
+          if haggle.moves.is_empty() { "Make a counter" } else { "You and {haggle.partner}" }
+        </h2>
+        <p>"Only you and {haggle.partner} can see this."</p>
+      </hgroup>
+      if haggle.turn is :mine { <span class="badge warning end">"Your turn"</span> }
+      if haggle.turn is :theirs {
+        <span class="badge end">"Waiting for {haggle.partner}"</span>
+      }
+    </header>
+    <ol class="moves">
+      for i, move in haggle.moves key i {
+        <MoveBubble
+          offer={offer}
+          move={move}
+          partner={haggle.partner}
+          is_latest={i == haggle.moves.size - 1}
+        />
+      }
+    </ol>
+    if haggle.turn is :over { return }
+    if @is_countering or haggle.moves.is_empty() {
+      <CounterForm
+        offer={offer}
+        start={haggle.position.standing else offer.amounts}
+        on.send={await counter(value.0, value.1)}
+      >
+        if @is_countering {
+          <button type="button" on.click={@is_countering = false}>"Cancel"</button>
+        }
+      </CounterForm>
+    } else {
+      <div class="row">
+        if haggle.turn is :mine and haggle.position.standing is some(amounts) {
+          <button class="primary" on.click={accept(amounts)}>"Accept these amounts"</button>
+        }
+        <button on.click={@is_countering = true}>{counter_label(haggle.turn)}</button>
+        if haggle.turn is not :idle {
+          <button class="ghost end" on.click={await Server.haggles.walk_away(@decision.seen)}>
+            if haggle.turn is :mine { "Decline" } else { "Take it back" }
+          </button>
+        }
+      </div>
+    }
+  </article>
+}
+
+table counter_label(turn: Turn) -> Str {
+  :mine   => "Counter"
+  :theirs => "Change my counter"
+  else    => "Try other amounts"
+}
+
+view MoveBubble(offer: Offer, move: Move, partner: Str, is_latest: Bool) {
+  live who = if move.is_mine { "You" } else { partner }
+
+  <li class.mine={move.is_mine} class.replaced={not is_latest}>
+    <small class="muted">
+      if move.step is :walk_away { "{@who} walked away " } else { "{@who} proposed " }
+      <RelativeTime at={move.at} is_past={true}/>
+    </small>
+    if move.step is :propose(amounts) { <strong>{from_my_side(offer, amounts)}</strong> }
+    if not move.note.is_blank() { <em>"“{move.note.trim()}”"</em> }
+  </li>
+}
+
+// `children` are any other buttons.
+view CounterForm(offer: Offer, start: Amounts, on.send: (Amounts, Note), children: view()) {
+  var offered: Amount? = start.offered
+  var wanted: Amount? = start.wanted
+
+  fn send(amounts: Amounts, note: Note) { await on.send((amounts, note)) }
+
+  <form on.submit={await send(form)}>
+    <div class="two-up">
+      if offer.is_mine {
+        <AmountField
+          verb="You give"
+          name="offered"
+          good={offer.goods.offered}
+          amount={edit @offered}
+        />
+        <AmountField verb="You get" name="wanted" good={offer.goods.wanted} amount={edit @wanted}/>
+      } else {
+        <AmountField verb="You give" name="wanted" good={offer.goods.wanted} amount={edit @wanted}/>
+        <AmountField
+          verb="You get"
+          name="offered"
+          good={offer.goods.offered}
+          amount={edit @offered}
+        />
+      }
+    </div>
+    <Field label="Note" name="note" placeholder="Optional"/>
+    <footer>
+      <small class="muted">"If they accept, it's a trade."</small>
+      children()
+      <button class="primary">"Send counter"</button>
+    </footer>
+  </form>
+}
+
+view AmountField(verb: Str, name: Literal, good: Good, edit amount: Amount?) {
+  <div>
+    <label>
+      {verb}
+      <span class="input">
+        <input name={name} aria-label={verb} inputmode="numeric" value={edit @amount} required/>
+        <span>"{good.emoji()} {good.unit_for(@amount else 0)}"</span>
+      </span>
+    </label>
+  </div>
+}
