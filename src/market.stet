@@ -1,0 +1,93 @@
+// Works out going rates from trades. It knows nothing of offers or counters, so they can't move
+// one.
+import ../share/ratio { Ratio }
+import ./rows { Trade }
+
+// How many of a pair's latest trades its rate is the middle of.
+pub const window = 5
+
+// A trade, seen from one of its two goods.
+pub data Swap { number: Int, at: Moment, ratio: Ratio }
+
+// The rate of two goods that have been swapped for each other. `setter` is the trade that sets it.
+pub data Direct { setter: Swap, latest: Swap, trade_count: Size }
+
+// A way from one good to another through a third.
+pub data Route { via_id: Text, first: Direct, second: Direct }
+
+pub type Rate = direct(Direct) | estimate(Route)
+
+pub fn Rate.ratio(self) -> Ratio {
+  match self {
+    :direct(direct) => direct.setter.ratio
+    :estimate(route) => route.first.setter.ratio.then(route.second.setter.ratio)
+  }
+}
+
+// Returns the trade that sets a pair's rate, given all of its trades with the oldest first.
+fn setter(swaps: [Swap]) -> Swap {
+  require swaps.size > 0
+  claim if swaps.size < 5 { result == swaps[swaps.size - 1] }
+  claim if swaps.size >= 5 { is_middle(result, swaps[swaps.size - 5..]) }
+
+  if swaps.size < window { return swaps[swaps.size - 1] }
+  var recent = swaps[swaps.size - window..].list()
+  recent.sort_with((a, b) => a.ratio.is_below(b.ratio))
+  recent[window / 2]
+}
+
+// It's one of the five, and at most two of them lie on either side of it.
+spec fn is_middle(middle: Swap, five: [Swap]) -> Bool {
+  Ratio { give, get } = middle.ratio
+  five.has(middle)
+    and five.count(swap => swap.ratio.get * give < get * swap.ratio.give) <= 2
+    and five.count(swap => swap.ratio.get * give > get * swap.ratio.give) <= 2
+}
+
+// Each trade is kept twice, under (from, to) and flipped under (to, from).
+pub type Market { pairs: Map<(Text, Text), List<Swap>> = Map() }
+
+pub fn Market.new() -> Market { Market {} }
+
+// The trades between two goods, oldest first.
+pub fn Market.swaps(self, from_id: Str, to_id: Str) -> List<Swap> {
+  @pairs.get((from_id, to_id)) else []
+}
+
+// Trades have to be added in the order that they were agreed.
+pub fn Market.add(edit self, trade: Trade) {
+  ratio = Ratio { give: trade.amounts.offered, get: trade.amounts.wanted }
+  swap = Swap { number: trade.number, at: trade.at, ratio }
+  @pairs.get_or_insert((trade.offered_id, trade.wanted_id), []).push(swap)
+  @pairs.get_or_insert((trade.wanted_id, trade.offered_id), [])
+    .push(Swap { ..swap, ratio: ratio.flipped() })
+}
+
+fn Market.direct(self, from_id: Str, to_id: Str) -> Direct? {
+  swaps = try @pairs.get((from_id, to_id))
+  latest = try swaps.last()
+  Direct { setter: setter(swaps), latest, trade_count: swaps.size }
+}
+
+// What one unit of a good goes for in another, if there's anything to go by.
+pub fn Market.rate(self, from_id: Str, to_id: Str) -> Rate? {
+  if from_id == to_id { return none }
+  if @direct(from_id, to_id) is some(direct) { return :direct(direct) }
+  routes = @pairs.keys()
+    .filter(pair => pair.0 == from_id)
+    .filter_map(pair => @route(from_id, pair.1, to_id))
+  :estimate(try routes.max_by(route => route.support()))
+}
+
+fn Market.route(self, from_id: Str, via_id: Str, to_id: Str) -> Route? {
+  Route { via_id, first: try @direct(from_id, via_id), second: try @direct(via_id, to_id) }
+}
+
+// A route is only as good as its weaker half: first by how many trades are behind that, and then by
+// how recent they are. No two routes share a trade, so none tie, and both directions pick the same.
+fn Route.support(self) -> (Int, Int) {
+  (
+    min(min(@first.trade_count, @second.trade_count), window),
+    min(@first.latest.number, @second.latest.number),
+  )
+}
