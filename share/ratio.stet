@@ -1,6 +1,7 @@
 // Rates are kept as fractions of whole numbers, so that they compare exactly.
 
-pub type Count = Int where it >= 1
+// The largest is in an estimate, which multiplies two trades' amounts.
+pub type Count = Int where 1 <= it <= 999 * 999
 
 // `give` units of one good fetch `get` units of another.
 pub data Ratio { give: Count, get: Count }

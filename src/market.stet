@@ -27,13 +27,46 @@ pub fn Rate.ratio(self) -> Ratio {
 // Returns the trade that sets a pair's rate, given all of its trades with the oldest first.
 fn setter(swaps: [Swap]) -> Swap {
   require swaps.size > 0
-  claim if swaps.size < 5 { result == swaps[swaps.size - 1] }
-  claim if swaps.size >= 5 { is_middle(result, swaps[swaps.size - 5..]) }
+  claim sets_rate(result, swaps)
 
   if swaps.size < window { return swaps[swaps.size - 1] }
   var recent = swaps[swaps.size - window..].list()
-  recent.sort_with((a, b) => a.ratio.is_below(b.ratio))
+  proof ratios_can_be_sorted(recent)
+  recent.sort_with(fetches_less)
+  proof third_is_middle(recent)
   recent[window / 2]
+}
+
+fn fetches_less(a: Swap, b: Swap) -> Bool { a.ratio.is_below(b.ratio) }
+
+proof fn ratios_can_be_sorted(swaps: [Swap]) {
+  claim is_strict_weak_order(swaps, fetches_less)
+
+  prove every a in swaps {
+    every b in swaps {
+      every c in swaps {
+        not fetches_less(a, c) or fetches_less(a, b) or fetches_less(b, c)
+      }
+    }
+  } by {
+    lies_between(a.ratio, b.ratio, c.ratio)
+  }
+}
+
+proof fn lies_between(a: Ratio, b: Ratio, c: Ratio) {
+  claim if a.is_below(c) { a.is_below(b) or b.is_below(c) }
+}
+
+proof fn third_is_middle(five: [Swap]) {
+  require five.size == 5, five.sorted(fetches_less)
+  claim is_middle(five[2], five)
+
+  prove five == [five[0], five[1], five[2], five[3], five[4]]
+}
+
+// The brief's rule: the middle ratio of the last five trades, or the latest when there are fewer.
+spec fn sets_rate(swap: Swap, swaps: [Swap]) -> Bool {
+  if swaps.size < 5 { swaps.last() == swap } else { is_middle(swap, swaps[swaps.size - 5..]) }
 }
 
 // It's one of the five, and at most two of them lie on either side of it.
@@ -56,6 +89,24 @@ pub fn Market.swaps(self, from_id: Str, to_id: Str) -> List<Swap> {
 
 // Trades have to be added in the order that they were agreed.
 pub fn Market.add(edit self, trade: Trade) {
+  spec a = trade.offered_id
+  spec b = trade.wanted_id
+  spec amounts = trade.amounts
+  claim is_extended(@swaps(a, b), old @swaps(a, b), Ratio {
+    give: amounts.offered,
+    get: amounts.wanted,
+  })
+
+  claim is_extended(@swaps(b, a), old @swaps(b, a), Ratio {
+    give: amounts.wanted,
+    get: amounts.offered,
+  })
+
+  // A trade never moves the direct rate of any other pair.
+  claim every x: Text, y: Text {
+    (x, y) == (a, b) or (x, y) == (b, a) or @swaps(x, y) == (old self).swaps(x, y)
+  }
+
   ratio = Ratio { give: trade.amounts.offered, get: trade.amounts.wanted }
   swap = Swap { number: trade.number, at: trade.at, ratio }
   @pairs.get_or_insert((trade.offered_id, trade.wanted_id), []).push(swap)
@@ -63,7 +114,18 @@ pub fn Market.add(edit self, trade: Trade) {
     .push(Swap { ..swap, ratio: ratio.flipped() })
 }
 
+spec fn is_extended(after: [Swap], before: [Swap], ratio: Ratio) -> Bool {
+  after.last() is some(added) and added.ratio == ratio and after == before + [added]
+}
+
+spec fn Market.has_swapped(self, from_id: Str, to_id: Str) -> Bool {
+  not @swaps(from_id, to_id).is_empty()
+}
+
 fn Market.direct(self, from_id: Str, to_id: Str) -> Direct? {
+  claim (result is not none) == @has_swapped(from_id, to_id)
+  claim if result is some(direct) { sets_rate(direct.setter, @swaps(from_id, to_id)) }
+
   swaps = try @pairs.get((from_id, to_id))
   latest = try swaps.last()
   Direct { setter: setter(swaps), latest, trade_count: swaps.size }
@@ -71,6 +133,22 @@ fn Market.direct(self, from_id: Str, to_id: Str) -> Direct? {
 
 // What one unit of a good goes for in another, if there's anything to go by.
 pub fn Market.rate(self, from_id: Str, to_id: Str) -> Rate? {
+  claim if result is some(:direct(direct)) { sets_rate(direct.setter, @swaps(from_id, to_id)) }
+  claim if result is some(:estimate(route)) {
+    sets_rate(route.first.setter, @swaps(from_id, route.via_id))
+      and sets_rate(route.second.setter, @swaps(route.via_id, to_id))
+  }
+
+  // A guess never passes for a real rate, and never hides one.
+  claim if from_id != to_id { (result is some(:direct(_))) == @has_swapped(from_id, to_id) }
+
+  // There's an estimate whenever one could be made.
+  claim if result is none and from_id != to_id {
+    every via_id: Text {
+      not (@has_swapped(from_id, via_id) and @has_swapped(via_id, to_id))
+    }
+  }
+
   if from_id == to_id { return none }
   if @direct(from_id, to_id) is some(direct) { return :direct(direct) }
   routes = @pairs.keys()
