@@ -1,4 +1,5 @@
 // Rates are kept as fractions of whole numbers, so that they compare exactly.
+import ./amounts { Amount }
 
 // The largest is in an estimate, which multiplies two trades' amounts.
 pub type Count = Int where 1 <= it <= 999 * 999
@@ -16,3 +17,25 @@ pub fn Ratio.flipped(self) -> Ratio { Ratio { give: @get, get: @give } }
 pub fn Ratio.then(self, next: Ratio) -> Ratio {
   Ratio { give: @give * next.give, get: @get * next.get }
 }
+
+// What `amount` units fetch, to two decimals, or to two digits if that would lose them.
+pub fn Ratio.figure(self, amount: Amount = 1) -> Text {
+  var scale = 100, decimals = 2
+  while amount * @get * scale < 10 * @give {
+    scale *= 10
+    decimals += 1
+  }
+
+  rounded = (2 * amount * @get * scale + @give) / (2 * @give)
+  var fraction = rounded % scale
+  if fraction == 0 { return (rounded / scale).with_commas() }
+  while fraction % 10 == 0 {
+    fraction /= 10
+    decimals -= 1
+  }
+
+  "{(rounded / scale).with_commas()}.{fraction.zero_pad(decimals)}"
+}
+
+// How much one unit fetches. This is inexact, so it's only for drawing and for ordering a table.
+pub fn Ratio.value(self) -> F64 { F64(@get) / F64(@give) }

@@ -5,6 +5,7 @@
 
 :root {
   --radius: 0.75rem;
+  --estimate: light-dark(#0b6b74, #62d3dc);
   --font-heading: "Iowan Old Style", "Palatino Linotype", Palatino, Georgia, "Liberation Serif", serif;
 }
 

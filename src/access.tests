@@ -24,6 +24,7 @@ test "each route keeps users apart" with scenarios {
     :shared("/_calls/offers/board"),
     :shared("/_calls/offers/one"),
     :shared("/_calls/offers/post"),
+    :shared("/_calls/rates/*"),
     :shared("/_calls/trades/accept_offer"),
     :shared("/_calls/trades/ledger"),
     :shared("/_calls/trades/of_offer"),

@@ -8,6 +8,7 @@ import ./goods
 import ./haggles { Position }
 import ./main { play }
 import ./offers
+import ./trades
 
 // Plays a scene on a board that has the usual treats.
 pub fn play_stocked(scene: fn()) {
@@ -30,6 +31,18 @@ pub fn pair_named(viewer: TestClient, offered: Str, wanted: Str) -> Pair {
 pub fn post(poster: TestClient, give: Amount, offered: Str, get: Amount, wanted: Str) -> Text {
   pair = Seen.of(some(pair_named(poster, offered, wanted)))
   poster.send(Server.offers.post(pair, Amounts { offered: give, wanted: get }, "", :week))
+}
+
+// The poster offers these amounts, and the taker accepts them.
+pub fn trade(
+  poster: TestClient,
+  taker: TestClient,
+  give: Amount,
+  offered: Str,
+  get: Amount,
+  wanted: Str,
+) {
+  taker.send(Server.trades.accept_offer(post(poster, give, offered, get, wanted)))
 }
 
 // Where the viewer's first haggle on an offer stands now.

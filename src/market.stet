@@ -169,3 +169,14 @@ fn Route.support(self) -> (Int, Int) {
     min(@first.latest.number, @second.latest.number),
   )
 }
+
+// The direct rate after each of a pair's last `count` trades.
+pub fn Market.trend(self, from_id: Str, to_id: Str, count: Size) -> List<Ratio> {
+  swaps = @swaps(from_id, to_id)
+  var ratios = List<Ratio>()
+  for last in max(0, swaps.size - count)..swaps.size {
+    ratios.push(setter(swaps[..last + 1]).ratio)
+  }
+
+  ratios
+}

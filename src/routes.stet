@@ -7,6 +7,7 @@ import ./goods
 import ./haggles
 import ./offers
 import ./people
+import ./rates
 import ./reset
 import ./state { database }
 import ./trades
@@ -25,6 +26,7 @@ pub fn add(edit router: backend.Router) {
   haggles.add_routes(edit router)
   offers.add_routes(edit router)
   people.add_routes(edit router)
+  rates.add_routes(edit router)
   reset.add_routes(edit router)
   trades.add_routes(edit router)
   backend.add_sign_out(edit router, database)

@@ -9,6 +9,7 @@ import ./goods_screen
 import ./ledger_screen
 import ./offer_screen
 import ./people_screen
+import ./rates_screen
 import ./reset_screens
 import ./sign_in { SignInForm }
 

@@ -17,6 +17,9 @@ pub view Shell(children: view()) in Layout {
       <a class="brand" href="/"><img src="/icon.svg" alt=""/>"What Chocolate Goes For"</a>
       <nav>
         <a href="/" aria-current={current([""])}><Icon name={icons.pin}/>"Board"</a>
+        <a href="/rates" aria-current={current(["rates"])}>
+          <Icon name={icons.chart_line}/>"Rates"
+        </a>
         <a href="/ledger" aria-current={current(["ledger"])}>
           <Icon name={icons.book_open}/>"Ledger"
         </a>

@@ -1,0 +1,35 @@
+// A going rate, as the page is given it. It never comes without what it's based on.
+import ./amounts { Amount }
+import ./good { Good }
+import ./ratio { Ratio }
+
+// `:latest` has how many trades there have been, and `:estimate` the good that it goes through.
+pub type Basis = middle | latest(Int) | estimate(Good)
+
+// For an estimate, `last_traded` is that of its staler half.
+pub data Quote { from: Good, to: Good, ratio: Ratio, basis: Basis, last_traded: Moment }
+
+// As in "0.67 bags", or "≈ 0.67 bags" for an estimate.
+pub fn Quote.fetches(self, amount: Amount = 1) -> Text {
+  figure = @ratio.figure(amount)
+  unit = if figure == "1" { @to.details.unit } else { @to.details.units }
+  "{if @basis is :estimate(_) { "≈ " } else { "" }}{figure} {unit}"
+}
+
+pub fn Quote.flipped(self) -> Quote {
+  Quote { ..self, from: @to, to: @from, ratio: @ratio.flipped() }
+}
+
+// The same rate from the dearer good, since "3 bars for a bag" is easier to picture than 0.33 bags.
+pub fn Quote.from_dearer(self) -> Quote {
+  if @ratio.get < @ratio.give { @flipped() } else { copy self }
+}
+
+pub fn Basis.label(self) -> Text {
+  match self {
+    :middle => "Middle of the last 5 trades"
+    :latest(1) => "Only trade so far"
+    :latest(count) => "Latest of {count} trades"
+    :estimate(via) => "Estimate through {via.name()}"
+  }
+}

@@ -1,0 +1,66 @@
+// The going rates. They're worked out from the ledger each time, so they can't fall behind it.
+import server/backend { User }
+import ../share/good { Good }
+import ../share/quote { Basis, Quote }
+import ../share/ratio { Ratio }
+import ./goods
+import ./market { Market, Rate }
+import ./rows { Trade }
+import ./state { State }
+
+fn in_order(db: State) -> List<Trade> { db.trades.all_by(it => it.number).values() }
+
+pub fn current_market(db: State) -> Market {
+  var current = Market()
+  for trade in in_order(db) { current.add(trade) }
+  current
+}
+
+pub fn quote(db: State, current: Market, from: Good, to: Good) -> Quote? {
+  rate = try current.rate(from.id, to.id)
+  Quote { from, to, ratio: rate.ratio(), basis: basis(db, rate), last_traded: last_traded(rate) }
+}
+
+fn basis(db: State, rate: Rate) -> Basis {
+  claim if succeeds { (result is :estimate(_)) == (rate is :estimate(_)) }
+
+  match rate {
+    :direct(direct) if direct.trade_count < market.window => :latest(direct.trade_count)
+    :direct(_) => :middle
+    :estimate(route) => :estimate(goods.find(db, route.via_id))
+  }
+}
+
+fn last_traded(rate: Rate) -> Moment {
+  match rate {
+    :direct(direct) => direct.latest.at
+    :estimate(route) => min(route.first.latest.at, route.second.latest.at)
+  }
+}
+
+// What one good goes for in `other`. `trend` is its last few direct rates, oldest first.
+pub data Line { other: Good, quote: Quote?, trend: List<Ratio> }
+
+pub data Sheet { good: Good, lines: List<Line> }
+
+const trend_length = 12
+
+// A good's rates against all the others. With no id it's the most traded good, if there are any. A
+// retired good is listed only where it has a rate.
+export query sheet(_user: User, db: State, id: Text?) -> Sheet? {
+  good = if id is some(chosen) { goods.find(db, chosen) } else { try most_traded(db) }
+  current = current_market(db)
+  lines = goods.all(db).filter(other => other.id != good.id).map(other => Line {
+    other,
+    quote: quote(db, current, good, other),
+    trend: current.trend(good.id, other.id, trend_length),
+  })
+
+  Sheet { good, lines: lines.filter(line => line.quote is not none or not line.other.is_retired) }
+}
+
+fn most_traded(db: State) -> Good? {
+  trades = in_order(db)
+  listed = goods.all(db).filter(good => not good.is_retired)
+  listed.min_by(good => -trades.count(it => it.offered_id == good.id or it.wanted_id == good.id))
+}

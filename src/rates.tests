@@ -1,0 +1,93 @@
+import test_tabs { css }
+import server/scenarios { TestClient, becomes_true, kill, start, wait }
+import ./account { joined, signed_in }
+import ./haggles
+import ./helpers { counter, good_named, play_stocked, position, post, trade }
+import ./main { play }
+
+with scenarios
+
+// One trade a day. The last five of chocolate for coffee are at 2, 6, 4, 3 and 5 bars a bag, so the
+// middle one is neither the latest, the third nor the middle of all six.
+fn trade_for_a_while(ann: TestClient, bo: TestClient) {
+  for bars in [1, 2, 6, 4, 3] {
+    trade(ann, bo, bars, "chocolate", 1, "coffee")
+    wait(24h)
+  }
+
+  trade(bo, ann, 2, "coffee", 10, "chocolate")
+  wait(24h)
+  trade(ann, bo, 1, "coffee", 6, "tea")
+  wait(24h)
+  trade(ann, bo, 1, "chocolate", 3, "noodles")
+  wait(24h)
+  trade(bo, ann, 5, "noodles", 2, "chocolate")
+  wait(25h)
+}
+
+test "the rates screen says what the most traded good goes for, and on what basis" with test_tabs {
+  play_stocked(() => {
+    ann = joined("ann")
+    trade_for_a_while(ann, joined("bo"))
+    tab = ann.open_tab("/")
+    tab.click("Rates")
+    expect tab.is_visible("The going rate for chocolate") and tab.is_visible("1 bar goes for")
+    expect tab.texts(css("tbody tr"))[..4] == [
+      "☕ Coffee 0.25 bags 4 bars for 1 bag Middle of the last 5 trades 4 days ago",
+      "🍜 Noodles 2.5 cups Latest of 2 trades 1 day ago",
+      "🍵 Tea ≈ 1.5 boxes Estimate through coffee 4 days ago",
+      "🍪 Cookies No trades to go by",
+    ]
+
+    // The rate for noodles fell from 3 cups to 2.5.
+    expect tab.attribute(css(".sparkline[aria-label='From 3 to 2.5'] polyline"), "points")
+      == "0,0 80,20"
+
+    tab.click("Tea")
+    expect tab.texts(css("tbody tr"))[..3] == [
+      "🍫 Chocolate ≈ 0.67 bars ≈ 1.5 boxes for 1 bar Estimate through coffee 4 days ago",
+      "☕ Coffee 0.17 bags 6 boxes for 1 bag Only trade so far 3 days ago",
+      "🍪 Cookies No trades to go by",
+    ]
+  })
+}
+
+test "a rate moves only once both people agree, and then to the amounts they agreed"
+    with test_tabs {
+  play_stocked(() => {
+    (ann, bo) = (joined("ann"), joined("bo"))
+    trade(ann, bo, 1, "chocolate", 2, "tea")
+    id = post(ann, 1, "chocolate", 9, "tea")
+    counter(bo, id, 1, 4)
+    tab = joined("cy").open_tab("/rates")
+    expect tab.texts(css(".rate")) == ["2 boxes"]
+    ann.send(Server.haggles.accept(position(ann, id)))
+    expect becomes_true(5s, () => tab.texts(css(".rate")) == ["4 boxes"])
+
+    kill()
+    start([])
+    expect bo.open_tab("/rates").texts(css(".rate")) == ["4 boxes"]
+  })
+}
+
+test "a retired good keeps the rates that it has, and is otherwise left out" {
+  play_stocked(() => {
+    ann = joined("ann")
+    trade(ann, joined("bo"), 1, "chocolate", 2, "tea")
+    for name in ["tea", "honey"] {
+      signed_in("admin").send(Server.goods.set_retired(good_named(ann, name).id, true))
+    }
+
+    lines = (ann.send(Server.rates.sheet(none)) else never).lines
+    expect lines.map(line => line.other.name())
+      == ["coffee", "cookies", "hot sauce", "noodles", "tea", "wool socks"]
+  })
+}
+
+test "a new server has no rates" with test_tabs {
+  play(() => {
+    expect joined("ann")
+      .open_tab("/rates")
+      .is_visible("There are no goods yet, so there are no rates.")
+  })
+}
