@@ -33,3 +33,6 @@ pub fn Basis.label(self) -> Text {
     :estimate(via) => "Estimate through {via.name()}"
   }
 }
+
+// The going rate from `at` until the next point. `traded` is set if it's a trade of this very pair.
+pub data Point { at: Moment, rate: Ratio, is_estimate: Bool, traded: Ratio? }

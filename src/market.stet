@@ -1,5 +1,6 @@
 // Works out going rates from trades. It knows nothing of offers or counters, so they can't move
 // one.
+import ../share/quote { Point }
 import ../share/ratio { Ratio }
 import ./rows { Trade }
 
@@ -179,4 +180,26 @@ pub fn Market.trend(self, from_id: Str, to_id: Str, count: Size) -> List<Ratio> 
   }
 
   ratios
+}
+
+// Replays the trades, and gives a point for each one of this pair, and for each other that moved
+// its estimate.
+pub fn history(trades: [Trade], from_id: Str, to_id: Str) -> List<Point> {
+  var replay = Market(), points = List<Point>()
+  for trade in trades {
+    ends = [trade.offered_id, trade.wanted_id].count(id => id == from_id or id == to_id)
+    if ends == 0 { continue }
+    replay.add(trade)
+    rate = replay.rate(from_id, to_id) else continue
+    traded = if rate is :direct(direct) and ends == 2 { some(direct.latest.ratio) } else { none }
+    if traded is none and points.last()?.rate == rate.ratio() { continue }
+    points.push(Point {
+      at: trade.at,
+      rate: rate.ratio(),
+      is_estimate: rate is :estimate(_),
+      traded,
+    })
+  }
+
+  points
 }

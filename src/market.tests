@@ -144,3 +144,20 @@ test "every rate matches the model, and is the reverse of the opposite one" (
     }
   }
 }
+
+test "a pair's history has each rate that it has had, and ends on today's" {
+  deals: List<Deal> = [
+    (3, "chocolate", 1, "coffee"),
+    (1, "coffee", 6, "tea"),
+    (1, "honey", 9, "chocolate"),
+    (2, "chocolate", 1, "coffee"),
+    (5, "tea", 2, "chocolate"),
+    (9, "chocolate", 1, "coffee"),
+  ]
+
+  points = history(trades_of(deals), "chocolate", "tea")
+  expect points.map(point => point.rate.figure()) == ["2", "3", "2.5"]
+  expect points.map(point => point.is_estimate) == [true, true, false]
+  expect points.map(point => point.at) == [1, 3, 4].map(hour => Moment.epoch() + 1h * hour)
+  expect points.last()?.rate == market_of(deals).rate("chocolate", "tea")?.ratio()
+}

@@ -1,0 +1,93 @@
+// Lays out a chart of how a rate has moved. Places are in percent, from the top left corner.
+import ../../share/quote { Point }
+import ../../share/ratio { Ratio }
+
+pub table Span | label: Str   | length: Duration? {
+  week         | "Week"       | 168h
+  month        | "Month"      | 720h
+  season       | "3 months"   | 2_160h
+  all          | "All winter" | none
+}
+
+pub data Place { x: F64, y: F64 }
+pub data Dot { place: Place, at: Moment, ratio: Ratio }
+pub data Tick { y: F64, value: F64 }
+
+// `estimated` and `direct` are the two parts of one line. A pair never goes back to an estimate.
+pub data Chart {
+  start: Moment,
+  end: Moment,
+  ticks: List<Tick>,
+  estimated: List<Place>,
+  direct: List<Place>,
+  dots: List<Dot>,
+}
+
+// A stretch of time over which the rate didn't change.
+data Stretch { from: Moment, to: Moment, point: Point }
+
+// Returns none if there are no points.
+pub fn lay_out(points: [Point], span: Span, now: Moment) -> Chart? {
+  all = stretches(points, now)
+  (first, end) = ((try all.first()).from, (try all.last()).to)
+  start = min(if span.length is some(length) { max(first, end - length) } else { first }, end - 1m)
+  shown = all.filter(stretch => stretch.to >= start)
+  trades = shown.filter(stretch => stretch.from >= start and stretch.point.traded is not none)
+
+  ratios = shown.map(it => it.point.rate) + trades.filter_map(it => it.point.traded)
+  values = tick_values(try ratios.map(ratio => ratio.value()).max())
+  frame = Frame { start, end, top: try values.last() }
+  Chart {
+    start,
+    end,
+    ticks: values.map(value => Tick { y: frame.place(start, value).y, value }),
+    estimated: frame.line(shown.filter(it => it.point.is_estimate)),
+    direct: frame.line(shown.filter(it => not it.point.is_estimate)),
+    dots: trades.filter_map(it => it.point.traded.map(ratio => {
+      Dot { place: frame.place(it.from, ratio.value()), at: it.point.at, ratio }
+    })),
+  }
+}
+
+// The points are in the order that trades were agreed. If a clock has been set back, a point is
+// drawn at the time of the one before, so that the line doesn't double back.
+fn stretches(points: [Point], now: Moment) -> List<Stretch> {
+  var all = List<Stretch>(), from = points.first()?.at else now
+  for i, point in points {
+    to = max(from, points.get(i + 1)?.at else now)
+    all.push(Stretch { from, to, point })
+    from = to
+  }
+
+  all
+}
+
+// Round numbers, from 0 to just above `highest`.
+fn tick_values(highest: F64) -> List<F64> {
+  power = F64(10).pow((highest / 5.0).log10().floor())
+  step =
+    [1.0, 2.0, 5.0].map(it => it * power).first_where(it => it * 5.0 > highest) else (10.0 * power)
+  count = (highest / step + 1e-9).to_int_clamped(0, 5) + 2
+  List.filled_by(count, i => F64(i) * step)
+}
+
+data Frame { start: Moment, end: Moment, top: F64 }
+
+fn Frame.place(self, at: Moment, value: F64) -> Place {
+  Place {
+    x: 100.0 * F64((max(at, @start) - @start).ms()) / F64((@end - @start).ms()),
+    y: 100.0 - 100.0 * value / @top,
+  }
+}
+
+fn Frame.line(self, shown: [Stretch]) -> List<Place> {
+  shown.flat_map(it => [
+    @place(it.from, it.point.rate.value()),
+    @place(it.to, it.point.rate.value()),
+  ])
+}
+
+// As an SVG polyline takes them.
+pub fn points_text(places: [Place]) -> Text {
+  places.map(place => "{place.x.to_fixed(1)},{place.y.to_fixed(1)}").join(" ")
+}

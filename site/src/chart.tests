@@ -1,0 +1,50 @@
+import ../../share/amounts { Amount }
+
+fn day(number: Int) -> Moment { Moment.epoch() + 24h * number }
+
+fn traded(on_day: Int, rate: Amount, at_ratio: Amount) -> Point {
+  Point {
+    at: day(on_day),
+    rate: Ratio { give: 1, get: rate },
+    is_estimate: false,
+    traded: Ratio { give: 1, get: at_ratio },
+  }
+}
+
+fn estimated(on_day: Int, rate: Amount) -> Point {
+  Point { ..traded(on_day, rate, rate), is_estimate: true, traded: none }
+}
+
+fn dots_text(chart: Chart) -> Text { points_text(chart.dots.map(dot => dot.place)) }
+
+test "the line steps at each point, runs on to now, and keeps its estimated part apart" {
+  chart = lay_out([estimated(0, 1), traded(2, 2, 2), traded(5, 3, 4)], :all, day(10)) else never
+  expect chart.ticks.map(tick => tick.value) == [0.0, 1.0, 2.0, 3.0, 4.0, 5.0]
+  expect points_text(chart.estimated) == "0.0,80.0 20.0,80.0"
+  expect points_text(chart.direct) == "20.0,60.0 50.0,60.0 50.0,40.0 100.0,40.0"
+  expect dots_text(chart) == "20.0,60.0 50.0,20.0"
+}
+
+test "a shorter span begins at the rate that held then, and leaves out earlier trades" {
+  chart =
+    lay_out([traded(0, 900, 900), traded(1, 2, 800), traded(25, 4, 4)], :week, day(30)) else never
+  expect chart.start == day(23)
+  expect points_text(chart.direct) == "0.0,60.0 28.6,60.0 28.6,20.0 100.0,20.0"
+  expect dots_text(chart) == "28.6,20.0"
+}
+
+test "there's no chart without a point" { expect lay_out([], :all, day(0)) is none }
+
+type Day = Int where 0 <= it <= 400
+
+test "all is drawn inside the frame and from left to right, whatever the clocks said" (
+  drawn: List<(Day, Ratio, Ratio)>,
+  span: Span,
+  today: Day,
+) {
+  points = drawn.map(it => Point { at: day(it.0), rate: it.1, is_estimate: false, traded: it.2 })
+  chart = lay_out(points, span, day(today)) else return
+  places = chart.direct + chart.dots.map(dot => dot.place)
+  expect places.all(place => 0.0 <= place.x <= 100.0 and 0.0 < place.y < 100.0)
+  for i in 1..chart.direct.size { expect chart.direct[i - 1].x <= chart.direct[i].x }
+}
