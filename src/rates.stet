@@ -1,10 +1,10 @@
 // The going rates. They're worked out from the ledger each time, so they can't fall behind it.
 import server/backend { User }
 import ../share/good { Good }
-import ../share/quote { Basis, Quote }
+import ../share/quote { Basis, Point, Quote }
 import ../share/ratio { Ratio }
 import ./goods
-import ./market { Market, Rate }
+import ./market { Market, Rate, Swap }
 import ./rows { Trade }
 import ./state { State }
 
@@ -63,4 +63,41 @@ fn most_traded(db: State) -> Good? {
   trades = in_order(db)
   listed = goods.all(db).filter(good => not good.is_retired)
   listed.min_by(good => -trades.count(it => it.offered_id == good.id or it.wanted_id == good.id))
+}
+
+// One of a pair's last trades, and whether it's the one that sets the rate.
+pub data Evidence { key number: Int, at: Moment, ratio: Ratio, sets_rate: Bool }
+
+// A direct rate has `recent` trades, newest first. An estimate has its two `halves` instead.
+pub data Story {
+  from: Good,
+  to: Good,
+  quote: Quote?,
+  points: List<Point>,
+  recent: List<Evidence> = [],
+  halves: List<Quote> = [],
+}
+
+// A pair's rate, how it's worked out and how it has moved.
+export query story(_user: User, db: State, from_id: Text, to_id: Text) -> Story {
+  (from, to) = (goods.find(db, from_id), goods.find(db, to_id))
+  current = current_market(db)
+  points = market.history(in_order(db), from_id, to_id)
+  var story = Story { from, to, quote: quote(db, current, from, to), points }
+  match current.rate(from_id, to_id) {
+    some(:direct(direct)) => story.recent = evidence(current.swaps(from_id, to_id), direct.setter)
+    some(:estimate(route)) => {
+      via = goods.find(db, route.via_id)
+      story.halves = [(from, via), (via, to)].filter_map(((a, b)) => quote(db, current, a, b))
+    }
+    none => {}
+  }
+
+  story
+}
+
+fn evidence(swaps: [Swap], setter: Swap) -> List<Evidence> {
+  swaps[max(0, swaps.size - market.window)..].reversed().map(swap => {
+    Evidence { number: swap.number, at: swap.at, ratio: swap.ratio, sets_rate: swap == setter }
+  })
 }

@@ -91,3 +91,59 @@ test "a new server has no rates" with test_tabs {
       .is_visible("There are no goods yet, so there are no rates.")
   })
 }
+
+test "a pair's screen shows the five trades behind its rate, and charts them all" with test_tabs {
+  play_stocked(() => {
+    ann = joined("ann")
+    trade_for_a_while(ann, joined("bo"))
+    tab = ann.open_tab("/rates")
+    tab.click("☕ Coffee")
+    expect tab.texts(css(".headline"))
+      == ["🍫 1 bar of chocolate goes for 0.25 bags of coffee Middle of the last 5 trades"]
+    tab.click("Coffee in chocolate")
+    expect tab.texts(css(".headline"))
+      == ["☕ 1 bag of coffee goes for 4 bars of chocolate Middle of the last 5 trades"]
+    expect tab.texts(css("aside li")) == [
+      "2 bags for 10 bars 5 each, on Mar 6",
+      "1 bag for 3 bars 3 each, on Mar 5",
+      "1 bag for 4 bars 4 each, on Mar 4 Sets the rate",
+      "1 bag for 6 bars 6 each, on Mar 3",
+      "1 bag for 2 bars 2 each, on Mar 2",
+    ]
+
+    // The rate was 1, 2, 6, 4, 3 and 4, on a scale of 8. A day is 24 of the chart's 217 hours.
+    expect tab.texts(css(".tick")) == ["0", "2", "4", "6", "8"]
+    expect tab.attribute(css(".direct"), "points")
+      == "0.0,87.5 11.1,87.5 11.1,75.0 22.1,75.0 22.1,25.0 33.2,25.0 33.2,50.0 44.2,50.0 44.2,62.5 55.3,62.5 55.3,50.0 100.0,50.0"
+    expect tab.texts(css(".dates span")) == ["Mar 1", "Mar 4", "Mar 7", "Mar 10"]
+    expect tab.texts(css(".legend li")) == ["Going rate", "Trade"] and tab.count(css(".dot")) == 6
+    expect tab.attribute(css(".dot[aria-label='2 bags for 10 bars, on Mar 6']"), "style")
+      == "left: 55.3%; top: 37.5%;"
+
+    tab.click("Week")
+    expect tab.count(css(".dot")) == 3
+  })
+}
+
+test "an estimate's screen says so in its headline and its chart, and shows its halves"
+    with test_tabs {
+  play_stocked(() => {
+    ann = joined("ann")
+    trade_for_a_while(ann, joined("bo"))
+    tab = ann.open_tab("/rates")
+    tab.click("🍵 Tea")
+    expect tab.texts(css(".headline"))
+      == ["🍫 1 bar of chocolate goes for ≈ 1.5 boxes of tea Estimate through coffee"]
+    expect tab.texts(css("aside li")) == [
+      "1 bar of chocolate for 0.25 bags of coffee Middle of the last 5 trades",
+      "1 bag of coffee for 6 boxes of tea Only trade so far",
+    ]
+    expect tab.texts(css(".legend li")) == ["Estimate"]
+    expect tab.attribute(css(".estimated"), "points") == "0.0,25.0 100.0,25.0"
+    expect tab.attribute(css(".direct"), "points") == ""
+
+    tab.back()
+    tab.click("🍪 Cookies")
+    expect tab.has_text(css("main"), "no other good links them")
+  })
+}

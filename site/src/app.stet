@@ -8,6 +8,7 @@ import ./board_screen
 import ./goods_screen
 import ./ledger_screen
 import ./offer_screen
+import ./pair_screen
 import ./people_screen
 import ./rates_screen
 import ./reset_screens

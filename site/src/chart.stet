@@ -6,7 +6,7 @@ pub table Span | label: Str   | length: Duration? {
   week         | "Week"       | 168h
   month        | "Month"      | 720h
   season       | "3 months"   | 2_160h
-  all          | "All winter" | none
+  winter       | "All winter" | none
 }
 
 pub data Place { x: F64, y: F64 }

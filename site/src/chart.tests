@@ -18,7 +18,7 @@ fn estimated(on_day: Int, rate: Amount) -> Point {
 fn dots_text(chart: Chart) -> Text { points_text(chart.dots.map(dot => dot.place)) }
 
 test "the line steps at each point, runs on to now, and keeps its estimated part apart" {
-  chart = lay_out([estimated(0, 1), traded(2, 2, 2), traded(5, 3, 4)], :all, day(10)) else never
+  chart = lay_out([estimated(0, 1), traded(2, 2, 2), traded(5, 3, 4)], :winter, day(10)) else never
   expect chart.ticks.map(tick => tick.value) == [0.0, 1.0, 2.0, 3.0, 4.0, 5.0]
   expect points_text(chart.estimated) == "0.0,80.0 20.0,80.0"
   expect points_text(chart.direct) == "20.0,60.0 50.0,60.0 50.0,40.0 100.0,40.0"
@@ -33,7 +33,7 @@ test "a shorter span begins at the rate that held then, and leaves out earlier t
   expect dots_text(chart) == "28.6,20.0"
 }
 
-test "there's no chart without a point" { expect lay_out([], :all, day(0)) is none }
+test "there's no chart without a point" { expect lay_out([], :winter, day(0)) is none }
 
 type Day = Int where 0 <= it <= 400
 

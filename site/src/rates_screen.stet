@@ -70,7 +70,9 @@ view RateTable(sheet: Sheet) {
     view cell(row, field) {
       line = sheet.lines.first_where(it => it.other.id == row.id) else return
       if field == "name" {
-        <span class="good">"{line.other.emoji()} {row.name}"</span>
+        <a class="row-link good" href="/rates/{sheet.good.id}/{row.id}">
+          "{line.other.emoji()} {row.name}"
+        </a>
       } else {
         <RateCell line={line} field={field}/>
       }
