@@ -1,5 +1,5 @@
 // A going rate, as the page is given it. It never comes without what it's based on.
-import ./amounts { Amount }
+import ./amounts { Amount, Amounts }
 import ./good { Good }
 import ./ratio { Ratio }
 
@@ -36,3 +36,14 @@ pub fn Basis.label(self) -> Text {
 
 // The going rate from `at` until the next point. `traded` is set if it's a trade of this very pair.
 pub data Point { at: Moment, rate: Ratio, is_estimate: Bool, traded: Ratio? }
+
+// Who does better than the going rate out of some amounts.
+pub type Lean = poster | even | taker
+
+// This quote has to be from the offered good to the wanted one. Within a tenth of it counts as
+// even.
+pub fn Quote.lean(self, amounts: Amounts) -> Lean {
+  (asked, going) = (amounts.wanted * @ratio.give, amounts.offered * @ratio.get)
+  if 10 * asked > 11 * going { return :poster }
+  if 10 * going > 11 * asked { :taker } else { :even }
+}

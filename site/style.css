@@ -5,6 +5,10 @@
 
 :root {
   --radius: 0.75rem;
+  --aurora:
+    radial-gradient(60% 70% at 20% 0%, #2fd6a344, transparent),
+    radial-gradient(50% 80% at 80% 10%, #7a5cff3a, transparent),
+    linear-gradient(#071226, #10294a);
   --estimate: light-dark(#0b6b74, #62d3dc);
   --font-heading: "Iowan Old Style", "Palatino Linotype", Palatino, Georgia, "Liberation Serif", serif;
 }
@@ -21,10 +25,7 @@ h1 { font-size: 2rem }
   place-items: center;
   min-height: 100dvh;
   padding: 1rem;
-  background:
-    radial-gradient(70% 45% at 25% 10%, #2fd6a355, transparent),
-    radial-gradient(60% 50% at 80% 25%, #7a5cff44, transparent),
-    linear-gradient(#071226, #10294a);
+  background: var(--aurora);
 }
 
 .sign-in { width: 100%; max-width: 26rem; margin-inline: auto }

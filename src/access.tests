@@ -6,10 +6,11 @@ import ../share/amounts { Amounts }
 import ../share/good { Details }
 import ./account { joined, signed_in }
 import ./haggles
-import ./helpers { counter, play_stocked, position, post }
+import ./helpers { counter, pair_named, play_stocked, position, post }
 import ./main { play }
 import ./people { invited }
 import ./goods
+import ./rates
 
 // This fails if a user can see or change what's another's, or use what's only for staff. It finds
 // each export by itself, so keep it when you replace the example. If the app is meant to share
@@ -57,6 +58,11 @@ test "nobody else can tell that there's a haggle, even an admin" with scenarios 
       outsiders: [cy, signed_in("admin"), anonymous()],
       () => bo.post_call(asking),
     )
+
+    // These two take too many pairs of ids for the test to try them all by itself.
+    pair = pair_named(cy, "chocolate", "coffee")
+    expect cy.send(Server.rates.between(pair.offered.id, pair.wanted.id)) is none
+    expect cy.send(Server.rates.story(pair.offered.id, pair.wanted.id)).points.is_empty()
   })
 }
 

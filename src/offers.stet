@@ -3,10 +3,13 @@ import calls { Seen }
 import server/backend { Now, Tx, User }
 import ../share/amounts { Amounts, Note }
 import ../share/good { Good, Pair }
+import ../share/quote { Quote }
 import ../share/term { Term }
 import ./access { Status }
 import ./account
 import ./goods
+import ./market { Market }
+import ./rates
 import ./rows
 import ./state { State }
 
@@ -15,6 +18,7 @@ pub data Offer {
   poster: Text,
   goods: Pair,
   amounts: Amounts,
+  going: Quote?,  // from the offered good to the wanted one
   note: Text,
   posted_at: Moment,
   closes_at: Moment,
@@ -23,14 +27,16 @@ pub data Offer {
   may_withdraw: Bool,
 }
 
-pub fn shown(db: State, user: User, id: Str, now: Moment) -> Offer {
+pub fn shown(db: State, current: Market, user: User, id: Str, now: Moment) -> Offer {
   saved = access.offer(db, id)
   status = access.status(db, id, saved, now)
+  pair = goods.pair(db, saved.offered_id, saved.wanted_id)
   Offer {
     id,
     poster: account.name_of(db, saved.poster_id),
-    goods: goods.pair(db, saved.offered_id, saved.wanted_id),
+    goods: pair,
     amounts: saved.amounts,
+    going: rates.quote(db, current, pair.offered, pair.wanted),
     note: saved.note,
     posted_at: saved.posted_at,
     closes_at: saved.closes_at,
@@ -43,10 +49,13 @@ pub fn shown(db: State, user: User, id: Str, now: Moment) -> Offer {
 // The open offers, newest first.
 export query board(user: User, db: State, now: Now) -> List<Offer> {
   ids = db.offers.all_by(it => it.closing).from(now).keys().sorted().reversed()
-  ids.map(id => shown(db, user, id, now)).filter(offer => offer.status is :open)
+  current = rates.current_market(db)
+  ids.map(id => shown(db, current, user, id, now)).filter(offer => offer.status is :open)
 }
 
-export query one(user: User, db: State, now: Now, id: Text) -> Offer { shown(db, user, id, now) }
+export query one(user: User, db: State, now: Now, id: Text) -> Offer {
+  shown(db, rates.current_market(db), user, id, now)
+}
 
 // A steward can change a good's unit until it's first offered, so this takes the goods as the
 // poster saw them, and not just their ids.

@@ -38,6 +38,11 @@ fn last_traded(rate: Rate) -> Moment {
   }
 }
 
+export query between(_user: User, db: State, from_id: Text, to_id: Text) -> Quote? {
+  if not (db.goods.has(from_id) and db.goods.has(to_id)) { return none }
+  quote(db, current_market(db), goods.find(db, from_id), goods.find(db, to_id))
+}
+
 // What one good goes for in `other`. `trend` is its last few direct rates, oldest first.
 pub data Line { other: Good, quote: Quote?, trend: List<Ratio> }
 

@@ -147,3 +147,47 @@ test "an estimate's screen says so in its headline and its chart, and shows its 
     expect tab.has_text(css("main"), "no other good links them")
   })
 }
+
+test "the board heads with the freshest rates, and sets each offer beside its own" with test_tabs {
+  play_stocked(() => {
+    (ann, bo) = (joined("ann"), joined("bo"))
+    trade_for_a_while(ann, bo)
+    _ = post(ann, 1, "honey", 1, "tea")
+    _ = post(ann, 3, "tea", 2, "chocolate")
+    _ = post(ann, 5, "chocolate", 1, "coffee")
+    tab = bo.open_tab("/")
+    expect tab.texts(css(".ticker a")) == [
+      "🍫 1 bar of chocolate goes for",
+      "2.5 cups of noodles 🍜 Latest of 2 trades",
+      "0.25 bags of coffee ☕ Middle of the last 5 trades",
+      "≈ 1.5 boxes of tea 🍵 Estimate through coffee",
+    ]
+    expect tab.texts(css(".rate-note")) == [
+      "1 bag goes for 4 bars Middle of the last 5 trades In your favor",
+      "1 bar goes for ≈ 1.5 boxes Estimate through coffee About even",
+      "No going rate yet. This trade would set it.",
+    ]
+    expect ann.open_tab("/").texts(css(".rate-note .badge")) == ["In their favor", "About even"]
+  })
+}
+
+test "an offer or a counter is weighed against the rate as it's typed" with test_tabs {
+  play_stocked(() => {
+    (ann, bo) = (joined("ann"), joined("bo"))
+    trade(ann, bo, 3, "chocolate", 1, "coffee")
+    posting = ann.open_tab("/")
+    posting.click("Post an offer")
+    posting.type("You give: good", "🍫 bar of chocolate")
+    posting.type("You want: good", "☕ bag of coffee")
+    expect posting.texts(css("dialog .rate-note"))
+      == ["1 bag goes for 3 bars Only trade so far In your favor"]
+    posting.type("You give: amount", "3")
+    expect posting.is_visible("About even")
+
+    countering = bo.open_tab("/offers/{post(ann, 3, "chocolate", 1, "coffee")}")
+    countering.type("You give", "2")
+    expect countering.texts(css("form .badge")) == ["In their favor"]
+    countering.type("You get", "9")
+    expect countering.texts(css("form .badge")) == ["In your favor"]
+  })
+}

@@ -2,19 +2,23 @@
 import icons { Icon }
 import ../../src/goods
 import ../../src/offers
+import ../../src/rates
 import ./offer_buttons { AcceptButton, WithdrawButton }
 import ./offer_card { OfferCard, summary }
 import ./offer_form { OfferForm }
 import ./shell { Shell }
+import ./ticker { Ticker }
 
 // `good` is the id of the good that the board is narrowed to, if any.
 view BoardScreen(edit good: Text = "") at "/" in Shell {
   live goods = await Server.goods.list()
   live open = await Server.offers.board()
+  live sheet = await Server.rates.sheet(none)
   live shown = @open.filter(offer => @good == "" or offer.goods.has(@good))
   live can_post = @goods.count(it => not it.is_retired) >= 2
   var is_posting = false
 
+  if @sheet is some(found) { <Ticker sheet={found}/> }
   <header>
     <hgroup>
       <h1>"The board"</h1>

@@ -7,6 +7,7 @@ import ../../src/haggles { Haggle, Move, Turn }
 import ../../src/offers { Offer }
 import ./layout { Field }
 import ./offer_buttons { celebrate, confirm_trade, from_my_side }
+import ./rate_note { RateNote }
 
 pub view HaggleCard(offer: Offer, haggle: Haggle) {
   live decision = calls.deciding_on(haggle.position)
@@ -60,6 +61,9 @@ pub view HaggleCard(offer: Offer, haggle: Haggle) {
         }
       </CounterForm>
     } else {
+      if haggle.position.standing is some(amounts) {
+        <RateNote going={offer.going} amounts={amounts} is_poster={offer.is_mine}/>
+      }
       <div class="row">
         if haggle.turn is :mine and haggle.position.standing is some(amounts) {
           <button class="primary" on.click={accept(amounts)}>"Accept these amounts"</button>
@@ -121,6 +125,11 @@ view CounterForm(offer: Offer, start: Amounts, on.send: (Amounts, Note), childre
         />
       }
     </div>
+    <RateNote
+      going={offer.going}
+      amounts={Amounts.of_both(@offered, @wanted)}
+      is_poster={offer.is_mine}
+    />
     <Field label="Note" name="note" placeholder="Optional"/>
     <footer>
       <small class="muted">"If they accept, it's a trade."</small>

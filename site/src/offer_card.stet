@@ -4,6 +4,7 @@ import icons { Icon }
 import widgets/relative_time { RelativeTime }
 import ../../share/good { Good }
 import ../../src/offers { Offer }
+import ./rate_note { RateNote }
 
 // `children` are the buttons.
 pub view OfferCard(offer: Offer, children: view()) {
@@ -36,6 +37,9 @@ pub view OfferCard(offer: Offer, children: view()) {
       />
     </div>
     if not offer.note.is_blank() { <p class="note">"“{offer.note.trim()}”"</p> }
+    if offer.status is :open {
+      <RateNote going={offer.going} amounts={offer.amounts} is_poster={offer.is_mine}/>
+    }
     <footer class="row">children()</footer>
   </article>
 }

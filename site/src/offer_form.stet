@@ -6,7 +6,9 @@ import ../../share/amounts { Amount, Amounts, Note }
 import ../../share/good { Good, Pair }
 import ../../share/term { Term }
 import ../../src/offers
+import ../../src/rates
 import ./layout { Field }
+import ./rate_note { RateNote }
 
 pub view OfferForm(goods: List<Good>, on.close) {
   var offered_id = ""
@@ -14,6 +16,7 @@ pub view OfferForm(goods: List<Good>, on.close) {
   var offered_amount: Amount? = 1
   var wanted_amount: Amount? = 1
   live pair = pair_of(goods, @offered_id, @wanted_id)
+  live going = Server.rates.between(@offered_id, @wanted_id)
   live decision = calls.deciding_on(@pair)
 
   action post(amounts: Amounts, note: Note, term: Term) {
@@ -41,6 +44,13 @@ pub view OfferForm(goods: List<Good>, on.close) {
         id={edit @wanted_id}
         amount={edit @wanted_amount}
       />
+      if @pair is not none and @offered_id != @wanted_id and @going is some(found) {
+        <RateNote
+          going={found}
+          amounts={Amounts.of_both(@offered_amount, @wanted_amount)}
+          is_poster={true}
+        />
+      }
       <Field label="Note" name="note" placeholder="Dark, 70%, still in the wrapper"/>
       <label>
         "Open for"
