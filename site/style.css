@@ -58,3 +58,7 @@ fieldset[name=code] { display: contents }
   .with-aside { grid-template-columns: minmax(0, 1fr) 21rem }
   .with-aside.aside-first { grid-template-columns: 23rem minmax(0, 1fr) }
 }
+
+/* Whatever is waiting on this person. */
+.to-do { min-width: 1.25rem; padding-inline: 0.35rem; border-radius: 1rem; background: var(--primary); color: var(--primary-foreground); font-size: 0.75rem; font-weight: 700; line-height: 1.25rem; text-align: center }
+.button.attention { background: color-mix(in srgb, #f5b83d 35%, var(--card)) }

@@ -4,7 +4,7 @@ import calls
 import server/backend { User }
 import server/private_rows
 import ./roles { Role }
-import ./rows { Haggle, Move, Offer }
+import ./rows { Haggle, Move, Offer, Trade }
 import ./state { State }
 
 // ## Offers
@@ -98,3 +98,31 @@ pub fn offer_to_haggle(db: State, user: User, offer_id: Str, taker_id: Str, now:
 }
 
 pub fn is_own(user: User, move: Move) -> Bool { move.by_id == user.id }
+
+// The ids of the offers that the user has posted or countered, newest first.
+pub fn own_offer_ids(db: State, user: User) -> List<Text> {
+  posted = db.offers.all_with_key(it => it.poster, user.id).keys()
+  countered = db.haggles.all_with_key(it => it.taker, user.id).keys().map(key => key.0)
+  (posted + countered).sorted().reversed()
+}
+
+// ## Trades
+// The whole crew may read every trade. Whether someone has ticked off their half is only for them.
+
+// The trades that the user is in, each with its offer's id, newest first.
+pub fn own_trades(db: State, user: User) -> List<(Text, Trade)> {
+  db.trades.all_with_key(it => it.person, user.id).to_list().sorted_by(row => -row.1.number)
+}
+
+pub fn is_in_trade(user: User, trade: Trade) -> Bool {
+  trade.poster_id == user.id or trade.taker_id == user.id
+}
+
+// The key under which the user ticks off their half of a trade.
+pub fn handover_key(db: State, user: User, offer_id: Str) -> (Text, Text) {
+  if db.trades.get(offer_id) is some(trade) and is_in_trade(user, trade) {
+    return (user.id, offer_id)
+  }
+
+  fail calls.not_found("That isn't one of your trades.")
+}

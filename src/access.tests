@@ -26,6 +26,7 @@ test "each route keeps users apart" with scenarios {
     :shared("/_calls/offers/one"),
     :shared("/_calls/offers/post"),
     :shared("/_calls/rates/*"),
+    :shared_reply("/_calls/swaps/mine"),  // Each offer in it has the crew's going rate.
     :shared("/_calls/trades/accept_offer"),
     :shared("/_calls/trades/ledger"),
     :shared("/_calls/trades/of_offer"),

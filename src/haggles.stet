@@ -62,6 +62,12 @@ export query on_offer(user: User, db: State, now: Now, id: Text) -> List<Haggle>
   access.takers(db, user, id).map(taker_id => shown(db, user, id, taker_id, now))
 }
 
+// Whose turn it is in each haggle on an offer that the user is in.
+pub fn turns(db: State, user: User, offer_id: Str) -> List<Turn> {
+  access.takers(db, user, offer_id)
+    .map(taker_id => turn(user, access.haggle(db, user, offer_id, taker_id)))
+}
+
 // Returns the offer and the haggle, if the user may move and has seen the latest move.
 fn up_to_date(
   db: State,

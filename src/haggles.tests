@@ -150,9 +150,9 @@ test "two people haggle to a trade, and each reads the amounts from their own si
     poster = joined("ann")
     _ = post(poster, 3, "chocolate", 1, "coffee")
     (ann, bo) = (poster.open_tab("/"), joined("bo").open_tab("/"))
-    ann.click("Counters to ann's 3 bars of chocolate for 1 bag of coffee")
+    ann.click("Open: ann's 3 bars of chocolate for 1 bag of coffee")
     expect ann.has_text(css("main"), "Nobody has countered yet")
-    bo.click("Counter ann's 3 bars of chocolate for 1 bag of coffee")
+    bo.click("Counter: ann's 3 bars of chocolate for 1 bag of coffee")
     bo.click("Send counter")
     expect bo.is_visible("They've already agreed to those amounts, so you can just accept.")
     bo.type("You get", "5")

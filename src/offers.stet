@@ -8,6 +8,7 @@ import ../share/term { Term }
 import ./access { Status }
 import ./account
 import ./goods
+import ./haggles { Turn }
 import ./market { Market }
 import ./rates
 import ./rows
@@ -25,6 +26,7 @@ pub data Offer {
   status: Status,
   is_mine: Bool,
   may_withdraw: Bool,
+  turns: List<Turn>,  // for each of its haggles that this person is in, while it's open
 }
 
 pub fn shown(db: State, current: Market, user: User, id: Str, now: Moment) -> Offer {
@@ -43,6 +45,7 @@ pub fn shown(db: State, current: Market, user: User, id: Str, now: Moment) -> Of
     status,
     is_mine: access.is_poster(user, saved),
     may_withdraw: status is :open and access.may_withdraw(user, saved),
+    turns: if status is :open { haggles.turns(db, user, id) } else { [] },
   }
 }
 

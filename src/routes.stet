@@ -10,6 +10,7 @@ import ./people
 import ./rates
 import ./reset
 import ./state { database }
+import ./swaps
 import ./trades
 
 // To keep one user from filling the server, add `calls_per_tenant` (`stet doc OVERLOAD`).
@@ -28,6 +29,7 @@ pub fn add(edit router: backend.Router) {
   people.add_routes(edit router)
   rates.add_routes(edit router)
   reset.add_routes(edit router)
+  swaps.add_routes(edit router)
   trades.add_routes(edit router)
   backend.add_sign_out(edit router, database)
   router.background(() => account_mail.send_codes(database))

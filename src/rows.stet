@@ -1,6 +1,7 @@
 // The rows that the server saves, and their indexes. The page has its own types, so nothing that's
 // added here reaches a browser by accident.
 import unicode
+import server/private_rows { Private }
 import server/store
 import ../share/amounts { Amounts, Note, Step }
 import ../share/good { Details }
@@ -48,6 +49,12 @@ pub data Move { by_id: Text, step: Step, note: Note, at: Moment }
 // binds anyone.
 pub data Haggle { latest: Move, earlier: List<Move> = [] }
 
+pub data HaggleIndexes { taker: store.Index<Text> }
+
+pub HaggleIndexes is store.Indexes<(Text, Text), Private<Haggle>> {
+  fn add_keys(edit self, _key: (Text, Text), stored: Private<Haggle>) { @taker.add(stored.owner) }
+}
+
 // `number` counts the trades from 1, in the order that they were agreed. The rates go by that and
 // not by `at`, since a station's clock can be set back.
 pub data Trade {
@@ -60,8 +67,12 @@ pub data Trade {
   at: Moment,
 } where poster_id != taker_id and offered_id != wanted_id
 
-pub data TradeIndexes { number: store.Index<Int> }
+pub data TradeIndexes { number: store.Index<Int>, person: store.Index<Text> }
 
 pub TradeIndexes is store.Indexes<Text, Trade> {
-  fn add_keys(edit self, _offer_id: Text, trade: Trade) { @number.add_unique(trade.number) }
+  fn add_keys(edit self, _offer_id: Text, trade: Trade) {
+    @number.add_unique(trade.number)
+    @person.add(trade.poster_id)
+    @person.add(trade.taker_id)
+  }
 }

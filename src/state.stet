@@ -5,7 +5,7 @@ import server/private_rows { Private }
 import server/saved_state
 import server/store
 import ./roles { Role }
-import ./rows { Good, GoodIndexes, Haggle, Offer, OfferIndexes, Trade, TradeIndexes }
+import ./rows { Good, GoodIndexes, Haggle, HaggleIndexes, Offer, OfferIndexes, Trade, TradeIndexes }
 import ./rules
 
 // A form shows the message that follows each `where`.
@@ -19,10 +19,14 @@ pub type State {
   pub offers: store.Table<Text, Offer, store.InMemory, OfferIndexes> = store.Table(),
 
   // By the offer's id and the taker's. The taker is the row's owner.
-  pub haggles: store.Table<(Text, Text), Private<Haggle>> = store.Table(),
+  pub haggles: store.Table<(Text, Text), Private<Haggle>, store.InMemory, HaggleIndexes> =
+    store.Table(),
 
   // By the offer's id, so an offer has no room for a second trade.
   pub trades: store.Table<Text, Trade, store.InMemory, TradeIndexes> = store.Table(),
+
+  // When someone ticked off their own half of a trade, by their id and the offer's.
+  pub handovers: store.Table<(Text, Text), Moment> = store.Table(),
 }
 
 pub State is store.Tables
@@ -49,12 +53,15 @@ pub State is saved_state.Stored {
   // saved. `stet prove` also shows that no mutation can break one that has a `proved require`.
   fn rules(before: State, after: State, edit tx: saved_state.Tx) {
     // A new table won't compile until it's listed here.
-    State { names, goods, offers, haggles, trades } = after
+    State { names, goods, offers, haggles, trades, handovers } = after
     is_steward = tx.role >= Role.steward.rank()
     author = rules.Author { id: tx.user_id, is_steward, now: tx.now }
 
     only_own_name = names.all_changes(before.names, (member_id, _, _) => member_id == author.id)
     tx.guard_rule("only a steward can set someone else's name", only_own_name or is_steward)
+
+    only_own_ticks = handovers.all_changes(before.handovers, (key, _, _) => key.0 == author.id)
+    tx.guard_rule("nobody ticks off someone else's handover", only_own_ticks)
 
     by_steward = goods.all_changes(before.goods, (_, _, good) => is_steward and good is not none)
     kept_by_steward =

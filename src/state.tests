@@ -74,6 +74,11 @@ test "only a steward can set someone else's name" {
   expect not is_allowed("bo", db => db.names.put("ann", "Ann"))
 }
 
+test "nobody ticks off someone else's handover" {
+  id = each("ann", "bo", "sam")
+  expect is_allowed(id, db => db.handovers.put(("ann", "traded"), Moment.epoch())) == (id == "ann")
+}
+
 test "only a steward changes a good, and none is removed" {
   expect is_allowed("sam", db => db.goods.put("honey", good("honey")))
   expect not is_allowed("ann", db => db.goods.put(each("honey", "tea"), good("honey")))

@@ -13,6 +13,7 @@ import ./people_screen
 import ./rates_screen
 import ./reset_screens
 import ./sign_in { SignInForm }
+import ./swaps_screen
 
 const config = site.Config {}
 

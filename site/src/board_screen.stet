@@ -3,8 +3,8 @@ import icons { Icon }
 import ../../src/goods
 import ../../src/offers
 import ../../src/rates
-import ./offer_buttons { AcceptButton, WithdrawButton }
-import ./offer_card { OfferCard, summary }
+import ./offer_buttons { BoardButtons }
+import ./offer_card { OfferCard }
 import ./offer_form { OfferForm }
 import ./shell { Shell }
 import ./ticker { Ticker }
@@ -51,19 +51,7 @@ view BoardScreen(edit good: Text = "") at "/" in Shell {
   <ul class="tiles">
     for offer in @shown {
       <li>
-        <OfferCard offer={offer}>
-          if offer.is_mine {
-            <a class="button" href="/offers/{offer.id}" aria-label="Counters to {summary(offer)}">
-              "Counters"
-            </a>
-          } else {
-            <AcceptButton offer={offer}/>
-            <a class="button" href="/offers/{offer.id}" aria-label="Counter {summary(offer)}">
-              "Counter"
-            </a>
-          }
-          if offer.may_withdraw { <WithdrawButton offer={offer}/> }
-        </OfferCard>
+        <OfferCard offer={offer}><BoardButtons offer={offer}/></OfferCard>
       </li>
     }
   </ul>

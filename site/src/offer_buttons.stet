@@ -1,10 +1,31 @@
-// What people can do to an offer. Each of these asks first, since it can't be undone.
+// What people can do to an offer. Whatever can't be undone asks first.
 import widgets/dialog
 import widgets/toasts
 import ../../share/amounts { Amounts }
 import ../../src/offers { Offer }
 import ../../src/trades
 import ./offer_card { summary }
+
+// The buttons on an open offer's card, wherever it's in a list.
+pub view BoardButtons(offer: Offer) {
+  if not offer.is_mine { <AcceptButton offer={offer}/> }
+  <a
+    class="button"
+    class.attention={offer.turns.has(:mine)}
+    href="/offers/{offer.id}"
+    aria-label="{haggle_label(offer)}: {summary(offer)}"
+  >
+    {haggle_label(offer)}
+  </a>
+  if offer.may_withdraw { <WithdrawButton offer={offer}/> }
+}
+
+fn haggle_label(offer: Offer) -> Text {
+  waiting = offer.turns.count(turn => turn is :mine)
+  if waiting > 0 { return "Answer {waiting.with_noun("counter", "counters")}" }
+  if offer.turns.has(:theirs) { return "See your counter" }
+  if offer.is_mine { "Open" } else { "Counter" }
+}
 
 pub view AcceptButton(offer: Offer) {
   <button

@@ -3,6 +3,7 @@ import avatar { Avatar }
 import icons { Icon }
 import widgets/relative_time { RelativeTime }
 import ../../share/good { Good }
+import ../../src/access { Status }
 import ../../src/offers { Offer }
 import ./rate_note { RateNote }
 
@@ -15,11 +16,10 @@ pub view OfferCard(offer: Offer, children: view()) {
         if offer.is_mine { "Your offer" } else { {offer.poster} }
       </strong>
       <small class="muted">
-        match offer.status {
-          :open => { "Closes " <RelativeTime at={offer.closes_at}/> }
-          :traded => "Traded"
-          :withdrawn => "Withdrawn"
-          :expired => "Ran out"
+        if offer.status is :open {
+          "Closes " <RelativeTime at={offer.closes_at}/>
+        } else {
+          {status_label(offer.status)}
         }
       </small>
     </header>
@@ -51,6 +51,13 @@ view Side(verb: Str, good: Good, amount: Int) {
     <strong>{good.count(amount)}</strong>
     <span>"of {good.name()}"</span>
   </div>
+}
+
+pub table status_label(status: Status) -> Str {
+  :open      => "Open"
+  :traded    => "Traded"
+  :withdrawn => "Withdrawn"
+  :expired   => "Ran out"
 }
 
 // Tells one offer from another, for those who can't see which card a button is on.

@@ -3,10 +3,12 @@ import avatar { Avatar }
 import icons { Icon }
 import router
 import ../../src/account
+import ../../src/swaps
 import ./layout { Layout }
 
 pub view Shell(children: view()) in Layout {
   live name = await Server.account.my_name()
+  live to_do = await Server.swaps.to_do_count()
   live is_steward = await Server.account.is_steward()
 
   // Keeps every screen up to date with what the rest of the crew are doing.
@@ -16,7 +18,12 @@ pub view Shell(children: view()) in Layout {
     <header>
       <a class="brand" href="/"><img src="/icon.svg" alt=""/>"What Chocolate Goes For"</a>
       <nav>
-        <a href="/" aria-current={current([""])}><Icon name={icons.pin}/>"Board"</a>
+        <a href="/" aria-current={current(["", "offers"])}><Icon name={icons.pin}/>"Board"</a>
+        <a href="/swaps" aria-current={current(["swaps"])}>
+          <Icon name={icons.handshake}/>
+          "My swaps"
+          if @to_do > 0 { <span class="to-do">"{@to_do}"</span> }
+        </a>
         <a href="/rates" aria-current={current(["rates"])}>
           <Icon name={icons.chart_line}/>"Rates"
         </a>

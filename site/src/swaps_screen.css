@@ -1,0 +1,2 @@
+.done > span { color: var(--muted-foreground); text-decoration: line-through }
+.list:empty { display: none }

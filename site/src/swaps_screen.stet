@@ -1,0 +1,91 @@
+// What one person has going on: counters to answer, goods to hand over, and offers still open.
+import locale
+import ../../src/offers { Offer }
+import ../../src/swaps { Handover }
+import ./offer_buttons { BoardButtons }
+import ./offer_card { OfferCard, status_label }
+import ./shell { Shell }
+
+view SwapsScreen() at "/swaps" in Shell {
+  live swaps = await Server.swaps.mine()
+  live handovers = await Server.swaps.handovers()
+  live to_answer = @swaps.open.filter(offer => offer.turns.has(:mine))
+  live waiting = @swaps.open.filter(offer => not offer.turns.has(:mine))
+
+  <title>"My swaps"</title>
+  <h1>"My swaps"</h1>
+  <div class="with-aside">
+    <div class="stack">
+      <OfferGroup title="Your turn" offers={@to_answer}/>
+      <OfferGroup title="Waiting on others" offers={@waiting}/>
+      if @swaps.open.is_empty() {
+        <p class="empty">"You have no offers or counters open."</p>
+      }
+    </div>
+    <aside class="stack">
+      <div class="card stack handovers">
+        <hgroup>
+          <h2>"To hand over"</h2>
+          <p>
+            if @handovers.is_empty() {
+              "Your trades will be listed here."
+            } else {
+              "Tick a trade once you've given your half."
+            }
+          </p>
+        </hgroup>
+        <ul class="list">
+          for handover in @handovers { <HandoverRow handover={handover}/> }
+        </ul>
+      </div>
+      if not @swaps.missed.is_empty() { <Missed offers={@swaps.missed}/> }
+    </aside>
+  </div>
+}
+
+view OfferGroup(title: Str, offers: List<Offer>) {
+  if offers.is_empty() { return }
+  <h2>{title}</h2>
+  <ul class="tiles" aria-label={title}>
+    for offer in offers {
+      <li><OfferCard offer={offer}><BoardButtons offer={offer}/></OfferCard></li>
+    }
+  </ul>
+}
+
+view HandoverRow(handover: Handover) {
+  live is_done =
+    Server.swaps.set_handed_over.pending_for(handover.id)?.is_ticked else handover.is_done
+  live errand = "Give {handover.partner} {handover.give}"
+
+  <li>
+    <label class.done={@is_done}>
+      <input
+        type="checkbox"
+        aria-label={@errand}
+        checked={@is_done}
+        on.change={Server.swaps.set_handed_over(handover.id, checked)}
+      />
+      <span>{@errand}</span>
+      <small>"For {handover.get}, agreed {locale.moment_date(handover.at, :month_and_day)}"</small>
+    </label>
+  </li>
+}
+
+view Missed(offers: List<Offer>) {
+  <div class="card stack missed">
+    <h2>"Ended with no trade for you"</h2>
+    <ul class="list">
+      for offer in offers {
+        <li>
+          <div>
+            <a href="/offers/{offer.id}">{offer.goods.describe(offer.amounts)}</a>
+            <small>
+              "{if offer.is_mine { "Your" } else { "{offer.poster}'s" }} offer · {status_label(offer.status)}"
+            </small>
+          </div>
+        </li>
+      }
+    </ul>
+  </div>
+}

@@ -1,0 +1,82 @@
+import test_tabs { css }
+import server/scenarios { becomes_true, wait }
+import ./account { joined }
+import ./haggles
+import ./helpers { counter, play_stocked, position, post, trade }
+import ./trades
+
+with scenarios, test_tabs
+
+test "a counter waits under Your turn for one person, and under Waiting for the other" {
+  play_stocked(() => {
+    (ann, bo) = (joined("ann"), joined("bo"))
+    (anns, bos) = (ann.open_tab("/swaps"), bo.open_tab("/swaps"))
+    expect anns.is_visible("You have no offers or counters open.")
+      and anns.count(css(".to-do")) == 0
+
+    id = post(ann, 3, "chocolate", 1, "coffee")
+    _ = post(ann, 2, "tea", 1, "honey")
+    counter(bo, id, 5, 1)
+    counter(joined("cy"), id, 4, 1)
+    wait(5s)
+    expect anns.texts(css(".to-do")) == ["2"] and bos.count(css(".to-do")) == 0
+    expect anns.texts(css("[aria-label='Your turn'] a.button")) == ["Answer 2 counters"]
+    expect anns.texts(css("[aria-label='Waiting on others'] .half strong")) == ["2 boxes", "1 jar"]
+    expect bos.texts(css("[aria-label='Waiting on others'] a.button")) == ["See your counter"]
+
+    counter(ann, id, 4, 1)
+    wait(5s)
+    expect anns.texts(css(".to-do")) == ["1"] and bos.texts(css(".to-do")) == ["1"]
+    bo.send(Server.haggles.walk_away(position(bo, id)))
+    expect becomes_true(5s, () => bos.is_visible("You have no offers or counters open."))
+  })
+}
+
+test "each person is told what to hand over, and ticks off only their own half" {
+  play_stocked(() => {
+    (ann, bo) = (joined("ann"), joined("bo"))
+    id = post(ann, 3, "chocolate", 1, "coffee")
+    counter(bo, id, 5, 2)
+    ann.send(Server.haggles.accept(position(ann, id)))
+    (anns, bos) = (ann.open_tab("/swaps"), bo.open_tab("/swaps"))
+    expect anns.texts(css(".handovers li"))
+      == ["Give bo 5 bars of chocolate For 2 bags of coffee, agreed Mar 1"]
+    expect bos.texts(css(".handovers li"))
+      == ["Give ann 2 bags of coffee For 5 bars of chocolate, agreed Mar 1"]
+
+    anns.click("Give bo 5 bars of chocolate")
+    wait(5s)
+    expect anns.count(css(".to-do")) == 0 and bos.texts(css(".to-do")) == ["1"]
+    anns.click("Give bo 5 bars of chocolate")
+    expect anns.texts(css(".to-do")) == ["1"]
+    expect joined("cy").send(Server.swaps.set_handed_over(id, true)) fails e
+      and e.message == "That isn't one of your trades."
+  })
+}
+
+test "an old trade stays on the list until it's ticked off" {
+  play_stocked(() => {
+    (ann, bo) = (joined("ann"), joined("bo"))
+    for bars in 1..=8 { trade(ann, bo, bars, "chocolate", 1, "coffee") }
+    ann.send(Server.swaps.set_handed_over(ann.send(Server.swaps.handovers())[6].id, true))
+    listed = ann.send(Server.swaps.handovers())
+    expect listed.map(it => it.give[..1]).join(" ") == "8 7 6 5 4 3 1"
+  })
+}
+
+test "someone can see what became of an offer or a counter that got them no trade" {
+  play_stocked(() => {
+    (ann, bo) = (joined("ann"), joined("bo"))
+    _ = post(bo, 2, "tea", 1, "honey")
+    id = post(ann, 3, "chocolate", 1, "coffee")
+    counter(bo, id, 5, 1)
+    joined("cy").send(Server.trades.accept_offer(id))
+    wait(168h)
+    expect bo.open_tab("/swaps").texts(css(".missed li")) == [
+      "3 bars of chocolate for 1 bag of coffee ann's offer · Traded",
+      "2 boxes of tea for 1 jar of honey Your offer · Ran out",
+    ]
+    expect ann.send(Server.swaps.mine()).missed.is_empty()
+    expect ann.send(Server.swaps.to_do_count()) == 1  // That's her trade, and not Bo's counter.
+  })
+}
