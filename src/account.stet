@@ -1,5 +1,6 @@
 // Joining, signing in, and a user's own account.
-import calls
+import calls { Edit }
+import unicode
 import server/backend { Password, Session, User }
 import ../share/joining { anyone_may_join }
 import ./account_mail
@@ -10,7 +11,26 @@ pub type UserName = state.UserName
 
 pub fn name_of(db: State, user_id: Str) -> Text { db.names.get(user_id) else "" }
 
-export query my_name(user: User, db: State) -> Text { name_of(db, user.id) }
+export query my_name(user: User, db: State) -> UserName {
+  db.names.get(user.id) else fail calls.not_found()
+}
+
+export mutation rename(user: User, edit db: State, name: Edit<UserName>) -> UserName {
+  typed = name.over(db.names.get(user.id) else fail calls.not_found())
+  check_name_is_free(db, user.id, typed)
+  db.names.put(user.id, typed)
+  typed
+}
+
+// People go by the name on an offer to find whom to swap with, so nobody may take another's.
+pub fn check_name_is_free(db: State, user_id: Str, name: Str) {
+  key = unicode.name_key(name)
+  for row in db.names.all() {
+    if row.key() != user_id and unicode.name_key(row.value()) == key {
+      fail calls.invalid("Someone on the crew already has that name.", field: "name")
+    }
+  }
+}
 
 export query is_steward(user: User) -> Bool { user.role >= Role.steward.rank() }
 export query is_admin(user: User) -> Bool { user.role >= Role.admin.rank() }

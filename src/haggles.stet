@@ -129,6 +129,10 @@ export mutation accept(user: User, edit db: State, edit tx: Tx, seen: Seen<Posit
   (offer, saved) = up_to_date(db, user, seen, tx.now)
   amounts = standing(saved) else fail calls.invalid(nothing_proposed)
   if turn(user, saved) is not :mine { fail calls.forbidden("You can't accept your own counter.") }
+  if tx.members.get(seen.value.taker_id)?.disabled == true {
+    fail calls.invalid("They've left the crew, so they can't trade.")
+  }
+
   trades.record(edit db, seen.value.offer_id, offer, seen.value.taker_id, amounts, tx.now)
 }
 

@@ -104,3 +104,13 @@ export mutation withdraw(user: User, edit db: State, edit tx: Tx, id: Text) {
   saved = access.offer_to_withdraw(db, user, id, tx.now)
   db.offers.put(id, rows.Offer { ..saved, withdrawn_by: user.id })
 }
+
+// For someone who has left, and can no longer make good on their offers.
+pub fn take_down_all(edit db: State, poster_id: Str, steward_id: Str, now: Moment) {
+  for id in db.offers.all_with_key(it => it.poster, poster_id).keys() {
+    saved = access.offer(db, id)
+    if access.status(db, id, saved, now) is :open {
+      db.offers.put(id, rows.Offer { ..saved, withdrawn_by: steward_id })
+    }
+  }
+}

@@ -10,6 +10,7 @@ import server/password_reset
 import ./account
 import ./account { UserName }
 import ./account_mail
+import ./offers
 import ./roles
 import ./roles { Role }
 import ./state { database, State }
@@ -64,6 +65,7 @@ Invitation is backend.Change {
     if @role is not :crew { roles.check_at_least(staff.role, :admin) }
     member = password_reset.invite(edit tx, @email, members.as_staff(staff), database)
     members.set_role(edit tx, member.id, @role.rank(), members.as_staff(staff), database)
+    account.check_name_is_free(db, member.id, @name)
     db.names.put(member.id, @name)
   }
 }
@@ -79,16 +81,18 @@ export mutation set_role(staff: Staff, edit _db: State, edit tx: Tx, id: Text, r
   members.set_role(edit tx, id, role.rank(), members.as_staff(staff), database)
 }
 
-// For someone who has left. They're signed out and can't sign in, and their rows stay.
+// For someone who has left. They're signed out and can't sign in. Their open offers are taken down,
+// and their trades stay.
 export mutation set_disabled(
   staff: Staff,
-  edit _db: State,
+  edit db: State,
   edit tx: Tx,
   id: Text,
   is_disabled: Bool,
 ) {
   if is_disabled {
     members.disable(edit tx, id, members.as_staff(staff), database)
+    offers.take_down_all(edit db, id, steward_id: tx.user_id, now: tx.now)
   } else {
     members.enable(edit tx, id, members.as_staff(staff), database)
   }

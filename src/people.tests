@@ -1,10 +1,14 @@
 import test_tabs { open_tab }
 import server/scenarios { TestClient, anonymous, checkpoint }
 import ./account { mailed_code, signed_in }
+import ./haggles
+import ./helpers { counter, play_stocked, position, post, trade }
 import ./main { play }
+import ./offers
 import ./people
 import ./reset
 import ./roles { Role }
+import ./trades
 
 // Returns someone whom the admin has invited, and their account's id.
 pub fn invited(name: Str, role: Role = :crew) -> (TestClient, Text) {
@@ -56,5 +60,21 @@ test "an admin can disable another, even the first, but not themselves" with sce
     ann.send(Server.people.set_disabled(id_of(ann, "admin"), true))
     expect first.send(Server.people.list()) fails e and e.kind is :signed_out
     expect ann.send(Server.people.set_disabled(ann_id, true)) fails e and e.kind is :forbidden
+  })
+}
+
+test "nobody can trade with someone who has left, but their trades stay" with scenarios {
+  play_stocked(() => {
+    ((ann, _), (bo, bo_id), (sam, _)) = (invited("ann"), invited("bo"), invited("sam", :steward))
+    trade(bo, ann, 1, "tea", 1, "honey")
+    (anns, bos) = (post(ann, 3, "chocolate", 1, "coffee"), post(bo, 2, "tea", 1, "honey"))
+    counter(bo, anns, 5, 1)
+    sam.send(Server.people.set_disabled(bo_id, true))
+
+    expect ann.send(Server.offers.board()).map(offer => offer.id) == [anns]
+    expect ann.send(Server.trades.accept_offer(bos)) fails e and e.message.contains("withdrawn")
+    expect ann.send(Server.haggles.accept(position(ann, anns))) fails e
+      and e.message == "They've left the crew, so they can't trade."
+    expect ann.send(Server.trades.ledger()).map(it => it.poster) == ["bo"]
   })
 }
