@@ -6,8 +6,8 @@ import ./ratio { Ratio }
 // `:latest` has how many trades there have been, and `:estimate` the good that it goes through.
 pub type Basis = middle | latest(Int) | estimate(Good)
 
-// For an estimate, `last_traded` is that of its staler half.
-pub data Quote { from: Good, to: Good, ratio: Ratio, basis: Basis, last_traded: Moment }
+// An estimate has no `last_traded`, since its goods have never been swapped.
+pub data Quote { from: Good, to: Good, ratio: Ratio, basis: Basis, last_traded: Moment? }
 
 // As in "0.67 bags", or "≈ 0.67 bags" for an estimate.
 pub fn Quote.fetches(self, amount: Amount = 1) -> Text {

@@ -155,7 +155,7 @@ test "two people haggle to a trade, and each reads the amounts from their own si
     bo.click("Counter: ann's 3 bars of chocolate for 1 bag of coffee")
     bo.click("Send counter")
     expect bo.is_visible("They've already agreed to those amounts, so you can just accept.")
-    bo.type("You get", "5")
+    bo.type("You get chocolate", "5")
     bo.type("Note", "It's the good beans")
     bo.click("Send counter")
     expect bo.is_visible("Waiting for ann") and not bo.is_visible("Accept these amounts")
@@ -163,8 +163,8 @@ test "two people haggle to a trade, and each reads the amounts from their own si
     wait(2s)
     expect ann.is_visible("Your turn") and ann.is_visible("“It's the good beans”")
     ann.click("Counter")
-    ann.type("You give", "7")
-    ann.type("You get", "2")
+    ann.type("You give chocolate", "7")
+    ann.type("You get coffee", "2")
     ann.click("Send counter")
     expect ann.texts(css(".moves strong")) == [
       "You give 5 bars of chocolate, and get 1 bag of coffee.",

@@ -18,7 +18,8 @@ pub fn current_market(db: State) -> Market {
 
 pub fn quote(db: State, current: Market, from: Good, to: Good) -> Quote? {
   rate = try current.rate(from.id, to.id)
-  Quote { from, to, ratio: rate.ratio(), basis: basis(db, rate), last_traded: last_traded(rate) }
+  last_traded = if rate is :direct(direct) { some(direct.latest.at) } else { none }
+  Quote { from, to, ratio: rate.ratio(), basis: basis(db, rate), last_traded }
 }
 
 fn basis(db: State, rate: Rate) -> Basis {
@@ -28,13 +29,6 @@ fn basis(db: State, rate: Rate) -> Basis {
     :direct(direct) if direct.trade_count < market.window => :latest(direct.trade_count)
     :direct(_) => :middle
     :estimate(route) => :estimate(goods.find(db, route.via_id))
-  }
-}
-
-fn last_traded(rate: Rate) -> Moment {
-  match rate {
-    :direct(direct) => direct.latest.at
-    :estimate(route) => min(route.first.latest.at, route.second.latest.at)
   }
 }
 

@@ -33,9 +33,9 @@ test "the rates screen says what the most traded good goes for, and on what basi
     tab.click("Rates")
     expect tab.is_visible("The going rate for chocolate") and tab.is_visible("1 bar goes for")
     expect tab.texts(css("tbody tr"))[..4] == [
-      "☕ Coffee 0.25 bags 4 bars for 1 bag Middle of the last 5 trades 4 days ago",
+      "☕ Coffee 0.25 bags 4 bars of chocolate for 1 bag Middle of the last 5 trades 4 days ago",
       "🍜 Noodles 2.5 cups Latest of 2 trades 1 day ago",
-      "🍵 Tea ≈ 1.5 boxes Estimate through coffee 4 days ago",
+      "🍵 Tea ≈ 1.5 boxes Estimate through coffee Never",
       "🍪 Cookies No trades to go by",
     ]
 
@@ -45,8 +45,8 @@ test "the rates screen says what the most traded good goes for, and on what basi
 
     tab.click("Tea")
     expect tab.texts(css("tbody tr"))[..3] == [
-      "🍫 Chocolate ≈ 0.67 bars ≈ 1.5 boxes for 1 bar Estimate through coffee 4 days ago",
-      "☕ Coffee 0.17 bags 6 boxes for 1 bag Only trade so far 3 days ago",
+      "🍫 Chocolate ≈ 0.67 bars ≈ 1.5 boxes of tea for 1 bar Estimate through coffee Never",
+      "☕ Coffee 0.17 bags 6 boxes of tea for 1 bag Only trade so far 3 days ago",
       "🍪 Cookies No trades to go by",
     ]
   })
@@ -104,11 +104,11 @@ test "a pair's screen shows the five trades behind its rate, and charts them all
     expect tab.texts(css(".headline"))
       == ["☕ 1 bag of coffee goes for 4 bars of chocolate Middle of the last 5 trades"]
     expect tab.texts(css("aside li")) == [
-      "2 bags for 10 bars 5 each, on Mar 6",
-      "1 bag for 3 bars 3 each, on Mar 5",
-      "1 bag for 4 bars 4 each, on Mar 4 Sets the rate",
-      "1 bag for 6 bars 6 each, on Mar 3",
-      "1 bag for 2 bars 2 each, on Mar 2",
+      "2 bags of coffee for 10 bars of chocolate 5 each, on Mar 6",
+      "1 bag of coffee for 3 bars of chocolate 3 each, on Mar 5",
+      "1 bag of coffee for 4 bars of chocolate 4 each, on Mar 4 Sets the rate",
+      "1 bag of coffee for 6 bars of chocolate 6 each, on Mar 3",
+      "1 bag of coffee for 2 bars of chocolate 2 each, on Mar 2",
     ]
 
     // The rate was 1, 2, 6, 4, 3 and 4, on a scale of 8. A day is 24 of the chart's 217 hours.
@@ -117,8 +117,10 @@ test "a pair's screen shows the five trades behind its rate, and charts them all
       == "0.0,87.5 11.1,87.5 11.1,75.0 22.1,75.0 22.1,25.0 33.2,25.0 33.2,50.0 44.2,50.0 44.2,62.5 55.3,62.5 55.3,50.0 100.0,50.0"
     expect tab.texts(css(".dates span")) == ["Mar 1", "Mar 4", "Mar 7", "Mar 10"]
     expect tab.texts(css(".legend li")) == ["Going rate", "Trade"] and tab.count(css(".dot")) == 6
-    expect tab.attribute(css(".dot[aria-label='2 bags for 10 bars, on Mar 6']"), "style")
-      == "left: 55.3%; top: 37.5%;"
+    expect tab.attribute(
+      css(".dot[aria-label='2 bags of coffee for 10 bars of chocolate, on Mar 6']"),
+      "style",
+    ) == "left: 55.3%; top: 37.5%;"
 
     tab.click("Week")
     expect tab.count(css(".dot")) == 3
@@ -163,8 +165,8 @@ test "the board heads with the freshest rates, and sets each offer beside its ow
       "≈ 1.5 boxes of tea 🍵 Estimate through coffee",
     ]
     expect tab.texts(css(".rate-note")) == [
-      "1 bag goes for 4 bars Middle of the last 5 trades In your favor",
-      "1 bar goes for ≈ 1.5 boxes Estimate through coffee About even",
+      "1 bag of coffee goes for 4 bars of chocolate Middle of the last 5 trades In your favor",
+      "1 bar of chocolate goes for ≈ 1.5 boxes of tea Estimate through coffee About even",
       "No going rate yet. This trade would set it.",
     ]
     expect ann.open_tab("/").texts(css(".rate-note .badge")) == ["In their favor", "About even"]
@@ -180,14 +182,14 @@ test "an offer or a counter is weighed against the rate as it's typed" with test
     posting.type("You give: good", "🍫 bar of chocolate")
     posting.type("You want: good", "☕ bag of coffee")
     expect posting.texts(css("dialog .rate-note"))
-      == ["1 bag goes for 3 bars Only trade so far In your favor"]
+      == ["1 bag of coffee goes for 3 bars of chocolate Only trade so far In your favor"]
     posting.type("You give: amount", "3")
     expect posting.is_visible("About even")
 
     countering = bo.open_tab("/offers/{post(ann, 3, "chocolate", 1, "coffee")}")
-    countering.type("You give", "2")
+    countering.type("You give coffee", "2")
     expect countering.texts(css("form .badge")) == ["In their favor"]
-    countering.type("You get", "9")
+    countering.type("You get chocolate", "9")
     expect countering.texts(css("form .badge")) == ["In your favor"]
   })
 }

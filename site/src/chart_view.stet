@@ -36,7 +36,7 @@ pub view RateChart(story: Story, span: Span) {
 }
 
 view TradeDot(story: Story, dot: Dot) {
-  live amounts = "{story.from.count(dot.ratio.give)} for {story.to.count(dot.ratio.get)}"
+  live amounts = "{story.from.amount(dot.ratio.give)} for {story.to.amount(dot.ratio.get)}"
   live label = "{@amounts}, on {locale.moment_date(dot.at, :month_and_day)}"
 
   <span

@@ -90,7 +90,7 @@ view MoveBubble(offer: Offer, move: Move, partner: Str, is_latest: Bool) {
 
   <li class.mine={move.is_mine} class.replaced={not is_latest}>
     <small class="muted">
-      if move.step is :walk_away { "{@who} walked away " } else { "{@who} proposed " }
+      if move.step is :walk_away { "{@who} walked away · " } else { "{@who} · " }
       <RelativeTime at={move.at} is_past={true}/>
     </small>
     if move.step is :propose(amounts) { <strong>{from_my_side(offer, amounts)}</strong> }
@@ -142,9 +142,15 @@ view CounterForm(offer: Offer, start: Amounts, on.send: (Amounts, Note), childre
 view AmountField(verb: Str, name: Literal, good: Good, edit amount: Amount?) {
   <div>
     <label>
-      {verb}
+      "{verb} {good.name()}"
       <span class="input">
-        <input name={name} aria-label={verb} inputmode="numeric" value={edit @amount} required/>
+        <input
+          name={name}
+          aria-label="{verb} {good.name()}"
+          inputmode="numeric"
+          value={edit @amount}
+          required
+        />
         <span>"{good.emoji()} {good.unit_for(@amount else 0)}"</span>
       </span>
     </label>

@@ -76,7 +76,7 @@ view RecentTrades(story: Story) {
     for trade in story.recent {
       <li>
         <div>
-          "{story.from.count(trade.ratio.give)} for {story.to.count(trade.ratio.get)}"
+          "{story.from.amount(trade.ratio.give)} for {story.to.amount(trade.ratio.get)}"
           <small>
             "{trade.ratio.figure()} each, on {locale.moment_date(trade.at, :month_and_day)}"
           </small>

@@ -1,3 +1,2 @@
-.rate-note { display: flex; align-items: start; justify-content: space-between; gap: 0.5rem }
-.rate-note > div { display: grid; justify-items: start; gap: 0.1rem }
-.rate-note > .badge { flex: none }
+.rate-note { display: flex; flex-wrap: wrap; align-items: center; justify-content: space-between; gap: 0.25rem 0.5rem }
+.rate-note > a { width: 100%; color: inherit; text-decoration-color: var(--border) }

@@ -8,12 +8,10 @@ pub view RateNote(going: Quote?, amounts: Amounts?, is_poster: Bool) {
   <div class="rate-note">
     if going is some(quote) {
       plain = quote.from_dearer()
-      <div>
-        <a href="/rates/{plain.from.id}/{plain.to.id}">
-          "{plain.from.count(1)} goes for {plain.fetches()}"
-        </a>
-        <BasisLabel basis={quote.basis}/>
-      </div>
+      <a href="/rates/{plain.from.id}/{plain.to.id}">
+        "{plain.from.amount(1)} goes for {plain.fetches()} of {plain.to.name()}"
+      </a>
+      <BasisLabel basis={quote.basis}/>
       if amounts is some(proposed) {
         <Verdict lean={quote.lean(proposed)} is_poster={is_poster}/>
       }

@@ -90,11 +90,17 @@ view RateCell(line: Line, field: Str) {
     "rate" => <div class="rate">
       <strong>{quote.fetches()}</strong>
       if quote.from_dearer() != quote {
-        <small class="muted">"{quote.flipped().fetches()} for {quote.to.count(1)}"</small>
+        <small class="muted">
+          "{quote.flipped().fetches()} of {quote.from.name()} for {quote.to.count(1)}"
+        </small>
       }
     </div>
     "basis" => <BasisLabel basis={quote.basis}/>
     "trend" => <Sparkline trend={line.trend}/>
-    else => <RelativeTime at={quote.last_traded} is_past={true}/>
+    else => if quote.last_traded is some(at) {
+      <RelativeTime at={at} is_past={true}/>
+    } else {
+      <span class="muted">"Never"</span>
+    }
   }
 }

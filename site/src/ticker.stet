@@ -6,15 +6,14 @@ const most_shown = 4
 
 pub view Ticker(sheet: Sheet) {
   // Real rates come before estimates, and the freshest first.
-  live quotes = sheet.lines
-    .filter_map(line => line.quote)
-    .sorted_by(quote => { (quote.basis is :estimate(_), -quote.last_traded.ms()) })
+  live quotes =
+    sheet.lines.filter_map(line => line.quote).sorted_by(quote => -(quote.last_traded?.ms() else 0))
 
   if @quotes.is_empty() { return }
   <nav class="ticker dark" aria-label="Going rates">
     <a class="lead" href="/rates">
       <span aria-hidden="true">{sheet.good.emoji()}</span>
-      <strong>"{sheet.good.amount(1)} goes for"</strong>
+      <div><strong>{sheet.good.amount(1)}</strong> <span>"goes for"</span></div>
     </a>
     for quote in @quotes[..min(most_shown, @quotes.size)] key quote.to.id {
       <a class="quote" href="/rates/{quote.from.id}/{quote.to.id}">
