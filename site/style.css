@@ -18,6 +18,10 @@ h1 { font-size: 2rem }
 .brand img { width: 1.6rem; height: 1.6rem }
 .me { display: flex; align-items: center; gap: 0.5rem; margin-inline-start: auto; color: inherit; text-decoration: none }
 .short-form { max-width: 30rem }
+article.card > * { margin-block: 0 }
+
+/* On a tablet the bar has room for the links, but not for the names beside them. */
+@media (48rem <= width < 66rem) { .brand > span, .me > .wide-only { display: none } }
 
 /* The sign-in form stands under an aurora. */
 .night {
@@ -61,4 +65,8 @@ fieldset[name=code] { display: contents }
 
 /* Whatever is waiting on this person. */
 .to-do { min-width: 1.25rem; padding-inline: 0.35rem; border-radius: 1rem; background: var(--primary); color: var(--primary-foreground); font-size: 0.75rem; font-weight: 700; line-height: 1.25rem; text-align: center }
+@media (width < 48rem) {
+  a:has(> .to-do) { position: relative }
+  .to-do { position: absolute; top: 0.15rem; left: calc(50% + 0.45rem) }
+}
 .button.attention { background: color-mix(in srgb, #f5b83d 35%, var(--card)) }

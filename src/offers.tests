@@ -22,6 +22,8 @@ test "an offer appears on the rest of the crew's boards as it's posted" with tes
       == ["You give 🍫 3 bars of chocolate You want ☕ 1 bag of coffee"]
     expect becomes_true(5s, () => bo.is_visible("“The dark kind”"))
     expect bo.texts(css(".terms")) == ["Gives 🍫 3 bars of chocolate Wants ☕ 1 bag of coffee"]
+    ann.click("Post an offer")
+    expect ann.value("Note") == ""
     expect bo.is_visible("ann") and bo.is_visible("1 open offer")
   })
 }

@@ -7,7 +7,7 @@ import ./trades
 
 with scenarios, test_tabs
 
-test "a counter waits under Your turn for one person, and under Waiting for the other" {
+test "a counter comes first for the person who has to answer it, and counts on their tab" {
   play_stocked(() => {
     (ann, bo) = (joined("ann"), joined("bo"))
     (anns, bos) = (ann.open_tab("/swaps"), bo.open_tab("/swaps"))
@@ -20,9 +20,9 @@ test "a counter waits under Your turn for one person, and under Waiting for the 
     counter(joined("cy"), id, 4, 1)
     wait(5s)
     expect anns.texts(css(".to-do")) == ["2"] and bos.count(css(".to-do")) == 0
-    expect anns.texts(css("[aria-label='Your turn'] a.button")) == ["Answer 2 counters"]
-    expect anns.texts(css("[aria-label='Waiting on others'] .half strong")) == ["2 boxes", "1 jar"]
-    expect bos.texts(css("[aria-label='Waiting on others'] a.button")) == ["See your counter"]
+    expect anns.texts(css(".offer a.button")) == ["Answer 2 counters", "Open"]
+    expect anns.texts(css(".half strong")) == ["3 bars", "1 bag", "2 boxes", "1 jar"]
+    expect bos.texts(css(".offer a.button")) == ["See your counter"]
 
     counter(ann, id, 4, 1)
     wait(5s)

@@ -4,3 +4,4 @@
 .moves > .mine { justify-self: end; border-radius: 1rem 1rem 0.25rem 1rem; background: color-mix(in srgb, var(--primary) 13%, transparent) }
 .replaced > strong { color: var(--muted-foreground); font-weight: normal; text-decoration: line-through }
 footer > small { align-self: center; margin-inline-end: auto }
+form { max-width: none }

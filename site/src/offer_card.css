@@ -2,7 +2,7 @@
 .offer.mine { border-color: var(--primary) }
 .offer > header { display: flex; align-items: center; gap: 0.5rem }
 .offer > header > small { flex: none; margin-inline-start: auto }
-.offer > footer { margin-block-start: auto }
+article.card.offer > footer { justify-content: start; margin-block-start: auto }
 .offer > footer:empty { display: none }
 .terms { display: grid; grid-template-columns: 1fr auto 1fr; align-items: center; padding: 0.75rem 0.5rem; border-radius: var(--radius); background: var(--muted); color: var(--muted-foreground) }
 .half { display: grid; justify-items: center; align-self: start; color: var(--foreground); text-align: center }

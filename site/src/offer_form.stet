@@ -58,9 +58,7 @@ pub view OfferForm(goods: List<Good>, on.close) {
           for term in Term.all key term { <option value={term}>{term.label}</option> }
         </select>
       </label>
-      <small class="muted">
-        "Anyone can accept these amounts until then, unless you withdraw it."
-      </small>
+      <small class="muted">"Until then, anyone can accept it as it stands."</small>
       <footer>
         <button type="button" on.click={on.close()}>"Cancel"</button>
         <button class="primary">"Post"</button>

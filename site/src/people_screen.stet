@@ -1,5 +1,8 @@
 // The stewards' list of accounts. For anyone else the query is refused, and they get the error
 // page.
+import avatar { Avatar }
+import widgets/dialog
+import widgets/toasts
 import ../../src/account
 import ../../src/people { Person }
 import ../../src/roles { Role }
@@ -11,30 +14,44 @@ view PeopleScreen() at "/people" in Shell {
   live is_admin = await Server.account.is_admin()
 
   <title>"People"</title>
-  <h1>"People"</h1>
-  <ul class="list">
-    for person in @everyone { <PersonRow person={person} is_admin={@is_admin}/> }
-  </ul>
-  <h2>"Invite someone"</h2>
+  <header>
+    <hgroup>
+      <h1>"People"</h1>
+      <p>"Only those who are invited can see the board or trade on it."</p>
+    </hgroup>
+  </header>
+  <div class="with-aside">
+    <ul class="list">
+      for person in @everyone { <PersonRow person={person} is_admin={@is_admin}/> }
+    </ul>
+    <InviteForm is_admin={@is_admin}/>
+  </div>
+}
+
+view InviteForm(is_admin: Bool) {
   <form
-    class="card short-form"
+    class="card"
     on.submit={
       await Server.people.invite(form)
       form.reset()
+      toasts.show("They've been mailed a link to choose a password.", kind: :success)
     }
   >
+    <h2>"Invite someone"</h2>
     <Field label="Their name" name="name" required autocomplete="off"/>
     <Field label="Their email" name="email" type="email" required autocomplete="off"/>
     <label>
       "Their role"
       <select name="role">
-        for role in Role.all.filter(it => @is_admin or it is :crew) key role {
+        for role in Role.all.filter(it => is_admin or it is :crew) key role {
           <option value={role}>{role.name}</option>
         }
       </select>
     </label>
-    if @is_admin {
-      <p class="muted">"An admin can demote or disable any other admin, including you."</p>
+    if is_admin {
+      <small class="muted">
+        "A steward keeps the goods and invites crew. An admin also gives out roles, and can demote or disable you."
+      </small>
     }
     <button class="primary">"Invite"</button>
   </form>
@@ -42,37 +59,65 @@ view PeopleScreen() at "/people" in Shell {
 
 view PersonRow(person: Person, is_admin: Bool) {
   <li tabindex="-1">
-    <div>
-      "{person.name} ({person.email})"
-      <small>
-        {person.role.name}
-        if person.is_invited { ", invited" }
-      </small>
+    <Avatar name={person.name}/>
+    <div class="who">
+      <span>
+        <strong>"{person.name} "</strong>
+        if person.role is not :crew { <span class="badge primary">{person.role.name}</span> }
+        if person.is_invited { <span class="badge">"invited"</span> }
+        if person.is_disabled { <span class="badge danger">"disabled"</span> }
+      </span>
+      <small>{person.email}</small>
     </div>
-    if person.may_change {
-      for role in Role.all.filter(it => is_admin and it != person.role) key role {
-        <button
-          aria-label="Make {person.email} {role.name}"
-          on.click={await Server.people.set_role(person.id, role)}
-        >
-          "Make {role.name}"
-        </button>
-      }
-      verb = if person.is_disabled { "Enable" } else { "Disable" }
-      <button
-        aria-label="{verb} {person.email}"
-        on.click={await Server.people.set_disabled(person.id, not person.is_disabled)}
-      >
-        {verb}
-      </button>
-      if person.is_invited {
-        <button
-          aria-label="Delete {person.email}"
-          on.click={await Server.people.withdraw(person.id)}
-        >
-          "Delete"
-        </button>
-      }
-    }
+    if person.may_change { <PersonButtons person={person} is_admin={is_admin}/> }
   </li>
+}
+
+view PersonButtons(person: Person, is_admin: Bool) {
+  live verb = if person.is_disabled { "Enable" } else { "Disable" }
+
+  action set_disabled(is_disabled: Bool) {
+    skip if running
+
+    detail = "They're signed out, and their open offers are taken down. Their trades stay."
+    if is_disabled
+        and not await dialog.confirm(
+          "Disable {person.name}?",
+          detail,
+          accept: "Disable",
+          is_destructive: true,
+        ) {
+      return
+    }
+
+    await Server.people.set_disabled(person.id, is_disabled)
+  }
+
+  <span class="row">
+    for role in Role.all.filter(it => is_admin and it != person.role) key role {
+      <button
+        class="small"
+        aria-label="Make {person.email} {role.name}"
+        on.click={await Server.people.set_role(person.id, role)}
+      >
+        "Make {role.name}"
+      </button>
+    }
+    <button
+      class="small"
+      aria-label="{@verb} {person.email}"
+      on.click={set_disabled(not person.is_disabled)}
+    >
+      {@verb}
+    </button>
+    if person.is_invited {
+      <button
+        class="small"
+        aria-label="Delete {person.email}"
+        on.click={await Server.people.withdraw(person.id)}
+      >
+        "Delete"
+      </button>
+    }
+  </span>
 }

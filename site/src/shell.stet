@@ -16,7 +16,9 @@ pub view Shell(children: view()) in Layout {
 
   <div class="shell">
     <header>
-      <a class="brand" href="/"><img src="/icon.svg" alt=""/>"What Chocolate Goes For"</a>
+      <a class="brand" href="/" aria-label="What Chocolate Goes For">
+        <img src="/icon.svg" alt=""/><span>"What Chocolate Goes For"</span>
+      </a>
       <nav>
         <a href="/" aria-current={current(["", "offers"])}><Icon name={icons.pin}/>"Board"</a>
         <a href="/swaps" aria-current={current(["swaps"])}>

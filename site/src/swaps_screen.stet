@@ -9,15 +9,22 @@ import ./shell { Shell }
 view SwapsScreen() at "/swaps" in Shell {
   live swaps = await Server.swaps.mine()
   live handovers = await Server.swaps.handovers()
-  live to_answer = @swaps.open.filter(offer => offer.turns.has(:mine))
-  live waiting = @swaps.open.filter(offer => not offer.turns.has(:mine))
+  live most_urgent_first = @swaps.open.sorted_by(offer => not offer.turns.has(:mine))
 
   <title>"My swaps"</title>
-  <h1>"My swaps"</h1>
+  <header>
+    <hgroup>
+      <h1>"My swaps"</h1>
+      <p>"Your offers and counters. Those that need your answer come first."</p>
+    </hgroup>
+  </header>
   <div class="with-aside">
     <div class="stack">
-      <OfferGroup title="Your turn" offers={@to_answer}/>
-      <OfferGroup title="Waiting on others" offers={@waiting}/>
+      <ul class="tiles">
+        for offer in @most_urgent_first {
+          <li><OfferCard offer={offer}><BoardButtons offer={offer}/></OfferCard></li>
+        }
+      </ul>
       if @swaps.open.is_empty() {
         <p class="empty">"You have no offers or counters open."</p>
       }
@@ -41,16 +48,6 @@ view SwapsScreen() at "/swaps" in Shell {
       if not @swaps.missed.is_empty() { <Missed offers={@swaps.missed}/> }
     </aside>
   </div>
-}
-
-view OfferGroup(title: Str, offers: List<Offer>) {
-  if offers.is_empty() { return }
-  <h2>{title}</h2>
-  <ul class="tiles" aria-label={title}>
-    for offer in offers {
-      <li><OfferCard offer={offer}><BoardButtons offer={offer}/></OfferCard></li>
-    }
-  </ul>
 }
 
 view HandoverRow(handover: Handover) {
