@@ -97,6 +97,11 @@ pub fn offer_to_haggle(db: State, user: User, offer_id: Str, taker_id: Str, now:
   saved
 }
 
+// The other person in a haggle that the user is in.
+pub fn partner_id(user: User, saved: Offer, taker_id: Str) -> Text {
+  if is_poster(user, saved) { taker_id } else { saved.poster_id }
+}
+
 pub fn is_own(user: User, move: Move) -> Bool { move.by_id == user.id }
 
 // The ids of the offers that the user has posted or countered, newest first.

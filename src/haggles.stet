@@ -45,10 +45,7 @@ pub fn shown(db: State, user: User, offer_id: Str, taker_id: Str, now: Moment) -
   saved = access.haggle(db, user, offer_id, taker_id)
   Haggle {
     position: position(offer_id, taker_id, saved),
-    partner: account.name_of(
-      db,
-      if access.is_poster(user, offer) { taker_id } else { offer.poster_id },
-    ),
+    partner: account.name_of(db, access.partner_id(user, offer, taker_id)),
     moves: all_moves(saved).map(move => {
       Move { is_mine: access.is_own(user, move), step: move.step, note: move.note, at: move.at }
     }),
@@ -126,14 +123,19 @@ export mutation walk_away(user: User, edit db: State, edit tx: Tx, seen: Seen<Po
 }
 
 export mutation accept(user: User, edit db: State, edit tx: Tx, seen: Seen<Position>) {
+  Position { offer_id, taker_id, .. } = seen.value
   (offer, saved) = up_to_date(db, user, seen, tx.now)
   amounts = standing(saved) else fail calls.invalid(nothing_proposed)
-  if turn(user, saved) is not :mine { fail calls.forbidden("You can't accept your own counter.") }
-  if tx.members.get(seen.value.taker_id)?.disabled == true {
+  partner_id = access.partner_id(user, offer, taker_id)
+  if saved?.latest.by_id != partner_id {
+    fail calls.forbidden("You can't accept your own counter.")
+  }
+
+  if tx.members.get(partner_id)?.disabled == true {
     fail calls.invalid("They've left the crew, so they can't trade.")
   }
 
-  trades.record(edit db, seen.value.offer_id, offer, seen.value.taker_id, amounts, tx.now)
+  trades.record(edit db, offer_id, offer, taker_id, amounts, tx.now)
 }
 
 const nothing_proposed = "There are no amounts on the table."

@@ -205,3 +205,21 @@ test "the poster answers each of several counters by itself" with test_tabs {
     expect ledger(ann) == ["cy: 4 bars of chocolate for 1 bag of coffee"]
   })
 }
+
+// The page takes whatever comes with the answer to a save for the person's own doing.
+test "nor are amounts that arrive behind the question with the answer to another save"
+    with test_tabs {
+  play_countered((ann, bo, id) => {
+    counter(joined("cy"), id, 4, 1)
+    tab = ann.open_tab("/offers/{id}")
+    tab.set_network(:late_request(3s))
+    tab.click(in_row("You and cy", "Decline"))
+    tab.click(in_row("You and bo", "Accept these amounts"))
+    counter(bo, id, 50, 1)
+    wait(10s)
+    expect tab.has_text(css("dialog"), "You give 5 bars of chocolate")
+    tab.click("Shake on it")
+    wait(10s)
+    expect ledger(ann).is_empty()
+  })
+}

@@ -109,5 +109,13 @@ pub State is saved_state.Stored {
 
     kept_agreed = tx.keeps_rule("both people agree to a trade's amounts", agreed)
     proved require kept_agreed
+
+    in_order = trades.all_new_values(
+      before.trades,
+      trade => trade.number,
+      number => number == before.trades.size() + 1,
+    )
+    kept_order = tx.keeps_rule("trades are numbered in the order that they're agreed", in_order)
+    proved require kept_order
   }
 }

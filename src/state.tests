@@ -161,3 +161,8 @@ test "both people agree to a trade's amounts" {
 
   expect allowed == ["ann: 5 to bo", "bo: 3 to bo", "cy: 3 to cy", "cy: 4 to cy", "di: 3 to di"]
 }
+
+test "trades are numbered in the order that they're agreed" {
+  number = each(0, 2, 3)
+  expect may_trade("bo", Trade { ..trade_with("bo", 3), number }) == (number == 2)
+}

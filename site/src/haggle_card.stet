@@ -16,8 +16,10 @@ pub view HaggleCard(offer: Offer, haggle: Haggle) {
   action accept(amounts: Amounts) {
     skip if running
 
+    // This is read before asking, so that the server checks the very amounts in the question.
+    seen = @decision.seen
     if not await confirm_trade(offer, amounts, haggle.partner) { return }
-    await Server.haggles.accept(@decision.seen)
+    await Server.haggles.accept(seen)
     celebrate(haggle.partner)
   }
 
@@ -105,6 +107,7 @@ view CounterForm(offer: Offer, start: Amounts, on.send: (Amounts, Note), childre
 
   fn send(amounts: Amounts, note: Note) { await on.send((amounts, note)) }
 
+  // allow(unchecked-edit): `start` is only a suggestion, and the counter is sent with what was seen.
   <form on.submit={await send(form)}>
     <div class="two-up">
       if offer.is_mine {
