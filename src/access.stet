@@ -10,11 +10,14 @@ import ./state { State }
 // ## Offers
 // The whole crew may read every offer.
 
-pub type Status = open | traded | withdrawn | expired
+pub type Status = open | traded | withdrawn | taken_down | expired
 
 pub fn status(db: State, id: Str, saved: Offer, now: Moment) -> Status {
   if db.trades.has(id) { return :traded }
-  if saved.withdrawn_by is not none { return :withdrawn }
+  if saved.withdrawn_by is some(by_id) {
+    return if by_id == saved.poster_id { :withdrawn } else { :taken_down }
+  }
+
   if now < saved.closes_at { :open } else { :expired }
 }
 
@@ -22,6 +25,7 @@ table why_closed(status: Status) -> Str? {
   :open      => none
   :traded    => "That offer has already been traded."
   :withdrawn => "That offer has been withdrawn."
+  :taken_down => "A steward has taken that offer down."
   :expired   => "That offer has run out."
 }
 

@@ -75,6 +75,8 @@ test "only its poster or a steward can take an offer off the board" with test_ta
     tab.click("{verb} ann's 3 bars of chocolate for 1 bag of coffee")
     tab.click(css("dialog button", text: verb))
     expect tab.is_visible("0 open offers") and bo.send(Server.offers.board()).is_empty()
+    outcome = if verb == "Withdraw" { "Withdrawn" } else { "Taken down by a steward" }
+    expect ann.open_tab("/offers/{id}").texts(css(".offer header small")) == [outcome]
   })
 }
 

@@ -73,7 +73,8 @@ test "nobody can trade with someone who has left, but their trades stay" with sc
     sam.send(Server.people.set_disabled(bo_id, true))
 
     expect ann.send(Server.offers.board()).map(offer => offer.id) == [anns]
-    expect ann.send(Server.trades.accept_offer(bos)) fails e and e.message.contains("withdrawn")
+    expect ann.send(Server.trades.accept_offer(bos)) fails e
+      and e.message == "A steward has taken that offer down."
     expect ann.send(Server.haggles.accept(position(ann, anns))) fails e
       and e.message == "They've left the crew, so they can't trade."
     expect ann.send(Server.trades.ledger()).map(it => it.poster) == ["bo"]

@@ -57,6 +57,7 @@ pub table status_label(status: Status) -> Str {
   :open      => "Open"
   :traded    => "Traded"
   :withdrawn => "Withdrawn"
+  :taken_down => "Taken down by a steward"
   :expired   => "Ran out"
 }
 
