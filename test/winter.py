@@ -1,0 +1,145 @@
+#!/usr/bin/env python3
+"""Plays a very busy winter through the built server, with several people trading at once.
+
+After a restart, it compares every rate with one that's worked out here from the ledger.
+"""
+import http.client
+import json
+import os
+import random
+import re
+import subprocess
+import time
+from concurrent.futures import ThreadPoolExecutor
+from fractions import Fraction
+
+PORT = int(os.environ["PORT"])
+PASSWORD = "a-long-polar-night"
+CREW, GOODS, TRADES = 8, 40, 3000
+
+
+def wait_for(find):
+    for _ in range(300):
+        if found := find():
+            return found
+        time.sleep(0.1)
+    raise TimeoutError("the server didn't answer in 30 seconds")
+
+
+def is_up():
+    try:
+        connection = http.client.HTTPConnection("127.0.0.1", PORT)
+        connection.request("GET", "/healthz")
+        return connection.getresponse().status == 200
+    except OSError:
+        return False
+
+
+def start():
+    settings = {"ADMIN_EMAIL": "admin@example.com", "ADMIN_PASSWORD": PASSWORD, "SMTP": "log"}
+    with open("server.log", "a") as log:
+        return subprocess.Popen([os.environ["PROGRAM"]], env=os.environ | settings, stdout=log, stderr=log)
+
+
+class Person:
+    cookie = ""
+
+    def send(self, route, **arguments):
+        connection = http.client.HTTPConnection("127.0.0.1", PORT, timeout=60)
+        headers = {"content-type": "application/json", "cookie": self.cookie, "origin": os.environ["URL"]}
+        connection.request("POST", f"/_calls/{route}", json.dumps(arguments), headers)
+        reply = connection.getresponse()
+        self.cookie = reply.getheader("set-cookie", self.cookie).split(";")[0]
+        return reply.status, json.loads(reply.read() or "null")
+
+    def call(self, route, **arguments):
+        status, result = self.send(route, **arguments)
+        assert status == 200, (route, status, result)
+        return result
+
+
+def signed_in(name):
+    person = Person()
+    person.call("account/sign_in", email=f"{name}@example.com", password=PASSWORD)
+    return person
+
+
+def mailed_codes():
+    with open("server.log") as log:
+        return re.findall(r"/reset#([\w-]+)", log.read())
+
+
+def invited(admin, name):
+    earlier = len(mailed_codes())
+    admin.call("people/invite", name=name, email=f"{name}@example.com", role="crew")
+    Person().call("reset/set_password", code=wait_for(lambda: mailed_codes()[earlier:])[0], password=PASSWORD)
+    return signed_in(name)
+
+
+def trade(crew, goods, seed):
+    """Posts an offer, and has two people accept it. Some goods are far more popular than others."""
+    rng = random.Random(seed)
+    poster, *takers = rng.sample(crew, 3)
+    offered, wanted = rng.sample(goods[: rng.choice([4, 10, GOODS])], 2)
+    amounts = {"offered": rng.randint(1, 999), "wanted": rng.randint(1, 999)}
+    pair = {"offered": offered, "wanted": wanted}
+    offer = poster.call("offers/post", seen=pair, amounts=amounts, note="", term="day")
+    with ThreadPoolExecutor(2) as pool:
+        statuses = pool.map(lambda taker: taker.send("trades/accept_offer", id=offer)[0], takers)
+    assert sorted(statuses) == [200, 400]
+
+
+def direct_rates(ledger):
+    ratios = {}
+    for made in reversed(ledger):
+        a, b = made["goods"]["offered"]["id"], made["goods"]["wanted"]["id"]
+        ratio = Fraction(made["amounts"]["wanted"], made["amounts"]["offered"])
+        ratios.setdefault((a, b), []).append(ratio)
+        ratios.setdefault((b, a), []).append(1 / ratio)
+    return {pair: sorted(seen[-5:])[2] if len(seen) >= 5 else seen[-1] for pair, seen in ratios.items()}
+
+
+def check_rates(reader, goods):
+    ledger = reader.call("trades/ledger")
+    assert [made["number"] for made in ledger] == list(range(TRADES, 0, -1))
+    direct = direct_rates(ledger)
+    for good in goods:
+        lines = reader.call("rates/sheet", id=good["id"])["lines"]
+        assert len(lines) == GOODS - 1
+        for line in lines:
+            a, b, quote = good["id"], line["other"]["id"], line["quote"]
+            shown = Fraction(quote["ratio"]["get"], quote["ratio"]["give"])
+            if (a, b) in direct:
+                assert "estimate" not in quote["basis"] and shown == direct[a, b], line
+            else:
+                via = quote["basis"]["estimate"]["id"]
+                assert shown == direct[a, via] * direct[via, b], line
+
+
+def report_times(reader, goods):
+    pair = {"from_id": goods[0]["id"], "to_id": goods[-1]["id"]}
+    for route in ["offers/board", "swaps/mine", "swaps/to_do_count", "trades/ledger", "rates/sheet", "rates/story"]:
+        began = time.monotonic()
+        reader.call(route, **(pair if route == "rates/story" else {}))
+        print(f"{route}: {1000 * (time.monotonic() - began):.0f} ms")
+
+
+server = start()
+try:
+    wait_for(is_up)
+    admin = signed_in("admin")
+    crew = [invited(admin, f"crew{n}") for n in range(CREW)]
+    for n in range(GOODS):
+        admin.call("goods/add", details={"name": f"treat {n}", "unit": "tin", "units": "tins", "picture": "can"})
+    goods = admin.call("goods/list")
+    with ThreadPoolExecutor(8) as pool:
+        list(pool.map(lambda seed: trade(crew, goods, seed), range(TRADES)))
+
+    server.kill()
+    server.wait()
+    server = start()
+    wait_for(is_up)
+    check_rates(crew[0], goods)
+    report_times(crew[0], goods)
+finally:
+    server.kill()
