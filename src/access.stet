@@ -22,11 +22,11 @@ pub fn status(db: State, id: Str, saved: Offer, now: Moment) -> Status {
 }
 
 table why_closed(status: Status) -> Str? {
-  :open      => none
-  :traded    => "That offer has already been traded."
-  :withdrawn => "That offer has been withdrawn."
+  :open       => none
+  :traded     => "That offer has already been traded."
+  :withdrawn  => "That offer has been withdrawn."
   :taken_down => "A steward has taken that offer down."
-  :expired   => "That offer has run out."
+  :expired    => "That offer has run out."
 }
 
 pub fn offer(db: State, id: Str) -> Offer {

@@ -91,6 +91,16 @@ test "an estimate takes the route with more trades behind it, and then the fresh
   expect rate_text(coffee + coffee + honey, "chocolate", "tea") == "3:2 through coffee"
 }
 
+test "a route is judged by its weaker half" {
+  (to_coffee, from_coffee): (List<Deal>, List<Deal>) =
+    ([(3, "chocolate", 1, "coffee")], [(1, "coffee", 2, "tea")])
+  honey: List<Deal> = [(5, "chocolate", 1, "honey"), (1, "honey", 4, "tea")]
+
+  // The coffee route has the busiest half and the freshest, but also the stalest.
+  deals = from_coffee + honey + to_coffee + to_coffee + to_coffee
+  expect rate_text(deals, "chocolate", "tea") == "5:4 through honey"
+}
+
 // ## Against a slow, plain model
 
 type Treat = chocolate | coffee | tea | honey

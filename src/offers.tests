@@ -83,8 +83,11 @@ test "only its poster or a steward can take an offer off the board" with test_ta
 test "an offer leaves the board when its time is up" {
   play_stocked(() => {
     ann = joined("ann")
-    _ = post(ann, 3, "chocolate", 1, "coffee")
-    wait(167h + 59m)
+    (term, days) = each((Term.day, 1), (Term.three_days, 3), (Term.week, 7), (Term.four_weeks, 28))
+    _ = ann.send(
+      Server.offers.post(Seen.of(some(pair_named(ann, "tea", "honey"))), one_for_one, "", term)
+    )
+    wait(24h * days - 1m)
     expect ann.send(Server.offers.board()).size == 1
     wait(1m)
     expect ann.send(Server.offers.board()).is_empty()

@@ -191,5 +191,27 @@ test "an offer or a counter is weighed against the rate as it's typed" with test
     expect countering.texts(css("form .badge")) == ["In their favor"]
     countering.type("You get chocolate", "9")
     expect countering.texts(css("form .badge")) == ["In your favor"]
+
+    // Once it's sent, the offer's card and the haggle's each weigh their own amounts.
+    countering.click("Send counter")
+    expect countering.texts(css(".rate-note .badge")) == ["About even", "In your favor"]
   })
+}
+
+test "the fifth trade is the first to make a middle, and its goods are then the most traded" {
+  play_stocked(() => {
+    (ann, bo) = (joined("ann"), joined("bo"))
+    trade(ann, bo, 1, "chocolate", 1, "tea")
+    for cups in [2, 9, 4, 8] { trade(ann, bo, 1, "tea", cups, "noodles") }
+    expect tea_in_noodles(ann) == "8 cups, Latest of 4 trades"
+    trade(ann, bo, 1, "tea", 1, "noodles")
+    expect tea_in_noodles(ann) == "4 cups, Middle of the last 5 trades"
+  })
+}
+
+fn tea_in_noodles(viewer: TestClient) -> Text {
+  shown = viewer.send(Server.rates.sheet(none)) else never
+  expect shown.good.name() == "tea"
+  found = shown.lines.first_where(line => line.other.name() == "noodles")?.quote else never
+  "{found.fetches()}, {found.basis.label()}"
 }

@@ -54,11 +54,11 @@ view Side(verb: Str, good: Good, amount: Int) {
 }
 
 pub table status_label(status: Status) -> Str {
-  :open      => "Open"
-  :traded    => "Traded"
-  :withdrawn => "Withdrawn"
+  :open       => "Open"
+  :traded     => "Traded"
+  :withdrawn  => "Withdrawn"
   :taken_down => "Taken down by a steward"
-  :expired   => "Ran out"
+  :expired    => "Ran out"
 }
 
 // Tells one offer from another, for those who can't see which card a button is on.
