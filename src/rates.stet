@@ -3,8 +3,9 @@ import server/backend { User }
 import ../share/good { Good }
 import ../share/quote { Basis, Point, Quote }
 import ../share/ratio { Ratio }
+import ./direct_rate { Swap, window }
 import ./goods
-import ./market { Market, Rate, Swap }
+import ./market { Market, Rate }
 import ./rows { Trade }
 import ./state { State }
 
@@ -26,7 +27,7 @@ fn basis(db: State, rate: Rate) -> Basis {
   claim if succeeds { (result is :estimate(_)) == (rate is :estimate(_)) }
 
   match rate {
-    :direct(direct) if direct.trade_count < market.window => :latest(direct.trade_count)
+    :direct(direct) if direct.trade_count < window => :latest(direct.trade_count)
     :direct(_) => :middle
     :estimate(route) => :estimate(goods.find(db, route.via_id))
   }
@@ -96,7 +97,7 @@ export query story(_user: User, db: State, from_id: Text, to_id: Text) -> Story 
 }
 
 fn evidence(swaps: [Swap], setter: Swap) -> List<Evidence> {
-  swaps[max(0, swaps.size - market.window)..].reversed().map(swap => {
+  swaps[max(0, swaps.size - window)..].reversed().map(swap => {
     Evidence { number: swap.number, at: swap.at, ratio: swap.ratio, sets_rate: swap == setter }
   })
 }

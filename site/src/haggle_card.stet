@@ -1,11 +1,10 @@
 // The moves between two people, and the next ones that this person can make.
 import calls
 import widgets/relative_time { RelativeTime }
-import ../../share/amounts { Amount, Amounts, Note }
-import ../../share/good { Good }
+import ../../share/amounts { Amounts, Note }
 import ../../src/haggles { Haggle, Move, Turn }
 import ../../src/offers { Offer }
-import ./layout { Field }
+import ./counter_form { CounterForm }
 import ./offer_buttons { celebrate, confirm_trade, from_my_side }
 import ./rate_note { RateNote }
 
@@ -98,64 +97,4 @@ view MoveBubble(offer: Offer, move: Move, partner: Str, is_latest: Bool) {
     if move.step is :propose(amounts) { <strong>{from_my_side(offer, amounts)}</strong> }
     if not move.note.is_blank() { <em>"“{move.note.trim()}”"</em> }
   </li>
-}
-
-// `children` are any other buttons.
-view CounterForm(offer: Offer, start: Amounts, on.send: (Amounts, Note), children: view()) {
-  var offered: Amount? = start.offered
-  var wanted: Amount? = start.wanted
-
-  fn send(amounts: Amounts, note: Note) { await on.send((amounts, note)) }
-
-  // allow(unchecked-edit): `start` is only a suggestion, and the counter is sent with what was seen.
-  <form on.submit={await send(form)}>
-    <div class="two-up">
-      if offer.is_mine {
-        <AmountField
-          verb="You give"
-          name="offered"
-          good={offer.goods.offered}
-          amount={edit @offered}
-        />
-        <AmountField verb="You get" name="wanted" good={offer.goods.wanted} amount={edit @wanted}/>
-      } else {
-        <AmountField verb="You give" name="wanted" good={offer.goods.wanted} amount={edit @wanted}/>
-        <AmountField
-          verb="You get"
-          name="offered"
-          good={offer.goods.offered}
-          amount={edit @offered}
-        />
-      }
-    </div>
-    <RateNote
-      going={offer.going}
-      amounts={Amounts.of_both(@offered, @wanted)}
-      is_poster={offer.is_mine}
-    />
-    <Field label="Note" name="note" placeholder="Optional"/>
-    <footer>
-      <small class="muted">"If they accept, it's a trade."</small>
-      children()
-      <button class="primary">"Send counter"</button>
-    </footer>
-  </form>
-}
-
-view AmountField(verb: Str, name: Literal, good: Good, edit amount: Amount?) {
-  <div>
-    <label>
-      "{verb} {good.name()}"
-      <span class="input">
-        <input
-          name={name}
-          aria-label="{verb} {good.name()}"
-          inputmode="numeric"
-          value={edit @amount}
-          required
-        />
-        <span>"{good.emoji()} {good.unit_for(@amount else 0)}"</span>
-      </span>
-    </label>
-  </div>
 }
