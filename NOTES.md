@@ -5,7 +5,7 @@ The brief leaves these open. Each says what the app does today.
 
 - **Does a trade count when it's agreed, or when the goods change hands?** When it's agreed, which is the only condition that the brief gives. Ticking off a handover is a private reminder, and moves no rate.
 - **Can a trade be undone?** No. A mistaken one stays in the ledger, and later trades push it out of the rate.
-- **Does a trade get too old to count?** No. The last five are the last five, so each rate shows when its goods were last traded.
+- **Does a trade get too old to count?** No. The last five are the last five, so the Rates screen shows when each pair was last traded.
 - **Which good does an estimate go through, if several would do?** The one whose weaker half has the most trades, counting up to five. If that's a tie, it's the one whose staler half was traded most recently.
 - **Who is crew?** Whoever a steward has invited. If anyone could join, a stranger with two accounts could set every rate.
 
@@ -18,6 +18,7 @@ The brief leaves these open. Each says what the app does today.
 - **An admin** is a steward who also gives out roles.
 - A haggle is seen only by the two people in it. Not even an admin sees it. The amounts that it ends on are public if they become a trade.
 - Only stewards and admins see email addresses.
+- Only the person who has ticked off a handover sees that, or can undo it.
 
 ### Trades
 - A trade counts only after both people have agreed to the same amounts. One of them named those amounts, and the other accepted them.
@@ -42,3 +43,15 @@ The brief leaves these open. Each says what the app does today.
 - A good is never removed. It can be retired, which stops new offers of it.
 
 ## Other rules
+- An offer is open for 1 day, 3 days, 1 week or 4 weeks, as its poster chooses. It's taken whole or not at all.
+- The app doesn't know what anyone owns, so it doesn't check that they have what they offer.
+- A counter changes the amounts, and never the goods. It can't be for amounts that the other person has already agreed to, since those can be accepted.
+- Only the latest counter in a haggle stands. Either person can replace it or walk away from it, and can try again afterward. All of an offer's haggles end when it does.
+- A poster can only counter someone who has countered them first.
+- An offer stays open to everyone while it's being haggled over.
+- Offers that are open when one of their goods is retired can still be traded. A retired good keeps its rates, and an estimate may go through it.
+- Disabling someone takes their open offers down, and their counters can't be accepted while they're disabled. Their trades stay.
+- Nobody can change their name to another person's, or be invited under one. Case and surrounding spaces don't count, there or in the names of goods.
+- A rate is kept as an exact fraction, and shown to two decimals, or to two digits if it's under 0.1.
+- Amounts are called "about even" if neither side gets over a tenth more than the going rate.
+- The board's top strip, and the Rates screen at first, are for the most traded good that isn't retired.
