@@ -22,9 +22,21 @@ pub fn is_posting(before: State, author: Author, offer: Offer) -> Bool {
     and before.goods.get(offer.wanted_id)?.is_retired == false
 }
 
+// A new offer is open from now, for 1 day, 3 days, 1 week or 4 weeks.
+pub fn has_fair_term(author: Author, offer: Offer) -> Bool {
+  offer.withdrawn_by is none
+    and offer.posted_at == author.now
+    and [1, 3, 7, 28].any(days => offer.closes_at == author.now + 24h * days)
+}
+
 pub fn is_withdrawing(author: Author, was: Offer, offer: Offer) -> Bool {
   (was.poster_id == author.id or author.is_steward)
     and offer == Offer { ..was, withdrawn_by: author.id }
+}
+
+// It hasn't been traded or withdrawn, and hasn't run out.
+pub fn is_open(state: State, id: Str, offer: Offer, now: Moment) -> Bool {
+  not state.trades.has(id) and offer.withdrawn_by is none and now < offer.closes_at
 }
 
 // A haggle's latest move is in its author's own name, and they're one of its two people.
@@ -45,8 +57,7 @@ pub fn is_own_move(
 // The trade is between the poster and the goods of an offer that's still open.
 pub fn fits_open_offer(before: State, author: Author, offer_id: Str, trade: Trade) -> Bool {
   offer = before.offers.get(offer_id) else return false
-  offer.withdrawn_by is none
-    and author.now < offer.closes_at
+  is_open(before, offer_id, offer, author.now)
     and trade.poster_id == offer.poster_id
     and trade.offered_id == offer.offered_id
     and trade.wanted_id == offer.wanted_id

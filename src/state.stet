@@ -85,6 +85,22 @@ pub State is saved_state.Stored {
       tx.keeps_rule("an offer is its poster's own, and can only be withdrawn", own_offers)
     proved require kept_offers
 
+    fair_terms = offers.all_changes(before.offers, (_, old_offer, new_offer) => {
+      old_offer is not none or (new_offer is some(offer) and rules.has_fair_term(author, offer))
+    })
+
+    kept_terms = tx.keeps_rule("an offer is posted for one of the four terms", fair_terms)
+    proved require kept_terms
+
+    // This looks at the trades in `after`, so one change can't both trade an offer and withdraw it.
+    ends_once = offers.all_changes(before.offers, (id, old_offer, _) => {
+      was = old_offer else return true
+      rules.is_open(after, id, was, author.now)
+    })
+
+    kept_ending = tx.keeps_rule("only an open offer can be withdrawn", ends_once)
+    proved require kept_ending
+
     own_moves = haggles.all_changes(before.haggles, (key, _, haggle) => {
       haggle is some(stored) and rules.is_own_move(before, author, key.0, key.1, stored)
     })

@@ -18,7 +18,7 @@ fn offer_by(poster_id: Str) -> Offer {
     amounts: for_one(3),
     note: "",
     posted_at: Moment.epoch(),
-    closes_at: Moment.epoch() + 1h,
+    closes_at: Moment.epoch() + 24h,
   }
 }
 
@@ -120,6 +120,41 @@ test "an offer can only be withdrawn, by its poster or a steward" {
 
   expect not is_allowed("ann", db => db.offers.put("withdrawn", offer_by("ann")))
   expect not is_allowed("ann", db => db.offers.remove("open"))
+}
+
+test "an offer is posted for one of the four terms" {
+  posted = offer_by("bo")
+  terms = List.filled_by(700, i => i).filter(hours => {
+    is_allowed("bo", db => db.offers.put("new", Offer {
+      ..posted,
+      closes_at: Moment.epoch() + 1h * hours,
+    }))
+  })
+
+  expect terms == [24, 72, 168, 672]
+  for odd in [
+    Offer { ..posted, posted_at: Moment.epoch() + 1h },
+    Offer { ..posted, withdrawn_by: "sam" },
+  ] {
+    expect not is_allowed("bo", db => db.offers.put("new", odd))
+  }
+}
+
+fn withdraw(edit db: State, id: Str, by_id: Str) {
+  db.offers.put(id, Offer { ..(db.offers.get(id) else never), withdrawn_by: by_id })
+}
+
+test "only an open offer can be withdrawn" {
+  id = each("open", "traded", "withdrawn", "expired")
+  expect is_allowed("sam", db => withdraw(edit db, id, "sam")) == (id == "open")
+}
+
+test "an offer isn't both traded and withdrawn by one change" {
+  expect may_trade("ann", trade_with("bo", 5))
+  expect not is_allowed("ann", db => {
+    db.trades.put("open", trade_with("bo", 5))
+    withdraw(edit db, "open", "ann")
+  })
 }
 
 test "nobody counters in someone else's name" {
