@@ -92,7 +92,7 @@ pub fn takers(db: State, user: User, offer_id: Str) -> List<Text> {
 pub fn offer_to_haggle(db: State, user: User, offer_id: Str, taker_id: Str, now: Moment) -> Offer {
   saved = open_offer(db, offer_id, now)
   is_party = if is_poster(user, saved) {
-    taker_id != user.id and db.haggles.has((offer_id, taker_id))
+    taker_id != user.id and haggle(db, user, offer_id, taker_id) is not none
   } else {
     taker_id == user.id
   }

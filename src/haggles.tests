@@ -4,6 +4,7 @@ import server/scenarios { TestClient, wait }
 import ./account { joined, signed_in }
 import ./helpers { counter, play_stocked, post }
 import ./offers
+import ./people { invited }
 
 with scenarios
 
@@ -76,6 +77,17 @@ test "a counter has to differ from what the other person has agreed to" {
     expect counter(bo, id, 3, 1) fails e and e.message.contains("you can just accept")
     expect counter(ann, id, 5, 1) fails e and e.message.contains("you can just accept")
     counter(ann, id, 3, 1)  // She may hold out for what she posted.
+  })
+}
+
+test "a poster can only counter someone who has countered them" {
+  play_stocked(() => {
+    (ann, (bo, bo_id)) = (joined("ann"), invited("bo"))
+    id = post(ann, 3, "chocolate", 1, "coffee")
+    start = Seen.of(Position { offer_id: id, taker_id: bo_id, move_count: 0, standing: none })
+    asking = Server.haggles.counter(start, Amounts { offered: 1, wanted: 9 }, "")
+    expect ann.send(asking) fails e and e.kind is :not_found
+    bo.send(asking)
   })
 }
 

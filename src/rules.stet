@@ -54,6 +54,27 @@ pub fn is_own_move(
     and (author.id == taker_id or author.id == offer.poster_id)
 }
 
+// The change adds one move, made now, and keeps all those before it. A haggle begins with its
+// taker's counter.
+pub fn adds_one_move(
+  author: Author,
+  taker_id: Str,
+  old_stored: Private<Haggle>?,
+  new_stored: Private<Haggle>?,
+) -> Bool {
+  haggle = contents(new_stored, taker_id) else return false
+  if haggle.latest.at != author.now { return false }
+  if contents(old_stored, taker_id) is some(was) {
+    haggle.earlier == was.earlier + [was.latest]
+  } else {
+    author.id == taker_id and haggle.earlier.is_empty() and haggle.latest.step is :propose(_)
+  }
+}
+
+fn contents(stored: Private<Haggle>?, taker_id: Str) -> Haggle? {
+  copy try (try stored).read(private_rows.read_as(taker_id))
+}
+
 // The trade is between the poster and the goods of an offer that's still open.
 pub fn fits_open_offer(before: State, author: Author, offer_id: Str, trade: Trade) -> Bool {
   offer = before.offers.get(offer_id) else return false

@@ -108,6 +108,20 @@ pub State is saved_state.Stored {
     kept_moves = tx.keeps_rule("nobody counters in someone else's name", own_moves)
     proved require kept_moves
 
+    timely_moves = haggles.all_changes(before.haggles, (key, _, _) => {
+      offers.get(key.0) is some(offer) and rules.is_open(after, key.0, offer, author.now)
+    })
+
+    kept_timely = tx.keeps_rule("a haggle ends with its offer", timely_moves)
+    proved require kept_timely
+
+    one_move = haggles.all_changes(before.haggles, (key, old_haggle, new_haggle) => {
+      rules.adds_one_move(author, key.1, old_haggle, new_haggle)
+    })
+
+    kept_history = tx.keeps_rule("a taker begins a haggle, and moves are only added", one_move)
+    proved require kept_history
+
     trades_once = trades.all_old_rows(before.trades, _ => false)
     kept_once = tx.keeps_rule("each offer trades once, and a trade never changes", trades_once)
     proved require kept_once

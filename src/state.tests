@@ -22,8 +22,10 @@ fn offer_by(poster_id: Str) -> Offer {
   }
 }
 
+fn move(by_id: Str, step: Step) -> Move { Move { by_id, step, note: "", at: Moment.epoch() } }
+
 fn haggle(taker_id: Str, by_id: Str, step: Step) -> Private<Haggle> {
-  Private(taker_id, Haggle { latest: Move { by_id, step, note: "", at: Moment.epoch() } })
+  Private(taker_id, Haggle { latest: move(by_id, step) })
 }
 
 fn trade_with(taker_id: Str, bars: Amount) -> Trade {
@@ -157,16 +159,50 @@ test "an offer isn't both traded and withdrawn by one change" {
   })
 }
 
+// Bo's haggle in the sample, once `by_id` has made another move in it.
+fn answered(by_id: Str) -> Haggle {
+  Haggle { latest: move(by_id, :propose(for_one(9))), earlier: [move("bo", :propose(for_one(5)))] }
+}
+
+fn may_save(user_id: Str, taker_id: Str, saved: Haggle, offer_id: Str = "open") -> Bool {
+  is_allowed(user_id, db => db.haggles.put((offer_id, taker_id), Private(taker_id, saved)))
+}
+
 test "nobody counters in someone else's name" {
+  for id in ["ann", "bo"] { expect may_save(id, "bo", answered(id)) }
+  expect not may_save("bo", "bo", answered("ann"))
+  expect not may_save("sam", "bo", answered("sam"))
+  expect not may_save("ann", "ann", Haggle { latest: move("ann", :propose(for_one(9))) })
+  expect not is_allowed("bo", db => db.haggles.put(("open", "bo"), Private("cy", answered("bo"))))
+}
+
+test "a haggle ends with its offer" {
+  id = each("open", "traded", "withdrawn", "expired", "none")
+  first = Haggle { latest: move("ed", :propose(for_one(9))) }
+  expect may_save("ed", "ed", first, offer_id: id) == (id == "open")
+}
+
+test "a haggle begins with one counter by its taker" {
   step = Step.propose(for_one(9))
-  for id in ["ann", "bo"] {
-    expect is_allowed(id, db => db.haggles.put(("open", "bo"), haggle("bo", id, step)))
+  expect may_save("ed", "ed", Haggle { latest: move("ed", step) })
+  expect not may_save("ann", "ed", Haggle { latest: move("ann", step) })
+  expect not may_save("ed", "ed", Haggle { latest: move("ed", :walk_away) })
+  expect not may_save("ed", "ed", Haggle { latest: move("ed", step), earlier: [move("ann", step)] })
+}
+
+test "no move is rewritten, dropped, slipped in or given another time" {
+  fair = answered("ann")
+  expect may_save("ann", "bo", fair)
+  for forged in [
+    Haggle { ..fair, earlier: [move("bo", :propose(for_one(1)))] },
+    Haggle { ..fair, earlier: [] },
+    Haggle { ..fair, earlier: fair.earlier + [move("bo", :walk_away)] },
+    Haggle { ..fair, latest: Move { ..fair.latest, at: Moment.epoch() + 1h } },
+  ] {
+    expect not may_save("ann", "bo", forged)
   }
 
-  expect not is_allowed("bo", db => db.haggles.put(("open", "bo"), haggle("bo", "ann", step)))
-  expect not is_allowed("sam", db => db.haggles.put(("open", "bo"), haggle("bo", "sam", step)))
-  expect not is_allowed("ann", db => db.haggles.put(("open", "ann"), haggle("ann", "ann", step)))
-  expect not is_allowed("bo", db => db.haggles.put(("open", "bo"), haggle("cy", "bo", step)))
+  expect not is_allowed(each("ann", "bo", "sam"), db => db.haggles.remove(("open", "bo")))
 }
 
 test "each offer trades once, and a trade never changes" {
