@@ -131,11 +131,7 @@ export mutation accept(user: User, edit db: State, edit tx: Tx, seen: Seen<Posit
     fail calls.forbidden("You can't accept your own counter.")
   }
 
-  if tx.members.get(partner_id)?.disabled == true {
-    fail calls.invalid("They've left the crew, so they can't trade.")
-  }
-
-  trades.record(edit db, offer_id, offer, taker_id, amounts, tx.now)
+  trades.record(edit db, tx, offer_id, offer, taker_id, amounts)
 }
 
 const nothing_proposed = "There are no amounts on the table."

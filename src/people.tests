@@ -1,8 +1,11 @@
+import calls { Seen }
+import tasks
 import test_tabs { css, open_tab }
-import server/scenarios { TestClient, anonymous, checkpoint }
+import server/scenarios { TestClient, anonymous, checkpoint, move_clock, wait }
+import ../share/amounts { Amounts }
 import ./account { mailed_code, signed_in }
 import ./haggles
-import ./helpers { counter, play_stocked, position, post, trade }
+import ./helpers { counter, pair_named, play_stocked, position, post, trade }
 import ./main { play }
 import ./offers
 import ./people
@@ -78,5 +81,48 @@ test "nobody can trade with someone who has left, but their trades stay" with sc
     expect ann.send(Server.haggles.accept(position(ann, anns))) fails e
       and e.message == "They've left the crew, so they can't trade."
     expect ann.send(Server.trades.ledger()).map(it => it.poster) == ["bo"]
+  })
+}
+
+// An offer that has run out isn't taken down, so it's open again if the clock is then corrected.
+test "nor can they take an offer that comes back when the clock is set back" with scenarios {
+  play_stocked(() => {
+    ((ann, _), (bo, bo_id), admin) = (invited("ann"), invited("bo"), signed_in("admin"))
+    accept = Server.trades.accept_offer(post(bo, 2, "tea", 1, "honey"))
+    wait(169h)
+    admin.send(Server.people.set_disabled(bo_id, true))
+    move_clock(-2h)
+    expect ann.send(accept) fails e and e.message == "They've left the crew, so they can't trade."
+    expect ann.send(Server.trades.ledger()).is_empty()
+  })
+}
+
+test "someone's counter can be accepted again once they're back" with scenarios {
+  play_stocked(() => {
+    ((ann, _), (bo, bo_id), admin) = (invited("ann"), invited("bo"), signed_in("admin"))
+    id = post(ann, 3, "chocolate", 1, "coffee")
+    counter(bo, id, 5, 1)
+    for is_disabled in [true, false] { admin.send(Server.people.set_disabled(bo_id, is_disabled)) }
+    ann.send(Server.haggles.accept(position(ann, id)))
+    expect ann.send(Server.trades.ledger()).map(it => it.taker) == ["bo"]
+  })
+}
+
+test "an offer that's posted as its poster is disabled doesn't stay on the board" with scenarios {
+  play_stocked(() => {
+    ((bo, bo_id), admin) = (invited("bo"), signed_in("admin"))
+    pair = Seen.of(some(pair_named(bo, "tea", "honey")))
+    simulate(only: [], () => {
+      replies = tasks.map_index(2, i => {
+        if i == 0 {
+          admin.post_call(Server.people.set_disabled(bo_id, true))
+        } else {
+          bo.post_call(Server.offers.post(pair, Amounts { offered: 2, wanted: 1 }, "", :day))
+        }
+      })
+
+      expect replies[0].status() == 200 and replies[1].status() is 200 | 401
+      expect admin.send(Server.offers.board()).is_empty()
+    })
   })
 }

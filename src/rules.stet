@@ -1,5 +1,6 @@
 // The tests that `State.rules` makes of each change. They share no code with the mutations or with
 // access.stet, so that one slip can't both make a bad change and let it through.
+import server/members { Members }
 import server/private_rows { Private }
 import ../share/amounts { Amounts }
 import ./rows { Good, Haggle, Offer, Trade }
@@ -94,6 +95,10 @@ pub fn both_agree(before: State, author: Author, offer_id: Str, trade: Trade) ->
     author.id == trade.poster_id
       and standing_amounts(before, offer_id, trade.taker_id, trade.taker_id) == trade.amounts
   }
+}
+
+pub fn neither_has_left(crew: Members, trade: Trade) -> Bool {
+  crew.get(trade.poster_id)?.disabled != true and crew.get(trade.taker_id)?.disabled != true
 }
 
 // The amounts that `by_id` stands by in a haggle, if any.

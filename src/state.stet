@@ -140,6 +140,13 @@ pub State is saved_state.Stored {
     kept_agreed = tx.keeps_rule("both people agree to a trade's amounts", agreed)
     proved require kept_agreed
 
+    both_here = trades.all_changes(before.trades, (_, _, new_trade) => {
+      new_trade is some(trade) and rules.neither_has_left(tx.members, trade)
+    })
+
+    kept_here = tx.keeps_rule("nobody trades with someone who has left", both_here)
+    proved require kept_here
+
     in_order = trades.all_new_values(
       before.trades,
       trade => trade.number,

@@ -233,6 +233,28 @@ test "both people agree to a trade's amounts" {
   expect allowed == ["ann: 5 to bo", "bo: 3 to bo", "cy: 3 to cy", "cy: 4 to cy", "di: 3 to di"]
 }
 
+test "nobody trades with someone who has left" {
+  who_left = each("poster", "taker", "bystander")
+  var tx = saved_state.fake_tx("", Moment.epoch()), ids = Map<Text, Text>()
+  for name in ["poster", "taker", "bystander"] {
+    id = members.add_account(edit tx, "{name}@example.com", members.no_password(), database).id
+    if name == who_left {
+      members.disable(edit tx, id, members.allowed_by_app(), database)
+    }
+
+    ids[name] = id
+  }
+
+  (poster_id, taker_id) = (ids.get("poster") else never, ids.get("taker") else never)
+  var before = sample_state()
+  before.offers.put("open", offer_by(poster_id))
+  var after = copy before
+  after.trades.put("open", Trade { ..trade_with(taker_id, 3), poster_id })
+  saved_state.act_as(edit tx, taker_id)
+  saved_state.run_rules(before, after, edit tx)
+  expect (tx.broken_rule is none) == (who_left == "bystander")
+}
+
 test "trades are numbered in the order that they're agreed" {
   number = each(0, 2, 3)
   expect may_trade("bo", Trade { ..trade_with("bo", 3), number }) == (number == 2)

@@ -1,4 +1,5 @@
 // Making trades, and the ledger of them, which the whole crew may read.
+import calls
 import server/backend { Tx, User }
 import ../share/amounts { Amounts }
 import ../share/good { Pair }
@@ -46,17 +47,23 @@ export query of_offer(_user: User, db: State, id: Text) -> Trade? {
 // to say what the taker agreed to.
 export mutation accept_offer(user: User, edit db: State, edit tx: Tx, id: Text) {
   offer = access.offer_to_take(db, user, id, tx.now)
-  record(edit db, id, offer, user.id, offer.amounts, tx.now)
+  record(edit db, tx, id, offer, user.id, offer.amounts)
 }
 
 pub fn record(
   edit db: State,
+  tx: Tx,
   offer_id: Str,
   offer: rows.Offer,
   taker_id: Str,
   amounts: Amounts,
-  at: Moment,
 ) {
+  // Their open offers were taken down when they left, but one that had run out can be open again if
+  // the clock has been set back.
+  if has_left(tx, offer.poster_id) or has_left(tx, taker_id) {
+    fail calls.invalid("They've left the crew, so they can't trade.")
+  }
+
   trade = rows.Trade {
     number: db.trades.size() + 1,
     poster_id: offer.poster_id,
@@ -64,8 +71,10 @@ pub fn record(
     offered_id: offer.offered_id,
     wanted_id: offer.wanted_id,
     amounts,
-    at,
+    at: tx.now,
   }
 
   db.trades.insert(offer_id, trade)
 }
+
+fn has_left(tx: Tx, id: Str) -> Bool { tx.members.get(id)?.disabled == true }
