@@ -6,6 +6,7 @@ import server/private_rows { Private }
 import ../share/amounts { Amounts, Note, Step }
 import ./access
 import ./account
+import ./dealing
 import ./rows
 import ./state { State }
 import ./trades
@@ -96,6 +97,16 @@ export mutation counter(
   amounts: Amounts,
   note: Note,
 ) {
+  spec at = seen.value
+  spec is_agreed_already = (user.id == at.taker_id
+      and (old db).offers.row(at.offer_id)?.amounts == amounts)
+    or (at.standing == amounts and dealing.latest_move(old db, at)?.by_id != user.id)
+  claim succeeds == (dealing.may_move(old db, user.id, at, tx.now) and not is_agreed_already)
+  claim if succeeds {
+    dealing.latest_move(db, at)
+      == rows.Move { by_id: user.id, step: :propose(amounts), note, at: tx.now }
+  }
+
   (offer, saved) = up_to_date(db, user, seen, tx.now)
   is_as_posted = amounts == offer.amounts and not access.is_poster(user, offer)
   if is_as_posted or (turn(user, saved) is :mine and standing(saved) == amounts) {
@@ -112,6 +123,10 @@ export mutation counter(
 
 // Takes the amounts off the table, whoever proposed them.
 export mutation walk_away(user: User, edit db: State, edit tx: Tx, seen: Seen<Position>) {
+  spec at = seen.value
+  claim succeeds == (dealing.may_move(old db, user.id, at, tx.now) and at.standing is not none)
+  claim if succeeds { dealing.latest_move(db, at)?.step is some(:walk_away) }
+
   (_, saved) = up_to_date(db, user, seen, tx.now)
   if standing(saved) is none { fail calls.invalid(nothing_proposed) }
   add_move(edit db, seen.value, saved, rows.Move {
@@ -123,6 +138,19 @@ export mutation walk_away(user: User, edit db: State, edit tx: Tx, seen: Seen<Po
 }
 
 export mutation accept(user: User, edit db: State, edit tx: Tx, seen: Seen<Position>) {
+  spec at = seen.value
+  claim succeeds
+    == (dealing.may_move(old db, user.id, at, tx.now)
+      and (old db).offers.row(at.offer_id) is some(posted)
+      and dealing.latest_move(old db, at) is some(latest)
+      and latest.step is :propose(_)
+      and latest.by_id == (if user.id == at.taker_id { posted.poster_id } else { at.taker_id })
+      and dealing.is_here(tx.members, posted.poster_id)
+      and dealing.is_here(tx.members, at.taker_id))
+
+  // Nobody is held to amounts that they weren't shown.
+  claim if succeeds { dealing.is_traded(db, at.offer_id, at.taker_id, at.standing) }
+
   Position { offer_id, taker_id, .. } = seen.value
   (offer, saved) = up_to_date(db, user, seen, tx.now)
   amounts = standing(saved) else fail calls.invalid(nothing_proposed)

@@ -5,6 +5,7 @@ import ../share/amounts { Amounts }
 import ../share/good { Pair }
 import ./access
 import ./account
+import ./dealing
 import ./goods
 import ./rows
 import ./state { State }
@@ -46,6 +47,16 @@ export query of_offer(_user: User, db: State, id: Text) -> Trade? {
 // Accepts an offer as it was posted. Neither an offer nor its goods can change, so the id is enough
 // to say what the taker agreed to.
 export mutation accept_offer(user: User, edit db: State, edit tx: Tx, id: Text) {
+  claim succeeds
+    == (dealing.is_open(old db, id, tx.now)
+      and (old db).offers.row(id) is some(posted)
+      and posted.poster_id != user.id
+      and dealing.is_here(tx.members, posted.poster_id)
+      and dealing.is_here(tx.members, user.id))
+  claim if succeeds {
+    dealing.is_traded(db, id, user.id, (old db).offers.row(id)?.amounts)
+  }
+
   offer = access.offer_to_take(db, user, id, tx.now)
   record(edit db, tx, id, offer, user.id, offer.amounts)
 }

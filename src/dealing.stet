@@ -1,0 +1,52 @@
+// The words that the claims about posting, haggling and trading use, as NOTES.md defines them. They
+// read the saved rows, and share no code with the mutations or with access.stet. None of this runs.
+import server/members { Members }
+import server/private_rows
+import ../share/amounts { Amounts }
+import ./haggles { Position }
+import ./rows { Haggle, Move }
+import ./state { State }
+
+pub spec fn is_open(db: State, offer_id: Str, now: Moment) -> Bool {
+  db.offers.row(offer_id) is some(offer)
+    and offer.withdrawn_by is none
+    and now < offer.closes_at
+    and db.trades.row(offer_id) is none
+}
+
+pub spec fn is_here(crew: Members, id: Str) -> Bool { crew.get(id)?.disabled != true }
+
+// The offer has become a trade with this taker, for these amounts of its own goods.
+pub spec fn is_traded(db: State, offer_id: Str, taker_id: Str, amounts: Amounts?) -> Bool {
+  db.trades.row(offer_id) is some(trade)
+    and db.offers.row(offer_id) is some(offer)
+    and (trade.poster_id, trade.taker_id) == (offer.poster_id, taker_id)
+    and (trade.offered_id, trade.wanted_id) == (offer.offered_id, offer.wanted_id)
+    and trade.amounts == amounts
+}
+
+spec fn haggle_at(db: State, at: Position) -> Haggle? {
+  stored = try db.haggles.row((at.offer_id, at.taker_id))
+  try stored.read(private_rows.read_as(at.taker_id))
+}
+
+pub spec fn latest_move(db: State, at: Position) -> Move? { haggle_at(db, at)?.latest }
+
+// No move has been made since the person saw this position.
+pub spec fn is_current(db: State, at: Position) -> Bool {
+  haggle = haggle_at(db, at) else return at.move_count == 0 and at.standing is none
+  at.move_count == haggle.earlier.size + 1 and match haggle.latest.step {
+    :propose(amounts) => at.standing == amounts
+    :walk_away => at.standing is none
+  }
+}
+
+// The offer is open, and the user is this haggle's taker, or is the poster and has been countered.
+// They've also seen its latest move.
+pub spec fn may_move(db: State, user_id: Str, at: Position, now: Moment) -> Bool {
+  is_open(db, at.offer_id, now)
+    and db.offers.row(at.offer_id) is some(offer)
+    and at.taker_id != offer.poster_id
+    and (user_id == at.taker_id or (user_id == offer.poster_id and at.move_count > 0))
+    and is_current(db, at)
+}
