@@ -3,9 +3,22 @@
 import server/members { Members }
 import server/private_rows
 import ../share/amounts { Amounts }
+import ../share/good { Good }
 import ./haggles { Position }
 import ./rows { Haggle, Move }
 import ./state { State }
+
+// What a person sees of a good is what's saved under this id.
+pub spec fn is_saved_as(db: State, shown: Good, id: Str) -> Bool {
+  shown.id == id
+    and db.goods.row(id) is some(saved)
+    and (shown.details, shown.is_retired) == (saved.details, saved.is_retired)
+}
+
+// It's still as the person saw it, and hasn't been retired.
+pub spec fn is_listed(db: State, shown: Good) -> Bool {
+  is_saved_as(db, shown, shown.id) and not shown.is_retired
+}
 
 pub spec fn is_open(db: State, offer_id: Str, now: Moment) -> Bool {
   db.offers.row(offer_id) is some(offer)

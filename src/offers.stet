@@ -7,10 +7,12 @@ import ../share/quote { Quote }
 import ../share/term { Term }
 import ./access { Status }
 import ./account
+import ./dealing
 import ./goods
 import ./haggles { Turn }
 import ./market { Market }
 import ./rates
+import ./roles { Role }
 import ./rows
 import ./state { State }
 
@@ -30,6 +32,17 @@ pub data Offer {
 }
 
 pub fn shown(db: State, current: Market, user: User, id: Str, now: Moment) -> Offer {
+  // Accepting an offer takes only its id, so this is what the taker agrees to.
+  claim if succeeds {
+    result.id == id
+      and db.offers.row(id) is some(posted)
+      and result.amounts == posted.amounts
+      and dealing.is_saved_as(db, result.goods.offered, posted.offered_id)
+      and dealing.is_saved_as(db, result.goods.wanted, posted.wanted_id)
+      and result.is_mine == (posted.poster_id == user.id)
+      and (result.status is :open) == dealing.is_open(db, id, now)
+  }
+
   saved = access.offer(db, id)
   status = access.status(db, id, saved, now)
   pair = goods.pair(db, saved.offered_id, saved.wanted_id)
@@ -71,6 +84,22 @@ export mutation post(
   note: Note,
   term: Term,
 ) -> Text {
+  claim succeeds
+    == (seen.value is some(goods_seen)
+      and goods_seen.offered.id != goods_seen.wanted.id
+      and dealing.is_listed(old db, goods_seen.offered)
+      and dealing.is_listed(old db, goods_seen.wanted))
+
+  // What the poster is held to is what they asked for.
+  claim if succeeds {
+    db.offers.row(result) is some(saved)
+      and saved.poster_id == user.id
+      and saved.offered_id == seen.value?.offered.id
+      and saved.wanted_id == seen.value?.wanted.id
+      and saved.amounts == amounts
+      and saved.closes_at == tx.now + term.length
+  }
+
   chosen = seen.value else fail calls.invalid("Choose what you give, and what you want for it.")
   pair = goods.pair(db, chosen.offered.id, chosen.wanted.id)
   if pair.offered.id == pair.wanted.id { fail calls.invalid("Choose two different goods.") }
@@ -101,12 +130,23 @@ fn retired(good: Good) -> calls.CallError {
 }
 
 export mutation withdraw(user: User, edit db: State, edit tx: Tx, id: Text) {
+  claim succeeds
+    == (dealing.is_open(old db, id, tx.now)
+      and ((old db).offers.row(id)?.poster_id == user.id or user.role >= Role.steward.rank()))
+  claim if succeeds { db.offers.row(id)?.withdrawn_by == user.id }
+
   saved = access.offer_to_withdraw(db, user, id, tx.now)
   db.offers.put(id, rows.Offer { ..saved, withdrawn_by: user.id })
 }
 
 // For someone who has left, and can no longer make good on their offers.
 pub fn take_down_all(edit db: State, poster_id: Str, steward_id: Str, now: Moment) {
+  claim if succeeds {
+    every id: Text {
+      if db.offers.row(id)?.poster_id == poster_id { not dealing.is_open(db, id, now) }
+    }
+  }
+
   for id in db.offers.all_with_key(it => it.poster, poster_id).keys() {
     saved = access.offer(db, id)
     if access.status(db, id, saved, now) is :open {
