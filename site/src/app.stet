@@ -2,11 +2,14 @@
 // import that file here.
 import calls { CallError }
 import site
+import ../../src/haggles
+import ../../src/trades
 import ./layout { Layout }
 import ./account_screen
 import ./board_screen
 import ./goods_screen
 import ./ledger_screen
+import ./offer_buttons { confirm_trade }
 import ./offer_screen
 import ./pair_screen
 import ./people_screen
@@ -14,6 +17,15 @@ import ./rates_screen
 import ./reset_screens
 import ./sign_in { SignInForm }
 import ./swaps_screen
+
+// On any screen, the page only accepts the amounts that the person has just said yes to.
+claim before Server.haggles.accept(seen) {
+  any confirm_trade(_, amounts, _) returned true { seen.value.standing == amounts }
+}
+
+claim before Server.trades.accept_offer(id) {
+  any confirm_trade(offer, amounts, _) returned true { offer.id == id and offer.amounts == amounts }
+}
 
 const config = site.Config {}
 

@@ -12,11 +12,12 @@ pub view HaggleCard(offer: Offer, haggle: Haggle) {
   live decision = calls.deciding_on(haggle.position)
   var is_countering = false
 
-  action accept(amounts: Amounts) {
+  action accept() {
     skip if running
 
     // This is read before asking, so that the server checks the very amounts in the question.
     seen = @decision.seen
+    amounts = seen.value.standing else return
     if not await confirm_trade(offer, amounts, haggle.partner) { return }
     await Server.haggles.accept(seen)
     celebrate(haggle.partner)
@@ -66,8 +67,8 @@ pub view HaggleCard(offer: Offer, haggle: Haggle) {
         <RateNote going={offer.going} amounts={amounts} is_poster={offer.is_mine}/>
       }
       <div class="row">
-        if haggle.turn is :mine and haggle.position.standing is some(amounts) {
-          <button class="primary" on.click={accept(amounts)}>"Accept these amounts"</button>
+        if haggle.turn is :mine and haggle.position.standing is not none {
+          <button class="primary" on.click={accept()}>"Accept these amounts"</button>
         }
         <button on.click={@is_countering = true}>{counter_label(haggle.turn)}</button>
         if haggle.turn is not :idle {
