@@ -3,6 +3,7 @@
 import ../share/quote { Point }
 import ../share/ratio { Ratio }
 import ./direct_rate { Swap, sets_rate, setter, window }
+import ./going_rate
 import ./rows { Trade }
 
 // The rate of two goods that have been swapped for each other. `setter` is the trade that sets it.
@@ -48,6 +49,10 @@ pub fn Market.add(edit self, trade: Trade) {
   // A trade never moves the direct rate of any other pair.
   claim every x: Text, y: Text {
     (x, y) == (a, b) or (x, y) == (b, a) or @swaps(x, y) == (old self).swaps(x, y)
+  }
+
+  claim every x: Text, y: Text {
+    @swaps(x, y) == (old self).swaps(x, y) + going_rate.as_swaps(trade, x, y)
   }
 
   ratio = Ratio { give: trade.amounts.offered, get: trade.amounts.wanted }

@@ -4,16 +4,38 @@ import ../share/good { Good }
 import ../share/quote { Basis, Point, Quote }
 import ../share/ratio { Ratio }
 import ./direct_rate { Swap, window }
+import ./going_rate
 import ./goods
 import ./market { Market, Rate }
 import ./rows { Trade }
 import ./state { State }
 
-fn in_order(db: State) -> List<Trade> { db.trades.all_by(it => it.number).values() }
+// This sorts in place of walking the index, since a proof doesn't know that such a walk gives each
+// row just once. Trades are saved nearly in order, so it costs little.
+fn in_order(db: State) -> List<Trade> {
+  claim is_permutation(result, db.trades.entries().map(row => row.1))
+  claim every i in 1..result.size { result[i - 1].number <= result[i].number }
+
+  var trades = db.trades.all().values()
+  trades.sort_by(trade => trade.number)
+  trades
+}
 
 pub fn current_market(db: State) -> Market {
+  claim every a: Text, b: Text {
+    result.swaps(a, b) == going_rate.swaps_in(in_order(db), a, b)
+  }
+
   var current = Market()
-  for trade in in_order(db) { current.add(trade) }
+  trades = in_order(db)
+  for at, trade in trades {
+    invariant every a: Text, b: Text {
+      current.swaps(a, b) == going_rate.swaps_in(trades[..at], a, b)
+    }
+
+    current.add(trade)
+  }
+
   current
 }
 
