@@ -32,6 +32,11 @@ pub data Offer {
 }
 
 pub fn shown(db: State, current: Market, user: User, id: Str, now: Moment) -> Offer {
+  proved require rates.is_current(current, db)
+  claim if succeeds {
+    rates.is_going(result.going, db, result.goods.offered.id, result.goods.wanted.id)
+  }
+
   // Accepting an offer takes only its id, so this is what the taker agrees to.
   claim if succeeds {
     result.id == id

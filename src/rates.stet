@@ -21,10 +21,20 @@ fn in_order(db: State) -> List<Trade> {
   trades
 }
 
-pub fn current_market(db: State) -> Market {
-  claim every a: Text, b: Text {
-    result.swaps(a, b) == going_rate.swaps_in(in_order(db), a, b)
+// The market has the saved trades, and no others.
+pub spec fn is_current(current: Market, db: State) -> Bool {
+  every a: Text, b: Text {
+    current.swaps(a, b) == going_rate.swaps_in(in_order(db), a, b)
   }
+}
+
+// It's what the saved trades give for this pair.
+pub spec fn is_going(quoted: Quote?, db: State, from_id: Str, to_id: Str) -> Bool {
+  going_rate.is_right(quoted, in_order(db), from_id, to_id)
+}
+
+pub fn current_market(db: State) -> Market {
+  claim is_current(result, db)
 
   var current = Market()
   trades = in_order(db)
@@ -40,6 +50,9 @@ pub fn current_market(db: State) -> Market {
 }
 
 pub fn quote(db: State, current: Market, from: Good, to: Good) -> Quote? {
+  proved require is_current(current, db)
+  claim if succeeds { is_going(result, db, from.id, to.id) }
+
   rate = try current.rate(from.id, to.id)
   last_traded = if rate is :direct(direct) { some(direct.latest.at) } else { none }
   Quote { from, to, ratio: rate.ratio(), basis: basis(db, rate), last_traded }
@@ -56,6 +69,10 @@ fn basis(db: State, rate: Rate) -> Basis {
 }
 
 export query between(_user: User, db: State, from_id: Text, to_id: Text) -> Quote? {
+  claim if succeeds and db.goods.has(from_id) and db.goods.has(to_id) {
+    is_going(result, db, from_id, to_id)
+  }
+
   if not (db.goods.has(from_id) and db.goods.has(to_id)) { return none }
   quote(db, current_market(db), goods.find(db, from_id), goods.find(db, to_id))
 }
@@ -70,6 +87,10 @@ const trend_length = 12
 // A good's rates against all the others. With no id it's the most traded good, if there are any. A
 // retired good is listed only where it has a rate.
 export query sheet(_user: User, db: State, id: Text?) -> Sheet? {
+  claim if succeeds and result is some(sent) {
+    every line in sent.lines { is_going(line.quote, db, sent.good.id, line.other.id) }
+  }
+
   good = if id is some(chosen) { goods.find(db, chosen) } else { try most_traded(db) }
   current = current_market(db)
   lines = goods.all(db).filter(other => other.id != good.id).map(other => Line {
@@ -102,6 +123,11 @@ pub data Story {
 
 // A pair's rate, how it's worked out and how it has moved.
 export query story(_user: User, db: State, from_id: Text, to_id: Text) -> Story {
+  claim if succeeds { is_going(result.quote, db, from_id, to_id) }
+  claim if succeeds {
+    every half in result.halves { is_going(half, db, half.from.id, half.to.id) }
+  }
+
   (from, to) = (goods.find(db, from_id), goods.find(db, to_id))
   current = current_market(db)
   points = market.history(in_order(db), from_id, to_id)
