@@ -11,6 +11,8 @@ pub data Quote { from: Good, to: Good, ratio: Ratio, basis: Basis, last_traded: 
 
 // As in "0.67 bags", or "≈ 0.67 bags" for an estimate.
 pub fn Quote.fetches(self, amount: Amount = 1) -> Text {
+  claim if @basis is :estimate(_) { result.starts_with("≈ ") }
+
   figure = @ratio.figure(amount)
   unit = if figure == "1" { @to.details.unit } else { @to.details.units }
   "{if @basis is :estimate(_) { "≈ " } else { "" }}{figure} {unit}"
@@ -22,10 +24,17 @@ pub fn Quote.flipped(self) -> Quote {
 
 // The same rate from the dearer good, since "3 bars for a bag" is easier to picture than 0.33 bags.
 pub fn Quote.from_dearer(self) -> Quote {
+  claim result.basis == @basis and result.ratio.give <= result.ratio.get
+  claim result == self
+    or ((result.from, result.to) == (@to, @from)
+      and result.ratio == Ratio { give: @ratio.get, get: @ratio.give })
+
   if @ratio.get < @ratio.give { @flipped() } else { copy self }
 }
 
 pub fn Basis.label(self) -> Text {
+  claim result.starts_with("Estimate") == (self is :estimate(_))
+
   match self {
     :middle => "Middle of the last 5 trades"
     :latest(1) => "Only trade so far"

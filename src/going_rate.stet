@@ -17,6 +17,7 @@ pub spec fn is_right(quoted: Quote?, trades: [Trade], from_id: Str, to_id: Str) 
       :middle => swaps.size >= 5 and is_direct(quote.ratio, swaps)
       :latest(count) => count == swaps.size and count < 5 and is_direct(quote.ratio, swaps)
       :estimate(via) => swaps.is_empty()
+        and is_best_link(trades, from_id, via.id, to_id)
         and is_product(
           quote.ratio,
           swaps_in(trades, from_id, via.id),
@@ -44,10 +45,29 @@ spec fn is_product(ratio: Ratio, first: [Swap], second: [Swap]) -> Bool {
 
 // Both goods have been swapped for some other one.
 spec fn is_linked(trades: [Trade], from_id: Str, to_id: Str) -> Bool {
-  any via_id: Text {
-    not swaps_in(trades, from_id, via_id).is_empty()
-      and not swaps_in(trades, via_id, to_id).is_empty()
+  any via_id: Text { links(trades, from_id, via_id, to_id) }
+}
+
+spec fn links(trades: [Trade], from_id: Str, via_id: Str, to_id: Str) -> Bool {
+  not swaps_in(trades, from_id, via_id).is_empty()
+    and not swaps_in(trades, via_id, to_id).is_empty()
+}
+
+spec fn is_best_link(trades: [Trade], from_id: Str, via_id: Str, to_id: Str) -> Bool {
+  every other_id: Text {
+    if links(trades, from_id, other_id, to_id) {
+      backing(swaps_in(trades, from_id, other_id), swaps_in(trades, other_id, to_id))
+        <= backing(swaps_in(trades, from_id, via_id), swaps_in(trades, via_id, to_id))
+    }
   }
+}
+
+// How many trades the weaker half has, up to five, and then how recent the staler half is.
+pub spec fn backing(first: [Swap], second: [Swap]) -> (Int, Int) {
+  (
+    min(min(first.size, second.size), 5),
+    min(first.last()?.number else 0, second.last()?.number else 0),
+  )
 }
 
 // The trades between two goods, whichever was offered, each seen from the first good.

@@ -97,15 +97,36 @@ pub fn Market.rate(self, from_id: Str, to_id: Str) -> Rate? {
     }
   }
 
+  claim if result is some(:estimate(route)) {
+    every via_id: Text {
+      if @has_swapped(from_id, via_id) and @has_swapped(via_id, to_id) {
+        going_rate.backing(@swaps(from_id, via_id), @swaps(via_id, to_id))
+          <= going_rate.backing(@swaps(from_id, route.via_id), @swaps(route.via_id, to_id))
+      }
+    }
+  }
+
   if from_id == to_id { return none }
   if @direct(from_id, to_id) is some(direct) { return :direct(direct) }
   routes = @pairs.keys()
     .filter(pair => pair.0 == from_id)
     .filter_map(pair => @route(from_id, pair.1, to_id))
-  :estimate(try routes.max_by(route => route.support()))
+  best = try routes.max_by(route => route.support())
+  prove every route in routes { route.support() <= best.support() }
+  prove every via_id: Text {
+    if @route(from_id, via_id, to_id) is some(route) { routes.has(route) }
+  }
+
+  prove @route(from_id, best.via_id, to_id) == best
+  :estimate(best)
 }
 
 fn Market.route(self, from_id: Str, via_id: Str, to_id: Str) -> Route? {
+  claim (result is not none) == (@has_swapped(from_id, via_id) and @has_swapped(via_id, to_id))
+  claim if result is some(route) {
+    route.support() == going_rate.backing(@swaps(from_id, via_id), @swaps(via_id, to_id))
+  }
+
   Route { via_id, first: try @direct(from_id, via_id), second: try @direct(via_id, to_id) }
 }
 

@@ -124,9 +124,13 @@ pub data Story {
 // A pair's rate, how it's worked out and how it has moved.
 export query story(_user: User, db: State, from_id: Text, to_id: Text) -> Story {
   claim if succeeds { is_going(result.quote, db, from_id, to_id) }
-  claim if succeeds {
-    every half in result.halves { is_going(half, db, half.from.id, half.to.id) }
+  claim if succeeds and result.quote?.basis is some(:estimate(via)) {
+    result.halves is [first, second]
+      and is_going(first, db, from_id, via.id)
+      and is_going(second, db, via.id, to_id)
   }
+
+  claim if succeeds and result.quote?.basis is not some(:estimate(_)) { result.halves.is_empty() }
 
   (from, to) = (goods.find(db, from_id), goods.find(db, to_id))
   current = current_market(db)
