@@ -1,16 +1,19 @@
-import calls { Edit }
+import calls { Edit, Seen }
 import server/access_test { Customer }
-import server/scenarios { anonymous }
+import server/scenarios { TestClient, anonymous }
 import server/two_worlds
 import ../share/amounts { Amounts }
 import ../share/good { Details }
 import ./account { joined, signed_in }
-import ./haggles
-import ./helpers { counter, pair_named, play_stocked, position, post }
+import ./haggles { Position }
+import ./helpers { counter, pair_named, play_stocked, position, post, trade }
 import ./main { play }
 import ./people { invited }
 import ./goods
+import ./offers
 import ./rates
+import ./swaps
+import ./trades
 
 // This fails if a user can see or change what's another's, or use what's only for staff. It finds
 // each export by itself, so keep it when you replace the example. If the app is meant to share
@@ -65,6 +68,117 @@ test "nobody else can tell that there's a haggle, even an admin" with scenarios 
     expect cy.send(Server.rates.between(pair.offered.id, pair.wanted.id)) is none
     expect cy.send(Server.rates.story(pair.offered.id, pair.wanted.id)).points.is_empty()
   })
+}
+
+type Ending = countered_back | walked_away | taken_as_posted | rival_wins | taken_down
+
+// Cy is haggling over the same offer, and so is the likeliest to be told too much.
+test "nor can a rival or an admin, however the haggle or its offer ends" with scenarios {
+  set_time_limit(10m)
+  ending = each(Ending.countered_back, :walked_away, :taken_as_posted, :rival_wins, :taken_down)
+  two_worlds.run(play_stocked, worlds => {
+    (ann, (bo, bo_id), cy, admin) = (joined("ann"), invited("bo"), joined("cy"), signed_in("admin"))
+    id = post(ann, 3, "chocolate", 1, "coffee")
+    counter(cy, id, 4, 1)
+    cys = position(cy, id)
+    _ = worlds.secretly(owner: bo, outsiders: [cy, admin, anonymous()], () => {
+      counter(bo, id, 5, 1)
+      reply = ann.post_call(Server.haggles.counter(position(bo, id), seven_for_two, "No more"))
+      if ending is not :walked_away { return reply }
+      bo.post_call(Server.haggles.walk_away(position(bo, id)))
+    })
+
+    match ending {
+      :countered_back | :walked_away => {}
+      :taken_as_posted => cy.send(Server.trades.accept_offer(id))
+      :rival_wins => ann.send(Server.haggles.accept(cys))
+      :taken_down => admin.send(Server.offers.withdraw(id))
+    }
+
+    for outsider in [cy, admin] {
+      guess_at_haggle(outsider, id, bo_id)
+      ask_for_rates(outsider)
+    }
+  })
+}
+
+test "a trade shows the amounts that a haggle ended on, and nothing of how it got there"
+    with scenarios {
+  set_time_limit(5m)
+  two_worlds.run(play_stocked, worlds => {
+    (ann, (bo, bo_id), cy, admin) = (joined("ann"), invited("bo"), joined("cy"), signed_in("admin"))
+    id = post(ann, 3, "chocolate", 1, "coffee")
+    _ = worlds.secretly_either(
+      owner: bo,
+      outsiders: [cy, admin, anonymous()],
+      () => {
+        counter(bo, id, 5, 1)
+        ann.post_call(Server.haggles.counter(position(ann, id), seven_for_two, "No more"))
+      },
+      () => {
+        counter(bo, id, 9, 1)
+        ann.send(Server.haggles.walk_away(position(ann, id)))
+        counter(bo, id, 8, 2)
+        ann.post_call(Server.haggles.counter(position(ann, id), seven_for_two, "Final offer"))
+      },
+    )
+
+    bo.send(Server.haggles.accept(position(bo, id)))
+    expect cy.send(Server.trades.of_offer(id))?.amounts == seven_for_two
+    for outsider in [cy, admin] {
+      guess_at_haggle(outsider, id, bo_id)
+      ask_for_rates(outsider)
+    }
+  })
+}
+
+test "nobody else can tell that a handover is ticked off, even the trade's other person"
+    with scenarios {
+  set_time_limit(10m)
+  is_poster = each(true, false)
+  two_worlds.run(play_stocked, worlds => {
+    (ann, bo, cy, admin) = (joined("ann"), joined("bo"), joined("cy"), signed_in("admin"))
+    if is_poster {
+      trade(ann, bo, 3, "chocolate", 1, "coffee")
+    } else {
+      trade(bo, ann, 3, "chocolate", 1, "coffee")
+    }
+
+    _ = post(ann, 2, "chocolate", 1, "coffee")  // So that the board has something to show.
+    id = ann.send(Server.swaps.handovers())[0].id
+    _ = worlds.secretly(
+      owner: ann,
+      outsiders: [bo, cy, admin, anonymous()],
+      () => ann.post_call(Server.swaps.set_handed_over(id, true)),
+    )
+
+    // Bo's own tick, and taking it back, mustn't depend on Ann's or undo it.
+    for is_ticked in [true, false] {
+      bo.send(Server.swaps.set_handed_over(id, is_ticked))
+      expect bo.send(Server.swaps.handovers()).map(it => it.is_done) == [is_ticked]
+    }
+
+    for outsider in [bo, cy, admin] { ask_for_rates(outsider) }
+  })
+}
+
+const seven_for_two = Amounts { offered: 7, wanted: 2 }
+
+// A move has several parts that have to agree, so two_worlds wouldn't hit on these by itself.
+fn guess_at_haggle(outsider: TestClient, offer_id: Str, taker_id: Str) {
+  for (move_count, standing) in [(0, none), (2, some(seven_for_two)), (3, none)] {
+    guess = Seen.of(Position { offer_id, taker_id, move_count, standing })
+    _ = outsider.post_call(Server.haggles.accept(guess))
+    _ = outsider.post_call(Server.haggles.walk_away(guess))
+    _ = outsider.post_call(Server.haggles.counter(guess, seven_for_two, ""))
+  }
+}
+
+// These two take too many pairs of ids for two_worlds to try them all. It compares their replies.
+fn ask_for_rates(outsider: TestClient) {
+  pair = pair_named(outsider, "chocolate", "coffee")
+  _ = outsider.send(Server.rates.between(pair.offered.id, pair.wanted.id))
+  _ = outsider.send(Server.rates.story(pair.offered.id, pair.wanted.id))
 }
 
 // List what a lower role may use after `except`, so that a route that's added later is refused too.
