@@ -84,6 +84,8 @@ pub fn haggle(db: State, user: User, offer_id: Str, taker_id: Str) -> Haggle? {
 // The takers whose haggles on this offer the user may see. For anyone but its poster that's just
 // themselves, whether or not they've begun one.
 pub fn takers(db: State, user: User, offer_id: Str) -> List<Text> {
+  claim if succeeds and db.offers.row(offer_id)?.poster_id != user.id { result == [user.id] }
+
   if not is_poster(user, offer(db, offer_id)) { return [user.id] }
   db.haggles.all().under(offer_id).keys().map(key => key.1)
 }
@@ -125,6 +127,11 @@ pub fn own_trades(db: State, user: User) -> List<(Text, Trade)> {
 
 pub fn is_in_trade(user: User, trade: Trade) -> Bool {
   trade.poster_id == user.id or trade.taker_id == user.id
+}
+
+// Whether the user has ticked off each of `own_trades`.
+pub fn own_ticks(db: State, user: User) -> List<Bool> {
+  own_trades(db, user).map(row => db.handovers.has((user.id, row.0)))
 }
 
 // The key under which the user ticks off their half of a trade.

@@ -37,15 +37,20 @@ export query mine(user: User, db: State, now: Now) -> Swaps {
 
 // Their last few trades, and any earlier ones that they haven't ticked off.
 export query handovers(user: User, db: State) -> List<Handover> {
+  list_handovers(db, user, access.own_ticks(db, user))
+}
+
+// This is given the user's own ticks and reads no others, which is what privacy.stet goes by.
+fn list_handovers(db: State, user: User, ticks: [Bool]) -> List<Handover> {
   var listed = List<Handover>()
   for i, (id, trade) in access.own_trades(db, user) {
-    if i < last_few or not is_done(db, user, id) { listed.push(handover(db, user, id, trade)) }
+    if i < last_few or not ticks[i] { listed.push(handover(db, user, id, trade, ticks[i])) }
   }
 
   listed
 }
 
-fn handover(db: State, user: User, id: Str, trade: rows.Trade) -> Handover {
+fn handover(db: State, user: User, id: Str, trade: rows.Trade, is_ticked: Bool) -> Handover {
   offered = goods.find(db, trade.offered_id).amount(trade.amounts.offered)
   wanted = goods.find(db, trade.wanted_id).amount(trade.amounts.wanted)
   (partner_id, give, get) = if access.is_poster(user, access.offer(db, id)) {
@@ -60,20 +65,19 @@ fn handover(db: State, user: User, id: Str, trade: rows.Trade) -> Handover {
     give,
     get,
     at: trade.at,
-    is_done: is_done(db, user, id),
+    is_done: is_ticked,
   }
-}
-
-fn is_done(db: State, user: User, id: Str) -> Bool {
-  db.handovers.has(access.handover_key(db, user, id))
 }
 
 // How many counters they have to answer, and how many trades they have to hand over.
 export query to_do_count(user: User, db: State, now: Now) -> Int {
+  counters_to_answer(db, user, now) + access.own_ticks(db, user).count(is_ticked => not is_ticked)
+}
+
+fn counters_to_answer(db: State, user: User, now: Moment) -> Int {
   open_ids = access.own_offer_ids(db, user)
     .filter(id => access.status(db, id, access.offer(db, id), now) is :open)
-  counters = open_ids.flat_map(id => haggles.turns(db, user, id)).count(turn => turn is :mine)
-  counters + access.own_trades(db, user).count(row => not is_done(db, user, row.0))
+  open_ids.flat_map(id => haggles.turns(db, user, id)).count(turn => turn is :mine)
 }
 
 export mutation set_handed_over(
