@@ -171,3 +171,35 @@ test "a pair's history has each rate that it has had, and ends on today's" {
   expect points.map(point => point.at) == [1, 3, 4].map(hour => Moment.epoch() + 1h * hour)
   expect points.last()?.rate == market_of(deals).rate("chocolate", "tea")?.ratio()
 }
+
+test "a chart has the rate as it stood after every trade, and a dot for each of the pair's own" (
+  drawn: List<(Few, Treat, Few, Treat)>,
+) {
+  deals: List<Deal> = drawn.filter(it => it.1 != it.3).map(it => (it.0, it.1.name, it.2, it.3.name))
+  trades = trades_of(deals)
+  points = history(trades, "chocolate", "tea")
+  var direct_prices = List<F64>()
+  for i, trade in trades {
+    so_far = deals[..i + 1].list()
+    charted = points.last_where(point => point.at <= trade.at)
+    rate = market_of(so_far).rate("chocolate", "tea")
+    price = plain_direct(so_far, "chocolate", "tea")
+    expect charted?.rate == rate?.ratio()
+    expect (charted?.is_estimate == false) == (price is not none)
+
+    dot = points.first_where(point => point.at == trade.at)?.traded
+    if plain_direct([deals[i]], "chocolate", "tea") is some(paid) {
+      expect dot is some(ratio) and is_close(ratio, paid)
+      direct_prices.push(price else never)
+    } else {
+      expect dot is none
+    }
+  }
+
+  // The small line on the Rates screen has the last few of the direct rates.
+  trend = market_of(deals).trend("chocolate", "tea", 3)
+  expect trend.size == min(3, direct_prices.size)
+  for i, ratio in trend {
+    expect is_close(ratio, direct_prices[direct_prices.size - trend.size + i])
+  }
+}

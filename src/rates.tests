@@ -1,9 +1,10 @@
 import test_tabs { css }
-import server/scenarios { TestClient, becomes_true, kill, start, wait }
+import server/scenarios { TestClient, becomes_true, kill, move_clock, start, wait }
 import ./account { joined, signed_in }
 import ./haggles
 import ./helpers { counter, good_named, play_stocked, position, post, trade }
 import ./main { play }
+import ./trades
 
 with scenarios
 
@@ -67,6 +68,22 @@ test "a rate moves only once both people agree, and then to the amounts they agr
     kill()
     start([])
     expect bo.open_tab("/rates").texts(css(".rate")) == ["4 boxes"]
+  })
+}
+
+test "the latest trade is the one agreed last, whenever it was posted and whatever the clock said" {
+  play_stocked(() => {
+    (ann, bo) = (joined("ann"), joined("bo"))
+    first_posted = post(ann, 1, "tea", 7, "noodles")
+    wait(3h)
+    trade(ann, bo, 1, "tea", 2, "noodles")
+    move_clock(-2h)
+    bo.send(Server.trades.accept_offer(first_posted))
+    (tea, noodles) = (good_named(ann, "tea").id, good_named(ann, "noodles").id)
+    story = ann.send(Server.rates.story(tea, noodles))
+    expect story.quote?.fetches() == "7 cups"
+    expect story.points.map(point => point.rate.figure()) == ["2", "7"]
+    expect story.recent.map(it => (it.ratio.get, it.sets_rate)) == [(7, true), (2, false)]
   })
 }
 
