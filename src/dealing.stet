@@ -27,6 +27,10 @@ pub spec fn is_open(db: State, offer_id: Str, now: Moment) -> Bool {
     and db.trades.row(offer_id) is none
 }
 
+pub spec fn has_no_open_offer(db: State, poster_id: Str, now: Moment) -> Bool {
+  every id: Text { if db.offers.row(id)?.poster_id == poster_id { not is_open(db, id, now) } }
+}
+
 pub spec fn is_here(crew: Members, id: Str) -> Bool { crew.get(id)?.disabled != true }
 
 // The offer has become a trade with this taker, for these amounts of its own goods.

@@ -42,6 +42,12 @@ fn turn(user: User, saved: rows.Haggle?) -> Turn {
 }
 
 pub fn shown(db: State, user: User, offer_id: Str, taker_id: Str, now: Moment) -> Haggle {
+  // Its two people are sent the position that their next move needs.
+  claim if succeeds and (user.id == taker_id or db.offers.row(offer_id)?.poster_id == user.id) {
+    (result.position.offer_id, result.position.taker_id) == (offer_id, taker_id)
+      and dealing.is_current(db, result.position)
+  }
+
   offer = access.offer(db, offer_id)
   saved = access.haggle(db, user, offer_id, taker_id)
   Haggle {

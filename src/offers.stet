@@ -146,11 +146,7 @@ export mutation withdraw(user: User, edit db: State, edit tx: Tx, id: Text) {
 
 // For someone who has left, and can no longer make good on their offers.
 pub fn take_down_all(edit db: State, poster_id: Str, steward_id: Str, now: Moment) {
-  claim if succeeds {
-    every id: Text {
-      if db.offers.row(id)?.poster_id == poster_id { not dealing.is_open(db, id, now) }
-    }
-  }
+  claim if succeeds { dealing.has_no_open_offer(db, poster_id, now) }
 
   for id in db.offers.all_with_key(it => it.poster, poster_id).keys() {
     saved = access.offer(db, id)

@@ -10,6 +10,7 @@ import server/password_reset
 import ./account
 import ./account { UserName }
 import ./account_mail
+import ./dealing
 import ./offers
 import ./roles
 import ./roles { Role }
@@ -90,6 +91,8 @@ export mutation set_disabled(
   id: Text,
   is_disabled: Bool,
 ) {
+  claim if succeeds and is_disabled { dealing.has_no_open_offer(db, id, tx.now) }
+
   if is_disabled {
     members.disable(edit tx, id, members.as_staff(staff), database)
     offers.take_down_all(edit db, id, steward_id: tx.user_id, now: tx.now)

@@ -76,10 +76,11 @@ fn contents(stored: Private<Haggle>?, taker_id: Str) -> Haggle? {
   copy try (try stored).read(private_rows.read_as(taker_id))
 }
 
-// The trade is between the poster and the goods of an offer that's still open.
+// The trade is made now, with the poster and the goods of an offer that's still open.
 pub fn fits_open_offer(before: State, author: Author, offer_id: Str, trade: Trade) -> Bool {
   offer = before.offers.get(offer_id) else return false
   is_open(before, offer_id, offer, author.now)
+    and trade.at == author.now
     and trade.poster_id == offer.poster_id
     and trade.offered_id == offer.offered_id
     and trade.wanted_id == offer.wanted_id
@@ -95,6 +96,10 @@ pub fn both_agree(before: State, author: Author, offer_id: Str, trade: Trade) ->
     author.id == trade.poster_id
       and standing_amounts(before, offer_id, trade.taker_id, trade.taker_id) == trade.amounts
   }
+}
+
+pub fn is_in_trade(state: State, author: Author, offer_id: Str) -> Bool {
+  state.trades.get(offer_id) is some(trade) and (author.id == trade.poster_id or author.id == trade.taker_id)
 }
 
 pub fn neither_has_left(crew: Members, trade: Trade) -> Bool {

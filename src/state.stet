@@ -60,8 +60,12 @@ pub State is saved_state.Stored {
     only_own_name = names.all_changes(before.names, (member_id, _, _) => member_id == author.id)
     tx.guard_rule("only a steward can set someone else's name", only_own_name or is_steward)
 
-    only_own_ticks = handovers.all_changes(before.handovers, (key, _, _) => key.0 == author.id)
-    tx.guard_rule("nobody ticks off someone else's handover", only_own_ticks)
+    only_own_ticks = handovers.all_changes(before.handovers, (key, _, _) => {
+      key.0 == author.id and rules.is_in_trade(after, author, key.1)
+    })
+
+    kept_ticks = tx.keeps_rule("nobody ticks off someone else's handover", only_own_ticks)
+    proved require kept_ticks
 
     by_steward = goods.all_changes(before.goods, (_, _, good) => is_steward and good is not none)
     kept_by_steward =

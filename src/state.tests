@@ -79,6 +79,11 @@ test "only a steward can set someone else's name" {
 test "nobody ticks off someone else's handover" {
   id = each("ann", "bo", "sam")
   expect is_allowed(id, db => db.handovers.put(("ann", "traded"), Moment.epoch())) == (id == "ann")
+
+  for offer_id in ["traded", "open"] {
+    expect is_allowed(id, db => db.handovers.put((id, offer_id), Moment.epoch()))
+      == (offer_id == "traded" and id != "sam")
+  }
 }
 
 test "only a steward changes a good, and none is removed" {
@@ -215,6 +220,7 @@ test "only an open offer can be traded, and only for its own goods" {
   expect not may_trade("bo", Trade { ..trade_with("bo", 3), wanted_id: "tea" })
   expect not may_trade("bo", Trade { ..trade_with("bo", 3), offered_id: "tea" })
   expect not may_trade("bo", Trade { ..trade_with("bo", 3), poster_id: "cy" })
+  expect not may_trade("bo", Trade { ..trade_with("bo", 3), at: Moment.epoch() - 1h })
 }
 
 // This tries every author, taker and amount.
