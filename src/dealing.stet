@@ -28,7 +28,9 @@ pub spec fn is_open(db: State, offer_id: Str, now: Moment) -> Bool {
 }
 
 pub spec fn has_no_open_offer(db: State, poster_id: Str, now: Moment) -> Bool {
-  every id: Text { if db.offers.row(id)?.poster_id == poster_id { not is_open(db, id, now) } }
+  every id: Text {
+    if db.offers.row(id)?.poster_id == poster_id { not is_open(db, id, now) }
+  }
 }
 
 pub spec fn is_here(crew: Members, id: Str) -> Bool { crew.get(id)?.disabled != true }

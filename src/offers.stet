@@ -31,22 +31,21 @@ pub data Offer {
   turns: List<Turn>,  // for each of its haggles that this person is in, while it's open
 }
 
+// It has the goods and amounts that were posted, and their going rate. Accepting an offer takes
+// only its id, so this is what a taker agrees to.
+pub spec fn Offer.is_faithful(self, db: State, user: User, now: Moment) -> Bool {
+  db.offers.row(@id) is some(posted)
+    and @amounts == posted.amounts
+    and dealing.is_saved_as(db, @goods.offered, posted.offered_id)
+    and dealing.is_saved_as(db, @goods.wanted, posted.wanted_id)
+    and @is_mine == (posted.poster_id == user.id)
+    and (@status is :open) == dealing.is_open(db, @id, now)
+    and rates.is_going(@going, db, posted.offered_id, posted.wanted_id)
+}
+
 pub fn shown(db: State, current: Market, user: User, id: Str, now: Moment) -> Offer {
   proved require rates.is_current(current, db)
-  claim if succeeds {
-    rates.is_going(result.going, db, result.goods.offered.id, result.goods.wanted.id)
-  }
-
-  // Accepting an offer takes only its id, so this is what the taker agrees to.
-  claim if succeeds {
-    result.id == id
-      and db.offers.row(id) is some(posted)
-      and result.amounts == posted.amounts
-      and dealing.is_saved_as(db, result.goods.offered, posted.offered_id)
-      and dealing.is_saved_as(db, result.goods.wanted, posted.wanted_id)
-      and result.is_mine == (posted.poster_id == user.id)
-      and (result.status is :open) == dealing.is_open(db, id, now)
-  }
+  claim if succeeds { result.id == id and result.is_faithful(db, user, now) }
 
   saved = access.offer(db, id)
   status = access.status(db, id, saved, now)
@@ -69,12 +68,35 @@ pub fn shown(db: State, current: Market, user: User, id: Str, now: Moment) -> Of
 
 // The open offers, newest first.
 export query board(user: User, db: State, now: Now) -> List<Offer> {
-  ids = db.offers.all_by(it => it.closing).from(now).keys().sorted().reversed()
+  claim if succeeds {
+    every offer in result { offer.is_faithful(db, user, now) }
+  }
+
+  claim if succeeds {
+    every id: Text {
+      dealing.is_open(db, id, now) == result.any(offer => offer.id == id)
+    }
+  }
+
+  unexpired = db.offers.all_by(it => it.closing).from(now).keys()
+  prove every id: Text {
+    if dealing.is_open(db, id, now) { unexpired.has(id) }
+  }
+
+  ids = unexpired.sorted().reversed()
+  prove every id: Text {
+    if dealing.is_open(db, id, now) { ids.has(id) }
+  }
+
   current = rates.current_market(db)
-  ids.map(id => shown(db, current, user, id, now)).filter(offer => offer.status is :open)
+  listed = ids.map(id => shown(db, current, user, id, now))
+  prove every id in ids { listed.any(offer => offer.id == id) }
+  listed.filter(offer => offer.status is :open)
 }
 
 export query one(user: User, db: State, now: Now, id: Text) -> Offer {
+  claim if succeeds { result.id == id and result.is_faithful(db, user, now) }
+
   shown(db, rates.current_market(db), user, id, now)
 }
 

@@ -99,7 +99,8 @@ pub fn both_agree(before: State, author: Author, offer_id: Str, trade: Trade) ->
 }
 
 pub fn is_in_trade(state: State, author: Author, offer_id: Str) -> Bool {
-  state.trades.get(offer_id) is some(trade) and (author.id == trade.poster_id or author.id == trade.taker_id)
+  state.trades.get(offer_id) is some(trade)
+    and (author.id == trade.poster_id or author.id == trade.taker_id)
 }
 
 pub fn neither_has_left(crew: Members, trade: Trade) -> Bool {

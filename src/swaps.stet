@@ -19,10 +19,16 @@ pub data Swaps { open: List<Offer> = [], missed: List<Offer> = [] }
 const last_few = 6
 
 export query mine(user: User, db: State, now: Now) -> Swaps {
+  claim if succeeds {
+    every offer in result.open + result.missed { offer.is_faithful(db, user, now) }
+  }
+
   current = rates.current_market(db)
   traded_ids = Set.of(access.own_trades(db, user).map(row => row.0))
   var swaps = Swaps {}
   for id in access.own_offer_ids(db, user) {
+    invariant every listed in swaps.open + swaps.missed { listed.is_faithful(db, user, now) }
+
     if traded_ids.has(id) { continue }
     offer = offers.shown(db, current, user, id, now)
     if offer.status is not :open {
