@@ -71,7 +71,11 @@ pub fn offer(edit db: State, user: User, now: Now, id: Text, secret: Secret) -> 
   claim result
 
   if secret is :haggle(offer_id, _, _) and offer_id != id { return proof_only(true) }
-  hides(edit db, user, secret, state => offers.one(user, state, now, id))
+  turns = outcome(db, state => haggles.turns(state, user, id))
+  verdict = hides(edit db, user, secret, state => offers.one(user, state, now, id))
+  turns_after = outcome(db, state => haggles.turns(state, user, id))
+  prove identical(turns, turns_after)
+  verdict
 }
 
 pub fn haggles_on(edit db: State, user: User, now: Now, id: Text, secret: Secret) -> Verdict
