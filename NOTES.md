@@ -7,6 +7,7 @@ The brief leaves these open. Each says what the app does today.
 - **Can a trade be undone?** No. A mistaken one stays in the ledger, and later trades push it out of the rate.
 - **Does a trade get too old to count?** No. The last five are the last five, so the Rates screen shows when each pair was last traded.
 - **Which good does an estimate go through, if several would do?** The one whose weaker half has the most trades, counting up to five. If that's a tie, it's the one whose staler half was traded most recently.
+- **Does an offer that has run out come back if the station's clock is set back?** Yes, with its counters, since a clock that ran fast would otherwise end offers early for good. It can't be traded if its poster has left.
 - **Who is crew?** Whoever a steward has invited. If anyone could join, a stranger with two accounts could set every rate.
 
 ## Rules that always hold
@@ -23,10 +24,11 @@ The brief leaves these open. Each says what the app does today.
 ### Trades
 - A trade counts only after both people have agreed to the same amounts. One of them named those amounts, and the other accepted them.
 - Each offer trades once.
-- Nobody trades with themselves.
+- Nobody trades with themselves, or with someone who has left.
 - Nobody offers, counters or accepts in someone else's name.
 - Nobody is held to amounts that they've taken back or replaced, or to an offer that has been withdrawn or has run out.
-- An offer never changes once it's posted. It can only be withdrawn.
+- An offer never changes once it's posted. It can only be withdrawn, and only while it's open.
+- A move in a haggle is never changed or removed.
 - A trade is never changed or removed.
 - An offer swaps two different goods from the list, in whole amounts from 1 to 999.
 
