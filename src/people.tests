@@ -1,7 +1,7 @@
 import calls { Seen }
 import tasks
 import test_tabs { css, open_tab }
-import server/scenarios { TestClient, anonymous, checkpoint, move_clock, wait }
+import server/scenarios { TestClient, anonymous, checkpoint, kill, move_clock, start, wait }
 import ../share/amounts { Amounts }
 import ./account { mailed_code, signed_in }
 import ./haggles
@@ -64,6 +64,18 @@ test "an admin can disable another, even the first, but not themselves" with sce
     ann.send(Server.people.set_disabled(id_of(ann, "admin"), true))
     expect first.send(Server.people.list()) fails e and e.kind is :signed_out
     expect ann.send(Server.people.set_disabled(ann_id, true)) fails e and e.kind is :forbidden
+  })
+}
+
+test "an admin who is added by a new ADMIN_EMAIL doesn't get a name that's taken" with scenarios {
+  play(() => {
+    for address in ["second@example.com", "third@example.com"] {
+      kill()
+      start(["ADMIN_EMAIL={address}"])
+    }
+
+    everyone = signed_in("third").send(Server.people.list())
+    expect everyone.map(it => it.name) == ["Admin", "Admin (2)", "Admin (3)"]
   })
 }
 
