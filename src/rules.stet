@@ -1,5 +1,6 @@
 // The tests that `State.rules` makes of each change. They share no code with the mutations or with
 // access.stet, so that one slip can't both make a bad change and let it through.
+import unicode
 import server/members { Members }
 import server/private_rows { Private }
 import ../share/amounts { Amounts }
@@ -8,6 +9,11 @@ import ./state { State }
 
 // Who is making a change, and when.
 pub data Author { id: Text, is_steward: Bool, now: Moment }
+
+pub fn is_only_person_named(after: State, id: Str, name: Str) -> Bool {
+  key = unicode.name_key(name)
+  after.names.all().to_list().all(row => row.0 == id or unicode.name_key(row.1) != key)
+}
 
 // A good that has been in an offer may change its picture or be retired, and that's all.
 pub fn keeps_meaning(after: State, id: Str, old_good: Good?, new_good: Good?) -> Bool {

@@ -60,6 +60,13 @@ pub State is saved_state.Stored {
     only_own_name = names.all_changes(before.names, (member_id, _, _) => member_id == author.id)
     tx.guard_rule("only a steward can set someone else's name", only_own_name or is_steward)
 
+    names_differ = names.all_changes(before.names, (member_id, _, new_name) => {
+      name = new_name else return true
+      rules.is_only_person_named(after, member_id, name)
+    })
+
+    tx.guard_rule("nobody is given a name that someone else has", names_differ)
+
     only_own_ticks = handovers.all_changes(before.handovers, (key, _, _) => {
       key.0 == author.id and rules.is_in_trade(after, author, key.1)
     })

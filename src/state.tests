@@ -44,6 +44,7 @@ fn trade_with(taker_id: Str, bars: Amount) -> Trade {
 // to Cy, and Di has walked away. She has three other offers, which are over.
 fn sample_state() -> State {
   var db = State {}
+  db.names.insert("bo", "Bo Lund")
   for name in ["chocolate", "coffee", "tea"] { db.goods.insert(name, good(name)) }
   db.goods.insert("beer", Good { ..good("beer"), is_retired: true })
   db.offers.insert("open", offer_by("ann"))
@@ -74,6 +75,11 @@ fn may_trade(user_id: Str, trade: Trade, offer_id: Str = "open") -> Bool {
 test "only a steward can set someone else's name" {
   expect is_allowed(each("ann", "sam"), db => db.names.put("ann", "Ann"))
   expect not is_allowed("bo", db => db.names.put("ann", "Ann"))
+}
+
+test "nobody is given a name that someone else has" {
+  expect is_allowed("bo", db => db.names.put("bo", "BO LUND"))
+  expect not is_allowed(each("ann", "sam"), db => db.names.put("ann", " bo lund"))
 }
 
 test "nobody ticks off someone else's handover" {
