@@ -19,6 +19,7 @@ The brief leaves these open. Each says what the app does today.
 - **An admin** is a steward who also gives out roles.
 - A haggle is seen only by the two people in it. Not even an admin sees it. The amounts that it ends on are public if they become a trade.
 - Only stewards and admins see email addresses.
+- Nobody is given a name that someone else has.
 - Only the person who has ticked off a handover sees that, or can undo it.
 
 ### Trades
@@ -53,7 +54,8 @@ The brief leaves these open. Each says what the app does today.
 - An offer stays open to everyone while it's being haggled over.
 - Offers that are open when one of their goods is retired can still be traded. A retired good keeps its rates, and an estimate may go through it.
 - Disabling someone takes their open offers down, and their counters can't be accepted while they're disabled. Their trades stay.
-- Nobody can change their name to another person's, or be invited under one. Case and surrounding spaces don't count, there or in the names of goods.
+- Case and surrounding spaces don't count in the names of people or of goods.
+- An admin who is added by ADMIN_EMAIL is called "Admin", or "Admin (2)" and so on if that's taken.
 - A rate is kept as an exact fraction, and shown to two decimals, or to two digits if it's under 0.1.
 - Amounts are called "about even" if neither side gets over a tenth more than the going rate.
 - The board's top strip, and the Rates screen at first, are for the most traded good that isn't retired.

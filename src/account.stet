@@ -1,5 +1,6 @@
 // Joining, signing in, and a user's own account.
 import calls { Edit }
+import error
 import unicode
 import server/backend { Password, Session, User }
 import ../share/joining { anyone_may_join }
@@ -24,12 +25,18 @@ export mutation rename(user: User, edit db: State, name: Edit<UserName>) -> User
 
 // People go by the name on an offer to find whom to swap with, so nobody may take another's.
 pub fn check_name_is_free(db: State, user_id: Str, name: Str) {
+  if is_name_taken(db, user_id, name) {
+    fail calls.invalid("Someone on the crew already has that name.", field: "name")
+  }
+}
+
+pub fn is_name_taken(db: State, user_id: Str, name: Str) -> Bool {
   key = unicode.name_key(name)
   for row in db.names.all() {
-    if row.key() != user_id and unicode.name_key(row.value()) == key {
-      fail calls.invalid("Someone on the crew already has that name.", field: "name")
-    }
+    if row.key() != user_id and unicode.name_key(row.value()) == key { return true }
   }
+
+  false
 }
 
 export query is_steward(user: User) -> Bool { user.role >= Role.steward.rank() }
@@ -51,6 +58,10 @@ export mutation join(
   if not anyone_may_join { fail calls.forbidden("You need an invitation to join.") }
   account_mail.check_can_send()
   backend.sign_up_with_code(edit session, email, password, code, database, (draft, user) => {
+    check_name_is_free(draft.state, user.id, name) catch _ {
+      fail error.bad_request("Choose another name.")
+    }
+
     draft.state.names.insert(user.id, name)
   })
 }

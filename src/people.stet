@@ -24,8 +24,21 @@ pub fn add_first_admin() {
     "ADMIN_PASSWORD",
     database,
     Role.admin.rank(),
-    (draft, admin) => { draft.state.names.insert(admin.id, "Admin") },
+    (draft, admin) => {
+      draft.state.names.insert(admin.id, admin_name(draft.state, admin.id))
+    },
   )
+}
+
+// The first of "Admin", "Admin (2)" and so on that nobody has.
+fn admin_name(db: State, admin_id: Str) -> UserName {
+  var name: UserName = "Admin", number = 1
+  while account.is_name_taken(db, admin_id, name) {
+    number += 1
+    name = "Admin ({number})"
+  }
+
+  name
 }
 
 pub data Person {
