@@ -96,3 +96,28 @@ test "someone can change their name, but not to another's" with scenarios, test_
       and e.message == "Someone on the crew already has that name."
   })
 }
+
+// A browser draws each of these just as it does "Ann Larsen".
+test "nor to one that looks just like another's" with scenarios {
+  play(() => {
+    (ann, bo) = (joined("ann"), joined("bo"))
+    _ = ann.send(Server.account.rename(Edit.of("ann", "Ann Larsen")))
+    for name in ["Ann  Larsen", "Ann\u{a0}Larsen", "Ann Larsen\u{200b}", "Ann Lar\u{ad}sen"] {
+      expect bo.send(Server.account.rename(Edit.of("bo", name))) fails e
+        and e.message == "Someone on the crew already has that name."
+      expect signed_in("admin").send(Server.people.invite(name, "al@example.com", :crew)) fails e
+        and e.message == "Someone on the crew already has that name."
+    }
+  })
+}
+
+// The last is drawn as "ann", and turns the "12 bars" that follow it into "srab 21".
+test "nor to one that's invisible, or is drawn backward" with scenarios {
+  play(() => {
+    bo = joined("bo")
+    for name in ["\u{200e}", "\u{3164}", "\u{202e}nna"] {
+      expect bo.send(Server.account.rename(Edit.of("bo", name))) fails e
+        and e.message == "That has hidden characters in it. Type it afresh."
+    }
+  })
+}

@@ -62,6 +62,28 @@ test "two goods can't share a name, however it's typed" with scenarios, test_tab
   })
 }
 
+// Their trades would be split between two rates, with nothing to show which was which.
+test "nor can they have names that look the same, or words that can't be read" with scenarios {
+  play(() => {
+    admin = signed_in("admin")
+    _ = admin.send(Server.goods.add(Details { ..jerky, name: "hot  sauce" }))
+    admin.send(Server.goods.add_usual_treats())
+    expect admin.send(Server.goods.list()).size == 8
+    for name in ["hot sauce", "wool\u{a0}socks", "tea\u{200b}"] {
+      expect admin.send(Server.goods.add(Details { ..jerky, name })) fails e
+        and e.message == "There's already a good with that name."
+    }
+
+    for details in [
+      Details { ..jerky, name: "\u{200e}" },
+      Details { ..jerky, units: "\u{202e}s" },
+    ] {
+      expect admin.send(Server.goods.add(details)) fails e
+        and e.message == "That has hidden characters in it. Type it afresh."
+    }
+  })
+}
+
 test "the crew can't keep the list, by the page or without it" with scenarios, test_tabs {
   play(() => {
     (id, ann) = (signed_in("admin").send(Server.goods.add(jerky)), joined("ann"))
