@@ -3,6 +3,7 @@ import test_tabs { BrowserTab, open_tab }
 import server/scenarios {
   Checkpoint, Reply, TestClient, anonymous, as_user, becomes_true, checkpoint, last_as_reply,
 }
+import ./helpers { chars_with, disguises }
 import ./main { play }
 import ./people { invited }
 
@@ -120,4 +121,28 @@ test "nor to one that's invisible, or is drawn backward" with scenarios {
         and e.message == "That has hidden characters in it. Type it afresh."
     }
   })
+}
+
+fn may_be_called(name: Str) -> Bool {
+  var db = State {}
+  db.names.insert("ann", "Ann Larsen")
+  check_name_is_free(db, "bo", name) catch _ { return false }
+  true
+}
+
+test "no space, invisible character or change of typeface makes a taken name free" {
+  expect disguises("Ann", "Larsen").first_where(name => may_be_called(name)) is none
+  expect not may_be_called(each("Ａｎｎ Larsen", "𝖠𝗇𝗇 Larsen"))
+}
+
+test "no name is invisible, or has a character that reorders or hides what follows it" {
+  expect chars_with("Default_Ignorable_Code_Point").first_where(c => may_be_called("{c}")) is none
+  marks = ['\u{61c}', '\u{200e}', '\u{200f}']  // These act as a letter of their direction would.
+  controls = (chars_with("Bidi_Control") + chars_with("Cc")).filter(c => not c.is_space())
+  expect controls.filter(c => may_be_called("Bo{c} Lund")) == marks
+}
+
+test "a name that looks different is free, in any script" {
+  name = each("Anna Larsen", "Ann Larsén", "Ann Larsen 2", "李娜", "علی\u{200c}رضا", "👩\u{200d}🔬")
+  expect may_be_called(name)
 }

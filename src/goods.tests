@@ -1,7 +1,7 @@
 import test_tabs { css, role }
 import server/scenarios { anonymous }
 import ./account { joined, signed_in }
-import ./helpers { good_named, post }
+import ./helpers { disguises, good_named, post }
 import ./main { play }
 import ./people { invited }
 
@@ -82,6 +82,18 @@ test "nor can they have names that look the same, or words that can't be read" w
         and e.message == "That has hidden characters in it. Type it afresh."
     }
   })
+}
+
+fn is_free(name: Str) -> Bool {
+  var db = State {}
+  db.goods.insert("listed", rows.Good { details: Details { ..jerky, name: "hot sauce" } })
+  check_name_is_free(db, "new", name) catch _ { return false }
+  true
+}
+
+test "no space or invisible character makes a listed good's name free" {
+  expect disguises("hot", "sauce").first_where(name => is_free(name)) is none
+  expect is_free(each("hot sauces", "soy sauce"))
 }
 
 test "the crew can't keep the list, by the page or without it" with scenarios, test_tabs {

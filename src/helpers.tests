@@ -1,5 +1,6 @@
 // What the scenes share. They name goods as the crew would, and these find the ids.
 import calls { Seen }
+import unicode
 import server/scenarios { TestClient }
 import ../share/amounts { Amount, Amounts }
 import ../share/good { Good, Pair }
@@ -53,4 +54,27 @@ pub fn position(viewer: TestClient, offer_id: Str) -> Seen<Position> {
 // The amounts are from the poster's side, whoever proposes them.
 pub fn counter(by: TestClient, offer_id: Str, offered: Amount, wanted: Amount) {
   by.send(Server.haggles.counter(position(by, offer_id), Amounts { offered, wanted }, ""))
+}
+
+// Every character that has this property, according to Unicode.
+pub fn chars_with(property: Str) -> List<Char> {
+  ranges = unicode.property_ranges(property) else panic("no such property")
+  var chars = List<Char>()
+  for range in ranges.chunks(2) {
+    for code in range[0]..=range[1] { chars.push(Char.of(code) else continue) }
+  }
+
+  chars
+}
+
+// The two words, with each space or invisible character in each place where it might go unseen.
+pub fn disguises(first: Str, second: Str) -> List<Text> {
+  unseen = chars_with("White_Space") + chars_with("Default_Ignorable_Code_Point") + ['\u{2800}']
+  unseen.flat_map(c => [
+    "{c}{first} {second}",
+    "{first[..1]}{c}{first[1..]} {second}",
+    "{first}{c}{second}",
+    "{first} {c}{second}",
+    "{first} {second}{c}",
+  ])
 }
