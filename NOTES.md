@@ -41,7 +41,7 @@ The brief leaves these open. Each says what the app does today.
 
 ### Goods
 - Only a steward changes the list of goods.
-- No two goods have the same name.
+- No good is given a name that another has.
 - Once a good has been in an offer, its name and its unit never change, so an old trade always means what it meant.
 - A good is never removed. It can be retired, which stops new offers of it.
 
@@ -54,7 +54,8 @@ The brief leaves these open. Each says what the app does today.
 - An offer stays open to everyone while it's being haggled over.
 - Offers that are open when one of their goods is retired can still be traded. A retired good keeps its rates, and an estimate may go through it.
 - Disabling someone takes their open offers down, and their counters can't be accepted while they're disabled. Their trades stay.
-- Case and surrounding spaces don't count in the names of people or of goods.
+- Two names of people, or of goods, are the same if they differ only in case, typeface, spaces or invisible characters. So "Jo Ann" can't join "Joann" without a surname.
+- A name or a unit has to show something, and can't have a control character, or one that sets the direction of the text after it.
 - An admin who is added by ADMIN_EMAIL is called "Admin", or "Admin (2)" and so on if that's taken.
 - A rate is kept as an exact fraction, and shown to two decimals, or to two digits if it's under 0.1.
 - Amounts are called "about even" if neither side gets over a tenth more than the going rate.

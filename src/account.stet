@@ -1,11 +1,11 @@
 // Joining, signing in, and a user's own account.
 import calls { Edit }
 import error
-import unicode
 import server/backend { Password, Session, User }
 import ../share/joining { anyone_may_join }
 import ./account_mail
 import ./roles { Role }
+import ./spelling
 import ./state { database, State }
 
 pub type UserName = state.UserName
@@ -23,17 +23,19 @@ export mutation rename(user: User, edit db: State, name: Edit<UserName>) -> User
   typed
 }
 
-// People go by the name on an offer to find whom to swap with, so nobody may take another's.
+// People go by the name on an offer to find whom to swap with, so nobody may take another's,
+// or hide their own.
 pub fn check_name_is_free(db: State, user_id: Str, name: Str) {
+  spelling.check_legible(name, "name")
   if is_name_taken(db, user_id, name) {
     fail calls.invalid("Someone on the crew already has that name.", field: "name")
   }
 }
 
 pub fn is_name_taken(db: State, user_id: Str, name: Str) -> Bool {
-  key = unicode.name_key(name)
+  key = spelling.key(name)
   for row in db.names.all() {
-    if row.key() != user_id and unicode.name_key(row.value()) == key { return true }
+    if row.key() != user_id and spelling.key(row.value()) == key { return true }
   }
 
   false

@@ -4,6 +4,7 @@ import unicode
 import server/backend { Staff, Tx, User }
 import ../share/good { Details, Good, GoodName, Pair, Unit }
 import ./rows
+import ./spelling
 import ./state { State }
 
 // Goods are never removed, so this can't fail for an id that's in a saved row.
@@ -36,7 +37,7 @@ fn is_in_use(db: State, id: Str) -> Bool { db.offers.count_by(it => it.good, id)
 export mutation add(_steward: Staff, edit db: State, edit tx: Tx, details: Details) -> Text {
   id = tx.new_id()
   tidy = trimmed(details)
-  check_name_is_free(db, id, tidy.name)
+  check_words(db, id, tidy)
   db.goods.insert(id, rows.Good { details: tidy })
   id
 }
@@ -49,11 +50,14 @@ export mutation update(
 ) -> Details {
   saved = find(db, id)
   details = trimmed(change.over(saved.details))
-  if is_in_use(db, id) and Details { ..details, picture: saved.details.picture } != saved.details {
-    fail calls.invalid("This has been in an offer, so only its picture can change now.")
+  if Details { ..details, picture: saved.details.picture } != saved.details {
+    if is_in_use(db, id) {
+      fail calls.invalid("This has been in an offer, so only its picture can change now.")
+    }
+
+    check_words(db, id, details)
   }
 
-  check_name_is_free(db, id, details.name)
   db.goods.put(id, rows.Good { details, is_retired: saved.is_retired })
   details
 }
@@ -76,16 +80,26 @@ const usual_treats: List<Details> = [
 // Gives a new board a list to start from. It skips any name that's there already.
 export mutation add_usual_treats(_steward: Staff, edit db: State, edit tx: Tx) {
   for details in usual_treats {
-    if id_for_name(db, details.name) is none { db.goods.insert(tx.new_id(), rows.Good { details }) }
+    if ids_named(db, details.name).is_empty() {
+      db.goods.insert(tx.new_id(), rows.Good { details })
+    }
   }
 }
 
-fn id_for_name(db: State, name: Str) -> Text? {
-  db.goods.find(it => it.name, unicode.name_key(name))?.0
+fn ids_named(db: State, name: Str) -> List<Text> {
+  key = spelling.key(name)
+  all(db).filter(good => spelling.key(good.name()) == key).map(good => good.id)
+}
+
+fn check_words(db: State, id: Str, details: Details) {
+  spelling.check_legible(details.name, "name")
+  spelling.check_legible(details.unit, "unit")
+  spelling.check_legible(details.units, "units")
+  check_name_is_free(db, id, details.name)
 }
 
 fn check_name_is_free(db: State, id: Str, name: Str) {
-  if id_for_name(db, name) is some(other_id) and other_id != id {
+  if ids_named(db, name).any(other_id => other_id != id) {
     fail calls.invalid("There's already a good with that name.", field: "name")
   }
 }

@@ -8,6 +8,8 @@ import ../share/good { Details }
 
 pub data Good { details: Details, is_retired: Bool = false }
 
+// The index is for listing goods in order. Whether a new name is free goes by `spelling.key`, which
+// goods from an earlier release may share.
 pub data GoodIndexes { name: store.Index<Text> }
 
 pub GoodIndexes is store.Indexes<Text, Good> {

@@ -1,18 +1,24 @@
 // The tests that `State.rules` makes of each change. They share no code with the mutations or with
-// access.stet, so that one slip can't both make a bad change and let it through.
-import unicode
+// access.stet, so that one slip can't both make a bad change and let it through. The exception is
+// `spelling.key`, which defines when two names are the same.
 import server/members { Members }
 import server/private_rows { Private }
 import ../share/amounts { Amounts }
 import ./rows { Good, Haggle, Offer, Trade }
+import ./spelling
 import ./state { State }
 
 // Who is making a change, and when.
 pub data Author { id: Text, is_steward: Bool, now: Moment }
 
 pub fn is_only_person_named(after: State, id: Str, name: Str) -> Bool {
-  key = unicode.name_key(name)
-  after.names.all().to_list().all(row => row.0 == id or unicode.name_key(row.1) != key)
+  key = spelling.key(name)
+  after.names.all().to_list().all(row => row.0 == id or spelling.key(row.1) != key)
+}
+
+pub fn is_only_good_named(after: State, id: Str, name: Str) -> Bool {
+  key = spelling.key(name)
+  after.goods.all().to_list().all(row => row.0 == id or spelling.key(row.1.details.name) != key)
 }
 
 // A good that has been in an offer may change its picture or be retired, and that's all.

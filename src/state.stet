@@ -79,6 +79,13 @@ pub State is saved_state.Stored {
       tx.keeps_rule("only a steward changes a good, and none is removed", by_steward)
     proved require kept_by_steward
 
+    goods_differ = goods.all_changes(before.goods, (id, old_good, new_good) => {
+      name = new_good?.details.name else return true
+      old_good?.details.name == name or rules.is_only_good_named(after, id, name)
+    })
+
+    tx.guard_rule("no good is given a name that another has", goods_differ)
+
     same_meaning = goods.all_changes(before.goods, (id, old_good, new_good) => {
       rules.keeps_meaning(after, id, old_good, new_good)
     })

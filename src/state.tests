@@ -79,7 +79,7 @@ test "only a steward can set someone else's name" {
 
 test "nobody is given a name that someone else has" {
   expect is_allowed("bo", db => db.names.put("bo", "BO LUND"))
-  expect not is_allowed(each("ann", "sam"), db => db.names.put("ann", " bo lund"))
+  expect not is_allowed(each("ann", "sam"), db => db.names.put("ann", each(" bo lund", "Bo  Lund")))
 }
 
 test "nobody ticks off someone else's handover" {
@@ -96,6 +96,20 @@ test "only a steward changes a good, and none is removed" {
   expect is_allowed("sam", db => db.goods.put("honey", good("honey")))
   expect not is_allowed("ann", db => db.goods.put(each("honey", "tea"), good("honey")))
   expect not is_allowed("sam", db => db.goods.remove("tea"))
+}
+
+test "no good is given a name that another has" {
+  expect is_allowed("sam", db => db.goods.put("tea", good("Tea")))
+  expect not is_allowed("sam", db => db.goods.put(each("new", "beer"), good("tea\u{200b}")))
+}
+
+test "two goods of one name from an earlier release can still be retired" {
+  var before = sample_state()
+  before.goods.insert("twin", good("tea\u{200b}"))
+  var after = copy before, tx = saved_state.fake_tx("sam", Moment.epoch(), Role.steward.rank())
+  after.goods.put("twin", Good { ..good("tea\u{200b}"), is_retired: true })
+  saved_state.run_rules(before, after, edit tx)
+  expect tx.broken_rule is none
 }
 
 test "a good that's been offered keeps its name and unit" {
