@@ -80,6 +80,28 @@ test "a counter has to differ from what the other person has agreed to" {
   })
 }
 
+// Each move saves the whole haggle again, so one with no end would swamp the disk.
+test "after 100 moves there are no more counters, but the last can be accepted or declined" {
+  play_countered((ann, bo, id) => {
+    for bars in 102..=200 {
+      counter(if bars % 2 == 0 { ann } else { bo }, id, bars, 1)
+    }
+
+    for person in [ann, bo] {
+      expect counter(person, id, 4, 1) fails e and e.message.contains("too long")
+    }
+
+    if each(true, false) {
+      bo.send(Server.haggles.accept(helpers.position(bo, id)))
+      expect ledger(ann) == ["bo: 200 bars of chocolate for 1 bag of coffee"]
+    } else {
+      bo.send(Server.haggles.walk_away(helpers.position(bo, id)))
+      expect counter(bo, id, 4, 1) fails e and e.message.contains("too long")
+      bo.send(Server.trades.accept_offer(id))
+    }
+  })
+}
+
 test "a poster can only counter someone who has countered them" {
   play_stocked(() => {
     (ann, (bo, bo_id)) = (joined("ann"), invited("bo"))
