@@ -84,6 +84,17 @@ pub fn adds_one_move(
   }
 }
 
+// After 100 moves, all that may be added is one that takes the last counter off the table.
+pub fn has_room_for_move(
+  taker_id: Str,
+  old_stored: Private<Haggle>?,
+  new_stored: Private<Haggle>?,
+) -> Bool {
+  was = contents(old_stored, taker_id) else return true
+  haggle = contents(new_stored, taker_id) else return false
+  haggle.earlier.size < 100 or (was.latest.step is :propose(_) and haggle.latest.step is :walk_away)
+}
+
 fn contents(stored: Private<Haggle>?, taker_id: Str) -> Haggle? {
   copy try (try stored).read(private_rows.read_as(taker_id))
 }

@@ -140,6 +140,13 @@ pub State is saved_state.Stored {
     kept_history = tx.keeps_rule("a taker begins a haggle, and moves are only added", one_move)
     proved require kept_history
 
+    short_haggles = haggles.all_changes(before.haggles, (key, old_haggle, new_haggle) => {
+      rules.has_room_for_move(key.1, old_haggle, new_haggle)
+    })
+
+    kept_short = tx.keeps_rule("a haggle has no more counters after 100 moves", short_haggles)
+    proved require kept_short
+
     trades_once = trades.all_old_rows(before.trades, _ => false)
     kept_once = tx.keeps_rule("each offer trades once, and a trade never changes", trades_once)
     proved require kept_once

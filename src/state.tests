@@ -230,6 +230,19 @@ test "no move is rewritten, dropped, slipped in or given another time" {
   expect not is_allowed(each("ann", "bo", "sam"), db => db.haggles.remove(("open", "bo")))
 }
 
+test "a haggle has no more counters after 100 moves" {
+  (asking, leaving) = (move("bo", :propose(for_one(9))), move("bo", :walk_away))
+  (count, last, next) = (each(99, 100, 101), each(asking, leaving), each(asking, leaving))
+  was = Haggle { latest: last, earlier: List.filled(count - 1, asking) }
+  var before = sample_state()
+  before.haggles.put(("open", "bo"), Private("bo", was))
+  var after = copy before, tx = saved_state.fake_tx("bo", Moment.epoch())
+  longer = Haggle { latest: next, earlier: was.earlier + [last] }
+  after.haggles.put(("open", "bo"), Private("bo", longer))
+  saved_state.run_rules(before, after, edit tx)
+  expect (tx.broken_rule is none) == (count == 99 or (last, next) == (asking, leaving))
+}
+
 test "each offer trades once, and a trade never changes" {
   expect not may_trade("cy", trade_with("cy", 3), offer_id: "traded")
   expect not is_allowed(each("ann", "bo", "sam"), db => db.trades.remove("traded"))
