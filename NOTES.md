@@ -50,6 +50,7 @@ The brief leaves these open. Each says what the app does today.
 - The app doesn't know what anyone owns, so it doesn't check that they have what they offer.
 - A counter changes the amounts, and never the goods. It can't be for amounts that the other person has already agreed to, since those can be accepted.
 - Only the latest counter in a haggle stands. Either person can replace it or walk away from it, and can try again afterward. All of an offer's haggles end when it does.
+- A haggle takes no more counters once it has 100 moves. Its last one can still be accepted or walked away from, and the offer can still be taken as posted.
 - A poster can only counter someone who has countered them first.
 - An offer stays open to everyone while it's being haggled over.
 - Offers that are open when one of their goods is retired can still be traded. A retired good keeps its rates, and an estimate may go through it.

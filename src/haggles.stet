@@ -94,6 +94,9 @@ fn add_move(edit db: State, at: Position, saved: rows.Haggle?, latest: rows.Move
   db.haggles.put((at.offer_id, at.taker_id), Private(at.taker_id, haggle))
 }
 
+// Each move saves the whole haggle again, so its length needs a limit.
+const most_moves = 100
+
 // Puts new amounts on the table, in place of any that either person had proposed.
 export mutation counter(
   user: User,
@@ -107,7 +110,10 @@ export mutation counter(
   spec is_agreed_already = (user.id == at.taker_id
       and (old db).offers.row(at.offer_id)?.amounts == amounts)
     or (at.standing == amounts and dealing.latest_move(old db, at)?.by_id != user.id)
-  claim succeeds == (dealing.may_move(old db, user.id, at, tx.now) and not is_agreed_already)
+  claim succeeds
+    == (dealing.may_move(old db, user.id, at, tx.now)
+      and not is_agreed_already
+      and at.move_count < 100)
   claim if succeeds {
     dealing.latest_move(db, at)
       == rows.Move { by_id: user.id, step: :propose(amounts), note, at: tx.now }
@@ -117,6 +123,10 @@ export mutation counter(
   is_as_posted = amounts == offer.amounts and not access.is_poster(user, offer)
   if is_as_posted or (turn(user, saved) is :mine and standing(saved) == amounts) {
     fail calls.invalid("They've already agreed to those amounts, so you can just accept.")
+  }
+
+  if all_moves(saved).size >= most_moves {
+    fail calls.invalid("This haggle has gone on too long for another counter.")
   }
 
   add_move(edit db, seen.value, saved, rows.Move {
