@@ -33,6 +33,13 @@ test "a shorter span begins at the rate that held then, and leaves out earlier t
   expect dots_text(chart) == "28.6,20.0"
 }
 
+test "a trade that was dated by a fast clock doesn't carry the later ones into the future" {
+  points = [traded(0, 1, 1), traded(365, 2, 2), traded(2, 3, 3), traded(5, 4, 4)]
+  chart = lay_out(points, :winter, day(10)) else never
+  expect dots_text(chart) == "0.0,80.0 20.0,60.0 20.0,40.0 50.0,20.0"
+  expect chart.end == day(10)
+}
+
 test "there's no chart without a point" { expect lay_out([], :winter, day(0)) is none }
 
 type Day = Int where 0 <= it <= 400
