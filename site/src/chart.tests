@@ -55,3 +55,33 @@ test "all is drawn inside the frame and from left to right, whatever the clocks 
   expect places.all(place => 0.0 <= place.x <= 100.0 and 0.0 < place.y < 100.0)
   for i in 1..chart.direct.size { expect chart.direct[i - 1].x <= chart.direct[i].x }
 }
+
+// Each of `drawn` is a trade's true day. Before it come any trades that a fast clock dated that
+// many days after today.
+test "a trade with a true date is drawn on it, whatever a fast clock said before" (
+  drawn: List<(Day, List<Day>)>,
+) {
+  today = 401
+  var points = [traded(0, 1, 1)].list()
+  for (true_day, too_late) in drawn.sorted_by(it => it.0) {
+    points.append(too_late.map(days => traded(today + 1 + days, 1, 1)))
+    points.push(traded(true_day, 1, 1))
+  }
+
+  chart = lay_out(points, :winter, day(today)) else never
+  expect (chart.start, chart.end) == (day(0), day(today))
+  expect chart.dots.map(dot => dot.at) == points.map(point => point.at)
+  for dot in chart.dots.filter(it => it.at <= day(today)) {
+    expect dot.place.x == 100.0 * F64(dot.at.ms()) / F64(day(today).ms())
+  }
+}
+
+test "trades in order are drawn on their dates, even if the reader's clock is slow" (
+  drawn: List<Day>,
+  today: Day,
+) {
+  days = [0].list() + drawn.sorted() + [401]
+  chart = lay_out(days.map(it => traded(it, 1, 1)), :winter, day(today)) else never
+  expect chart.dots.map(dot => dot.place.x)
+    == days.map(it => 100.0 * F64(day(it).ms()) / F64(day(401).ms()))
+}
