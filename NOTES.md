@@ -59,5 +59,6 @@ The brief leaves these open. Each says what the app does today.
 - A name or a unit has to show something, and can't have a control character, or one that sets the direction of the text after it.
 - An admin who is added by ADMIN_EMAIL is called "Admin", or "Admin (2)" and so on if that's taken.
 - A rate is kept as an exact fraction, and shown to two decimals, or to two digits if it's under 0.1.
+- A chart keeps trades in the order that they were agreed. One that's dated in the future is drawn with the next, if that has an earlier date. Any other that's out of order is drawn with the one before.
 - Amounts are called "about even" if neither side gets over a tenth more than the going rate.
 - The board's top strip, and the Rates screen at first, are for the most traded good that isn't retired.

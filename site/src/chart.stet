@@ -52,14 +52,26 @@ pub fn lay_out(points: [Point], span: Span, now: Moment) -> Chart? {
 // The points are in the order that trades were agreed. If a clock has been set back, a point is
 // drawn at the time of the one before, so that the line doesn't double back.
 fn stretches(points: [Point], now: Moment) -> List<Stretch> {
-  var all = List<Stretch>(), from = points.first()?.at else now
+  times = likely_times(points, now)
+  var all = List<Stretch>(), from = times.first() else now
   for i, point in points {
-    to = max(from, points.get(i + 1)?.at else now)
+    to = max(from, times.get(i + 1) else now)
     all.push(Stretch { from, to, point })
     from = to
   }
 
   all
+}
+
+// A point that's dated after both now and the next one came from a fast clock, so it's given the
+// next one's time. `now` isn't enough to tell, since the reader's own clock may be slow.
+fn likely_times(points: [Point], now: Moment) -> List<Moment> {
+  var times = points.map(point => point.at)
+  for i in reverse 1..times.size {
+    if times[i - 1] > max(now, times[i]) { times[i - 1] = times[i] }
+  }
+
+  times
 }
 
 // Round numbers, from 0 to just above `highest`.
