@@ -1,7 +1,8 @@
 #!/usr/bin/env python3
 """Plays a very busy winter through the built server, with several people trading at once.
 
-After a restart, it compares every rate with one that's worked out here from the ledger.
+After a restart, it compares every rate with one that's worked out here from the ledger. Then
+someone floods the board, and it checks that disabling them clears that up.
 """
 import http.client
 import json
@@ -15,7 +16,7 @@ from fractions import Fraction
 
 PORT = int(os.environ["PORT"])
 PASSWORD = "a-long-polar-night"
-CREW, GOODS, TRADES = 8, 40, 3000
+CREW, GOODS, TRADES, FLOOD = 8, 40, 3000, 5000
 
 
 def wait_for(find):
@@ -124,6 +125,31 @@ def report_times(reader, goods):
         print(f"{route}: {1000 * (time.monotonic() - began):.0f} ms")
 
 
+def best_time(reader, route):
+    times = []
+    for _ in range(10):
+        began = time.monotonic()
+        reader.call(route)
+        times.append(time.monotonic() - began)
+    return min(times)
+
+
+def check_flood(admin, reader, goods):
+    """The flood is of a pair that has never been swapped, whose rate is the slowest to work out."""
+    direct = direct_rates(reader.call("trades/ledger"))
+    pair = next({"offered": a, "wanted": b} for a in goods for b in goods if a != b and (a["id"], b["id"]) not in direct)
+    offer = {"seen": pair, "amounts": {"offered": 1, "wanted": 1}, "note": "", "term": "four_weeks"}
+    flooder = invited(admin, "flooder")
+    before = best_time(reader, "offers/board")
+    with ThreadPoolExecutor(8) as pool:
+        list(pool.map(lambda _: flooder.call("offers/post", **offer), range(FLOOD)))
+    admin.call("people/set_disabled", id=admin.call("people/list")[-1]["id"], is_disabled=True)
+    assert reader.call("offers/board") == []
+    after = best_time(reader, "offers/board")
+    print(f"an empty board: {1000 * before:.0f} ms, and {1000 * after:.0f} ms after a flood")
+    assert after < 10 * before
+
+
 server = start()
 try:
     wait_for(is_up)
@@ -141,5 +167,6 @@ try:
     wait_for(is_up)
     check_rates(crew[0], goods)
     report_times(crew[0], goods)
+    check_flood(admin, crew[0], goods)
 finally:
     server.kill()
