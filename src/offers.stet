@@ -78,6 +78,9 @@ export query board(user: User, db: State, now: Now) -> List<Offer> {
     }
   }
 
+  // However many offers have been traded or taken down, no rate is worked out for them.
+  claim before shown(_, _, _, id, _) { dealing.is_open(db, id, now) }
+
   unexpired = db.offers.all_by(it => it.closing).from(now).keys()
   prove every id: Text {
     if dealing.is_open(db, id, now) { unexpired.has(id) }
