@@ -3,6 +3,7 @@
 import calls
 import server/backend { User }
 import server/private_rows
+import ./dealing
 import ./roles { Role }
 import ./rows { Haggle, Move, Offer, Trade }
 import ./state { State }
@@ -31,6 +32,12 @@ table why_closed(status: Status) -> Str? {
 
 pub fn offer(db: State, id: Str) -> Offer {
   db.offers.get(id) else fail calls.not_found("There's no such offer.")
+}
+
+pub fn is_open(db: State, id: Str, now: Moment) -> Bool {
+  claim result == dealing.is_open(db, id, now)
+
+  db.offers.get(id) is some(saved) and status(db, id, saved, now) is :open
 }
 
 fn open_offer(db: State, id: Str, now: Moment) -> Offer {

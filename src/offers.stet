@@ -86,15 +86,13 @@ export query board(user: User, db: State, now: Now) -> List<Offer> {
     if dealing.is_open(db, id, now) { unexpired.has(id) }
   }
 
-  ids = unexpired.sorted().reversed()
-  prove every id: Text {
-    if dealing.is_open(db, id, now) { ids.has(id) }
-  }
+  ids = unexpired.filter(id => access.is_open(db, id, now)).sorted().reversed()
+  prove every id: Text { dealing.is_open(db, id, now) == ids.has(id) }
 
   current = rates.current_market(db)
   listed = ids.map(id => shown(db, current, user, id, now))
   prove every id in ids { listed.any(offer => offer.id == id) }
-  listed.filter(offer => offer.status is :open)
+  listed
 }
 
 export query one(user: User, db: State, now: Now, id: Text) -> Offer {

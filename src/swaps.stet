@@ -30,9 +30,10 @@ export query mine(user: User, db: State, now: Now) -> Swaps {
     invariant every listed in swaps.open + swaps.missed { listed.is_faithful(db, user, now) }
 
     if traded_ids.has(id) { continue }
+    if swaps.missed.size == last_few and not access.is_open(db, id, now) { continue }
     offer = offers.shown(db, current, user, id, now)
     if offer.status is not :open {
-      if swaps.missed.size < last_few { swaps.missed.push(offer) }
+      swaps.missed.push(offer)
     } else if offer.is_mine or not offer.turns.has(:idle) {
       swaps.open.push(offer)
     }
@@ -81,8 +82,7 @@ export query to_do_count(user: User, db: State, now: Now) -> Int {
 }
 
 fn counters_to_answer(db: State, user: User, now: Moment) -> Int {
-  open_ids = access.own_offer_ids(db, user)
-    .filter(id => access.status(db, id, access.offer(db, id), now) is :open)
+  open_ids = access.own_offer_ids(db, user).filter(id => access.is_open(db, id, now))
   open_ids.flat_map(id => haggles.turns(db, user, id)).count(turn => turn is :mine)
 }
 

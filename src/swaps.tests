@@ -3,6 +3,7 @@ import server/scenarios { becomes_true, wait }
 import ./account { joined }
 import ./haggles
 import ./helpers { counter, play_stocked, position, post, trade }
+import ./offers
 import ./trades
 
 with scenarios, test_tabs
@@ -78,5 +79,19 @@ test "someone can see what became of an offer or a counter that got them no trad
     ]
     expect ann.send(Server.swaps.mine()).missed.is_empty()
     expect ann.send(Server.swaps.to_do_count()) == 1  // That's her trade, and not Bo's counter.
+  })
+}
+
+test "only the six newest of those are listed, and an older offer that's open still is" {
+  play_stocked(() => {
+    ann = joined("ann")
+    still_open = post(ann, 9, "tea", 1, "honey")
+    for bars in 1..=8 {
+      ann.send(Server.offers.withdraw(post(ann, bars, "chocolate", 1, "tea")))
+    }
+
+    listed = ann.send(Server.swaps.mine())
+    expect listed.missed.map(offer => offer.amounts.offered) == [8, 7, 6, 5, 4, 3]
+    expect listed.open.map(offer => offer.id) == [still_open]
   })
 }
