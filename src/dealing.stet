@@ -33,6 +33,14 @@ pub spec fn has_no_open_offer(db: State, poster_id: Str, now: Moment) -> Bool {
   }
 }
 
+pub spec fn keeps_others_offers(before: State, after: State, poster_id: Str) -> Bool {
+  every id: Text {
+    if before.offers.row(id)?.poster_id != poster_id {
+      after.offers.row(id) == before.offers.row(id)
+    }
+  }
+}
+
 pub spec fn is_here(crew: Members, id: Str) -> Bool { crew.get(id)?.disabled != true }
 
 // The offer has become a trade with this taker, for these amounts of its own goods.

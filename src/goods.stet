@@ -21,6 +21,12 @@ fn shown(id: Str, saved: rows.Good) -> Good {
 }
 
 pub fn all(db: State) -> List<Good> {
+  claim every id: Text {
+    if db.goods.row(id) is some(saved) {
+      result.any(good => good.id == id and good.is_retired == saved.is_retired)
+    }
+  }
+
   db.goods.all_by(it => it.name).map(row => shown(row.key(), row.value()))
 }
 

@@ -31,11 +31,13 @@ pub data Offer {
   turns: List<Turn>,  // for each of its haggles that this person is in, while it's open
 }
 
-// It has the goods and amounts that were posted, and their going rate. Accepting an offer takes
-// only its id, so this is what a taker agrees to.
+// It has the poster, goods, amounts and closing time that were posted, and the going rate.
+// Accepting an offer takes only its id, so this is what a taker agrees to.
 pub spec fn Offer.is_faithful(self, db: State, user: User, now: Moment) -> Bool {
   db.offers.row(@id) is some(posted)
+    and @poster == (db.names.row(posted.poster_id) else "")
     and @amounts == posted.amounts
+    and @closes_at == posted.closes_at
     and dealing.is_saved_as(db, @goods.offered, posted.offered_id)
     and dealing.is_saved_as(db, @goods.wanted, posted.wanted_id)
     and @is_mine == (posted.poster_id == user.id)
@@ -170,6 +172,7 @@ export mutation withdraw(user: User, edit db: State, edit tx: Tx, id: Text) {
 // For someone who has left, and can no longer make good on their offers.
 pub fn take_down_all(edit db: State, poster_id: Str, steward_id: Str, now: Moment) {
   claim if succeeds { dealing.has_no_open_offer(db, poster_id, now) }
+  claim if succeeds { dealing.keeps_others_offers(old db, db, poster_id) }
 
   for id in db.offers.all_with_key(it => it.poster, poster_id).keys() {
     saved = access.offer(db, id)

@@ -105,6 +105,10 @@ export mutation set_disabled(
   is_disabled: Bool,
 ) {
   claim if succeeds and is_disabled { dealing.has_no_open_offer(db, id, tx.now) }
+  claim if succeeds { dealing.keeps_others_offers(old db, db, id) }
+
+  // This is what the rule against trading with someone who has left goes by.
+  claim if succeeds and is_disabled { members.disable(id: id) returned _ }
 
   if is_disabled {
     members.disable(edit tx, id, members.as_staff(staff), database)

@@ -91,6 +91,16 @@ export query sheet(_user: User, db: State, id: Text?) -> Sheet? {
     every line in sent.lines { is_going(line.quote, db, sent.good.id, line.other.id) }
   }
 
+  // It's for the good that was asked for, and has a line for every other that isn't retired.
+  claim if succeeds and id is some(asked) { result?.good.id == asked }
+  claim if succeeds and result is some(sent) {
+    every other_id: Text {
+      if db.goods.row(other_id)?.is_retired == false and other_id != sent.good.id {
+        sent.lines.any(line => line.other.id == other_id)
+      }
+    }
+  }
+
   good = if id is some(chosen) { goods.find(db, chosen) } else { try most_traded(db) }
   current = current_market(db)
   lines = goods.all(db).filter(other => other.id != good.id).map(other => Line {
@@ -98,6 +108,12 @@ export query sheet(_user: User, db: State, id: Text?) -> Sheet? {
     quote: quote(db, current, good, other),
     trend: current.trend(good.id, other.id, trend_length),
   })
+
+  prove every other_id: Text {
+    if db.goods.row(other_id)?.is_retired == false and other_id != good.id {
+      lines.any(line => line.other.id == other_id and not line.other.is_retired)
+    }
+  }
 
   Sheet { good, lines: lines.filter(line => line.quote is not none or not line.other.is_retired) }
 }

@@ -21,6 +21,16 @@ pub data Trade {
   amounts: Amounts,
 }
 
+// It has the people, goods and amounts that were agreed.
+spec fn Trade.is_faithful(self, db: State) -> Bool {
+  db.trades.row(@id) is some(saved)
+    and @poster == (db.names.row(saved.poster_id) else "")
+    and @taker == (db.names.row(saved.taker_id) else "")
+    and dealing.is_saved_as(db, @goods.offered, saved.offered_id)
+    and dealing.is_saved_as(db, @goods.wanted, saved.wanted_id)
+    and (@amounts, @at) == (saved.amounts, saved.at)
+}
+
 pub fn shown(db: State, id: Str, saved: rows.Trade) -> Trade {
   Trade {
     id,
@@ -35,12 +45,19 @@ pub fn shown(db: State, id: Str, saved: rows.Trade) -> Trade {
 
 // Every trade, newest first.
 export query ledger(_user: User, db: State) -> List<Trade> {
+  claim if succeeds {
+    every trade in result { trade.is_faithful(db) }
+  }
+
   newest_first = db.trades.all_by(it => it.number).reversed().to_list()
   newest_first.map(((id, saved)) => shown(db, id, saved))
 }
 
 // The trade that an offer became, if it did.
 export query of_offer(_user: User, db: State, id: Text) -> Trade? {
+  claim if succeeds { (result is not none) == db.trades.has(id) }
+  claim if succeeds and result is some(trade) { trade.id == id and trade.is_faithful(db) }
+
   shown(db, id, try db.trades.get(id))
 }
 

@@ -51,6 +51,13 @@ pub fn from_my_side(offer: Offer, amounts: Amounts) -> Text {
 }
 
 pub fn confirm_trade(offer: Offer, amounts: Amounts, partner: Str) -> Bool {
+  // The claims in app.stet take true to mean that the person said yes to these amounts.
+  claim if succeeds and result {
+    any dialog.confirm(_, question, _, _, _) returned true {
+      question.starts_with(from_my_side(offer, amounts))
+    }
+  }
+
   detail = "{from_my_side(offer, amounts)} A trade can't be undone."
   await dialog.confirm("Trade with {partner}?", detail, accept: "Shake on it")
 }
