@@ -1,5 +1,5 @@
 // Scenes get their users from `joined`, `signed_in` and `join_by_form`, and from people.tests.
-import test_tabs { BrowserTab, open_tab }
+import test_tabs { BrowserTab, css, open_tab }
 import server/scenarios {
   Checkpoint, Reply, TestClient, anonymous, as_user, becomes_true, checkpoint, last_as_reply,
 }
@@ -145,4 +145,16 @@ test "no name is invisible, or has a character that reorders or hides what follo
 test "a name that looks different is free, in any script" {
   name = each("Anna Larsen", "Ann Larsén", "Ann Larsen 2", "李娜", "علی\u{200c}رضا", "👩\u{200d}🔬")
   expect may_be_called(name)
+}
+
+test "a long name leaves the top bar on one line" with scenarios, test_tabs {
+  play(() => {
+    admin = signed_in("admin")
+    _ = admin.send(
+      Server.account.rename(Edit.of("Admin", "Dr. María Fernanda Gutiérrez de la Cruz"))
+    )
+    tab = admin.open_tab("/")
+    tab.resize(1080, 800)
+    expect tab.bounding_box(css(".brand")).height <= tab.bounding_box(css(".shell > header")).height
+  })
 }
