@@ -3,9 +3,11 @@ import test_tabs { BrowserTab, css, open_tab }
 import server/scenarios {
   Checkpoint, Reply, TestClient, anonymous, as_user, becomes_true, checkpoint, last_as_reply,
 }
-import ./helpers { chars_with, disguises }
+import ./helpers { chars_with, counter, disguises, play_stocked, post }
 import ./main { play }
+import ./offers
 import ./people { invited }
+import ./trades
 
 // `Server.FILE.NAME(…)` makes the call that the page would. A client's `send` sends it and returns
 // the result, or fails as it would on the page. `post_call` returns the whole reply.
@@ -156,5 +158,30 @@ test "a long name leaves the top bar on one line" with scenarios, test_tabs {
     tab = admin.open_tab("/")
     tab.resize(1080, 800)
     expect tab.bounding_box(css(".brand")).height <= tab.bounding_box(css(".shell > header")).height
+  })
+}
+
+test "the longest name fits on every screen that shows it" with scenarios, test_tabs {
+  set_time_limit(5m)
+  play_stocked(() => {
+    (admin, bo) = (signed_in("admin"), joined("bo"))
+    _ = admin.send(Server.account.rename(Edit.of("Admin", "W".repeat(100))))
+    _ = bo.send(Server.account.rename(Edit.of("bo", "M".repeat(100))))
+    [traded, open, missed] = [1, 2, 3].map(bars => post(bo, bars, "chocolate", 1, "tea")) else never
+    for id in [open, missed] { counter(admin, id, 5, 1) }
+    admin.send(Server.trades.accept_offer(traded))
+    bo.send(Server.offers.withdraw(missed))
+
+    tab = admin.open_tab("/")
+    var too_wide = List<Text>()
+    for path in ["/", "/swaps", "/ledger", "/people", "/offers/{open}", "/offers/{traded}"] {
+      tab.visit(path)
+      for width in [390, 1080] {
+        tab.resize(width, 800)
+        if tab.overflows_horizontally(css("html, .card")) { too_wide.push("{path} at {width}") }
+      }
+    }
+
+    expect too_wide == []
   })
 }
