@@ -14,9 +14,11 @@
 }
 
 h1 { font-size: 2rem }
-.brand { font-family: var(--font-heading); font-size: 1.15rem }
+.brand { flex: none; font-family: var(--font-heading); font-size: 1.15rem }
 .brand img { width: 1.6rem; height: 1.6rem }
-.me { display: flex; align-items: center; gap: 0.5rem; margin-inline-start: auto; color: inherit; text-decoration: none }
+.me { display: flex; align-items: center; gap: 0.5rem; min-width: 0; margin-inline-start: auto; color: inherit; text-decoration: none }
+.me > .wide-only { overflow: hidden; text-overflow: ellipsis; white-space: nowrap }
+.alert, article.card { overflow-wrap: anywhere }
 .short-form { max-width: 30rem }
 article.card > * { margin-block: 0 }
 

@@ -1,4 +1,4 @@
-.offer { display: flex; flex-direction: column; gap: 0.85rem; height: 100%; padding: 1rem; overflow-wrap: anywhere }
+.offer { display: flex; flex-direction: column; gap: 0.85rem; height: 100%; padding: 1rem }
 .offer.mine { border-color: var(--primary) }
 .offer > header { display: flex; align-items: center; gap: 0.5rem }
 .offer > header > small { flex: none; margin-inline-start: auto }
