@@ -1,18 +1,23 @@
 # Notes
 
 ## Open questions
-The brief leaves these open. Each says what the app does today.
+The brief leaves these open. Each says what the app does today. The first two can hurt someone, so settle them before a release.
 
+- **Does an offer that has run out come back if the station's clock is set back?** Yes, with its counters, unless its poster has left, when it's shown but can't be traded. A poster can't withdraw an offer that has run out, so one who posts the same chocolate again can be held to both. An offer that's posted while the clock is fast also stays open that much longer. The alternative is to save that an offer has run out, and then a fast clock would end offers early for good.
+- **May the server's log show who is haggling and ticking?** It does. It has the time and the account for each counter or walking away, though not the offer, amounts or note. For each tick or untick it has the trade too. With SMTP=log, whoever passes on the links reads that. `audit_before_write: false` in src/routes.stet would stop it, but then nothing would record who disabled someone or changed a role.
 - **Does a trade count when it's agreed, or when the goods change hands?** When it's agreed, which is the only condition that the brief gives. Ticking off a handover is a private reminder, and moves no rate.
 - **Can a trade be undone?** No. A mistaken one stays in the ledger, and later trades push it out of the rate.
 - **Does a trade get too old to count?** No. The last five are the last five, so the Rates screen shows when each pair was last traded.
 - **Which good does an estimate go through, if several would do?** The one whose weaker half has the most trades, counting up to five. If that's a tie, it's the one whose staler half was traded most recently.
-- **Does an offer that has run out come back if the station's clock is set back?** Yes, with its counters, since a clock that ran fast would otherwise end offers early for good. It can't be traded if its poster has left.
-- **Who is crew?** Whoever a steward has invited. If anyone could join, a stranger with two accounts could set every rate.
+- **Who is crew?** Whoever a steward has invited. If anyone could join, a stranger with two accounts could set every rate. A steward still could, by inviting a second address of their own.
+- **Is there a limit on someone's offers?** No. A script that posts 40,000 makes the board take two seconds for everyone, until a steward disables its account.
+- **Can a good's misspelled name or wrong unit be corrected?** Not once it has been offered, even if that offer was withdrawn, and retiring it doesn't free its name. The alternative is to fix its words only while it has an open offer or a trade.
+- **Are names that look alike in different alphabets the same?** No, so "Ann" with a Cyrillic А is free. Refusing those would take a table of such letters, or having a steward approve each name.
 
 ## Rules that always hold
 
 ### Who may see and do what
+These are about the app, and not about whoever can read the server's disk or log.
 - **A visitor** can sign in or reset their password, and sees nothing else.
 - **A crew member** sees the goods, every offer, every trade, and the rates and their charts. They post offers and withdraw their own, and accept or counter other people's.
 - **A steward** is a crew member who also keeps the list of goods, invites and disables crew, and can take any offer down.
@@ -27,7 +32,7 @@ The brief leaves these open. Each says what the app does today.
 - Each offer trades once.
 - Nobody trades with themselves, or with someone who has left.
 - Nobody offers, counters or accepts in someone else's name.
-- Nobody is held to amounts that they've taken back or replaced, or to an offer that has been withdrawn or has run out.
+- Nobody is held to amounts that they've taken back or replaced, or to an offer that has been withdrawn, or has run out by the station's clock.
 - An offer never changes once it's posted. It can only be withdrawn, and only while it's open.
 - A move in a haggle is never changed or removed.
 - A trade is never changed or removed.
