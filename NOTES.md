@@ -1,25 +1,16 @@
 # Notes
 
 ## Open questions
-The brief leaves these open. Each says what the app does today. The first two can hurt someone, so settle them before a release.
+The ticket settles this one, which stays here until the app does what it says.
 
 - **Does an offer that has run out come back if the station's clock is set back?** Yes, with its counters, unless its poster has left, when it's shown but can't be traded. A poster can't withdraw an offer that has run out, so one who posts the same chocolate again can be held to both. An offer that's posted while the clock is fast also stays open that much longer. The alternative is to save that an offer has run out, and then a fast clock would end offers early for good.
-- **May the server's log show who is haggling and ticking?** It does. It has the time and the account for each counter or walking away, though not the offer, amounts or note. For each tick or untick it has the trade too. With SMTP=log, whoever passes on the links reads that. `audit_before_write: false` in src/routes.stet would stop it, but then nothing would record who disabled someone or changed a role.
-- **Does a trade count when it's agreed, or when the goods change hands?** When it's agreed, which is the only condition that the brief gives. Ticking off a handover is a private reminder, and moves no rate.
-- **Can a trade be undone?** No. A mistaken one stays in the ledger, and later trades push it out of the rate.
-- **Does a trade get too old to count?** No. The last five are the last five, so the Rates screen shows when each pair was last traded.
-- **Which good does an estimate go through, if several would do?** The one whose weaker half has the most trades, counting up to five. If that's a tie, it's the one whose staler half was traded most recently.
-- **Who is crew?** Whoever a steward has invited. If anyone could join, a stranger with two accounts could set every rate. A steward still could, by inviting a second address of their own.
-- **Is there a limit on someone's offers?** No. A script that posts 40,000 makes the board take two seconds for everyone, until a steward disables its account.
-- **Can a good's misspelled name or wrong unit be corrected?** Not once it has been offered, even if that offer was withdrawn, and retiring it doesn't free its name. The alternative is to fix its words only while it has an open offer or a trade.
-- **Are names that look alike in different alphabets the same?** No, so "Ann" with a Cyrillic А is free. Refusing those would take a table of such letters, or having a steward approve each name.
 
 ## Rules that always hold
 
 ### Who may see and do what
 These are about the app, and not about whoever can read the server's disk or log.
 - **A visitor** can sign in or reset their password, and sees nothing else.
-- **A crew member** sees the goods, every offer, every trade, and the rates and their charts. They post offers and withdraw their own, and accept or counter other people's.
+- **A crew member** is someone whom a steward has invited. They see the goods, every offer, every trade, and the rates and their charts. They post offers and withdraw their own, and accept or counter other people's.
 - **A steward** is a crew member who also keeps the list of goods, invites and disables crew, and can take any offer down.
 - **An admin** is a steward who also gives out roles.
 - A haggle is seen only by the two people in it. Not even an admin sees it. The amounts that it ends on are public if they become a trade.
@@ -35,7 +26,7 @@ These are about the app, and not about whoever can read the server's disk or log
 - Nobody is held to amounts that they've taken back or replaced, or to an offer that has been withdrawn, or has run out by the station's clock.
 - An offer never changes once it's posted. It can only be withdrawn, and only while it's open.
 - A move in a haggle is never changed or removed.
-- A trade is never changed or removed.
+- A trade is never changed or removed. A mistaken one stays in the ledger, and later trades push it out of the rate.
 - An offer swaps two different goods from the list, in whole amounts from 1 to 999.
 
 ### Rates
@@ -47,12 +38,15 @@ These are about the app, and not about whoever can read the server's disk or log
 ### Goods
 - Only a steward changes the list of goods.
 - No good is given a name that another has.
-- Once a good has been in an offer, its name and its unit never change, so an old trade always means what it meant.
-- A good is never removed. It can be retired, which stops new offers of it.
+- Once a good has been in an offer, even one that was withdrawn, its name and its unit never change, so an old trade always means what it meant.
+- A good is never removed. It can be retired, which stops new offers of it but doesn't free its name.
 
 ## Other rules
 - An offer is open for 1 day, 3 days, 1 week or 4 weeks, as its poster chooses. It's taken whole or not at all.
 - The app doesn't know what anyone owns, so it doesn't check that they have what they offer.
+- A trade counts when it's agreed. Ticking off a handover is a private reminder, and moves no rate.
+- A trade never gets too old to count, so the Rates screen shows when each pair was last traded.
+- If several goods would do for an estimate, it goes through the one whose weaker half has the most trades, counting up to five. If that's a tie, it's the one whose staler half was traded most recently.
 - A counter changes the amounts, and never the goods. It can't be for amounts that the other person has already agreed to, since those can be accepted.
 - Only the latest counter in a haggle stands. Either person can replace it or walk away from it, and can try again afterward. All of an offer's haggles end when it does.
 - A haggle takes no more counters once it has 100 moves. Its last one can still be accepted or walked away from, and the offer can still be taken as posted.
@@ -65,5 +59,8 @@ These are about the app, and not about whoever can read the server's disk or log
 - An admin who is added by ADMIN_EMAIL is called "Admin", or "Admin (2)" and so on if that's taken.
 - A rate is kept as an exact fraction, and shown to two decimals, or to two digits if it's under 0.1.
 - A chart keeps trades in the order that they were agreed. One that's dated in the future is drawn with the next, if that has an earlier date. Any other that's out of order is drawn with the one before.
+- A trade at more than twice the highest going rate in the span shown, direct or estimated, doesn't set a chart's scale. If it's then off the scale, it's a triangle at the top edge, on its date, with its figure beside it. The rate's line always fits.
 - Amounts are called "about even" if neither side gets over a tenth more than the going rate.
 - The board's top strip, and the Rates screen at first, are for the most traded good that isn't retired.
+- In the strip and on the Rates screen, a rate that's under 1 is also given the other way round. An estimate has its "≈" on both.
+- The server's log records who did what. It has the time and the account for each counter or walking away, though not the offer, amounts or note. For each tick or untick it has the trade too.
