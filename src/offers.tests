@@ -1,9 +1,11 @@
 import calls { Edit }
 import test_tabs { css }
-import server/scenarios { becomes_true, wait }
+import server/scenarios { becomes_true, kill, move_clock, start, wait }
 import ../share/good { Details }
 import ./account { joined, signed_in }
-import ./helpers { good_named, pair_named, play_stocked, post }
+import ./helpers { counter, good_named, pair_named, play_stocked, position, post }
+import ./people { invited }
+import ./trades
 
 with scenarios
 
@@ -130,5 +132,68 @@ test "nor is it if the form has caught up with that change by itself" with test_
     tab.click("Post")
     expect tab.has_text(css("body"), "has changed since")
     expect ann.send(Server.offers.board()).is_empty()
+  })
+}
+
+// ## A clock that's set back
+
+const has_run_out = "That offer has run out."
+
+test "an offer that ran out before its goods were offered again doesn't come back" with test_tabs {
+  play_stocked(() => {
+    (ann, bo, cy) = (joined("ann"), joined("bo"), joined("cy"))
+    first = post(ann, 3, "chocolate", 1, "coffee")
+    counter(cy, first, 4, 1)
+    wait(169h)
+    second = post(ann, 3, "chocolate", 2, "tea")
+    move_clock(-2h)
+    kill()
+    start([])
+
+    expect bo.open_tab("/").texts(css(".half strong")) == ["3 bars", "2 boxes"]
+    tab = ann.open_tab("/offers/{first}")
+    expect tab.texts(css(".offer header small")) == ["Ran out"]
+    expect tab.count(css("main button")) == 0 and tab.count(css(".to-do")) == 0
+    expect cy.open_tab("/swaps").texts(css(".missed li"))
+      == ["3 bars of chocolate for 1 bag of coffee ann's offer · Ran out"]
+
+    expect bo.send(Server.trades.accept_offer(first)) fails e and e.message == has_run_out
+    expect ann.send(Server.haggles.accept(position(ann, first))) fails e
+      and e.message == has_run_out
+    bo.send(Server.trades.accept_offer(second))
+    expect bo.send(Server.trades.ledger()).map(it => it.id) == [second]
+  })
+}
+
+test "a fast clock ends an offer early, and one that's posted once it's put right gets its term" {
+  play_stocked(() => {
+    (ann, _, _) = (joined("ann"), joined("bo"), joined("cy"))
+    for_a_day =
+      Server.offers.post(Seen.of(some(pair_named(ann, "tea", "honey"))), one_for_one, "", :day)
+    first = ann.send(for_a_day)
+    move_clock(720h)
+    bos = post(signed_in("bo"), 3, "chocolate", 1, "coffee")
+    move_clock(-720h)
+
+    expect signed_in("ann").send(Server.offers.one(first)).status is :expired
+    second = signed_in("ann").send(for_a_day)
+    wait(23h)
+    cy = signed_in("cy")
+    expect cy.send(Server.offers.board()).map(it => it.id) == [second, bos]
+    cy.send(Server.trades.accept_offer(second))
+  })
+}
+
+test "an offer that ran out before its poster left doesn't come back, even when they do" {
+  play_stocked(() => {
+    ((bo, bo_id), admin) = (invited("bo"), signed_in("admin"))
+    id = post(bo, 2, "tea", 1, "honey")
+    wait(169h)
+    admin.send(Server.people.set_disabled(bo_id, true))
+    move_clock(-2h)
+    expect admin.send(Server.offers.board()).is_empty()
+    admin.send(Server.people.set_disabled(bo_id, false))
+    expect admin.send(Server.offers.board()).is_empty()
+    expect admin.send(Server.offers.one(id)).status is :expired
   })
 }
