@@ -197,3 +197,70 @@ test "an offer that ran out before its poster left doesn't come back, even when 
     expect admin.send(Server.offers.one(id)).status is :expired
   })
 }
+
+type Hour = Int where 0 <= it <= 60
+type Poster = ann | bo
+
+// Cy is the taker, and goes for the newest offer that's open.
+type Event = post(Poster) | counter | accept | accept_counter | leave_and_return(Poster) | restart
+type Events = List<(Hour, Event)> where it.size <= 10
+
+// For most hours after this, one offer has run out and the other can be traded.
+const opening: Events = [(40, :post(:ann)), (0, :counter), (0, :post(:bo))]
+
+data ModelOffer { id: Text, poster: Poster, closes: Int, is_over: Bool = false }
+
+// The clock is set to any hour before each event, and back to the start after the last.
+test "an offer is open for its term, and once it's over no clock brings it back" (events: Events) {
+  set_time_limit(2m)
+  play_stocked(() => {
+    (crew, cy, admin) = ([invited("ann"), invited("bo")], joined("cy"), signed_in("admin"))
+    pair = Seen.of(some(pair_named(cy, "tea", "honey")))
+    var model = List<ModelOffer>(), clock = 0
+    for (hour, event) in opening + events + [(0, :restart)] {
+      move_clock(1h * (hour - clock))
+      clock = hour
+      newest = model.find_last_where(it => not it.is_over and hour < it.closes)
+      var has_dealt = false
+      match (event, newest) {
+        (:post(poster), _) => {
+          id = signed_in(poster.name).send(Server.offers.post(pair, one_for_one, "", :day))
+          model.push(ModelOffer { id, poster, closes: hour + 24 })
+          has_dealt = true
+        }
+        (:counter, some(i)) => {
+          counter(cy, model[i].id, 2, 1)
+          has_dealt = true
+        }
+        (:accept, some(i)) => {
+          cy.send(Server.trades.accept_offer(model[i].id))
+          (model[i].is_over, has_dealt) = (true, true)
+        }
+        (:accept_counter, some(i)) => if position(cy, model[i].id).value.standing is not none {
+          signed_in(model[i].poster.name).send(Server.haggles.accept(position(cy, model[i].id)))
+          (model[i].is_over, has_dealt) = (true, true)
+        }
+        (:leave_and_return(poster), _) => {
+          for is_disabled in [true, false] {
+            admin.send(Server.people.set_disabled(crew[Int(poster)].1, is_disabled))
+          }
+
+          for edit offer in model { offer.is_over = offer.is_over or offer.poster == poster }
+        }
+        (:restart, _) => start([])
+        else => {}
+      }
+
+      for edit offer in model {
+        if has_dealt and offer.closes <= hour { offer.is_over = true }
+      }
+
+      open = model.filter(it => not it.is_over and hour < it.closes).map(it => it.id)
+      expect cy.send(Server.offers.board()).map(it => it.id) == open.reversed()
+    }
+
+    for offer in model.filter(it => it.is_over) {
+      expect cy.send(Server.trades.accept_offer(offer.id)) fails e and e.kind is :invalid
+    }
+  })
+}
