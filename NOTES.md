@@ -1,9 +1,7 @@
 # Notes
 
 ## Open questions
-The ticket settles this one, which stays here until the app does what it says.
-
-- **Does an offer that has run out come back if the station's clock is set back?** Yes, with its counters, unless its poster has left, when it's shown but can't be traded. A poster can't withdraw an offer that has run out, so one who posts the same chocolate again can be held to both. An offer that's posted while the clock is fast also stays open that much longer. The alternative is to save that an offer has run out, and then a fast clock would end offers early for good.
+None.
 
 ## Rules that always hold
 
@@ -24,7 +22,8 @@ These are about the app, and not about whoever can read the server's disk or log
 - Nobody trades with themselves, or with someone who has left.
 - Nobody offers, counters or accepts in someone else's name.
 - Nobody is held to amounts that they've taken back or replaced, or to an offer that has been withdrawn, or has run out by the station's clock.
-- An offer never changes once it's posted. It can only be withdrawn, and only while it's open.
+- An offer is over for good once, at or after its closing time, anyone posts, counters or trades, or its poster is disabled. It then never trades, whatever the clock does. Its counters end with it, and it shows everywhere as having run out.
+- An offer's terms never change once it's posted. It can only run out, or be withdrawn while it's open.
 - A move in a haggle is never changed or removed.
 - A trade is never changed or removed. A mistaken one stays in the ledger, and later trades push it out of the rate.
 - An offer swaps two different goods from the list, in whole amounts from 1 to 999.
@@ -43,6 +42,7 @@ These are about the app, and not about whoever can read the server's disk or log
 
 ## Other rules
 - An offer is open for 1 day, 3 days, 1 week or 4 weeks, as its poster chooses. It's taken whole or not at all.
+- A fast clock can end offers early, for good. One that's posted after the clock is put right gets its full term.
 - The app doesn't know what anyone owns, so it doesn't check that they have what they offer.
 - A trade counts when it's agreed. Ticking off a handover is a private reminder, and moves no rate.
 - A trade never gets too old to count, so the Rates screen shows when each pair was last traded.

@@ -19,7 +19,7 @@ pub fn status(db: State, id: Str, saved: Offer, now: Moment) -> Status {
     return if by_id == saved.poster_id { :withdrawn } else { :taken_down }
   }
 
-  if now < saved.closes_at { :open } else { :expired }
+  if saved.is_past_closing or now >= saved.closes_at { :expired } else { :open }
 }
 
 table why_closed(status: Status) -> Str? {
@@ -66,6 +66,7 @@ pub fn offer_to_take(db: State, user: User, id: Str, now: Moment) -> Offer {
     == (db.offers.row(id) is some(found)
       and found.poster_id != user.id
       and found.withdrawn_by is none
+      and not found.is_past_closing
       and now < found.closes_at
       and db.trades.row(id) is none)
 

@@ -1,6 +1,6 @@
 import calls { Edit, Seen }
 import server/access_test { Customer }
-import server/scenarios { TestClient, anonymous }
+import server/scenarios { TestClient, anonymous, move_clock }
 import server/two_worlds
 import ../share/amounts { Amounts }
 import ../share/good { Details }
@@ -68,6 +68,31 @@ test "nobody else can tell that there's a haggle, even an admin" with scenarios 
     expect cy.send(Server.rates.between(pair.offered.id, pair.wanted.id)) is none
     expect cy.send(Server.rates.story(pair.offered.id, pair.wanted.id)).points.is_empty()
   })
+}
+
+// If the clock were then set back, they could tell that someone had countered (see README.md).
+// Signing in is left to the test above. Once the clock has moved, the two worlds draw different
+// random session tokens, whether or not an offer has run out.
+test "nor does it show in an offer that had run out, which a counter ends for good" with scenarios {
+  set_time_limit(5m)
+  two_worlds.run(
+    play_stocked,
+    worlds => {
+      (ann, bo, cy, admin) = (joined("ann"), joined("bo"), joined("cy"), signed_in("admin"))
+      _ = post(cy, 2, "tea", 1, "honey")
+      move_clock(24h)
+      id = post(ann, 3, "chocolate", 1, "coffee")
+      move_clock(145h)
+      asking = Server.haggles.counter(position(bo, id), seven_for_two, "")
+      _ = worlds.secretly(
+        owner: bo,
+        outsiders: [cy, admin, anonymous()],
+        () => bo.post_call(asking),
+      )
+      for outsider in [cy, admin] { ask_for_rates(outsider) }
+    },
+    except: ["POST /_calls/account/sign_in"],
+  )
 }
 
 type Ending = countered_back | walked_away | taken_as_posted | rival_wins | taken_down

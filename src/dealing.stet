@@ -5,7 +5,7 @@ import server/private_rows
 import ../share/amounts { Amounts }
 import ../share/good { Good }
 import ./haggles { Position }
-import ./rows { Haggle, Move }
+import ./rows { Haggle, Move, Offer }
 import ./state { State }
 
 // What a person sees of a good is what's saved under this id.
@@ -23,13 +23,33 @@ pub spec fn is_listed(db: State, shown: Good) -> Bool {
 pub spec fn is_open(db: State, offer_id: Str, now: Moment) -> Bool {
   db.offers.row(offer_id) is some(offer)
     and offer.withdrawn_by is none
+    and not offer.is_past_closing
     and now < offer.closes_at
     and db.trades.row(offer_id) is none
 }
 
-pub spec fn has_no_open_offer(db: State, poster_id: Str, now: Moment) -> Bool {
+// It isn't open, whatever the clock says.
+spec fn is_over_for_good(db: State, offer_id: Str) -> Bool {
+  every clock: Moment { not is_open(db, offer_id, clock) }
+}
+
+// What's saved of an offer once the clock has reached `now`.
+pub spec fn as_of(saved: Offer?, now: Moment) -> Offer? {
+  offer = try saved
+  is_overdue = offer.withdrawn_by is none and offer.closes_at <= now
+  Offer { ..offer, is_past_closing: offer.is_past_closing or is_overdue }
+}
+
+// Each offer whose closing time has come is over for good.
+pub spec fn none_can_come_back(db: State, now: Moment) -> Bool {
   every id: Text {
-    if db.offers.row(id)?.poster_id == poster_id { not is_open(db, id, now) }
+    if db.offers.row(id) is some(offer) and offer.closes_at <= now { is_over_for_good(db, id) }
+  }
+}
+
+pub spec fn has_no_open_offer(db: State, poster_id: Str) -> Bool {
+  every id: Text {
+    if db.offers.row(id)?.poster_id == poster_id { is_over_for_good(db, id) }
   }
 }
 

@@ -7,6 +7,7 @@ import ../share/amounts { Amounts, Note, Step }
 import ./access
 import ./account
 import ./dealing
+import ./offers
 import ./rows
 import ./state { State }
 import ./trades
@@ -119,6 +120,8 @@ export mutation counter(
       == rows.Move { by_id: user.id, step: :propose(amounts), note, at: tx.now }
   }
 
+  claim if succeeds { dealing.none_can_come_back(db, tx.now) }
+
   (offer, saved) = up_to_date(db, user, seen, tx.now)
   is_as_posted = amounts == offer.amounts and not access.is_poster(user, offer)
   if is_as_posted or (turn(user, saved) is :mine and standing(saved) == amounts) {
@@ -129,6 +132,7 @@ export mutation counter(
     fail calls.invalid("This haggle has gone on too long for another counter.")
   }
 
+  offers.end_overdue(edit db, tx.now)
   add_move(edit db, seen.value, saved, rows.Move {
     by_id: user.id,
     step: :propose(amounts),
@@ -166,6 +170,7 @@ export mutation accept(user: User, edit db: State, edit tx: Tx, seen: Seen<Posit
 
   // Nobody is held to amounts that they weren't shown.
   claim if succeeds { dealing.is_traded(db, at.offer_id, at.taker_id, at.standing) }
+  claim if succeeds { dealing.none_can_come_back(db, tx.now) }
 
   Position { offer_id, taker_id, .. } = seen.value
   (offer, saved) = up_to_date(db, user, seen, tx.now)

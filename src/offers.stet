@@ -130,6 +130,8 @@ export mutation post(
       and saved.closes_at == tx.now + term.length
   }
 
+  claim if succeeds { dealing.none_can_come_back(db, tx.now) }
+
   chosen = seen.value else fail calls.invalid("Choose what you give, and what you want for it.")
   pair = goods.pair(db, chosen.offered.id, chosen.wanted.id)
   if pair.offered.id == pair.wanted.id { fail calls.invalid("Choose two different goods.") }
@@ -140,6 +142,7 @@ export mutation post(
     "The steward has just changed one of those goods. Check it, and post again.",
   )
 
+  end_overdue(edit db, tx.now)
   id = tx.new_id()
   offer = rows.Offer {
     poster_id: user.id,
@@ -169,15 +172,41 @@ export mutation withdraw(user: User, edit db: State, edit tx: Tx, id: Text) {
   db.offers.put(id, rows.Offer { ..saved, withdrawn_by: user.id })
 }
 
+// Saves that these offers' time is up, so that they stay over if the clock is set back. Call it
+// from each change that posts, counters or trades, since its author may be counting on that.
+pub fn end_overdue(edit db: State, now: Moment) {
+  claim identical(db, State { ..old db, offers: db.offers })
+  claim every id: Text {
+    db.offers.row(id) == dealing.as_of((old db).offers.row(id), now)
+  }
+
+  ids = db.offers.all_by(it => it.closing).through(now).keys()
+  for done, id in ids {
+    invariant identical(db, State { ..old db, offers: db.offers })
+    invariant every other: Text {
+      db.offers.row(other)
+        == if ids[..done].has(other) {
+          dealing.as_of((old db).offers.row(other), now)
+        } else {
+          (old db).offers.row(other)
+        }
+    }
+
+    _ = db.offers.update(id, offer => { offer.is_past_closing = true })
+  }
+}
+
 // For someone who has left, and can no longer make good on their offers.
 pub fn take_down_all(edit db: State, poster_id: Str, steward_id: Str, now: Moment) {
-  claim if succeeds { dealing.has_no_open_offer(db, poster_id, now) }
+  claim if succeeds { dealing.has_no_open_offer(db, poster_id) }
   claim if succeeds { dealing.keeps_others_offers(old db, db, poster_id) }
 
   for id in db.offers.all_with_key(it => it.poster, poster_id).keys() {
     saved = access.offer(db, id)
-    if access.status(db, id, saved, now) is :open {
-      db.offers.put(id, rows.Offer { ..saved, withdrawn_by: steward_id })
+    match access.status(db, id, saved, now) {
+      :open => db.offers.put(id, rows.Offer { ..saved, withdrawn_by: steward_id })
+      :expired => db.offers.put(id, rows.Offer { ..saved, is_past_closing: true })
+      :traded | :withdrawn | :taken_down => {}
     }
   }
 }

@@ -104,7 +104,7 @@ export mutation set_disabled(
   id: Text,
   is_disabled: Bool,
 ) {
-  claim if succeeds and is_disabled { dealing.has_no_open_offer(db, id, tx.now) }
+  claim if succeeds and is_disabled { dealing.has_no_open_offer(db, id) }
   claim if succeeds { dealing.keeps_others_offers(old db, db, id) }
 
   // This is what the rule against trading with someone who has left goes by.

@@ -96,15 +96,15 @@ test "nobody can trade with someone who has left, but their trades stay" with sc
   })
 }
 
-// An offer that has run out isn't taken down, so it's open again if the clock is then corrected.
-test "nor can they take an offer that comes back when the clock is set back" with scenarios {
+test "nor can anyone take their offer that had run out, if the clock is then set back"
+    with scenarios {
   play_stocked(() => {
     ((ann, _), (bo, bo_id), admin) = (invited("ann"), invited("bo"), signed_in("admin"))
     accept = Server.trades.accept_offer(post(bo, 2, "tea", 1, "honey"))
     wait(169h)
     admin.send(Server.people.set_disabled(bo_id, true))
     move_clock(-2h)
-    expect ann.send(accept) fails e and e.message == "They've left the crew, so they can't trade."
+    expect ann.send(accept) fails e and e.message == "That offer has run out."
     expect ann.send(Server.trades.ledger()).is_empty()
   })
 }

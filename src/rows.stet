@@ -28,12 +28,16 @@ pub data Offer {
   posted_at: Moment,
   closes_at: Moment,
   withdrawn_by: Text? = none,  // the poster's id, or that of a steward who took it down
+
+  // Whether it's been saved that `closes_at` has passed, which no clock can then undo. This doesn't
+  // say when or by whom, since a counter can set it, and counters are private.
+  is_past_closing: Bool = false,
 } where offered_id != wanted_id
 
 pub data OfferIndexes {
   poster: store.Index<Text>,
   good: store.Index<Text>,
-  closing: store.Index<Moment>,
+  closing: store.Index<Moment>,  // of those that aren't withdrawn, or saved as past closing
 }
 
 pub OfferIndexes is store.Indexes<Text, Offer> {
@@ -41,7 +45,7 @@ pub OfferIndexes is store.Indexes<Text, Offer> {
     @poster.add(offer.poster_id)
     @good.add(offer.offered_id)
     @good.add(offer.wanted_id)
-    @closing.add(offer.closes_at)
+    if offer.withdrawn_by is none and not offer.is_past_closing { @closing.add(offer.closes_at) }
   }
 }
 

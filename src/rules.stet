@@ -38,6 +38,7 @@ pub fn is_posting(before: State, author: Author, offer: Offer) -> Bool {
 // A new offer is open from now, for 1 day, 3 days, 1 week or 4 weeks.
 pub fn has_fair_term(author: Author, offer: Offer) -> Bool {
   offer.withdrawn_by is none
+    and not offer.is_past_closing
     and offer.posted_at == author.now
     and [1, 3, 7, 28].any(days => offer.closes_at == author.now + 24h * days)
 }
@@ -47,9 +48,29 @@ pub fn is_withdrawing(author: Author, was: Offer, offer: Offer) -> Bool {
     and offer == Offer { ..was, withdrawn_by: author.id }
 }
 
+// Any change may save that an offer's closing time has come, if it has.
+pub fn is_running_out(author: Author, was: Offer, offer: Offer) -> Bool {
+  was.closes_at <= author.now and offer == Offer { ..was, is_past_closing: true }
+}
+
+// Whether there's an offer that only the clock keeps closed.
+pub fn has_overdue_offer(state: State, now: Moment) -> Bool {
+  claim result == any id: Text {
+    state.offers.row(id) is some(offer)
+      and offer.withdrawn_by is none
+      and not offer.is_past_closing
+      and offer.closes_at <= now
+  }
+
+  state.offers.all_by(it => it.closing).through(now).keys().first() is not none
+}
+
 // It hasn't been traded or withdrawn, and hasn't run out.
 pub fn is_open(state: State, id: Str, offer: Offer, now: Moment) -> Bool {
-  not state.trades.has(id) and offer.withdrawn_by is none and now < offer.closes_at
+  not state.trades.has(id)
+    and offer.withdrawn_by is none
+    and not offer.is_past_closing
+    and now < offer.closes_at
 }
 
 // A haggle's latest move is in its author's own name, and they're one of its two people.
@@ -93,6 +114,10 @@ pub fn has_room_for_move(
   was = contents(old_stored, taker_id) else return true
   haggle = contents(new_stored, taker_id) else return false
   haggle.earlier.size < 100 or (was.latest.step is :propose(_) and haggle.latest.step is :walk_away)
+}
+
+pub fn is_walking_away(stored: Private<Haggle>?, taker_id: Str) -> Bool {
+  contents(stored, taker_id)?.latest.step is some(:walk_away)
 }
 
 fn contents(stored: Private<Haggle>?, taker_id: Str) -> Haggle? {

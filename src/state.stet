@@ -96,11 +96,13 @@ pub State is saved_state.Stored {
     own_offers = offers.all_changes(before.offers, (_, old_offer, new_offer) => {
       offer = new_offer else return false
       was = old_offer else return rules.is_posting(before, author, offer)
-      rules.is_withdrawing(author, was, offer)
+      rules.is_withdrawing(author, was, offer) or rules.is_running_out(author, was, offer)
     })
 
-    kept_offers =
-      tx.keeps_rule("an offer is its poster's own, and can only be withdrawn", own_offers)
+    kept_offers = tx.keeps_rule(
+      "an offer is its poster's own, and can only be withdrawn or run out",
+      own_offers,
+    )
     proved require kept_offers
 
     fair_terms = offers.all_changes(before.offers, (_, old_offer, new_offer) => {
@@ -111,13 +113,23 @@ pub State is saved_state.Stored {
     proved require kept_terms
 
     // This looks at the trades in `after`, so one change can't both trade an offer and withdraw it.
-    ends_once = offers.all_changes(before.offers, (id, old_offer, _) => {
+    ends_once = offers.all_changes(before.offers, (id, old_offer, new_offer) => {
       was = old_offer else return true
-      rules.is_open(after, id, was, author.now)
+      new_offer?.withdrawn_by == was.withdrawn_by or rules.is_open(after, id, was, author.now)
     })
 
     kept_ending = tx.keeps_rule("only an open offer can be withdrawn", ends_once)
     proved require kept_ending
+
+    is_no_deal = offers.all_changes(before.offers, (_, old_offer, _) => old_offer is not none)
+      and haggles.all_changes(
+        before.haggles,
+        (key, _, haggle) => rules.is_walking_away(haggle, key.1),
+      )
+      and trades.all_changes(before.trades, (_, _, _) => false)
+    ends_overdue = is_no_deal or not rules.has_overdue_offer(after, author.now)
+    kept_overdue = tx.keeps_rule("a post, counter or trade ends each overdue offer", ends_overdue)
+    proved require kept_overdue
 
     own_moves = haggles.all_changes(before.haggles, (key, _, haggle) => {
       haggle is some(stored) and rules.is_own_move(before, author, key.0, key.1, stored)

@@ -41,7 +41,8 @@ fn trade_with(taker_id: Str, bars: Amount) -> Trade {
 }
 
 // Ann has an open offer of three bars for a bag. Bo has asked her for five, she has proposed four
-// to Cy, and Di has walked away. She has three other offers, which are over.
+// to Cy, and Di has walked away. Another of her offers closes later, and three are over. The one
+// that has run out did so by a clock that has since been set back.
 fn sample_state() -> State {
   var db = State {}
   db.names.insert("bo", "Bo Lund")
@@ -51,8 +52,9 @@ fn sample_state() -> State {
   db.haggles.insert(("open", "bo"), haggle("bo", "bo", :propose(for_one(5))))
   db.haggles.insert(("open", "cy"), haggle("cy", "ann", :propose(for_one(4))))
   db.haggles.insert(("open", "di"), haggle("di", "di", :walk_away))
+  db.offers.insert("later", Offer { ..offer_by("ann"), closes_at: Moment.epoch() + 72h })
   db.offers.insert("withdrawn", Offer { ..offer_by("ann"), withdrawn_by: "ann" })
-  db.offers.insert("expired", Offer { ..offer_by("ann"), closes_at: Moment.epoch() })
+  db.offers.insert("expired", Offer { ..offer_by("ann"), is_past_closing: true })
   db.offers.insert("traded", offer_by("ann"))
   db.trades.insert("traded", Trade { ..trade_with("bo", 3), number: 1 })
   db
@@ -60,9 +62,13 @@ fn sample_state() -> State {
 
 // Returns whether the rules let `user_id` make this edit to the sample. Sam is the only steward.
 fn is_allowed(user_id: Str, make_edit: fn(edit State)) -> Bool {
+  is_allowed_at(Moment.epoch(), user_id, make_edit)
+}
+
+fn is_allowed_at(now: Moment, user_id: Str, make_edit: fn(edit State)) -> Bool {
   before = sample_state()
   role = if user_id == "sam" { Role.steward } else { Role.crew }
-  var after = copy before, tx = saved_state.fake_tx(user_id, Moment.epoch(), role.rank())
+  var after = copy before, tx = saved_state.fake_tx(user_id, now, role.rank())
   make_edit(edit after)
   saved_state.run_rules(before, after, edit tx)
   tx.broken_rule is none
@@ -162,6 +168,7 @@ test "an offer is posted for one of the four terms" {
   for odd in [
     Offer { ..posted, posted_at: Moment.epoch() + 1h },
     Offer { ..posted, withdrawn_by: "sam" },
+    Offer { ..posted, is_past_closing: true },
   ] {
     expect not is_allowed("bo", db => db.offers.put("new", odd))
   }
@@ -181,6 +188,55 @@ test "an offer isn't both traded and withdrawn by one change" {
   expect not is_allowed("ann", db => {
     db.trades.put("open", trade_with("bo", 5))
     withdraw(edit db, "open", "ann")
+  })
+}
+
+fn run_out(edit db: State, id: Str) {
+  db.offers.put(id, Offer { ..(db.offers.get(id) else never), is_past_closing: true })
+}
+
+// When each of the sample's offers closes.
+const closing = Moment.epoch() + 24h
+
+test "an offer runs out only once its closing time has come, and never comes back" {
+  now = each(closing - 1ms, closing)
+  expect is_allowed_at(now, "bo", db => run_out(edit db, "open")) == (now == closing)
+  expect not is_allowed_at(now, each("ann", "sam"), db => db.offers.put("expired", offer_by("ann")))
+  expect not is_allowed_at(closing, "ann", db => db.offers.put("open", Offer {
+    ..offer_by("ann"),
+    amounts: for_one(1),
+    is_past_closing: true,
+  }))
+}
+
+type Deal = post | counter | trade
+
+// Ed posts an offer, or counters or accepts this one.
+fn deal(edit db: State, kind: Deal, id: Str, now: Moment) {
+  match kind {
+    :post => db.offers.put("new", Offer { ..offer_by("ed"), posted_at: now, closes_at: now + 24h })
+    :counter => {
+      latest = Move { ..move("ed", :propose(for_one(9))), at: now }
+      db.haggles.put((id, "ed"), Private("ed", Haggle { latest }))
+    }
+    :trade => db.trades.put(id, Trade { ..trade_with("ed", 3), at: now })
+  }
+}
+
+test "a post, counter or trade ends each overdue offer" {
+  (kind, is_ended) = (each(Deal.post, :counter, :trade), each(true, false))
+  expect is_allowed_at(closing, "ed", db => {
+    deal(edit db, kind, "later", closing)
+    run_out(edit db, "traded")
+    if is_ended { run_out(edit db, "open") }
+  }) == is_ended
+}
+
+test "once its closing time has come, an offer can't be countered, traded or withdrawn" {
+  expect not is_allowed_at(closing, "ann", db => withdraw(edit db, "open", "ann"))
+  expect not is_allowed_at(closing, "ed", db => {
+    deal(edit db, each(Deal.counter, :trade), "open", closing)
+    for id in ["open", "traded"] { run_out(edit db, id) }
   })
 }
 

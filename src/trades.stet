@@ -7,6 +7,7 @@ import ./access
 import ./account
 import ./dealing
 import ./goods
+import ./offers
 import ./rows
 import ./state { State }
 
@@ -74,6 +75,8 @@ export mutation accept_offer(user: User, edit db: State, edit tx: Tx, id: Text) 
     dealing.is_traded(db, id, user.id, (old db).offers.row(id)?.amounts)
   }
 
+  claim if succeeds { dealing.none_can_come_back(db, tx.now) }
+
   offer = access.offer_to_take(db, user, id, tx.now)
   record(edit db, tx, id, offer, user.id, offer.amounts)
 }
@@ -86,8 +89,8 @@ pub fn record(
   taker_id: Str,
   amounts: Amounts,
 ) {
-  // Their open offers were taken down when they left, but one that had run out can be open again if
-  // the clock has been set back.
+  // A poster's offers end as they leave, but an earlier release didn't save that of one that had
+  // run out, so it can be open again if the clock has been set back.
   if has_left(tx, offer.poster_id) or has_left(tx, taker_id) {
     fail calls.invalid("They've left the crew, so they can't trade.")
   }
@@ -102,6 +105,7 @@ pub fn record(
     at: tx.now,
   }
 
+  offers.end_overdue(edit db, tx.now)
   db.trades.insert(offer_id, trade)
 }
 
