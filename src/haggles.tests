@@ -257,3 +257,52 @@ test "nor are amounts that arrive behind the question with the answer to another
     expect ledger(ann).is_empty()
   })
 }
+
+// ## When someone has left
+
+const with_bo = "[aria-label='Haggle with bo']"
+
+test "a counter from someone who has left asks for no answer, until they're back" with test_tabs {
+  play_stocked(() => {
+    (ann, (bo, bo_id), admin) = (joined("ann"), invited("bo"), signed_in("admin"))
+    id = post(ann, 3, "chocolate", 1, "coffee")
+    counter(bo, id, 5, 1)
+    counter(joined("cy"), id, 4, 1)
+    (board, tab) = (ann.open_tab("/"), ann.open_tab("/offers/{id}"))
+    expect board.texts(css(".to-do")) == ["2"]
+    tab.click(in_row("You and bo", "Counter"))
+
+    admin.send(Server.people.set_disabled(bo_id, true))
+    wait(5s)
+    expect board.texts(css(".to-do")) == ["1"]
+    expect board.texts(css(".offer a.button")) == ["Answer 1 counter"]
+    expect tab.texts(css("{with_bo} header .badge")) == ["bo has left"]
+    expect tab.texts(css("{with_bo} button")) == ["Decline"]
+
+    admin.send(Server.people.set_disabled(bo_id, false))
+    tab.reload()
+    expect tab.texts(css(".to-do")) == ["2"]
+    expect tab.texts(css("{with_bo} header .badge")) == ["Your turn"]
+    tab.click(in_row("You and bo", "Accept these amounts"))
+    tab.click("Shake on it")
+    expect ledger(ann) == ["bo: 5 bars of chocolate for 1 bag of coffee"]
+  })
+}
+
+test "all that can be done in their haggle is to take its amounts off the table" with test_tabs {
+  play_stocked(() => {
+    (ann, (bo, bo_id)) = (joined("ann"), invited("bo"))
+    id = post(ann, 3, "chocolate", 1, "coffee")
+    counter(bo, id, 5, 1)
+    button = each("Decline", "Take it back")
+    if button == "Take it back" { counter(ann, id, 4, 1) }
+    signed_in("admin").send(Server.people.set_disabled(bo_id, true))
+
+    tab = ann.open_tab("/offers/{id}")
+    expect tab.texts(css("{with_bo} header .badge")) == ["bo has left"]
+    expect tab.texts(css("{with_bo} button")) == [button]
+    tab.click(button)
+    expect tab.has_text(css(".moves"), "You walked away") and tab.is_visible("bo has left")
+    expect tab.count(css("{with_bo} button")) == 0
+  })
+}

@@ -1,9 +1,10 @@
 import test_tabs { css }
 import server/scenarios { becomes_true, wait }
-import ./account { joined }
+import ./account { joined, signed_in }
 import ./haggles
 import ./helpers { counter, play_stocked, position, post, trade }
 import ./offers
+import ./people { invited }
 import ./trades
 
 with scenarios, test_tabs
@@ -30,6 +31,18 @@ test "a counter comes first for the person who has to answer it, and counts on t
     expect anns.texts(css(".to-do")) == ["1"] and bos.texts(css(".to-do")) == ["1"]
     bo.send(Server.haggles.walk_away(position(bo, id)))
     expect becomes_true(5s, () => bos.is_visible("You have no offers or counters open."))
+  })
+}
+
+test "a counter from someone who has left doesn't come first" {
+  play_stocked(() => {
+    (ann, (bo, bo_id)) = (joined("ann"), invited("bo"))
+    counter(bo, post(ann, 3, "chocolate", 1, "coffee"), 5, 1)
+    _ = post(ann, 2, "tea", 1, "honey")
+    signed_in("admin").send(Server.people.set_disabled(bo_id, true))
+    tab = ann.open_tab("/swaps")
+    expect tab.texts(css(".half strong")) == ["2 boxes", "1 jar", "3 bars", "1 bag"]
+    expect tab.texts(css(".offer a.button")) == ["Open", "Open"] and tab.count(css(".to-do")) == 0
   })
 }
 
