@@ -1,5 +1,5 @@
 import test_tabs { css }
-import server/scenarios { becomes_true, wait }
+import server/scenarios { becomes_true, start, wait }
 import ./account { joined, signed_in }
 import ./haggles
 import ./helpers { counter, play_stocked, position, post, trade }
@@ -43,6 +43,44 @@ test "a counter from someone who has left doesn't come first" {
     tab = ann.open_tab("/swaps")
     expect tab.texts(css(".half strong")) == ["2 boxes", "1 jar", "3 bars", "1 bag"]
     expect tab.texts(css(".offer a.button")) == ["Open", "Open"] and tab.count(css(".to-do")) == 0
+  })
+}
+
+type Taker = bo | cy
+type Event = counter | counter_back | decline | leave | come_back | withdraw | restart
+type Events = List<(Taker, Event)> where it.size <= 8
+
+// Each taker has countered a different offer of Ann's, so she can try accepting both at the end. An
+// event that's refused changes nothing.
+test "someone is asked to answer exactly the counters that they can accept" (events: Events) {
+  set_time_limit(2m)
+  play_stocked(() => {
+    (ann, admin, takers) =
+      (joined("ann"), signed_in("admin"), Taker.all.map(it => invited(it.name)))
+    ids = takers.map(_ => post(ann, 3, "chocolate", 1, "coffee"))
+    for i, id in ids { counter(takers[i].0, id, 5, 1) }
+    for (taker, event) in events {
+      (id, taker_id) = (ids[Int(taker)], takers[Int(taker)].1)
+      match event {
+        :counter => _ = counter(signed_in(taker.name), id, 5, 1) catch _ {}
+        :counter_back => _ = counter(ann, id, 4, 1) catch _ {}
+        :decline => _ = ann.post_call(Server.haggles.walk_away(position(ann, id)))
+        :leave | :come_back => admin.send(Server.people.set_disabled(taker_id, event is :leave))
+        :withdraw => _ = ann.post_call(Server.offers.withdraw(id))
+        :restart => start([])
+      }
+    }
+
+    (board, own) = (ann.send(Server.offers.board()), ann.send(Server.swaps.mine()).open)
+    badge = ann.send(Server.swaps.to_do_count())
+    her_turn = ids.filter(id => ann.send(Server.haggles.on_offer(id))[0].turn is :mine)
+    accepted =
+      ids.filter(id => ann.post_call(Server.haggles.accept(position(ann, id))).status() == 200)
+
+    expect her_turn == accepted and badge == accepted.size
+    for listed in [board, own] {
+      expect listed.filter(it => it.turns.has(:mine)).map(it => it.id).sorted() == accepted
+    }
   })
 }
 
