@@ -54,6 +54,7 @@ These are about the app, and not about whoever can read the server's disk or log
 - An offer stays open to everyone while it's being haggled over.
 - Offers that are open when one of their goods is retired can still be traded. A retired good keeps its rates, and an estimate may go through it.
 - Disabling someone takes their open offers down, and their counters can't be accepted while they're disabled. Their trades stay.
+- While someone is disabled, each of their haggles over an open offer says that they've left, and has no Accept or Counter. The other person can decline their counter, or take back one of their own. It isn't a counter to answer in the badge, on the offer's card or in the order of My swaps. Once they're back, it's as it was.
 - Two names of people, or of goods, are the same if they differ only in case, typeface, spaces or invisible characters. So "Jo Ann" can't join "Joann" without a surname.
 - A name or a unit has to show something, and can't have a control character, or one that sets the direction of the text after it.
 - An admin who is added by ADMIN_EMAIL is called "Admin", or "Admin (2)" and so on if that's taken.

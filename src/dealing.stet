@@ -97,3 +97,12 @@ pub spec fn may_move(db: State, user_id: Str, at: Position, now: Moment) -> Bool
     and (user_id == at.taker_id or (user_id == offer.poster_id and at.move_count > 0))
     and is_current(db, at)
 }
+
+// The offer is open, and the haggle ends in a counter from someone else, who hasn't left.
+pub spec fn awaits_answer(db: State, user_id: Str, at: Position, now: Moment) -> Bool {
+  is_open(db, at.offer_id, now)
+    and latest_move(db, at) is some(latest)
+    and latest.step is :propose(_)
+    and latest.by_id != user_id
+    and db.leavers.row(latest.by_id) is none
+}

@@ -18,10 +18,18 @@ pub data Position { offer_id: Text, taker_id: Text, move_count: Int, standing: A
 
 pub data Move { is_mine: Bool, step: Step, note: Text, at: Moment }
 
-// It's `:idle` if no amounts are on the table, and `:over` once the offer is.
-pub type Turn = idle | mine | theirs | over
+// It's `:idle` if no amounts are on the table, `:on_hold` if they're from someone who has left, and
+// `:over` once the offer is.
+pub type Turn = idle | mine | theirs | on_hold | over
 
-pub data Haggle { position: Position, partner: Text, moves: List<Move>, turn: Turn }
+// `has_partner_left` is only set while the offer is open.
+pub data Haggle {
+  position: Position,
+  partner: Text,
+  has_partner_left: Bool,
+  moves: List<Move>,
+  turn: Turn,
+}
 
 fn all_moves(saved: rows.Haggle?) -> List<rows.Move> {
   haggle = saved else return []
@@ -36,28 +44,33 @@ fn position(offer_id: Str, taker_id: Str, saved: rows.Haggle?) -> Position {
   Position { offer_id, taker_id, move_count: all_moves(saved).size, standing: standing(saved) }
 }
 
-fn turn(user: User, saved: rows.Haggle?) -> Turn {
+fn turn(db: State, user: User, saved: rows.Haggle?) -> Turn {
   latest = saved?.latest else return :idle
   if latest.step is :walk_away { return :idle }
-  if access.is_own(user, latest) { :theirs } else { :mine }
+  if access.is_own(user, latest) { return :theirs }
+  if db.leavers.has(latest.by_id) { :on_hold } else { :mine }
 }
 
 pub fn shown(db: State, user: User, offer_id: Str, taker_id: Str, now: Moment) -> Haggle {
-  // Its two people are sent the position that their next move needs.
+  // Its two people are sent the position that their next move needs, and told if it's their turn.
   claim if succeeds and (user.id == taker_id or db.offers.row(offer_id)?.poster_id == user.id) {
     (result.position.offer_id, result.position.taker_id) == (offer_id, taker_id)
       and dealing.is_current(db, result.position)
+      and (result.turn is :mine) == dealing.awaits_answer(db, user.id, result.position, now)
   }
 
   offer = access.offer(db, offer_id)
   saved = access.haggle(db, user, offer_id, taker_id)
+  partner_id = access.partner_id(user, offer, taker_id)
+  is_open = access.status(db, offer_id, offer, now) is :open
   Haggle {
     position: position(offer_id, taker_id, saved),
-    partner: account.name_of(db, access.partner_id(user, offer, taker_id)),
+    partner: account.name_of(db, partner_id),
+    has_partner_left: is_open and db.leavers.has(partner_id),
     moves: all_moves(saved).map(move => {
       Move { is_mine: access.is_own(user, move), step: move.step, note: move.note, at: move.at }
     }),
-    turn: if access.status(db, offer_id, offer, now) is :open { turn(user, saved) } else { :over },
+    turn: if is_open { turn(db, user, saved) } else { :over },
   }
 }
 
@@ -70,7 +83,7 @@ export query on_offer(user: User, db: State, now: Now, id: Text) -> List<Haggle>
 // Whose turn it is in each haggle on an offer that the user is in.
 pub fn turns(db: State, user: User, offer_id: Str) -> List<Turn> {
   access.takers(db, user, offer_id)
-    .map(taker_id => turn(user, access.haggle(db, user, offer_id, taker_id)))
+    .map(taker_id => turn(db, user, access.haggle(db, user, offer_id, taker_id)))
 }
 
 // Returns the offer and the haggle, if the user may move and has seen the latest move.
@@ -124,7 +137,7 @@ export mutation counter(
 
   (offer, saved) = up_to_date(db, user, seen, tx.now)
   is_as_posted = amounts == offer.amounts and not access.is_poster(user, offer)
-  if is_as_posted or (turn(user, saved) is :mine and standing(saved) == amounts) {
+  if is_as_posted or (saved?.latest.by_id != user.id and standing(saved) == amounts) {
     fail calls.invalid("They've already agreed to those amounts, so you can just accept.")
   }
 

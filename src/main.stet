@@ -22,6 +22,8 @@ import ./state { database }
 claim never uses private_rows.read_as except [access.haggle, state.State.rules]
 
 fn main() {
+  claim before people.add_first_admin() { people.list_earlier_leavers() returned _ }
+
   system.private_file_modes()  // so that this machine's other users can't read what it saves
   host = settings.host("HOST") else "127.0.0.1"
   port = settings.port("PORT") else 8080
@@ -30,6 +32,7 @@ fn main() {
   with saved_state.Store = database.open(state.store_options) {
     // After a deploy, a returning visitor then downloads only what has changed in the scripts.
     earlier_pages.remember(edit page, database.upload_folder().path)
+    people.list_earlier_leavers()
     people.add_first_admin()
 
     // Up to four cores serve requests. They share what's provided above, and each has its own

@@ -7,6 +7,7 @@
 import server/backend { After, Staff, Tx }
 import server/members
 import server/password_reset
+import server/rules
 import ./account
 import ./account { UserName }
 import ./account_mail
@@ -39,6 +40,19 @@ fn admin_name(db: State, admin_id: Str) -> UserName {
   }
 
   name
+}
+
+// An earlier release disabled people without listing them in `leavers`. No other change can be
+// saved until they are.
+pub fn list_earlier_leavers() {
+  database.change(rules.no_caller(), (db, tx) => {
+    for member in tx.members.list().items { set_left(edit db, member.id, member.disabled) }
+  })
+}
+
+fn set_left(edit db: State, id: Str, has_left: Bool) {
+  if db.leavers.has(id) == has_left { return }
+  if has_left { db.leavers.insert(id, ()) } else { db.leavers.remove(id) }
 }
 
 pub data Person {
@@ -88,6 +102,7 @@ Invitation is backend.Change {
 export mutation withdraw(staff: Staff, edit db: State, edit tx: Tx, id: Text) {
   members.withdraw_invitation(edit tx, id, members.as_staff(staff), database)
   db.names.remove(id)
+  db.leavers.remove(id)
 }
 
 export mutation set_role(staff: Staff, edit _db: State, edit tx: Tx, id: Text, role: Role) {
@@ -109,6 +124,7 @@ export mutation set_disabled(
 
   // This is what the rule against trading with someone who has left goes by.
   claim if succeeds and is_disabled { members.disable(id: id) returned _ }
+  claim if succeeds { db.leavers.has(id) == is_disabled }
 
   if is_disabled {
     members.disable(edit tx, id, members.as_staff(staff), database)
@@ -116,4 +132,6 @@ export mutation set_disabled(
   } else {
     members.enable(edit tx, id, members.as_staff(staff), database)
   }
+
+  set_left(edit db, id, is_disabled)
 }

@@ -120,6 +120,18 @@ test "someone's counter can be accepted again once they're back" with scenarios 
   })
 }
 
+test "someone who is disabled before they've accepted can still be uninvited" with scenarios {
+  play(() => {
+    admin = signed_in("admin")
+    inviting = Server.people.invite("bo", "bo@example.com", :crew)
+    admin.send(inviting)
+    admin.send(Server.people.set_disabled(id_of(admin, "bo"), true))
+    admin.send(Server.people.withdraw(id_of(admin, "bo")))
+    admin.send(inviting)
+    expect admin.send(Server.people.list()).map(it => it.is_disabled) == [false, false]
+  })
+}
+
 test "an offer that's posted as its poster is disabled doesn't stay on the board" with scenarios {
   play_stocked(() => {
     ((bo, bo_id), admin) = (invited("bo"), signed_in("admin"))

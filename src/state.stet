@@ -27,6 +27,9 @@ pub type State {
 
   // When someone ticked off their own half of a trade, by their id and the offer's.
   pub handovers: store.Table<(Text, Text), Moment> = store.Table(),
+
+  // The ids of the accounts that are disabled. It's a copy, since a query can't read the accounts.
+  pub leavers: store.Table<Text, ()> = store.Table(),
 }
 
 pub State is store.Tables
@@ -53,7 +56,7 @@ pub State is saved_state.Stored {
   // saved. `stet prove` also shows that no mutation can break one that has a `proved require`.
   fn rules(before: State, after: State, edit tx: saved_state.Tx) {
     // A new table won't compile until it's listed here.
-    State { names, goods, offers, haggles, trades, handovers } = after
+    State { names, goods, offers, haggles, trades, handovers, leavers } = after
     is_steward = tx.role >= Role.steward.rank()
     author = rules.Author { id: tx.user_id, is_steward, now: tx.now }
 
@@ -66,6 +69,9 @@ pub State is saved_state.Stored {
     })
 
     tx.guard_rule("nobody is given a name that someone else has", names_differ)
+
+    true_copy = tx.members.list().items.all(member => leavers.has(member.id) == member.disabled)
+    tx.guard_rule("the leavers are those whose accounts are disabled", true_copy)
 
     only_own_ticks = handovers.all_changes(before.handovers, (key, _, _) => {
       key.0 == author.id and rules.is_in_trade(after, author, key.1)

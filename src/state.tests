@@ -343,11 +343,26 @@ test "nobody trades with someone who has left" {
   (poster_id, taker_id) = (ids.get("poster") else never, ids.get("taker") else never)
   var before = sample_state()
   before.offers.put("open", offer_by(poster_id))
+  before.leavers.put(ids.get(who_left) else never, ())
   var after = copy before
   after.trades.put("open", Trade { ..trade_with(taker_id, 3), poster_id })
   saved_state.act_as(edit tx, taker_id)
   saved_state.run_rules(before, after, edit tx)
   expect (tx.broken_rule is none) == (who_left == "bystander")
+}
+
+test "the leavers are those whose accounts are disabled" {
+  (is_disabled, is_listed) = (each(true, false), each(true, false))
+  var tx = saved_state.fake_tx("", Moment.epoch()), after = sample_state()
+  id = members.add_account(edit tx, "bo@example.com", members.no_password(), database).id
+  before = copy after
+  if is_disabled {
+    members.disable(edit tx, id, members.allowed_by_app(), database)
+  }
+
+  if is_listed { after.leavers.put(id, ()) }
+  saved_state.run_rules(before, after, edit tx)
+  expect (tx.broken_rule is none) == (is_disabled == is_listed)
 }
 
 test "trades are numbered in the order that they're agreed" {

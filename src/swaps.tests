@@ -55,17 +55,21 @@ type Events = List<(Taker, Event)> where it.size <= 8
 test "someone is asked to answer exactly the counters that they can accept" (events: Events) {
   set_time_limit(2m)
   play_stocked(() => {
-    (ann, admin, takers) =
-      (joined("ann"), signed_in("admin"), Taker.all.map(it => invited(it.name)))
+    (ann, admin) = (joined("ann"), signed_in("admin"))
+    var takers = Taker.all.map(it => invited(it.name))
     ids = takers.map(_ => post(ann, 3, "chocolate", 1, "coffee"))
     for i, id in ids { counter(takers[i].0, id, 5, 1) }
     for (taker, event) in events {
-      (id, taker_id) = (ids[Int(taker)], takers[Int(taker)].1)
+      (id, (client, taker_id)) = (ids[Int(taker)], copy takers[Int(taker)])
       match event {
-        :counter => _ = counter(signed_in(taker.name), id, 5, 1) catch _ {}
+        :counter => _ = counter(client, id, 5, 1) catch _ {}
         :counter_back => _ = counter(ann, id, 4, 1) catch _ {}
         :decline => _ = ann.post_call(Server.haggles.walk_away(position(ann, id)))
-        :leave | :come_back => admin.send(Server.people.set_disabled(taker_id, event is :leave))
+        :leave => admin.send(Server.people.set_disabled(taker_id, true))
+        :come_back => {
+          admin.send(Server.people.set_disabled(taker_id, false))
+          takers[Int(taker)].0 = signed_in(taker.name)
+        }
         :withdraw => _ = ann.post_call(Server.offers.withdraw(id))
         :restart => start([])
       }

@@ -36,8 +36,11 @@ pub view HaggleCard(offer: Offer, haggle: Haggle) {
         </h2>
         <p>"Only you and {haggle.partner} can see this."</p>
       </hgroup>
-      if haggle.turn is :mine { <span class="badge warning end">"Your turn"</span> }
-      if haggle.turn is :theirs {
+      if haggle.has_partner_left {
+        <span class="badge end">"{haggle.partner} has left"</span>
+      } else if haggle.turn is :mine {
+        <span class="badge warning end">"Your turn"</span>
+      } else if haggle.turn is :theirs {
         <span class="badge end">"Waiting for {haggle.partner}"</span>
       }
     </header>
@@ -52,7 +55,7 @@ pub view HaggleCard(offer: Offer, haggle: Haggle) {
       }
     </ol>
     if haggle.turn is :over { return }
-    if @is_countering or haggle.moves.is_empty() {
+    if not haggle.has_partner_left and (@is_countering or haggle.moves.is_empty()) {
       <CounterForm
         offer={offer}
         start={haggle.position.standing else offer.amounts}
@@ -70,10 +73,12 @@ pub view HaggleCard(offer: Offer, haggle: Haggle) {
         if haggle.turn is :mine and haggle.position.standing is not none {
           <button class="primary" on.click={accept()}>"Accept these amounts"</button>
         }
-        <button on.click={@is_countering = true}>{counter_label(haggle.turn)}</button>
+        if not haggle.has_partner_left {
+          <button on.click={@is_countering = true}>{counter_label(haggle.turn)}</button>
+        }
         if haggle.turn is not :idle {
           <button class="ghost end" on.click={await Server.haggles.walk_away(@decision.seen)}>
-            if haggle.turn is :mine { "Decline" } else { "Take it back" }
+            if haggle.turn is :theirs { "Take it back" } else { "Decline" }
           </button>
         }
       </div>
