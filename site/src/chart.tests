@@ -40,6 +40,24 @@ test "a trade that was dated by a fast clock doesn't carry the later ones into t
   expect chart.end == day(10)
 }
 
+// The days on which "All winter" draws trades that have these dates.
+fn drawn_days(dated: [Int], today: Int) -> List<Int> {
+  chart = lay_out(dated.map(it => traded(it, 1, 1)), :winter, day(today)) else never
+  chart.dots.map(dot => {
+    ms = F64(chart.start.ms()) + F64((chart.end - chart.start).ms()) * dot.place.x / 100.0
+    (ms / F64(day(1).ms())).round().to_int() else never
+  })
+}
+
+test "nor does it once its date has passed" {
+  today = each(25, 40)
+  expect drawn_days([0, 30, 2, 5, 20], today) == [0, 2, 2, 5, 20]
+}
+
+test "one trade that was dated by a slow clock is drawn with the one before" {
+  expect drawn_days([0, 5, 10, 1, 15], each(25, 40)) == [0, 5, 10, 10, 15]
+}
+
 test "there's no chart without a point" { expect lay_out([], :winter, day(0)) is none }
 
 type Day = Int where 0 <= it <= 400
