@@ -94,6 +94,27 @@ test "a trade with a true date is drawn on it, whatever a fast clock said before
   }
 }
 
+// Each of `drawn` is a trade's true day. Before it may come one trade that a fast clock dated that
+// many days after the two that follow.
+test "a lone wrong date moves no other trade, whatever today's date is" (
+  drawn: List<(Day, Day?)>,
+  days_since: Day,
+) {
+  history = drawn.sorted_by(it => it.0)
+  var dated = [0].list(), expected = [0].list()
+  for i, (true_day, too_late) in history {
+    if too_late is some(days) and history.get(i + 1) is some((later_day, none)) {
+      dated.push(later_day + 1 + days)
+      expected.push(true_day)
+    }
+
+    dated.push(true_day)
+    expected.push(true_day)
+  }
+
+  expect drawn_days(dated, (expected.last() else never) + days_since) == expected
+}
+
 test "trades in order are drawn on their dates, even if the reader's clock is slow" (
   drawn: List<Day>,
   today: Day,
