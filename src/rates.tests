@@ -144,6 +144,28 @@ test "a pair's screen shows the five trades behind its rate, and charts them all
   })
 }
 
+test "a trade from a fast clock is charted with the next, and keeps its date in the ledger"
+    with test_tabs {
+  play_stocked(() => {
+    _ = (joined("ann"), joined("bo"))
+    var today = 0
+    for day in [0, 30, 2, 5, 20] {
+      move_clock(24h * (day - today))
+      today = day
+      trade(signed_in("ann"), signed_in("bo"), 3, "chocolate", 1, "coffee")
+    }
+
+    wait(480h)  // It's now day 40.
+    tab = signed_in("ann").open_tab("/rates")
+    tab.click("☕ Coffee")
+    lefts = [1, 2, 3, 4, 5].map(n => tab.attribute(css(".dot:nth-of-type({n})"), "style"))
+    expect lefts == ["0", "5", "5", "12.5", "50"].map(x => some("left: {x}%; top: 16.7%;"))
+    tab.click("Ledger")
+    expect tab.texts(css("tbody td:first-child")).map(it => Text(it.cut(',').0))
+      == ["Mar 21", "Mar 6", "Mar 3", "Mar 31", "Mar 1"]
+  })
+}
+
 test "an estimate's screen says so in its headline and its chart, and shows its halves"
     with test_tabs {
   play_stocked(() => {

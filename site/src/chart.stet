@@ -63,12 +63,16 @@ fn stretches(points: [Point], now: Moment) -> List<Stretch> {
   all
 }
 
-// A point that's dated after both now and the next one came from a fast clock, so it's given the
-// next one's time. `now` isn't enough to tell, since the reader's own clock may be slow.
+// A point came from a fast clock if it's dated after both now and the next one, or after both of
+// the next two, so it's given the next one's time. `now` alone isn't enough to tell, since the
+// reader's own clock may be slow. The next two count by their saved dates, or else two points from
+// a slow clock would drag every earlier one back with them.
 fn likely_times(points: [Point], now: Moment) -> List<Moment> {
   var times = points.map(point => point.at)
   for i in reverse 1..times.size {
-    if times[i - 1] > max(now, times[i]) { times[i - 1] = times[i] }
+    at = points[i - 1].at
+    is_after_next_two = points.get(i + 1) is some(second) and at > max(points[i].at, second.at)
+    if at > max(now, times[i]) or is_after_next_two { times[i - 1] = times[i] }
   }
 
   times

@@ -58,6 +58,15 @@ test "one trade that was dated by a slow clock is drawn with the one before" {
   expect drawn_days([0, 5, 10, 1, 15], each(25, 40)) == [0, 5, 10, 10, 15]
 }
 
+test "two such trades don't drag the earlier ones back with them" {
+  expect drawn_days([10, 15, 20, 25, 1, 2, 30], 40) == [10, 15, 20, 20, 20, 20, 30]
+}
+
+test "a trade has to be dated after both of the next two, and not just level with one" {
+  expect drawn_days([0, 5, 2, 5], 40) == [0, 5, 5, 5]
+  expect drawn_days([0, 30, 2], 40) == [0, 30, 30]
+}
+
 test "there's no chart without a point" { expect lay_out([], :winter, day(0)) is none }
 
 type Day = Int where 0 <= it <= 400
