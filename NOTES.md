@@ -60,7 +60,7 @@ These are about the app, and not about whoever can read the server's disk or log
 - An admin who is added by ADMIN_EMAIL is called "Admin", or "Admin (2)" and so on if that's taken.
 - A rate is kept as an exact fraction, and shown to two decimals, or to two digits if it's under 0.1.
 - A chart keeps trades in the order that they were agreed. One that's dated in the future is drawn with the next, if that has an earlier date. So is one that's dated after both of its pair's next two, whatever today's date is. Any other that's out of order is drawn with the one before. The trades that moved a pair's estimate count as its own here.
-- A trade at more than twice the highest going rate in the span shown, direct or estimated, doesn't set a chart's scale. If it's then off the scale, it's a triangle at the top edge, on its date, with its figure beside it. The rate's line always fits.
+- A trade at more than twice the highest going rate in the span shown, direct or estimated, doesn't set a chart's scale. If it's then off the scale, it's a triangle at the top edge, on its date, with its figure beside it, or under it if other triangles are near. The rate's line always fits.
 - Amounts are called "about even" if neither side gets over a tenth more than the going rate.
 - The board's top strip, and the Rates screen at first, are for the most traded good that isn't retired.
 - In the strip and on the Rates screen, a rate that's under 1 is also given the other way round. An estimate has its "≈" on both.

@@ -1,5 +1,6 @@
-import test_tabs { css }
+import test_tabs { BrowserTab, css }
 import server/scenarios { TestClient, becomes_true, kill, move_clock, start, wait }
+import ../share/amounts { Amount }
 import ./account { joined, signed_in }
 import ./haggles
 import ./helpers { counter, good_named, play_stocked, position, post, trade }
@@ -141,6 +142,43 @@ test "a pair's screen shows the five trades behind its rate, and charts them all
 
     tab.click("Week")
     expect tab.count(css(".dot")) == 3
+  })
+}
+
+// Trades two bags of coffee for each of these numbers of bars, a day apart, and opens the chart.
+fn chart_after(amounts: [Amount]) -> BrowserTab {
+  (ann, bo) = (joined("ann"), joined("bo"))
+  for bars in amounts {
+    trade(ann, bo, 2, "coffee", bars, "chocolate")
+    wait(24h)
+  }
+
+  ann.open_tab("/rates/{good_named(ann, "coffee").id}/{good_named(ann, "chocolate").id}")
+}
+
+test "a wild trade is marked at the top edge, and leaves the scale to the rate" with test_tabs {
+  play_stocked(() => {
+    tab = chart_after([6, 5, 4, 8, 60, 4])
+
+    // The rate was 3, 2.5, 2, 4, 3 and 2.5.
+    expect tab.texts(css(".tick")) == ["0", "1", "2", "3", "4", "5"]
+    expect tab.attribute(css(".direct"), "points")
+      == "0.0,40.0 16.7,40.0 16.7,50.0 33.3,50.0 33.3,60.0 50.0,60.0 50.0,20.0 66.7,20.0 66.7,40.0 83.3,40.0 83.3,50.0 100.0,50.0"
+    expect tab.attribute(css(".dot.off-scale"), "style") == "left: 66.7%; top: 0%;"
+    expect tab.name_of(css(".dot.off-scale"))
+      == "2 bags of coffee for 60 bars of chocolate, on Mar 5, off the scale"
+    expect tab.texts(css(".figure")) == ["30"] and tab.count(css(".dot")) == 6
+    expect tab.texts(css(".legend li")) == ["Going rate", "Trade", "Trade off the scale"]
+    expect tab.texts(css("aside li"))[1]
+      == "2 bags of coffee for 60 bars of chocolate 30 each, on Mar 5"
+  })
+}
+
+test "but if that trade sets the rate, the scale holds it" with test_tabs {
+  play_stocked(() => {
+    tab = chart_after([6, 60])
+    expect tab.texts(css(".tick")) == ["0", "10", "20", "30", "40"]
+    expect tab.count(css(".off-scale, .figure")) == 0
   })
 }
 

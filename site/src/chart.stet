@@ -10,7 +10,10 @@ pub table Span | label: Str   | length: Duration? {
 }
 
 pub data Place { x: F64, y: F64 }
-pub data Dot { place: Place, at: Moment, ratio: Ratio }
+
+// One that's off the scale is placed on the top edge.
+pub data Dot { place: Place, at: Moment, ratio: Ratio, is_off_scale: Bool }
+
 pub data Tick { y: F64, value: F64 }
 
 // `estimated` and `direct` are the two parts of one line. A pair never goes back to an estimate.
@@ -34,8 +37,10 @@ pub fn lay_out(points: [Point], span: Span, now: Moment) -> Chart? {
   shown = all.filter(stretch => stretch.to >= start)
   trades = shown.filter(stretch => stretch.from >= start and stretch.point.traded is not none)
 
-  ratios = shown.map(it => it.point.rate) + trades.filter_map(it => it.point.traded)
-  values = tick_values(try ratios.map(ratio => ratio.value()).max())
+  // A wild trade would flatten the line, so it doesn't set the scale.
+  highest_rate = try shown.map(it => it.point.rate.value()).max()
+  tame = trades.filter_map(it => it.point.traded?.value()).filter(it => it <= 2.0 * highest_rate)
+  values = tick_values(max(highest_rate, tame.max() else 0.0))
   frame = Frame { start, end, top: try values.last() }
   Chart {
     start,
@@ -44,7 +49,8 @@ pub fn lay_out(points: [Point], span: Span, now: Moment) -> Chart? {
     estimated: frame.line(shown.filter(it => it.point.is_estimate)),
     direct: frame.line(shown.filter(it => not it.point.is_estimate)),
     dots: trades.filter_map(it => it.point.traded.map(ratio => {
-      Dot { place: frame.place(it.from, ratio.value()), at: it.point.at, ratio }
+      place = frame.place(it.from, min(ratio.value(), frame.top))
+      Dot { place, at: it.point.at, ratio, is_off_scale: frame.is_below(ratio.value()) }
     })),
   }
 }
@@ -92,15 +98,45 @@ data Frame { start: Moment, end: Moment, top: F64 }
 fn Frame.place(self, at: Moment, value: F64) -> Place {
   Place {
     x: 100.0 * F64((max(at, @start) - @start).ms()) / F64((@end - @start).ms()),
-    y: 100.0 - 100.0 * value / @top,
+    y: 100.0 - 100.0 * (value / @top),
   }
 }
+
+// The top is a round number, which a float may fall just short of.
+fn Frame.is_below(self, value: F64) -> Bool { value / @top > 1.0 + 1e-9 }
 
 fn Frame.line(self, shown: [Stretch]) -> List<Place> {
   shown.flat_map(it => [
     @place(it.from, it.point.rate.value()),
     @place(it.to, it.point.rate.value()),
   ])
+}
+
+// What a trade that's off the scale went for. In `row` 0 it's level with its mark, and otherwise
+// that many lines under it.
+pub data Figure { x: F64, row: Int, text: Text }
+
+// Marks that are nearer than this may have no room for a figure between them on a phone.
+const figure_room = 40.0
+
+// Where marks are crowded, their figures take turns in the three lines under them.
+pub fn Chart.figures(self) -> List<Figure> {
+  marks = @dots.filter(dot => dot.is_off_scale)
+  var figures = List<Figure>()
+  for i, mark in marks {
+    x = mark.place.x
+    row = if figures.last() is some(last) and x - last.x < figure_room {
+      last.row % 3 + 1
+    } else if marks.get(i + 1) is some(next) and next.place.x - x < figure_room {
+      1
+    } else {
+      0
+    }
+
+    figures.push(Figure { x, row, text: mark.ratio.figure() })
+  }
+
+  figures
 }
 
 // As an SVG polyline takes them.

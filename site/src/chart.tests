@@ -79,7 +79,10 @@ test "all is drawn inside the frame and from left to right, whatever the clocks 
   points = drawn.map(it => Point { at: day(it.0), rate: it.1, is_estimate: false, traded: it.2 })
   chart = lay_out(points, span, day(today)) else return
   places = chart.direct + chart.dots.map(dot => dot.place)
-  expect places.all(place => 0.0 <= place.x <= 100.0 and 0.0 < place.y < 100.0)
+  expect places.all(place => 0.0 <= place.x <= 100.0 and 0.0 <= place.y < 100.0)
+  expect chart.direct.all(place => 0.0 < place.y)
+  latest_rate = points.last()?.rate.value() else never
+  expect chart.dots.all(dot => 0.0 < dot.place.y or dot.ratio.value() > 2.0 * latest_rate)
   for i in 1..chart.direct.size { expect chart.direct[i - 1].x <= chart.direct[i].x }
 }
 
@@ -132,4 +135,51 @@ test "trades in order are drawn on their dates, even if the reader's clock is sl
   chart = lay_out(days.map(it => traded(it, 1, 1)), :winter, day(today)) else never
   expect chart.dots.map(dot => dot.place.x)
     == days.map(it => 100.0 * F64(day(it).ms()) / F64(day(401).ms()))
+}
+
+// ## Wild trades
+
+fn top_of(chart: Chart) -> F64 { chart.ticks.last()?.value else never }
+
+test "a trade sets the scale up to twice the highest rate, and is marked once it's off it" {
+  // A trade at 8 is at twice the rate. With it the scale ends at 10, and without it at 5.
+  (bars, top, is_marked) = each((Amount(8), 10.0, false), (Amount(9), 5.0, true))
+  chart = lay_out([traded(0, 4, 4), traded(1, 4, bars)], :winter, day(2)) else never
+  expect top_of(chart) == top and chart.dots.map(dot => dot.is_off_scale) == [false, is_marked]
+}
+
+test "a wild trade that fits on the scale is drawn like any other" {
+  points = [traded(0, 4, 8), traded(1, 4, 9), traded(2, 4, 10), traded(3, 4, 11)]
+  chart = lay_out(points, :winter, day(4)) else never
+  expect dots_text(chart) == "0.0,20.0 25.0,10.0 50.0,0.0 75.0,0.0"
+  expect chart.dots.map(dot => dot.is_off_scale) == [false, false, false, true]
+}
+
+test "only the rates in the span shown say which trades are wild" {
+  points = [traded(0, 30, 30), traded(1, 3, 3), traded(25, 3, 30)]
+  expect (lay_out(points, :winter, day(30)) else never).figures().is_empty()
+  expect (lay_out(points, :week, day(30)) else never).figures().map(it => it.text) == ["30"]
+}
+
+test "the figures of wild trades that are close together go on different lines" {
+  points = [traded(0, 3, 3), traded(1, 3, 30), traded(1, 3, 45), traded(9, 3, 60)]
+  expect (lay_out(points, :winter, day(10)) else never).figures().map(it => it.row) == [1, 2, 0]
+}
+
+test "no trade squeezes the line into the bottom third, and none is drawn at a wrong height" (
+  drawn: List<(Ratio, Ratio)>,
+) {
+  points = drawn.map(it => Point { at: day(0), rate: it.0, is_estimate: false, traded: it.1 })
+  chart = lay_out(points, :winter, day(1)) else return
+  expect chart.direct.any(place => place.y < 67.0)
+  expect chart.dots.map(dot => dot.ratio) == drawn.map(it => it.1)
+  for dot in chart.dots {
+    height = 100.0 * dot.ratio.value() / top_of(chart)
+    if dot.is_off_scale {
+      expect height > 100.0 and dot.place.y == 0.0
+      expect drawn.all(it => dot.ratio.get * it.0.give > 2 * it.0.get * dot.ratio.give)
+    } else {
+      expect (dot.place.y - (100.0 - height)).abs() < 1e-6
+    }
+  }
 }

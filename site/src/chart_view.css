@@ -11,6 +11,11 @@ polyline { fill: none; stroke-width: 2.5; stroke-linejoin: round; vector-effect:
 .dot { position: absolute; translate: -50% -50% }
 .dot::after { content: ""; position: absolute; inset: -0.5rem }
 .dot:is(:hover, :focus) { background: var(--foreground) }
+.off-scale, .off-scale:is(:hover, :focus) { width: 0; height: 0; border: 0.45rem solid transparent; border-top: 0; border-bottom: 0.8rem solid var(--foreground); border-radius: 0; background: none }
+.off-scale::after { inset: -0.5rem -0.9rem -1.2rem }
+.figure { position: absolute; translate: 0.6rem -50%; padding-inline: 0.15rem; background: var(--card); font-weight: 600; line-height: 1.2; pointer-events: none }
+.figure.on-left { translate: calc(-100% - 0.6rem) -50% }
+.figure.under { translate: -50% -50%; background: none }
 .dates { display: flex; justify-content: space-between; gap: 0.5rem }
 .legend { display: flex; flex-wrap: wrap; justify-content: center; gap: 0.25rem 1.25rem; margin: 0; padding: 0; list-style: none }
 .legend > li { display: flex; align-items: center; gap: 0.4rem }

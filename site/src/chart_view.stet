@@ -2,7 +2,7 @@
 // them as HTML, which keeps its shape.
 import locale
 import ../../src/rates { Story }
-import ./chart { Chart, Dot, Span, points_text }
+import ./chart { Chart, Dot, Figure, Span, points_text }
 
 pub view RateChart(story: Story, span: Span) {
   var opened_at = Clock.now()
@@ -22,6 +22,7 @@ pub view RateChart(story: Story, span: Span) {
         <polyline class="estimated" points={points_text(drawn.estimated)}/>
         <polyline class="direct" points={points_text(drawn.direct)}/>
       </svg>
+      for i, figure in drawn.figures() key i { <TradeFigure figure={figure}/> }
       for i, dot in drawn.dots key i { <TradeDot story={story} dot={dot}/> }
     </div>
     <div class="dates muted">
@@ -30,17 +31,22 @@ pub view RateChart(story: Story, span: Span) {
     <ul class="legend">
       if not drawn.direct.is_empty() { <li><i class="key-direct"></i>"Going rate"</li> }
       if not drawn.estimated.is_empty() { <li><i class="key-estimated"></i>"Estimate"</li> }
-      if not drawn.dots.is_empty() { <li><i class="key-trade"></i>"Trade"</li> }
+      if drawn.dots.any(dot => not dot.is_off_scale) { <li><i class="key-trade"></i>"Trade"</li> }
+      if drawn.dots.any(dot => dot.is_off_scale) {
+        <li><i class="key-trade off-scale"></i>"Trade off the scale"</li>
+      }
     </ul>
   </figure>
 }
 
 view TradeDot(story: Story, dot: Dot) {
   live amounts = "{story.from.amount(dot.ratio.give)} for {story.to.amount(dot.ratio.get)}"
-  live label = "{@amounts}, on {locale.moment_date(dot.at, :month_and_day)}"
+  live day = locale.moment_date(dot.at, :month_and_day)
+  live label = "{@amounts}, on {@day}{if dot.is_off_scale { ", off the scale" } else { "" }}"
 
   <span
     class="dot"
+    class.off-scale={dot.is_off_scale}
     role="img"
     tabindex="0"
     aria-label={@label}
@@ -48,6 +54,20 @@ view TradeDot(story: Story, dot: Dot) {
     style.left="{dot.place.x.round_to(1)}%"
     style.top="{dot.place.y.round_to(1)}%"
   ></span>
+}
+
+// A screen reader gets the amounts from the trade's mark.
+view TradeFigure(figure: Figure) {
+  <span
+    class="figure"
+    class.on-left={figure.x > 50.0}
+    class.under={figure.row > 0}
+    aria-hidden="true"
+    style.left="{figure.x.round_to(1)}%"
+    style.top="{figure.row}lh"
+  >
+    {figure.text}
+  </span>
 }
 
 fn tick_label(value: F64) -> Text { locale.number(value, max_decimals: 7) }
