@@ -63,5 +63,5 @@ These are about the app, and not about whoever can read the server's disk or log
 - A trade at more than twice the highest going rate in the span shown, direct or estimated, doesn't set a chart's scale. If it's then off the scale, it's a triangle at the top edge, on its date, with its figure beside it, or under it if other triangles are near. The rate's line always fits.
 - Amounts are called "about even" if neither side gets over a tenth more than the going rate.
 - The board's top strip, and the Rates screen at first, are for the most traded good that isn't retired.
-- In the strip and on the Rates screen, a rate that's under 1 is also given the other way round. An estimate has its "≈" on both.
+- In the strip and on the Rates screen, a rate that's under 1 is also given the other way round. An estimate has its "≈" on both. On a narrow screen the strip's rates go two abreast, so that they all fit.
 - The server's log records who did what. It has the time and the account for each counter or walking away, though not the offer, amounts or note. For each tick or untick it has the trade too.

@@ -1,7 +1,9 @@
 import test_tabs { BrowserTab, css }
 import server/scenarios { TestClient, becomes_true, kill, move_clock, start, wait }
 import ../share/amounts { Amount }
+import ../share/good { Details }
 import ./account { joined, signed_in }
+import ./goods
 import ./haggles
 import ./helpers { counter, good_named, play_stocked, position, post, trade }
 import ./main { play }
@@ -238,7 +240,7 @@ test "the board heads with the freshest rates, and sets each offer beside its ow
     expect tab.texts(css(".ticker a")) == [
       "🍫 1 bar of chocolate goes for",
       "2.5 cups of noodles 🍜 Latest of 2 trades",
-      "0.25 bags of coffee ☕ Middle of the last 5 trades",
+      "0.25 bags of coffee ☕ 4 bars of chocolate for 1 bag Middle of the last 5 trades",
       "≈ 1.5 boxes of tea 🍵 Estimate through coffee",
     ]
     expect tab.texts(css(".rate-note")) == [
@@ -247,6 +249,49 @@ test "the board heads with the freshest rates, and sets each offer beside its ow
       "No going rate yet. This trade would set it.",
     ]
     expect ann.open_tab("/").texts(css(".rate-note .badge")) == ["In their favor", "About even"]
+  })
+}
+
+test "the strip also gives a figure that's under 1 the other way round" with test_tabs {
+  play_stocked(() => {
+    (ann, bo) = (joined("ann"), joined("bo"))
+    trade(ann, bo, 1, "hot sauce", 6, "chocolate")
+    wait(1h)
+    trade(ann, bo, 1, "chocolate", 4, "noodles")
+    tab = ann.open_tab("/")
+    expect tab.texts(css(".ticker .quote")) == [
+      "4 cups of noodles 🍜 Only trade so far",
+      "0.17 bottles of hot sauce 🌶️ 6 bars of chocolate for 1 bottle Only trade so far",
+    ]
+
+    wait(1h)
+    trade(ann, bo, 1, "chocolate", 1, "tea")
+    trade(ann, bo, 8, "noodles", 1, "honey")
+    tab.reload()
+    expect tab.texts(css(".ticker .quote"))[0] == "1 box of tea 🍵 Only trade so far"
+    expect tab.texts(css(".ticker .quote"))[3]
+      == "≈ 0.5 jars of honey 🍯 ≈ 2 bars of chocolate for 1 jar Estimate through noodles"
+  })
+}
+
+test "the strip fits on a phone, even with the longest names" with test_tabs {
+  set_time_limit(5m)
+  play(() => {
+    (admin, bo) = (signed_in("admin"), joined("bo"))
+    names = ["A", "B", "C", "D", "E"].map(letter => letter + "W".repeat(29))
+    for name in names {
+      unit = "M".repeat(15)
+      _ = admin.send(Server.goods.add(Details { name, unit, units: unit, picture: :parcel }))
+    }
+
+    for name in names[1..4] { trade(admin, bo, 999, names[0], 1, name) }
+    trade(admin, bo, 999, names[1], 1, names[4])
+    tab = bo.open_tab("/")
+    expect tab.count(css(".ticker small")) == 4
+    for width in [320, 390, 900, 1280] {
+      tab.resize(width, 800)
+      expect not tab.overflows_horizontally(css("html, .ticker, .ticker a"))
+    }
   })
 }
 

@@ -1,10 +1,18 @@
 // The ways that a rate is drawn.
-import ../../share/quote { Basis }
+import ../../share/quote { Basis, Quote }
 import ../../share/ratio { Ratio }
 
 // This goes beside every rate. An estimate's stands out.
 pub view BasisLabel(basis: Basis) {
   <span class="basis" class.estimate={basis is :estimate(_)}>{basis.label()}</span>
+}
+
+// Nobody can picture "0.17 bottles", so a rate that's under 1 has this beside it.
+pub view OtherWayRound(quote: Quote) {
+  if quote.from_dearer() == quote { return }
+  <small class="muted">
+    "{quote.flipped().fetches()} of {quote.from.name()} for {quote.to.count(1)}"
+  </small>
 }
 
 // A small line of how a rate has moved, with one step for each trade.

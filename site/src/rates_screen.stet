@@ -5,7 +5,7 @@ import extra/data_table
 import widgets/relative_time { RelativeTime }
 import ../../src/goods
 import ../../src/rates { Line, Sheet }
-import ./quote_views { BasisLabel, Sparkline }
+import ./quote_views { BasisLabel, OtherWayRound, Sparkline }
 import ./shell { Shell }
 
 view RatesScreen(good: Text? = none) at "/rates" in Shell {
@@ -89,11 +89,7 @@ view RateCell(line: Line, field: Str) {
   match field {
     "rate" => <div class="rate">
       <strong>{quote.fetches()}</strong>
-      if quote.from_dearer() != quote {
-        <small class="muted">
-          "{quote.flipped().fetches()} of {quote.from.name()} for {quote.to.count(1)}"
-        </small>
-      }
+      <OtherWayRound quote={quote}/>
     </div>
     "basis" => <BasisLabel basis={quote.basis}/>
     "trend" => <Sparkline trend={line.trend}/>

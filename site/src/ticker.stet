@@ -1,6 +1,6 @@
 // The strip across the top of the board, with what the most traded good goes for.
 import ../../src/rates { Sheet }
-import ./quote_views { BasisLabel }
+import ./quote_views { BasisLabel, OtherWayRound }
 
 const most_shown = 4
 
@@ -19,6 +19,7 @@ pub view Ticker(sheet: Sheet) {
       <a class="quote" href="/rates/{quote.from.id}/{quote.to.id}">
         <strong>{quote.fetches()}</strong>
         <span>"of {quote.to.name()} {quote.to.emoji()}"</span>
+        <OtherWayRound quote={quote}/>
         <BasisLabel basis={quote.basis}/>
       </a>
     }
