@@ -150,23 +150,24 @@ def check_flood(admin, reader, goods):
     assert after < 10 * before
 
 
-server = start()
-try:
-    wait_for(is_up)
-    admin = signed_in("admin")
-    crew = [invited(admin, f"crew{n}") for n in range(CREW)]
-    for n in range(GOODS):
-        admin.call("goods/add", details={"name": f"treat {n}", "unit": "tin", "units": "tins", "picture": "can"})
-    goods = admin.call("goods/list")
-    with ThreadPoolExecutor(8) as pool:
-        list(pool.map(lambda seed: trade(crew, goods, seed), range(TRADES)))
-
-    server.kill()
-    server.wait()
+if __name__ == "__main__":
     server = start()
-    wait_for(is_up)
-    check_rates(crew[0], goods)
-    report_times(crew[0], goods)
-    check_flood(admin, crew[0], goods)
-finally:
-    server.kill()
+    try:
+        wait_for(is_up)
+        admin = signed_in("admin")
+        crew = [invited(admin, f"crew{n}") for n in range(CREW)]
+        for n in range(GOODS):
+            admin.call("goods/add", details={"name": f"treat {n}", "unit": "tin", "units": "tins", "picture": "can"})
+        goods = admin.call("goods/list")
+        with ThreadPoolExecutor(8) as pool:
+            list(pool.map(lambda seed: trade(crew, goods, seed), range(TRADES)))
+
+        server.kill()
+        server.wait()
+        server = start()
+        wait_for(is_up)
+        check_rates(crew[0], goods)
+        report_times(crew[0], goods)
+        check_flood(admin, crew[0], goods)
+    finally:
+        server.kill()
