@@ -1,5 +1,6 @@
 // What the server saves, and the rules that it follows. Rows are held in memory, and each change is
 // synced to a log on disk before the reply is sent.
+import system
 import server/members
 import server/private_rows { Private }
 import server/saved_state
@@ -45,6 +46,9 @@ pub const store_options: saved_state.Options = saved_state.Options {
     // the rest.
     top_role: Role.admin.rank(),
   },
+  // One change ends every offer that has run out, however many there are. If that were refused,
+  // nobody could post, counter or trade again.
+  max_change_bytes: system.no_limit,
 }
 
 pub State is saved_state.Stored {
