@@ -22,6 +22,7 @@ import ./state { database }
 claim never uses private_rows.read_as except [access.haggle, state.State.rules]
 
 fn main() {
+  // No test starts on an earlier release's data, which needs this before its first change.
   claim before people.add_first_admin() { people.list_earlier_leavers() returned _ }
 
   system.private_file_modes()  // so that this machine's other users can't read what it saves

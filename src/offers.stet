@@ -172,8 +172,8 @@ export mutation withdraw(user: User, edit db: State, edit tx: Tx, id: Text) {
   db.offers.put(id, rows.Offer { ..saved, withdrawn_by: user.id })
 }
 
-// Saves that these offers' time is up, so that they stay over if the clock is set back. Call it
-// from each change that posts, counters or trades, since its author may be counting on that.
+// Marks the offers whose time is up, so that they stay over if the clock is set back. Each change
+// that posts, counters or trades calls this, since its author may be counting on their being over.
 pub fn end_overdue(edit db: State, now: Moment) {
   claim identical(db, State { ..old db, offers: db.offers })
   claim every id: Text {
