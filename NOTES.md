@@ -12,6 +12,7 @@ These are about the app, and not about whoever can read the server's disk or log
 - **A steward** is a crew member who also keeps the list of goods, invites and disables crew, and can take any offer down.
 - **An admin** is a steward who also gives out roles.
 - A haggle is seen only by the two people in it. Not even an admin sees it. The amounts that it ends on are public if they become a trade.
+- So is a request to change a trade, with its note. A change is public once it's agreed, but not who asked for it.
 - Only stewards and admins see email addresses.
 - Nobody is given a name that someone else has.
 - Only the person who has ticked off a handover sees that, or can undo it.
@@ -25,14 +26,19 @@ These are about the app, and not about whoever can read the server's disk or log
 - An offer is over for good once, at or after its closing time, anyone posts, counters or trades, or its poster is disabled. It then never trades, whatever the clock does. Its counters end with it, and it shows everywhere as having run out.
 - An offer's terms never change once it's posted. It can only run out, or be withdrawn while it's open.
 - A move in a haggle is never changed or removed.
-- A trade is never changed or removed. A mistaken one stays in the ledger, and later trades push it out of the rate.
+- A trade is only corrected or called off when both of its people have agreed to that same change. One of them asked for it, and the other agreed while that request stood. Stewards and admins have no say.
+- Nobody asks for a change or agrees to one while either of the trade's people is disabled.
+- What was first agreed, and each agreed change, stays on record unaltered. No trade leaves the ledger.
+- A correction keeps a trade's goods, date and place in the order. Its amounts are from 1 to 999, and differ from those that stand.
+- Calling a trade off is final, and its offer and counters stay over.
 - An offer swaps two different goods from the list, in whole amounts from 1 to 999.
 
 ### Rates
+- Every rate and chart comes from just the trades that stand, at their latest agreed amounts, in the order first agreed. So do the counts, "last traded" and the most traded good.
 - The rate between two goods is the middle ratio of their last five trades, whichever of the two was offered. If they have fewer than five, it's the latest one's.
 - Two goods get an estimate only if they've never been swapped, and only through one other good that both have been swapped for.
 - An estimate is labeled as one wherever it's shown.
-- Offers and counters never move a rate.
+- Offers, counters and requests never move a rate.
 
 ### Goods
 - Only a steward changes the list of goods.
@@ -45,6 +51,15 @@ These are about the app, and not about whoever can read the server's disk or log
 - A fast clock can end offers early, for good. One that's posted after the clock is put right gets its full term.
 - The app doesn't know what anyone owns, so it doesn't check that they have what they offer.
 - A trade counts when it's agreed. Ticking off a handover is a private reminder, and moves no rate.
+- Either of a trade's people can ask to correct it or call it off, however old it is, and even if its goods are retired. A request's note has up to 200 characters, as a counter's does.
+- A trade has one request at most. A new one from either person replaces it, even if it's for the same change. An answer to one that has been replaced or taken back is refused.
+- A request to answer counts 1 in the badge, and comes first in My swaps. A person's own requests are listed there too.
+- Both people see that a request was declined, until the asker dismisses it or either asks again.
+- While someone is disabled, a standing request on a trade of theirs says that they've left, and isn't one to answer. The other person can decline it, or take back their own.
+- The ledger shows a corrected trade at its latest amounts, marked "Corrected", with those first agreed. A called-off one is struck through, marked "Called off", and counted apart. A trade's screen shows the whole crew each agreed change, with its date.
+- A tick remembers how much its owner has given, and their reminder is for the difference from what they owe, which is nothing once the trade is called off. A tick from an earlier release is for the amounts first agreed.
+- Ticking a reminder settles that difference. A done one keeps the words of its latest tick, and unticking it undoes just that tick. Either is refused if what they owe has changed since their screen showed it.
+- A reminder that isn't done is listed however old its trade is, and counts 1 in the badge. A done one is listed if it's among the person's last six. A called-off trade with no tick of theirs has no reminder.
 - A trade never gets too old to count, so the Rates screen shows when each pair was last traded.
 - If several goods would do for an estimate, it goes through the one whose weaker half has the most trades, counting up to five. If that's a tie, it's the one whose staler half was traded most recently.
 - A counter changes the amounts, and never the goods. It can't be for amounts that the other person has already agreed to, since those can be accepted.
@@ -64,4 +79,4 @@ These are about the app, and not about whoever can read the server's disk or log
 - Amounts are called "about even" if neither side gets over a tenth more than the going rate.
 - The board's top strip, and the Rates screen at first, are for the most traded good that isn't retired.
 - In the strip and on the Rates screen, a rate that's under 1 is also given the other way round. An estimate has its "≈" on both. On a narrow screen the strip's rates go two abreast, so that they all fit.
-- The server's log records who did what. It has the time and the account for each counter or walking away, though not the offer, amounts or note. For each tick or untick it has the trade too.
+- The server's log records who did what. It has the time and the account for each counter or walking away, and for each request or answer to one, though not the offer or trade, the amounts or the note. For each tick or untick it has the trade too.
