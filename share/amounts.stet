@@ -15,3 +15,6 @@ pub type Note = Text where it.char_count() <= 200, "Keep the note to 200 charact
 
 // In a haggle, either person may propose amounts, which they then stand by, or walk away.
 pub type Step = propose(Amounts) | walk_away
+
+// What a trade's two people may agree to do to it afterward.
+pub type Change = correct(Amounts) | call_off

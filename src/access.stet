@@ -5,7 +5,7 @@ import server/backend { User }
 import server/private_rows
 import ./dealing
 import ./roles { Role }
-import ./rows { Haggle, Move, Offer, Trade }
+import ./rows { Haggle, Move, Offer, Request, Trade }
 import ./state { State }
 
 // ## Offers
@@ -137,6 +137,18 @@ pub fn is_in_trade(user: User, trade: Trade) -> Bool {
   trade.poster_id == user.id or trade.taker_id == user.id
 }
 
+pub fn own_trade(db: State, user: User, id: Str) -> Trade {
+  if db.trades.get(id) is some(trade) and is_in_trade(user, trade) { return trade }
+  fail calls.not_found("That isn't one of your trades.")
+}
+
+pub fn has_posted(user: User, trade: Trade) -> Bool { trade.poster_id == user.id }
+
+// The other person in a trade that the user is in.
+pub fn traded_with(user: User, trade: Trade) -> Text {
+  if has_posted(user, trade) { trade.taker_id } else { trade.poster_id }
+}
+
 // Whether the user has ticked off each of `own_trades`.
 pub fn own_ticks(db: State, user: User) -> List<Bool> {
   own_trades(db, user).map(row => db.handovers.has((user.id, row.0)))
@@ -144,9 +156,25 @@ pub fn own_ticks(db: State, user: User) -> List<Bool> {
 
 // The key under which the user ticks off their half of a trade.
 pub fn handover_key(db: State, user: User, offer_id: Str) -> (Text, Text) {
-  if db.trades.get(offer_id) is some(trade) and is_in_trade(user, trade) {
-    return (user.id, offer_id)
+  _ = own_trade(db, user, offer_id)
+  (user.id, offer_id)
+}
+
+// ## Requests
+// A request to change a trade is between its two people. Nobody else may learn that it exists.
+
+// A trade's latest request, whatever became of it. Returns none if there's never been one, or if
+// the user isn't in the trade.
+pub fn request(db: State, user: User, trade_id: Str) -> Request? {
+  claim if result is not none {
+    db.trades.row(trade_id) is some(made)
+      and (user.id == made.poster_id or user.id == made.taker_id)
   }
 
-  fail calls.not_found("That isn't one of your trades.")
+  trade = try db.trades.get(trade_id)
+  if not is_in_trade(user, trade) { return none }
+  stored = try db.requests.get(trade_id)
+  copy try stored.read(private_rows.read_as(trade.taker_id))
 }
+
+pub fn is_asker(user: User, asked: Request) -> Bool { asked.by_id == user.id }

@@ -2,13 +2,14 @@
 import calls { Seen }
 import unicode
 import server/scenarios { TestClient }
-import ../share/amounts { Amount, Amounts }
+import ../share/amounts { Amount, Amounts, Change }
 import ../share/good { Good, Pair }
 import ./account { signed_in }
 import ./goods
 import ./haggles { Position }
 import ./main { play }
 import ./offers
+import ./requests
 import ./trades
 
 // Plays a scene on a board that has the usual treats.
@@ -54,6 +55,27 @@ pub fn position(viewer: TestClient, offer_id: Str) -> Seen<Position> {
 // The amounts are from the poster's side, whoever proposes them.
 pub fn counter(by: TestClient, offer_id: Str, offered: Amount, wanted: Amount) {
   by.send(Server.haggles.counter(position(by, offer_id), Amounts { offered, wanted }, ""))
+}
+
+// The poster gives the taker this many bars of chocolate for a bag of coffee. Returns the trade's id.
+pub fn trade_bars(poster: TestClient, taker: TestClient, bars: Amount) -> Text {
+  id = post(poster, bars, "chocolate", 1, "coffee")
+  taker.send(Server.trades.accept_offer(id))
+  id
+}
+
+pub fn correct_to(offered: Amount, wanted: Amount = 1) -> Change {
+  :correct(Amounts { offered, wanted })
+}
+
+pub fn ask(by: TestClient, trade_id: Str, change: Change, note: Str = "") {
+  by.send(Server.requests.ask(trade_id, change, note))
+}
+
+// The request that the viewer now sees on a trade.
+pub fn seen_request(viewer: TestClient, trade_id: Str) -> Seen<requests.Position> {
+  request = viewer.send(Server.requests.on_trade(trade_id))?.request else panic("no request")
+  Seen.of(request.position)
 }
 
 // Every character that has this property, according to Unicode.

@@ -18,8 +18,8 @@ import ./privacy
 import ./routes
 import ./state { database }
 
-// Apart from the rules, only access.haggle can look inside a saved haggle.
-claim never uses private_rows.read_as except [access.haggle, state.State.rules]
+// Apart from the rules, only these two can look inside a saved haggle or request.
+claim never uses private_rows.read_as except [access.haggle, access.request, state.State.rules]
 
 fn main() {
   // No test starts on an earlier release's data, which needs this before its first change.

@@ -8,6 +8,7 @@ import ./haggles
 import ./offers
 import ./people
 import ./rates
+import ./requests
 import ./reset
 import ./state { database }
 import ./swaps
@@ -28,6 +29,7 @@ pub fn add(edit router: backend.Router) {
   offers.add_routes(edit router)
   people.add_routes(edit router)
   rates.add_routes(edit router)
+  requests.add_routes(edit router)
   reset.add_routes(edit router)
   swaps.add_routes(edit router)
   trades.add_routes(edit router)

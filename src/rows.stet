@@ -3,7 +3,7 @@
 import unicode
 import server/private_rows { Private }
 import server/store
-import ../share/amounts { Amounts, Note, Step }
+import ../share/amounts { Amounts, Change, Note, Step }
 import ../share/good { Details }
 
 pub data Good { details: Details, is_retired: Bool = false }
@@ -82,3 +82,10 @@ pub TradeIndexes is store.Indexes<Text, Trade> {
     @person.add(trade.taker_id)
   }
 }
+
+// Only a request that's `:standing` binds its asker.
+pub type Fate = standing | declined | taken_back | agreed
+
+// The latest request to change a trade. `number` counts that trade's requests from 1, which tells
+// this one from an earlier one for the same change.
+pub data Request { number: Int, by_id: Text, change: Change, note: Note, at: Moment, fate: Fate }

@@ -4,7 +4,7 @@
 import server/members { Members }
 import server/private_rows { Private }
 import ../share/amounts { Amounts }
-import ./rows { Good, Haggle, Offer, Trade }
+import ./rows { Good, Haggle, Offer, Request, Trade }
 import ./spelling
 import ./state { State }
 
@@ -120,7 +120,7 @@ pub fn is_walking_away(stored: Private<Haggle>?, taker_id: Str) -> Bool {
   contents(stored, taker_id)?.latest.step is some(:walk_away)
 }
 
-fn contents(stored: Private<Haggle>?, taker_id: Str) -> Haggle? {
+fn contents<T: Copy + Owned>(stored: Private<T>?, taker_id: Str) -> T? {
   copy try (try stored).read(private_rows.read_as(taker_id))
 }
 
@@ -164,4 +164,42 @@ fn standing_amounts(before: State, offer_id: Str, taker_id: Str, by_id: Str) -> 
   } else {
     none
   }
+}
+
+// One of a trade's people makes its next request, now and in their own name, and neither has left.
+pub fn is_asking(
+  before: State,
+  crew: Members,
+  author: Author,
+  trade_id: Str,
+  old_stored: Private<Request>?,
+  new_stored: Private<Request>?,
+) -> Bool {
+  trade = before.trades.get(trade_id) else return false
+  request = contents(new_stored, trade.taker_id) else return false
+  is_in_trade(before, author, trade_id)
+    and neither_has_left(crew, trade)
+    and request.number == (contents(old_stored, trade.taker_id)?.number else 0) + 1
+    and (request.by_id, request.at) == (author.id, author.now)
+    and request.fate is :standing
+}
+
+// Only the request's fate changes. Its asker takes it back, or the other person declines it.
+pub fn is_ending_request(
+  before: State,
+  author: Author,
+  trade_id: Str,
+  old_stored: Private<Request>?,
+  new_stored: Private<Request>?,
+) -> Bool {
+  trade = before.trades.get(trade_id) else return false
+  was = contents(old_stored, trade.taker_id) else return false
+  request = contents(new_stored, trade.taker_id) else return false
+  is_in_trade(before, author, trade_id)
+    and request == Request { ..was, fate: request.fate }
+    and match (was.fate, request.fate) {
+      (:standing | :declined, :taken_back) => author.id == was.by_id
+      (:standing, :declined) => author.id != was.by_id
+      else => false
+    }
 }

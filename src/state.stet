@@ -6,7 +6,9 @@ import server/private_rows { Private }
 import server/saved_state
 import server/store
 import ./roles { Role }
-import ./rows { Good, GoodIndexes, Haggle, HaggleIndexes, Offer, OfferIndexes, Trade, TradeIndexes }
+import ./rows {
+  Good, GoodIndexes, Haggle, HaggleIndexes, Offer, OfferIndexes, Request, Trade, TradeIndexes,
+}
 import ./rules
 
 // A form shows the message that follows each `where`.
@@ -25,6 +27,9 @@ pub type State {
 
   // By the offer's id, so an offer has no room for a second trade.
   pub trades: store.Table<Text, Trade, store.InMemory, TradeIndexes> = store.Table(),
+
+  // By the trade's id, so a trade has no room for a second request. Its taker is the row's owner.
+  pub requests: store.Table<Text, Private<Request>> = store.Table(),
 
   // When someone ticked off their own half of a trade, by their id and the offer's.
   pub handovers: store.Table<(Text, Text), Moment> = store.Table(),
@@ -60,7 +65,7 @@ pub State is saved_state.Stored {
   // saved. `stet prove` also shows that no mutation can break one that has a `proved require`.
   fn rules(before: State, after: State, edit tx: saved_state.Tx) {
     // A new table won't compile until it's listed here.
-    State { names, goods, offers, haggles, trades, handovers, leavers } = after
+    State { names, goods, offers, haggles, trades, requests, handovers, leavers } = after
     is_steward = tx.role >= Role.steward.rank()
     author = rules.Author { id: tx.user_id, is_steward, now: tx.now }
 
@@ -201,5 +206,14 @@ pub State is saved_state.Stored {
     )
     kept_order = tx.keeps_rule("trades are numbered in the order that they're agreed", in_order)
     proved require kept_order
+
+    own_requests = requests.all_changes(before.requests, (id, old_request, new_request) => {
+      rules.is_asking(before, tx.members, author, id, old_request, new_request)
+        or rules.is_ending_request(before, author, id, old_request, new_request)
+    })
+
+    kept_requests =
+      tx.keeps_rule("only a trade's people ask or answer, each in their own name", own_requests)
+    proved require kept_requests
   }
 }

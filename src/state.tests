@@ -1,8 +1,8 @@
 // These tests break each rule in `State.rules` on purpose. The mutations never do, so nothing else
 // would notice if a rule were weakened or removed.
-import ../share/amounts { Amount, Amounts, Step }
+import ../share/amounts { Amount, Amounts, Change, Step }
 import ../share/good { Details }
-import ./rows { Move }
+import ./rows { Fate, Move }
 
 fn good(name: Str, unit: Str = "bar") -> Good {
   Good { details: Details { name, unit, units: "bars", picture: :parcel } }
@@ -40,9 +40,20 @@ fn trade_with(taker_id: Str, bars: Amount) -> Trade {
   }
 }
 
+// Ann's request that her trade with Bo be for two bars.
+const for_two = Request {
+  number: 1,
+  by_id: "ann",
+  change: :correct(for_one(2)),
+  note: "",
+  at: Moment.epoch(),
+  fate: :standing,
+}
+
 // Ann has an open offer of three bars for a bag. Bo has asked her for five, she has proposed four
 // to Cy, and Di has walked away. Another of her offers closes later, and three are over. The one
-// that has run out did so by a clock that has since been set back.
+// that has run out did so by a clock that has since been set back, and she has asked
+// to correct the one that was traded.
 fn sample_state() -> State {
   var db = State {}
   db.names.insert("bo", "Bo Lund")
@@ -57,6 +68,7 @@ fn sample_state() -> State {
   db.offers.insert("expired", Offer { ..offer_by("ann"), is_past_closing: true })
   db.offers.insert("traded", offer_by("ann"))
   db.trades.insert("traded", Trade { ..trade_with("bo", 3), number: 1 })
+  db.requests.insert("traded", Private("bo", for_two))
   db
 }
 
@@ -368,4 +380,42 @@ test "the leavers are those whose accounts are disabled" {
 test "trades are numbered in the order that they're agreed" {
   number = each(0, 2, 3)
   expect may_trade("bo", Trade { ..trade_with("bo", 3), number }) == (number == 2)
+}
+
+fn may_request(user_id: Str, saved: Request, trade_id: Str = "traded") -> Bool {
+  is_allowed(user_id, db => db.requests.put(trade_id, Private("bo", saved)))
+}
+
+test "only a trade's people make its next request, each in their own name" {
+  id = each("ann", "bo", "cy", "sam")
+  next = Request { ..for_two, number: 2, by_id: id, change: Change.call_off }
+  expect may_request(id, next) == (id == "ann" or id == "bo")
+  expect not may_request(id, Request { ..next, number: 1 }, trade_id: "open")
+  expect not is_allowed(id, db => db.requests.put("traded", Private("cy", next)))
+  for forged in [
+    Request { ..next, by_id: if id == "ann" { "bo" } else { "ann" } },
+    Request { ..next, number: 1 },
+    Request { ..next, at: Moment.epoch() + 1h },
+    Request { ..next, fate: :declined },
+  ] {
+    expect not may_request(id, forged)
+  }
+}
+
+test "only its asker takes a request back, and only the other person declines it" {
+  id = each("ann", "bo", "cy", "sam")
+  expect may_request(id, Request { ..for_two, fate: :taken_back }) == (id == "ann")
+  expect may_request(id, Request { ..for_two, fate: :declined }) == (id == "bo")
+  expect not may_request(id, Request { ..for_two, fate: :agreed })
+  expect not may_request(id, Request { ..for_two, fate: :declined, note: "Forged" })
+  expect not is_allowed(id, db => db.requests.remove("traded"))
+}
+
+test "a request that has ended never stands again" {
+  var before = sample_state()
+  fate = each(Fate.declined, :taken_back, :agreed)
+  before.requests.put("traded", Private("bo", Request { ..for_two, fate }))
+  var tx = saved_state.fake_tx(each("ann", "bo"), Moment.epoch())
+  saved_state.run_rules(before, sample_state(), edit tx)
+  expect tx.broken_rule is not none
 }

@@ -109,4 +109,4 @@ pub fn record(
   db.trades.insert(offer_id, trade)
 }
 
-fn has_left(tx: Tx, id: Str) -> Bool { tx.members.get(id)?.disabled == true }
+pub fn has_left(tx: Tx, id: Str) -> Bool { tx.members.get(id)?.disabled == true }

@@ -1,0 +1,126 @@
+// Putting a trade right. Either of its people asks to correct it or call it off, and it only
+// changes if the other agrees. These take a `trade_id` and not an `id`, which the server's log
+// would show.
+import calls { Seen }
+import server/backend { Tx, User }
+import server/private_rows { Private }
+import ../share/amounts { Change, Note }
+import ./access
+import ./account
+import ./rows
+import ./state { State }
+import ./trades { Trade }
+
+// Which request someone is answering, and what it's for.
+pub data Position { trade_id: Text, number: Int, change: Change }
+
+// It's `:on_hold` if the request is from someone who has left.
+pub type Turn = mine | theirs | on_hold | declined
+
+pub data Request { position: Position, is_mine: Bool, note: Text, at: Moment, turn: Turn }
+
+// A trade as one of its two people sees it.
+pub data OwnTrade {
+  trade: Trade,
+  is_poster: Bool,
+  partner: Text,
+  has_partner_left: Bool,
+  request: Request?,
+}
+
+fn position(trade_id: Str, saved: rows.Request) -> Position {
+  Position { trade_id, number: saved.number, change: saved.change }
+}
+
+// The trade's request, if the user may see it and it hasn't been taken back or agreed.
+fn current(db: State, user: User, trade_id: Str) -> Request? {
+  saved = try access.request(db, user, trade_id)
+  is_mine = access.is_asker(user, saved)
+  turn: Turn = match saved.fate {
+    :standing if is_mine => :theirs
+    :standing => if db.leavers.has(saved.by_id) { :on_hold } else { :mine }
+    :declined => :declined
+    :taken_back | :agreed => return none
+  }
+
+  Request { position: position(trade_id, saved), is_mine, note: saved.note, at: saved.at, turn }
+}
+
+fn shown(db: State, user: User, trade_id: Str, saved: rows.Trade) -> OwnTrade {
+  partner_id = access.traded_with(user, saved)
+  OwnTrade {
+    trade: trades.shown(db, trade_id, saved),
+    is_poster: access.has_posted(user, saved),
+    partner: account.name_of(db, partner_id),
+    has_partner_left: db.leavers.has(partner_id),
+    request: current(db, user, trade_id),
+  }
+}
+
+// Returns none to anyone but the trade's two people.
+export query on_trade(user: User, db: State, trade_id: Text) -> OwnTrade? {
+  saved = db.trades.get(trade_id) else fail calls.not_found("There's no such trade.")
+  if access.is_in_trade(user, saved) { shown(db, user, trade_id, saved) } else { none }
+}
+
+// Makes a request, in place of any that either person had made.
+export mutation ask(
+  user: User,
+  edit db: State,
+  edit tx: Tx,
+  trade_id: Text,
+  change: Change,
+  note: Note,
+) {
+  trade = access.own_trade(db, user, trade_id)
+  if change == :correct(trade.amounts) {
+    fail calls.invalid("Those are the amounts that stand already.")
+  }
+
+  check_both_here(tx, trade)
+  number = (access.request(db, user, trade_id)?.number else 0) + 1
+  asked = rows.Request { number, by_id: user.id, change, note, at: tx.now, fate: :standing }
+  db.requests.put(trade_id, Private(trade.taker_id, asked))
+}
+
+fn check_both_here(tx: Tx, trade: rows.Trade) {
+  if trades.has_left(tx, trade.poster_id) or trades.has_left(tx, trade.taker_id) {
+    fail calls.invalid("They've left the crew, so this trade can't be changed.")
+  }
+}
+
+// Returns the trade and its request, if the user is in it and that's the request that they saw.
+fn up_to_date(db: State, user: User, seen: Seen<Position>) -> (rows.Trade, rows.Request) {
+  trade_id = seen.value.trade_id
+  trade = access.own_trade(db, user, trade_id)
+  asked = access.request(db, user, trade_id) else fail calls.not_found("There's no such request.")
+  seen.check_unchanged(
+    position(trade_id, asked),
+    "That request has been replaced since you looked. Read the new one first.",
+  )
+  if asked.fate is :taken_back { fail calls.invalid("That request has been taken back.") }
+  if asked.fate is :agreed { fail calls.invalid("That change has already been agreed.") }
+  (trade, asked)
+}
+
+// The same, for a request that's waiting for this user.
+fn to_answer(db: State, user: User, seen: Seen<Position>) -> (rows.Trade, rows.Request) {
+  (trade, asked) = up_to_date(db, user, seen)
+  if access.is_asker(user, asked) { fail calls.forbidden("You can't answer your own request.") }
+  if asked.fate is :declined { fail calls.invalid("You've already declined that request.") }
+  (trade, asked)
+}
+
+// This also dismisses a request that has been declined.
+export mutation take_back(user: User, edit db: State, seen: Seen<Position>) {
+  (trade, asked) = up_to_date(db, user, seen)
+  if not access.is_asker(user, asked) { fail calls.forbidden("That isn't your request.") }
+  ended = rows.Request { ..asked, fate: :taken_back }
+  db.requests.put(seen.value.trade_id, Private(trade.taker_id, ended))
+}
+
+export mutation decline(user: User, edit db: State, seen: Seen<Position>) {
+  (trade, asked) = to_answer(db, user, seen)
+  ended = rows.Request { ..asked, fate: :declined }
+  db.requests.put(seen.value.trade_id, Private(trade.taker_id, ended))
+}
