@@ -78,6 +78,12 @@ pub fn seen_request(viewer: TestClient, trade_id: Str) -> Seen<requests.Position
   Seen.of(request.position)
 }
 
+// The first asks for this change to their trade, and the second agrees.
+pub fn amend(asker: TestClient, other: TestClient, trade_id: Str, change: Change) {
+  ask(asker, trade_id, change)
+  other.send(Server.requests.agree(seen_request(other, trade_id)))
+}
+
 // Every character that has this property, according to Unicode.
 pub fn chars_with(property: Str) -> List<Char> {
   ranges = unicode.property_ranges(property) else panic("no such property")

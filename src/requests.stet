@@ -4,7 +4,7 @@
 import calls { Seen }
 import server/backend { Tx, User }
 import server/private_rows { Private }
-import ../share/amounts { Change, Note }
+import ../share/amounts { Amounts, Change, Note }
 import ./access
 import ./account
 import ./rows
@@ -73,7 +73,8 @@ export mutation ask(
   note: Note,
 ) {
   trade = access.own_trade(db, user, trade_id)
-  if change == :correct(trade.amounts) {
+  standing = amounts_to_change(db, trade_id, trade)
+  if change == :correct(standing) {
     fail calls.invalid("Those are the amounts that stand already.")
   }
 
@@ -81,6 +82,11 @@ export mutation ask(
   number = (access.request(db, user, trade_id)?.number else 0) + 1
   asked = rows.Request { number, by_id: user.id, change, note, at: tx.now, fate: :standing }
   db.requests.put(trade_id, Private(trade.taker_id, asked))
+}
+
+fn amounts_to_change(db: State, trade_id: Str, trade: rows.Trade) -> Amounts {
+  trades.standing_amounts(db, trade_id, trade)
+    else fail calls.invalid("That trade has been called off, which is final.")
 }
 
 fn check_both_here(tx: Tx, trade: rows.Trade) {
@@ -115,12 +121,23 @@ fn to_answer(db: State, user: User, seen: Seen<Position>) -> (rows.Trade, rows.R
 export mutation take_back(user: User, edit db: State, seen: Seen<Position>) {
   (trade, asked) = up_to_date(db, user, seen)
   if not access.is_asker(user, asked) { fail calls.forbidden("That isn't your request.") }
-  ended = rows.Request { ..asked, fate: :taken_back }
-  db.requests.put(seen.value.trade_id, Private(trade.taker_id, ended))
+  end(edit db, seen.value.trade_id, trade, asked, :taken_back)
 }
 
 export mutation decline(user: User, edit db: State, seen: Seen<Position>) {
   (trade, asked) = to_answer(db, user, seen)
-  ended = rows.Request { ..asked, fate: :declined }
-  db.requests.put(seen.value.trade_id, Private(trade.taker_id, ended))
+  end(edit db, seen.value.trade_id, trade, asked, :declined)
+}
+
+export mutation agree(user: User, edit db: State, edit tx: Tx, seen: Seen<Position>) {
+  trade_id = seen.value.trade_id
+  (trade, asked) = to_answer(db, user, seen)
+  check_both_here(tx, trade)
+  earlier = db.amendments.get(trade_id) else []
+  db.amendments.put(trade_id, earlier + [rows.Amendment { change: asked.change, at: tx.now }])
+  end(edit db, trade_id, trade, asked, :agreed)
+}
+
+fn end(edit db: State, trade_id: Str, trade: rows.Trade, asked: rows.Request, fate: rows.Fate) {
+  db.requests.put(trade_id, Private(trade.taker_id, rows.Request { ..asked, fate }))
 }

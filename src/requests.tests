@@ -1,6 +1,8 @@
-import server/scenarios { TestClient }
+import tasks
+import server/scenarios { TestClient, kill, start, wait }
 import ./account { joined, signed_in }
-import ./helpers { correct_to, play_stocked, seen_request, trade_bars }
+import ./goods
+import ./helpers { amend, correct_to, play_stocked, seen_request, trade_bars }
 import ./people { invited }
 
 with scenarios
@@ -17,14 +19,23 @@ fn turn_of(viewer: TestClient, id: Str) -> Turn? {
   viewer.send(Server.requests.on_trade(id))?.request?.turn
 }
 
+fn changes(viewer: TestClient, id: Str) -> List<Change> {
+  (viewer.send(Server.trades.of_offer(id)) else never).amendments.map(it => it.change)
+}
+
 test "a correction's amounts are from 1 to 999, and differ from those that stand" {
-  play_traded((ann, _, id) => {
+  play_traded((ann, bo, id) => {
     expect helpers.ask(ann, id, correct_to(30)) fails e and e.message.contains("stand already")
     for (bars, status) in [(0, 400), (1000, 400), (1, 200), (999, 200)] {
       change = `{"correct":{"offered":BARS,"wanted":1}}`.replace("BARS", "{bars}")
       body = "\{\"trade_id\":\"{id}\",\"change\":{change},\"note\":\"\"}"
       expect ann.post("/_calls/requests/ask", body).status() == status
     }
+
+    amend(ann, bo, id, correct_to(3))
+    expect helpers.ask(bo, id, correct_to(3)) fails e and e.message.contains("stand already")
+    amend(bo, ann, id, correct_to(30))
+    expect changes(ann, id) == [correct_to(3), correct_to(30)]
   })
 }
 
@@ -52,9 +63,10 @@ test "a request that's been taken back can't be answered, even if the same is as
     seen = seen_request(bo, id)
     ann.send(Server.requests.take_back(seen))
     expect turn_of(bo, id) is none
-    expect bo.send(Server.requests.decline(seen)) fails e and e.message.contains("taken back")
+    answer = each(Server.requests.agree(seen), Server.requests.decline(seen))
+    expect bo.send(answer) fails e and e.message.contains("taken back")
     helpers.ask(ann, id, correct_to(3))
-    expect bo.send(Server.requests.decline(seen)) fails e and e.message.contains("replaced")
+    expect bo.send(answer) fails e and e.message.contains("replaced")
   })
 }
 
@@ -66,6 +78,7 @@ test "nobody else has a say in a trade, even a steward or an admin" {
       expect other.send(Server.requests.on_trade(id)) is none
       for call in [
         Server.requests.ask(id, :call_off, ""),
+        Server.requests.agree(seen),
         Server.requests.decline(seen),
         Server.requests.take_back(seen),
       ] {
@@ -74,5 +87,84 @@ test "nobody else has a say in a trade, even a steward or an admin" {
     }
 
     expect turn_of(bo, id) is some(:mine)
+  })
+}
+
+test "nobody agrees to a request that's been replaced or declined, or to their own" {
+  play_traded((ann, bo, id) => {
+    helpers.ask(ann, id, correct_to(3))
+    for_three = seen_request(bo, id)
+    helpers.ask(ann, id, :call_off)
+    seen = seen_request(bo, id)
+    forged = Seen.of(Position { ..seen.value, change: correct_to(3) })
+    for stale in [for_three, forged] {
+      expect bo.send(Server.requests.agree(stale)) fails e and e.message.contains("replaced")
+    }
+
+    expect ann.send(Server.requests.agree(seen)) fails e
+      and e.message == "You can't answer your own request."
+    bo.send(Server.requests.decline(seen))
+    expect bo.send(Server.requests.agree(seen)) fails e and e.message.contains("already declined")
+    expect changes(ann, id) == []
+  })
+}
+
+test "a trade can be corrected a year later, when its goods are retired" {
+  play_traded((_, _, id) => {
+    admin = signed_in("admin")
+    admin.send(Server.goods.set_retired(helpers.good_named(admin, "coffee").id, true))
+    scenarios.move_clock(24h * 365)
+    amend(signed_in("ann"), signed_in("bo"), id, correct_to(3))
+    expect changes(signed_in("ann"), id) == [correct_to(3)]
+  })
+}
+
+test "if a request is agreed as it's taken back, exactly one of the two happens" {
+  play_traded((ann, bo, id) => {
+    helpers.ask(ann, id, correct_to(3))
+    seen = seen_request(bo, id)
+    simulate(only: [], () => {
+      replies = tasks.map_index(2, i => {
+        if i == 0 {
+          bo.post_call(Server.requests.agree(seen))
+        } else {
+          ann.post_call(Server.requests.take_back(seen))
+        }
+      })
+
+      expect replies.count(reply => reply.status() == 200) == 1
+      expect changes(ann, id).size == (if replies[0].status() == 200 { 1 } else { 0 })
+    })
+  })
+}
+
+test "a change is saved once, even if it's agreed twice, the server crashes or its disk fails" {
+  play_traded((ann, bo, id) => {
+    helpers.ask(ann, id, correct_to(3))
+    agreeing = Server.requests.agree(seen_request(bo, id))
+    same_call = bo.with_header("idempotency-key", "first-try")
+    _ = simulate(() => same_call.post_call(agreeing))
+    same_call.send(agreeing)
+    expect bo.send(agreeing) fails e and e.message == "That change has already been agreed."
+    expect changes(ann, id) == [correct_to(3)]
+  })
+}
+
+test "calling off is final, and the trade's record outlasts a restart" {
+  play_traded((ann, bo, id) => {
+    made = ann.send(Server.trades.of_offer(id)) else never
+    wait(24h)
+    amend(ann, bo, id, correct_to(3))
+    wait(24h)
+    amend(bo, ann, id, :call_off)
+    kill()
+    start([])
+    [kept] = joined("cy").send(Server.trades.ledger()) else never
+    expect (kept.at, kept.first_amounts.offered, kept.amounts.offered) == (made.at, 30, 3)
+    expect kept.is_called_off and changes(ann, id) == [correct_to(3), :call_off]
+    expect kept.amendments.map(it => (it.at - made.at).ms() / (24h).ms()) == [1, 2]
+    for change in [correct_to(4), :call_off] {
+      expect helpers.ask(ann, id, change) fails e and e.message.contains("which is final")
+    }
   })
 }

@@ -61,8 +61,8 @@ pub HaggleIndexes is store.Indexes<(Text, Text), Private<Haggle>> {
   fn add_keys(edit self, _key: (Text, Text), stored: Private<Haggle>) { @taker.add(stored.owner) }
 }
 
-// `number` counts the trades from 1, in the order that they were agreed. The rates go by that and
-// not by `at`, since a station's clock can be set back.
+// A trade as it was first agreed. `number` counts the trades from 1, in the order that they were
+// agreed. The rates go by that and not by `at`, since a station's clock can be set back.
 pub data Trade {
   number: Int,
   poster_id: Text,
@@ -82,6 +82,9 @@ pub TradeIndexes is store.Indexes<Text, Trade> {
     @person.add(trade.taker_id)
   }
 }
+
+// A change that both of a trade's people agreed to, and when they did.
+pub data Amendment { change: Change, at: Moment }
 
 // Only a request that's `:standing` binds its asker.
 pub type Fate = standing | declined | taken_back | agreed

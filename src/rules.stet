@@ -3,8 +3,8 @@
 // `spelling.key`, which defines when two names are the same.
 import server/members { Members }
 import server/private_rows { Private }
-import ../share/amounts { Amounts }
-import ./rows { Good, Haggle, Offer, Request, Trade }
+import ../share/amounts { Amounts, Change }
+import ./rows { Amendment, Good, Haggle, Offer, Request, Trade }
 import ./spelling
 import ./state { State }
 
@@ -184,9 +184,11 @@ pub fn is_asking(
     and request.fate is :standing
 }
 
-// Only the request's fate changes. Its asker takes it back, or the other person declines it.
+// Only the request's fate changes. Its asker takes it back, or the other person declines it, or agrees
+// and so changes the trade.
 pub fn is_ending_request(
   before: State,
+  after: State,
   author: Author,
   trade_id: Str,
   old_stored: Private<Request>?,
@@ -200,6 +202,39 @@ pub fn is_ending_request(
     and match (was.fate, request.fate) {
       (:standing | :declined, :taken_back) => author.id == was.by_id
       (:standing, :declined) => author.id != was.by_id
+      (:standing, :agreed) => after.amendments.get(trade_id) != before.amendments.get(trade_id)
       else => false
     }
+}
+
+// The change adds one amendment, made now, and keeps all those before it. None follows a call-off.
+pub fn adds_one_amendment(
+  author: Author,
+  old_list: List<Amendment>?,
+  new_list: List<Amendment>?,
+) -> Bool {
+  (was, all) = (old_list else [], new_list else [])
+  added = all.last() else return false
+  all == was + [added] and added.at == author.now and was.last()?.change is not some(:call_off)
+}
+
+// The author agrees by making the change. The trade's other person has to have asked for that very
+// one, in a request that stood until now and that this uses up.
+pub fn both_agree_to_change(
+  before: State,
+  after: State,
+  crew: Members,
+  author: Author,
+  trade_id: Str,
+  change: Change,
+) -> Bool {
+  trade = before.trades.get(trade_id) else return false
+  asked = contents(before.requests.get(trade_id), trade.taker_id) else return false
+  is_both = (author.id == trade.poster_id and asked.by_id == trade.taker_id)
+    or (author.id == trade.taker_id and asked.by_id == trade.poster_id)
+  is_both
+    and asked.change == change
+    and asked.fate is :standing
+    and contents(after.requests.get(trade_id), trade.taker_id)?.fate is some(:agreed)
+    and neither_has_left(crew, trade)
 }

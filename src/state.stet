@@ -7,7 +7,8 @@ import server/saved_state
 import server/store
 import ./roles { Role }
 import ./rows {
-  Good, GoodIndexes, Haggle, HaggleIndexes, Offer, OfferIndexes, Request, Trade, TradeIndexes,
+  Amendment, Good, GoodIndexes, Haggle, HaggleIndexes, Offer, OfferIndexes, Request, Trade,
+  TradeIndexes,
 }
 import ./rules
 
@@ -27,6 +28,9 @@ pub type State {
 
   // By the offer's id, so an offer has no room for a second trade.
   pub trades: store.Table<Text, Trade, store.InMemory, TradeIndexes> = store.Table(),
+
+  // The agreed changes to each trade that has any, oldest first, by its id.
+  pub amendments: store.Table<Text, List<Amendment>> = store.Table(),
 
   // By the trade's id, so a trade has no room for a second request. Its taker is the row's owner.
   pub requests: store.Table<Text, Private<Request>> = store.Table(),
@@ -65,7 +69,8 @@ pub State is saved_state.Stored {
   // saved. `stet prove` also shows that no mutation can break one that has a `proved require`.
   fn rules(before: State, after: State, edit tx: saved_state.Tx) {
     // A new table won't compile until it's listed here.
-    State { names, goods, offers, haggles, trades, requests, handovers, leavers } = after
+    State { names, goods, offers, haggles, trades, amendments, requests, handovers, leavers } =
+      after
     is_steward = tx.role >= Role.steward.rank()
     author = rules.Author { id: tx.user_id, is_steward, now: tx.now }
 
@@ -175,7 +180,7 @@ pub State is saved_state.Stored {
     proved require kept_short
 
     trades_once = trades.all_old_rows(before.trades, _ => false)
-    kept_once = tx.keeps_rule("each offer trades once, and a trade never changes", trades_once)
+    kept_once = tx.keeps_rule("each offer trades once, and its first terms are kept", trades_once)
     proved require kept_once
 
     while_open = trades.all_changes(before.trades, (offer_id, _, new_trade) => {
@@ -209,11 +214,26 @@ pub State is saved_state.Stored {
 
     own_requests = requests.all_changes(before.requests, (id, old_request, new_request) => {
       rules.is_asking(before, tx.members, author, id, old_request, new_request)
-        or rules.is_ending_request(before, author, id, old_request, new_request)
+        or rules.is_ending_request(before, after, author, id, old_request, new_request)
     })
 
     kept_requests =
       tx.keeps_rule("only a trade's people ask or answer, each in their own name", own_requests)
     proved require kept_requests
+
+    one_change = amendments.all_changes(before.amendments, (_, old_list, new_list) => {
+      rules.adds_one_amendment(author, old_list, new_list)
+    })
+
+    kept_record = tx.keeps_rule("agreed changes are only added, until a call-off", one_change)
+    proved require kept_record
+
+    both_asked = amendments.all_changes(before.amendments, (id, _, new_list) => {
+      new_list is some([.., added])
+        and rules.both_agree_to_change(before, after, tx.members, author, id, added.change)
+    })
+
+    kept_consent = tx.keeps_rule("both people agree to a change, and neither has left", both_asked)
+    proved require kept_consent
   }
 }

@@ -311,7 +311,7 @@ test "a haggle has no more counters after 100 moves" {
   expect (tx.broken_rule is none) == (count == 99 or (last, next) == (asking, leaving))
 }
 
-test "each offer trades once, and a trade never changes" {
+test "each offer trades once, and its first terms are kept" {
   expect not may_trade("cy", trade_with("cy", 3), offer_id: "traded")
   expect not is_allowed(each("ann", "bo", "sam"), db => db.trades.remove("traded"))
 }
@@ -418,4 +418,87 @@ test "a request that has ended never stands again" {
   var tx = saved_state.fake_tx(each("ann", "bo"), Moment.epoch())
   saved_state.run_rules(before, sample_state(), edit tx)
   expect tx.broken_rule is not none
+}
+
+fn amendment(change: Change) -> Amendment { Amendment { change, at: Moment.epoch() } }
+
+// Whether `user_id` may save this list, and end Ann's request in this way, if it had this fate.
+fn may_amend(
+  user_id: Str,
+  saved: List<Amendment>?,
+  earlier: List<Amendment> = [],
+  fates: (Fate, Fate) = (:standing, :agreed),
+) -> Bool {
+  var before = sample_state()
+  if not earlier.is_empty() { before.amendments.put("traded", earlier) }
+  before.requests.put("traded", Private("bo", Request { ..for_two, fate: fates.0 }))
+  role = if user_id == "sam" { Role.steward } else { Role.crew }
+  var after = copy before, tx = saved_state.fake_tx(user_id, Moment.epoch(), role.rank())
+  if saved is some(list) {
+    after.amendments.put("traded", list)
+  } else {
+    after.amendments.remove("traded")
+  }
+
+  if fates.0 != fates.1 {
+    after.requests.put("traded", Private("bo", Request { ..for_two, fate: fates.1 }))
+  }
+
+  saved_state.run_rules(before, after, edit tx)
+  tx.broken_rule is none
+}
+
+// This tries every author, change and fate.
+test "a trade changes only as one of its people asked and the other agrees" {
+  var allowed = List<(Text, Change, Fate, Fate)>()
+  for author in ["ann", "bo", "cy", "sam"] {
+    for change in [Change.call_off, :correct(for_one(2)), :correct(for_one(4))] {
+      for was in Fate.all {
+        for fate in Fate.all {
+          if may_amend(author, [amendment(change)], fates: (was, fate)) {
+            allowed.push((author, change, was, fate))
+          }
+        }
+      }
+    }
+  }
+
+  expect allowed == [("bo", for_two.change, :standing, :agreed)]
+}
+
+test "no agreed change is rewritten, dropped, slipped in or misdated, or follows a call-off" {
+  (first, added) = (amendment(:correct(for_one(9))), amendment(for_two.change))
+  expect may_amend("bo", [first, added], earlier: [first])
+  expect not may_amend("bo", none, earlier: [first])
+  expect not may_amend("bo", [added], earlier: [first])
+  expect not may_amend("bo", [added, added], earlier: [first])
+  expect not may_amend("bo", [first, added])
+  expect not may_amend("bo", [Amendment { ..added, at: Moment.epoch() + 1h }])
+  expect not may_amend("bo", [amendment(:call_off), added], earlier: [amendment(:call_off)])
+}
+
+test "nobody asks or agrees to change a trade with someone who has left" {
+  (who_left, is_agreeing) = (each(0, 1, 2), each(true, false))
+  var tx = saved_state.fake_tx("", Moment.epoch()), ids = List<Text>()
+  for name in ["poster", "taker", "bystander"] {
+    ids.push(members.add_account(edit tx, "{name}@example.com", members.no_password(), database).id)
+  }
+
+  members.disable(edit tx, ids[who_left], members.allowed_by_app(), database)
+  asked = Request { ..for_two, by_id: ids[0] }
+  var before = sample_state()
+  before.trades.put("traded", Trade { ..trade_with(ids[1], 3), poster_id: ids[0] })
+  before.requests.put("traded", Private(ids[1], asked))
+  before.leavers.put(ids[who_left], ())
+  var after = copy before
+  if is_agreeing {
+    after.requests.put("traded", Private(ids[1], Request { ..asked, fate: :agreed }))
+    after.amendments.put("traded", [amendment(asked.change)])
+  } else {
+    after.requests.put("traded", Private(ids[1], Request { ..asked, number: 2, by_id: ids[1] }))
+  }
+
+  saved_state.act_as(edit tx, ids[1])
+  saved_state.run_rules(before, after, edit tx)
+  expect (tx.broken_rule is none) == (who_left == 2)
 }

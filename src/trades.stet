@@ -1,7 +1,7 @@
 // Making trades, and the ledger of them, which the whole crew may read.
 import calls
 import server/backend { Tx, User }
-import ../share/amounts { Amounts }
+import ../share/amounts { Amounts, Change }
 import ../share/good { Pair }
 import ./access
 import ./account
@@ -11,7 +11,9 @@ import ./offers
 import ./rows
 import ./state { State }
 
-// `id` is the offer's.
+pub data Amendment { change: Change, at: Moment }
+
+// `id` is the offer's. `amounts` are the latest that were agreed, even if it was then called off.
 pub data Trade {
   key id: Text,
   number: Int,
@@ -20,6 +22,9 @@ pub data Trade {
   taker: Text,
   goods: Pair,
   amounts: Amounts,
+  first_amounts: Amounts,
+  amendments: List<Amendment>,  // oldest first
+  is_called_off: Bool,
 }
 
 // It has the people, goods and amounts that were agreed.
@@ -29,10 +34,12 @@ spec fn Trade.is_faithful(self, db: State) -> Bool {
     and @taker == (db.names.row(saved.taker_id) else "")
     and dealing.is_saved_as(db, @goods.offered, saved.offered_id)
     and dealing.is_saved_as(db, @goods.wanted, saved.wanted_id)
-    and (@amounts, @at) == (saved.amounts, saved.at)
+    and (@first_amounts, @at) == (saved.amounts, saved.at)
 }
 
 pub fn shown(db: State, id: Str, saved: rows.Trade) -> Trade {
+  amendments = db.amendments.get(id) else []
+  corrections = amendments.filter_map(it => if it.change is :correct(to) { some(to) } else { none })
   Trade {
     id,
     number: saved.number,
@@ -40,7 +47,19 @@ pub fn shown(db: State, id: Str, saved: rows.Trade) -> Trade {
     poster: account.name_of(db, saved.poster_id),
     taker: account.name_of(db, saved.taker_id),
     goods: goods.pair(db, saved.offered_id, saved.wanted_id),
-    amounts: saved.amounts,
+    amounts: corrections.last() else saved.amounts,
+    first_amounts: saved.amounts,
+    amendments: amendments.map(it => Amendment { change: it.change, at: it.at }),
+    is_called_off: standing_amounts(db, id, saved) is none,
+  }
+}
+
+// The amounts that a trade counts at, or none if it's been called off.
+pub fn standing_amounts(db: State, id: Str, saved: rows.Trade) -> Amounts? {
+  match db.amendments.get(id)?.last()?.change {
+    none => saved.amounts
+    some(:correct(amounts)) => amounts
+    some(:call_off) => none
   }
 }
 
