@@ -5,7 +5,7 @@ import server/private_rows
 import ../share/amounts { Amounts }
 import ../share/good { Good }
 import ./haggles { Position }
-import ./rows { Haggle, Move, Offer }
+import ./rows { Haggle, Move, Offer, Trade }
 import ./state { State }
 
 // What a person sees of a good is what's saved under this id.
@@ -105,4 +105,12 @@ pub spec fn awaits_answer(db: State, user_id: Str, at: Position, now: Moment) ->
     and latest.step is :propose(_)
     and latest.by_id != user_id
     and db.leavers.row(latest.by_id) is none
+}
+
+// ## Putting a trade right
+
+// A trade as if it had been agreed at its latest amounts, or none if it's been called off.
+pub spec fn as_it_stands(db: State, id: Str, first: Trade) -> Trade? {
+  latest = db.amendments.row(id)?.last() else return first
+  if latest.change is :correct(amounts) { Trade { ..first, amounts } } else { none }
 }

@@ -3,32 +3,43 @@ import server/backend { User }
 import ../share/good { Good }
 import ../share/quote { Basis, Point, Quote }
 import ../share/ratio { Ratio }
+import ./dealing
 import ./direct_rate { Swap, window }
 import ./going_rate
 import ./goods
 import ./market { Market, Rate }
 import ./rows { Trade }
 import ./state { State }
+import ./trades { standing_amounts }
 
+// The trades that stand, at their latest amounts, in the order that they were first agreed. All
+// that's worked out from trades starts here.
+//
 // This sorts in place of walking the index, since a proof doesn't know that such a walk gives each
 // row just once. Trades are saved nearly in order, so it costs little.
 fn in_order(db: State) -> List<Trade> {
-  claim is_permutation(result, db.trades.entries().map(row => row.1))
+  claim is_permutation(
+    result,
+    db.trades.entries().filter_map(row => dealing.as_it_stands(db, row.0, row.1)),
+  )
   claim every i in 1..result.size { result[i - 1].number <= result[i].number }
 
-  var trades = db.trades.all().values()
+  var trades = db.trades.all().to_list().filter_map(((id, saved)) => {
+    Trade { ..saved, amounts: try standing_amounts(db, id, saved) }
+  })
+
   trades.sort_by(trade => trade.number)
   trades
 }
 
-// The market has the saved trades, and no others.
+// The market has the trades that stand, and no others.
 pub spec fn is_current(current: Market, db: State) -> Bool {
   every a: Text, b: Text {
     current.swaps(a, b) == going_rate.swaps_in(in_order(db), a, b)
   }
 }
 
-// It's what the saved trades give for this pair.
+// It's what those trades give for this pair.
 pub spec fn is_going(quoted: Quote?, db: State, from_id: Str, to_id: Str) -> Bool {
   going_rate.is_right(quoted, in_order(db), from_id, to_id)
 }

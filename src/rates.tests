@@ -5,8 +5,11 @@ import ../share/good { Details }
 import ./account { joined, signed_in }
 import ./goods
 import ./haggles
-import ./helpers { counter, good_named, play_stocked, position, post, trade }
+import ./helpers {
+  amend, correct_to, counter, good_named, play_stocked, position, post, trade, trade_bars,
+}
 import ./main { play }
+import ./offers
 import ./trades
 
 with scenarios
@@ -336,4 +339,78 @@ fn tea_in_noodles(viewer: TestClient) -> Text {
   expect shown.good.name() == "tea"
   found = shown.lines.first_where(line => line.other.name() == "noodles")?.quote else never
   "{found.fetches()}, {found.basis.label()}"
+}
+
+// ## Once a trade is corrected or called off
+
+fn story_of(viewer: TestClient, from: Str, to: Str) -> Story {
+  viewer.send(Server.rates.story(good_named(viewer, from).id, good_named(viewer, to).id))
+}
+
+// As in "3 bars, Only trade so far: 3", which ends with the chart's line.
+fn rate_and_line(viewer: TestClient, from: Str, to: Str) -> Text {
+  told = story_of(viewer, from, to)
+  going = told.quote else return "none"
+  "{going.fetches()}, {going.basis.label()}: {told.points.map(it => it.rate.figure()).join(" ")}"
+}
+
+test "a rate and its whole line follow each call-off and correction" {
+  play_stocked(() => {
+    (ann, bo) = (joined("ann"), joined("bo"))
+    ids = [1, 2, 3, 6, 30, 5].map(bars => trade_bars(ann, bo, bars))
+    expect rate_and_line(ann, "coffee", "chocolate")
+      == "5 bars, Middle of the last 5 trades: 1 2 3 6 3 5"
+    amend(ann, bo, ids[4], :call_off)
+    expect rate_and_line(ann, "coffee", "chocolate")
+      == "3 bars, Middle of the last 5 trades: 1 2 3 6 3"
+    amend(bo, ann, ids[0], :call_off)
+    expect rate_and_line(ann, "coffee", "chocolate") == "5 bars, Latest of 4 trades: 2 3 6 5"
+    amend(ann, bo, ids[1], correct_to(4))
+    expect rate_and_line(ann, "coffee", "chocolate") == "5 bars, Latest of 4 trades: 4 3 6 5"
+
+    expect story_of(ann, "coffee", "chocolate").recent.map(it => it.ratio.get) == [5, 6, 3, 4]
+    lines = (ann.send(Server.rates.sheet(good_named(ann, "coffee").id)) else never).lines
+    expect lines.flat_map(line => line.trend).map(it => it.get) == [4, 3, 6, 5]
+  })
+}
+
+test "a pair whose trades are called off goes back to an estimate, and then to no rate" {
+  play_stocked(() => {
+    (ann, bo, cy) = (joined("ann"), joined("bo"), joined("cy"))
+    _ = trade_bars(ann, bo, 3)
+    (second, third) = (post(ann, 1, "coffee", 2, "tea"), post(ann, 1, "tea", 4, "chocolate"))
+    counter(cy, third, 1, 3)
+    for id in [second, third] { bo.send(Server.trades.accept_offer(id)) }
+    expect rate_and_line(cy, "tea", "chocolate") == "4 bars, Only trade so far: 1.5 4"
+
+    amend(ann, bo, third, :call_off)
+    expect rate_and_line(cy, "tea", "chocolate") == "≈ 1.5 bars, Estimate through coffee: 1.5"
+    expect cy.send(Server.offers.board()).is_empty()
+    over = "That offer has already been traded."
+    expect cy.send(Server.trades.accept_offer(third)) fails e and e.message == over
+    expect ann.send(Server.haggles.accept(position(ann, third))) fails e and e.message == over
+
+    amend(ann, bo, second, :call_off)
+    lines = (cy.send(Server.rates.sheet(good_named(cy, "tea").id)) else never).lines
+    expect lines.all(line => line.quote is none and line.trend.is_empty())
+  })
+}
+
+test "a called-off trade doesn't count toward the most traded good, or as the last traded" {
+  play_stocked(() => {
+    (ann, bo) = (joined("ann"), joined("bo"))
+    trade(ann, bo, 1, "tea", 1, "honey")
+    trade(ann, bo, 1, "tea", 1, "noodles")
+    ids = [3, 4, 5].map(bars => {
+      wait(24h)
+      trade_bars(ann, bo, bars)
+    })
+
+    first_at = ann.send(Server.trades.of_offer(ids[0]))?.at
+    expect ann.send(Server.rates.sheet(none))?.good.name() == "chocolate"
+    amend(ann, bo, ids[0], correct_to(2))
+    for id in ids[1..] { amend(ann, bo, id, :call_off) }
+    expect ann.send(Server.rates.sheet(none))?.good.name() == "tea"
+    expect story_of(ann, "coffee", "chocolate").quote?.last_traded == first_at
+  })
 }
