@@ -5,7 +5,7 @@ import server/backend { User }
 import server/private_rows
 import ./dealing
 import ./roles { Role }
-import ./rows { Haggle, Move, Offer, Request, Trade }
+import ./rows { Haggle, Move, Offer, Request, Tick, Trade }
 import ./state { State }
 
 // ## Offers
@@ -149,16 +149,13 @@ pub fn traded_with(user: User, trade: Trade) -> Text {
   if has_posted(user, trade) { trade.taker_id } else { trade.poster_id }
 }
 
-// Whether the user has ticked off each of `own_trades`.
-pub fn own_ticks(db: State, user: User) -> List<Bool> {
-  own_trades(db, user).map(row => db.handovers.has((user.id, row.0)))
+// The user's ticks for each of `own_trades`.
+pub fn own_ticks(db: State, user: User) -> List<List<Tick>> {
+  own_trades(db, user).map(row => db.handovers.get((user.id, row.0))?.ticks else [])
 }
 
 // The key under which the user ticks off their half of a trade.
-pub fn handover_key(db: State, user: User, offer_id: Str) -> (Text, Text) {
-  _ = own_trade(db, user, offer_id)
-  (user.id, offer_id)
-}
+pub fn handover_key(user: User, offer_id: Str) -> (Text, Text) { (user.id, offer_id) }
 
 // ## Requests
 // A request to change a trade is between its two people. Nobody else may learn that it exists.

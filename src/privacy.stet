@@ -6,13 +6,13 @@ import ./access
 import ./haggles
 import ./offers
 import ./rates
-import ./rows { Haggle }
+import ./rows { Haggle, Handover }
 import ./state { State }
 import ./swaps
 import ./trades
 
-// Someone ticks off a handover, or undoes that if `at` is none.
-pub data Tick { by_id: Text, offer_id: Text, at: Moment? }
+// Someone's handover is given any ticks at all, or none.
+pub data Tick { by_id: Text, offer_id: Text, saved: Handover? }
 
 // A `:haggle` begins one, or gives it any moves at all.
 pub type Secret = tick(Tick) | haggle(offer_id: Text, taker_id: Text, moves: Haggle)
@@ -129,7 +129,7 @@ inline fn hides<T: Owned, E: Owned>(
     :tick(tick) => {
       if tick.by_id == user.id { return proof_only(true) }
       key = (tick.by_id, tick.offer_id)
-      if tick.at is some(at) { db.handovers.put(key, at) } else { db.handovers.remove(key) }
+      if tick.saved is some(saved) { db.handovers.put(key, saved) } else { db.handovers.remove(key) }
     }
     :haggle(offer_id, taker_id, moves) => {
       if taker_id == user.id or db.offers.get(offer_id)?.poster_id == user.id {

@@ -92,3 +92,17 @@ pub type Fate = standing | declined | taken_back | agreed
 // The latest request to change a trade. `number` counts that trade's requests from 1, which tells
 // this one from an earlier one for the same change.
 pub data Request { number: Int, by_id: Text, change: Change, note: Note, at: Moment, fate: Fate }
+
+// `given` is how much its owner had then given in all. It's none in a tick from an earlier release,
+// which is for the amounts first agreed.
+pub data Tick { given: Int?, at: Moment }
+
+// One person's ticks for a trade, oldest first. They're all kept so that each can be undone.
+pub data Handover { ticks: List<Tick> }
+
+pub Handover is store.Row {
+  version = 2
+  fn upgrade(take ticked_at: Moment) -> Handover {
+    Handover { ticks: [Tick { given: none, at: ticked_at }] }
+  }
+}

@@ -7,8 +7,8 @@ import server/saved_state
 import server/store
 import ./roles { Role }
 import ./rows {
-  Amendment, Good, GoodIndexes, Haggle, HaggleIndexes, Offer, OfferIndexes, Request, Trade,
-  TradeIndexes,
+  Amendment, Good, GoodIndexes, Haggle, HaggleIndexes, Handover, Offer, OfferIndexes, Request,
+  Trade, TradeIndexes,
 }
 import ./rules
 
@@ -35,8 +35,8 @@ pub type State {
   // By the trade's id, so a trade has no room for a second request. Its taker is the row's owner.
   pub requests: store.Table<Text, Private<Request>> = store.Table(),
 
-  // When someone ticked off their own half of a trade, by their id and the offer's.
-  pub handovers: store.Table<(Text, Text), Moment> = store.Table(),
+  // What someone has ticked off of their own half of a trade, by their id and the offer's.
+  pub handovers: store.Table<(Text, Text), Handover> = store.Table(),
 
   // The ids of the accounts that are disabled. It's a copy, since a query can't read the accounts.
   pub leavers: store.Table<Text, ()> = store.Table(),

@@ -2,7 +2,7 @@
 // would notice if a rule were weakened or removed.
 import ../share/amounts { Amount, Amounts, Change, Step }
 import ../share/good { Details }
-import ./rows { Fate, Move }
+import ./rows { Fate, Move, Tick }
 
 fn good(name: Str, unit: Str = "bar") -> Good {
   Good { details: Details { name, unit, units: "bars", picture: :parcel } }
@@ -102,10 +102,11 @@ test "nobody is given a name that someone else has" {
 
 test "nobody ticks off someone else's handover" {
   id = each("ann", "bo", "sam")
-  expect is_allowed(id, db => db.handovers.put(("ann", "traded"), Moment.epoch())) == (id == "ann")
+  ticked = Handover { ticks: [Tick { given: 3, at: Moment.epoch() }] }
+  expect is_allowed(id, db => db.handovers.put(("ann", "traded"), ticked)) == (id == "ann")
 
   for offer_id in ["traded", "open"] {
-    expect is_allowed(id, db => db.handovers.put((id, offer_id), Moment.epoch()))
+    expect is_allowed(id, db => db.handovers.put((id, offer_id), ticked))
       == (offer_id == "traded" and id != "sam")
   }
 }

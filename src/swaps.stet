@@ -1,16 +1,19 @@
 // One person's own dealings, and which of them are waiting on that person.
+import calls { Seen }
 import server/backend { Now, Tx, User }
+import ../share/amounts { Amounts }
+import ../share/good { Good, Pair }
 import ./access
-import ./account
-import ./goods
 import ./haggles
 import ./offers { Offer }
 import ./rates
-import ./rows
+import ./rows { Tick }
 import ./state { State }
+import ./trades { Trade }
 
-// A trade from one person's side. `give` and `get` are in words, as in "3 bars of chocolate".
-pub data Handover { key id: Text, partner: Text, give: Text, get: Text, at: Moment, is_done: Bool }
+// A trade from one person's side. `errand` and `get` are in words, as in "Give Bo 1 more bar of
+// chocolate" and "2 bags of coffee". `owed` is their whole half, whatever they've given.
+pub data Handover { key id: Text, trade: Trade, errand: Text, owed: Int, get: Text, is_done: Bool }
 
 // `open` has the offers that they've posted or are haggling over, and `missed` the last few that
 // ended with no trade for them.
@@ -42,43 +45,73 @@ export query mine(user: User, db: State, now: Now) -> Swaps {
   swaps
 }
 
-// Their last few trades, and any earlier ones that they haven't ticked off.
+// Their last few reminders, and any earlier ones that aren't done.
 export query handovers(user: User, db: State) -> List<Handover> {
   list_handovers(db, user, access.own_ticks(db, user))
 }
 
 // This is given the user's own ticks and reads no others, which is what privacy.stet goes by.
-fn list_handovers(db: State, user: User, ticks: [Bool]) -> List<Handover> {
+fn list_handovers(db: State, user: User, ticks: [List<Tick>]) -> List<Handover> {
   var listed = List<Handover>()
   for i, (id, trade) in access.own_trades(db, user) {
-    if i < last_few or not ticks[i] { listed.push(handover(db, user, id, trade, ticks[i])) }
+    owed = amount_owed(db, user, id, trade)
+    if owed == 0 and ticks[i].is_empty() { continue }
+    if listed.size < last_few or amount_given(user, trade, ticks[i]) != owed {
+      listed.push(handover(db, user, id, trade, ticks[i]))
+    }
   }
 
   listed
 }
 
-fn handover(db: State, user: User, id: Str, trade: rows.Trade, is_ticked: Bool) -> Handover {
-  offered = goods.find(db, trade.offered_id).amount(trade.amounts.offered)
-  wanted = goods.find(db, trade.wanted_id).amount(trade.amounts.wanted)
-  (partner_id, give, get) = if access.is_poster(user, access.offer(db, id)) {
-    (trade.taker_id, offered, wanted)
-  } else {
-    (trade.poster_id, wanted, offered)
-  }
-
-  Handover {
-    id,
-    partner: account.name_of(db, partner_id),
-    give,
-    get,
-    at: trade.at,
-    is_done: is_ticked,
-  }
+fn own_half(user: User, trade: rows.Trade, amounts: Amounts) -> Int {
+  if access.has_posted(user, trade) { amounts.offered } else { amounts.wanted }
 }
 
-// How many counters they have to answer, and how many trades they have to hand over.
+fn amount_owed(db: State, user: User, id: Str, trade: rows.Trade) -> Int {
+  own_half(user, trade, trades.standing_amounts(db, id, trade) else return 0)
+}
+
+fn amount_given(user: User, trade: rows.Trade, ticks: [Tick]) -> Int {
+  latest = ticks.last() else return 0
+  latest.given else own_half(user, trade, trade.amounts)
+}
+
+fn handover(db: State, user: User, id: Str, saved: rows.Trade, ticks: [Tick]) -> Handover {
+  trade = trades.shown(db, id, saved)
+  Pair { offered, wanted } = trade.goods
+  (partner, good, get) = if access.has_posted(user, saved) {
+    (trade.taker, offered, wanted.amount(trade.amounts.wanted))
+  } else {
+    (trade.poster, wanted, offered.amount(trade.amounts.offered))
+  }
+
+  owed = amount_owed(db, user, id, saved)
+  is_done = amount_given(user, saved, ticks) == owed
+
+  // One that's done keeps the words that were ticked, which are what unticking brings back.
+  given = amount_given(user, saved, if is_done { ticks[..ticks.size - 1] } else { ticks })
+  Handover { id, errand: errand(partner, good, given, owed), owed, get, trade, is_done }
+}
+
+fn errand(partner: Str, good: Good, given: Int, owed: Int) -> Text {
+  if given > owed { return "Get {good.amount(given - owed)} back from {partner}" }
+  if given == 0 { return "Give {partner} {good.amount(owed)}" }
+  "Give {partner} {owed - given} more {good.unit_for(owed - given)} of {good.name()}"
+}
+
+// How many counters they have to answer, and how many reminders aren't done.
 export query to_do_count(user: User, db: State, now: Now) -> Int {
-  counters_to_answer(db, user, now) + access.own_ticks(db, user).count(is_ticked => not is_ticked)
+  counters_to_answer(db, user, now) + reminders_to_do(db, user, access.own_ticks(db, user))
+}
+
+fn reminders_to_do(db: State, user: User, ticks: [List<Tick>]) -> Int {
+  var count = 0
+  for i, (id, trade) in access.own_trades(db, user) {
+    if amount_given(user, trade, ticks[i]) != amount_owed(db, user, id, trade) { count += 1 }
+  }
+
+  count
 }
 
 fn counters_to_answer(db: State, user: User, now: Moment) -> Int {
@@ -86,13 +119,23 @@ fn counters_to_answer(db: State, user: User, now: Moment) -> Int {
   open_ids.flat_map(id => haggles.turns(db, user, id)).count(turn => turn is :mine)
 }
 
+// `seen` is what their screen said that they owe, so a late tick can't stand for goods that they
+// were never asked for. Saying what's already so changes nothing, as when two tabs untick a
+// reminder.
 export mutation set_handed_over(
   user: User,
   edit db: State,
   edit tx: Tx,
   id: Text,
+  seen: Seen<Int>,
   is_ticked: Bool,
 ) {
-  key = access.handover_key(db, user, id)
-  if is_ticked { db.handovers.put(key, tx.now) } else { db.handovers.remove(key) }
+  trade = access.own_trade(db, user, id)
+  owed = amount_owed(db, user, id, trade)
+  seen.check_unchanged(owed, "That trade has just changed. Read its reminder again.")
+  key = access.handover_key(user, id)
+  var ticks = db.handovers.get(key)?.ticks else []
+  if is_ticked == (amount_given(user, trade, ticks) == owed) { return }
+  if is_ticked { ticks.push(Tick { given: owed, at: tx.now }) } else { _ = ticks.pop() }
+  db.handovers.put(key, rows.Handover { ticks })
 }

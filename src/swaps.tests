@@ -1,8 +1,8 @@
 import test_tabs { css }
-import server/scenarios { becomes_true, start, wait }
+import server/scenarios { TestClient, becomes_true, start, wait }
 import ./account { joined, signed_in }
 import ./haggles
-import ./helpers { counter, play_stocked, position, post, trade }
+import ./helpers { amend, correct_to, counter, play_stocked, position, post, trade, trade_bars }
 import ./offers
 import ./people { invited }
 import ./trades
@@ -105,8 +105,79 @@ test "each person is told what to hand over, and ticks off only their own half" 
     expect anns.count(css(".to-do")) == 0 and bos.texts(css(".to-do")) == ["1"]
     anns.click("Give bo 5 bars of chocolate")
     expect anns.texts(css(".to-do")) == ["1"]
-    expect joined("cy").send(Server.swaps.set_handed_over(id, true)) fails e
+    expect joined("cy").send(Server.swaps.set_handed_over(id, Seen.of(5), true)) fails e
       and e.message == "That isn't one of your trades."
+  })
+}
+
+fn tick(by: TestClient, shown: Handover, is_ticked: Bool) {
+  by.send(Server.swaps.set_handed_over(shown.id, Seen.of(shown.owed), is_ticked))
+}
+
+fn reminders(viewer: TestClient) -> List<Text> {
+  listed = viewer.send(Server.swaps.handovers())
+  listed.map(it => if it.is_done { "Done: {it.errand}" } else { it.errand })
+}
+
+test "a reminder is for the difference between what's been given and what's now owed" {
+  play_stocked(() => {
+    (ann, bo) = (joined("ann"), joined("bo"))
+    id = trade_bars(ann, bo, 3)
+    (anns, bos) = (ann.open_tab("/swaps"), bo.open_tab("/swaps"))
+    anns.click("Give bo 3 bars of chocolate")
+    amend(ann, bo, id, correct_to(4, 2))
+    wait(5s)
+    expect anns.texts(css(".handovers label"))
+      == ["Give bo 1 more bar of chocolate For 2 bags of coffee, agreed Mar 1, and since corrected"]
+    expect reminders(bo) == ["Give ann 2 bags of coffee"]
+
+    anns.click("Give bo 1 more bar of chocolate")
+    expect reminders(ann) == ["Done: Give bo 1 more bar of chocolate"]
+    amend(ann, bo, id, :call_off)
+    wait(5s)
+    back = "Get 4 bars of chocolate back from bo"
+    expect anns.texts(css(".handovers label")) == ["{back} Agreed Mar 1, and since called off"]
+    expect anns.texts(css(".to-do")) == ["1"] and bos.count(css(".to-do, .handovers li")) == 0
+
+    anns.click(back)
+    expect anns.is_checked(back) and anns.count(css(".to-do")) == 0
+    anns.click(back)
+    expect reminders(ann) == [back] and anns.texts(css(".to-do")) == ["1"]
+  })
+}
+
+test "a tick from a screen that's out of date settles nothing, and none is undone twice" {
+  play_stocked(() => {
+    (ann, bo) = (joined("ann"), joined("bo"))
+    id = trade_bars(ann, bo, 3)
+    [for_three] = ann.send(Server.swaps.handovers()) else never
+    tick(ann, for_three, true)
+    amend(ann, bo, id, correct_to(5))
+    expect tick(ann, for_three, each(true, false)) fails e and e.message.contains("just changed")
+
+    [for_five] = ann.send(Server.swaps.handovers()) else never
+    for is_ticked in [true, true, false, false] { tick(ann, for_five, is_ticked) }
+    expect reminders(ann) == ["Give bo 2 more bars of chocolate"]
+    amend(ann, bo, id, correct_to(3))
+    expect reminders(ann) == ["Done: Give bo 3 bars of chocolate"]
+  })
+}
+
+test "an old trade that was done comes back on the list when it changes" {
+  play_stocked(() => {
+    (ann, bo) = (joined("ann"), joined("bo"))
+    oldest = trade_bars(ann, bo, 9)
+    tick(ann, ann.send(Server.swaps.handovers())[0], true)
+    ids = [1, 2, 3, 4, 5, 6].map(bars => trade_bars(ann, bo, bars))
+    expect reminders(ann).size == 6
+    amend(bo, ann, oldest, correct_to(8))
+    expect reminders(ann)[6] == "Get 1 bar of chocolate back from bo"
+    expect ann.send(Server.swaps.to_do_count()) == 7
+
+    // One that's called off with no tick leaves room among the last six.
+    tick(ann, ann.send(Server.swaps.handovers())[6], true)
+    amend(bo, ann, ids[0], :call_off)
+    expect reminders(ann)[5..] == ["Done: Get 1 bar of chocolate back from bo"]
   })
 }
 
@@ -114,9 +185,9 @@ test "an old trade stays on the list until it's ticked off" {
   play_stocked(() => {
     (ann, bo) = (joined("ann"), joined("bo"))
     for bars in 1..=8 { trade(ann, bo, bars, "chocolate", 1, "coffee") }
-    ann.send(Server.swaps.set_handed_over(ann.send(Server.swaps.handovers())[6].id, true))
+    tick(ann, ann.send(Server.swaps.handovers())[6], true)
     listed = ann.send(Server.swaps.handovers())
-    expect listed.map(it => it.give[..1]).join(" ") == "8 7 6 5 4 3 1"
+    expect listed.map(it => "{it.owed}").join(" ") == "8 7 6 5 4 3 1"
   })
 }
 

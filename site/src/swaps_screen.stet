@@ -1,4 +1,5 @@
 // What one person has going on: counters to answer, goods to hand over, and offers still open.
+import calls { Seen }
 import locale
 import ../../src/offers { Offer }
 import ../../src/swaps { Handover }
@@ -53,20 +54,26 @@ view SwapsScreen() at "/swaps" in Shell {
 view HandoverRow(handover: Handover) {
   live is_done =
     Server.swaps.set_handed_over.pending_for(handover.id)?.is_ticked else handover.is_done
-  live errand = "Give {handover.partner} {handover.give}"
 
   <li>
     <label class.done={@is_done}>
       <input
         type="checkbox"
-        aria-label={@errand}
+        aria-label={handover.errand}
         checked={@is_done}
-        on.change={Server.swaps.set_handed_over(handover.id, checked)}
+        on.change={Server.swaps.set_handed_over(handover.id, Seen.of(handover.owed), checked)}
       />
-      <span>{@errand}</span>
-      <small>"For {handover.get}, agreed {locale.moment_date(handover.at, :month_and_day)}"</small>
+      <span>{handover.errand}</span>
+      <small>{reason(handover)}</small>
     </label>
   </li>
+}
+
+fn reason(handover: Handover) -> Text {
+  day = locale.moment_date(handover.trade.at, :month_and_day)
+  if handover.trade.is_called_off { return "Agreed {day}, and since called off" }
+  since = if handover.trade.amendments.is_empty() { "" } else { ", and since corrected" }
+  "For {handover.get}, agreed {day}{since}"
 }
 
 view Missed(offers: List<Offer>) {
