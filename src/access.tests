@@ -174,7 +174,9 @@ test "nobody else can tell that a handover is ticked off, even the trade's other
     _ = worlds.secretly(
       owner: ann,
       outsiders: [bo, cy, admin, anonymous()],
-      () => ann.post_call(Server.swaps.set_handed_over(id, Seen.of(if is_poster { 3 } else { 1 }), true)),
+      () => ann.post_call(
+        Server.swaps.set_handed_over(id, Seen.of(if is_poster { 3 } else { 1 }), true)
+      ),
     )
 
     // Bo's own tick, and taking it back, mustn't depend on Ann's or undo it.

@@ -57,7 +57,8 @@ pub fn counter(by: TestClient, offer_id: Str, offered: Amount, wanted: Amount) {
   by.send(Server.haggles.counter(position(by, offer_id), Amounts { offered, wanted }, ""))
 }
 
-// The poster gives the taker this many bars of chocolate for a bag of coffee. Returns the trade's id.
+// The poster gives the taker this many bars of chocolate for a bag of coffee. Returns the trade's
+// id.
 pub fn trade_bars(poster: TestClient, taker: TestClient, bars: Amount) -> Text {
   id = post(poster, bars, "chocolate", 1, "coffee")
   taker.send(Server.trades.accept_offer(id))

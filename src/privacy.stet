@@ -129,7 +129,11 @@ inline fn hides<T: Owned, E: Owned>(
     :tick(tick) => {
       if tick.by_id == user.id { return proof_only(true) }
       key = (tick.by_id, tick.offer_id)
-      if tick.saved is some(saved) { db.handovers.put(key, saved) } else { db.handovers.remove(key) }
+      if tick.saved is some(saved) {
+        db.handovers.put(key, saved)
+      } else {
+        db.handovers.remove(key)
+      }
     }
     :haggle(offer_id, taker_id, moves) => {
       if taker_id == user.id or db.offers.get(offer_id)?.poster_id == user.id {

@@ -184,8 +184,8 @@ pub fn is_asking(
     and request.fate is :standing
 }
 
-// Only the request's fate changes. Its asker takes it back, or the other person declines it, or agrees
-// and so changes the trade.
+// Only the request's fate changes. Its asker takes it back, or the other person declines it, or
+// agrees and so changes the trade.
 pub fn is_ending_request(
   before: State,
   after: State,

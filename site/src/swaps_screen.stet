@@ -55,13 +55,18 @@ view HandoverRow(handover: Handover) {
   live is_done =
     Server.swaps.set_handed_over.pending_for(handover.id)?.is_ticked else handover.is_done
 
+  fn set_done(is_ticked: Bool) {
+    // allow(unchecked-edit): A reminder follows its trade, and a tick can be undone.
+    Server.swaps.set_handed_over(handover.id, Seen.of(handover.owed), is_ticked)
+  }
+
   <li>
     <label class.done={@is_done}>
       <input
         type="checkbox"
         aria-label={handover.errand}
         checked={@is_done}
-        on.change={Server.swaps.set_handed_over(handover.id, Seen.of(handover.owed), checked)}
+        on.change={set_done(checked)}
       />
       <span>{handover.errand}</span>
       <small>{reason(handover)}</small>
