@@ -2,7 +2,7 @@ import tasks
 import test_tabs { css }
 import server/scenarios { anonymous, becomes_true, kill, start, wait }
 import ./account { joined }
-import ./helpers { play_stocked, post }
+import ./helpers { amend, correct_to, play_stocked, post, trade_bars }
 import ./offers
 
 with scenarios
@@ -128,5 +128,70 @@ test "a trade is saved once, even if the server crashes or its disk fails" {
     start([])
     expect cy.send(accept) fails e and e.message == "That offer has already been traded."
     expect ann.send(Server.trades.ledger()).map(trade => trade.taker) == ["bo"]
+  })
+}
+
+test "the ledger keeps every trade, and marks those that are corrected or called off"
+    with test_tabs {
+  play_stocked(() => {
+    (ann, bo) = (joined("ann"), joined("bo"))
+    ids = [30, 4, 5].map(bars => trade_bars(ann, bo, bars))
+    wait(24h)
+    amend(ann, bo, ids[0], correct_to(3, 2))
+    tab = joined("cy").open_tab("/ledger")
+    expect tab.is_visible("3 trades so far. Every rate comes from these.")
+
+    amend(ann, bo, ids[1], correct_to(6))
+    for id in ids[1..] { amend(ann, bo, id, :call_off) }
+    wait(5s)
+    expect tab.is_visible(
+      "1 trade so far, and 2 called off. Every rate comes from those that stand."
+    )
+    expect tab.texts(css("tbody tr")) == [
+      "Mar 1, 2027, 9:00 AM Called off ann 🍫 5 bars of chocolate bo ☕ 1 bag of coffee",
+      "Mar 1, 2027, 9:00 AM Called off ann 🍫 6 bars of chocolate First agreed: 4 bars bo ☕ 1 bag of coffee First agreed: 1 bag",
+      "Mar 1, 2027, 9:00 AM Corrected ann 🍫 3 bars of chocolate First agreed: 30 bars bo ☕ 2 bags of coffee First agreed: 1 bag",
+    ]
+    expect tab.texts(css("td:nth-child(3) s"))
+      == ["🍫 5 bars of chocolate", "🍫 6 bars of chocolate"]
+
+    tab.type("Search people and goods", "corrected")
+    expect becomes_true(2s, () => tab.count(css("tbody tr")) == 1)
+    tab.click(css("tbody a"))
+    expect tab.address() == "/trades/{ids[0]}"
+  })
+}
+
+test "a trade's screen shows the whole crew each agreed change, in order, with its date"
+    with test_tabs {
+  play_stocked(() => {
+    (ann, bo) = (joined("ann"), joined("bo"))
+    id = trade_bars(ann, bo, 30)
+    for bars in [3, 4] {
+      wait(24h)
+      amend(ann, bo, id, correct_to(bars))
+    }
+
+    tab = joined("cy").open_tab("/offers/{id}")
+    deal = "ann traded 4 bars of chocolate for 1 bag of coffee with bo on Mar 1, 2027."
+    expect tab.texts(css(".alert"))
+      == ["{deal} Corrected from 30 bars of chocolate for 1 bag of coffee. See the trade"]
+    tab.click("See the trade")
+
+    wait(24h)
+    amend(bo, ann, id, :call_off)
+    kill()
+    start([])
+    tab.reload()
+    expect tab.texts(css(".alert")) == ["{deal} Called off."] and tab.texts(css("s")) == [deal]
+    expect tab.texts(css(".record li")) == [
+      "First agreed: 30 bars of chocolate for 1 bag of coffee Mar 1, 2027, 9:00 AM",
+      "Corrected to 3 bars of chocolate for 1 bag of coffee Mar 2, 2027, 9:00 AM",
+      "Corrected to 4 bars of chocolate for 1 bag of coffee Mar 3, 2027, 9:00 AM",
+      "Called off Mar 4, 2027, 9:00 AM",
+    ]
+
+    tab.visit("/trades/made-up")
+    expect tab.is_visible("There's no such trade.")
   })
 }

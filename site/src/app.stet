@@ -17,6 +17,7 @@ import ./rates_screen
 import ./reset_screens
 import ./sign_in { SignInForm }
 import ./swaps_screen
+import ./trade_screen
 
 // On any screen, the page only accepts the amounts that the person has just said yes to.
 claim before Server.haggles.accept(seen) {

@@ -4,8 +4,10 @@ import locale
 import extra/data_table
 import ../../src/trades { Trade }
 import ./shell { Shell }
+import ./trade_views { mark }
 
-// A trade in the words that the table shows and searches.
+// A trade in the words that the table shows and searches. `first_gave` and `first_got` are blank
+// unless it's been corrected.
 pub data Line {
   id: Text,
   number: Int,
@@ -14,12 +16,17 @@ pub data Line {
   gave: Text,
   taker: Text,
   got: Text,
+  first_gave: Text,
+  first_got: Text,
+  mark: Text,
+  is_called_off: Bool,
 }
 
 pub Line is fields.Fields
 
 fn line(trade: Trade) -> Line {
   (offered, wanted) = (trade.goods.offered, trade.goods.wanted)
+  is_corrected = trade.amendments.any(it => it.change is :correct(_))
   Line {
     id: trade.id,
     number: trade.number,
@@ -28,7 +35,18 @@ fn line(trade: Trade) -> Line {
     gave: "{offered.emoji()} {offered.amount(trade.amounts.offered)}",
     taker: trade.taker,
     got: "{wanted.emoji()} {wanted.amount(trade.amounts.wanted)}",
+    first_gave: if is_corrected { offered.count(trade.first_amounts.offered) } else { "" },
+    first_got: if is_corrected { wanted.count(trade.first_amounts.wanted) } else { "" },
+    mark: mark(trade),
+    is_called_off: trade.is_called_off,
   }
+}
+
+fn tally(all: [Trade]) -> Text {
+  called_off = all.count(trade => trade.is_called_off)
+  standing = "{(all.size - called_off).with_noun("trade", "trades")} so far"
+  if called_off == 0 { return "{standing}. Every rate comes from these." }
+  "{standing}, and {called_off.with_commas()} called off. Every rate comes from those that stand."
 }
 
 view LedgerScreen() at "/ledger" in Shell {
@@ -37,7 +55,7 @@ view LedgerScreen() at "/ledger" in Shell {
   live columns = [
     data_table.column("at", "When"),
     data_table.column("poster", "Who"),
-    data_table.column("gave", "Gave", sortable: false),
+    data_table.column("gave", "Gave", sortable: false, also_shows: ["mark"]),
     data_table.column("taker", "To"),
     data_table.column("got", "For", sortable: false),
   ]
@@ -47,14 +65,31 @@ view LedgerScreen() at "/ledger" in Shell {
   <header>
     <hgroup>
       <h1>"The ledger"</h1>
-      <p>"{@all.size.with_noun("trade", "trades")} so far. Every rate comes from these."</p>
+      <p>{tally(@all)}</p>
     </hgroup>
     <data_table.Search table={@table} label="Search people and goods"/>
   </header>
   <data_table.Table table={@table} label="Trades" empty="Nobody has traded yet.">
     view cell(row, field) {
-      if field == "at" { {locale.date_time(row.at)} } else { {@table.cell_text(row, field)} }
+      match field {
+        "at" => {
+          <a class="row-link" href="/trades/{row.id}">{locale.date_time(row.at)}</a>
+          if row.mark != "" {
+            " " <span class="badge" class.warning={not row.is_called_off}>{row.mark}</span>
+          }
+        }
+        "gave" => <Words text={row.gave} first={row.first_gave} is_struck={row.is_called_off}/>
+        "got" => <Words text={row.got} first={row.first_got} is_struck={row.is_called_off}/>
+        else => <Words text={@table.cell_text(row, field)} is_struck={row.is_called_off}/>
+      }
     }
   </data_table.Table>
   <data_table.Footer table={@table}/>
+}
+
+view Words(text: Str, first: Str = "", is_struck: Bool) {
+  <div class="words">
+    if is_struck { <s>{text}</s> } else { {text} }
+    if first != "" { <small>"First agreed: {first}"</small> }
+  </div>
 }

@@ -2,11 +2,12 @@
 import locale
 import ../../src/haggles
 import ../../src/offers
-import ../../src/trades { Trade }
+import ../../src/trades
 import ./haggle_card { HaggleCard }
 import ./offer_buttons { AcceptButton, WithdrawButton }
 import ./offer_card { OfferCard }
 import ./shell { Shell }
+import ./trade_views { Outcome }
 
 view OfferScreen(id: Text) at "/offers/{id}" in Shell {
   live offer = await Server.offers.one(id)
@@ -23,7 +24,9 @@ view OfferScreen(id: Text) at "/offers/{id}" in Shell {
       <p>"Posted {locale.date_time(@offer.posted_at)}"</p>
     </hgroup>
   </header>
-  if @trade is some(made) { <Outcome trade={made}/> }
+  if @trade is some(made) {
+    <Outcome trade={made}>" " <a href="/trades/{id}">"See the trade"</a></Outcome>
+  }
   <div class="with-aside aside-first">
     <div>
       <OfferCard offer={@offer}>
@@ -40,10 +43,4 @@ view OfferScreen(id: Text) at "/offers/{id}" in Shell {
       }
     </div>
   </div>
-}
-
-view Outcome(trade: Trade) {
-  <p class="alert success">
-    "{trade.poster} traded {trade.goods.describe(trade.amounts)} with {trade.taker} on {locale.moment_date(trade.at)}."
-  </p>
 }

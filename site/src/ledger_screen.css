@@ -1,0 +1,3 @@
+.words small { display: block; color: var(--muted-foreground) }
+s { color: var(--muted-foreground) }
+.badge { margin-inline-start: 0.5rem }
