@@ -1,4 +1,5 @@
 import tasks
+import test_tabs { BrowserTab, css }
 import server/scenarios { TestClient, kill, start, wait }
 import ./account { joined, signed_in }
 import ./goods
@@ -166,5 +167,83 @@ test "calling off is final, and the trade's record outlasts a restart" {
     for change in [correct_to(4), :call_off] {
       expect helpers.ask(ann, id, change) fails e and e.message.contains("which is final")
     }
+  })
+}
+
+// ## Through the page
+
+fn buttons(tab: BrowserTab) -> List<Text> { tab.texts(css("main button")) }
+
+test "two people correct a trade, and each reads the change from their own side" with test_tabs {
+  play_traded((poster, taker, id) => {
+    (ann, bo) = (poster.open_tab("/trades/{id}"), taker.open_tab("/trades/{id}"))
+    ann.click("Correct its amounts")
+    ann.click("Ask to correct it")
+    expect ann.is_visible("Those are the amounts that stand already.")
+    ann.type("You give chocolate", each("0", "1000"))
+    ann.click("Ask to correct it")
+    expect ann.is_visible("Enter a whole number from 1 to 999.")
+    ann.type("You give chocolate", "3")
+    ann.type("Note", "Cold fingers")
+    ann.click("Ask to correct it")
+    expect ann.is_visible("Waiting for bo")
+    expect buttons(ann) == ["Take it back", "Correct its amounts", "Call it off"]
+
+    wait(2s)
+    expect bo.is_visible("Your turn") and bo.is_visible("“Cold fingers”")
+    cy = joined("cy").open_tab("/trades/{id}")
+    expect cy.count(css(".request")) == 0
+    bo.click("Agree")
+    expect bo.is_visible(
+      "It would go from 30 bars of chocolate for 1 bag of coffee to 3 bars of chocolate for 1 bag of coffee. You give 1 bag of coffee, and get 3 bars of chocolate."
+    ) and bo.has_text(css("dialog"), "from 30 bars of chocolate for 1 bag of coffee to 3 bars")
+    bo.click("Cancel")
+    expect changes(poster, id) == []
+    bo.click("Agree")
+    bo.click("Yes, correct it")
+    wait(2s)
+    expect buttons(ann) == ["Correct its amounts", "Call it off"]
+    expect cy.has_text(css(".record"), "Corrected to 3 bars of chocolate for 1 bag of coffee")
+    expect not cy.screen().contains("Cold fingers")
+  })
+}
+
+test "one declines the other's correction, and they then call the trade off" with test_tabs {
+  play_traded((poster, taker, id) => {
+    (ann, bo) = (poster.open_tab("/trades/{id}"), taker.open_tab("/trades/{id}"))
+    bo.click("Correct its amounts")
+    bo.type("You get chocolate", "4")
+    bo.click("Ask to correct it")
+    wait(2s)
+    expect ann.has_text(css(".asked"), "You give 4 bars of chocolate, and get 1 bag of coffee.")
+    ann.click("Decline")
+    wait(2s)
+    expect ann.is_visible("You declined.") and bo.is_visible("ann declined.")
+    bo.click("Dismiss")
+    expect bo.count(css(".asked")) == 0
+
+    ann.click("Call it off")
+    ann.click("Ask to call it off")
+    wait(2s)
+    bo.click("Agree")
+    expect bo.has_text(
+      css("dialog"),
+      "30 bars of chocolate for 1 bag of coffee would no longer count",
+    )
+    bo.click("Yes, call it off")
+    wait(2s)
+    expect changes(poster, id) == [:call_off] and buttons(ann) == [] and buttons(bo) == []
+  })
+}
+
+test "a request that's replaced behind the question isn't agreed" with test_tabs {
+  play_traded((ann, bo, id) => {
+    helpers.ask(ann, id, correct_to(3))
+    tab = bo.open_tab("/trades/{id}")
+    tab.click("Agree")
+    helpers.ask(ann, id, :call_off)
+    wait(2s)
+    tab.click("Yes, correct it")
+    expect tab.has_text(css("body"), "has changed since") and changes(ann, id) == []
   })
 }

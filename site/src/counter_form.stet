@@ -1,6 +1,6 @@
 // The form in which someone proposes other amounts.
 import ../../share/amounts { Amount, Amounts, Note }
-import ../../share/good { Good }
+import ../../share/good { Good, Pair }
 import ../../src/offers { Offer }
 import ./layout { Field }
 import ./rate_note { RateNote }
@@ -14,25 +14,12 @@ pub view CounterForm(offer: Offer, start: Amounts, on.send: (Amounts, Note), chi
 
   // allow(unchecked-edit): `start` is only a suggestion, and the counter is sent with what was seen.
   <form on.submit={await send(form)}>
-    <div class="two-up">
-      if offer.is_mine {
-        <AmountField
-          verb="You give"
-          name="offered"
-          good={offer.goods.offered}
-          amount={edit @offered}
-        />
-        <AmountField verb="You get" name="wanted" good={offer.goods.wanted} amount={edit @wanted}/>
-      } else {
-        <AmountField verb="You give" name="wanted" good={offer.goods.wanted} amount={edit @wanted}/>
-        <AmountField
-          verb="You get"
-          name="offered"
-          good={offer.goods.offered}
-          amount={edit @offered}
-        />
-      }
-    </div>
+    <AmountFields
+      goods={offer.goods}
+      is_poster={offer.is_mine}
+      offered={edit @offered}
+      wanted={edit @wanted}
+    />
     <RateNote
       going={offer.going}
       amounts={Amounts.of_both(@offered, @wanted)}
@@ -45,6 +32,19 @@ pub view CounterForm(offer: Offer, start: Amounts, on.send: (Amounts, Note), chi
       <button class="primary">"Send counter"</button>
     </footer>
   </form>
+}
+
+// What this person gives comes first.
+pub view AmountFields(goods: Pair, is_poster: Bool, edit offered: Amount?, edit wanted: Amount?) {
+  <div class="two-up">
+    if is_poster {
+      <AmountField verb="You give" name="offered" good={goods.offered} amount={edit @offered}/>
+      <AmountField verb="You get" name="wanted" good={goods.wanted} amount={edit @wanted}/>
+    } else {
+      <AmountField verb="You give" name="wanted" good={goods.wanted} amount={edit @wanted}/>
+      <AmountField verb="You get" name="offered" good={goods.offered} amount={edit @offered}/>
+    }
+  </div>
 }
 
 view AmountField(verb: Str, name: Literal, good: Good, edit amount: Amount?) {

@@ -1,7 +1,8 @@
-// What people can do to an offer. Whatever can't be undone asks first.
+// What people can do to an offer. Whatever they can't undo by themselves asks first.
 import widgets/dialog
 import widgets/toasts
 import ../../share/amounts { Amounts }
+import ../../share/good { Pair }
 import ../../src/offers { Offer }
 import ../../src/trades
 import ./offer_card { summary }
@@ -42,11 +43,15 @@ pub view AcceptButton(offer: Offer) {
   </button>
 }
 
-// As in "You give 3 bars of chocolate, and get 1 bag of coffee."
 pub fn from_my_side(offer: Offer, amounts: Amounts) -> Text {
-  offered = offer.goods.offered.amount(amounts.offered)
-  wanted = offer.goods.wanted.amount(amounts.wanted)
-  (give, get) = if offer.is_mine { (offered, wanted) } else { (wanted, offered) }
+  from_side(offer.goods, offer.is_mine, amounts)
+}
+
+// As in "You give 3 bars of chocolate, and get 1 bag of coffee."
+pub fn from_side(goods: Pair, is_poster: Bool, amounts: Amounts) -> Text {
+  offered = goods.offered.amount(amounts.offered)
+  wanted = goods.wanted.amount(amounts.wanted)
+  (give, get) = if is_poster { (offered, wanted) } else { (wanted, offered) }
   "You give {give}, and get {get}."
 }
 
@@ -58,7 +63,7 @@ pub fn confirm_trade(offer: Offer, amounts: Amounts, partner: Str) -> Bool {
     }
   }
 
-  detail = "{from_my_side(offer, amounts)} A trade can't be undone."
+  detail = "{from_my_side(offer, amounts)} It can only be changed later if you both agree."
   await dialog.confirm("Trade with {partner}?", detail, accept: "Shake on it")
 }
 

@@ -1,13 +1,14 @@
 // One trade, with each change that its two people have agreed.
 import locale
+import ../../src/requests
 import ../../src/trades { Trade }
+import ./request_card { RequestCard }
 import ./shell { Shell }
 import ./trade_views { Outcome }
 
 view TradeScreen(id: Text) at "/trades/{id}" in Shell {
   live found = await Server.trades.of_offer(id)
-
-  if @found is none { <h1>"There's no such trade."</h1> }
+  live own = await Server.requests.on_trade(id)
 
   trade = @found else return
   heading = "{trade.goods.offered.title()} for {trade.goods.wanted.name()}"
@@ -25,7 +26,10 @@ view TradeScreen(id: Text) at "/trades/{id}" in Shell {
     </hgroup>
   </header>
   <Outcome trade={trade}></Outcome>
-  <Record trade={trade}/>
+  <div class="columns">
+    if @own is some(mine) and not trade.is_called_off { <RequestCard own={mine}/> }
+    <Record trade={trade}/>
+  </div>
 }
 
 view Record(trade: Trade) {
