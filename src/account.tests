@@ -171,10 +171,20 @@ test "the longest name fits on every screen that shows it" with scenarios, test_
     for id in [open, missed] { counter(admin, id, 5, 1) }
     admin.send(Server.trades.accept_offer(traded))
     bo.send(Server.offers.withdraw(missed))
+    helpers.amend(admin, bo, traded, helpers.correct_to(999, 999))
+    helpers.ask(if each(true, false) { admin } else { bo }, traded, :call_off, "W".repeat(200))
 
     tab = admin.open_tab("/")
     var too_wide = List<Text>()
-    for path in ["/", "/swaps", "/ledger", "/people", "/offers/{open}", "/offers/{traded}"] {
+    for path in [
+      "/",
+      "/swaps",
+      "/ledger",
+      "/people",
+      "/offers/{open}",
+      "/offers/{traded}",
+      "/trades/{traded}",
+    ] {
       tab.visit(path)
       for width in [390, 1080] {
         tab.resize(width, 800)

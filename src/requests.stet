@@ -46,21 +46,44 @@ fn current(db: State, user: User, trade_id: Str) -> Request? {
   Request { position: position(trade_id, saved), is_mine, note: saved.note, at: saved.at, turn }
 }
 
-fn shown(db: State, user: User, trade_id: Str, saved: rows.Trade) -> OwnTrade {
+fn shown(db: State, user: User, trade_id: Str, saved: rows.Trade, request: Request?) -> OwnTrade {
   partner_id = access.traded_with(user, saved)
   OwnTrade {
     trade: trades.shown(db, trade_id, saved),
     is_poster: access.has_posted(user, saved),
     partner: account.name_of(db, partner_id),
     has_partner_left: db.leavers.has(partner_id),
-    request: current(db, user, trade_id),
+    request,
   }
 }
 
 // Returns none to anyone but the trade's two people.
 export query on_trade(user: User, db: State, trade_id: Text) -> OwnTrade? {
   saved = db.trades.get(trade_id) else fail calls.not_found("There's no such trade.")
-  if access.is_in_trade(user, saved) { shown(db, user, trade_id, saved) } else { none }
+  if not access.is_in_trade(user, saved) { return none }
+  shown(db, user, trade_id, saved, current(db, user, trade_id))
+}
+
+// The user's trades that have a request standing, or one of theirs that was declined, newest first.
+export query mine(user: User, db: State) -> List<OwnTrade> {
+  list_trades(db, user, own_requests(db, user))
+}
+
+// The request on each of `access.own_trades`.
+pub fn own_requests(db: State, user: User) -> List<Request?> {
+  access.own_trades(db, user).map(row => current(db, user, row.0))
+}
+
+// This is given the user's own requests and reads no others, which is what privacy.stet goes by.
+fn list_trades(db: State, user: User, own: [Request?]) -> List<OwnTrade> {
+  var listed = List<OwnTrade>()
+  for i, (id, saved) in access.own_trades(db, user) {
+    if own[i] is some(request) and (request.is_mine or request.turn is not :declined) {
+      listed.push(shown(db, user, id, saved, request))
+    }
+  }
+
+  listed
 }
 
 // Makes a request, in place of any that either person had made.

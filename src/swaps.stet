@@ -7,6 +7,7 @@ import ./access
 import ./haggles
 import ./offers { Offer }
 import ./rates
+import ./requests
 import ./rows { Tick }
 import ./state { State }
 import ./trades { Trade }
@@ -100,9 +101,11 @@ fn errand(partner: Str, good: Good, given: Int, owed: Int) -> Text {
   "Give {partner} {owed - given} more {good.unit_for(owed - given)} of {good.name()}"
 }
 
-// How many counters they have to answer, and how many reminders aren't done.
+// How many counters and requests they have to answer, and how many reminders aren't done.
 export query to_do_count(user: User, db: State, now: Now) -> Int {
-  counters_to_answer(db, user, now) + reminders_to_do(db, user, access.own_ticks(db, user))
+  counters_to_answer(db, user, now)
+    + requests.own_requests(db, user).count(request => request?.turn is some(:mine))
+    + reminders_to_do(db, user, access.own_ticks(db, user))
 }
 
 fn reminders_to_do(db: State, user: User, ticks: [List<Tick>]) -> Int {

@@ -2,7 +2,9 @@ import test_tabs { css }
 import server/scenarios { TestClient, becomes_true, start, wait }
 import ./account { joined, signed_in }
 import ./haggles
-import ./helpers { amend, correct_to, counter, play_stocked, position, post, trade, trade_bars }
+import ./helpers {
+  amend, ask, correct_to, counter, play_stocked, position, post, seen_request, trade, trade_bars,
+}
 import ./offers
 import ./people { invited }
 import ./trades
@@ -43,6 +45,72 @@ test "a counter from someone who has left doesn't come first" {
     tab = ann.open_tab("/swaps")
     expect tab.texts(css(".half strong")) == ["2 boxes", "1 jar", "3 bars", "1 bag"]
     expect tab.texts(css(".offer a.button")) == ["Open", "Open"] and tab.count(css(".to-do")) == 0
+  })
+}
+
+test "a request comes first for the person who has to answer it, and counts on their tab" {
+  play_stocked(() => {
+    (ann, bo, cy) = (joined("ann"), joined("bo"), joined("cy"))
+    id = trade_bars(ann, bo, 30)
+    for poster in [ann, bo] { counter(cy, post(poster, 2, "tea", 1, "honey"), 5, 1) }
+    (anns, bos) = (ann.open_tab("/swaps"), bo.open_tab("/swaps"))
+    expect bos.texts(css(".to-do")) == ["2"]
+    ask(ann, id, correct_to(3))
+    wait(5s)
+    expect anns.texts(css(".to-do")) == ["2"] and bos.texts(css(".to-do")) == ["3"]
+    expect anns.texts(css(".tiles a.button")) == ["Answer 1 counter", "See the request"]
+    expect bos.texts(css(".tiles a.button")) == ["Answer the request", "Answer 1 counter"]
+
+    bos.click("Answer the request: ann's 30 bars of chocolate for 1 bag of coffee")
+    bos.click("Decline")
+    bos.click(css("nav a[href='/swaps']"))
+    wait(5s)
+    expect bos.texts(css(".to-do")) == ["2"] and bos.count(css(".request")) == 0
+    expect anns.is_visible("bo declined.") and anns.texts(css(".to-do")) == ["2"]
+    anns.click("Open the trade: ann's 30 bars of chocolate for 1 bag of coffee")
+    expect anns.address() == "/trades/{id}"
+  })
+}
+
+test "a request is on hold while either person has left" {
+  play_stocked(() => {
+    (ann, (bo, bo_id), admin) = (joined("ann"), invited("bo"), signed_in("admin"))
+    id = trade_bars(ann, bo, 3)
+    tick(ann, ann.send(Server.swaps.handovers())[0], true)
+    button = each("Decline", "Take it back")
+    ask(if button == "Decline" { bo } else { ann }, id, :call_off)
+    (swaps, tab) = (ann.open_tab("/swaps"), ann.open_tab("/trades/{id}"))
+    expect tab.count(css(".to-do")) == (if button == "Decline" { 1 } else { 0 })
+
+    admin.send(Server.people.set_disabled(bo_id, true))
+    wait(5s)
+    expect tab.count(css(".to-do")) == 0 and tab.texts(css("main button")) == [button]
+    for screen in [swaps, tab] {
+      expect screen.texts(css(".request .badge")) == ["bo has left"]
+    }
+
+    expect swaps.texts(css(".tiles a")) == ["See the request"]
+    expect ask(ann, id, correct_to(2)) fails e and e.message.contains("left the crew")
+    expect ann.send(Server.requests.agree(seen_request(ann, id))) fails e
+      and e.message.contains(if button == "Decline" { "left the crew" } else { "your own" })
+
+    tab.click(button)
+    expect tab.count(css("main button")) == 0 and ann.send(Server.requests.mine()).is_empty()
+  })
+}
+
+test "and it can be agreed once they're back" {
+  play_stocked(() => {
+    (ann, (bo, bo_id), admin) = (joined("ann"), invited("bo"), signed_in("admin"))
+    id = trade_bars(ann, bo, 3)
+    tick(ann, ann.send(Server.swaps.handovers())[0], true)
+    ask(bo, id, :call_off)
+    for is_disabled in [true, false] { admin.send(Server.people.set_disabled(bo_id, is_disabled)) }
+    tab = ann.open_tab("/trades/{id}")
+    expect tab.texts(css(".to-do")) == ["1"]
+    tab.click("Agree")
+    tab.click("Yes, call it off")
+    expect reminders(ann) == ["Get 3 bars of chocolate back from bo"]
   })
 }
 
@@ -95,9 +163,9 @@ test "each person is told what to hand over, and ticks off only their own half" 
     counter(bo, id, 5, 2)
     ann.send(Server.haggles.accept(position(ann, id)))
     (anns, bos) = (ann.open_tab("/swaps"), bo.open_tab("/swaps"))
-    expect anns.texts(css(".handovers li"))
+    expect anns.texts(css(".handovers label"))
       == ["Give bo 5 bars of chocolate For 2 bags of coffee, agreed Mar 1"]
-    expect bos.texts(css(".handovers li"))
+    expect bos.texts(css(".handovers label"))
       == ["Give ann 2 bags of coffee For 5 bars of chocolate, agreed Mar 1"]
 
     anns.click("Give bo 5 bars of chocolate")

@@ -1,30 +1,37 @@
-// What one person has going on: counters to answer, goods to hand over, and offers still open.
+// What one person has going on: requests and counters to answer, goods to hand over, and offers
+// still open.
 import calls { Seen }
 import locale
 import ../../src/offers { Offer }
+import ../../src/requests { OwnTrade }
 import ../../src/swaps { Handover }
+import ../../src/trades { Trade }
 import ./offer_buttons { BoardButtons }
 import ./offer_card { OfferCard, status_label }
+import ./request_card { RequestBadge, RequestText }
 import ./shell { Shell }
 
 view SwapsScreen() at "/swaps" in Shell {
   live swaps = await Server.swaps.mine()
   live handovers = await Server.swaps.handovers()
+  live asked = await Server.requests.mine()
   live most_urgent_first = @swaps.open.sorted_by(offer => not offer.turns.has(:mine))
 
   <title>"My swaps"</title>
   <header>
     <hgroup>
       <h1>"My swaps"</h1>
-      <p>"Your offers and counters. Those that need your answer come first."</p>
+      <p>"Your offers, counters and requests. Those that need your answer come first."</p>
     </hgroup>
   </header>
   <div class="with-aside">
     <div class="stack">
       <ul class="tiles">
+        for own in @asked if is_to_answer(own) key own.trade.id { <RequestTile own={own}/> }
         for offer in @most_urgent_first {
           <li><OfferCard offer={offer}><BoardButtons offer={offer}/></OfferCard></li>
         }
+        for own in @asked if not is_to_answer(own) key own.trade.id { <RequestTile own={own}/> }
       </ul>
       if @swaps.open.is_empty() {
         <p class="empty">"You have no offers or counters open."</p>
@@ -51,6 +58,37 @@ view SwapsScreen() at "/swaps" in Shell {
   </div>
 }
 
+fn is_to_answer(own: OwnTrade) -> Bool { own.request?.turn is some(:mine) }
+
+view RequestTile(own: OwnTrade) {
+  live label = if is_to_answer(own) { "Answer the request" } else { "See the request" }
+
+  request = own.request else return
+
+  <li>
+    <article class="card stack request">
+      <header class="row">
+        <strong>"Your trade with {own.partner}"</strong>
+        <RequestBadge own={own}/>
+      </header>
+      <RequestText own={own} request={request}/>
+      <div class="row">
+        <a
+          class="button"
+          class.attention={is_to_answer(own)}
+          href="/trades/{own.trade.id}"
+          aria-label="{@label}: {summary(own.trade)}"
+        >
+          {@label}
+        </a>
+      </div>
+    </article>
+  </li>
+}
+
+// Tells one trade from another, for those who can't see which row or card a link is on.
+fn summary(trade: Trade) -> Text { "{trade.poster}'s {trade.goods.describe(trade.amounts)}" }
+
 view HandoverRow(handover: Handover) {
   live is_done =
     Server.swaps.set_handed_over.pending_for(handover.id)?.is_ticked else handover.is_done
@@ -71,6 +109,13 @@ view HandoverRow(handover: Handover) {
       <span>{handover.errand}</span>
       <small>{reason(handover)}</small>
     </label>
+    <a
+      class="button small"
+      href="/trades/{handover.id}"
+      aria-label="Open the trade: {summary(handover.trade)}"
+    >
+      "Open"
+    </a>
   </li>
 }
 
