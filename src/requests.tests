@@ -194,9 +194,8 @@ test "two people correct a trade, and each reads the change from their own side"
     cy = joined("cy").open_tab("/trades/{id}")
     expect cy.count(css(".request")) == 0
     bo.click("Agree")
-    expect bo.is_visible(
-      "It would go from 30 bars of chocolate for 1 bag of coffee to 3 bars of chocolate for 1 bag of coffee. You give 1 bag of coffee, and get 3 bars of chocolate."
-    ) and bo.has_text(css("dialog"), "from 30 bars of chocolate for 1 bag of coffee to 3 bars")
+    exactly = "You'd give 1 bag of coffee, and get 3 bars of chocolate instead of 30."
+    expect bo.has_text(css("dialog"), exactly)
     bo.click("Cancel")
     expect changes(poster, id) == []
     bo.click("Agree")
@@ -213,9 +212,12 @@ test "one declines the other's correction, and they then call the trade off" wit
     (ann, bo) = (poster.open_tab("/trades/{id}"), taker.open_tab("/trades/{id}"))
     bo.click("Correct its amounts")
     bo.type("You get chocolate", "4")
+    bo.type("You give coffee", "2")
     bo.click("Ask to correct it")
     wait(2s)
-    expect ann.has_text(css(".asked"), "You give 4 bars of chocolate, and get 1 bag of coffee.")
+    expect ann.is_visible(
+      "You'd give 4 bars of chocolate instead of 30, and get 2 bags of coffee instead of 1."
+    )
     ann.click("Decline")
     wait(2s)
     expect ann.is_visible("You declined.") and bo.is_visible("ann declined.")

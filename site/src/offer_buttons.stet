@@ -2,7 +2,6 @@
 import widgets/dialog
 import widgets/toasts
 import ../../share/amounts { Amounts }
-import ../../share/good { Pair }
 import ../../src/offers { Offer }
 import ../../src/trades
 import ./offer_card { summary }
@@ -43,15 +42,11 @@ pub view AcceptButton(offer: Offer) {
   </button>
 }
 
-pub fn from_my_side(offer: Offer, amounts: Amounts) -> Text {
-  from_side(offer.goods, offer.is_mine, amounts)
-}
-
 // As in "You give 3 bars of chocolate, and get 1 bag of coffee."
-pub fn from_side(goods: Pair, is_poster: Bool, amounts: Amounts) -> Text {
-  offered = goods.offered.amount(amounts.offered)
-  wanted = goods.wanted.amount(amounts.wanted)
-  (give, get) = if is_poster { (offered, wanted) } else { (wanted, offered) }
+pub fn from_my_side(offer: Offer, amounts: Amounts) -> Text {
+  offered = offer.goods.offered.amount(amounts.offered)
+  wanted = offer.goods.wanted.amount(amounts.wanted)
+  (give, get) = if offer.is_mine { (offered, wanted) } else { (wanted, offered) }
   "You give {give}, and get {get}."
 }
 

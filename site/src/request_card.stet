@@ -3,8 +3,8 @@ import calls
 import widgets/dialog
 import widgets/relative_time { RelativeTime }
 import ../../share/amounts { Change, Note }
+import ../../share/good { Good }
 import ../../src/requests { OwnTrade, Request }
-import ./offer_buttons { from_side }
 import ./request_forms { CallOffForm, CorrectionForm }
 
 type Asking = nothing | correction | call_off
@@ -19,12 +19,12 @@ pub view RequestCard(own: OwnTrade) {
 
   <article class="card stack request" aria-label="Put it right">
     <header class="row">
-      <hgroup>
-        <h2>"Put it right"</h2>
-        <p>"Only you and {own.partner} see a request. Nothing changes until you both agree."</p>
-      </hgroup>
+      <h2>"Put it right"</h2>
       <RequestBadge own={own}/>
     </header>
+    <p class="muted">
+      "Only you and {own.partner} see a request. Nothing changes until you both agree."
+    </p>
     if own.request is some(request) {
       <RequestText own={own} request={request}/>
       <Answers own={own} request={request}/>
@@ -64,7 +64,7 @@ pub view RequestText(own: OwnTrade, request: Request) {
   live change = request.position.change
 
   <div class="asked">
-    <small class="muted">"{@who} · " <RelativeTime at={request.at} is_past={true}/></small>
+    <small class="muted"><RelativeTime at={request.at} is_past={true}/></small>
     <strong>
       "{@who} asked to {if @change is :call_off { "call it off" } else { "correct it" }}."
     </strong>
@@ -78,13 +78,23 @@ pub view RequestText(own: OwnTrade, request: Request) {
   </div>
 }
 
+// As in "You'd give 3 bars of chocolate instead of 30, and get 1 bag of coffee."
 fn what_changes(own: OwnTrade, change: Change) -> Text {
-  goods = own.trade.goods
-  standing = goods.describe(own.trade.amounts)
-  match change {
-    :correct(amounts) => "It would go from {standing} to {goods.describe(amounts)}. {from_side(goods, own.is_poster, amounts)}"
-    :call_off =>
-      "The trade of {standing} would no longer count, and neither of you would owe anything."
+  (goods, standing) = (own.trade.goods, own.trade.amounts)
+  :correct(amounts) = change
+    else return "The trade of {goods.describe(standing)} would no longer count, and anything handed over would go back."
+
+  offered = instead(goods.offered, amounts.offered, standing.offered)
+  wanted = instead(goods.wanted, amounts.wanted, standing.wanted)
+  (give, get) = if own.is_poster { (offered, wanted) } else { (wanted, offered) }
+  "You'd give {give}, and get {get}."
+}
+
+fn instead(good: Good, amount: Int, standing: Int) -> Text {
+  if amount == standing {
+    good.amount(amount)
+  } else {
+    "{good.amount(amount)} instead of {standing}"
   }
 }
 

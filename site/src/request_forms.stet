@@ -43,11 +43,11 @@ pub view CallOffForm(own: OwnTrade, on.send: Note, on.cancel) {
 
 view Ending(own: OwnTrade, hint: Str, label: Str, on.cancel) {
   <Field label="Note" name="note" placeholder="Optional"/>
+  <small class="muted">
+    if own.request is not none { "This replaces the request above. " }
+    {hint}
+  </small>
   <footer>
-    <small class="muted">
-      if own.request is not none { "This replaces the request above. " }
-      {hint}
-    </small>
     <button type="button" on.click={on.cancel()}>"Cancel"</button>
     <button class="primary">{label}</button>
   </footer>

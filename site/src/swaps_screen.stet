@@ -45,7 +45,7 @@ view SwapsScreen() at "/swaps" in Shell {
             if @handovers.is_empty() {
               "Your trades will be listed here."
             } else {
-              "Tick a trade once you've given your half."
+              "Tick each of these once you've done it."
             }
           </p>
         </hgroup>
