@@ -6,12 +6,16 @@ import ../share/amounts { Amounts }
 import ../share/good { Details }
 import ./account { joined, signed_in }
 import ./haggles { Position }
-import ./helpers { counter, pair_named, play_stocked, position, post, trade }
+import ./helpers {
+  amend, ask, correct_to, counter, pair_named, play_stocked, position, post, seen_request, trade,
+  trade_bars,
+}
 import ./main { play }
 import ./people { invited }
 import ./goods
 import ./offers
 import ./rates
+import ./requests
 import ./swaps
 import ./trades
 
@@ -89,7 +93,10 @@ test "nor does it show in an offer that had run out, which a counter ends for go
         outsiders: [cy, admin, anonymous()],
         () => bo.post_call(asking),
       )
-      for outsider in [cy, admin] { ask_for_rates(outsider) }
+      for outsider in [cy, admin] {
+        _ = outsider.post_call(Server.swaps.set_handed_over(id, Seen.of(1), true))
+        ask_for_rates(outsider)
+      }
     },
     except: ["POST /_calls/account/sign_in"],
   )
@@ -189,6 +196,80 @@ test "nobody else can tell that a handover is ticked off, even the trade's other
   })
 }
 
+test "nor does it show to them once the trade is corrected, and then called off" with scenarios {
+  set_time_limit(10m)
+  two_worlds.run(play_stocked, worlds => {
+    (ann, bo) = (joined("ann"), joined("bo"))
+    id = trade_bars(ann, bo, 3)
+    _ = worlds.secretly(
+      owner: ann,
+      outsiders: [bo],
+      () => ann.post_call(Server.swaps.set_handed_over(id, Seen.of(3), true)),
+    )
+
+    amend(ann, bo, id, correct_to(4, 2))
+    expect bo.send(Server.swaps.handovers()).map(it => it.errand) == ["Give ann 2 bags of coffee"]
+    amend(ann, bo, id, :call_off)
+    expect bo.send(Server.swaps.handovers()).is_empty() and bo.send(Server.swaps.to_do_count()) == 0
+    ask_for_rates(bo)
+  })
+}
+
+test "nobody else can tell that there's a request, or that it was declined, even an admin"
+    with scenarios {
+  set_time_limit(10m)
+  is_declined = each(false, true)
+  two_worlds.run(play_stocked, worlds => {
+    (ann, bo, cy, admin) = (joined("ann"), joined("bo"), joined("cy"), signed_in("admin"))
+    id = trade_bars(ann, bo, 30)
+    trade(cy, ann, 1, "coffee", 2, "tea")
+    _ = worlds.secretly(owner: ann, outsiders: [cy, admin, anonymous()], () => {
+      reply = ann.post_call(Server.requests.ask(id, correct_to(3), "Cold fingers"))
+      if not is_declined { return reply }
+      bo.post_call(Server.requests.decline(seen_request(bo, id)))
+    })
+
+    for outsider in [cy, admin] {
+      guess_at_request(outsider, id)
+      ask_for_rates(outsider)
+    }
+  })
+}
+
+test "a correction shows its amounts, and not who asked, how often or why" with scenarios {
+  set_time_limit(10m)
+  two_worlds.run(play_stocked, worlds => {
+    (ann, bo, cy, admin) = (joined("ann"), joined("bo"), joined("cy"), signed_in("admin"))
+    id = trade_bars(ann, bo, 30)
+    _ = worlds.secretly_either(
+      owner: ann,
+      outsiders: [cy, admin, anonymous()],
+      () => ann.post_call(Server.requests.ask(id, correct_to(3), "Cold fingers")),
+      () => {
+        ask(ann, id, :call_off)
+        bo.post_call(Server.requests.ask(id, correct_to(3), "Let's keep it"))
+      },
+    )
+
+    // Whichever of them didn't ask agrees, at the same moment in both worlds, since that's public.
+    request = ann.send(Server.requests.on_trade(id))?.request else never
+    (if request.is_mine { bo } else { ann }).send(Server.requests.agree(Seen.of(request.position)))
+    expect cy.send(Server.trades.of_offer(id))?.amounts.offered == 3
+    for outsider in [cy, admin] {
+      guess_at_request(outsider, id)
+      ask_for_rates(outsider)
+    }
+  })
+}
+
+fn guess_at_request(outsider: TestClient, trade_id: Str) {
+  guess = Seen.of(requests.Position { trade_id, number: 1, change: correct_to(3) })
+  _ = outsider.post_call(Server.requests.agree(guess))
+  _ = outsider.post_call(Server.requests.decline(guess))
+  _ = outsider.post_call(Server.requests.take_back(guess))
+  _ = outsider.post_call(Server.requests.ask(trade_id, :call_off, ""))
+}
+
 const seven_for_two = Amounts { offered: 7, wanted: 2 }
 
 // A move has several parts that have to agree, so two_worlds wouldn't hit on these by itself.
@@ -227,6 +308,13 @@ fn set_up_users(name: Str) -> Customer {
   (open, settled) = (post(user, 3, "chocolate", 1, "coffee"), post(user, 2, "tea", 1, "honey"))
   for id in [open, copy settled] { counter(clerk, id, 4, 1) }
   user.send(Server.haggles.accept(position(user, settled)))
+  ask(user, settled, :call_off)
+  user.send(Server.requests.take_back(seen_request(user, settled)))
+  ask(clerk, settled, :call_off)
+  user.send(Server.requests.decline(seen_request(user, settled)))
+  ask(clerk, settled, correct_to(5))
+  user.send(Server.requests.agree(seen_request(user, settled)))
+  ask(clerk, settled, correct_to(6))
   Customer {
     people: [user],
     staff: [copy admin, copy clerk],  // They may see every user's data.

@@ -10,6 +10,7 @@ import ./helpers {
 }
 import ./main { play }
 import ./offers
+import ./requests
 import ./trades
 
 with scenarios
@@ -352,6 +353,22 @@ fn rate_and_line(viewer: TestClient, from: Str, to: Str) -> Text {
   told = story_of(viewer, from, to)
   going = told.quote else return "none"
   "{going.fetches()}, {going.basis.label()}: {told.points.map(it => it.rate.figure()).join(" ")}"
+}
+
+test "a request moves no rate, and once it's agreed no chart has a trace of the mistake" {
+  play_stocked(() => {
+    (ann, bo, cy) = (joined("ann"), joined("bo"), joined("cy"))
+    id = trade_bars(ann, bo, 30)
+    trade(cy, joined("di"), 1, "coffee", 2, "tea")
+    helpers.ask(ann, id, correct_to(3))
+    expect rate_and_line(cy, "coffee", "chocolate") == "30 bars, Only trade so far: 30"
+    expect rate_and_line(cy, "tea", "chocolate") == "≈ 15 bars, Estimate through coffee: 15"
+
+    bo.send(Server.requests.agree(helpers.seen_request(bo, id)))
+    expect rate_and_line(cy, "coffee", "chocolate") == "3 bars, Only trade so far: 3"
+    expect rate_and_line(cy, "tea", "chocolate") == "≈ 1.5 bars, Estimate through coffee: 1.5"
+    expect story_of(cy, "coffee", "chocolate").points.map(it => it.traded?.get) == [3]
+  })
 }
 
 test "a rate and its whole line follow each call-off and correction" {
