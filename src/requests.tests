@@ -4,6 +4,8 @@ import server/scenarios { TestClient, kill, start, wait }
 import ./account { joined, signed_in }
 import ./goods
 import ./helpers { amend, correct_to, play_stocked, seen_request, trade_bars }
+import ./rates
+import ./swaps
 import ./people { invited }
 
 with scenarios
@@ -166,6 +168,117 @@ test "calling off is final, and the trade's record outlasts a restart" {
     expect kept.amendments.map(it => (it.at - made.at).ms() / (24h).ms()) == [1, 2]
     for change in [correct_to(4), :call_off] {
       expect helpers.ask(ann, id, change) fails e and e.message.contains("which is final")
+    }
+  })
+}
+
+// ## Against a plain model
+
+type Who = ann | bo
+type Few = Int where 1 <= it <= 3
+
+// An `:amend` is a request that the other person agrees to at once.
+type Event = ask(Few, Few) | ask_off | amend(Few, Few) | agree | decline | take_back | tick | untick
+type Events = List<(Who, Event)> where it.size <= 14
+
+// Each pair is Ann's and then Bo's. `given` has what each had given in all, after each tick.
+data Model {
+  owed: [Int; 2] = [2, 1],
+  given: [List<Int>; 2] = [[0], [0]],
+  asked: (Who, Change)? = none,
+  agreed: List<Change> = [],
+}
+
+fn Model.ask(edit self, who: Who, change: Change) {
+  is_same = change is :correct(to) and [to.offered, to.wanted] == @owed
+  if not is_same and not @agreed.has(:call_off) { @asked = (who, change) }
+}
+
+fn Model.agree(edit self, who: Who) {
+  (asker, change) = copy (@asked else return)
+  if asker == who { return }
+  @owed = if change is :correct(to) { [to.offered, to.wanted] } else { [0, 0] }
+  @agreed.push(change)
+  @asked = none
+}
+
+// How much more they have to give.
+fn Model.short(self, who: Who) -> Int { @owed[Int(who)] - (@given[Int(who)].last() else never) }
+
+// The start of their reminder, if it isn't done.
+fn Model.reminder(self, who: Who) -> Text? {
+  (short, partner) = (@short(who), if who is :ann { "bo" } else { "ann" })
+  if short == 0 { return none }
+  if short < 0 { return "Get {-short} ba" }
+  "Give {partner} {short} {if short == @owed[Int(who)] { "ba" } else { "more ba" }}"
+}
+
+fn answer(by: TestClient, id: Str, event: Event) {
+  request = by.send(Server.requests.on_trade(id))?.request else return
+  seen = Seen.of(request.position)
+  _ = by.post_call(match event {
+    :agree => Server.requests.agree(seen)
+    :decline => Server.requests.decline(seen)
+    else => Server.requests.take_back(seen)
+  })
+}
+
+test "the record, the rate, the reminders and the badge match a model" (events: Events) {
+  set_time_limit(3m)
+  play_stocked(() => {
+    people = [joined("ann"), joined("bo")]
+    id = trade_bars(people[0], people[1], 2)
+    pair = helpers.pair_named(people[0], "chocolate", "coffee")
+    var model = Model {}
+    for (who, event) in events {
+      (by, other) = (people[Int(who)], Who.all[1 - Int(who)])
+      match event {
+        :ask(bars, bags) | :amend(bars, bags) => {
+          _ = by.post_call(Server.requests.ask(id, correct_to(bars, bags), ""))
+          model.ask(who, correct_to(bars, bags))
+          if event is :amend(_, _) {
+            answer(people[Int(other)], id, :agree)
+            model.agree(other)
+          }
+        }
+        :ask_off => {
+          _ = by.post_call(Server.requests.ask(id, :call_off, ""))
+          model.ask(who, :call_off)
+        }
+        :agree => {
+          answer(by, id, event)
+          model.agree(who)
+        }
+        :decline | :take_back => {
+          answer(by, id, event)
+          if model.asked?.0 == (if event is :decline { other } else { who }) { model.asked = none }
+        }
+        :tick | :untick => {
+          (owed, is_done) = (model.owed[Int(who)], model.short(who) == 0)
+          by.send(Server.swaps.set_handed_over(id, Seen.of(owed), event is :tick))
+          edit given = model.given[Int(who)]
+          if event is :tick and not is_done { given.push(owed) }
+          if event is :untick and is_done and given.size > 1 { _ = given.pop() }
+        }
+      }
+
+      expect changes(by, id) == model.agreed
+      ratio = by.send(Server.rates.between(pair.offered.id, pair.wanted.id))?.ratio
+      expect [ratio?.give else 0, ratio?.get else 0] == model.owed
+      for person in Who.all {
+        (viewer, due) = (people[Int(person)], model.reminder(person))
+        listed = viewer.send(Server.swaps.handovers())
+        if due is some(words) {
+          expect listed is [it] and it.errand.starts_with(words) and not it.is_done
+        } else {
+          has_ticked = model.given[Int(person)].size > 1
+          expect listed.map(it => it.is_done) == (if has_ticked { [true] } else { [] })
+        }
+
+        is_asked = model.asked is some((asker, _)) and asker != person
+        expect viewer.send(Server.swaps.to_do_count())
+          == [is_asked, due is not none].count(it => it)
+      }
     }
   })
 }

@@ -1,8 +1,9 @@
 #!/usr/bin/env python3
 """Plays a very busy winter through the built server, with several people trading at once.
 
-After a restart, it compares every rate with one that's worked out here from the ledger. Then
-someone floods the board, and it checks that disabling them clears that up.
+They correct some trades and call some off. After a restart, it compares every rate with one that's
+worked out here from the ledger. Then someone floods the board, and it checks that disabling them
+clears that up.
 """
 import http.client
 import json
@@ -78,7 +79,10 @@ def invited(admin, name):
 
 
 def trade(crew, goods, seed):
-    """Posts an offer, and has two people accept it. Some goods are far more popular than others."""
+    """Posts an offer, and has two people accept it. Some goods are far more popular than others.
+
+    Returns the trade's id, and the amounts that it ends up at, or None if it's called off.
+    """
     rng = random.Random(seed)
     poster, *takers = rng.sample(crew, 3)
     offered, wanted = rng.sample(goods[: rng.choice([4, 10, GOODS])], 2)
@@ -86,13 +90,45 @@ def trade(crew, goods, seed):
     pair = {"offered": offered, "wanted": wanted}
     offer = poster.call("offers/post", seen=pair, amounts=amounts, note="", term="day")
     with ThreadPoolExecutor(2) as pool:
-        statuses = pool.map(lambda taker: taker.send("trades/accept_offer", id=offer)[0], takers)
+        statuses = list(pool.map(lambda taker: taker.send("trades/accept_offer", id=offer)[0], takers))
     assert sorted(statuses) == [200, 400]
+    while amounts and rng.random() < 0.2:
+        asker, other = rng.sample([poster, takers[statuses.index(200)]], 2)
+        amounts = rng.choice([None, {"offered": amounts["offered"] % 999 + 1, "wanted": rng.randint(1, 999)}])
+        amend(asker, other, offer, {"correct": amounts} if amounts else "call_off")
+    return offer, amounts
+
+
+def amend(asker, other, trade_id, change):
+    """The other person agrees twice at once."""
+    asker.call("requests/ask", trade_id=trade_id, change=change, note="🍫" * 200)
+    seen = other.call("requests/on_trade", trade_id=trade_id)["request"]["position"]
+    with ThreadPoolExecutor(2) as pool:
+        statuses = pool.map(lambda _: other.send("requests/agree", seen=seen)[0], range(2))
+    assert sorted(statuses) == [200, 400]
+
+
+def check_log(asker):
+    """As with a haggle, the log doesn't say which trade a request is about."""
+    trade_id = next(it["id"] for it in asker.call("swaps/handovers"))
+    start_at = os.path.getsize("server.log")
+    asker.call("requests/ask", trade_id=trade_id, change="call_off", note="a secret")
+    asker.call("requests/take_back", seen=asker.call("requests/on_trade", trade_id=trade_id)["request"]["position"])
+
+    def logged():
+        with open("server.log") as log:
+            log.seek(start_at)
+            text = log.read()
+        return "requests/take_back" in text and text
+
+    assert not re.search(f"{trade_id}|a secret", wait_for(logged))
 
 
 def direct_rates(ledger):
     ratios = {}
     for made in reversed(ledger):
+        if made["is_called_off"]:
+            continue
         a, b = made["goods"]["offered"]["id"], made["goods"]["wanted"]["id"]
         ratio = Fraction(made["amounts"]["wanted"], made["amounts"]["offered"])
         ratios.setdefault((a, b), []).append(ratio)
@@ -100,9 +136,10 @@ def direct_rates(ledger):
     return {pair: sorted(seen[-5:])[2] if len(seen) >= 5 else seen[-1] for pair, seen in ratios.items()}
 
 
-def check_rates(reader, goods):
+def check_rates(reader, goods, latest):
     ledger = reader.call("trades/ledger")
     assert [made["number"] for made in ledger] == list(range(TRADES, 0, -1))
+    assert {made["id"]: None if made["is_called_off"] else made["amounts"] for made in ledger} == latest
     direct = direct_rates(ledger)
     for good in goods:
         lines = reader.call("rates/sheet", id=good["id"])["lines"]
@@ -119,7 +156,8 @@ def check_rates(reader, goods):
 
 def report_times(reader, goods):
     pair = {"from_id": goods[0]["id"], "to_id": goods[-1]["id"]}
-    for route in ["offers/board", "swaps/mine", "swaps/to_do_count", "trades/ledger", "rates/sheet", "rates/story"]:
+    own = ["swaps/mine", "swaps/handovers", "swaps/to_do_count", "requests/mine"]
+    for route in ["offers/board", *own, "trades/ledger", "rates/sheet", "rates/story"]:
         began = time.monotonic()
         reader.call(route, **(pair if route == "rates/story" else {}))
         print(f"{route}: {1000 * (time.monotonic() - began):.0f} ms")
@@ -160,13 +198,14 @@ if __name__ == "__main__":
             admin.call("goods/add", details={"name": f"treat {n}", "unit": "tin", "units": "tins", "picture": "can"})
         goods = admin.call("goods/list")
         with ThreadPoolExecutor(8) as pool:
-            list(pool.map(lambda seed: trade(crew, goods, seed), range(TRADES)))
+            latest = dict(pool.map(lambda seed: trade(crew, goods, seed), range(TRADES)))
 
         server.kill()
         server.wait()
         server = start()
         wait_for(is_up)
-        check_rates(crew[0], goods)
+        check_rates(crew[0], goods, latest)
+        check_log(crew[0])
         report_times(crew[0], goods)
         check_flood(admin, crew[0], goods)
     finally:
