@@ -5,7 +5,8 @@ import server/private_rows
 import ../share/amounts { Amounts }
 import ../share/good { Good }
 import ./haggles { Position }
-import ./rows { Haggle, Move, Offer, Trade }
+import ./requests
+import ./rows { Haggle, Move, Offer, Request, Trade }
 import ./state { State }
 
 // What a person sees of a good is what's saved under this id.
@@ -113,4 +114,40 @@ pub spec fn awaits_answer(db: State, user_id: Str, at: Position, now: Moment) ->
 pub spec fn as_it_stands(db: State, id: Str, first: Trade) -> Trade? {
   latest = db.amendments.row(id)?.last() else return first
   if latest.change is :correct(amounts) { Trade { ..first, amounts } } else { none }
+}
+
+pub spec fn is_in_trade(db: State, user_id: Str, id: Str) -> Bool {
+  db.trades.row(id) is some(trade) and (user_id == trade.poster_id or user_id == trade.taker_id)
+}
+
+// The trade hasn't been called off, and neither of its people has left.
+pub spec fn may_change(db: State, crew: Members, id: Str) -> Bool {
+  db.trades.row(id) is some(trade)
+    and as_it_stands(db, id, trade) is not none
+    and is_here(crew, trade.poster_id)
+    and is_here(crew, trade.taker_id)
+}
+
+pub spec fn latest_request(db: State, id: Str) -> Request? {
+  (trade, stored) = (try db.trades.row(id), try db.requests.row(id))
+  try stored.read(private_rows.read_as(trade.taker_id))
+}
+
+// The trade's latest request, if the user is in that trade and it's the one that they saw.
+pub spec fn seen_request(db: State, user_id: Str, at: requests.Position) -> Request? {
+  asked = try latest_request(db, at.trade_id)
+  is_same = (asked.number, asked.change) == (at.number, at.change)
+  if is_same and is_in_trade(db, user_id, at.trade_id) { asked } else { none }
+}
+
+// That request still stands, and it's the other person's.
+pub spec fn may_answer(db: State, user_id: Str, at: requests.Position) -> Bool {
+  seen_request(db, user_id, at) is some(asked)
+    and asked.fate is :standing
+    and asked.by_id != user_id
+    and is_in_trade(db, asked.by_id, at.trade_id)
+}
+
+pub spec fn only_requests_differ(before: State, after: State) -> Bool {
+  identical(after, State { ..before, requests: after.requests })
 }

@@ -6,7 +6,8 @@ import ./access
 import ./haggles
 import ./offers
 import ./rates
-import ./rows { Haggle, Handover }
+import ./requests
+import ./rows { Haggle, Handover, Request }
 import ./state { State }
 import ./swaps
 import ./trades
@@ -14,12 +15,15 @@ import ./trades
 // Someone's handover is given any ticks at all, or none.
 pub data Tick { by_id: Text, offer_id: Text, saved: Handover? }
 
-// A `:haggle` begins one, or gives it any moves at all.
-pub type Secret = tick(Tick) | haggle(offer_id: Text, taker_id: Text, moves: Haggle)
+// A `:haggle` begins one, or gives it any moves at all. A `:request` does the like for a trade.
+pub type Secret =
+  | tick(Tick)
+  | haggle(offer_id: Text, taker_id: Text, moves: Haggle)
+  | request(trade_id: Text, saved: Private<Request>)
 
 type Verdict = ProofOnly<Bool>
 
-// ## Queries that give away no tick, and no haggle
+// ## Queries that give away no tick, request or haggle
 
 pub fn ledger(edit db: State, user: User, secret: Secret) -> Verdict fails nothing {
   claim result
@@ -62,7 +66,22 @@ pub fn handovers(edit db: State, user: User, secret: Secret) -> Verdict fails no
   verdict
 }
 
-// ## Queries that give away no tick, and no haggle over the offer that they're asked about
+pub fn request(edit db: State, user: User, id: Text, secret: Secret) -> Verdict fails nothing {
+  claim result
+
+  hides(edit db, user, secret, state => requests.on_trade(user, state, id))
+}
+
+pub fn my_requests(edit db: State, user: User, secret: Secret) -> Verdict fails nothing {
+  claim result
+
+  own = requests.own_requests(db, user)
+  verdict = hides(edit db, user, secret, state => requests.mine(user, state))
+  prove identical(own, requests.own_requests(db, user))
+  verdict
+}
+
+// ## Queries that give away no tick or request, and no haggle over the offer they're asked about
 // For an offer's poster they walk the table of haggles, and a proof can't follow that once a haggle
 // over some other offer has changed. access.tests compares those replies.
 
@@ -90,26 +109,31 @@ pub fn haggles_on(edit db: State, user: User, now: Now, id: Text, secret: Secret
   verdict
 }
 
-// ## Queries that give away no tick
+// ## Queries that give away no tick or request
 // These walk the table of haggles too.
 
-pub fn board(edit db: State, user: User, now: Now, tick: Tick) -> Verdict fails nothing {
+pub fn board(edit db: State, user: User, now: Now, secret: Secret) -> Verdict fails nothing {
   claim result
 
-  hides(edit db, user, :tick(tick), state => offers.board(user, state, now))
+  if secret is :haggle(_, _, _) { return proof_only(true) }
+  hides(edit db, user, secret, state => offers.board(user, state, now))
 }
 
-pub fn my_swaps(edit db: State, user: User, now: Now, tick: Tick) -> Verdict fails nothing {
+pub fn my_swaps(edit db: State, user: User, now: Now, secret: Secret) -> Verdict fails nothing {
   claim result
 
-  hides(edit db, user, :tick(tick), state => swaps.mine(user, state, now))
+  if secret is :haggle(_, _, _) { return proof_only(true) }
+  hides(edit db, user, secret, state => swaps.mine(user, state, now))
 }
 
-pub fn to_do_count(edit db: State, user: User, now: Now, tick: Tick) -> Verdict fails nothing {
+pub fn to_do_count(edit db: State, user: User, now: Now, secret: Secret) -> Verdict fails nothing {
   claim result
 
+  if secret is :haggle(_, _, _) { return proof_only(true) }
   ticks = access.own_ticks(db, user)
-  verdict = hides(edit db, user, :tick(tick), state => swaps.to_do_count(user, state, now))
+  own = requests.own_requests(db, user)
+  verdict = hides(edit db, user, secret, state => swaps.to_do_count(user, state, now))
+  prove identical(own, requests.own_requests(db, user))
   prove identical(ticks, access.own_ticks(db, user))
   verdict
 }
@@ -141,6 +165,11 @@ inline fn hides<T: Owned, E: Owned>(
       }
 
       db.haggles.put((offer_id, taker_id), Private(taker_id, moves))
+    }
+    :request(trade_id, saved) => {
+      made = db.trades.get(trade_id)
+      if made?.poster_id == user.id or made?.taker_id == user.id { return proof_only(true) }
+      db.requests.put(trade_id, saved)
     }
   }
 

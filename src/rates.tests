@@ -11,6 +11,7 @@ import ./helpers {
 import ./main { play }
 import ./offers
 import ./requests
+import ./swaps
 import ./trades
 
 with scenarios
@@ -360,7 +361,9 @@ test "a request moves no rate, and once it's agreed no chart has a trace of the 
     (ann, bo, cy) = (joined("ann"), joined("bo"), joined("cy"))
     id = trade_bars(ann, bo, 30)
     trade(cy, joined("di"), 1, "coffee", 2, "tea")
+    expect bo.send(Server.swaps.to_do_count()) == 1
     helpers.ask(ann, id, correct_to(3))
+    expect bo.send(Server.swaps.to_do_count()) == 2
     expect rate_and_line(cy, "coffee", "chocolate") == "30 bars, Only trade so far: 30"
     expect rate_and_line(cy, "tea", "chocolate") == "≈ 15 bars, Estimate through coffee: 15"
 

@@ -7,6 +7,7 @@ import server/private_rows { Private }
 import ../share/amounts { Amounts, Change, Note }
 import ./access
 import ./account
+import ./dealing
 import ./rows
 import ./state { State }
 import ./trades { Trade }
@@ -59,6 +60,30 @@ fn shown(db: State, user: User, trade_id: Str, saved: rows.Trade, request: Reque
 
 // Returns none to anyone but the trade's two people.
 export query on_trade(user: User, db: State, trade_id: Text) -> OwnTrade? {
+  claim if succeeds {
+    (result is not none) == dealing.is_in_trade(db, user.id, trade_id)
+  }
+
+  claim if succeeds and result is some(own) {
+    own.trade.id == trade_id
+      and own.trade.is_faithful(db)
+      and own.is_poster == (db.trades.row(trade_id)?.poster_id == user.id)
+  }
+
+  // They're sent the position that an answer needs, and told if it's their turn.
+  claim if succeeds and result?.request is some(request) {
+    request.position.trade_id == trade_id
+      and dealing.seen_request(db, user.id, request.position) is not none
+  }
+
+  claim if succeeds and result is some(own) {
+    (own.request?.turn is some(:mine))
+      == (dealing.latest_request(db, trade_id) is some(asked)
+        and asked.fate is :standing
+        and asked.by_id != user.id
+        and db.leavers.row(asked.by_id) is none)
+  }
+
   saved = db.trades.get(trade_id) else fail calls.not_found("There's no such trade.")
   if not access.is_in_trade(user, saved) { return none }
   shown(db, user, trade_id, saved, current(db, user, trade_id))
@@ -95,27 +120,41 @@ export mutation ask(
   change: Change,
   note: Note,
 ) {
+  claim succeeds
+    == (dealing.is_in_trade(old db, user.id, trade_id)
+      and dealing.may_change(old db, tx.members, trade_id)
+      and (old db).trades.row(trade_id) is some(first)
+      and dealing.as_it_stands(old db, trade_id, first) is some(latest)
+      and change != :correct(latest.amounts))
+
+  // What the asker is held to is what they asked for.
+  claim if succeeds {
+    dealing.latest_request(db, trade_id) is some(saved)
+      and (saved.by_id, saved.change, saved.note) == (user.id, change, note)
+      and saved.fate is :standing
+  }
+
+  claim dealing.only_requests_differ(old db, db)
+
   trade = access.own_trade(db, user, trade_id)
-  standing = amounts_to_change(db, trade_id, trade)
+  standing = amounts_to_change(db, tx, trade_id, trade)
   if change == :correct(standing) {
     fail calls.invalid("Those are the amounts that stand already.")
   }
 
-  check_both_here(tx, trade)
   number = (access.request(db, user, trade_id)?.number else 0) + 1
   asked = rows.Request { number, by_id: user.id, change, note, at: tx.now, fate: :standing }
   db.requests.put(trade_id, Private(trade.taker_id, asked))
 }
 
-fn amounts_to_change(db: State, trade_id: Str, trade: rows.Trade) -> Amounts {
-  trades.standing_amounts(db, trade_id, trade)
-    else fail calls.invalid("That trade has been called off, which is final.")
-}
-
-fn check_both_here(tx: Tx, trade: rows.Trade) {
+// Returns the amounts that stand, if the trade can be changed just now.
+fn amounts_to_change(db: State, tx: Tx, trade_id: Str, trade: rows.Trade) -> Amounts {
   if trades.has_left(tx, trade.poster_id) or trades.has_left(tx, trade.taker_id) {
     fail calls.invalid("They've left the crew, so this trade can't be changed.")
   }
+
+  trades.standing_amounts(db, trade_id, trade)
+    else fail calls.invalid("That trade has been called off, which is final.")
 }
 
 // Returns the trade and its request, if the user is in it and that's the request that they saw.
@@ -135,27 +174,56 @@ fn up_to_date(db: State, user: User, seen: Seen<Position>) -> (rows.Trade, rows.
 // The same, for a request that's waiting for this user.
 fn to_answer(db: State, user: User, seen: Seen<Position>) -> (rows.Trade, rows.Request) {
   (trade, asked) = up_to_date(db, user, seen)
-  if access.is_asker(user, asked) { fail calls.forbidden("You can't answer your own request.") }
+  if asked.by_id != access.traded_with(user, trade) {
+    fail calls.forbidden("You can't answer your own request.")
+  }
+
   if asked.fate is :declined { fail calls.invalid("You've already declined that request.") }
   (trade, asked)
 }
 
 // This also dismisses a request that has been declined.
 export mutation take_back(user: User, edit db: State, seen: Seen<Position>) {
+  claim succeeds
+    == (dealing.seen_request(old db, user.id, seen.value) is some(own)
+      and own.by_id == user.id
+      and own.fate is :standing | :declined)
+  claim if succeeds {
+    dealing.latest_request(db, seen.value.trade_id)?.fate is some(:taken_back)
+  }
+
+  claim dealing.only_requests_differ(old db, db)
+
   (trade, asked) = up_to_date(db, user, seen)
   if not access.is_asker(user, asked) { fail calls.forbidden("That isn't your request.") }
   end(edit db, seen.value.trade_id, trade, asked, :taken_back)
 }
 
 export mutation decline(user: User, edit db: State, seen: Seen<Position>) {
+  claim succeeds == dealing.may_answer(old db, user.id, seen.value)
+  claim if succeeds {
+    dealing.latest_request(db, seen.value.trade_id)?.fate is some(:declined)
+  }
+
+  claim dealing.only_requests_differ(old db, db)
+
   (trade, asked) = to_answer(db, user, seen)
   end(edit db, seen.value.trade_id, trade, asked, :declined)
 }
 
 export mutation agree(user: User, edit db: State, edit tx: Tx, seen: Seen<Position>) {
+  spec at = seen.value
+  claim succeeds
+    == (dealing.may_answer(old db, user.id, at)
+      and dealing.may_change(old db, tx.members, at.trade_id))
+
+  // Nobody is held to a change that they weren't shown, and no other trade changes.
+  claim if succeeds { db.amendments.row(at.trade_id)?.last()?.change == at.change }
+  claim db.amendments.differs_only_at(old db.amendments, at.trade_id)
+
   trade_id = seen.value.trade_id
   (trade, asked) = to_answer(db, user, seen)
-  check_both_here(tx, trade)
+  _ = amounts_to_change(db, tx, trade_id, trade)
   earlier = db.amendments.get(trade_id) else []
   db.amendments.put(trade_id, earlier + [rows.Amendment { change: asked.change, at: tx.now }])
   end(edit db, trade_id, trade, asked, :agreed)

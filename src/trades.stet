@@ -27,14 +27,19 @@ pub data Trade {
   is_called_off: Bool,
 }
 
-// It has the people, goods and amounts that were agreed.
-spec fn Trade.is_faithful(self, db: State) -> Bool {
+// It has the people, goods and amounts that were first agreed, each change since, and what it now
+// counts at.
+pub spec fn Trade.is_faithful(self, db: State) -> Bool {
   db.trades.row(@id) is some(saved)
     and @poster == (db.names.row(saved.poster_id) else "")
     and @taker == (db.names.row(saved.taker_id) else "")
     and dealing.is_saved_as(db, @goods.offered, saved.offered_id)
     and dealing.is_saved_as(db, @goods.wanted, saved.wanted_id)
     and (@first_amounts, @at) == (saved.amounts, saved.at)
+    and @amendments.map(it => (it.change, it.at))
+      == (db.amendments.row(@id) else []).map(it => (it.change, it.at))
+    and dealing.as_it_stands(db, @id, saved)?.amounts
+      == (if @is_called_off { none } else { some(@amounts) })
 }
 
 pub fn shown(db: State, id: Str, saved: rows.Trade) -> Trade {

@@ -3,6 +3,7 @@
 import calls { CallError }
 import site
 import ../../src/haggles
+import ../../src/requests
 import ../../src/trades
 import ./layout { Layout }
 import ./account_screen
@@ -14,6 +15,7 @@ import ./offer_screen
 import ./pair_screen
 import ./people_screen
 import ./rates_screen
+import ./request_card { confirm_change }
 import ./reset_screens
 import ./sign_in { SignInForm }
 import ./swaps_screen
@@ -26,6 +28,11 @@ claim before Server.haggles.accept(seen) {
 
 claim before Server.trades.accept_offer(id) {
   any confirm_trade(offer, amounts, _) returned true { offer.id == id and offer.amounts == amounts }
+}
+
+// Nor does it agree to a change to a trade without asking about that very change.
+claim before Server.requests.agree(seen) {
+  any confirm_change(_, change) returned true { seen.value.change == change }
 }
 
 const config = site.Config {}

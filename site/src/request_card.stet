@@ -127,6 +127,13 @@ view Answers(own: OwnTrade, request: Request) {
 }
 
 pub fn confirm_change(own: OwnTrade, change: Change) -> Bool {
+  // The claim in app.stet takes true to mean that the person said yes to this change.
+  claim if succeeds and result {
+    any dialog.confirm(_, question, _, _, _) returned true {
+      question.starts_with(what_changes(own, change))
+    }
+  }
+
   detail = what_changes(own, change)
   if change is :call_off {
     await dialog.confirm(
