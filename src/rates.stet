@@ -120,6 +120,7 @@ export query sheet(_user: User, db: State, id: Text?) -> Sheet? {
     trend: current.trend(good.id, other.id, trend_length),
   })
 
+  prove every line in lines { is_going(line.quote, db, good.id, line.other.id) }
   prove every other_id: Text {
     if db.goods.row(other_id)?.is_retired == false and other_id != good.id {
       lines.any(line => line.other.id == other_id and not line.other.is_retired)
