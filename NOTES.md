@@ -1,14 +1,14 @@
 # Notes
 
 ## Open questions
-None.
+- May an offer be edited once one of its goods is retired? The ticket doesn't say. For now the edit is refused and the offer stands, since retiring a good stops new offers of it, and edits could keep one on the board for ever.
 
 ## Rules that always hold
 
 ### Who may see and do what
 These are about the app, and not about whoever can read the server's disk or log.
 - **A visitor** can sign in or reset their password, and sees nothing else.
-- **A crew member** is someone whom a steward has invited. They see the goods, every offer, every trade, and the rates and their charts. They post offers and withdraw their own, and accept or counter other people's.
+- **A crew member** is someone whom a steward has invited. They see the goods, every offer, every trade, and the rates and their charts. They post offers, edit and withdraw their own, and accept or counter other people's.
 - **A steward** is a crew member who also keeps the list of goods, invites and disables crew, and can take any offer down.
 - **An admin** is a steward who also gives out roles.
 - A haggle is seen only by the two people in it. Not even an admin sees it. The amounts that it ends on are public if they become a trade.
@@ -24,7 +24,9 @@ These are about the app, and not about whoever can read the server's disk or log
 - Nobody offers, counters or accepts in someone else's name.
 - Nobody is held to amounts that they've taken back or replaced, or to an offer that has been withdrawn, or has run out by the station's clock.
 - An offer is over for good once, at or after its closing time, anyone posts, counters or trades, or its poster is disabled. It then never trades, whatever the clock does. Its counters end with it, and it shows everywhere as having run out.
-- An offer's terms never change once it's posted. It can only run out, or be withdrawn while it's open.
+- An offer's terms never change once it's posted. It can only run out, or be withdrawn or edited while it's open. An edit ends that version for good, with its counters, and posts a new one for the same goods.
+- Only its poster edits an offer, and only while it's open. Stewards and admins can't edit someone else's.
+- An edit never leaves an offer on the board twice, and one that's refused changes nothing.
 - A move in a haggle is never changed or removed.
 - A trade is only corrected or called off when both of its people have agreed to that same change. One of them asked for it, and the other agreed while that request stood. Stewards and admins have no say.
 - Nobody asks for a change or agrees to one while either of the trade's people is disabled.
@@ -44,10 +46,15 @@ These are about the app, and not about whoever can read the server's disk or log
 - Only a steward changes the list of goods.
 - No good is given a name that another has.
 - Once a good has been in an offer, even one that was withdrawn, its name and its unit never change, so an old trade always means what it meant.
-- A good is never removed. It can be retired, which stops new offers of it but doesn't free its name.
+- A good is never removed. It can be retired, which stops new offers of it, and edits of those that are open, but doesn't free its name.
 
 ## Other rules
 - An offer is open for 1 day, 3 days, 1 week or 4 weeks, as its poster chooses. It's taken whole or not at all.
+- An edit can change an offer's amounts and note, or neither. Its term is chosen afresh and runs from the edit, and it goes first on the board. The form warns of any counters that stand, whoever made them, and stays open if the offer ends meanwhile.
+- Accepting, countering, withdrawing, taking down or editing a version that has been edited since is refused, and never applies to the new one.
+- An earlier version keeps its screen, with its terms and haggles. That says "Edited", and links straight to the latest version.
+- My swaps has an offer once, however often it's been edited. For someone who only countered earlier versions, even if they walked away, it has the latest one, marked as edited, for as long as that's open. If it then ends with no trade for them, the version that they last countered is listed as "Edited".
+- An offer whose trade was called off says "Called off", on its card and in My swaps. One whose trade was corrected says "Traded".
 - A fast clock can end offers early, for good. One that's posted after the clock is put right gets its full term.
 - The app doesn't know what anyone owns, so it doesn't check that they have what they offer.
 - A trade counts when it's agreed. Ticking off a handover is a private reminder, and moves no rate.
@@ -78,5 +85,5 @@ These are about the app, and not about whoever can read the server's disk or log
 - A trade at more than twice the highest going rate in the span shown, direct or estimated, doesn't set a chart's scale. If it's then off the scale, it's a triangle at the top edge, on its date, with its figure beside it, or under it if other triangles are near. The rate's line always fits.
 - Amounts are called "about even" if neither side gets over a tenth more than the going rate.
 - The board's top strip, and the Rates screen at first, are for the most traded good that isn't retired.
-- In the strip and on the Rates screen, a rate that's under 1 is also given the other way round. An estimate has its "≈" on both. On a narrow screen the strip's rates go two abreast, so that they all fit.
+- In the strip and on the Rates screen, a rate that's under 1 is also given the other way round. An estimate has its "≈" on both. The strip has up to four rates, which go two abreast on a narrow screen. A phone, which is anything under 768 pixels wide, shows only the first two.
 - The server's log records who did what. It has the time and the account for each counter or walking away, and for each request or answer to one, though not the offer or trade, the amounts or the note. For each tick or untick it has the trade too.
