@@ -7,14 +7,18 @@ import ./dealing
 import ./roles { Role }
 import ./rows { Haggle, Move, Offer, Request, Tick, Trade }
 import ./state { State }
+import ./trades
 
 // ## Offers
 // The whole crew may read every offer.
 
-pub type Status = open | traded | withdrawn | taken_down | expired
+pub type Status = open | traded | called_off | withdrawn | taken_down | expired
 
 pub fn status(db: State, id: Str, saved: Offer, now: Moment) -> Status {
-  if db.trades.has(id) { return :traded }
+  if db.trades.get(id) is some(trade) {
+    return if trades.standing_amounts(db, id, trade) is none { :called_off } else { :traded }
+  }
+
   if saved.withdrawn_by is some(by_id) {
     return if by_id == saved.poster_id { :withdrawn } else { :taken_down }
   }
@@ -24,7 +28,7 @@ pub fn status(db: State, id: Str, saved: Offer, now: Moment) -> Status {
 
 table why_closed(status: Status) -> Str? {
   :open       => none
-  :traded     => "That offer has already been traded."
+  :traded or :called_off => "That offer has already been traded."
   :withdrawn  => "That offer has been withdrawn."
   :taken_down => "A steward has taken that offer down."
   :expired    => "That offer has run out."

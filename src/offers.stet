@@ -206,7 +206,7 @@ pub fn take_down_all(edit db: State, poster_id: Str, steward_id: Str, now: Momen
     match access.status(db, id, saved, now) {
       :open => db.offers.put(id, rows.Offer { ..saved, withdrawn_by: steward_id })
       :expired => db.offers.put(id, rows.Offer { ..saved, is_past_closing: true })
-      :traded | :withdrawn | :taken_down => {}
+      :traded | :called_off | :withdrawn | :taken_down => {}
     }
   }
 }

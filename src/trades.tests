@@ -195,3 +195,20 @@ test "a trade's screen shows the whole crew each agreed change, in order, with i
     expect tab.is_visible("There's no such trade.")
   })
 }
+
+test "an offer's card says that its trade was called off, but not that it was corrected"
+    with test_tabs {
+  play_stocked(() => {
+    (ann, bo, cy) = (joined("ann"), joined("bo"), joined("cy"))
+    id = post(ann, 3, "chocolate", 1, "coffee")
+    helpers.counter(cy, id, 5, 1)
+    bo.send(Server.trades.accept_offer(id))
+    (tab, swaps) = (ann.open_tab("/offers/{id}"), cy.open_tab("/swaps"))
+    for (change, label) in [(correct_to(4), "Traded"), (:call_off, "Called off")] {
+      amend(ann, bo, id, change)
+      wait(5s)
+      expect tab.texts(css(".offer header small")) == [label]
+      expect swaps.texts(css(".missed small")) == ["ann's offer · {label}"]
+    }
+  })
+}

@@ -56,6 +56,7 @@ view Side(verb: Str, good: Good, amount: Int) {
 pub table status_label(status: Status) -> Str {
   :open       => "Open"
   :traded     => "Traded"
+  :called_off => "Called off"
   :withdrawn  => "Withdrawn"
   :taken_down => "Taken down by a steward"
   :expired    => "Ran out"
