@@ -279,6 +279,27 @@ test "the strip also gives a figure that's under 1 the other way round" with tes
   })
 }
 
+test "the strip has four rates on a wide screen, and the first two on a phone" with test_tabs {
+  set_time_limit(5m)
+  play_stocked(() => {
+    (ann, bo) = (joined("ann"), joined("bo"))
+    for name in ["honey", "noodles", "tea", "coffee"] {
+      trade(ann, bo, 3, "chocolate", 1, name)
+      wait(1h)
+    }
+
+    _ = post(ann, 3, "chocolate", 1, "coffee")
+    tab = bo.open_tab("/")
+    rates = ["of coffee ☕", "of tea 🍵", "of noodles 🍜", "of honey 🍯"]
+    for (width, count) in [(1280, 4), (768, 4), (390, 2)] {
+      tab.resize(width, 844)
+      expect rates.filter(rate => tab.is_visible(rate)) == rates[..count]
+    }
+
+    expect tab.bounding_box(css(".ticker")).height < 180.0
+  })
+}
+
 test "the strip fits on a phone, even with the longest names" with test_tabs {
   set_time_limit(5m)
   play(() => {

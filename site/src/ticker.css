@@ -18,3 +18,6 @@
   .lead > span { display: none }
   .quote:nth-child(even) { border: 0 }
 }
+
+/* A phone has just the first two, so that the first offer is on the screen. */
+@media (width < 48rem) { .quote:nth-child(n + 3 of .quote) { display: none } }
