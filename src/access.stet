@@ -12,7 +12,7 @@ import ./trades
 // ## Offers
 // The whole crew may read every offer.
 
-pub type Status = open | traded | called_off | withdrawn | taken_down | expired
+pub type Status = open | traded | called_off | withdrawn | taken_down | edited | expired
 
 pub fn status(db: State, id: Str, saved: Offer, now: Moment) -> Status {
   if db.trades.get(id) is some(trade) {
@@ -20,10 +20,16 @@ pub fn status(db: State, id: Str, saved: Offer, now: Moment) -> Status {
   }
 
   if saved.withdrawn_by is some(by_id) {
+    if latest_id(db, id, saved) != id { return :edited }
     return if by_id == saved.poster_id { :withdrawn } else { :taken_down }
   }
 
   if saved.is_past_closing or now >= saved.closes_at { :expired } else { :open }
+}
+
+// The id of an offer's latest version, which is its own unless it's been edited.
+pub fn latest_id(db: State, id: Str, saved: Offer) -> Text {
+  db.latest_ids.get(saved.first_id else id) else id
 }
 
 table why_closed(status: Status) -> Str? {
@@ -31,6 +37,7 @@ table why_closed(status: Status) -> Str? {
   :traded or :called_off => "That offer has already been traded."
   :withdrawn  => "That offer has been withdrawn."
   :taken_down => "A steward has taken that offer down."
+  :edited => "That offer has been edited since you looked."
   :expired    => "That offer has run out."
 }
 
@@ -59,6 +66,13 @@ pub fn may_withdraw(user: User, saved: Offer) -> Bool {
 pub fn offer_to_withdraw(db: State, user: User, id: Str, now: Moment) -> Offer {
   saved = open_offer(db, id, now)
   if not may_withdraw(user, saved) { fail calls.forbidden("That isn't your offer.") }
+  saved
+}
+
+// Not even a steward may edit someone else's.
+pub fn offer_to_edit(db: State, user: User, id: Str, now: Moment) -> Offer {
+  saved = open_offer(db, id, now)
+  if not is_poster(user, saved) { fail calls.forbidden("That isn't your offer.") }
   saved
 }
 

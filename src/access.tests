@@ -7,7 +7,7 @@ import ../share/good { Details }
 import ./account { joined, signed_in }
 import ./haggles { Position }
 import ./helpers {
-  amend, ask, correct_to, counter, pair_named, play_stocked, position, post, seen_request, trade,
+  amend, ask, correct_to, counter, pair_named, play_stocked, position, post, revise, seen_request, trade,
   trade_bars,
 }
 import ./main { play }
@@ -306,6 +306,7 @@ fn set_up_users(name: Str) -> Customer {
   jam = Details { name: "{name} jam", unit: "jar", units: "jars", picture: :honey }
   _ = admin.send(Server.goods.update(admin.send(Server.goods.add(jam)), Edit.of(jam, jam)))
   (open, settled) = (post(user, 3, "chocolate", 1, "coffee"), post(user, 2, "tea", 1, "honey"))
+  _ = revise(user, post(user, 30, "chocolate", 1, "tea"), 3)
   for id in [open, copy settled] { counter(clerk, id, 4, 1) }
   user.send(Server.haggles.accept(position(user, settled)))
   ask(user, settled, :call_off)

@@ -35,6 +35,11 @@ pub fn post(poster: TestClient, give: Amount, offered: Str, get: Amount, wanted:
   poster.send(Server.offers.post(pair, Amounts { offered: give, wanted: get }, "", :week))
 }
 
+// Edits an offer to give this many for one, open for a week. Returns its new version's id.
+pub fn revise(poster: TestClient, id: Str, give: Amount) -> Text {
+  poster.send(Server.offers.revise(id, Amounts { offered: give, wanted: 1 }, "", :week))
+}
+
 // The poster offers these amounts, and the taker accepts them.
 pub fn trade(
   poster: TestClient,

@@ -1,4 +1,4 @@
-// Posting offers, reading them and withdrawing them.
+// Posting offers, reading them, editing them and withdrawing them.
 import calls { Seen }
 import server/backend { Now, Tx, User }
 import ../share/amounts { Amounts, Note }
@@ -162,6 +162,38 @@ fn retired(good: Good) -> calls.CallError {
   calls.invalid("The steward has retired {good.name()}, so it can't be in a new offer.")
 }
 
+// Edits an offer, and returns its new version's id. The old id keeps the old terms, so nobody who
+// is still looking at those can accept or counter the new ones unseen.
+export mutation revise(
+  user: User,
+  edit db: State,
+  edit tx: Tx,
+  id: Text,
+  amounts: Amounts,
+  note: Note,
+  term: Term,
+) -> Text {
+  saved = access.offer_to_edit(db, user, id, tx.now)
+  pair = goods.pair(db, saved.offered_id, saved.wanted_id)
+  if pair.offered.is_retired { fail retired_since(pair.offered) }
+  if pair.wanted.is_retired { fail retired_since(pair.wanted) }
+
+  end_overdue(edit db, tx.now)
+  (first_id, new_id) = (saved.first_id else id, tx.new_id())
+  closes_at = tx.now + term.length
+  offer = rows.Offer { ..saved, amounts, note, posted_at: tx.now, closes_at, first_id }
+  db.offers.put(id, rows.Offer { ..saved, withdrawn_by: user.id })
+  db.offers.insert(new_id, offer)
+  db.latest_ids.put(first_id, new_id)
+  new_id
+}
+
+fn retired_since(good: Good) -> calls.CallError {
+  calls.invalid(
+    "The steward has retired {good.name()}, so this offer can't be edited. It stays as it is."
+  )
+}
+
 export mutation withdraw(user: User, edit db: State, edit tx: Tx, id: Text) {
   claim succeeds
     == (dealing.is_open(old db, id, tx.now)
@@ -206,7 +238,7 @@ pub fn take_down_all(edit db: State, poster_id: Str, steward_id: Str, now: Momen
     match access.status(db, id, saved, now) {
       :open => db.offers.put(id, rows.Offer { ..saved, withdrawn_by: steward_id })
       :expired => db.offers.put(id, rows.Offer { ..saved, is_past_closing: true })
-      :traded | :called_off | :withdrawn | :taken_down => {}
+      :traded | :called_off | :withdrawn | :taken_down | :edited => {}
     }
   }
 }

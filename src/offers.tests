@@ -1,9 +1,11 @@
 import calls { Edit }
+import tasks
 import test_tabs { css }
-import server/scenarios { becomes_true, kill, move_clock, start, wait }
+import server/scenarios { TestClient, becomes_true, kill, move_clock, start, wait }
 import ../share/good { Details }
 import ./account { joined, signed_in }
-import ./helpers { counter, good_named, pair_named, play_stocked, position, post }
+import ./haggles
+import ./helpers { counter, good_named, pair_named, play_stocked, position, post, revise }
 import ./people { invited }
 import ./trades
 
@@ -132,6 +134,121 @@ test "nor is it if the form has caught up with that change by itself" with test_
     tab.click("Post")
     expect tab.has_text(css("body"), "has changed since")
     expect ann.send(Server.offers.board()).is_empty()
+  })
+}
+
+// ## Editing
+
+const was_edited = "That offer has been edited since you looked."
+
+// How much each offer on the board gives, in order.
+fn on_board(viewer: TestClient) -> List<Int> {
+  viewer.send(Server.offers.board()).map(offer => Int(offer.amounts.offered))
+}
+
+test "an edit that changes nothing else puts the offer first, and its term runs from then" {
+  play_stocked(() => {
+    (ann, cy) = (joined("ann"), joined("cy"))
+    pair = Seen.of(some(pair_named(ann, "tea", "honey")))
+    id = ann.send(Server.offers.post(pair, one_for_one, "", :day))
+    _ = post(cy, 7, "chocolate", 1, "coffee")
+    wait(20h)
+    edited = ann.send(Server.offers.revise(id, one_for_one, "", :three_days))
+    expect on_board(cy) == [1, 7]
+    wait(71h)
+    expect on_board(cy) == [1, 7]
+    wait(1h)
+    expect on_board(cy) == [7] and cy.send(Server.offers.one(edited)).status is :expired
+  })
+}
+
+test "an edit that's someone else's, or out of bounds, leaves the offer and its counter alone" {
+  play_stocked(() => {
+    (ann, cy) = (joined("ann"), joined("cy"))
+    id = post(ann, 2, "chocolate", 1, "coffee")
+    counter(cy, id, 5, 1)
+    before = (ann.send(Server.offers.board()), ann.send(Server.haggles.on_offer(id)))
+    for other in [joined("bo"), invited("sam", :steward).0, signed_in("admin")] {
+      expect revise(other, id, 3) fails e and e.message == "That isn't your offer."
+    }
+
+    for (bars, length) in [(0, 0), (1000, 0), (3, 201)] {
+      expect send_edit(ann, id, bars, length) == 400
+    }
+
+    expect (ann.send(Server.offers.board()), ann.send(Server.haggles.on_offer(id))) == before
+    expect send_edit(ann, id, 999, 200) == 200
+  })
+}
+
+// Sends what the page's types wouldn't allow, and returns the reply's status.
+fn send_edit(poster: TestClient, id: Str, bars: Int, note_length: Int) -> Int {
+  amounts = "\{\"offered\": {bars}, \"wanted\": 1}"
+  rest = "\"note\": \"{"é".repeat(note_length)}\", \"term\": \"week\""
+  poster.post("/_calls/offers/revise", "\{\"id\": \"{id}\", \"amounts\": {amounts}, {rest}}")
+    .status()
+}
+
+test "an offer of a good that's been retired can't be edited, and stays as it is" {
+  play_stocked(() => {
+    (ann, name) = (joined("ann"), each("chocolate", "coffee"))
+    id = post(ann, 3, "chocolate", 1, "coffee")
+    signed_in("admin").send(Server.goods.set_retired(good_named(ann, name).id, true))
+    expect revise(ann, id, 4) fails e and e.message.contains("has retired {name}")
+    expect ann.send(Server.offers.board()).map(it => it.id) == [id]
+  })
+}
+
+test "nothing that's decided on an earlier version applies to the latest" {
+  play_stocked(() => {
+    (ann, bo, cy) = (joined("ann"), joined("bo"), joined("cy"))
+    id = post(ann, 30, "chocolate", 1, "coffee")
+    counter(cy, id, 50, 1)
+    counter(ann, id, 40, 1)
+    latest = revise(ann, id, 3)
+    expect bo.send(Server.trades.accept_offer(id)) fails e and e.message == was_edited
+    expect counter(bo, id, 31, 1) fails e and e.message == was_edited
+    expect cy.send(Server.haggles.accept(position(cy, id))) fails e and e.message == was_edited
+    expect signed_in("admin").send(Server.offers.withdraw(id)) fails e and e.message == was_edited
+    expect revise(ann, id, 4) fails e and e.message == was_edited
+    expect on_board(bo) == [3] and ann.send(Server.haggles.on_offer(latest)).is_empty()
+
+    signed_in("admin").send(Server.offers.withdraw(latest))
+    expect [id, latest].map(it => bo.send(Server.offers.one(it)).status) == [:edited, :taken_down]
+  })
+}
+
+test "if an offer is edited twice, accepted and taken down at once, exactly one of those happens" {
+  play_stocked(() => {
+    (ann, bo, admin) = (joined("ann"), joined("bo"), signed_in("admin"))
+    id = post(ann, 30, "chocolate", 1, "coffee")
+    simulate(only: [], () => {
+      statuses = tasks.map_index(4, i => match i {
+        0 | 1 => send_edit(ann, id, 3 + i, 0)
+        2 => Int(bo.post_call(Server.trades.accept_offer(id)).status())
+        else => Int(admin.post_call(Server.offers.withdraw(id)).status())
+      })
+
+      expect statuses.sorted() == [200, 400, 400, 400]
+      winner = statuses.find(200) else never
+      expect on_board(bo) == (if winner < 2 { [3 + winner] } else { [] })
+      expect bo.send(Server.trades.ledger()).map(it => Int(it.amounts.offered))
+        == (if winner == 2 { [30] } else { [] })
+    })
+  })
+}
+
+test "an edit is saved once, even if the server crashes or its disk fails" {
+  play_stocked(() => {
+    ann = joined("ann")
+    saving = Server.offers.revise(post(ann, 3, "tea", 1, "honey"), one_for_one, "", :week)
+    same_call = ann.with_header("idempotency-key", "first-try")
+    _ = simulate(() => same_call.post_call(saving))
+    expect on_board(ann).size == 1
+    latest = same_call.send(saving)
+    kill()
+    start([])
+    expect ann.send(Server.offers.board()).map(it => (it.id, it.amounts)) == [(latest, one_for_one)]
   })
 }
 

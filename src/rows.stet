@@ -18,7 +18,8 @@ pub GoodIndexes is store.Indexes<Text, Good> {
   }
 }
 
-// By posting one, its poster agrees to trade these amounts with anyone until `closes_at`.
+// By posting one, its poster agrees to trade these amounts with anyone until `closes_at`. Its terms
+// never change, so an edit withdraws it and posts a new version, under a new id.
 pub data Offer {
   poster_id: Text,
   offered_id: Text,
@@ -32,6 +33,8 @@ pub data Offer {
   // Whether it's been saved that `closes_at` has passed, which no clock can then undo. This doesn't
   // say when or by whom, since a counter can set it, and counters are private.
   is_past_closing: Bool = false,
+
+  first_id: Text? = none,  // if an edit posted this, the id of the offer's first version
 } where offered_id != wanted_id
 
 pub data OfferIndexes {

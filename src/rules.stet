@@ -48,6 +48,26 @@ pub fn is_withdrawing(author: Author, was: Offer, offer: Offer) -> Bool {
     and offer == Offer { ..was, withdrawn_by: author.id }
 }
 
+// The author withdraws an open offer of their own, and posts its next version, for the same goods.
+pub fn is_editing(
+  before: State,
+  after: State,
+  author: Author,
+  first_id: Str,
+  old_id: Str,
+  new_id: Str,
+) -> Bool {
+  was = before.offers.get(old_id) else return false
+  offer = after.offers.get(new_id) else return false
+  was.poster_id == author.id
+    and is_open(before, old_id, was, author.now)
+    and after.offers.get(old_id)?.withdrawn_by == author.id
+    and not before.offers.has(new_id)
+    and (was.first_id else old_id) == first_id
+    and offer.first_id == first_id
+    and (offer.offered_id, offer.wanted_id) == (was.offered_id, was.wanted_id)
+}
+
 // Any change may save that an offer's closing time has come, if it has.
 pub fn is_running_out(author: Author, was: Offer, offer: Offer) -> Bool {
   was.closes_at <= author.now and offer == Offer { ..was, is_past_closing: true }

@@ -22,6 +22,9 @@ pub type State {
   pub goods: store.Table<Text, Good, store.InMemory, GoodIndexes> = store.Table(),
   pub offers: store.Table<Text, Offer, store.InMemory, OfferIndexes> = store.Table(),
 
+  // The id of the latest version of each offer that's been edited, by that of its first.
+  pub latest_ids: store.Table<Text, Text> = store.Table(),
+
   // By the offer's id and the taker's. The taker is the row's owner.
   pub haggles: store.Table<(Text, Text), Private<Haggle>, store.InMemory, HaggleIndexes> =
     store.Table(),
@@ -69,8 +72,19 @@ pub State is saved_state.Stored {
   // saved. `stet prove` also shows that no mutation can break one that has a `proved require`.
   fn rules(before: State, after: State, edit tx: saved_state.Tx) {
     // A new table won't compile until it's listed here.
-    State { names, goods, offers, haggles, trades, amendments, requests, handovers, leavers } =
-      after
+    State {
+      names,
+      goods,
+      offers,
+      latest_ids,
+      haggles,
+      trades,
+      amendments,
+      requests,
+      handovers,
+      leavers,
+    } = after
+
     is_steward = tx.role >= Role.steward.rank()
     author = rules.Author { id: tx.user_id, is_steward, now: tx.now }
 
@@ -140,6 +154,23 @@ pub State is saved_state.Stored {
 
     kept_ending = tx.keeps_rule("only an open offer can be withdrawn", ends_once)
     proved require kept_ending
+
+    own_edits = latest_ids.all_changes(before.latest_ids, (first_id, old_id, new_id) => {
+      new_id is some(id)
+        and rules.is_editing(before, after, author, first_id, old_id else first_id, id)
+    })
+
+    kept_edits = tx.keeps_rule("only its poster edits an offer, while it's open", own_edits)
+    proved require kept_edits
+
+    no_strays = offers.all_changes(before.offers, (id, old_offer, new_offer) => {
+      first_id = new_offer?.first_id else return true
+      old_offer is not none
+        or (latest_ids.get(first_id) == id and before.latest_ids.get(first_id) != id)
+    })
+
+    kept_versions = tx.keeps_rule("only an edit posts a new version of an offer", no_strays)
+    proved require kept_versions
 
     is_no_deal = offers.all_changes(before.offers, (_, old_offer, _) => old_offer is not none)
       and haggles.all_changes(

@@ -204,6 +204,68 @@ test "an offer isn't both traded and withdrawn by one change" {
   })
 }
 
+// Withdraws an offer, and saves `next` as its second version.
+fn revise(edit db: State, id: Str, next: Offer) {
+  withdraw(edit db, id, next.poster_id)
+  db.offers.put("new", next)
+  db.latest_ids.put(id, "new")
+}
+
+fn version_of(first_id: Str, poster_id: Str = "ann") -> Offer {
+  Offer { ..offer_by(poster_id), amounts: for_one(4), first_id }
+}
+
+test "only its poster edits an offer, while it's open" {
+  (by_id, id) = (each("ann", "bo", "sam"), each("open", "traded", "withdrawn", "expired"))
+  expect is_allowed(by_id, db => revise(edit db, id, version_of(id, by_id)))
+    == ((by_id, id) == ("ann", "open"))
+}
+
+test "an edit ends the offer, and posts one new version of it, for the same goods" {
+  fair = version_of("open")
+  for forged in [
+    Offer { ..fair, offered_id: "tea" },
+    Offer { ..fair, wanted_id: "tea" },
+    Offer { ..fair, first_id: none },
+    Offer { ..fair, closes_at: Moment.epoch() + 1000h },
+  ] {
+    expect not is_allowed("ann", db => revise(edit db, "open", forged))
+  }
+
+  expect not is_allowed("ann", db => db.offers.put("new", fair))
+  expect not is_allowed("ann", db => {
+    db.offers.put("new", fair)
+    db.latest_ids.put("open", "new")
+  })
+
+  expect not is_allowed("ann", db => {
+    revise(edit db, "open", fair)
+    db.offers.put("twin", fair)
+  })
+
+  expect not is_allowed("ann", db => {
+    withdraw(edit db, "open", "ann")
+    db.latest_ids.put("open", "later")
+  })
+}
+
+test "a later edit ends the latest version, and no edit is forgotten" {
+  var before = sample_state()
+  revise(edit before, "open", version_of("open"))
+  var after = copy before, tx = saved_state.fake_tx("ann", Moment.epoch())
+  (ended, is_forgotten) = (each("new", "later"), each(false, true))
+  withdraw(edit after, ended, "ann")
+  if is_forgotten {
+    after.latest_ids.remove("open")
+  } else {
+    after.offers.put("newer", version_of("open"))
+    after.latest_ids.put("open", "newer")
+  }
+
+  saved_state.run_rules(before, after, edit tx)
+  expect (tx.broken_rule is none) == (ended == "new" and not is_forgotten)
+}
+
 fn run_out(edit db: State, id: Str) {
   db.offers.put(id, Offer { ..(db.offers.get(id) else never), is_past_closing: true })
 }
