@@ -33,12 +33,12 @@ pub fn latest_id(db: State, id: Str, saved: Offer) -> Text {
 }
 
 table why_closed(status: Status) -> Str? {
-  :open       => none
+  :open                  => none
   :traded or :called_off => "That offer has already been traded."
-  :withdrawn  => "That offer has been withdrawn."
-  :taken_down => "A steward has taken that offer down."
-  :edited => "That offer has been edited since you looked."
-  :expired    => "That offer has run out."
+  :withdrawn             => "That offer has been withdrawn."
+  :taken_down            => "A steward has taken that offer down."
+  :edited                => "That offer has been edited since you looked."
+  :expired               => "That offer has run out."
 }
 
 pub fn offer(db: State, id: Str) -> Offer {

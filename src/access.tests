@@ -7,8 +7,8 @@ import ../share/good { Details }
 import ./account { joined, signed_in }
 import ./haggles { Position }
 import ./helpers {
-  amend, ask, correct_to, counter, pair_named, play_stocked, position, post, revise, seen_request, trade,
-  trade_bars,
+  amend, ask, correct_to, counter, pair_named, play_stocked, position, post, revise, seen_request,
+  trade, trade_bars,
 }
 import ./main { play }
 import ./people { invited }

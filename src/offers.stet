@@ -18,6 +18,7 @@ import ./state { State }
 
 pub data Offer {
   key id: Text,
+  latest_id: Text,  // its own, unless it's been edited
   poster: Text,
   goods: Pair,
   amounts: Amounts,
@@ -27,6 +28,7 @@ pub data Offer {
   closes_at: Moment,
   status: Status,
   is_mine: Bool,
+  may_edit: Bool,
   may_withdraw: Bool,
   turns: List<Turn>,  // for each of its haggles that this person is in, while it's open
 }
@@ -54,6 +56,7 @@ pub fn shown(db: State, current: Market, user: User, id: Str, now: Moment) -> Of
   pair = goods.pair(db, saved.offered_id, saved.wanted_id)
   Offer {
     id,
+    latest_id: access.latest_id(db, id, saved),
     poster: account.name_of(db, saved.poster_id),
     goods: pair,
     amounts: saved.amounts,
@@ -63,6 +66,7 @@ pub fn shown(db: State, current: Market, user: User, id: Str, now: Moment) -> Of
     closes_at: saved.closes_at,
     status,
     is_mine: access.is_poster(user, saved),
+    may_edit: status is :open and access.is_poster(user, saved),
     may_withdraw: status is :open and access.may_withdraw(user, saved),
     turns: if status is :open { haggles.turns(db, user, id) } else { [] },
   }

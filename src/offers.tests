@@ -7,6 +7,7 @@ import ./account { joined, signed_in }
 import ./haggles
 import ./helpers { counter, good_named, pair_named, play_stocked, position, post, revise }
 import ./people { invited }
+import ./rates
 import ./trades
 
 with scenarios
@@ -144,6 +145,163 @@ const was_edited = "That offer has been edited since you looked."
 // How much each offer on the board gives, in order.
 fn on_board(viewer: TestClient) -> List<Int> {
   viewer.send(Server.offers.board()).map(offer => Int(offer.amounts.offered))
+}
+
+fn edit_button(bars: Int) -> Text { "Edit ann's {bars} bars of chocolate for 1 bag of coffee" }
+
+test "a slip is put right wherever Withdraw is shown, and trades as edited" with test_tabs {
+  play_stocked(() => {
+    (ann, bo) = (joined("ann"), joined("bo"))
+    pair = pair_named(ann, "chocolate", "coffee")
+    thirty = Amounts { offered: 30, wanted: 1 }
+    id = ann.send(Server.offers.post(Seen.of(some(pair)), thirty, "Dark", :day))
+    tab = ann.open_tab(each("/", "/swaps", "/offers/{id}"))
+    expect tab.texts(css(".offer button")) == ["Edit", "Withdraw"]
+    tab.click(edit_button(30))
+    expect ["You give: amount", "You want: amount", "Note"].map(it => tab.value(it))
+      == ["30", "1", "Dark"]
+    expect tab.is_disabled("You give: good") and tab.is_disabled("You want: good")
+    expect tab.count(css("dialog .alert")) == 0
+    tab.type("You give: amount", "3")
+    tab.click("Save")
+    expect tab.count(css("dialog form")) == 0 and tab.texts(css(".note")) == ["“Dark”"]
+    expect tab.texts(css(".half strong")) == ["3 bars", "1 bag"]
+    expect ann.send(Server.rates.between(pair.offered.id, pair.wanted.id)) is none
+
+    bos = bo.open_tab("/")
+    bos.click("Accept ann's 3 bars of chocolate for 1 bag of coffee")
+    bos.click("Shake on it")
+    bos.visit("/ledger")
+    expect bos.texts(css("tbody tr"))
+      == ["Mar 1, 2027, 9:00 AM ann 🍫 3 bars of chocolate bo ☕ 1 bag of coffee"]
+  })
+}
+
+test "the form saves the other amount, the note and the term too" with test_tabs {
+  play_stocked(() => {
+    ann = joined("ann")
+    _ = post(ann, 3, "chocolate", 1, "coffee")
+    tab = ann.open_tab("/")
+    tab.click(edit_button(3))
+    tab.type("You want: amount", "2")
+    tab.type("Note", "Milk")
+    tab.type("Open for", "3 days")
+    tab.click("Save")
+    [offer] = ann.send(Server.offers.board()) else never
+    expect (offer.amounts, offer.note) == (Amounts { offered: 3, wanted: 2 }, "Milk")
+    expect offer.closes_at - offer.posted_at == 72h
+  })
+}
+
+test "nobody else has an Edit button" with test_tabs {
+  play_stocked(() => {
+    id = post(joined("ann"), 3, "chocolate", 1, "coffee")
+    for other in [joined("bo"), invited("sam", :steward).0, signed_in("admin")] {
+      counter(other, id, 5, 1)
+      for path in ["/", "/swaps", "/offers/{id}"] {
+        buttons = other.open_tab(path).texts(css(".offer button"))
+        expect buttons.has("Accept") and not buttons.has("Edit")
+      }
+    }
+  })
+}
+
+test "the form warns of the counters that stand, and a slip or Cancel leaves them" with test_tabs {
+  play_stocked(() => {
+    (ann, bo, cy) = (joined("ann"), joined("bo"), joined("cy"))
+    id = post(ann, 2, "chocolate", 1, "coffee")
+    counter(bo, id, 5, 1)
+    tab = ann.open_tab("/")
+    tab.click(edit_button(2))
+    expect tab.texts(css("dialog .alert")) == ["Saving will end 1 counter on this offer."]
+    tab.type("You give: amount", "1000")
+    counter(ann, id, 4, 1)
+    counter(cy, id, 6, 1)
+    wait(5s)
+    expect tab.texts(css("dialog .alert")) == ["Saving will end 2 counters on this offer."]
+    bo.send(Server.haggles.walk_away(position(bo, id)))
+    wait(5s)
+    expect tab.texts(css("dialog .alert")) == ["Saving will end 1 counter on this offer."]
+
+    tab.click("Save")
+    expect tab.is_visible("Enter a whole number from 1 to 999.")
+    tab.type("You give: amount", "3")
+    tab.click("Cancel")
+    expect on_board(cy) == [2] and tab.texts(css(".offer a.button")) == ["Answer 1 counter"]
+    tab.click(edit_button(2))
+    expect tab.value("You give: amount") == "2"
+  })
+}
+
+test "if an offer ends while its form is open, saving says why and posts nothing" with test_tabs {
+  play_stocked(() => {
+    (ann, bo) = (joined("ann"), joined("bo"))
+    pair = Seen.of(some(pair_named(ann, "chocolate", "coffee")))
+    id = ann.send(Server.offers.post(pair, Amounts { offered: 2, wanted: 1 }, "", :day))
+    tab = ann.open_tab(each("/", "/swaps", "/offers/{id}"))
+    tab.click(edit_button(2))
+    tab.type("You give: amount", "3")
+    reason = each(
+      "A steward has taken that offer down.",
+      "That offer has already been traded.",
+      has_run_out,
+    )
+    if reason == has_run_out {
+      move_clock(24h)
+    } else if reason.contains("steward") {
+      signed_in("admin").send(Server.offers.withdraw(id))
+    } else {
+      bo.send(Server.trades.accept_offer(id))
+    }
+
+    wait(5s)
+    tab.click("Save")
+    expect tab.has_text(css("dialog form"), reason) and on_board(bo) == []
+  })
+}
+
+test "a link from before two edits leads to the offer in one click" with test_tabs {
+  play_stocked(() => {
+    (ann, cy) = (joined("ann"), joined("cy"))
+    first = post(ann, 3, "chocolate", 1, "coffee")
+    second = revise(ann, first, 4)
+    anns = ann.open_tab("/")
+    anns.click(edit_button(4))
+    anns.type("You give: amount", "5")
+    anns.set_network(each(:lost_reply(1), :repeat(5s)))
+    anns.click("Save")
+    wait(45s)
+    expect anns.count(css("dialog form")) == 0
+    start([])
+
+    tab = cy.open_tab("/offers/{each(first, second)}")
+    expect tab.texts(css(".offer header small")) == ["Edited"]
+      and tab.count(css("main button")) == 0
+    tab.click("See the latest version")
+    expect tab.is_visible("Accept ann's 5 bars of chocolate for 1 bag of coffee")
+    expect on_board(cy) == [5]
+  })
+}
+
+test "someone who is about to accept an offer as it's edited is told, and trades nothing"
+    with test_tabs {
+  play_stocked(() => {
+    (ann, bo) = (joined("ann"), joined("bo"))
+    id = post(ann, 30, "chocolate", 1, "coffee")
+    tab = bo.open_tab(each("/", "/offers/{id}"))
+    tab.click("Accept ann's 30 bars of chocolate for 1 bag of coffee")
+    is_on_its_way = each(true, false)
+    if is_on_its_way {
+      tab.set_network(:late_request(3s))
+      tab.click("Shake on it")
+    }
+
+    _ = revise(ann, id, 3)
+    notice = if is_on_its_way { was_edited } else { "This page changed before you could answer" }
+    expect becomes_true(10s, () => tab.has_text(css("body"), notice))
+    wait(10s)
+    expect not tab.is_visible("Shake on it") and bo.send(Server.trades.ledger()).is_empty()
+  })
 }
 
 test "an edit that changes nothing else puts the offer first, and its term runs from then" {

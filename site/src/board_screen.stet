@@ -1,11 +1,11 @@
 // The first screen, which has every open offer.
 import icons { Icon }
 import ../../src/goods
-import ../../src/offers
+import ../../src/offers { Offer }
 import ../../src/rates
 import ./offer_buttons { BoardButtons }
 import ./offer_card { OfferCard }
-import ./offer_form { OfferForm }
+import ./offer_form { EditForm, OfferForm }
 import ./shell { Shell }
 import ./ticker { Ticker }
 
@@ -17,6 +17,7 @@ view BoardScreen(edit good: Text = "") at "/" in Shell {
   live shown = @open.filter(offer => @good == "" or offer.goods.has(@good))
   live can_post = @goods.count(it => not it.is_retired) >= 2
   var is_posting = false
+  var editing: Offer? = none
 
   if @sheet is some(found) { <Ticker sheet={found}/> }
   <header>
@@ -51,11 +52,16 @@ view BoardScreen(edit good: Text = "") at "/" in Shell {
   <ul class="tiles">
     for offer in @shown {
       <li>
-        <OfferCard offer={offer}><BoardButtons offer={offer}/></OfferCard>
+        <OfferCard offer={offer}>
+          <BoardButtons offer={offer} on.revise={@editing = offer}/>
+        </OfferCard>
       </li>
     }
   </ul>
   if @is_posting {
     <OfferForm goods={@goods} on.close={@is_posting = false}/>
+  }
+  if @editing is some(offer) {
+    <EditForm key={offer.id} offer={offer} on.save={@editing = none} on.close={@editing = none}/>
   }
 }

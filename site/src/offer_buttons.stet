@@ -7,7 +7,7 @@ import ../../src/trades
 import ./offer_card { summary }
 
 // The buttons on an open offer's card, wherever it's in a list.
-pub view BoardButtons(offer: Offer) {
+pub view BoardButtons(offer: Offer, on.revise) {
   if not offer.is_mine { <AcceptButton offer={offer}/> }
   <a
     class="button"
@@ -17,6 +17,7 @@ pub view BoardButtons(offer: Offer) {
   >
     {haggle_label(offer)}
   </a>
+  if offer.may_edit { <EditButton offer={offer} on.revise={on.revise()}/> }
   if offer.may_withdraw { <WithdrawButton offer={offer}/> }
 }
 
@@ -66,11 +67,19 @@ pub fn celebrate(partner: Str) {
   toasts.show("It's a deal. Find {partner} to swap.", kind: :success)
 }
 
+// The screen draws the form, since this button goes if the offer ends while that's open.
+pub view EditButton(offer: Offer, on.revise) {
+  <button class="ghost end" aria-label="Edit {summary(offer)}" on.click={on.revise()}>
+    "Edit"
+  </button>
+}
+
 pub view WithdrawButton(offer: Offer) {
   live verb = if offer.is_mine { "Withdraw" } else { "Take down" }
 
   <button
-    class="ghost end"
+    class="ghost"
+    class.end={not offer.may_edit}
     aria-label="{@verb} {summary(offer)}"
     on.click={
       detail = "{offer.goods.describe(offer.amounts)}. Any counters to it end too."

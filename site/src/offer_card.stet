@@ -59,7 +59,7 @@ pub table status_label(status: Status) -> Str {
   :called_off => "Called off"
   :withdrawn  => "Withdrawn"
   :taken_down => "Taken down by a steward"
-  :edited => "Edited"
+  :edited     => "Edited"
   :expired    => "Ran out"
 }
 

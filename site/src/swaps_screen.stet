@@ -8,6 +8,7 @@ import ../../src/swaps { Handover }
 import ../../src/trades { Trade }
 import ./offer_buttons { BoardButtons }
 import ./offer_card { OfferCard, status_label }
+import ./offer_form { EditForm }
 import ./request_card { RequestBadge, RequestText }
 import ./shell { Shell }
 
@@ -16,6 +17,7 @@ view SwapsScreen() at "/swaps" in Shell {
   live handovers = await Server.swaps.handovers()
   live asked = await Server.requests.mine()
   live most_urgent_first = @swaps.open.sorted_by(offer => not offer.turns.has(:mine))
+  var editing: Offer? = none
 
   <title>"My swaps"</title>
   <header>
@@ -29,7 +31,11 @@ view SwapsScreen() at "/swaps" in Shell {
       <ul class="tiles">
         for own in @asked if is_to_answer(own) key own.trade.id { <RequestTile own={own}/> }
         for offer in @most_urgent_first {
-          <li><OfferCard offer={offer}><BoardButtons offer={offer}/></OfferCard></li>
+          <li>
+            <OfferCard offer={offer}>
+              <BoardButtons offer={offer} on.revise={@editing = offer}/>
+            </OfferCard>
+          </li>
         }
         for own in @asked if not is_to_answer(own) key own.trade.id { <RequestTile own={own}/> }
       </ul>
@@ -56,6 +62,9 @@ view SwapsScreen() at "/swaps" in Shell {
       if not @swaps.missed.is_empty() { <Missed offers={@swaps.missed}/> }
     </aside>
   </div>
+  if @editing is some(offer) {
+    <EditForm key={offer.id} offer={offer} on.save={@editing = none} on.close={@editing = none}/>
+  }
 }
 
 fn is_to_answer(own: OwnTrade) -> Bool { own.request?.turn is some(:mine) }
