@@ -16,28 +16,41 @@ import ./trades { Trade }
 // chocolate" and "2 bags of coffee". `owed` is their whole half, whatever they've given.
 pub data Handover { key id: Text, trade: Trade, errand: Text, owed: Int, get: Text, is_done: Bool }
 
-// `open` has the offers that they've posted or are haggling over, and `missed` the last few that
-// ended with no trade for them.
-pub data Swaps { open: List<Offer> = [], missed: List<Offer> = [] }
+// `open` has the offers that they've posted or are haggling over, and `edited` the open ones of
+// which they've only countered earlier versions. `missed` has the last few that ended with no trade
+// for them.
+pub data Swaps { open: List<Offer> = [], edited: List<Offer> = [], missed: List<Offer> = [] }
 
 const last_few = 6
 
 export query mine(user: User, db: State, now: Now) -> Swaps {
   claim if succeeds {
-    every offer in result.open + result.missed { offer.is_faithful(db, user, now) }
+    every offer in result.open + result.edited + result.missed { offer.is_faithful(db, user, now) }
   }
 
   current = rates.current_market(db)
   traded_ids = Set.of(access.own_trades(db, user).map(row => row.0))
-  var swaps = Swaps {}
+  var swaps = Swaps {}, latest_ids = Set<Text>()
   for id in access.own_offer_ids(db, user) {
-    invariant every listed in swaps.open + swaps.missed { listed.is_faithful(db, user, now) }
+    invariant every listed in swaps.open + swaps.edited + swaps.missed {
+      listed.is_faithful(db, user, now)
+    }
 
-    if traded_ids.has(id) { continue }
-    if swaps.missed.size == last_few and not access.is_open(db, id, now) { continue }
-    offer = offers.shown(db, current, user, id, now)
-    if offer.status is not :open {
-      swaps.missed.push(offer)
+    // An offer is listed once, by the newest version that they've posted or countered.
+    latest_id = access.latest_id(db, id, access.offer(db, id))
+    if traded_ids.has(latest_id) or latest_ids.has(latest_id) { continue }
+    latest_ids.add(latest_id)
+    if not access.is_open(db, latest_id, now) {
+      if swaps.missed.size < last_few {
+        swaps.missed.push(offers.shown(db, current, user, id, now))
+      }
+
+      continue
+    }
+
+    offer = offers.shown(db, current, user, latest_id, now)
+    if id != latest_id {
+      swaps.edited.push(offer)
     } else if offer.is_mine or not offer.turns.has(:idle) {
       swaps.open.push(offer)
     }

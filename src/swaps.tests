@@ -3,7 +3,8 @@ import server/scenarios { TestClient, becomes_true, start, wait }
 import ./account { joined, signed_in }
 import ./haggles
 import ./helpers {
-  amend, ask, correct_to, counter, play_stocked, position, post, seen_request, trade, trade_bars,
+  amend, ask, correct_to, counter, play_stocked, position, post, revise, seen_request, trade,
+  trade_bars,
 }
 import ./offers
 import ./people { invited }
@@ -45,6 +46,90 @@ test "a counter from someone who has left doesn't come first" {
     tab = ann.open_tab("/swaps")
     expect tab.texts(css(".half strong")) == ["2 boxes", "1 jar", "3 bars", "1 bag"]
     expect tab.texts(css(".offer a.button")) == ["Open", "Open"] and tab.count(css(".to-do")) == 0
+  })
+}
+
+test "an edited offer is in its poster's My swaps once, and not as having ended" {
+  play_stocked(() => {
+    ann = joined("ann")
+    id = revise(ann, revise(ann, post(ann, 30, "chocolate", 1, "coffee"), 4), 3)
+    tab = ann.open_tab("/swaps")
+    expect tab.texts(css(".half strong")) == ["3 bars", "1 bag"] and tab.count(css(".missed")) == 0
+
+    is_traded = each(true, false)
+    if is_traded {
+      joined("bo").send(Server.trades.accept_offer(id))
+    } else {
+      ann.send(Server.offers.withdraw(id))
+    }
+
+    wait(5s)
+    ended = "3 bars of chocolate for 1 bag of coffee Your offer · Withdrawn"
+    expect tab.texts(css(".missed li")) == (if is_traded { [] } else { [ended] })
+  })
+}
+
+const was_edited = "This offer was edited after you countered. You can counter again."
+
+test "someone whose counter an edit has ended is told, and can counter again" {
+  play_stocked(() => {
+    (ann, cy) = (joined("ann"), joined("cy"))
+    counter(cy, post(ann, 2, "chocolate", 1, "coffee"), 5, 1)
+    (anns, cys) = (ann.open_tab("/swaps"), cy.open_tab("/swaps"))
+    expect anns.texts(css(".to-do")) == ["1"] and not cys.is_visible(was_edited)
+    anns.click("Edit ann's 2 bars of chocolate for 1 bag of coffee")
+    expect anns.is_visible("Saving will end 1 counter on this offer.")
+    anns.type("You give: amount", "3")
+    anns.click("Save")
+    wait(5s)
+    expect anns.count(css(".to-do")) == 0
+    expect cys.is_visible(was_edited) and cys.count(css(".missed, .empty, .to-do")) == 0
+
+    cys.click("Counter: ann's 3 bars of chocolate for 1 bag of coffee")
+    cys.type("You get chocolate", "4")
+    cys.click("Send counter")
+    cys.visit("/swaps")
+    expect cys.texts(css(".offer footer")) == ["Accept See your counter"]
+    wait(5s)
+    anns.click("Answer 1 counter: ann's 3 bars of chocolate for 1 bag of coffee")
+    anns.click("Accept these amounts")
+    anns.click("Shake on it")
+    wait(5s)
+    expect reminders(ann) == ["Give cy 4 bars of chocolate"]
+    expect cys.count(css(".offer, .missed")) == 0
+  })
+}
+
+test "they're told however many newer offers have ended, and once however many they countered" {
+  play_stocked(() => {
+    (ann, cy) = (joined("ann"), joined("cy"))
+    var id = post(ann, 2, "chocolate", 1, "coffee")
+    for bars in [3, 4] {
+      counter(cy, id, 9, 1)
+      id = revise(ann, id, bars)
+    }
+
+    for _ in 0..7 {
+      cy.send(Server.offers.withdraw(post(cy, 1, "tea", 1, "honey")))
+    }
+
+    _ = revise(ann, id, 5)
+    tab = cy.open_tab("/swaps")
+    expect tab.texts(css(".half strong")) == ["5 bars", "1 bag"] and tab.is_visible(was_edited)
+    expect tab.count(css(".missed li")) == 6
+  })
+}
+
+test "if the edited offer then goes to someone else, the version that they countered is listed" {
+  play_stocked(() => {
+    (ann, bo, cy) = (joined("ann"), joined("bo"), joined("cy"))
+    id = post(ann, 2, "chocolate", 1, "coffee")
+    for taker in [bo, cy] { counter(taker, id, 5, 1) }
+    bo.send(Server.trades.accept_offer(revise(ann, id, 3)))
+    expect bo.open_tab("/swaps").count(css(".offer, .missed")) == 0
+    tab = cy.open_tab("/swaps")
+    expect tab.texts(css(".missed li, .offer"))
+      == ["2 bars of chocolate for 1 bag of coffee ann's offer · Edited"]
   })
 }
 

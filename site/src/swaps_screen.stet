@@ -37,9 +37,19 @@ view SwapsScreen() at "/swaps" in Shell {
             </OfferCard>
           </li>
         }
+        for offer in @swaps.edited {
+          <li>
+            <OfferCard offer={offer}>
+              <p class="alert warning">
+                "This offer was edited after you countered. You can counter again."
+              </p>
+              <BoardButtons offer={offer} on.revise={@editing = offer}/>
+            </OfferCard>
+          </li>
+        }
         for own in @asked if not is_to_answer(own) key own.trade.id { <RequestTile own={own}/> }
       </ul>
-      if @swaps.open.is_empty() {
+      if @swaps.open.is_empty() and @swaps.edited.is_empty() {
         <p class="empty">"You have no offers or counters open."</p>
       }
     </div>
