@@ -102,12 +102,13 @@ test "nor does it show in an offer that had run out, which a counter ends for go
   )
 }
 
-type Ending = countered_back | walked_away | taken_as_posted | rival_wins | taken_down
+type Ending = countered_back | walked_away | taken_as_posted | rival_wins | taken_down | edited
 
 // Cy is haggling over the same offer, and so is the likeliest to be told too much.
 test "nor can a rival or an admin, however the haggle or its offer ends" with scenarios {
   set_time_limit(10m)
-  ending = each(Ending.countered_back, :walked_away, :taken_as_posted, :rival_wins, :taken_down)
+  ending =
+    each(Ending.countered_back, :walked_away, :taken_as_posted, :rival_wins, :taken_down, :edited)
   two_worlds.run(play_stocked, worlds => {
     (ann, (bo, bo_id), cy, admin) = (joined("ann"), invited("bo"), joined("cy"), signed_in("admin"))
     id = post(ann, 3, "chocolate", 1, "coffee")
@@ -125,6 +126,7 @@ test "nor can a rival or an admin, however the haggle or its offer ends" with sc
       :taken_as_posted => cy.send(Server.trades.accept_offer(id))
       :rival_wins => ann.send(Server.haggles.accept(cys))
       :taken_down => admin.send(Server.offers.withdraw(id))
+      :edited => _ = revise(ann, id, 2)
     }
 
     for outsider in [cy, admin] {

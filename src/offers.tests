@@ -8,6 +8,7 @@ import ./haggles
 import ./helpers { counter, good_named, pair_named, play_stocked, position, post, revise }
 import ./people { invited }
 import ./rates
+import ./swaps
 import ./trades
 
 with scenarios
@@ -475,15 +476,33 @@ test "an offer that ran out before its poster left doesn't come back, even when 
 
 type Hour = Int where 0 <= it <= 60
 type Poster = ann | bo
+type Index = Int where 0 <= it <= 2
 
-// Cy is the taker, and goes for the newest offer that's open.
-type Event = post(Poster) | counter | accept | accept_counter | leave_and_return(Poster) | restart
+// Cy is the taker, and goes for the newest offer that's open. A poster may try to edit any offer.
+type Event =
+  | post(Poster)
+  | revise(Index)
+  | counter
+  | accept
+  | accept_counter
+  | leave_and_return(Poster)
+  | restart
+
 type Events = List<(Hour, Event)> where it.size <= 10
 
 // For most hours after this, one offer has run out and the other can be traded.
 const opening: Events = [(40, :post(:ann)), (0, :counter), (0, :post(:bo))]
 
-data ModelOffer { id: Text, poster: Poster, closes: Int, is_over: Bool = false }
+// `links` are the ids that it had before its edits.
+data ModelOffer {
+  id: Text,
+  poster: Poster,
+  closes: Int,
+  is_over: Bool = false,
+  links: List<Text> = [],
+  has_had_counter: Bool = false,
+  is_edited_since: Bool = false,
+}
 
 // The clock is set to any hour before each event, and back to the start after the last.
 test "an offer is open for its term, and once it's over no clock brings it back" (events: Events) {
@@ -503,8 +522,28 @@ test "an offer is open for its term, and once it's over no clock brings it back"
           model.push(ModelOffer { id, poster, closes: hour + 24 })
           has_dealt = true
         }
+        (:revise(index), _) => {
+          was = copy model[index % model.size]
+          poster = signed_in(was.poster.name)
+          saving = Server.offers.revise(was.id, one_for_one, "", :day)
+          if was.is_over or was.closes <= hour {
+            expect poster.send(saving) fails e and e.kind is :invalid
+          } else {
+            model.retain(it => it.id != was.id)
+            model.push(ModelOffer {
+              ..was,
+              id: poster.send(saving),
+              closes: hour + 24,
+              links: was.links + [was.id],
+              is_edited_since: was.has_had_counter,
+            })
+
+            has_dealt = true
+          }
+        }
         (:counter, some(i)) => {
           counter(cy, model[i].id, 2, 1)
+          (model[i].has_had_counter, model[i].is_edited_since) = (true, false)
           has_dealt = true
         }
         (:accept, some(i)) => {
@@ -532,6 +571,15 @@ test "an offer is open for its term, and once it's over no clock brings it back"
 
       open = model.filter(it => not it.is_over and hour < it.closes).map(it => it.id)
       expect cy.send(Server.offers.board()).map(it => it.id) == open.reversed()
+      edited = model.filter(it => open.has(it.id) and it.is_edited_since).map(it => it.id)
+      expect cy.send(Server.swaps.mine()).edited.map(it => it.id).sorted() == edited
+    }
+
+    for offer in model {
+      for id in offer.links {
+        expect cy.send(Server.offers.one(id)).latest_id == offer.id
+        expect cy.send(Server.trades.accept_offer(id)) fails e and e.message == was_edited
+      }
     }
 
     for offer in model.filter(it => it.is_over) {

@@ -200,8 +200,13 @@ test "and it can be agreed once they're back" {
 }
 
 type Taker = bo | cy
-type Event = counter | counter_back | decline | leave | come_back | withdraw | restart
+type Event = counter | counter_back | decline | leave | come_back | withdraw | revise | restart
 type Events = List<(Taker, Event)> where it.size <= 8
+
+// A version that an edit has just posted has none.
+fn has_haggle(poster: TestClient, id: Str) -> Bool {
+  not poster.send(Server.haggles.on_offer(id)).is_empty()
+}
 
 // Each taker has countered a different offer of Ann's, so she can try accepting both at the end. An
 // event that's refused changes nothing.
@@ -210,33 +215,40 @@ test "someone is asked to answer exactly the counters that they can accept" (eve
   play_stocked(() => {
     (ann, admin) = (joined("ann"), signed_in("admin"))
     var takers = Taker.all.map(it => invited(it.name))
-    ids = takers.map(_ => post(ann, 3, "chocolate", 1, "coffee"))
+    var ids = takers.map(_ => post(ann, 3, "chocolate", 1, "coffee"))
     for i, id in ids { counter(takers[i].0, id, 5, 1) }
     for (taker, event) in events {
-      (id, (client, taker_id)) = (ids[Int(taker)], copy takers[Int(taker)])
+      (id, (client, taker_id)) = (copy ids[Int(taker)], copy takers[Int(taker)])
       match event {
         :counter => _ = counter(client, id, 5, 1) catch _ {}
-        :counter_back => _ = counter(ann, id, 4, 1) catch _ {}
-        :decline => _ = ann.post_call(Server.haggles.walk_away(position(ann, id)))
+        :counter_back => if has_haggle(ann, id) {
+          _ = counter(ann, id, 4, 1) catch _ {}
+        }
+        :decline => if has_haggle(ann, id) {
+          _ = ann.post_call(Server.haggles.walk_away(position(ann, id)))
+        }
         :leave => admin.send(Server.people.set_disabled(taker_id, true))
         :come_back => {
           admin.send(Server.people.set_disabled(taker_id, false))
           takers[Int(taker)].0 = signed_in(taker.name)
         }
         :withdraw => _ = ann.post_call(Server.offers.withdraw(id))
+        :revise => ids[Int(taker)] = revise(ann, id, 2) catch _ { continue }
         :restart => start([])
       }
     }
 
     (board, own) = (ann.send(Server.offers.board()), ann.send(Server.swaps.mine()).open)
     badge = ann.send(Server.swaps.to_do_count())
-    her_turn = ids.filter(id => ann.send(Server.haggles.on_offer(id))[0].turn is :mine)
-    accepted =
-      ids.filter(id => ann.post_call(Server.haggles.accept(position(ann, id))).status() == 200)
+    her_turn = ids.filter(id => ann.send(Server.haggles.on_offer(id)).any(it => it.turn is :mine))
+    accepted = ids.filter(
+      id => has_haggle(ann, id)
+        and ann.post_call(Server.haggles.accept(position(ann, id))).status() == 200
+    )
 
     expect her_turn == accepted and badge == accepted.size
     for listed in [board, own] {
-      expect listed.filter(it => it.turns.has(:mine)).map(it => it.id).sorted() == accepted
+      expect listed.filter(it => it.turns.has(:mine)).map(it => it.id).sorted() == accepted.sorted()
     }
   })
 }
