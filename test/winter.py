@@ -2,8 +2,8 @@
 """Plays a very busy winter through the built server, with several people trading at once.
 
 They correct some trades and call some off. After a restart, it compares every rate with one that's
-worked out here from the ledger. Then someone floods the board, and it checks that disabling them
-clears that up.
+worked out here from the ledger. Then one offer is edited over and over. Last, someone floods the
+board, and it checks that disabling them clears that up.
 """
 import http.client
 import json
@@ -17,7 +17,7 @@ from fractions import Fraction
 
 PORT = int(os.environ["PORT"])
 PASSWORD = "a-long-polar-night"
-CREW, GOODS, TRADES, FLOOD = 8, 40, 3000, 5000
+CREW, GOODS, TRADES, EDITS, FLOOD = 8, 40, 3000, 2000, 5000
 
 
 def wait_for(find):
@@ -172,6 +172,24 @@ def best_time(reader, route):
     return min(times)
 
 
+def check_edits(poster, taker, goods):
+    """Each version is countered, and each edit is sent twice at once."""
+    terms = {"amounts": {"offered": 999, "wanted": 999}, "note": "🍫" * 200, "term": "four_weeks"}
+    first = latest = poster.call("offers/post", seen={"offered": goods[0], "wanted": goods[1]}, **terms)
+    with ThreadPoolExecutor(2) as pool:
+        for _ in range(EDITS):
+            seen = taker.call("haggles/on_offer", id=latest)[0]["position"]
+            taker.call("haggles/counter", seen=seen, amounts={"offered": 1, "wanted": 1}, note="")
+            replies = list(pool.map(lambda _: poster.send("offers/revise", id=latest, **terms), range(2)))
+            assert sorted(status for status, _ in replies) == [200, 400]
+            latest = dict(replies)[200]
+    assert taker.call("offers/one", id=first)["latest_id"] == latest
+    for listed in [taker.call("offers/board"), poster.call("swaps/mine")["open"], taker.call("swaps/mine")["edited"]]:
+        assert [it["id"] for it in listed] == [latest]
+    print(f"swaps/mine after {EDITS} edits: {1000 * best_time(poster, 'swaps/mine'):.0f} ms")
+    poster.call("offers/withdraw", id=latest)
+
+
 def check_flood(admin, reader, goods):
     """The flood is of a pair that has never been swapped, whose rate is the slowest to work out."""
     direct = direct_rates(reader.call("trades/ledger"))
@@ -207,6 +225,7 @@ if __name__ == "__main__":
         check_rates(crew[0], goods, latest)
         check_log(crew[0])
         report_times(crew[0], goods)
+        check_edits(crew[0], crew[1], goods)
         check_flood(admin, crew[0], goods)
     finally:
         server.kill()
