@@ -30,7 +30,7 @@ pub spec fn is_open(db: State, offer_id: Str, now: Moment) -> Bool {
 }
 
 // It isn't open, whatever the clock says.
-spec fn is_over_for_good(db: State, offer_id: Str) -> Bool {
+pub spec fn is_over_for_good(db: State, offer_id: Str) -> Bool {
   every clock: Moment { not is_open(db, offer_id, clock) }
 }
 
@@ -61,6 +61,33 @@ pub spec fn keeps_others_offers(before: State, after: State, poster_id: Str) -> 
     }
   }
 }
+
+// ## Editing an offer
+
+// An offer's versions all have the same first id.
+pub spec fn first_id(db: State, id: Str) -> Str { db.offers.row(id)?.first_id else id }
+
+// An offer that hasn't been withdrawn is its own latest version, and only offers have versions.
+pub spec fn has_tidy_versions(db: State) -> Bool {
+  every id: Text {
+    if db.offers.row(id) is some(offer) {
+      offer.withdrawn_by is not none
+        or (db.latest_ids.row(offer.first_id else id) else (offer.first_id else id)) == id
+    } else {
+      db.latest_ids.row(id) is none
+    }
+  }
+}
+
+pub proof fn begins_tidy() { claim has_tidy_versions(State {}) }
+
+// So an offer is never on the board twice, whatever the clock says.
+pub proof fn one_version_is_open(db: State, a: Text, b: Text, now: Moment) {
+  require has_tidy_versions(db) and first_id(db, a) == first_id(db, b)
+  claim if is_open(db, a, now) and is_open(db, b, now) { a == b }
+}
+
+// ## Trading
 
 pub spec fn is_here(crew: Members, id: Str) -> Bool { crew.get(id)?.disabled != true }
 

@@ -42,6 +42,8 @@ pub spec fn Offer.is_faithful(self, db: State, user: User, now: Moment) -> Bool 
     and @closes_at == posted.closes_at
     and dealing.is_saved_as(db, @goods.offered, posted.offered_id)
     and dealing.is_saved_as(db, @goods.wanted, posted.wanted_id)
+    and @latest_id == (db.latest_ids.row(dealing.first_id(db, @id)) else @id)
+    and @may_edit == (posted.poster_id == user.id and dealing.is_open(db, @id, now))
     and @is_mine == (posted.poster_id == user.id)
     and (@status is :open) == dealing.is_open(db, @id, now)
     and rates.is_going(@going, db, posted.offered_id, posted.wanted_id)
@@ -177,6 +179,43 @@ export mutation revise(
   note: Note,
   term: Term,
 ) -> Text {
+  claim succeeds
+    == (dealing.is_open(old db, id, tx.now)
+      and (old db).offers.row(id) is some(was)
+      and was.poster_id == user.id
+      and (old db).goods.row(was.offered_id)?.is_retired == false
+      and (old db).goods.row(was.wanted_id)?.is_retired == false)
+  claim if fails { identical(db, old db) }
+
+  // The new version has the old one's goods and the terms that were asked for.
+  claim if succeeds {
+    (old db).offers.row(id) is some(was)
+      and db.offers.row(result) == rows.Offer {
+        ..was,
+        amounts,
+        note,
+        posted_at: tx.now,
+        closes_at: tx.now + term.length,
+        first_id: was.first_id else id,
+      }
+  }
+
+  // Nobody can be held to the old terms, or to a counter to them, and each old link leads here.
+  claim if succeeds { dealing.is_over_for_good(db, id) }
+  claim if succeeds { db.latest_ids.row(dealing.first_id(db, id)) == result }
+
+  // Nothing else changes, except that offers run out.
+  claim identical(db, State { ..old db, offers: db.offers, latest_ids: db.latest_ids })
+  claim if succeeds {
+    every other: Text {
+      other == id
+        or other == result
+        or db.offers.row(other) == dealing.as_of((old db).offers.row(other), tx.now)
+    }
+  }
+
+  claim if succeeds { dealing.none_can_come_back(db, tx.now) }
+
   saved = access.offer_to_edit(db, user, id, tx.now)
   pair = goods.pair(db, saved.offered_id, saved.wanted_id)
   if pair.offered.is_retired { fail retired_since(pair.offered) }
@@ -237,7 +276,18 @@ pub fn take_down_all(edit db: State, poster_id: Str, steward_id: Str, now: Momen
   claim if succeeds { dealing.has_no_open_offer(db, poster_id) }
   claim if succeeds { dealing.keeps_others_offers(old db, db, poster_id) }
 
-  for id in db.offers.all_with_key(it => it.poster, poster_id).keys() {
+  ids = db.offers.all_with_key(it => it.poster, poster_id).keys()
+  for done, id in ids {
+    invariant dealing.keeps_others_offers(old db, db, poster_id)
+    invariant every other: Text {
+      if db.offers.row(other) is some(left) and left.poster_id == poster_id {
+        ids[done..].has(other)
+          or left.withdrawn_by is not none
+          or left.is_past_closing
+          or db.trades.has(other)
+      }
+    }
+
     saved = access.offer(db, id)
     match access.status(db, id, saved, now) {
       :open => db.offers.put(id, rows.Offer { ..saved, withdrawn_by: steward_id })

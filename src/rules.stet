@@ -4,6 +4,7 @@
 import server/members { Members }
 import server/private_rows { Private }
 import ../share/amounts { Amounts, Change }
+import ./dealing
 import ./rows { Amendment, Good, Haggle, Offer, Request, Trade }
 import ./spelling
 import ./state { State }
@@ -66,6 +67,17 @@ pub fn is_editing(
     and (was.first_id else old_id) == first_id
     and offer.first_id == first_id
     and (offer.offered_id, offer.wanted_id) == (was.offered_id, was.wanted_id)
+}
+
+// This reads every offer.
+pub fn has_tidy_versions(state: State) -> Bool {
+  claim if result { dealing.has_tidy_versions(state) }
+
+  state.latest_ids.all().keys().all(first_id => state.offers.has(first_id))
+    and state.offers.all().to_list().all(((id, offer)) => {
+      first_id = offer.first_id else id
+      offer.withdrawn_by is not none or (state.latest_ids.get(first_id) else first_id) == id
+    })
 }
 
 // Any change may save that an offer's closing time has come, if it has.

@@ -5,6 +5,7 @@ import server/members
 import server/private_rows { Private }
 import server/saved_state
 import server/store
+import ./dealing
 import ./roles { Role }
 import ./rows {
   Amendment, Good, GoodIndexes, Haggle, HaggleIndexes, Handover, Offer, OfferIndexes, Request,
@@ -160,8 +161,7 @@ pub State is saved_state.Stored {
         and rules.is_editing(before, after, author, first_id, old_id else first_id, id)
     })
 
-    kept_edits = tx.keeps_rule("only its poster edits an offer, while it's open", own_edits)
-    proved require kept_edits
+    tx.guard_rule("only its poster edits an offer, while it's open", own_edits)
 
     no_strays = offers.all_changes(before.offers, (id, old_offer, new_offer) => {
       first_id = new_offer?.first_id else return true
@@ -169,8 +169,12 @@ pub State is saved_state.Stored {
         or (latest_ids.get(first_id) == id and before.latest_ids.get(first_id) != id)
     })
 
-    kept_versions = tx.keeps_rule("only an edit posts a new version of an offer", no_strays)
-    proved require kept_versions
+    tx.guard_rule("only an edit posts a new version of an offer", no_strays)
+
+    // These two rest on the invariant below, which a test that breaks a rule needn't keep.
+    if not tx.skips_proof {
+      proved require if dealing.has_tidy_versions(before) { own_edits and no_strays }
+    }
 
     is_no_deal = offers.all_changes(before.offers, (_, old_offer, _) => old_offer is not none)
       and haggles.all_changes(
@@ -266,5 +270,14 @@ pub State is saved_state.Stored {
 
     kept_consent = tx.keeps_rule("both people agree to a change, and neither has left", both_asked)
     proved require kept_consent
+  }
+
+  // A start tests the saved rows, with an empty `before`. It's proved that each change keeps this.
+  fn invariants(before: State, after: State, edit checks: saved_state.Checks) {
+    is_tidy = before.offers.size() > 0 or rules.has_tidy_versions(after)
+    checks.guard_rule("only an offer's latest version can be open", is_tidy)
+    proved require if dealing.has_tidy_versions(before) and is_tidy and checks.have_passed() {
+      dealing.has_tidy_versions(after)
+    }
   }
 }

@@ -266,6 +266,19 @@ test "a later edit ends the latest version, and no edit is forgotten" {
   expect (tx.broken_rule is none) == (ended == "new" and not is_forgotten)
 }
 
+test "saved rows in which an earlier version could still be open are noticed" {
+  var db = sample_state()
+  revise(edit db, "open", version_of("open"))
+  expect rules.has_tidy_versions(db)
+  match each(0, 1, 2) {
+    0 => db.offers.put("open", offer_by("ann"))
+    1 => db.offers.put("twin", version_of("open"))
+    else => db.latest_ids.put("none", "new")
+  }
+
+  expect not rules.has_tidy_versions(db)
+}
+
 fn run_out(edit db: State, id: Str) {
   db.offers.put(id, Offer { ..(db.offers.get(id) else never), is_past_closing: true })
 }

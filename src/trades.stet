@@ -86,8 +86,8 @@ export query of_offer(_user: User, db: State, id: Text) -> Trade? {
   shown(db, id, try db.trades.get(id))
 }
 
-// Accepts an offer as it was posted. Neither an offer nor its goods can change, so the id is enough
-// to say what the taker agreed to.
+// Accepts an offer as it was posted. An edit has a new id, and an offer's goods can't change, so
+// the id is enough to say what the taker agreed to.
 export mutation accept_offer(user: User, edit db: State, edit tx: Tx, id: Text) {
   claim succeeds
     == (dealing.is_open(old db, id, tx.now)
