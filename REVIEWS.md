@@ -32,3 +32,30 @@ I saw each of these, and each could hurt someone, though it may be what you want
 - **Rates:** 250 trades with many ties, amounts of 1 and 999, and some called off. After each, all 28 pairs' rates and their charts' last points matched a separate replay.
 - **The page:** odd ways to type an amount, clearing a note, and Back, a reload, an outage or a lost session in the middle of an edit. Terms that change behind each of the three questions, an offer that runs out on the screen, a chart left open, 600 random steps, and pictures at 390 and 1,280 pixels.
 - **The proofs:** `stet prove` still passed on a copy with five slips in it. The board listed each offer twice, notes were blank, a poster was sent only one haggle, and the question before a trade swapped give and get, and named the wrong person. README.md now says that those are only tested.
+
+## 2027-01-09, a second look, of 4f5886e
+There's one new bug, in putting the app online. I found no lost data, no wrong rate or trade, and no leak. The code is as it was for the review above, so its two bugs still stand.
+
+### Bugs
+1. **A station with no mail relay, set up as README.md says, can't invite anyone or reset a password.**
+   - Input: start the built server with ADMIN_EMAIL, ADMIN_PASSWORD, `SMTP=log`, `HOSTS=nas.lan`, `STET_BEHIND_PROXY=none`, `SITE_URL=http://nas.lan:PORT` and MAIL_FROM. Sign in as the admin at that address, and invite Di under People. Then ask for a link under "Forgot your password?".
+   - Right: each link is printed in the log. README.md says under "Putting it online" that "a station with no relay can set SMTP=log, and pass the links on by hand", and Limits relies on that too.
+   - Seen: both forms say **"This site can't send email yet."**, and no link is printed. The server starts, with a warning that SMTP=log "is only for development on this machine. Other machines can reach this server". Nobody can join without an invitation, so a new board has only its admins, and on a running one a forgotten password can't be reset.
+   - An invitation is refused in the same way with `STET_BEHIND_PROXY=https`. It works with HOSTS unset, or with a relay. I kept the server on the loopback address, so I didn't try HOST=0.0.0.0.
+
+### For the owner to decide
+I saw each of these, and each could hurt someone, though it may be what you want. Only the last two are in README.md's Limits.
+- **An invitation outlives the steward who sent it.** Stew invites hal@example.com, and is then disabled. The link still works, and Hal signs in and trades. So a steward who is removed can come back as crew through an address of their own, unless someone spots it under People.
+- **An invitation that the relay refuses looks as if it was sent.** With a 550 for a mistyped address, the call succeeds, so the steward is told "They've been mailed a link". Only the server's log says that it gave up.
+- **Inviting someone again can demote them with no word.** An admin invites Gus as a steward, and then types his name and address again for a fresh link. The form's role has gone back to crew, and Gus is now crew.
+- **The going rate in the posting form is a link that throws the form away.** Ann chooses her goods, types a note, and clicks the rate to see what's behind it. She isn't asked, and Back doesn't bring the form back.
+- **Any crew member can make a steward's typo permanent.** Cheese is added with the unit "bolck", and Ann posts an offer of it and withdraws it. The unit can't be edited now, and "cheese" can't be added again even once it's retired.
+- **An offer that's posted while the clock is fast outlasts its term.** Ann posts for 1 day with the clock a year ahead. It's put right, and Bo accepts her offer 30 days later.
+
+### What I tried
+- **Accounts:** odd and repeated addresses, and an invitee who is disabled, enabled, promoted or invited again. A reset link after a change of password, and ADMIN_EMAIL set to the address of a member, an invitee or a leaver.
+- **Mail:** five forms of SITE_URL, and a relay that refuses, defers, hangs or is down across a restart. Bad addresses held up no good ones, and each link that arrived worked.
+- **The page, in Chromium against the built server:** double clicks on Post, Send counter, Retire and the roles. Other people's changes while a form is being typed in or Withdraw is asking, and ticks on a slow or dead line. Signing out with two tabs open, ten tabs at once, plain HTTP under a local name, and bad addresses. Searching and sorting the ledger, sorting the rates, odd notes, another locale and time zone, and estimates of a million to one.
+- **Upgrading from the first release (81806e8) straight to this one,** with a leaver, a tick, a haggle of 120 moves, names that are now refused, and a page left open. Nothing was lost.
+- **Size and the disk:** with 5,000 trades, the ledger, My swaps and a chart each opened in under a second. With the data folder replaced under the running server, a post was refused, and not lost.
+- **Not tried:** `stet deploy docker`, out/backup and the last step of `stet release --verify`, whose tools weren't installed. The release itself passed.
