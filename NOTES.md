@@ -1,7 +1,7 @@
 # Notes
 
 ## Open questions
-- May an offer be edited once one of its goods is retired? The ticket doesn't say. For now the edit is refused and the offer stands, since retiring a good stops new offers of it, and edits could keep one on the board for ever.
+There are none.
 
 ## Rules that always hold
 
@@ -11,6 +11,8 @@ These are about the app, and not about whoever can read the server's disk or log
 - **A crew member** is someone whom a steward has invited. They see the goods, every offer, every trade, and the rates and their charts. They post offers, edit and withdraw their own, and accept or counter other people's.
 - **A steward** is a crew member who also keeps the list of goods, invites and disables crew, and can take any offer down.
 - **An admin** is a steward who also gives out roles.
+- Nobody gets, through the app, a way into an account that someone else has already joined with, or an invitation that outranks them.
+- No invitation's link, or link to reset a password, is in the log of a server that other machines can reach.
 - A haggle is seen only by the two people in it. Not even an admin sees it. The amounts that it ends on are public if they become a trade.
 - So is a request to change a trade, with its note. A change is public once it's agreed, but not who asked for it.
 - Only stewards and admins see email addresses.
@@ -79,6 +81,8 @@ These are about the app, and not about whoever can read the server's disk or log
 - While someone is disabled, each of their haggles over an open offer says that they've left, and has no Accept or Counter. The other person can decline their counter, or take back one of their own. It isn't a counter to answer in the badge, on the offer's card or in the order of My swaps. Once they're back, it's as it was.
 - Two names of people, or of goods, are the same if they differ only in case, typeface, spaces or invisible characters. So "Jo Ann" can't join "Joann" without a surname.
 - A name or a unit has to show something, and can't have a control character, or one that sets the direction of the text after it.
+- With a relay, an invitation is mailed, and its inviter never sees it. With SMTP=none, they're shown its link once, to hand over. It works once, within a week, and inviting the person again ends it.
+- While a link that was handed over is unused, its invitee can't be given a role above that of whoever was shown it. They can be invited again with that role. If that inviter is lowered below the invitee, the link ends.
 - An admin who is added by ADMIN_EMAIL is called "Admin", or "Admin (2)" and so on if that's taken.
 - A rate is kept as an exact fraction, and shown to two decimals, or to two digits if it's under 0.1.
 - A chart keeps trades in the order that they were agreed. One that's dated in the future is drawn with the next, if that has an earlier date. So is one that's dated after both of its pair's next two, whatever today's date is. Any other that's out of order is drawn with the one before. The trades that moved a pair's estimate count as its own here.

@@ -37,6 +37,7 @@ test "each route keeps users apart" with scenarios {
     :shared("/_calls/trades/accept_offer"),
     :shared("/_calls/trades/ledger"),
     :shared("/_calls/trades/of_offer"),
+    :untested("/_calls/people/invite_by_hand"),  // This server has a relay. See no_relay.tests.
   ])
 }
 
@@ -294,7 +295,7 @@ fn ask_for_rates(outsider: TestClient) {
 // List what a lower role may use after `except`, so that a route that's added later is refused too.
 const only_for_admins = """
   /_calls/people/* except /_calls/people/list /_calls/people/invite /_calls/people/withdraw
-  /_calls/people/set_disabled
+  /_calls/people/invite_by_hand /_calls/people/set_disabled
   """
 
 // This is called for each of two users, on one server. If the test can't make an export work, it

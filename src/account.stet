@@ -4,6 +4,7 @@ import error
 import server/backend { Password, Session, User }
 import ../share/joining { anyone_may_join }
 import ./account_mail
+import ./mail_settings
 import ./roles { Role }
 import ./spelling
 import ./state { database, State }
@@ -40,6 +41,9 @@ pub fn is_name_taken(db: State, user_id: Str, name: Str) -> Bool {
 
   false
 }
+
+// Without a relay, invitations are handed over, and no link can replace a forgotten password.
+export query has_no_relay(_: User?) -> Bool by anyone { mail_settings.has_no_relay() }
 
 export query is_steward(user: User) -> Bool { user.role >= Role.steward.rank() }
 export query is_admin(user: User) -> Bool { user.role >= Role.admin.rank() }

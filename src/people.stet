@@ -4,7 +4,9 @@
 //
 // Nothing here sets a password or an address, since whoever can do that can sign in as anyone, and
 // read what's private to them. People choose their own passwords, by a link that's mailed to them.
-import server/backend { After, Staff, Tx }
+// With no relay, their inviter is shown it instead, and could use it first.
+import calls
+import server/backend { After, ShownOnce, Staff, Tx }
 import server/members
 import server/password_reset
 import server/rules
@@ -12,6 +14,7 @@ import ./account
 import ./account { UserName }
 import ./account_mail
 import ./dealing
+import ./mail_settings
 import ./offers
 import ./roles
 import ./roles { Role }
@@ -90,12 +93,52 @@ data Invitation { name: UserName, email: Text, role: Role }
 
 Invitation is backend.Change {
   fn save(self, staff: Staff, edit db: State, edit tx: Tx) {
-    if @role is not :crew { roles.check_at_least(staff.role, :admin) }
+    @check_role(staff)
     member = password_reset.invite(edit tx, @email, members.as_staff(staff), database)
-    members.set_role(edit tx, member.id, @role.rank(), members.as_staff(staff), database)
-    account.check_name_is_free(db, member.id, @name)
-    db.names.put(member.id, @name)
+    @set_role_and_name(staff, edit db, edit tx, member.id)
+    db.link_holders.remove(member.id)
   }
+}
+
+// The same at a station with no relay. It returns the link's code, for the inviter to hand over.
+export mutation invite_by_hand(
+  _: Staff,
+  name: UserName,
+  email: Text,
+  role: Role,
+) -> After<HandedInvitation, ShownOnce> {
+  if not mail_settings.has_no_relay() { fail calls.forbidden("This site mails its invitations.") }
+  After(HandedInvitation { invitation: Invitation { name, email, role } })
+}
+
+data HandedInvitation { invitation: Invitation }
+
+HandedInvitation is backend.Change {
+  fn save(self, staff: Staff, edit db: State, edit tx: Tx) -> ShownOnce {
+    @invitation.check_role(staff)
+
+    // Stet only lets one admin renew another's invitation by mail, unless they lower its role
+    // first.
+    if tx.members.by_name(@invitation.email) is some(earlier) and earlier.invited {
+      members.set_role(edit tx, earlier.id, Role.crew.rank(), members.as_staff(staff), database)
+    }
+
+    (member, code) =
+      password_reset.invite_by_hand(edit tx, @invitation.email, members.as_staff(staff), database)
+    @invitation.set_role_and_name(staff, edit db, edit tx, member.id)
+    db.link_holders.put(member.id, staff.id)
+    backend.show_once(code)
+  }
+}
+
+fn Invitation.check_role(self, staff: Staff) {
+  if @role is not :crew { roles.check_at_least(staff.role, :admin) }
+}
+
+fn Invitation.set_role_and_name(self, staff: Staff, edit db: State, edit tx: Tx, id: Str) {
+  members.set_role(edit tx, id, @role.rank(), members.as_staff(staff), database)
+  account.check_name_is_free(db, id, @name)
+  db.names.put(id, @name)
 }
 
 // Removes someone who hasn't accepted, which ends their link and frees their address.
@@ -103,11 +146,30 @@ export mutation withdraw(staff: Staff, edit db: State, edit tx: Tx, id: Text) {
   members.withdraw_invitation(edit tx, id, members.as_staff(staff), database)
   db.names.remove(id)
   db.leavers.remove(id)
+  db.link_holders.remove(id)
 }
 
-export mutation set_role(staff: Staff, edit _db: State, edit tx: Tx, id: Text, role: Role) {
+// Whoever was shown a link could still use it, so it mustn't come to outrank them. Its invitee
+// can't be raised above them, and it ends if they're lowered below its invitee.
+export mutation set_role(staff: Staff, edit db: State, edit tx: Tx, id: Text, role: Role) {
   roles.check_at_least(staff.role, :admin)
   members.set_role(edit tx, id, role.rank(), members.as_staff(staff), database)
+  for (invitee_id, holder_id) in db.link_holders.all().to_list() {
+    if rank_of(tx, invitee_id) <= rank_of(tx, holder_id) { continue }
+    if invitee_id == id {
+      fail calls.invalid(
+        "Someone of a lower rank has their link. Invite them again with that role, or wait until they've joined."
+      )
+    }
+
+    members.end_sessions(edit tx, invitee_id, members.as_staff(staff), database)
+    db.link_holders.remove(invitee_id)
+  }
+}
+
+fn rank_of(tx: Tx, id: Str) -> Int {
+  tx.members.get(id)?.role
+    else panic("a link's row goes with its invitee, and nobody else is removed")
 }
 
 // For someone who has left. They're signed out and can't sign in. Their open offers are taken down,

@@ -21,9 +21,13 @@ pub fn invited(name: Str, role: Role = :crew) -> (TestClient, Text) {
   (signed_in(name), id_of(admin, name))
 }
 
-fn id_of(staff: TestClient, name: Str) -> Text {
+pub fn find(staff: TestClient, name: Str) -> Person? {
   everyone = staff.send(Server.people.list())
-  copy (everyone.first_where(it => it.email == "{name}@example.com") else panic("not listed")).id
+  copy try everyone.first_where(it => it.email == "{name}@example.com")
+}
+
+pub fn id_of(staff: TestClient, name: Str) -> Text {
+  find(staff, name)?.id else panic("not listed")
 }
 
 test "an admin invites someone as a steward, demotes them, and disables them"

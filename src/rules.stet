@@ -22,6 +22,12 @@ pub fn is_only_good_named(after: State, id: Str, name: Str) -> Bool {
   after.goods.all().to_list().all(row => row.0 == id or spelling.key(row.1.details.name) != key)
 }
 
+pub fn may_hold_link(crew: Members, holder_id: Str, invitee_id: Str) -> Bool {
+  holder = crew.get(holder_id) else return false
+  invitee = crew.get(invitee_id) else return false
+  invitee.invited and invitee.role <= holder.role
+}
+
 // A good that has been in an offer may change its picture or be retired, and that's all.
 pub fn keeps_meaning(after: State, id: Str, old_good: Good?, new_good: Good?) -> Bool {
   was = old_good?.details else return true

@@ -44,6 +44,10 @@ pub type State {
 
   // The ids of the accounts that are disabled. It's a copy, since a query can't read the accounts.
   pub leavers: store.Table<Text, ()> = store.Table(),
+
+  // The id of whoever was shown an invitation's link to hand over, by the invitee's. It's kept
+  // until that link is used or ended.
+  pub link_holders: store.Table<Text, Text> = store.Table(),
 }
 
 pub State is store.Tables
@@ -84,6 +88,7 @@ pub State is saved_state.Stored {
       requests,
       handovers,
       leavers,
+      link_holders,
     } = after
 
     is_steward = tx.role >= Role.steward.rank()
@@ -101,6 +106,15 @@ pub State is saved_state.Stored {
 
     true_copy = tx.members.list().items.all(member => leavers.has(member.id) == member.disabled)
     tx.guard_rule("the leavers are those whose accounts are disabled", true_copy)
+
+    none_outranked = link_holders.all()
+      .to_list()
+      .all(((invitee_id, holder_id)) => { rules.may_hold_link(tx.members, holder_id, invitee_id) })
+
+    tx.guard_rule(
+      "nobody holds a link to an account that's in use or outranks them",
+      none_outranked,
+    )
 
     only_own_ticks = handovers.all_changes(before.handovers, (key, _, _) => {
       key.0 == author.id and rules.is_in_trade(after, author, key.1)

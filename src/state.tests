@@ -453,6 +453,21 @@ test "the leavers are those whose accounts are disabled" {
   expect (tx.broken_rule is none) == (is_disabled == is_listed)
 }
 
+test "nobody holds a link that outranks them" {
+  (holder, invitee) = (each(Role.crew, :steward, :admin), each(Role.crew, :steward, :admin))
+  var tx = saved_state.fake_tx("", Moment.epoch()), ids = List<Text>()
+  for (name, role) in [("sam", holder), ("hal", invitee)] {
+    id = members.add_account(edit tx, "{name}@example.com", members.no_password(), database).id
+    members.set_role(edit tx, id, role.rank(), members.allowed_by_app(), database)
+    ids.push(id)
+  }
+
+  var after = sample_state()
+  after.link_holders.put(ids[1], ids[0])
+  saved_state.run_rules(sample_state(), after, edit tx)
+  expect (tx.broken_rule is none) == (Int(invitee) <= Int(holder))
+}
+
 test "trades are numbered in the order that they're agreed" {
   number = each(0, 2, 3)
   expect may_trade("bo", Trade { ..trade_with("bo", 3), number }) == (number == 2)

@@ -1,9 +1,10 @@
 // The stewards' list of accounts. For anyone else the query is refused, and they get the error
 // page.
 import avatar { Avatar }
+import browser
 import widgets/dialog
 import widgets/toasts
-import ../../src/account
+import ../../src/account { UserName }
 import ../../src/people { Person }
 import ../../src/roles { Role }
 import ./layout { Field }
@@ -12,6 +13,7 @@ import ./shell { Shell }
 view PeopleScreen() at "/people" in Shell {
   live everyone = await Server.people.list()
   live is_admin = await Server.account.is_admin()
+  live has_no_relay = await Server.account.has_no_relay()
 
   <title>"People"</title>
   <header>
@@ -24,17 +26,29 @@ view PeopleScreen() at "/people" in Shell {
     <ul class="list">
       for person in @everyone { <PersonRow person={person} is_admin={@is_admin}/> }
     </ul>
-    <InviteForm is_admin={@is_admin}/>
+    <InviteForm is_admin={@is_admin} has_no_relay={@has_no_relay}/>
   </div>
 }
 
-view InviteForm(is_admin: Bool) {
+data HandedLink { email: Text, code: Text }
+
+view InviteForm(is_admin: Bool, has_no_relay: Bool) {
+  var handed: HandedLink? = none
+
+  fn invite(name: UserName, email: Text, role: Role) {
+    if has_no_relay {
+      @handed = HandedLink { email, code: await Server.people.invite_by_hand(name, email, role) }
+    } else {
+      await Server.people.invite(name, email, role)
+      toasts.show("They've been mailed a link to choose a password.", kind: :success)
+    }
+  }
+
   <form
     class="card"
     on.submit={
-      await Server.people.invite(form)
+      await invite(form)
       form.reset()
-      toasts.show("They've been mailed a link to choose a password.", kind: :success)
     }
   >
     <h2>"Invite someone"</h2>
@@ -55,6 +69,19 @@ view InviteForm(is_admin: Bool) {
     }
     <button class="primary">"Invite"</button>
   </form>
+  if @handed is some(link) { <LinkDialog link={link} on.close={@handed = none}/> }
+}
+
+view LinkDialog(link: HandedLink, on.close) {
+  <dialog.AlertDialog aria-label="Hand over this link" on.close={on.close()}>
+    <h2>"Hand over this link"</h2>
+    <p>"It lets them choose a password, and then sign in as {link.email}."</p>
+    <p><code class="invitation-link">"{browser.window.origin}/reset#{link.code}"</code></p>
+    <p class="muted">
+      "It works once, within a week, for whoever opens it first. It won't be shown again, but inviting them again gives a new one."
+    </p>
+    <footer><button class="primary" on.click={on.close()}>"Done"</button></footer>
+  </dialog.AlertDialog>
 }
 
 view PersonRow(person: Person, is_admin: Bool) {
