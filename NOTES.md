@@ -83,6 +83,7 @@ These are about the app, and not about whoever can read the server's disk or log
 - A name or a unit has to show something, and can't have a control character, or one that sets the direction of the text after it.
 - With a relay, an invitation is mailed, and its inviter never sees it. With SMTP=none, they're shown its link once, to hand over. It works once, within a week, and inviting the person again ends it.
 - While a link that was handed over is unused, its invitee can't be given a role above that of whoever was shown it. They can be invited again with that role. If that inviter is lowered below the invitee, the link ends.
+- With SMTP=none, "Forgot your password?" says to ask whoever runs the server. Their command, reset-password, refuses someone who hasn't joined or is disabled.
 - An admin who is added by ADMIN_EMAIL is called "Admin", or "Admin (2)" and so on if that's taken.
 - A rate is kept as an exact fraction, and shown to two decimals, or to two digits if it's under 0.1.
 - A chart keeps trades in the order that they were agreed. One that's dated in the future is drawn with the next, if that has an earlier date. So is one that's dated after both of its pair's next two, whatever today's date is. Any other that's out of order is drawn with the one before. The trades that moved a pair's estimate count as its own here.

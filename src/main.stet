@@ -1,5 +1,6 @@
 // Starts the server, which embeds the built page. Its settings are HOST, PORT, HOSTS, DATA,
-// STET_BEHIND_PROXY, ADMIN_EMAIL, ADMIN_PASSWORD and those in mail_settings.stet.
+// STET_BEHIND_PROXY, ADMIN_EMAIL, ADMIN_PASSWORD and those in mail_settings.stet. Its one command
+// is in password_command.stet.
 
 import cores
 import settings
@@ -13,6 +14,7 @@ import server/http
 import server/private_rows
 import server/saved_state
 import ./access
+import ./password_command
 import ./people
 import ./privacy
 import ./routes
@@ -21,7 +23,7 @@ import ./state { database }
 // Apart from the rules, only these two can look inside a saved haggle or request.
 claim never uses private_rows.read_as except [access.haggle, access.request, state.State.rules]
 
-fn main() {
+fn main() -> u8 {
   // No test starts on an earlier release's data, which needs this before its first change.
   claim before people.add_first_admin() { people.list_earlier_leavers() returned _ }
 
@@ -34,6 +36,8 @@ fn main() {
     // After a deploy, a returning visitor then downloads only what has changed in the scripts.
     earlier_pages.remember(edit page, database.upload_folder().path)
     people.list_earlier_leavers()
+    arguments = Env.args()
+    if arguments is ["reset-password", ..] { return password_command.run(arguments[1..]) }
     people.add_first_admin()
 
     // Up to four cores serve requests. They share what's provided above, and each has its own
@@ -56,4 +60,6 @@ fn main() {
       )
     })
   }
+
+  0
 }

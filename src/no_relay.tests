@@ -1,7 +1,10 @@
 // A station with no mail relay, where invitations are handed over.
 import tasks
 import test_tabs { BrowserTab, css, open_tab }
-import server/scenarios { TestClient, anonymous, checkpoint, start, wait }
+import server/scenarios {
+  TestClient, anonymous, checkpoint, run_command, send_sigterm, start, wait,
+}
+import ../share/joining { no_reset_by_mail }
 import ./account { mailed_code, sign_in_by_form, signed_in }
 import ./main { no_relay_settings, play_with, relay_settings }
 import ./people { find, id_of }
@@ -181,6 +184,57 @@ test "a link ends if whoever has it is lowered below its invitee, who can be inv
     expect not use_code(guss) and use_code(hals)
     expect use_code(invite(admin, "gus", :admin))
     admin.send(Server.people.withdraw(id_of(admin, "ivy")))
+  })
+}
+
+test "a forgotten password is reset by whoever runs the server, and not through the app" {
+  play_with(no_relay_settings, () => {
+    (name, role) = each(("di", Role.crew), ("ann", Role.admin))
+    (old_session, sam) = (joined_as(name, role), joined_as("sam", :steward))
+    tab = open_tab("/")
+    tab.click("Forgot your password?")
+    expect tab.is_visible(no_reset_by_mail) and tab.count(css("form")) == 0
+    expect anonymous().send(Server.reset.send_link("{name}@example.com")) fails e
+      and e.message == no_reset_by_mail
+
+    send_sigterm()
+    printed = run_command("reset-password {name.upper_ascii()}@example.com")
+    password = printed.stdout.trim().cut_last(' ').1 else never
+    expect printed.exit_code == 0 and not printed.stderr.contains(password)
+    start([])
+    expect old_session.send(Server.account.my_name()) fails e and e.kind is :signed_out
+    expect anonymous().send(Server.account.sign_in("{name}@example.com", "a-password")) fails _
+    expect invite(sam, name) fails _
+
+    tab.visit("/account")
+    sign_in_by_form(tab, name, password)
+    tab.type("Current password", password)
+    tab.type("New password", "a-password")
+    tab.click("Change password")
+    start([])
+    expect signed_in(name).send(Server.account.is_admin()) == (role is :admin)
+  })
+}
+
+test "the command says why it can't reset a password, and then changes none" {
+  play_with(no_relay_settings, () => {
+    (admin, di, _) = (signed_in("admin"), joined_as("di", :crew), joined_as("lee", :crew))
+    admin.send(Server.people.set_disabled(id_of(admin, "lee"), true))
+    hals = invite(admin, "hal")
+    send_sigterm()
+    for (arguments, why) in [
+      ("", "Give one address"),
+      ("di@example.com hal@example.com", "Give one address"),
+      ("dy@example.com", "Nobody has that address."),
+      ("hal@example.com", "They haven't joined yet."),
+      ("lee@example.com", "They're disabled."),
+    ] {
+      printed = run_command("reset-password {arguments}")
+      expect (printed.exit_code, printed.stdout) == (1, "") and printed.stderr.contains(why)
+    }
+
+    start([])
+    expect di.send(Server.account.my_name()) == "di" and use_code(hals)
   })
 }
 

@@ -1,6 +1,7 @@
 // The server's routes.
 import server/backend
 import server/http
+import server/members
 import ./account
 import ./account_mail
 import ./goods
@@ -23,6 +24,10 @@ pub fn config() -> http.Config {
 
 // A file's add_routes serves its queries and mutations.
 pub fn add(edit router: backend.Router) {
+  // Either would let one person sign in as another.
+  claim never uses members.set_password
+  claim never uses members.set_name
+
   account.add_routes(edit router)
   goods.add_routes(edit router)
   haggles.add_routes(edit router)

@@ -14,6 +14,7 @@ import subprocess
 import time
 from concurrent.futures import ThreadPoolExecutor
 from fractions import Fraction
+from urllib.parse import urlsplit
 
 PORT = int(os.environ["PORT"])
 PASSWORD = "a-long-polar-night"
@@ -37,8 +38,8 @@ def is_up():
         return False
 
 
-def start():
-    settings = {"ADMIN_EMAIL": "admin@example.com", "ADMIN_PASSWORD": PASSWORD, "SMTP": "log"}
+def start(**others):
+    settings = {"ADMIN_EMAIL": "admin@example.com", "ADMIN_PASSWORD": PASSWORD, "SMTP": "log"} | others
     with open("server.log", "a") as log:
         return subprocess.Popen([os.environ["PROGRAM"]], env=os.environ | settings, stdout=log, stderr=log)
 
@@ -48,7 +49,8 @@ class Person:
 
     def send(self, route, **arguments):
         connection = http.client.HTTPConnection("127.0.0.1", PORT, timeout=60)
-        headers = {"content-type": "application/json", "cookie": self.cookie, "origin": os.environ["URL"]}
+        url = os.environ["URL"]
+        headers = {"content-type": "application/json", "cookie": self.cookie, "origin": url, "host": urlsplit(url).netloc}
         connection.request("POST", f"/_calls/{route}", json.dumps(arguments), headers)
         reply = connection.getresponse()
         self.cookie = reply.getheader("set-cookie", self.cookie).split(";")[0]

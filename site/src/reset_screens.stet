@@ -1,13 +1,25 @@
 // A form that asks for a link by email, and the form that a reset link or an invitation opens.
 import router
+import ../../share/joining { no_reset_by_mail }
+import ../../src/account
 import ../../src/reset
 import ./layout { Field, Porch }
 
 view ForgotPassword() at "/forgot-password" in Porch {
+  live has_no_relay = await Server.account.has_no_relay()
   var is_sent = false
 
   <title>"Forgot your password?"</title>
   <h1>"Forgot your password?"</h1>
+  if @has_no_relay {
+    <div class="card stack">
+      <p>{no_reset_by_mail}</p>
+      <p>"If you haven't joined yet, and your link doesn't work, ask to be invited again."</p>
+      <a href="/">"Back"</a>
+    </div>
+    return
+  }
+
   <form
     class="card"
     on.submit={
@@ -27,7 +39,7 @@ view ForgotPassword() at "/forgot-password" in Porch {
   </form>
 }
 
-// The mailed link is /reset#CODE. Opening a second one in the same tab changes only the code.
+// The link is /reset#CODE. Opening a second one in the same tab changes only the code.
 view ChoosePassword() at "/reset" in Porch {
   var is_set = false
 

@@ -1,0 +1,44 @@
+#!/usr/bin/env python3
+"""Follows README.md's steps for a station with no mail relay, on the built server, called nas.lan."""
+import os
+import subprocess
+from pathlib import Path
+
+from winter import PASSWORD, PORT, Person, is_up, signed_in, start, wait_for
+
+
+def start_station():
+    started = start(SMTP="none", HOSTS="nas.lan", STET_BEHIND_PROXY="none")
+    wait_for(is_up)
+    return started
+
+
+def reset_password(email):
+    return subprocess.run([os.environ["PROGRAM"], "reset-password", email], capture_output=True, text=True, timeout=60)
+
+
+os.environ |= {"DATA": "data", "URL": f"http://nas.lan:{PORT}"}
+server = start_station()
+try:
+    code = signed_in("admin").call("people/invite_by_hand", name="Di", email="di@example.com", role="crew")
+    Person().call("reset/set_password", code=code, password="soon-forgotten")
+    assert Person().send("reset/set_password", code=code, password=PASSWORD)[0] == 400
+
+    beside = reset_password("di@example.com")
+    assert beside.returncode != 0 and beside.stdout == "", beside
+    server.terminate()
+    server.wait()
+    password = reset_password("di@example.com").stdout.split()[-1]
+    server = start_station()
+    di = Person()
+    di.call("account/sign_in", email="di@example.com", password=password)
+    di.call("account/change_password", old_password=password, new_password=PASSWORD)
+    assert signed_in("di").call("account/my_name") == "Di"
+
+    server.terminate()
+    server.wait()
+    for path in [Path("server.log"), *Path("data").glob("state.*")]:
+        for secret in [code, code.replace("-", ""), password]:
+            assert secret.encode() not in path.read_bytes(), path
+finally:
+    server.kill()
