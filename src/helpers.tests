@@ -22,7 +22,7 @@ pub fn play_stocked(scene: fn()) {
 
 pub fn good_named(viewer: TestClient, name: Str) -> Good {
   listed = viewer.send(Server.goods.list())
-  copy (listed.first_where(good => good.name() == name) else panic("not listed"))
+  copy (listed.first_where(good => good.details.name == name) else panic("not listed"))
 }
 
 pub fn pair_named(viewer: TestClient, offered: Str, wanted: Str) -> Pair {

@@ -17,7 +17,7 @@ pub const no_relay_settings: List<Text> = ["SMTP=none", "HOSTS=nas.lan", "STET_B
 pub fn play(scene: fn()) { play_with(relay_settings(), scene) }
 
 // Put any settings that the server always needs here, as in "LIMIT=5".
-pub fn play_with(settings: [Text], scene: fn()) {
+pub fn play_with(settings: [Text], files: [(Str, [u8])] = [], scene: fn()) {
   all: List<Text> = ["ADMIN_EMAIL=admin@example.com", "ADMIN_PASSWORD=a-password"] + settings
-  scenarios.run(main, settings: all.map(it => it[..]), scene)
+  scenarios.run(main, settings: all.map(it => it[..]), files: files, scene)
 }

@@ -1,0 +1,50 @@
+import calls { Edit }
+import server/scenarios
+import ../share/good { Details }
+import ./account { joined, signed_in }
+import ./goods
+import ./main { play }
+import ./people
+
+const hidden = "That has hidden characters in it. Type it afresh."
+const jerky = Details { name: "jerky", unit: "strip", units: "strips", picture: :meat }
+
+// Tries each word in every place where a name or a unit is typed.
+fn expect_refused_everywhere(words: [Text]) {
+  play(() => {
+    (admin, bo) = (signed_in("admin"), joined("bo"))
+    id = admin.send(Server.goods.add(jerky))
+    for word in words {
+      expect bo.send(Server.account.rename(Edit.of("bo", word))) fails e and e.message == hidden
+      expect admin.send(Server.people.invite(word, "al@example.com", :crew)) fails e
+        and e.message == hidden
+      tofu = Details { ..jerky, name: "tofu" }
+      for details in [
+        Details { ..tofu, name: word },
+        Details { ..tofu, unit: word },
+        Details { ..tofu, units: word },
+      ] {
+        expect admin.send(Server.goods.add(details)) fails e and e.message == hidden
+        expect admin.send(Server.goods.update(id, Edit.of(jerky, details))) fails e
+          and e.message == hidden
+      }
+    }
+
+    expect admin.send(Server.people.list()).map(it => it.name) == ["Admin", "bo"]
+    expect admin.send(Server.goods.list()).map(it => it.details) == [jerky]
+  })
+}
+
+test "a tab or a line break is refused in any name or unit, and nothing is saved" with scenarios {
+  breaks = ['\t', '\n', '\r', '\u{b}', '\u{c}', '\u{85}', '\u{2028}', '\u{2029}']
+  expect_refused_everywhere(breaks.map(c => "Jo{c}Ann"))
+}
+
+test "a space, an accent and a Persian half-space are still allowed" with scenarios {
+  play(() => {
+    (admin, bo, word) = (signed_in("admin"), joined("bo"), each("Jo Ann", "Zoë", "علی\u{200c}رضا"))
+    expect bo.send(Server.account.rename(Edit.of("bo", word))) == word
+    admin.send(Server.people.invite("{word} Lund", "al@example.com", :crew))
+    _ = admin.send(Server.goods.add(Details { ..jerky, name: word, unit: word, units: word }))
+  })
+}

@@ -1,0 +1,1 @@
+фнАб»Уf/аaи¤О|A*йK$(IБp\к]7коќо‡
