@@ -1,6 +1,7 @@
 // The tests that `State.rules` makes of each change. They share no code with the mutations or with
 // access.stet, so that one slip can't both make a bad change and let it through. The exception is
 // `spelling.key`, which defines when two names are the same.
+import unicode
 import server/members { Members }
 import server/private_rows { Private }
 import ../share/amounts { Amounts, Change }
@@ -20,6 +21,15 @@ pub fn is_only_person_named(after: State, id: Str, name: Str) -> Bool {
 pub fn is_only_good_named(after: State, id: Str, name: Str) -> Bool {
   key = spelling.key(name)
   after.goods.all().to_list().all(row => row.0 == id or spelling.key(row.1.details.name) != key)
+}
+
+// No character in it is a control, or breaks a line.
+pub fn is_plain(word: Str) -> Bool {
+  for c in word.chars {
+    if unicode.category(c) is :control | :line_separator | :paragraph_separator { return false }
+  }
+
+  true
 }
 
 pub fn may_hold_link(crew: Members, holder_id: Str, invitee_id: Str) -> Bool {

@@ -3,6 +3,7 @@ import server/scenarios
 import ../share/good { Details }
 import ./account { joined, signed_in }
 import ./goods
+import ./helpers { chars_with }
 import ./main { play }
 import ./people
 
@@ -38,6 +39,20 @@ fn expect_refused_everywhere(words: [Text]) {
 test "a tab or a line break is refused in any name or unit, and nothing is saved" with scenarios {
   breaks = ['\t', '\n', '\r', '\u{b}', '\u{c}', '\u{85}', '\u{2028}', '\u{2029}']
   expect_refused_everywhere(breaks.map(c => "Jo{c}Ann"))
+}
+
+fn is_accepted(word: Str) -> Bool {
+  check_legible(word, "name") catch _ { return false }
+  true
+}
+
+// This goes by Unicode's own lists, and tries every character that there is.
+test "between two letters, just the controls, line breaks and direction controls are refused" {
+  set_time_limit(2m)
+  marks = ['\u{61c}', '\u{200e}', '\u{200f}']
+  listed =
+    ["Cc", "Zl", "Zp", "Bidi_Control"].flat_map(it => chars_with(it)).filter(c => not marks.has(c))
+  expect chars_with("Assigned").filter(c => not is_accepted("a{c}b")) == listed.sorted()
 }
 
 test "a space, an accent and a Persian half-space are still allowed" with scenarios {

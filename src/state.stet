@@ -104,6 +104,15 @@ pub State is saved_state.Stored {
 
     tx.guard_rule("nobody is given a name that someone else has", names_differ)
 
+    // These go by what's newly given, so that what an earlier release saved still works.
+    plain_words = names.all_new_values(before.names, name => name, name => rules.is_plain(name))
+      and goods.all_new_values(
+        before.goods,
+        good => [good.details.name[..], good.details.unit, good.details.units].join(" "),
+        words => rules.is_plain(words),
+      )
+    tx.guard_rule("no name or unit is given a control character", plain_words)
+
     true_copy = tx.members.list().items.all(member => leavers.has(member.id) == member.disabled)
     tx.guard_rule("the leavers are those whose accounts are disabled", true_copy)
 

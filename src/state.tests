@@ -100,6 +100,19 @@ test "nobody is given a name that someone else has" {
   expect not is_allowed(each("ann", "sam"), db => db.names.put("ann", each(" bo lund", "Bo  Lund")))
 }
 
+test "no name or unit is given a control character" {
+  word = each("Jo Ann", "Jo\tAnn", "Jo\u{2028}Ann", "Jo\u{2029}Ann")
+  expect is_allowed("bo", db => db.names.put("bo", word)) == (word == "Jo Ann")
+  usual = good("jam").details
+  details = each(
+    Details { ..usual, name: word },
+    Details { ..usual, unit: word },
+    Details { ..usual, units: word },
+  )
+  expect is_allowed("sam", db => db.goods.put(each("new", "tea"), Good { details }))
+    == (word == "Jo Ann")
+}
+
 test "nobody ticks off someone else's handover" {
   id = each("ann", "bo", "sam")
   ticked = Handover { ticks: [Tick { given: 3, at: Moment.epoch() }] }
