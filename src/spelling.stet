@@ -18,7 +18,7 @@ pub fn key(name: Str) -> Text {
 pub fn check_legible(text: Str, field: Str) {
   var is_legible = not key(text).is_empty()
   for c in text.chars {
-    if is_control(c) and not c.is_space() { is_legible = false }
+    if is_control(c) { is_legible = false }
   }
 
   if not is_legible {
@@ -32,7 +32,7 @@ fn is_unseen(c: Char) -> Bool {
   c.is_space() or unicode.is_default_ignorable(c) or c == blank_braille
 }
 
-// The last two ranges set the direction of the text that follows them.
+// U+2028 and U+2029 break a line, and those after them set the direction of the text that follows.
 fn is_control(c: Char) -> Bool {
-  c is '\u{0}'..='\u{1f}' | '\u{7f}'..='\u{9f}' | '\u{202a}'..='\u{202e}' | '\u{2066}'..='\u{2069}'
+  c is '\u{0}'..='\u{1f}' | '\u{7f}'..='\u{9f}' | '\u{2028}'..='\u{202e}' | '\u{2066}'..='\u{2069}'
 }
