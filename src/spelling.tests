@@ -41,6 +41,10 @@ test "a tab or a line break is refused in any name or unit, and nothing is saved
   expect_refused_everywhere(breaks.map(c => "Jo{c}Ann"))
 }
 
+test "so is a direction mark" with scenarios {
+  expect_refused_everywhere(['\u{200e}', '\u{200f}', '\u{61c}'].map(c => "Bo 2{c}"))
+}
+
 fn is_accepted(word: Str) -> Bool {
   check_legible(word, "name") catch _ { return false }
   true
@@ -55,9 +59,10 @@ test "between two letters, just the controls, line breaks and direction controls
   expect chars_with("Assigned").filter(c => not is_accepted("a{c}b")) == listed.sorted()
 }
 
-test "a space, an accent and a Persian half-space are still allowed" with scenarios {
+test "a space, an accent, a Persian half-space and a Hebrew name are still allowed" with scenarios {
   play(() => {
-    (admin, bo, word) = (signed_in("admin"), joined("bo"), each("Jo Ann", "Zoë", "علی\u{200c}رضا"))
+    (admin, bo, word) =
+      (signed_in("admin"), joined("bo"), each("Jo Ann", "Zoë", "דנה 2", "علی\u{200c}رضا"))
     expect bo.send(Server.account.rename(Edit.of("bo", word))) == word
     admin.send(Server.people.invite("{word} Lund", "al@example.com", :crew))
     _ = admin.send(Server.goods.add(Details { ..jerky, name: word, unit: word, units: word }))
