@@ -139,9 +139,8 @@ test "no space, invisible character or change of typeface makes a taken name fre
 
 test "no name is invisible, or has a character that reorders or hides what follows it" {
   expect chars_with("Default_Ignorable_Code_Point").first_where(c => may_be_called("{c}")) is none
-  marks = ['\u{61c}', '\u{200e}', '\u{200f}']  // These act as a letter of their direction would.
   controls = chars_with("Bidi_Control") + chars_with("Cc")
-  expect controls.filter(c => may_be_called("Bo{c} Lund")) == marks
+  expect controls.filter(c => may_be_called("Bo{c} Lund")) == []
 }
 
 test "a name that looks different is free, in any script" {

@@ -23,14 +23,18 @@ pub fn is_only_good_named(after: State, id: Str, name: Str) -> Bool {
   after.goods.all().to_list().all(row => row.0 == id or spelling.key(row.1.details.name) != key)
 }
 
-// No character in it is a control, or breaks a line.
+// No character in it is a control, breaks a line or sets a direction.
 pub fn is_plain(word: Str) -> Bool {
   for c in word.chars {
     if unicode.category(c) is :control | :line_separator | :paragraph_separator { return false }
+    if direction_controls.contains("{c}") { return false }
   }
 
   true
 }
+
+const direction_controls =
+  "\u{61c}\u{200e}\u{200f}\u{202a}\u{202b}\u{202c}\u{202d}\u{202e}\u{2066}\u{2067}\u{2068}\u{2069}"
 
 pub fn may_hold_link(crew: Members, holder_id: Str, invitee_id: Str) -> Bool {
   holder = crew.get(holder_id) else return false

@@ -53,9 +53,7 @@ fn is_accepted(word: Str) -> Bool {
 // This goes by Unicode's own lists, and tries every character that there is.
 test "between two letters, just the controls, line breaks and direction controls are refused" {
   set_time_limit(2m)
-  marks = ['\u{61c}', '\u{200e}', '\u{200f}']
-  listed =
-    ["Cc", "Zl", "Zp", "Bidi_Control"].flat_map(it => chars_with(it)).filter(c => not marks.has(c))
+  listed = ["Cc", "Zl", "Zp", "Bidi_Control"].flat_map(it => chars_with(it))
   expect chars_with("Assigned").filter(c => not is_accepted("a{c}b")) == listed.sorted()
 }
 

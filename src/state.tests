@@ -101,7 +101,7 @@ test "nobody is given a name that someone else has" {
 }
 
 test "no name or unit is given a control character" {
-  word = each("Jo Ann", "Jo\tAnn", "Jo\u{2028}Ann", "Jo\u{2029}Ann")
+  word = each("Jo Ann", "Jo\tAnn", "Jo\u{2028}Ann", "Jo\u{2029}Ann", "Jo 2\u{200f}", "\u{202e}oJ")
   expect is_allowed("bo", db => db.names.put("bo", word)) == (word == "Jo Ann")
   usual = good("jam").details
   details = each(
