@@ -17,6 +17,7 @@ These are about the app, and not about whoever can read the server's disk or log
 - So is a request to change a trade, with its note. A change is public once it's agreed, but not who asked for it.
 - Only stewards and admins see email addresses.
 - Nobody is given a name that someone else has.
+- No name or unit changes the amount that a screen shows. The words and amounts around one keep their order and stay apart from it, whenever it was saved.
 - Only the person who has ticked off a handover sees that, or can undo it.
 
 ### Trades
@@ -80,7 +81,7 @@ These are about the app, and not about whoever can read the server's disk or log
 - Disabling someone takes their open offers down, and their counters can't be accepted while they're disabled. Their trades stay.
 - While someone is disabled, each of their haggles over an open offer says that they've left, and has no Accept or Counter. The other person can decline their counter, or take back one of their own. It isn't a counter to answer in the badge, on the offer's card or in the order of My swaps. Once they're back, it's as it was.
 - Two names of people, or of goods, are the same if they differ only in case, typeface, spaces or invisible characters. So "Jo Ann" can't join "Joann" without a surname.
-- A name or a unit has to show something. It can't be given a control character, such as a tab or a line feed, or U+2028 or U+2029, or one that sets the direction of text. One that was saved earlier stays as it is, and works. A good's words are first trimmed of any spaces, tabs and line breaks at their ends.
+- A name or a unit has to show something. It can't be given a control character, such as a tab or a line feed, or U+2028 or U+2029, or one that sets the direction of text, such as the marks U+200E, U+200F and U+061C. Right-to-left letters are welcome. One that was saved earlier stays as it is and works, and is shown with a space for each control and nothing for each mark. A good's words are first trimmed of any spaces, tabs and line breaks at their ends.
 - With a relay, an invitation is mailed, and its inviter never sees it. With SMTP=none, they're shown its link once, to hand over. It works once, within a week, and inviting the person again ends it.
 - While a link that was handed over is unused, its invitee can't be given a role above that of whoever was shown it. They can be invited again with that role. If that inviter is lowered below the invitee, the link ends.
 - With SMTP=none, "Forgot your password?" says to ask whoever runs the server. Their command, reset-password, refuses someone who hasn't joined or is disabled.

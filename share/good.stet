@@ -1,5 +1,6 @@
 // The things that the crew trade, and how they're written in a sentence.
 import ./amounts { Amounts }
+import ./name { Name }
 
 // A form shows the message that follows each `where`.
 pub type GoodName = Text
@@ -36,30 +37,34 @@ pub table Picture | emoji: Str {
 }
 
 // `name` is written as it would be in the middle of a sentence. `unit` and `units` are what it's
-// counted in, such as "bar" and "bars".
+// counted in, such as "bar" and "bars". To show any of them, call Good's methods, which give a
+// Name.
 pub data Details { name: GoodName, unit: Unit, units: Unit, picture: Picture }
 
 pub data Good { key id: Text, details: Details, is_retired: Bool }
 
-pub fn Good.name(self) -> Text { @details.name }
+pub fn Good.name(self) -> Name { Name(@details.name) }
 
 pub fn Good.emoji(self) -> Text { @details.picture.emoji }
 
 // The name as it's written by itself, or at the start of a sentence.
-pub fn Good.title(self) -> Text {
+pub fn Good.title(self) -> Name {
   first = @details.name.first_bytes(1)
-  "{first.upper_ascii()}{@details.name.strip_prefix(first) else ""}"
+  Name("{first.upper_ascii()}{@details.name.strip_prefix(first) else ""}")
 }
 
-pub fn Good.unit_for(self, amount: Int) -> Text {
-  if amount == 1 { @details.unit } else { @details.units }
+pub fn Good.unit(self) -> Name { Name(@details.unit) }
+pub fn Good.units(self) -> Name { Name(@details.units) }
+
+pub fn Good.unit_for(self, amount: Int) -> Name {
+  if amount == 1 { @unit() } else { @units() }
 }
 
 // As in "3 bars".
 pub fn Good.count(self, amount: Int) -> Text { "{amount} {@unit_for(amount)}" }
 
 // As in "3 bars of chocolate".
-pub fn Good.amount(self, amount: Int) -> Text { "{@count(amount)} of {@details.name}" }
+pub fn Good.amount(self, amount: Int) -> Text { "{@count(amount)} of {@name()}" }
 
 // The two goods in an offer. Its poster gives `offered`, and gets `wanted`.
 pub data Pair { offered: Good, wanted: Good }

@@ -14,7 +14,7 @@ pub fn Quote.fetches(self, amount: Amount = 1) -> Text {
   claim if @basis is :estimate(_) { result.starts_with("≈ ") }
 
   figure = @ratio.figure(amount)
-  unit = if figure == "1" { @to.details.unit } else { @to.details.units }
+  unit = if figure == "1" { @to.unit() } else { @to.units() }
   "{if @basis is :estimate(_) { "≈ " } else { "" }}{figure} {unit}"
 }
 

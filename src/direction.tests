@@ -4,7 +4,7 @@
 import calls { Edit }
 import test_tabs { BrowserTab, css }
 import unicode
-import server/scenarios
+import server/scenarios { becomes_true }
 import ../share/amounts { Amounts }
 import ../share/good { Details, Good, Pair }
 import ./account { joined, signed_in }
@@ -132,7 +132,10 @@ test "no screen, question or notice has a name or a unit loose in its words"
     ask(bo, traded, correct_to(8))
     own = post(admin, 2, figs, 1, plums)
 
-    tab = admin.open_tab("/")
+    tab = admin.open_tab("/ledger")
+    tab.type("Search people and goods", "7 מנות of תאנים")
+    expect becomes_true(5s, () => tab.count(css("tbody tr a")) == 1)
+
     for (path, buttons) in [
       ("/", ["Post an offer"]),
       ("/swaps", []),

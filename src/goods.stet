@@ -94,7 +94,7 @@ export mutation add_usual_treats(_steward: Staff, edit db: State, edit tx: Tx) {
 
 fn ids_named(db: State, name: Str) -> List<Text> {
   key = spelling.key(name)
-  all(db).filter(good => spelling.key(good.name()) == key).map(good => good.id)
+  all(db).filter(good => spelling.key(good.details.name) == key).map(good => good.id)
 }
 
 fn check_words(db: State, id: Str, details: Details) {

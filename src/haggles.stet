@@ -4,6 +4,7 @@ import calls { Seen }
 import server/backend { Now, Tx, User }
 import server/private_rows { Private }
 import ../share/amounts { Amounts, Note, Step }
+import ../share/name { Name }
 import ./access
 import ./account
 import ./dealing
@@ -25,7 +26,7 @@ pub type Turn = idle | mine | theirs | on_hold | over
 // `has_partner_left` is only set while the offer is open.
 pub data Haggle {
   position: Position,
-  partner: Text,
+  partner: Name,
   has_partner_left: Bool,
   moves: List<Move>,
   turn: Turn,

@@ -3,6 +3,7 @@ import calls { Seen }
 import server/backend { Now, Tx, User }
 import ../share/amounts { Amounts, Note }
 import ../share/good { Good, Pair }
+import ../share/name { Name }
 import ../share/quote { Quote }
 import ../share/term { Term }
 import ./access { Status }
@@ -19,7 +20,7 @@ import ./state { State }
 pub data Offer {
   key id: Text,
   latest_id: Text,  // its own, unless it's been edited
-  poster: Text,
+  poster: Name,
   goods: Pair,
   amounts: Amounts,
   going: Quote?,  // from the offered good to the wanted one
@@ -37,7 +38,7 @@ pub data Offer {
 // Accepting an offer takes only its id, so this is what a taker agrees to.
 pub spec fn Offer.is_faithful(self, db: State, user: User, now: Moment) -> Bool {
   db.offers.row(@id) is some(posted)
-    and @poster == (db.names.row(posted.poster_id) else "")
+    and Str(@poster) == (db.names.row(posted.poster_id) else "")
     and @amounts == posted.amounts
     and @closes_at == posted.closes_at
     and dealing.is_saved_as(db, @goods.offered, posted.offered_id)

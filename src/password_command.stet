@@ -11,8 +11,13 @@ import ./state { database }
 pub fn run(arguments: [system.Setting]) -> u8 {
   [email] = arguments else return refuse("Give one address, as in: reset-password di@example.com")
   member = database.members().any_by_name(email) else return refuse("Nobody has that address.")
-  if member.invited { return refuse("They haven't joined yet. Invite them again instead.") }
-  if member.disabled { return refuse("They're disabled. Enable them under People first.") }
+  if member.invited {
+    return refuse("They haven't joined yet. Invite them again instead.")
+  }
+
+  if member.disabled {
+    return refuse("They're disabled. Enable them under People first.")
+  }
 
   // Clearing it, to give them a link, would let a steward invite them again and take the account.
   password = codec.hex(Random.bytes(10))

@@ -10,6 +10,7 @@ import server/backend { After, ShownOnce, Staff, Tx }
 import server/members
 import server/password_reset
 import server/rules
+import ../share/name { Name }
 import ./account
 import ./account { UserName }
 import ./account_mail
@@ -60,7 +61,7 @@ fn set_left(edit db: State, id: Str, has_left: Bool) {
 
 pub data Person {
   key id: Text,
-  name: Text,
+  name: Name,
   email: Text,
   role: Role,
   is_invited: Bool,

@@ -5,6 +5,7 @@ import calls { Seen }
 import server/backend { Tx, User }
 import server/private_rows { Private }
 import ../share/amounts { Amounts, Change, Note }
+import ../share/name { Name }
 import ./access
 import ./account
 import ./dealing
@@ -24,7 +25,7 @@ pub data Request { position: Position, is_mine: Bool, note: Text, at: Moment, tu
 pub data OwnTrade {
   trade: Trade,
   is_poster: Bool,
-  partner: Text,
+  partner: Name,
   has_partner_left: Bool,
   request: Request?,
 }

@@ -2,6 +2,7 @@
 // have to go by.
 import calls
 import unicode
+import ../share/name { is_control, sets_direction }
 
 // Two names have the same key if they differ only in case, typeface, spaces or invisible
 // characters. No space counts, since some are too thin to see.
@@ -18,7 +19,7 @@ pub fn key(name: Str) -> Text {
 pub fn check_legible(text: Str, field: Str) {
   var is_legible = not key(text).is_empty()
   for c in text.chars {
-    if is_control(c) { is_legible = false }
+    if is_control(c) or sets_direction(c) { is_legible = false }
   }
 
   if not is_legible {
@@ -30,9 +31,4 @@ const blank_braille = '\u{2800}'
 
 fn is_unseen(c: Char) -> Bool {
   c.is_space() or unicode.is_default_ignorable(c) or c == blank_braille
-}
-
-// U+2028 and U+2029 break a line, and those after them set the direction of the text that follows.
-fn is_control(c: Char) -> Bool {
-  c is '\u{0}'..='\u{1f}' | '\u{7f}'..='\u{9f}' | '\u{2028}'..='\u{202e}' | '\u{2066}'..='\u{2069}'
 }

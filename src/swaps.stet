@@ -3,6 +3,7 @@ import calls { Seen }
 import server/backend { Now, Tx, User }
 import ../share/amounts { Amounts }
 import ../share/good { Good, Pair }
+import ../share/name { Name }
 import ./access
 import ./haggles
 import ./offers { Offer }
@@ -108,7 +109,7 @@ fn handover(db: State, user: User, id: Str, saved: rows.Trade, ticks: [Tick]) ->
   Handover { id, errand: errand(partner, good, given, owed), owed, get, trade, is_done }
 }
 
-fn errand(partner: Str, good: Good, given: Int, owed: Int) -> Text {
+fn errand(partner: Name, good: Good, given: Int, owed: Int) -> Text {
   if given > owed { return "Get {good.amount(given - owed)} back from {partner}" }
   if given == 0 { return "Give {partner} {good.amount(owed)}" }
   "Give {partner} {owed - given} more {good.unit_for(owed - given)} of {good.name()}"

@@ -3,6 +3,7 @@ import calls
 import server/backend { Tx, User }
 import ../share/amounts { Amounts, Change }
 import ../share/good { Pair }
+import ../share/name { Name }
 import ./access
 import ./account
 import ./dealing
@@ -18,8 +19,8 @@ pub data Trade {
   key id: Text,
   number: Int,
   at: Moment,
-  poster: Text,
-  taker: Text,
+  poster: Name,
+  taker: Name,
   goods: Pair,
   amounts: Amounts,
   first_amounts: Amounts,
@@ -31,8 +32,8 @@ pub data Trade {
 // counts at.
 pub spec fn Trade.is_faithful(self, db: State) -> Bool {
   db.trades.row(@id) is some(saved)
-    and @poster == (db.names.row(saved.poster_id) else "")
-    and @taker == (db.names.row(saved.taker_id) else "")
+    and Str(@poster) == (db.names.row(saved.poster_id) else "")
+    and Str(@taker) == (db.names.row(saved.taker_id) else "")
     and dealing.is_saved_as(db, @goods.offered, saved.offered_id)
     and dealing.is_saved_as(db, @goods.wanted, saved.wanted_id)
     and (@first_amounts, @at) == (saved.amounts, saved.at)

@@ -9,12 +9,9 @@ import test_tabs { css }
 import server/scenarios { TestClient, anonymous, checkpoint }
 import ../share/good { Details }
 import ./account { mailed_code, signed_in }
-import ./goods
 import ./helpers { good_named, post }
 import ./main { play_with, relay_settings }
-import ./rates
 import ./reset
-import ./trades
 
 with scenarios, test_tabs
 
@@ -39,6 +36,16 @@ fn returning(name: Str) -> TestClient {
   anonymous().send(Server.reset.send_link("{name}@example.com"))
   anonymous().send(Server.reset.set_password(mailed_code(name, since), "a-password"))
   signed_in(name)
+}
+
+test "a name or a unit that was saved with hidden characters is shown without them" {
+  play_upgraded(() => {
+    expect returning("ann").open_tab("/swaps").is_visible("Give Bo 2 3 bars of chocolate")
+    expect returning("admin")
+      .open_tab("/swaps")
+      .texts(css(".handovers label"))
+      .has("Give Jo Ann 2 big tins of tinned fish For 4 bags of dried mango, agreed Jan 9")
+  })
 }
 
 test "a steward changes the picture of a good that was saved with a tab or a line break" {

@@ -12,7 +12,7 @@ pub view RateChart(story: Story, span: Span) {
 
   <figure class="chart">
     <figcaption class="muted">
-      "{story.to.details.units} of {story.to.name()} for {story.from.amount(1)}"
+      "{story.to.units()} of {story.to.name()} for {story.from.amount(1)}"
     </figcaption>
     <div class="plot">
       for i, tick in drawn.ticks key i {

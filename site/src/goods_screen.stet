@@ -42,7 +42,7 @@ view GoodTile(good: Good, is_in_use: Bool) {
     <hgroup>
       <h2>{good.title()}</h2>
       <p>
-        if good.is_retired { "Retired" } else { "By the {good.details.unit}" }
+        if good.is_retired { "Retired" } else { "By the {good.unit()}" }
       </p>
     </hgroup>
     <div class="row">

@@ -2,6 +2,7 @@
 import calls
 import widgets/relative_time { RelativeTime }
 import ../../share/amounts { Amounts, Note }
+import ../../share/name { Name }
 import ../../src/haggles { Haggle, Move, Turn }
 import ../../src/offers { Offer }
 import ./counter_form { CounterForm }
@@ -92,7 +93,7 @@ table counter_label(turn: Turn) -> Str {
   else    => "Try other amounts"
 }
 
-view MoveBubble(offer: Offer, move: Move, partner: Str, is_latest: Bool) {
+view MoveBubble(offer: Offer, move: Move, partner: Name, is_latest: Bool) {
   live who = if move.is_mine { "You" } else { partner }
 
   <li class.mine={move.is_mine} class.replaced={not is_latest}>

@@ -31,9 +31,9 @@ fn line(trade: Trade) -> Line {
     id: trade.id,
     number: trade.number,
     at: trade.at,
-    poster: trade.poster,
+    poster: trade.poster.text(),
     gave: "{offered.emoji()} {offered.amount(trade.amounts.offered)}",
-    taker: trade.taker,
+    taker: trade.taker.text(),
     got: "{wanted.emoji()} {wanted.amount(trade.amounts.wanted)}",
     first_gave: if is_corrected { offered.count(trade.first_amounts.offered) } else { "" },
     first_got: if is_corrected { wanted.count(trade.first_amounts.wanted) } else { "" },

@@ -2,6 +2,7 @@
 import widgets/dialog
 import widgets/toasts
 import ../../share/amounts { Amounts }
+import ../../share/name { Name }
 import ../../src/offers { Offer }
 import ../../src/trades
 import ./offer_card { summary }
@@ -51,7 +52,7 @@ pub fn from_my_side(offer: Offer, amounts: Amounts) -> Text {
   "You give {give}, and get {get}."
 }
 
-pub fn confirm_trade(offer: Offer, amounts: Amounts, partner: Str) -> Bool {
+pub fn confirm_trade(offer: Offer, amounts: Amounts, partner: Name) -> Bool {
   // The claims in app.stet take true to mean that the person said yes to these amounts.
   claim if succeeds and result {
     any dialog.confirm(_, question, _, _, _) returned true {
@@ -63,7 +64,7 @@ pub fn confirm_trade(offer: Offer, amounts: Amounts, partner: Str) -> Bool {
   await dialog.confirm("Trade with {partner}?", detail, accept: "Shake on it")
 }
 
-pub fn celebrate(partner: Str) {
+pub fn celebrate(partner: Name) {
   toasts.show("It's a deal. Find {partner} to swap.", kind: :success)
 }
 

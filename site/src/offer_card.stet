@@ -11,7 +11,7 @@ import ./rate_note { RateNote }
 pub view OfferCard(offer: Offer, children: view()) {
   <article class="card offer" class.mine={offer.is_mine} aria-label={summary(offer)}>
     <header>
-      <Avatar name={offer.poster}/>
+      <Avatar name={Str(offer.poster)}/>
       <strong>
         if offer.is_mine { "Your offer" } else { {offer.poster} }
       </strong>

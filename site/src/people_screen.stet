@@ -86,7 +86,7 @@ view LinkDialog(link: HandedLink, on.close) {
 
 view PersonRow(person: Person, is_admin: Bool) {
   <li tabindex="-1">
-    <Avatar name={person.name}/>
+    <Avatar name={Str(person.name)}/>
     <div class="who">
       <span>
         <strong>"{person.name} "</strong>

@@ -48,7 +48,7 @@ pub Row is fields.Fields
 fn row_for(line: Line) -> Row {
   Row {
     id: line.other.id,
-    name: line.other.title(),
+    name: line.other.title().text(),
     rate: line.quote.map(quote => quote.ratio.value()),
     last_traded: line.quote?.last_traded,
   }

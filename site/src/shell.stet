@@ -2,6 +2,7 @@
 import avatar { Avatar }
 import icons { Icon }
 import router
+import ../../share/name { Name }
 import ../../src/account
 import ../../src/swaps
 import ./layout { Layout }
@@ -41,7 +42,7 @@ pub view Shell(children: view()) in Layout {
       </nav>
       <a class="me" href="/account" aria-label="Your account">
         <Avatar name={@name}/>
-        <span class="wide-only">{@name}</span>
+        <span class="wide-only">{Name(@name)}</span>
       </a>
     </header>
     <main class="flow">children()</main>
