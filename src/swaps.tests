@@ -133,6 +133,55 @@ test "if the edited offer then goes to someone else, the version that they count
   })
 }
 
+const was_declined = "ann declined your counter. You can counter again."
+const was_taken_back = "ann took back their own counter. You can counter again."
+
+fn walk_away(by: TestClient, id: Str) { by.send(Server.haggles.walk_away(position(by, id))) }
+
+test "someone whose counter is declined is told, until they counter again" {
+  play_stocked(() => {
+    (ann, bo, cy) = (joined("ann"), joined("bo"), joined("cy"))
+    id = post(ann, 3, "chocolate", 1, "coffee")
+    (bos, cys) = (bo.open_tab("/swaps"), cy.open_tab("/swaps"))
+    cys_before = cys.screen()
+    counter(bo, id, 5, 1)
+    walk_away(ann, id)
+    wait(5s)
+    expect bos.texts(css(".offer .alert")) == [was_declined] and bos.count(css(".offer")) == 1
+    expect bos.count(css(".empty, .to-do, .missed")) == 0 and cys.screen() == cys_before
+
+    bos.click("Counter: ann's 3 bars of chocolate for 1 bag of coffee")
+    bos.click("Try other amounts")
+    bos.type("You get chocolate", "4")
+    bos.click("Send counter")
+    bos.visit("/swaps")
+    expect bos.texts(css(".offer footer")) == ["Accept See your counter"]
+    walk_away(bo, id)
+    wait(5s)
+    expect bos.count(css(".offer")) == 0 and bos.is_visible("You have no offers or counters open.")
+  })
+}
+
+test "so is someone whose poster takes back her own, until the offer ends or is edited" {
+  play_stocked(() => {
+    (ann, bo) = (joined("ann"), joined("bo"))
+    id = post(ann, 3, "chocolate", 1, "coffee")
+    counter(bo, id, 5, 1)
+    counter(ann, id, 4, 1)
+    walk_away(ann, id)
+    tab = bo.open_tab("/swaps")
+    expect tab.texts(css(".offer .alert")) == [was_taken_back]
+
+    is_edited = each(false, true)
+    if is_edited { _ = revise(ann, id, 2) } else { ann.send(Server.offers.withdraw(id)) }
+    wait(5s)
+    ended = "3 bars of chocolate for 1 bag of coffee ann's offer · Withdrawn"
+    expect tab.texts(css(".offer .alert, .missed li"))
+      == [if is_edited { was_edited } else { ended }]
+    expect tab.count(css(".offer")) == (if is_edited { 1 } else { 0 })
+  })
+}
+
 test "a request comes first for the person who has to answer it, and counts on their tab" {
   play_stocked(() => {
     (ann, bo, cy) = (joined("ann"), joined("bo"), joined("cy"))
