@@ -103,13 +103,23 @@ test "nor does it show in an offer that had run out, which a counter ends for go
   )
 }
 
-type Ending = countered_back | walked_away | taken_as_posted | rival_wins | taken_down | edited
+type Ending =
+  | countered_back
+  | walked_away
+  | declined
+  | taken_back
+  | taken_as_posted
+  | rival_wins
+  | taken_down
+  | edited
 
 // Cy is haggling over the same offer, and so is the likeliest to be told too much.
 test "nor can a rival or an admin, however the haggle or its offer ends" with scenarios {
   set_time_limit(10m)
-  ending =
-    each(Ending.countered_back, :walked_away, :taken_as_posted, :rival_wins, :taken_down, :edited)
+  ending = each(
+    Ending.countered_back, :walked_away, :declined, :taken_back, :taken_as_posted, :rival_wins,
+    :taken_down, :edited,
+  )
   two_worlds.run(play_stocked, worlds => {
     (ann, (bo, bo_id), cy, admin) = (joined("ann"), invited("bo"), joined("cy"), signed_in("admin"))
     id = post(ann, 3, "chocolate", 1, "coffee")
@@ -117,13 +127,18 @@ test "nor can a rival or an admin, however the haggle or its offer ends" with sc
     cys = position(cy, id)
     _ = worlds.secretly(owner: bo, outsiders: [cy, admin, anonymous()], () => {
       counter(bo, id, 5, 1)
+      if ending is :declined {
+        return ann.post_call(Server.haggles.walk_away(position(bo, id)))
+      }
+
       reply = ann.post_call(Server.haggles.counter(position(bo, id), seven_for_two, "No more"))
-      if ending is not :walked_away { return reply }
-      bo.post_call(Server.haggles.walk_away(position(bo, id)))
+      if ending is not (:walked_away | :taken_back) { return reply }
+      walker = if ending is :walked_away { bo } else { ann }
+      walker.post_call(Server.haggles.walk_away(position(bo, id)))
     })
 
     match ending {
-      :countered_back | :walked_away => {}
+      :countered_back | :walked_away | :declined | :taken_back => {}
       :taken_as_posted => cy.send(Server.trades.accept_offer(id))
       :rival_wins => ann.send(Server.haggles.accept(cys))
       :taken_down => admin.send(Server.offers.withdraw(id))

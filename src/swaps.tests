@@ -182,6 +182,48 @@ test "so is someone whose poster takes back her own, until the offer ends or is 
   })
 }
 
+type Turnabout = he_counters | she_counters | he_walks_away | she_walks_away | she_edits
+type Turnabouts = List<Turnabout> where it.size <= 8
+
+// Cy's counters are always declined, which is no business of Bo's.
+test "an open offer only leaves its taker's My swaps if they walked away" (steps: Turnabouts) {
+  set_time_limit(2m)
+  play_stocked(() => {
+    (ann, bo, cy) = (joined("ann"), joined("bo"), joined("cy"))
+    var id = post(ann, 3, "chocolate", 1, "coffee"), latest = Turnabout.he_walks_away
+    tab = bo.open_tab("/swaps")
+    for step in [Turnabout.he_counters] + steps + [Turnabout.she_walks_away] {
+      his = position(bo, id)
+      (has_begun, is_standing) = (his.value.move_count > 0, his.value.standing is not none)
+      match step {
+        :he_counters => counter(bo, id, 5, 1)
+        :she_counters if has_begun =>
+          ann.send(Server.haggles.counter(his, Amounts { offered: 4, wanted: 1 }, ""))
+        :he_walks_away if is_standing => bo.send(Server.haggles.walk_away(his))
+        :she_walks_away if is_standing => ann.send(Server.haggles.walk_away(his))
+        :she_edits => id = revise(ann, id, 3)
+        else => continue
+      }
+
+      counter(cy, id, 6, 1)
+      ann.send(Server.haggles.walk_away(position(cy, id)))
+      wait(5s)
+      notices: List<Text> = match step {
+        :she_walks_away => [if latest is :he_counters { was_declined } else { was_taken_back }]
+        :she_edits => [was_edited]
+        else => []
+      }
+
+      is_listed = step is not :he_walks_away
+      expect (tab.count(css(".offer")), tab.count(css(".empty")))
+        == (if is_listed { (1, 0) } else { (0, 1) })
+      expect tab.texts(css(".offer .alert")) == notices
+      expect tab.count(css(".to-do")) == (if step is :she_counters { 1 } else { 0 })
+      latest = step
+    }
+  })
+}
+
 test "a request comes first for the person who has to answer it, and counts on their tab" {
   play_stocked(() => {
     (ann, bo, cy) = (joined("ann"), joined("bo"), joined("cy"))
