@@ -13,7 +13,7 @@ These are about the app, and not about whoever can read the server's disk or log
 - **An admin** is a steward who also gives out roles.
 - Nobody gets, through the app, a way into an account that someone else has already joined with, or an invitation that outranks them.
 - No invitation's link, or link to reset a password, is in the log of a server that other machines can reach.
-- A haggle is seen only by the two people in it. Not even an admin sees it. The amounts that it ends on are public if they become a trade.
+- A haggle, and how it ended, is seen only by the two people in it. Not even an admin sees it. The amounts that it ends on are public if they become a trade.
 - So is a request to change a trade, with its note. A change is public once it's agreed, but not who asked for it.
 - Only stewards and admins see email addresses.
 - Nobody is given a name that someone else has.
@@ -57,6 +57,7 @@ These are about the app, and not about whoever can read the server's disk or log
 - Accepting, countering, withdrawing, taking down or editing a version that has been edited since is refused, and never applies to the new one.
 - An earlier version keeps its screen, with its terms and haggles. That says "Edited", and links straight to the latest version.
 - My swaps has an offer once, however often it's been edited. For someone who only countered earlier versions, even if they walked away, it has the latest one, marked as edited, for as long as that's open. If it then ends with no trade for them, the version that they last countered is listed as "Edited".
+- While an offer is open and the latest move in a haggle is its poster walking away, the taker's My swaps has it once, and says whether the poster declined their counter or took back their own. It doesn't count in the badge. If the taker walked away, it isn't listed.
 - An offer whose trade was called off says "Called off", on its card and in My swaps. One whose trade was corrected says "Traded".
 - A fast clock can end offers early, for good. One that's posted after the clock is put right gets its full term.
 - The app doesn't know what anyone owns, so it doesn't check that they have what they offer.

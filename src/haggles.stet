@@ -87,6 +87,16 @@ pub fn turns(db: State, user: User, offer_id: Str) -> List<Turn> {
     .map(taker_id => turn(db, user, access.haggle(db, user, offer_id, taker_id)))
 }
 
+// How a poster walked away: from the taker's counter, or from one of their own.
+pub type Parting = declined | taken_back
+
+// Returns none unless that's the latest move in the user's own haggle, as a taker.
+pub fn posters_parting(db: State, user: User, offer_id: Str) -> Parting? {
+  [.., counter, latest] = all_moves(access.haggle(db, user, offer_id, user.id)) else return none
+  if latest.step is not :walk_away or access.is_own(user, latest) { return none }
+  if access.is_own(user, counter) { :declined } else { :taken_back }
+}
+
 // Returns the offer and the haggle, if the user may move and has seen the latest move.
 fn up_to_date(
   db: State,

@@ -5,7 +5,7 @@ import ../share/amounts { Amounts }
 import ../share/good { Good, Pair }
 import ../share/name { Name }
 import ./access
-import ./haggles
+import ./haggles { Parting }
 import ./offers { Offer }
 import ./rates
 import ./requests
@@ -17,16 +17,28 @@ import ./trades { Trade }
 // chocolate" and "2 bags of coffee". `owed` is their whole half, whatever they've given.
 pub data Handover { key id: Text, trade: Trade, errand: Text, owed: Int, get: Text, is_done: Bool }
 
+// An open offer whose poster has walked away from this person's haggle.
+pub data Stalled { offer: Offer, parting: Parting }
+
 // `open` has the offers that they've posted or are haggling over, and `edited` the open ones of
 // which they've only countered earlier versions. `missed` has the last few that ended with no trade
 // for them.
-pub data Swaps { open: List<Offer> = [], edited: List<Offer> = [], missed: List<Offer> = [] }
+pub data Swaps {
+  open: List<Offer> = [],
+  stalled: List<Stalled> = [],
+  edited: List<Offer> = [],
+  missed: List<Offer> = [],
+}
 
 const last_few = 6
 
 export query mine(user: User, db: State, now: Now) -> Swaps {
   claim if succeeds {
     every offer in result.open + result.edited + result.missed { offer.is_faithful(db, user, now) }
+  }
+
+  claim if succeeds {
+    every it in result.stalled { it.offer.is_faithful(db, user, now) }
   }
 
   current = rates.current_market(db)
@@ -36,6 +48,8 @@ export query mine(user: User, db: State, now: Now) -> Swaps {
     invariant every listed in swaps.open + swaps.edited + swaps.missed {
       listed.is_faithful(db, user, now)
     }
+
+    invariant every it in swaps.stalled { it.offer.is_faithful(db, user, now) }
 
     // An offer is listed once, by the newest version that they've posted or countered.
     latest_id = access.latest_id(db, id, access.offer(db, id))
@@ -54,6 +68,8 @@ export query mine(user: User, db: State, now: Now) -> Swaps {
       swaps.edited.push(offer)
     } else if offer.is_mine or not offer.turns.has(:idle) {
       swaps.open.push(offer)
+    } else if haggles.posters_parting(db, user, id) is some(parting) {
+      swaps.stalled.push(Stalled { offer, parting })
     }
   }
 

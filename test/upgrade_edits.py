@@ -38,7 +38,7 @@ try:
     board = cy.call("offers/board")
     assert terms(board) == [(5, "Dark", "open")] and ann.call("swaps/to_do_count") == 0
     assert cy.call("offers/one", id=first["id"])["latest_id"] == board[0]["id"]
-    assert cy.call("swaps/mine") == {"open": [], "edited": board, "missed": []}
+    assert cy.call("swaps/mine") == {"open": [], "stalled": [], "edited": board, "missed": []}
     anns = ann.call("swaps/mine")
     assert terms(anns["open"] + anns["edited"] + anns["missed"]) == [(5, "Dark", "open"), (3, "Dark", "withdrawn")]
 finally:

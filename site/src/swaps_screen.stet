@@ -2,6 +2,7 @@
 // still open.
 import calls { Seen }
 import locale
+import ../../src/haggles { Parting }
 import ../../src/offers { Offer }
 import ../../src/requests { OwnTrade }
 import ../../src/swaps { Handover }
@@ -37,6 +38,16 @@ view SwapsScreen() at "/swaps" in Shell {
             </OfferCard>
           </li>
         }
+        for it in @swaps.stalled key it.offer.id {
+          <li>
+            <OfferCard offer={it.offer}>
+              <p class="alert warning">
+                "{it.offer.poster} {parting_words(it.parting)}. You can counter again."
+              </p>
+              <BoardButtons offer={it.offer} on.revise={@editing = it.offer}/>
+            </OfferCard>
+          </li>
+        }
         for offer in @swaps.edited {
           <li>
             <OfferCard offer={offer}>
@@ -49,7 +60,7 @@ view SwapsScreen() at "/swaps" in Shell {
         }
         for own in @asked if not is_to_answer(own) key own.trade.id { <RequestTile own={own}/> }
       </ul>
-      if @swaps.open.is_empty() and @swaps.edited.is_empty() {
+      if @swaps.open.is_empty() and @swaps.stalled.is_empty() and @swaps.edited.is_empty() {
         <p class="empty">"You have no offers or counters open."</p>
       }
     </div>
@@ -75,6 +86,11 @@ view SwapsScreen() at "/swaps" in Shell {
   if @editing is some(offer) {
     <EditForm key={offer.id} offer={offer} on.save={@editing = none} on.close={@editing = none}/>
   }
+}
+
+table parting_words(parting: Parting) -> Str {
+  :declined => "declined your counter"
+  :taken_back => "took back their own counter"
 }
 
 fn is_to_answer(own: OwnTrade) -> Bool { own.request?.turn is some(:mine) }
