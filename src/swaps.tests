@@ -1,10 +1,12 @@
 import test_tabs { css }
-import server/scenarios { TestClient, becomes_true, start, wait }
+import server/scenarios { TestClient, becomes_true, move_clock, start, wait }
+import ../share/amounts { Amount }
+import ../share/term { Term }
 import ./account { joined, signed_in }
 import ./haggles
 import ./helpers {
-  amend, ask, correct_to, counter, play_stocked, position, post, revise, seen_request, trade,
-  trade_bars,
+  amend, ask, correct_to, counter, pair_named, play_stocked, position, post, revise, seen_request,
+  trade, trade_bars,
 }
 import ./offers
 import ./people { invited }
@@ -475,5 +477,48 @@ test "only the six newest of those are listed, and an older offer that's open st
     listed = ann.send(Server.swaps.mine())
     expect listed.missed.map(offer => offer.amounts.offered) == [8, 7, 6, 5, 4, 3]
     expect listed.open.map(offer => offer.id) == [still_open]
+  })
+}
+
+fn missed_bars(viewer: TestClient) -> List<Int> {
+  viewer.send(Server.swaps.mine()).missed.map(offer => offer.amounts.offered)
+}
+
+fn post_for(poster: TestClient, bars: Amount, term: Term) -> Text {
+  pair = Seen.of(some(pair_named(poster, "chocolate", "coffee")))
+  poster.send(Server.offers.post(pair, Amounts { offered: bars, wanted: 1 }, "", term))
+}
+
+type End = taken_down | runs_out | accepted
+
+test "an old offer that has just ended comes first among them" {
+  play_stocked(() => {
+    (ann, bo, cy, (sam, _)) = (joined("ann"), joined("bo"), joined("cy"), invited("sam", :steward))
+    first = post_for(ann, 9, :four_weeks)
+    counter(cy, first, 20, 1)
+    for bars in 1..=6 {
+      wait(1m)
+      id = post_for(ann, bars, :week)
+      counter(cy, id, 20, 1)
+      ann.send(Server.offers.withdraw(id))
+    }
+
+    wait(1m)
+    end = each(End.taken_down, :runs_out, :accepted)
+    match end {
+      :taken_down => sam.send(Server.offers.withdraw(first))
+      :runs_out => move_clock(672h)
+      :accepted => bo.send(Server.trades.accept_offer(first))
+    }
+
+    for _ in 0..2 {
+      expect missed_bars(cy) == [9, 6, 5, 4, 3, 2]
+      expect missed_bars(ann)
+        == (if end is :accepted { [6, 5, 4, 3, 2, 1] } else { [9, 6, 5, 4, 3, 2] })
+      start([])
+    }
+
+    expect cy.open_tab("/swaps").texts(css(".missed a"))[0]
+      == "9 bars of chocolate for 1 bag of coffee"
   })
 }

@@ -11,7 +11,9 @@ import ../share/good { Details }
 import ./account { mailed_code, signed_in }
 import ./helpers { good_named, post }
 import ./main { play_with, relay_settings }
+import ./offers
 import ./reset
+import ./swaps
 
 with scenarios, test_tabs
 
@@ -58,5 +60,15 @@ test "a steward changes the picture of a good that was saved with a tab or a lin
     tab.click("orange")
     tab.click("Save")
     expect good_named(admin, name).details == Details { ..before, picture: :orange }
+  })
+}
+
+// It was saved when the 1 box ran out and when the 2 were traded, but not when the rest ended.
+test "an offer that an earlier release withdrew is listed by when it was posted" {
+  play_upgraded(() => {
+    (ann, cy) = (returning("ann"), returning("cy"))
+    ann.send(Server.offers.withdraw(post(ann, 6, "tea", 1, "honey")))
+    expect ann.send(Server.swaps.mine()).missed.map(it => it.amounts.offered) == [6, 1, 5, 4, 3]
+    expect cy.send(Server.swaps.mine()).missed.map(it => it.amounts.offered) == [1, 2, 5, 4, 3]
   })
 }
