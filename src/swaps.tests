@@ -522,3 +522,84 @@ test "an old offer that has just ended comes first among them" {
       == "9 bars of chocolate for 1 bag of coffee"
   })
 }
+
+type Hour = Int where 0 <= it <= 80
+type Index = Int where 0 <= it <= 7
+
+type Fate =
+  | post
+  | revise(Index)
+  | withdraw(Index)
+  | take_down(Index)
+  | accept(Index)
+  | leave_and_return
+
+type Fates = List<(Hour, Fate)> where it.size <= 8
+
+// Eight offers, which close out of order, and of which the first two then end the other way round.
+const opening: List<(Hour, Fate)> = [
+  (5, :post), (3, :post), (4, :post), (0, :post), (2, :post), (1, :post), (6, :post), (0, :post),
+  (9, :withdraw(0)), (8, :accept(1)), (7, :revise(2)),
+]
+
+// An offer's latest version. `ends` is the clock's hour, and then the step, which is a later
+// second.
+data Listing { id: Text, bars: Int, ends: (Int, Int), is_bos: Bool = false }
+
+// Ann posts for a day, and Cy counters each first version. The clock is set to any hour before each
+// step. Her leaving ends all that are open at once, which makes a tie.
+test "the six that ended last are listed, however they ended and whatever the clock did" (
+  fates: Fates,
+) {
+  set_time_limit(3m)
+  play_stocked(() => {
+    (bo, cy, admin, (_, ann_id)) = (joined("bo"), joined("cy"), signed_in("admin"), invited("ann"))
+    var ann = signed_in("ann"), model = List<Listing>(), clock = 0
+    for step, (hour, fate) in opening + fates + [(25, Fate.leave_and_return)] {
+      wait(1s)
+      move_clock(1h * (hour - clock))
+      clock = hour
+      open_ids = cy.send(Server.offers.board()).map(it => it.id)
+      match fate {
+        :post => {
+          id = post_for(ann, step + 1, :day)
+          counter(cy, id, 99, 1)
+          model.push(Listing { id, bars: step + 1, ends: (hour + 24, step) })
+        }
+        :leave_and_return => {
+          for is_off in [true, false] { admin.send(Server.people.set_disabled(ann_id, is_off)) }
+          ann = signed_in("ann")
+          for edit it in model {
+            if open_ids.has(it.id) { it.ends = (hour, step) }
+          }
+        }
+        :revise(index) | :withdraw(index) | :take_down(index) | :accept(index) => {
+          at = index % model.size
+          was = copy model[at]
+          if not open_ids.has(was.id) { continue }
+          model[at] = Listing { ..was, ends: (hour, step), is_bos: fate is :accept(_) }
+          match fate {
+            :withdraw(_) => ann.send(Server.offers.withdraw(was.id))
+            :take_down(_) => admin.send(Server.offers.withdraw(was.id))
+            :accept(_) => bo.send(Server.trades.accept_offer(was.id))
+            else => {
+              _ = model.remove(at)
+              model.push(Listing {
+                ..was,
+                id: revise(ann, was.id, was.bars),
+                ends: (hour + 168, step),
+              })
+            }
+          }
+        }
+      }
+
+      // The model is in the order of posting, which a tie keeps until it's reversed.
+      still_open = cy.send(Server.offers.board()).map(it => it.id)
+      ended = model.filter(it => not still_open.has(it.id)).sorted_by(it => it.ends).reversed()
+      for (viewer, all) in [(copy cy, copy ended), (copy ann, ended.filter(it => not it.is_bos))] {
+        expect missed_bars(viewer) == all[..min(6, all.size)].map(it => it.bars)
+      }
+    }
+  })
+}
