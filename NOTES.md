@@ -58,6 +58,7 @@ These are about the app, and not about whoever can read the server's disk or log
 - An earlier version keeps its screen, with its terms and haggles. That says "Edited", and links straight to the latest version.
 - My swaps has an offer once, however often it's been edited. For someone who only countered earlier versions, even if they walked away, it has the latest one, marked as edited, for as long as that's open. If it then ends with no trade for them, the version that they last countered is listed as "Edited".
 - While an offer is open and the latest move in a haggle is its poster walking away, the taker's My swaps has it once, and says whether the poster declined their counter or took back their own. It doesn't count in the badge. If the taker walked away, it isn't listed.
+- "Ended with no trade for you" has the six that ended last, latest first, by the station's clock. An offer ends when its latest version is traded, withdrawn or taken down, or reaches its closing time. One that an earlier release withdrew or took down goes by when that version was posted. In a tie, the one whose latest version was posted later comes first, even if the clock was set back in between.
 - An offer whose trade was called off says "Called off", on its card and in My swaps. One whose trade was corrected says "Traded".
 - A fast clock can end offers early, for good. One that's posted after the clock is put right gets its full term.
 - The app doesn't know what anyone owns, so it doesn't check that they have what they offer.

@@ -32,6 +32,13 @@ pub fn latest_id(db: State, id: Str, saved: Offer) -> Text {
   db.latest_ids.get(saved.first_id else id) else id
 }
 
+// When an offer that's over ended, by the station's clock. One that an earlier release withdrew
+// goes by when it was posted.
+pub fn ended_at(db: State, id: Str, saved: Offer) -> Moment {
+  if db.trades.get(id) is some(trade) { return trade.at }
+  if saved.withdrawn_by is none { saved.closes_at } else { saved.withdrawn_at else saved.posted_at }
+}
+
 table why_closed(status: Status) -> Str? {
   :open                  => none
   :traded or :called_off => "That offer has already been traded."

@@ -226,7 +226,7 @@ export mutation revise(
   (first_id, new_id) = (saved.first_id else id, tx.new_id())
   closes_at = tx.now + term.length
   offer = rows.Offer { ..saved, amounts, note, posted_at: tx.now, closes_at, first_id }
-  db.offers.put(id, rows.Offer { ..saved, withdrawn_by: user.id })
+  db.offers.put(id, rows.Offer { ..saved, withdrawn_by: user.id, withdrawn_at: tx.now })
   db.offers.insert(new_id, offer)
   db.latest_ids.put(first_id, new_id)
   new_id
@@ -245,7 +245,7 @@ export mutation withdraw(user: User, edit db: State, edit tx: Tx, id: Text) {
   claim if succeeds { db.offers.row(id)?.withdrawn_by == user.id }
 
   saved = access.offer_to_withdraw(db, user, id, tx.now)
-  db.offers.put(id, rows.Offer { ..saved, withdrawn_by: user.id })
+  db.offers.put(id, rows.Offer { ..saved, withdrawn_by: user.id, withdrawn_at: tx.now })
 }
 
 // Marks the offers whose time is up, so that they stay over if the clock is set back. Each change
@@ -291,7 +291,8 @@ pub fn take_down_all(edit db: State, poster_id: Str, steward_id: Str, now: Momen
 
     saved = access.offer(db, id)
     match access.status(db, id, saved, now) {
-      :open => db.offers.put(id, rows.Offer { ..saved, withdrawn_by: steward_id })
+      :open =>
+        db.offers.put(id, rows.Offer { ..saved, withdrawn_by: steward_id, withdrawn_at: now })
       :expired => db.offers.put(id, rows.Offer { ..saved, is_past_closing: true })
       :traded | :called_off | :withdrawn | :taken_down | :edited => {}
     }

@@ -28,7 +28,8 @@ pub data Offer {
   note: Note,
   posted_at: Moment,
   closes_at: Moment,
-  withdrawn_by: Text? = none,  // the poster's id, or that of a steward who took it down
+  withdrawn_by: Text? = none,    // the poster's id, or that of a steward who took it down
+  withdrawn_at: Moment? = none,  // An earlier release didn't save this.
 
   // Whether it's been saved that `closes_at` has passed, which no clock can then undo. This doesn't
   // say when or by whom, since a counter can set it, and counters are private.

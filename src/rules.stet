@@ -66,7 +66,7 @@ pub fn has_fair_term(author: Author, offer: Offer) -> Bool {
 
 pub fn is_withdrawing(author: Author, was: Offer, offer: Offer) -> Bool {
   (was.poster_id == author.id or author.is_steward)
-    and offer == Offer { ..was, withdrawn_by: author.id }
+    and offer == Offer { ..was, withdrawn_by: author.id, withdrawn_at: author.now }
 }
 
 // The author withdraws an open offer of their own, and posts its next version, for the same goods.

@@ -170,12 +170,16 @@ test "an offer is posted in its poster's own name, for goods that are on the lis
 
 test "an offer can only be withdrawn, by its poster or a steward" {
   id = each("ann", "sam", "bo")
-  withdrawn = Offer { ..offer_by("ann"), withdrawn_by: id }
+  withdrawn = Offer { ..offer_by("ann"), withdrawn_by: id, withdrawn_at: Moment.epoch() }
   expect is_allowed(id, db => db.offers.put("open", withdrawn)) == (id != "bo")
   expect not is_allowed("ann", db => db.offers.put("open", Offer {
     ..withdrawn,
     amounts: for_one(1),
   }))
+
+  for withdrawn_at in [none, some(Moment.epoch() + 1ms)] {
+    expect not is_allowed(id, db => db.offers.put("open", Offer { ..withdrawn, withdrawn_at }))
+  }
 
   expect not is_allowed("ann", db => db.offers.put("withdrawn", offer_by("ann")))
   expect not is_allowed("ann", db => db.offers.remove("open"))
@@ -200,8 +204,12 @@ test "an offer is posted for one of the four terms" {
   }
 }
 
-fn withdraw(edit db: State, id: Str, by_id: Str) {
-  db.offers.put(id, Offer { ..(db.offers.get(id) else never), withdrawn_by: by_id })
+fn withdraw(edit db: State, id: Str, by_id: Str, at: Moment = Moment.epoch()) {
+  db.offers.put(id, Offer {
+    ..(db.offers.get(id) else never),
+    withdrawn_by: by_id,
+    withdrawn_at: at,
+  })
 }
 
 test "only an open offer can be withdrawn" {
@@ -334,7 +342,7 @@ test "a post, counter or trade ends each overdue offer" {
 }
 
 test "once its closing time has come, an offer can't be countered, traded or withdrawn" {
-  expect not is_allowed_at(closing, "ann", db => withdraw(edit db, "open", "ann"))
+  expect not is_allowed_at(closing, "ann", db => withdraw(edit db, "open", "ann", at: closing))
   expect not is_allowed_at(closing, "ed", db => {
     deal(edit db, each(Deal.counter, :trade), "open", closing)
     for id in ["open", "traded"] { run_out(edit db, id) }

@@ -21,8 +21,8 @@ pub data Handover { key id: Text, trade: Trade, errand: Text, owed: Int, get: Te
 pub data Stalled { offer: Offer, parting: Parting }
 
 // `open` has the offers that they've posted or are haggling over, and `edited` the open ones of
-// which they've only countered earlier versions. `missed` has the last few that ended with no trade
-// for them.
+// which they've only countered earlier versions. `missed` has the few that ended last with no
+// trade for them, latest first.
 pub data Swaps {
   open: List<Offer> = [],
   stalled: List<Stalled> = [],
@@ -43,11 +43,9 @@ export query mine(user: User, db: State, now: Now) -> Swaps {
 
   current = rates.current_market(db)
   traded_ids = Set.of(access.own_trades(db, user).map(row => row.0))
-  var swaps = Swaps {}, latest_ids = Set<Text>()
+  var swaps = Swaps {}, latest_ids = Set<Text>(), ended = List<Ended>()
   for id in access.own_offer_ids(db, user) {
-    invariant every listed in swaps.open + swaps.edited + swaps.missed {
-      listed.is_faithful(db, user, now)
-    }
+    invariant every listed in swaps.open + swaps.edited { listed.is_faithful(db, user, now) }
 
     invariant every it in swaps.stalled { it.offer.is_faithful(db, user, now) }
 
@@ -56,10 +54,8 @@ export query mine(user: User, db: State, now: Now) -> Swaps {
     if traded_ids.has(latest_id) or latest_ids.has(latest_id) { continue }
     latest_ids.add(latest_id)
     if not access.is_open(db, latest_id, now) {
-      if swaps.missed.size < last_few {
-        swaps.missed.push(offers.shown(db, current, user, id, now))
-      }
-
+      at = access.ended_at(db, latest_id, access.offer(db, latest_id))
+      ended.push(Ended { at, latest_id, listed_id: id })
       continue
     }
 
@@ -73,8 +69,16 @@ export query mine(user: User, db: State, now: Now) -> Swaps {
     }
   }
 
-  swaps
+  // An id sorts after those that were posted before it, which settles a tie.
+  ended.sort_by(it => (it.at, it.latest_id[..]))
+  last_ended = ended[max(0, ended.size - last_few)..].reversed()
+  Swaps {
+    ..swaps,
+    missed: last_ended.map(it => offers.shown(db, current, user, it.listed_id, now)),
+  }
 }
+
+data Ended { at: Moment, latest_id: Text, listed_id: Text }
 
 // Their last few reminders, and any earlier ones that aren't done.
 export query handovers(user: User, db: State) -> List<Handover> {

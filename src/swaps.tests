@@ -458,15 +458,15 @@ test "someone can see what became of an offer or a counter that got them no trad
     joined("cy").send(Server.trades.accept_offer(id))
     wait(168h)
     expect bo.open_tab("/swaps").texts(css(".missed li")) == [
-      "3 bars of chocolate for 1 bag of coffee ann's offer · Traded",
       "2 boxes of tea for 1 jar of honey Your offer · Ran out",
+      "3 bars of chocolate for 1 bag of coffee ann's offer · Traded",
     ]
     expect ann.send(Server.swaps.mine()).missed.is_empty()
     expect ann.send(Server.swaps.to_do_count()) == 1  // That's her trade, and not Bo's counter.
   })
 }
 
-test "only the six newest of those are listed, and an older offer that's open still is" {
+test "only six of those are listed, and an older offer that's open still is" {
   play_stocked(() => {
     ann = joined("ann")
     still_open = post(ann, 9, "tea", 1, "honey")

@@ -89,7 +89,7 @@ view SwapsScreen() at "/swaps" in Shell {
 }
 
 table parting_words(parting: Parting) -> Str {
-  :declined => "declined your counter"
+  :declined   => "declined your counter"
   :taken_back => "took back their own counter"
 }
 
