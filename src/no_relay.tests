@@ -158,6 +158,17 @@ test "no link is shown if there's a relay, or if its settings are wrong" {
   })
 }
 
+test "SMTP=log prints no link once other machines can reach the server" {
+  network: List<Text> = each(["HOSTS=nas.lan"], ["HOSTS=nas.lan", "HOST=0.0.0.0"])
+  play_with(network + ["SMTP=log", "STET_BEHIND_PROXY=none"], () => {
+    since = checkpoint()
+    expect signed_in("admin").send(Server.people.invite("di", "di@example.com", :crew)) fails _
+    expect anonymous().send(Server.reset.send_link("admin@example.com")) fails _
+    wait(1m)
+    expect since.places_reached("/reset#") == []
+  })
+}
+
 test "an invitee can't be raised above whoever has their link, even once there's a relay" {
   play_with(no_relay_settings, () => {
     sams = invite(joined_as("sam", :steward), "hal")

@@ -46,7 +46,7 @@ pub type State {
   pub leavers: store.Table<Text, ()> = store.Table(),
 
   // The id of whoever was shown an invitation's link to hand over, by the invitee's. It's kept
-  // until that link is used or ended.
+  // until they join, or until another link or a change of role ends that one.
   pub link_holders: store.Table<Text, Text> = store.Table(),
 }
 
