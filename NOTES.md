@@ -7,7 +7,7 @@ There are none.
 
 ### Who may see and do what
 These are about the app, and not about whoever can read the server's disk or log.
-- **A visitor** can sign in or reset their password, and sees nothing else.
+- **A visitor** can sign in, or choose a password by a link, and sees nothing else but whether the station has mail.
 - **A crew member** is someone whom a steward has invited. They see the goods, every offer, every trade, and the rates and their charts. They post offers, edit and withdraw their own, and accept or counter other people's.
 - **A steward** is a crew member who also keeps the list of goods, invites and disables crew, and can take any offer down.
 - **An admin** is a steward who also gives out roles.
