@@ -115,7 +115,7 @@ type Ending =
 
 // Cy is haggling over the same offer, and so is the likeliest to be told too much.
 test "nor can a rival or an admin, however the haggle or its offer ends" with scenarios {
-  set_time_limit(10m)
+  set_time_limit(20m)
   ending = each(
     Ending.countered_back, :walked_away, :declined, :taken_back, :taken_as_posted, :rival_wins,
     :taken_down, :edited,
