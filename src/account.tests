@@ -1,10 +1,10 @@
 // Scenes get their users from `joined`, `signed_in` and `join_by_form`, and from people.tests.
 import test_tabs { BrowserTab, css, open_tab }
 import server/scenarios {
-  Checkpoint, Reply, TestClient, anonymous, as_user, becomes_true, checkpoint, last_as_reply,
+  Checkpoint, Reply, TestClient, anonymous, as_user, becomes_true, checkpoint, last_as_reply, wait,
 }
 import ./helpers { chars_with, counter, disguises, play_stocked, post }
-import ./main { play }
+import ./main { no_relay_settings, play, play_with, relay_settings }
 import ./offers
 import ./people { invited }
 import ./trades
@@ -81,6 +81,26 @@ test "nobody joins without the code that was mailed to their address" with scena
     refusal = if anyone_may_join { "That code is wrong" } else { "You need an invitation" }
     expect post_join("bo", code).contains(refusal)
     expect anonymous().send(Server.account.sign_in("bo@example.com", "a-password")) fails _
+  })
+}
+
+test "a visitor can only sign in, and a call to join is refused, with mail or without"
+    with scenarios, test_tabs {
+  play_with(each(relay_settings(), no_relay_settings), () => {
+    (tab, since) = (open_tab("/"), checkpoint())
+    expect tab.texts(css("button")) == ["Sign in"]
+    expect tab.texts(css("form + small")) == ["New on station? Ask the steward for an invitation."]
+    for code in [none, some(Text("")), some(Text("k7qm-2x9d-ht4b"))] {
+      joining = Server.account.join("bo", "bo@example.com", "a-password", code)
+      expect anonymous().send(joining) fails e
+        and e.kind is :forbidden
+        and e.message == "You need an invitation to join."
+    }
+
+    wait(1m)
+    expect since.outgoing_calls("MAIL bo@example.com").is_empty()
+    expect anonymous().send(Server.account.sign_in("bo@example.com", "a-password")) fails _
+    expect signed_in("admin").send(Server.people.list()).map(it => it.name) == ["Admin"]
   })
 }
 

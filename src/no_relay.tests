@@ -121,6 +121,17 @@ test "nobody is shown a link to an account that's in use, or one that outranks t
   })
 }
 
+test "an invitation that's refused leaves the earlier one's role and link as they were" {
+  play_with(no_relay_settings, () => {
+    (admin, ann, _) = (signed_in("admin"), joined_as("ann", :admin), joined_as("Sam", :crew))
+    first = invite(admin, "gus", :admin)
+    expect ann.send(Server.people.invite_by_hand("Sam", "gus@example.com", :steward)) fails e
+      and e.message == "Someone on the crew already has that name."
+    expect find(admin, "gus") is some(gus) and gus.is_invited and gus.role is :admin
+    expect use_code(first) and signed_in("gus").send(Server.account.is_admin())
+  })
+}
+
 test "if someone is invited again as they join, only one of those happens" {
   play_with(no_relay_settings, () => {
     admin = signed_in("admin")
@@ -184,6 +195,20 @@ test "an invitee can't be raised above whoever has their link, even once there's
     admin.send(Server.people.set_role(id_of(admin, "hal"), :admin))
     expect not use_code(sams) and use_code(code)
     expect signed_in("hal").send(Server.account.is_admin())
+  })
+}
+
+test "nor above an inviter who has since been lowered, even after a restart, until they join" {
+  play_with(no_relay_settings, () => {
+    (admin, sams) = (signed_in("admin"), invite(joined_as("sam", :steward), "hal"))
+    admin.send(Server.people.set_role(id_of(admin, "sam"), :crew))
+    start([])
+    raising = Server.people.set_role(id_of(admin, "hal"), :steward)
+    expect admin.send(raising) fails e
+      and e.message.starts_with("Someone of a lower rank has their link.")
+    expect use_code(sams)
+    admin.send(raising)
+    expect signed_in("hal").send(Server.account.is_steward())
   })
 }
 

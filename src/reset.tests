@@ -1,5 +1,5 @@
 import test_tabs { open_tab }
-import server/scenarios { anonymous, checkpoint }
+import server/scenarios { anonymous, checkpoint, run_command, send_sigterm, start }
 import ./account { joined, mailed_code, sign_in_by_form }
 import ./main { play }
 
@@ -19,5 +19,19 @@ test "a mailed link replaces a forgotten password, and works once" with scenario
     expect tab.is_visible("Your account")
     expect old_session.send(Server.account.my_name()) fails e and e.kind is :signed_out
     expect anonymous().send(Server.reset.set_password(code, "a-third-password")) fails _
+  })
+}
+
+test "whoever runs the server can reset a password where there's a relay too" with scenarios {
+  play(() => {
+    old_session = joined("bo")
+    send_sigterm()
+    printed = run_command("reset-password bo@example.com")
+    password = printed.stdout.trim().strip_prefix("The password for bo@example.com is now: ")
+      else panic("no password is printed")
+    expect printed.exit_code == 0
+    start([])
+    expect old_session.send(Server.account.my_name()) fails e and e.kind is :signed_out
+    anonymous().send(Server.account.sign_in("bo@example.com", password))
   })
 }

@@ -3,9 +3,9 @@ import server/scenarios
 import ../share/good { Details }
 import ./account { joined, signed_in }
 import ./goods
-import ./helpers { chars_with }
+import ./helpers { chars_with, good_named, play_stocked }
 import ./main { play }
-import ./people
+import ./people { invited }
 
 const hidden = "That has hidden characters in it. Type it afresh."
 const jerky = Details { name: "jerky", unit: "strip", units: "strips", picture: :meat }
@@ -64,5 +64,18 @@ test "a space, an accent, a Persian half-space and a Hebrew name are still allow
     expect bo.send(Server.account.rename(Edit.of("bo", word))) == word
     admin.send(Server.people.invite("{word} Lund", "al@example.com", :crew))
     _ = admin.send(Server.goods.add(Details { ..jerky, name: word, unit: word, units: word }))
+  })
+}
+
+test "a tab after a person's name is refused, and one after a good's is trimmed" with scenarios {
+  play_stocked(() => {
+    (_, bo, (sam, _)) = (joined("ann"), joined("bo"), invited("sam", :steward))
+    expect bo.send(Server.account.rename(Edit.of("bo", "ann\t"))) fails e and e.message == hidden
+    expect bo.send(Server.account.rename(Edit.of("bo", "A nn"))) fails e
+      and e.message == "Someone on the crew already has that name."
+    expect sam.send(Server.goods.add(Details { ..jerky, name: "tea\t" })) fails e
+      and e.message == "There's already a good with that name."
+    id = sam.send(Server.goods.add(Details { ..jerky, name: "jam\t" }))
+    expect good_named(sam, "jam").id == id
   })
 }

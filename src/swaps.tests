@@ -39,6 +39,33 @@ test "a counter comes first for the person who has to answer it, and counts on t
   })
 }
 
+test "My swaps has requests to answer, counters to answer, open offers, notices and own requests" {
+  play_stocked(() => {
+    (ann, bo, cy) = (joined("ann"), joined("bo"), joined("cy"))
+    ask(ann, trade_bars(ann, bo, 30), correct_to(3))
+    ask(bo, trade_bars(cy, bo, 40), correct_to(4))
+    counter(cy, post(bo, 1, "tea", 1, "honey"), 9, 1)
+    _ = post(bo, 2, "tea", 1, "honey")
+    (declined, edited) = (post(ann, 3, "tea", 1, "honey"), post(ann, 4, "tea", 1, "honey"))
+    for id in [declined, edited] { counter(bo, id, 9, 1) }
+    walk_away(ann, declined)
+    _ = revise(ann, edited, 5)
+
+    tab = bo.open_tab("/swaps")
+    expect tab.texts(css(".request > header strong, .half:first-child strong, .offer .alert")) == [
+      "Your trade with ann",
+      "1 box",
+      "2 boxes",
+      "3 boxes",
+      was_declined,
+      "5 boxes",
+      was_edited,
+      "Your trade with cy",
+    ]
+    expect tab.texts(css(".to-do")) == ["4"]
+  })
+}
+
 test "a counter from someone who has left doesn't come first" {
   play_stocked(() => {
     (ann, (bo, bo_id)) = (joined("ann"), invited("bo"))
@@ -132,6 +159,29 @@ test "if the edited offer then goes to someone else, the version that they count
     tab = cy.open_tab("/swaps")
     expect tab.texts(css(".missed li, .offer"))
       == ["2 bars of chocolate for 1 bag of coffee ann's offer · Edited"]
+  })
+}
+
+test "they're told even if they had taken their counter back, until its poster is disabled" {
+  play_stocked(() => {
+    ((ann, ann_id), bo, admin) = (invited("ann"), joined("bo"), signed_in("admin"))
+    id = post(ann, 3, "chocolate", 1, "coffee")
+    counter(bo, id, 5, 1)
+    walk_away(bo, id)
+    tab = bo.open_tab("/swaps")
+    expect tab.count(css(".offer, .missed")) == 0
+
+    _ = revise(ann, id, 4)
+    wait(5s)
+    expect tab.texts(css(".half strong")) == ["4 bars", "1 bag"] and tab.is_visible(was_edited)
+
+    for is_disabled in [true, false] { admin.send(Server.people.set_disabled(ann_id, is_disabled)) }
+    wait(5s)
+    expect bo.send(Server.offers.board()).is_empty()
+    expect tab.texts(css(".offer, .missed li"))
+      == ["3 bars of chocolate for 1 bag of coffee ann's offer · Edited"]
+    expect signed_in("ann").open_tab("/swaps").texts(css(".offer, .missed li"))
+      == ["4 bars of chocolate for 1 bag of coffee Your offer · Taken down by a steward"]
   })
 }
 
