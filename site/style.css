@@ -41,7 +41,6 @@ article.card > * { margin-block: 0 }
 .sign-in-again[open] { display: grid; gap: 1rem }
 .sign-in-again > .row { order: -1 }
 .sign-in-again::backdrop { background: var(--background) }
-fieldset[name=code] { display: contents }
 
 /* Cards in a grid, and the pictures of goods. */
 .tiles { display: grid; grid-template-columns: repeat(auto-fill, minmax(min(100%, 20rem), 1fr)); gap: 1rem; padding: 0; list-style: none }

@@ -1,10 +1,7 @@
-// Joining, signing in, and a user's own account.
+// Signing in, and a user's own account.
 import calls { Edit }
-import error
 import server/backend { Password, Session, User }
-import ../share/joining { anyone_may_join }
 import ../share/name { Name }
-import ./account_mail
 import ./mail_settings
 import ./roles { Role }
 import ./spelling
@@ -49,28 +46,13 @@ export query has_no_relay(_: User?) -> Bool by anyone { mail_settings.has_no_rel
 export query is_steward(user: User) -> Bool { user.role >= Role.steward.rank() }
 export query is_admin(user: User) -> Bool { user.role >= Role.admin.rank() }
 
-// The page calls this twice: the first call mails a code, and the second brings it. Without that, a
-// stranger could take someone's address, and be given their records by staff who go by it. The
-// function that's passed last runs in the transaction that adds the user. It can refuse them or
-// save rows.
-export mutation join(
-  edit session: Session,
-  name: UserName,
-  email: Text,
-  password: Password,
-  code: Text?,
-) by anyone {
+// This always refuses, and the page never calls it. The rates have to come from the crew's own
+// trades, and a stranger with two accounts could set them all.
+export mutation join(name: UserName, email: Text, password: Password, code: Text?) by anyone {
   safe to repeat
 
-  if not anyone_may_join { fail calls.forbidden("You need an invitation to join.") }
-  account_mail.check_can_send()
-  backend.sign_up_with_code(edit session, email, password, code, database, (draft, user) => {
-    check_name_is_free(draft.state, user.id, name) catch _ {
-      fail error.bad_request("Choose another name.")
-    }
-
-    draft.state.names.insert(user.id, name)
-  })
+  _ = (name, email, password, code)  // Without these, a caller would be told of unknown fields.
+  fail calls.forbidden("You need an invitation to join.")
 }
 
 export mutation sign_in(edit session: Session, email: Text, password: Password) by anyone {

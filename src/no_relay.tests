@@ -4,7 +4,7 @@ import test_tabs { BrowserTab, css, open_tab }
 import server/scenarios {
   TestClient, anonymous, checkpoint, run_command, send_sigterm, start, wait,
 }
-import ../share/joining { no_reset_by_mail }
+import ../share/no_relay { no_reset_by_mail }
 import ./account { mailed_code, sign_in_by_form, signed_in }
 import ./main { no_relay_settings, play_with, relay_settings }
 import ./people { find, id_of }

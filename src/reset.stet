@@ -2,14 +2,14 @@
 import calls
 import server/backend { Password, Session }
 import server/backend_password_reset
-import ../share/joining
+import ../share/no_relay { no_reset_by_mail }
 import ./account_mail
 import ./mail_settings
 import ./state { database }
 
 // This succeeds whether or not the address has an account, so it can't be used to look for members.
 export mutation send_link(edit session: Session, email: Text) by anyone {
-  if mail_settings.has_no_relay() { fail calls.forbidden(joining.no_reset_by_mail) }
+  if mail_settings.has_no_relay() { fail calls.forbidden(no_reset_by_mail) }
   account_mail.check_can_send()
   backend_password_reset.request(session, email, database)
 }

@@ -1,6 +1,6 @@
 // A form that asks for a link by email, and the form that a reset link or an invitation opens.
 import router
-import ../../share/joining { no_reset_by_mail }
+import ../../share/no_relay { no_reset_by_mail }
 import ../../src/account
 import ../../src/reset
 import ./layout { Field, Porch }
