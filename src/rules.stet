@@ -1,54 +1,20 @@
 // The tests that `State.rules` makes of each change. They share no code with the mutations or with
 // access.stet, so that one slip can't both make a bad change and let it through. The exception is
 // `spelling.key`, which defines when two names are the same.
+part rules/names, rules/accounts, rules/goods, rules/ticks
+
 import unicode
 import server/members { Members }
 import server/private_rows { Private }
+import server/saved_state { Tx }
 import ../share/amounts { Amounts, Change }
 import ./dealing
-import ./rows { Amendment, Good, Haggle, Offer, Request, Trade }
+import ./rows { Amendment, Haggle, Offer, Request, Trade }
 import ./spelling
 import ./state { State }
 
 // Who is making a change, and when.
 pub data Author { id: Text, is_steward: Bool, now: Moment }
-
-pub fn is_only_person_named(after: State, id: Str, name: Str) -> Bool {
-  key = spelling.key(name)
-  after.names.all().to_list().all(row => row.0 == id or spelling.key(row.1) != key)
-}
-
-pub fn is_only_good_named(after: State, id: Str, name: Str) -> Bool {
-  key = spelling.key(name)
-  after.goods.all().to_list().all(row => row.0 == id or spelling.key(row.1.details.name) != key)
-}
-
-// No character in it is a control, breaks a line or sets a direction.
-pub fn is_plain(word: Str) -> Bool {
-  for c in word.chars {
-    if unicode.category(c) is :control | :line_separator | :paragraph_separator { return false }
-    if direction_controls.contains("{c}") { return false }
-  }
-
-  true
-}
-
-const direction_controls =
-  "\u{61c}\u{200e}\u{200f}\u{202a}\u{202b}\u{202c}\u{202d}\u{202e}\u{2066}\u{2067}\u{2068}\u{2069}"
-
-pub fn may_hold_link(crew: Members, holder_id: Str, invitee_id: Str) -> Bool {
-  holder = crew.get(holder_id) else return false
-  invitee = crew.get(invitee_id) else return false
-  invitee.invited and invitee.role <= holder.role
-}
-
-// A good that has been in an offer may change its picture or be retired, and that's all.
-pub fn keeps_meaning(after: State, id: Str, old_good: Good?, new_good: Good?) -> Bool {
-  was = old_good?.details else return true
-  now = new_good?.details else return false
-  is_same = (was.name, was.unit, was.units) == (now.name, now.unit, now.units)
-  is_same or after.offers.count_by(it => it.good, id) == 0
-}
 
 pub fn is_posting(before: State, author: Author, offer: Offer) -> Bool {
   offer.poster_id == author.id

@@ -78,78 +78,26 @@ pub State is saved_state.Stored {
   fn rules(before: State, after: State, edit tx: saved_state.Tx) {
     // A new table won't compile until it's listed here.
     State {
-      names,
-      goods,
+      names: _,
+      goods: _,
       offers,
       latest_ids,
       haggles,
       trades,
       amendments,
       requests,
-      handovers,
-      leavers,
-      link_holders,
+      handovers: _,
+      leavers: _,
+      link_holders: _,
     } = after
 
     is_steward = tx.role >= Role.steward.rank()
     author = rules.Author { id: tx.user_id, is_steward, now: tx.now }
 
-    only_own_name = names.all_changes(before.names, (member_id, _, _) => member_id == author.id)
-    tx.guard_rule("only a steward can set someone else's name", only_own_name or is_steward)
-
-    names_differ = names.all_changes(before.names, (member_id, _, new_name) => {
-      name = new_name else return true
-      rules.is_only_person_named(after, member_id, name)
-    })
-
-    tx.guard_rule("nobody is given a name that someone else has", names_differ)
-
-    // These go by what's newly given, so that what an earlier release saved still works.
-    plain_words = names.all_new_values(before.names, name => name, name => rules.is_plain(name))
-      and goods.all_new_values(
-        before.goods,
-        good => [good.details.name[..], good.details.unit, good.details.units].join(" "),
-        words => rules.is_plain(words),
-      )
-    tx.guard_rule("no name or unit is given a control character", plain_words)
-
-    true_copy = tx.members.list().items.all(member => leavers.has(member.id) == member.disabled)
-    tx.guard_rule("the leavers are those whose accounts are disabled", true_copy)
-
-    none_outranked = link_holders.all()
-      .to_list()
-      .all(((invitee_id, holder_id)) => { rules.may_hold_link(tx.members, holder_id, invitee_id) })
-
-    tx.guard_rule(
-      "nobody holds a link to an account that's in use or outranks them",
-      none_outranked,
-    )
-
-    only_own_ticks = handovers.all_changes(before.handovers, (key, _, _) => {
-      key.0 == author.id and rules.is_in_trade(after, author, key.1)
-    })
-
-    kept_ticks = tx.keeps_rule("nobody ticks off someone else's handover", only_own_ticks)
-    proved require kept_ticks
-
-    by_steward = goods.all_changes(before.goods, (_, _, good) => is_steward and good is not none)
-    kept_by_steward =
-      tx.keeps_rule("only a steward changes a good, and none is removed", by_steward)
-    proved require kept_by_steward
-
-    goods_differ = goods.all_changes(before.goods, (id, old_good, new_good) => {
-      name = new_good?.details.name else return true
-      old_good?.details.name == name or rules.is_only_good_named(after, id, name)
-    })
-
-    tx.guard_rule("no good is given a name that another has", goods_differ)
-
-    same_meaning = goods.all_changes(before.goods, (id, old_good, new_good) => {
-      rules.keeps_meaning(after, id, old_good, new_good)
-    })
-
-    kept_meaning = tx.keeps_rule("a good that's been offered keeps its name and unit", same_meaning)
-    proved require kept_meaning
+    rules.check_names(before, after, author, edit tx)
+    rules.check_accounts(after, edit tx)
+    rules.check_goods(before, after, author, edit tx)
+    rules.check_ticks(before, after, author, edit tx)
 
     own_offers = offers.all_changes(before.offers, (_, old_offer, new_offer) => {
       offer = new_offer else return false

@@ -100,7 +100,7 @@ test "nobody is given a name that someone else has" {
   expect not is_allowed(each("ann", "sam"), db => db.names.put("ann", each(" bo lund", "Bo  Lund")))
 }
 
-test "no name or unit is given a control character" {
+test "no name or unit is given a control character, a line break or a direction mark" {
   word = each("Jo Ann", "Jo\tAnn", "Jo\u{2028}Ann", "Jo\u{2029}Ann", "Jo 2\u{200f}", "\u{202e}oJ")
   expect is_allowed("bo", db => db.names.put("bo", word)) == (word == "Jo Ann")
   usual = good("jam").details
