@@ -1,7 +1,7 @@
 // The tests that `State.rules` makes of each change. They share no code with the mutations or with
 // access.stet, so that one slip can't both make a bad change and let it through. The exception is
 // `spelling.key`, which defines when two names are the same.
-part rules/names, rules/accounts, rules/goods, rules/ticks
+part rules/names, rules/accounts, rules/goods, rules/offers, rules/haggles, rules/ticks
 
 import unicode
 import server/members { Members }
@@ -15,128 +15,6 @@ import ./state { State }
 
 // Who is making a change, and when.
 pub data Author { id: Text, is_steward: Bool, now: Moment }
-
-pub fn is_posting(before: State, author: Author, offer: Offer) -> Bool {
-  offer.poster_id == author.id
-    and before.goods.get(offer.offered_id)?.is_retired == false
-    and before.goods.get(offer.wanted_id)?.is_retired == false
-}
-
-// A new offer is open from now, for 1 day, 3 days, 1 week or 4 weeks.
-pub fn has_fair_term(author: Author, offer: Offer) -> Bool {
-  offer.withdrawn_by is none
-    and not offer.is_past_closing
-    and offer.posted_at == author.now
-    and [1, 3, 7, 28].any(days => offer.closes_at == author.now + 24h * days)
-}
-
-pub fn is_withdrawing(author: Author, was: Offer, offer: Offer) -> Bool {
-  (was.poster_id == author.id or author.is_steward)
-    and offer == Offer { ..was, withdrawn_by: author.id, withdrawn_at: author.now }
-}
-
-// The author withdraws an open offer of their own, and posts its next version, for the same goods.
-pub fn is_editing(
-  before: State,
-  after: State,
-  author: Author,
-  first_id: Str,
-  old_id: Str,
-  new_id: Str,
-) -> Bool {
-  was = before.offers.get(old_id) else return false
-  offer = after.offers.get(new_id) else return false
-  was.poster_id == author.id
-    and is_open(before, old_id, was, author.now)
-    and after.offers.get(old_id)?.withdrawn_by == author.id
-    and not before.offers.has(new_id)
-    and (was.first_id else old_id) == first_id
-    and offer.first_id == first_id
-    and (offer.offered_id, offer.wanted_id) == (was.offered_id, was.wanted_id)
-}
-
-// This reads every offer.
-pub fn has_tidy_versions(state: State) -> Bool {
-  claim if result { dealing.has_tidy_versions(state) }
-
-  state.latest_ids.all().keys().all(first_id => state.offers.has(first_id))
-    and state.offers.all().to_list().all(((id, offer)) => {
-      first_id = offer.first_id else id
-      offer.withdrawn_by is not none or (state.latest_ids.get(first_id) else first_id) == id
-    })
-}
-
-// Any change may save that an offer's closing time has come, if it has.
-pub fn is_running_out(author: Author, was: Offer, offer: Offer) -> Bool {
-  was.closes_at <= author.now and offer == Offer { ..was, is_past_closing: true }
-}
-
-// Whether there's an offer that only the clock keeps closed.
-pub fn has_overdue_offer(state: State, now: Moment) -> Bool {
-  claim result == any id: Text {
-    state.offers.row(id) is some(offer)
-      and offer.withdrawn_by is none
-      and not offer.is_past_closing
-      and offer.closes_at <= now
-  }
-
-  state.offers.all_by(it => it.closing).through(now).keys().first() is not none
-}
-
-// It hasn't been traded or withdrawn, and hasn't run out.
-pub fn is_open(state: State, id: Str, offer: Offer, now: Moment) -> Bool {
-  not state.trades.has(id)
-    and offer.withdrawn_by is none
-    and not offer.is_past_closing
-    and now < offer.closes_at
-}
-
-// A haggle's latest move is in its author's own name, and they're one of its two people.
-pub fn is_own_move(
-  before: State,
-  author: Author,
-  offer_id: Str,
-  taker_id: Str,
-  stored: Private<Haggle>,
-) -> Bool {
-  offer = before.offers.get(offer_id) else return false
-  haggle = stored.read(private_rows.read_as(taker_id)) else return false
-  haggle.latest.by_id == author.id
-    and taker_id != offer.poster_id
-    and (author.id == taker_id or author.id == offer.poster_id)
-}
-
-// The change adds one move, made now, and keeps all those before it. A haggle begins with its
-// taker's counter.
-pub fn adds_one_move(
-  author: Author,
-  taker_id: Str,
-  old_stored: Private<Haggle>?,
-  new_stored: Private<Haggle>?,
-) -> Bool {
-  haggle = contents(new_stored, taker_id) else return false
-  if haggle.latest.at != author.now { return false }
-  if contents(old_stored, taker_id) is some(was) {
-    haggle.earlier == was.earlier + [was.latest]
-  } else {
-    author.id == taker_id and haggle.earlier.is_empty() and haggle.latest.step is :propose(_)
-  }
-}
-
-// After 100 moves, all that may be added is one that takes the last counter off the table.
-pub fn has_room_for_move(
-  taker_id: Str,
-  old_stored: Private<Haggle>?,
-  new_stored: Private<Haggle>?,
-) -> Bool {
-  was = contents(old_stored, taker_id) else return true
-  haggle = contents(new_stored, taker_id) else return false
-  haggle.earlier.size < 100 or (was.latest.step is :propose(_) and haggle.latest.step is :walk_away)
-}
-
-pub fn is_walking_away(stored: Private<Haggle>?, taker_id: Str) -> Bool {
-  contents(stored, taker_id)?.latest.step is some(:walk_away)
-}
 
 fn contents<T: Copy + Owned>(stored: Private<T>?, taker_id: Str) -> T? {
   copy try (try stored).read(private_rows.read_as(taker_id))

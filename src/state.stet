@@ -80,9 +80,9 @@ pub State is saved_state.Stored {
     State {
       names: _,
       goods: _,
-      offers,
-      latest_ids,
-      haggles,
+      offers: _,
+      latest_ids: _,
+      haggles: _,
       trades,
       amendments,
       requests,
@@ -97,93 +97,10 @@ pub State is saved_state.Stored {
     rules.check_names(before, after, author, edit tx)
     rules.check_accounts(after, edit tx)
     rules.check_goods(before, after, author, edit tx)
+    rules.check_offers(before, after, author, edit tx)
+    rules.check_edits(before, after, author, edit tx)
+    rules.check_haggles(before, after, author, edit tx)
     rules.check_ticks(before, after, author, edit tx)
-
-    own_offers = offers.all_changes(before.offers, (_, old_offer, new_offer) => {
-      offer = new_offer else return false
-      was = old_offer else return rules.is_posting(before, author, offer)
-      rules.is_withdrawing(author, was, offer) or rules.is_running_out(author, was, offer)
-    })
-
-    kept_offers = tx.keeps_rule(
-      "an offer is its poster's own, and can only be withdrawn or run out",
-      own_offers,
-    )
-    proved require kept_offers
-
-    fair_terms = offers.all_changes(before.offers, (_, old_offer, new_offer) => {
-      old_offer is not none or (new_offer is some(offer) and rules.has_fair_term(author, offer))
-    })
-
-    kept_terms = tx.keeps_rule("an offer is posted for one of the four terms", fair_terms)
-    proved require kept_terms
-
-    // This looks at the trades in `after`, so one change can't both trade an offer and withdraw it.
-    ends_once = offers.all_changes(before.offers, (id, old_offer, new_offer) => {
-      was = old_offer else return true
-      new_offer?.withdrawn_by == was.withdrawn_by or rules.is_open(after, id, was, author.now)
-    })
-
-    kept_ending = tx.keeps_rule("only an open offer can be withdrawn", ends_once)
-    proved require kept_ending
-
-    own_edits = latest_ids.all_changes(before.latest_ids, (first_id, old_id, new_id) => {
-      new_id is some(id)
-        and rules.is_editing(before, after, author, first_id, old_id else first_id, id)
-    })
-
-    tx.guard_rule("only its poster edits an offer, while it's open", own_edits)
-
-    no_strays = offers.all_changes(before.offers, (id, old_offer, new_offer) => {
-      first_id = new_offer?.first_id else return true
-      old_offer is not none
-        or (latest_ids.get(first_id) == id and before.latest_ids.get(first_id) != id)
-    })
-
-    tx.guard_rule("only an edit posts a new version of an offer", no_strays)
-
-    // These two rest on the invariant below, which a test that breaks a rule needn't keep.
-    if not tx.skips_proof {
-      proved require if dealing.has_tidy_versions(before) { own_edits and no_strays }
-    }
-
-    is_no_deal = offers.all_changes(before.offers, (_, old_offer, _) => old_offer is not none)
-      and haggles.all_changes(
-        before.haggles,
-        (key, _, haggle) => rules.is_walking_away(haggle, key.1),
-      )
-      and trades.all_changes(before.trades, (_, _, _) => false)
-    ends_overdue = is_no_deal or not rules.has_overdue_offer(after, author.now)
-    kept_overdue = tx.keeps_rule("a post, counter or trade ends each overdue offer", ends_overdue)
-    proved require kept_overdue
-
-    own_moves = haggles.all_changes(before.haggles, (key, _, haggle) => {
-      haggle is some(stored) and rules.is_own_move(before, author, key.0, key.1, stored)
-    })
-
-    kept_moves = tx.keeps_rule("nobody counters in someone else's name", own_moves)
-    proved require kept_moves
-
-    timely_moves = haggles.all_changes(before.haggles, (key, _, _) => {
-      offers.get(key.0) is some(offer) and rules.is_open(after, key.0, offer, author.now)
-    })
-
-    kept_timely = tx.keeps_rule("a haggle ends with its offer", timely_moves)
-    proved require kept_timely
-
-    one_move = haggles.all_changes(before.haggles, (key, old_haggle, new_haggle) => {
-      rules.adds_one_move(author, key.1, old_haggle, new_haggle)
-    })
-
-    kept_history = tx.keeps_rule("a taker begins a haggle, and moves are only added", one_move)
-    proved require kept_history
-
-    short_haggles = haggles.all_changes(before.haggles, (key, old_haggle, new_haggle) => {
-      rules.has_room_for_move(key.1, old_haggle, new_haggle)
-    })
-
-    kept_short = tx.keeps_rule("a haggle has no more counters after 100 moves", short_haggles)
-    proved require kept_short
 
     trades_once = trades.all_old_rows(before.trades, _ => false)
     kept_once = tx.keeps_rule("each offer trades once, and its first terms are kept", trades_once)
