@@ -86,6 +86,11 @@ const usual_treats: List<Details> = [
 // Gives a new board a list to start from. It skips any name that's there already.
 export mutation add_usual_treats(_steward: Staff, edit db: State, edit tx: Tx) {
   for details in usual_treats {
+    // The rules in rules/goods.stet need to know that no good that was there has changed.
+    invariant every id: Text {
+      if (old db).goods.row(id) is some(was) { db.goods.row(id) == was }
+    }
+
     if ids_named(db, details.name).is_empty() {
       db.goods.insert(tx.new_id(), rows.Good { details })
     }

@@ -74,18 +74,18 @@ pub State is saved_state.Stored {
   staff_role = Role.steward.rank()  // The lowest rank for an export that takes `Staff`.
 
   // This runs after every change, whichever mutation made it. If a rule is broken, nothing is
-  // saved. `stet prove` also shows that no mutation can break one that has a `proved require`.
+  // saved. Each subject's rules are in src/rules/.
   fn rules(before: State, after: State, edit tx: saved_state.Tx) {
-    // A new table won't compile until it's listed here.
+    // A new table won't compile until it's listed here, as a reminder to give it rules.
     State {
       names: _,
       goods: _,
       offers: _,
       latest_ids: _,
       haggles: _,
-      trades,
-      amendments,
-      requests,
+      trades: _,
+      amendments: _,
+      requests: _,
       handovers: _,
       leavers: _,
       link_holders: _,
@@ -93,71 +93,21 @@ pub State is saved_state.Stored {
 
     is_steward = tx.role >= Role.steward.rank()
     author = rules.Author { id: tx.user_id, is_steward, now: tx.now }
-
     rules.check_names(before, after, author, edit tx)
     rules.check_accounts(after, edit tx)
     rules.check_goods(before, after, author, edit tx)
     rules.check_offers(before, after, author, edit tx)
-    rules.check_edits(before, after, author, edit tx)
+    kept_edits = rules.check_edits(before, after, author, edit tx)
     rules.check_haggles(before, after, author, edit tx)
+    rules.check_trades(before, after, author, edit tx)
+    rules.check_requests(before, after, author, edit tx)
     rules.check_ticks(before, after, author, edit tx)
 
-    trades_once = trades.all_old_rows(before.trades, _ => false)
-    kept_once = tx.keeps_rule("each offer trades once, and its first terms are kept", trades_once)
-    proved require kept_once
-
-    while_open = trades.all_changes(before.trades, (offer_id, _, new_trade) => {
-      new_trade is some(trade) and rules.fits_open_offer(before, author, offer_id, trade)
-    })
-
-    kept_open = tx.keeps_rule("only an open offer can be traded", while_open)
-    proved require kept_open
-
-    agreed = trades.all_changes(before.trades, (offer_id, _, new_trade) => {
-      new_trade is some(trade) and rules.both_agree(before, author, offer_id, trade)
-    })
-
-    kept_agreed = tx.keeps_rule("both people agree to a trade's amounts", agreed)
-    proved require kept_agreed
-
-    both_here = trades.all_changes(before.trades, (_, _, new_trade) => {
-      new_trade is some(trade) and rules.neither_has_left(tx.members, trade)
-    })
-
-    kept_here = tx.keeps_rule("nobody trades with someone who has left", both_here)
-    proved require kept_here
-
-    in_order = trades.all_new_values(
-      before.trades,
-      trade => trade.number,
-      number => number == before.trades.size() + 1,
-    )
-    kept_order = tx.keeps_rule("trades are numbered in the order that they're agreed", in_order)
-    proved require kept_order
-
-    own_requests = requests.all_changes(before.requests, (id, old_request, new_request) => {
-      rules.is_asking(before, tx.members, author, id, old_request, new_request)
-        or rules.is_ending_request(before, after, author, id, old_request, new_request)
-    })
-
-    kept_requests =
-      tx.keeps_rule("only a trade's people ask or answer, each in their own name", own_requests)
-    proved require kept_requests
-
-    one_change = amendments.all_changes(before.amendments, (_, old_list, new_list) => {
-      rules.adds_one_amendment(author, old_list, new_list)
-    })
-
-    kept_record = tx.keeps_rule("agreed changes are only added, until a call-off", one_change)
-    proved require kept_record
-
-    both_asked = amendments.all_changes(before.amendments, (id, _, new_list) => {
-      new_list is some([.., added])
-        and rules.both_agree_to_change(before, after, tx.members, author, id, added.change)
-    })
-
-    kept_consent = tx.keeps_rule("both people agree to a change, and neither has left", both_asked)
-    proved require kept_consent
+    // This rests on the invariant below, which a test that breaks a rule needn't keep. Stet also
+    // needs a `proved require` here, or it wouldn't pass the other rules' on to each mutation.
+    if not tx.skips_proof {
+      proved require if dealing.has_tidy_versions(before) { kept_edits }
+    }
   }
 
   // A start tests the saved rows, with an empty `before`. It's proved that each change keeps this.

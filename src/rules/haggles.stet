@@ -2,8 +2,10 @@
 part of rules
 
 pub fn check_haggles(before: State, after: State, author: Author, edit tx: Tx) {
-  var kept =
-    tx.keeps_rule("nobody counters in someone else's name", moves_in_own_name(before, after, author))
+  var kept = tx.keeps_rule(
+    "nobody counters in someone else's name",
+    moves_in_own_name(before, after, author),
+  )
   proved require kept
 
   kept = tx.keeps_rule("a haggle ends with its offer", moves_on_open_offers(before, after, author))

@@ -27,28 +27,17 @@ pub fn check_offers(before: State, after: State, author: Author, edit tx: Tx) {
   proved require kept
 }
 
-pub fn check_edits(before: State, after: State, author: Author, edit tx: Tx) {
+// Returns whether both rules held, for `State.rules` to prove.
+pub fn check_edits(before: State, after: State, author: Author, edit tx: Tx) -> Bool {
   edits_are_fair = edits_only_own_open_offers(before, after, author)
   tx.guard_rule("only its poster edits an offer, while it's open", edits_are_fair)
 
   versions_are_edits = posts_versions_only_by_editing(before, after)
   tx.guard_rule("only an edit posts a new version of an offer", versions_are_edits)
-
-  // These two rest on `State.invariants`, which a test that breaks a rule needn't keep.
-  if not tx.skips_proof {
-    proved require if dealing.has_tidy_versions(before) { edits_are_fair and versions_are_edits }
-  }
+  edits_are_fair and versions_are_edits
 }
 
 // ## Posting and ending
-
-// It hasn't been traded or withdrawn, and hasn't run out.
-fn is_open(state: State, id: Str, offer: Offer, now: Moment) -> Bool {
-  not state.trades.has(id)
-    and offer.withdrawn_by is none
-    and not offer.is_past_closing
-    and now < offer.closes_at
-}
 
 fn only_posts_or_ends_offers(before: State, after: State, author: Author) -> Bool {
   after.offers.all_changes(before.offers, (_, old_offer, new_offer) => {
