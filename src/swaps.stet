@@ -1,21 +1,14 @@
-// One person's own dealings, and which of them are waiting on that person.
+// What My swaps and its badge call. This file lists a person's offers, and reminders.stet works out
+// what they have to hand over.
 import calls { Seen }
 import server/backend { Now, Tx, User }
-import ../share/amounts { Amounts }
-import ../share/good { Good, Pair }
-import ../share/name { Name }
 import ./access
 import ./haggles { Parting }
 import ./offers { Offer }
 import ./rates
+import ./reminders { Reminder }
 import ./requests
-import ./rows { Tick }
 import ./state { State }
-import ./trades { Trade }
-
-// A trade from one person's side. `errand` and `get` are in words, as in "Give Bo 1 more bar of
-// chocolate" and "2 bags of coffee". `owed` is their whole half, whatever they've given.
-pub data Handover { key id: Text, trade: Trade, errand: Text, owed: Int, get: Text, is_done: Bool }
 
 // An open offer whose poster has walked away from this person's haggle.
 pub data Stalled { offer: Offer, parting: Parting }
@@ -80,75 +73,11 @@ export query mine(user: User, db: State, now: Now) -> Swaps {
 
 data Ended { at: Moment, latest_id: Text, listed_id: Text }
 
-// Their last few reminders, and any earlier ones that aren't done.
-export query handovers(user: User, db: State) -> List<Handover> {
-  list_handovers(db, user, access.own_ticks(db, user))
-}
-
-// This is given the user's own ticks and reads no others, which is what privacy.stet goes by.
-fn list_handovers(db: State, user: User, ticks: [List<Tick>]) -> List<Handover> {
-  var listed = List<Handover>()
-  for i, (id, trade) in access.own_trades(db, user) {
-    owed = amount_owed(db, user, id, trade)
-    if owed == 0 and ticks[i].is_empty() { continue }
-    if listed.size < last_few or amount_given(user, trade, ticks[i]) != owed {
-      listed.push(handover(db, user, id, trade, ticks[i]))
-    }
-  }
-
-  listed
-}
-
-fn own_half(user: User, trade: rows.Trade, amounts: Amounts) -> Int {
-  if access.has_posted(user, trade) { amounts.offered } else { amounts.wanted }
-}
-
-fn amount_owed(db: State, user: User, id: Str, trade: rows.Trade) -> Int {
-  own_half(user, trade, trades.standing_amounts(db, id, trade) else return 0)
-}
-
-fn amount_given(user: User, trade: rows.Trade, ticks: [Tick]) -> Int {
-  latest = ticks.last() else return 0
-  latest.given else own_half(user, trade, trade.amounts)
-}
-
-fn handover(db: State, user: User, id: Str, saved: rows.Trade, ticks: [Tick]) -> Handover {
-  trade = trades.shown(db, id, saved)
-  Pair { offered, wanted } = trade.goods
-  (partner, good, get) = if access.has_posted(user, saved) {
-    (trade.taker, offered, wanted.amount(trade.amounts.wanted))
-  } else {
-    (trade.poster, wanted, offered.amount(trade.amounts.offered))
-  }
-
-  owed = amount_owed(db, user, id, saved)
-  is_done = amount_given(user, saved, ticks) == owed
-
-  // One that's done keeps the words that were ticked, which are what unticking brings back.
-  given = amount_given(user, saved, if is_done { ticks[..ticks.size - 1] } else { ticks })
-  Handover { id, errand: errand(partner, good, given, owed), owed, get, trade, is_done }
-}
-
-fn errand(partner: Name, good: Good, given: Int, owed: Int) -> Text {
-  if given > owed { return "Get {good.amount(given - owed)} back from {partner}" }
-  if given == 0 { return "Give {partner} {good.amount(owed)}" }
-  "Give {partner} {owed - given} more {good.unit_for(owed - given)} of {good.name()}"
-}
-
 // How many counters and requests they have to answer, and how many reminders aren't done.
 export query to_do_count(user: User, db: State, now: Now) -> Int {
   counters_to_answer(db, user, now)
     + requests.own_requests(db, user).count(request => request?.turn is some(:mine))
-    + reminders_to_do(db, user, access.own_ticks(db, user))
-}
-
-fn reminders_to_do(db: State, user: User, ticks: [List<Tick>]) -> Int {
-  var count = 0
-  for i, (id, trade) in access.own_trades(db, user) {
-    if amount_given(user, trade, ticks[i]) != amount_owed(db, user, id, trade) { count += 1 }
-  }
-
-  count
+    + reminders.count_to_do(db, user, access.own_ticks(db, user))
 }
 
 fn counters_to_answer(db: State, user: User, now: Moment) -> Int {
@@ -156,9 +85,12 @@ fn counters_to_answer(db: State, user: User, now: Moment) -> Int {
   open_ids.flat_map(id => haggles.turns(db, user, id)).count(turn => turn is :mine)
 }
 
-// `seen` is what their screen said that they owe, so a late tick can't stand for goods that they
-// were never asked for. Saying what's already so changes nothing, as when two tabs untick a
-// reminder.
+// Their latest reminders, and any earlier ones that aren't done.
+export query handovers(user: User, db: State) -> List<Reminder> {
+  reminders.list(db, user, access.own_ticks(db, user))
+}
+
+// Ticks a reminder, or unticks it. `seen` is what their screen said that they owe.
 export mutation set_handed_over(
   user: User,
   edit db: State,
@@ -167,12 +99,5 @@ export mutation set_handed_over(
   seen: Seen<Int>,
   is_ticked: Bool,
 ) {
-  trade = access.own_trade(db, user, id)
-  owed = amount_owed(db, user, id, trade)
-  seen.check_unchanged(owed, "That trade has just changed. Read its reminder again.")
-  key = access.handover_key(user, id)
-  var ticks = db.handovers.get(key)?.ticks else []
-  if is_ticked == (amount_given(user, trade, ticks) == owed) { return }
-  if is_ticked { ticks.push(Tick { given: owed, at: tx.now }) } else { _ = ticks.pop() }
-  db.handovers.put(key, rows.Handover { ticks })
+  reminders.set_ticked(edit db, user, id, seen, is_ticked, tx.now)
 }

@@ -1,6 +1,6 @@
 import test_tabs { css }
 import server/scenarios { TestClient, becomes_true, move_clock, start, wait }
-import ../share/amounts { Amount }
+import ../share/amounts { Amount, Amounts }
 import ../share/term { Term }
 import ./account { joined, signed_in }
 import ./haggles
@@ -124,7 +124,7 @@ test "someone whose counter an edit has ended is told, and can counter again" {
     anns.click("Accept these amounts")
     anns.click("Shake on it")
     wait(5s)
-    expect reminders(ann) == ["Give cy 4 bars of chocolate"]
+    expect errands(ann) == ["Give cy 4 bars of chocolate"]
     expect cys.count(css(".offer, .missed")) == 0
   })
 }
@@ -338,7 +338,7 @@ test "and it can be agreed once they're back" {
     expect tab.texts(css(".to-do")) == ["1"]
     tab.click("Agree")
     tab.click("Yes, call it off")
-    expect reminders(ann) == ["Get 3 bars of chocolate back from bo"]
+    expect errands(ann) == ["Get 3 bars of chocolate back from bo"]
   })
 }
 
@@ -418,11 +418,11 @@ test "each person is told what to hand over, and ticks off only their own half" 
   })
 }
 
-fn tick(by: TestClient, shown: Handover, is_ticked: Bool) {
+fn tick(by: TestClient, shown: Reminder, is_ticked: Bool) {
   by.send(Server.swaps.set_handed_over(shown.id, Seen.of(shown.owed), is_ticked))
 }
 
-fn reminders(viewer: TestClient) -> List<Text> {
+fn errands(viewer: TestClient) -> List<Text> {
   listed = viewer.send(Server.swaps.handovers())
   listed.map(it => if it.is_done { "Done: {it.errand}" } else { it.errand })
 }
@@ -437,10 +437,10 @@ test "a reminder is for the difference between what's been given and what's now 
     wait(5s)
     expect anns.texts(css(".handovers label"))
       == ["Give bo 1 more bar of chocolate For 2 bags of coffee, agreed Mar 1, and since corrected"]
-    expect reminders(bo) == ["Give ann 2 bags of coffee"]
+    expect errands(bo) == ["Give ann 2 bags of coffee"]
 
     anns.click("Give bo 1 more bar of chocolate")
-    expect reminders(ann) == ["Done: Give bo 1 more bar of chocolate"]
+    expect errands(ann) == ["Done: Give bo 1 more bar of chocolate"]
     amend(ann, bo, id, :call_off)
     wait(5s)
     back = "Get 4 bars of chocolate back from bo"
@@ -450,7 +450,7 @@ test "a reminder is for the difference between what's been given and what's now 
     anns.click(back)
     expect anns.is_checked(back) and anns.count(css(".to-do")) == 0
     anns.click(back)
-    expect reminders(ann) == [back] and anns.texts(css(".to-do")) == ["1"]
+    expect errands(ann) == [back] and anns.texts(css(".to-do")) == ["1"]
   })
 }
 
@@ -465,9 +465,9 @@ test "a tick from a screen that's out of date settles nothing, and none is undon
 
     [for_five] = ann.send(Server.swaps.handovers()) else never
     for is_ticked in [true, true, false, false] { tick(ann, for_five, is_ticked) }
-    expect reminders(ann) == ["Give bo 2 more bars of chocolate"]
+    expect errands(ann) == ["Give bo 2 more bars of chocolate"]
     amend(ann, bo, id, correct_to(3))
-    expect reminders(ann) == ["Done: Give bo 3 bars of chocolate"]
+    expect errands(ann) == ["Done: Give bo 3 bars of chocolate"]
   })
 }
 
@@ -477,15 +477,15 @@ test "an old trade that was done comes back on the list when it changes" {
     oldest = trade_bars(ann, bo, 9)
     tick(ann, ann.send(Server.swaps.handovers())[0], true)
     ids = [1, 2, 3, 4, 5, 6].map(bars => trade_bars(ann, bo, bars))
-    expect reminders(ann).size == 6
+    expect errands(ann).size == 6
     amend(bo, ann, oldest, correct_to(8))
-    expect reminders(ann)[6] == "Get 1 bar of chocolate back from bo"
+    expect errands(ann)[6] == "Get 1 bar of chocolate back from bo"
     expect ann.send(Server.swaps.to_do_count()) == 7
 
     // One that's called off with no tick leaves room among the last six.
     tick(ann, ann.send(Server.swaps.handovers())[6], true)
     amend(bo, ann, ids[0], :call_off)
-    expect reminders(ann)[5..] == ["Done: Get 1 bar of chocolate back from bo"]
+    expect errands(ann)[5..] == ["Done: Get 1 bar of chocolate back from bo"]
   })
 }
 

@@ -4,8 +4,9 @@ import calls { Seen }
 import locale
 import ../../src/haggles { Parting }
 import ../../src/offers { Offer }
+import ../../src/reminders { Reminder }
 import ../../src/requests { OwnTrade }
-import ../../src/swaps { Handover }
+import ../../src/swaps
 import ../../src/trades { Trade }
 import ./offer_buttons { BoardButtons }
 import ./offer_card { OfferCard, status_label }
@@ -15,7 +16,7 @@ import ./shell { Shell }
 
 view SwapsScreen() at "/swaps" in Shell {
   live swaps = await Server.swaps.mine()
-  live handovers = await Server.swaps.handovers()
+  live reminders = await Server.swaps.handovers()
   live asked = await Server.requests.mine()
   live most_urgent_first = @swaps.open.sorted_by(offer => not offer.turns.has(:mine))
   var editing: Offer? = none
@@ -69,7 +70,7 @@ view SwapsScreen() at "/swaps" in Shell {
         <hgroup>
           <h2>"To hand over"</h2>
           <p>
-            if @handovers.is_empty() {
+            if @reminders.is_empty() {
               "Your trades will be listed here."
             } else {
               "Tick each of these once you've done it."
@@ -77,7 +78,7 @@ view SwapsScreen() at "/swaps" in Shell {
           </p>
         </hgroup>
         <ul class="list">
-          for handover in @handovers { <HandoverRow handover={handover}/> }
+          for reminder in @reminders { <ReminderRow reminder={reminder}/> }
         </ul>
       </div>
       if not @swaps.missed.is_empty() { <Missed offers={@swaps.missed}/> }
@@ -124,41 +125,41 @@ view RequestTile(own: OwnTrade) {
 // Tells one trade from another, for those who can't see which row or card a link is on.
 fn summary(trade: Trade) -> Text { "{trade.poster}'s {trade.goods.describe(trade.amounts)}" }
 
-view HandoverRow(handover: Handover) {
+view ReminderRow(reminder: Reminder) {
   live is_done =
-    Server.swaps.set_handed_over.pending_for(handover.id)?.is_ticked else handover.is_done
+    Server.swaps.set_handed_over.pending_for(reminder.id)?.is_ticked else reminder.is_done
 
   fn set_done(is_ticked: Bool) {
     // allow(unchecked-edit): A reminder follows its trade, and a tick can be undone.
-    Server.swaps.set_handed_over(handover.id, Seen.of(handover.owed), is_ticked)
+    Server.swaps.set_handed_over(reminder.id, Seen.of(reminder.owed), is_ticked)
   }
 
   <li>
     <label class.done={@is_done}>
       <input
         type="checkbox"
-        aria-label={handover.errand}
+        aria-label={reminder.errand}
         checked={@is_done}
         on.change={set_done(checked)}
       />
-      <span>{handover.errand}</span>
-      <small>{reason(handover)}</small>
+      <span>{reminder.errand}</span>
+      <small>{reason(reminder)}</small>
     </label>
     <a
       class="button small"
-      href="/trades/{handover.id}"
-      aria-label="Open the trade: {summary(handover.trade)}"
+      href="/trades/{reminder.id}"
+      aria-label="Open the trade: {summary(reminder.trade)}"
     >
       "Open"
     </a>
   </li>
 }
 
-fn reason(handover: Handover) -> Text {
-  day = locale.moment_date(handover.trade.at, :month_and_day)
-  if handover.trade.is_called_off { return "Agreed {day}, and since called off" }
-  since = if handover.trade.amendments.is_empty() { "" } else { ", and since corrected" }
-  "For {handover.get}, agreed {day}{since}"
+fn reason(reminder: Reminder) -> Text {
+  day = locale.moment_date(reminder.trade.at, :month_and_day)
+  if reminder.trade.is_called_off { return "Agreed {day}, and since called off" }
+  since = if reminder.trade.amendments.is_empty() { "" } else { ", and since corrected" }
+  "For {reminder.get}, agreed {day}{since}"
 }
 
 view Missed(offers: List<Offer>) {
