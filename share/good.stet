@@ -74,4 +74,10 @@ pub fn Pair.describe(self, amounts: Amounts) -> Text {
   "{@offered.amount(amounts.offered)} for {@wanted.amount(amounts.wanted)}"
 }
 
+// As in "Ann's 3 bars of chocolate for 1 bag of coffee". It tells one offer or trade from another,
+// for those who can't see which card or row a button is on.
+pub fn Pair.summary(self, poster: Name, amounts: Amounts) -> Text {
+  "{poster}'s {@describe(amounts)}"
+}
+
 pub fn Pair.has(self, id: Str) -> Bool { @offered.id == id or @wanted.id == id }

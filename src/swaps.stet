@@ -10,20 +10,18 @@ import ./reminders { Reminder }
 import ./requests
 import ./state { State }
 
+// ## Offers
+
 // An open offer whose poster has walked away from this person's haggle.
 pub data Stalled { offer: Offer, parting: Parting }
 
-// `open` has the offers that they've posted or are haggling over, and `edited` the open ones of
-// which they've only countered earlier versions. `missed` has the few that ended last with no
-// trade for them, latest first.
+// An offer is in one of these lists at most, however many versions it has had.
 pub data Swaps {
-  open: List<Offer> = [],
-  stalled: List<Stalled> = [],
-  edited: List<Offer> = [],
-  missed: List<Offer> = [],
+  open: List<Offer> = [],       // They've posted it, or are haggling over it.
+  stalled: List<Stalled> = [],  // It's open, and its poster has walked away from their haggle.
+  edited: List<Offer> = [],     // It's open, and they've only countered its earlier versions.
+  missed: List<Offer> = [],     // It's among the last to end with no trade for them, latest first.
 }
-
-const last_few = 6
 
 export query mine(user: User, db: State, now: Now) -> Swaps {
   claim if succeeds {
@@ -35,55 +33,65 @@ export query mine(user: User, db: State, now: Now) -> Swaps {
   }
 
   current = rates.current_market(db)
-  traded_ids = Set.of(access.own_trades(db, user).map(row => row.0))
-  var swaps = Swaps {}, latest_ids = Set<Text>(), ended = List<Ended>()
-  for id in access.own_offer_ids(db, user) {
+  var swaps = Swaps {}, ended = List<Versions>()
+  for versions in untraded_offers(db, user) {
     invariant every listed in swaps.open + swaps.edited { listed.is_faithful(db, user, now) }
 
     invariant every it in swaps.stalled { it.offer.is_faithful(db, user, now) }
 
-    // An offer is listed once, by the newest version that they've posted or countered.
-    latest_id = access.latest_id(db, id, access.offer(db, id))
-    if traded_ids.has(latest_id) or latest_ids.has(latest_id) { continue }
-    latest_ids.add(latest_id)
-    if not access.is_open(db, latest_id, now) {
-      at = access.ended_at(db, latest_id, access.offer(db, latest_id))
-      ended.push(Ended { at, latest_id, listed_id: id })
+    if not access.is_open(db, versions.latest_id, now) {
+      ended.push(versions)
       continue
     }
 
-    offer = offers.shown(db, current, user, latest_id, now)
-    if id != latest_id {
+    offer = offers.shown(db, current, user, versions.latest_id, now)
+    if versions.own_id != versions.latest_id {
       swaps.edited.push(offer)
-    } else if offer.is_mine or not offer.turns.has(:idle) {
+    } else if offer.is_mine or is_still_haggling(offer) {
       swaps.open.push(offer)
-    } else if haggles.posters_parting(db, user, id) is some(parting) {
+    } else if haggles.posters_parting(db, user, offer.id) is some(parting) {
       swaps.stalled.push(Stalled { offer, parting })
     }
   }
 
-  // An id sorts after those that were posted before it, which settles a tie.
-  ended.sort_by(it => (it.at, it.latest_id[..]))
-  last_ended = ended[max(0, ended.size - last_few)..].reversed()
-  Swaps {
-    ..swaps,
-    missed: last_ended.map(it => offers.shown(db, current, user, it.listed_id, now)),
+  missed = last_to_end(db, ended).map(it => offers.shown(db, current, user, it.own_id, now))
+  Swaps { ..swaps, missed }
+}
+
+// Of one offer: the newest version that a person has posted or countered, and the latest of all.
+data Versions { own_id: Text, latest_id: Text }
+
+// Each offer that they've posted or countered, newest first, unless it became a trade of theirs.
+fn untraded_offers(db: State, user: User) -> List<Versions> {
+  traded_ids = Set.of(access.own_trades(db, user).map(row => row.0))
+  var found = List<Versions>(), latest_ids = Set<Text>()
+  for own_id in access.own_offer_ids(db, user) {
+    latest_id = access.latest_id(db, own_id, access.offer(db, own_id))
+    if traded_ids.has(latest_id) or latest_ids.has(latest_id) { continue }
+    latest_ids.add(latest_id)
+    found.push(Versions { own_id, latest_id })
   }
+
+  found
 }
 
-data Ended { at: Moment, latest_id: Text, listed_id: Text }
+// This is for a taker, who is only sent the turn of their own haggle. They've countered, so that
+// turn is only `:idle` if one of the two has since walked away.
+fn is_still_haggling(offer: Offer) -> Bool { not offer.turns.has(:idle) }
 
-// How many counters and requests they have to answer, and how many reminders aren't done.
-export query to_do_count(user: User, db: State, now: Now) -> Int {
-  counters_to_answer(db, user, now)
-    + requests.own_requests(db, user).count(request => request?.turn is some(:mine))
-    + reminders.count_to_do(db, user, access.own_ticks(db, user))
+const most_missed = 6
+
+// The offers that ended last, latest first.
+fn last_to_end(db: State, ended: [Versions]) -> List<Versions> {
+  var dated =
+    ended.map(it => (access.ended_at(db, it.latest_id, access.offer(db, it.latest_id)), it))
+
+  // An id sorts after those that were posted before it, which settles a tie.
+  dated.sort_by(it => (it.0, it.1.latest_id[..]))
+  dated[max(0, dated.size - most_missed)..].reversed().map(it => it.1)
 }
 
-fn counters_to_answer(db: State, user: User, now: Moment) -> Int {
-  open_ids = access.own_offer_ids(db, user).filter(id => access.is_open(db, id, now))
-  open_ids.flat_map(id => haggles.turns(db, user, id)).count(turn => turn is :mine)
-}
+// ## Reminders
 
 // Their latest reminders, and any earlier ones that aren't done.
 export query handovers(user: User, db: State) -> List<Reminder> {
@@ -100,4 +108,18 @@ export mutation set_handed_over(
   is_ticked: Bool,
 ) {
   reminders.set_ticked(edit db, user, id, seen, is_ticked, tx.now)
+}
+
+// ## The badge
+
+// How many counters and requests they have to answer, and how many reminders aren't done.
+export query to_do_count(user: User, db: State, now: Now) -> Int {
+  counters_to_answer(db, user, now)
+    + requests.own_requests(db, user).count(request => request?.turn is some(:mine))
+    + reminders.count_to_do(db, user, access.own_ticks(db, user))
+}
+
+fn counters_to_answer(db: State, user: User, now: Moment) -> Int {
+  open_ids = access.own_offer_ids(db, user).filter(id => access.is_open(db, id, now))
+  open_ids.flat_map(id => haggles.turns(db, user, id)).count(turn => turn is :mine)
 }

@@ -63,5 +63,4 @@ pub table status_label(status: Status) -> Str {
   :expired    => "Ran out"
 }
 
-// Tells one offer from another, for those who can't see which card a button is on.
-pub fn summary(offer: Offer) -> Text { "{offer.poster}'s {offer.goods.describe(offer.amounts)}" }
+pub fn summary(offer: Offer) -> Text { offer.goods.summary(offer.poster, offer.amounts) }

@@ -7,12 +7,12 @@ import ../../src/offers { Offer }
 import ../../src/reminders { Reminder }
 import ../../src/requests { OwnTrade }
 import ../../src/swaps
-import ../../src/trades { Trade }
 import ./offer_buttons { BoardButtons }
 import ./offer_card { OfferCard, status_label }
 import ./offer_form { EditForm }
 import ./request_card { RequestBadge, RequestText }
 import ./shell { Shell }
+import ./trade_views { summary }
 
 view SwapsScreen() at "/swaps" in Shell {
   live swaps = await Server.swaps.mine()
@@ -32,32 +32,20 @@ view SwapsScreen() at "/swaps" in Shell {
     <div class="stack">
       <ul class="tiles">
         for own in @asked if is_to_answer(own) key own.trade.id { <RequestTile own={own}/> }
-        for offer in @most_urgent_first {
-          <li>
-            <OfferCard offer={offer}>
-              <BoardButtons offer={offer} on.revise={@editing = offer}/>
-            </OfferCard>
-          </li>
-        }
+        for offer in @most_urgent_first { <OfferTile offer={offer} on.revise={@editing = offer}/> }
         for it in @swaps.stalled key it.offer.id {
-          <li>
-            <OfferCard offer={it.offer}>
-              <p class="alert warning">
-                "{it.offer.poster} {parting_words(it.parting)}. You can counter again."
-              </p>
-              <BoardButtons offer={it.offer} on.revise={@editing = it.offer}/>
-            </OfferCard>
-          </li>
+          <OfferTile
+            offer={it.offer}
+            setback="{it.offer.poster} {parting_words(it.parting)}."
+            on.revise={@editing = it.offer}
+          />
         }
         for offer in @swaps.edited {
-          <li>
-            <OfferCard offer={offer}>
-              <p class="alert warning">
-                "This offer was edited after you countered. You can counter again."
-              </p>
-              <BoardButtons offer={offer} on.revise={@editing = offer}/>
-            </OfferCard>
-          </li>
+          <OfferTile
+            offer={offer}
+            setback="This offer was edited after you countered."
+            on.revise={@editing = offer}
+          />
         }
         for own in @asked if not is_to_answer(own) key own.trade.id { <RequestTile own={own}/> }
       </ul>
@@ -87,6 +75,18 @@ view SwapsScreen() at "/swaps" in Shell {
   if @editing is some(offer) {
     <EditForm key={offer.id} offer={offer} on.save={@editing = none} on.close={@editing = none}/>
   }
+}
+
+// `setback` says why the person's counter no longer stands.
+view OfferTile(offer: Offer, setback: Text? = none, on.revise) {
+  <li>
+    <OfferCard offer={offer}>
+      if setback is some(words) {
+        <p class="alert warning">"{words} You can counter again."</p>
+      }
+      <BoardButtons offer={offer} on.revise={on.revise()}/>
+    </OfferCard>
+  </li>
 }
 
 table parting_words(parting: Parting) -> Str {
@@ -121,9 +121,6 @@ view RequestTile(own: OwnTrade) {
     </article>
   </li>
 }
-
-// Tells one trade from another, for those who can't see which row or card a link is on.
-fn summary(trade: Trade) -> Text { "{trade.poster}'s {trade.goods.describe(trade.amounts)}" }
 
 view ReminderRow(reminder: Reminder) {
   live is_done =

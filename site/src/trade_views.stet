@@ -8,6 +8,8 @@ pub fn mark(trade: Trade) -> Text {
   if trade.amendments.is_empty() { "" } else { "Corrected" }
 }
 
+pub fn summary(trade: Trade) -> Text { trade.goods.summary(trade.poster, trade.amounts) }
+
 // `children` follow the sentence.
 pub view Outcome(trade: Trade, children: view()) {
   live deal = "{trade.poster} traded {trade.goods.describe(trade.amounts)} with {trade.taker} on {locale.moment_date(trade.at)}."
