@@ -17,14 +17,14 @@ export query my_name(user: User, db: State) -> UserName {
 
 export mutation rename(user: User, edit db: State, name: Edit<UserName>) -> UserName {
   typed = name.over(db.names.get(user.id) else fail calls.not_found())
-  check_name_is_free(db, user.id, typed)
+  check_name(db, user.id, typed)
   db.names.put(user.id, typed)
   typed
 }
 
-// People go by the name on an offer to find whom to swap with, so nobody may take another's,
-// or hide their own.
-pub fn check_name_is_free(db: State, user_id: Str, name: Str) {
+// People go by the name on an offer to find whom to swap with, so it has to be legible, and nobody
+// else's.
+pub fn check_name(db: State, user_id: Str, name: Str) {
   spelling.check_legible(name, "name")
   if is_name_taken(db, user_id, name) {
     fail calls.invalid("Someone on the crew already has that name.", field: "name")

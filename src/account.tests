@@ -112,7 +112,7 @@ test "nor to one that's invisible, or is drawn backward" with scenarios {
 fn may_be_called(name: Str) -> Bool {
   var db = State {}
   db.names.insert("ann", "Ann Larsen")
-  check_name_is_free(db, "bo", name) catch _ { return false }
+  check_name(db, "bo", name) catch _ { return false }
   true
 }
 

@@ -15,9 +15,9 @@ import server/private_rows
 import server/saved_state
 import ./access
 import ./password_command
-import ./people
 import ./privacy
 import ./routes
+import ./start_up
 import ./state { database }
 
 // Apart from the rules, only these two can look inside a saved haggle or request.
@@ -25,7 +25,7 @@ claim never uses private_rows.read_as except [access.haggle, access.request, sta
 
 fn main() -> u8 {
   // No test starts on an earlier release's data, which needs this before its first change.
-  claim before people.add_first_admin() { people.list_earlier_leavers() returned _ }
+  claim before start_up.add_first_admin() { start_up.list_earlier_leavers() returned _ }
 
   system.private_file_modes()  // so that this machine's other users can't read what it saves
   host = settings.host("HOST") else "127.0.0.1"
@@ -35,10 +35,10 @@ fn main() -> u8 {
   with saved_state.Store = database.open(state.store_options) {
     // After a deploy, a returning visitor then downloads only what has changed in the scripts.
     earlier_pages.remember(edit page, database.upload_folder().path)
-    people.list_earlier_leavers()
+    start_up.list_earlier_leavers()
     arguments = Env.args()
     if arguments is ["reset-password", ..] { return password_command.run(arguments[1..]) }
-    people.add_first_admin()
+    start_up.add_first_admin()
 
     // Up to four cores serve requests. They share what's provided above, and each has its own
     // copy of anything that's created inside this call (stet doc SERVICE.cores).

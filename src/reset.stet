@@ -4,6 +4,7 @@ import server/backend { Password, Session }
 import server/backend_password_reset
 import ../share/no_relay { no_reset_by_mail }
 import ./account_mail
+import ./invitations
 import ./mail_settings
 import ./state { database }
 
@@ -17,6 +18,6 @@ export mutation send_link(edit session: Session, email: Text) by anyone {
 // A link works once. This signs the member out everywhere, and doesn't sign them in.
 export mutation set_password(edit session: Session, code: Text, password: Password) by anyone {
   backend_password_reset.finish(session, code, password, database, (draft, member) => {
-    draft.state.link_holders.remove(member.id)
+    invitations.forget_link(edit draft.state, member.id)
   })
 }

@@ -45,8 +45,8 @@ pub type State {
   // The ids of the accounts that are disabled. It's a copy, since a query can't read the accounts.
   pub leavers: store.Table<Text, ()> = store.Table(),
 
-  // The id of whoever was shown an invitation's link to hand over, by the invitee's. It's kept
-  // until they join, or until another link or a change of role ends that one.
+  // The id of whoever was shown an invitation's link to hand over, by the invitee's. Only
+  // invitations.stet edits it.
   pub link_holders: store.Table<Text, Text> = store.Table(),
 }
 
