@@ -14,15 +14,13 @@ from pathlib import Path
 
 TOP, FLOOD = Path(__file__).resolve().parent.parent, 80_000
 port = os.environ.setdefault("PORT", "8089")
-os.environ |= {"URL": f"http://127.0.0.1:{port}", "PROGRAM": str(TOP / "tmp/main"), "DATA": "data"}
+os.environ |= {"URL": f"http://127.0.0.1:{port}", "PROGRAM": str(TOP / "tmp/main")}
 sys.path.append(str(TOP / "test"))
-from winter import invited, is_up, signed_in, start, wait_for
+from harness import Server, invited, signed_in
 
 with tempfile.TemporaryDirectory() as folder:
     os.chdir(folder)
-    server = start()
-    try:
-        wait_for(is_up)
+    with Server():
         admin = signed_in("admin")
         flooder = invited(admin, "flooder")
         admin.call("goods/add_usual_treats")
@@ -34,6 +32,3 @@ with tempfile.TemporaryDirectory() as folder:
         posted = admin.call("offers/post", **offer)
         assert [it["id"] for it in admin.call("offers/board")] == [posted]
         print("passed")
-    finally:
-        server.kill()
-        server.wait()

@@ -9,9 +9,9 @@ import os
 import shutil
 import subprocess
 import sys
-from pathlib import Path
+from contextlib import closing
 
-from winter import is_up, signed_in, start, wait_for
+from harness import Server, signed_in, wait_for
 
 # Each character that takes up room in Ann's oldest reminder, in the order that they're drawn.
 READ_REMINDER = """(() => {
@@ -70,11 +70,7 @@ def check_reminder(tab, drawn_name):
 chromium = shutil.which("chromium") or shutil.which("chromium-browser") or shutil.which("google-chrome")
 if not chromium:
     sys.exit("this needs Chromium on the PATH")
-os.environ["DATA"] = "data"
-shutil.copytree(Path(__file__).parent / "before_names", "data")
-tab, server = Tab(chromium), start()
-try:
-    wait_for(is_up)
+with Server(data_from="before_names"), closing(Tab(chromium)) as tab:
     ann, bo = signed_in("ann"), signed_in("bo")
     cookie, value = ann.cookie.split("=", 1)
     tab.call("Network.setCookie", name=cookie, value=value, url=os.environ["URL"])
@@ -85,6 +81,3 @@ try:
     for name in ["דנה", "דנה 2", "2 דנה ", "سارا ٢", "علی 2"]:
         bo.call("account/rename", name={"was": bo.call("account/my_name"), "now": name})
         check_reminder(tab, name.strip()[::-1])
-finally:
-    server.kill()
-    tab.close()

@@ -4,13 +4,7 @@ import os
 import subprocess
 from pathlib import Path
 
-from winter import PASSWORD, PORT, Person, is_up, signed_in, start, wait_for
-
-
-def start_station():
-    started = start(SMTP="none", HOSTS="nas.lan", STET_BEHIND_PROXY="none")
-    wait_for(is_up)
-    return started
+from harness import PASSWORD, PORT, Person, Server, signed_in
 
 
 def reset_password(email):
@@ -18,27 +12,22 @@ def reset_password(email):
 
 
 os.environ |= {"DATA": "data", "URL": f"http://nas.lan:{PORT}"}
-server = start_station()
-try:
+with Server(SMTP="none", HOSTS="nas.lan", STET_BEHIND_PROXY="none") as server:
     code = signed_in("admin").call("people/invite_by_hand", name="Di", email="di@example.com", role="crew")
     Person().call("reset/set_password", code=code, password="soon-forgotten")
     assert Person().send("reset/set_password", code=code, password=PASSWORD)[0] == 400
 
     beside = reset_password("di@example.com")
     assert beside.returncode != 0 and beside.stdout == "", beside
-    server.terminate()
-    server.wait()
+    server.stop()
     password = reset_password("di@example.com").stdout.split()[-1]
-    server = start_station()
+    server.start()
     di = Person()
     di.call("account/sign_in", email="di@example.com", password=password)
     di.call("account/change_password", old_password=password, new_password=PASSWORD)
     assert signed_in("di").call("account/my_name") == "Di"
 
-    server.terminate()
-    server.wait()
+    server.stop()
     for path in [Path("server.log"), *Path("data").glob("state.*")]:
         for secret in [code, code.replace("-", ""), password]:
             assert secret.encode() not in path.read_bytes(), path
-finally:
-    server.kill()

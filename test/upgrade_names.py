@@ -3,11 +3,7 @@
 
 That release wrote before_names/, which src/upgrade.tests describes.
 """
-import os
-import shutil
-from pathlib import Path
-
-from winter import is_up, signed_in, start, wait_for
+from harness import Server, signed_in
 
 
 def ledger(reader):
@@ -19,11 +15,7 @@ def rates(reader, good):
     return {it["other"]["details"]["name"]: it["quote"]["ratio"] for it in lines if "quote" in it}
 
 
-os.environ["DATA"] = "data"
-shutil.copytree(Path(__file__).parent / "before_names", "data")
-server = start()
-try:
-    wait_for(is_up)
+with Server(data_from="before_names"):
     jo, ann, admin = signed_in("jo"), signed_in("ann"), signed_in("admin")
     goods = {it["details"]["name"]: it for it in jo.call("goods/list")}
     mango = goods["dried\tmango"]
@@ -40,5 +32,3 @@ try:
     assert ledger(jo) == [("Jo\tAnn", "ann", "dried\tmango", 5, 1), *earlier]
     assert rates(jo, mango)["tinned\nfish"] == {"give": 4, "get": 2}
     assert rates(jo, goods["coffee"]) == {"chocolate": {"give": 1, "get": 3}}
-finally:
-    server.kill()

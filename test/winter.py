@@ -5,79 +5,16 @@ They correct some trades and call some off. After a restart, it compares every r
 worked out here from the ledger. Then one offer is edited over and over. Last, someone floods the
 board, and it checks that disabling them clears that up.
 """
-import http.client
-import json
 import os
 import random
 import re
-import subprocess
 import time
 from concurrent.futures import ThreadPoolExecutor
 from fractions import Fraction
-from urllib.parse import urlsplit
 
-PORT = int(os.environ["PORT"])
-PASSWORD = "a-long-polar-night"
+from harness import Server, invited, signed_in, wait_for
+
 CREW, GOODS, TRADES, EDITS, FLOOD = 8, 40, 3000, 2000, 5000
-
-
-def wait_for(find):
-    for _ in range(300):
-        if found := find():
-            return found
-        time.sleep(0.1)
-    raise TimeoutError("the server didn't answer in 30 seconds")
-
-
-def is_up():
-    try:
-        connection = http.client.HTTPConnection("127.0.0.1", PORT)
-        connection.request("GET", "/healthz")
-        return connection.getresponse().status == 200
-    except OSError:
-        return False
-
-
-def start(**others):
-    settings = {"ADMIN_EMAIL": "admin@example.com", "ADMIN_PASSWORD": PASSWORD, "SMTP": "log"} | others
-    with open("server.log", "a") as log:
-        return subprocess.Popen([os.environ["PROGRAM"]], env=os.environ | settings, stdout=log, stderr=log)
-
-
-class Person:
-    cookie = ""
-
-    def send(self, route, **arguments):
-        connection = http.client.HTTPConnection("127.0.0.1", PORT, timeout=60)
-        url = os.environ["URL"]
-        headers = {"content-type": "application/json", "cookie": self.cookie, "origin": url, "host": urlsplit(url).netloc}
-        connection.request("POST", f"/_calls/{route}", json.dumps(arguments), headers)
-        reply = connection.getresponse()
-        self.cookie = reply.getheader("set-cookie", self.cookie).split(";")[0]
-        return reply.status, json.loads(reply.read() or "null")
-
-    def call(self, route, **arguments):
-        status, result = self.send(route, **arguments)
-        assert status == 200, (route, status, result)
-        return result
-
-
-def signed_in(name):
-    person = Person()
-    person.call("account/sign_in", email=f"{name}@example.com", password=PASSWORD)
-    return person
-
-
-def mailed_codes():
-    with open("server.log") as log:
-        return re.findall(r"/reset#([\w-]+)", log.read())
-
-
-def invited(admin, name):
-    earlier = len(mailed_codes())
-    admin.call("people/invite", name=name, email=f"{name}@example.com", role="crew")
-    Person().call("reset/set_password", code=wait_for(lambda: mailed_codes()[earlier:])[0], password=PASSWORD)
-    return signed_in(name)
 
 
 def trade(crew, goods, seed):
@@ -208,26 +145,18 @@ def check_flood(admin, reader, goods):
     assert after < 10 * before
 
 
-if __name__ == "__main__":
-    server = start()
-    try:
-        wait_for(is_up)
-        admin = signed_in("admin")
-        crew = [invited(admin, f"crew{n}") for n in range(CREW)]
-        for n in range(GOODS):
-            admin.call("goods/add", details={"name": f"treat {n}", "unit": "tin", "units": "tins", "picture": "can"})
-        goods = admin.call("goods/list")
-        with ThreadPoolExecutor(8) as pool:
-            latest = dict(pool.map(lambda seed: trade(crew, goods, seed), range(TRADES)))
+with Server() as server:
+    admin = signed_in("admin")
+    crew = [invited(admin, f"crew{n}") for n in range(CREW)]
+    for n in range(GOODS):
+        admin.call("goods/add", details={"name": f"treat {n}", "unit": "tin", "units": "tins", "picture": "can"})
+    goods = admin.call("goods/list")
+    with ThreadPoolExecutor(8) as pool:
+        latest = dict(pool.map(lambda seed: trade(crew, goods, seed), range(TRADES)))
 
-        server.kill()
-        server.wait()
-        server = start()
-        wait_for(is_up)
-        check_rates(crew[0], goods, latest)
-        check_log(crew[0])
-        report_times(crew[0], goods)
-        check_edits(crew[0], crew[1], goods)
-        check_flood(admin, crew[0], goods)
-    finally:
-        server.kill()
+    server.crash_and_restart()
+    check_rates(crew[0], goods, latest)
+    check_log(crew[0])
+    report_times(crew[0], goods)
+    check_edits(crew[0], crew[1], goods)
+    check_flood(admin, crew[0], goods)

@@ -4,11 +4,7 @@
 That release wrote before_corrections/. There, Ann's offer of 3 bars of chocolate went for Bo's bag
 of coffee, and she then took his offer of a bag for 2 boxes of tea. She ticked both, and he neither.
 """
-import os
-import shutil
-from pathlib import Path
-
-from winter import is_up, signed_in, start, wait_for
+from harness import Server, signed_in
 
 
 def reminders(person):
@@ -20,11 +16,7 @@ def coffee_rates(person, coffee_id):
     return {it["other"]["details"]["name"]: it["quote"]["ratio"]["get"] for it in lines if "quote" in it}
 
 
-os.environ["DATA"] = "data"
-shutil.copytree(Path(__file__).parent / "before_corrections", "data")
-server = start()
-try:
-    wait_for(is_up)
+with Server(data_from="before_corrections") as server:
     ann, bo = signed_in("ann"), signed_in("bo")
     ledger = ann.call("trades/ledger")
     assert [(it["at"], it["poster"], it["amounts"], it["amendments"]) for it in ledger] == [
@@ -41,11 +33,6 @@ try:
     for is_ticked in [True, False]:
         ann.call("swaps/set_handed_over", id=trade_id, seen=2, is_ticked=is_ticked)
 
-    server.kill()
-    server.wait()
-    server = start()
-    wait_for(is_up)
+    server.crash_and_restart()
     assert coffee_rates(ann, coffee_id) == {"chocolate": 2, "tea": 2}
     assert reminders(ann) == [("Give bo 2 boxes of tea", True), ("Get 1 bar of chocolate back from bo", False)]
-finally:
-    server.kill()
