@@ -4,14 +4,12 @@ import server/scenarios { TestClient, anonymous, move_clock }
 import server/two_worlds
 import ../share/amounts { Amounts }
 import ../share/good { Details }
-import ./account { joined, signed_in }
 import ./haggles { Position }
 import ./helpers {
-  amend, ask, correct_to, counter, pair_named, play_stocked, position, post, revise, seen_request,
-  trade, trade_bars,
+  amend, ask, correct_to, counter, invited, joined, pair_named, play, play_stocked, position, post,
+  revise, seen_request, signed_in, trade, trade_bars, walk_away,
 }
-import ./main { play }
-import ./people { invited }
+import ./people
 import ./goods
 import ./offers
 import ./rates
@@ -167,7 +165,7 @@ test "a trade shows the amounts that a haggle ended on, and nothing of how it go
       },
       () => {
         counter(bo, id, 9, 1)
-        ann.send(Server.haggles.walk_away(position(ann, id)))
+        walk_away(ann, id)
         counter(bo, id, 8, 2)
         ann.post_call(Server.haggles.counter(position(ann, id), seven_for_two, "Final offer"))
       },

@@ -1,37 +1,14 @@
-// Scenes get their users from `joined` and `signed_in`, and from people.tests.
 import test_tabs { BrowserTab, css, open_tab }
 import server/scenarios {
   Checkpoint, TestClient, anonymous, as_user, becomes_true, checkpoint, last_as_reply, wait,
 }
-import ./helpers { chars_with, counter, disguises, play_stocked, post }
-import ./main { no_relay_settings, play, play_with, relay_settings }
+import ./helpers {
+  amend, ask, chars_with, correct_to, counter, disguises, joined, no_relay_settings, play,
+  play_stocked, play_with, post, relay_settings, sign_in_by_form, signed_in,
+}
 import ./offers
-import ./people { invited }
+import ./people
 import ./trades
-
-// `Server.FILE.NAME(…)` makes the call that the page would. A client's `send` sends it and returns
-// the result, or fails as it would on the page. `post_call` returns the whole reply.
-pub fn joined(name: Str) -> TestClient { invited(name).0 }
-
-// Returns the code in the link that the newest mail to them starts with.
-pub fn mailed_code(name: Str, since: Checkpoint) -> Text {
-  to_them: Text = "MAIL {name.lower_ascii()}@example.com"
-  expect becomes_true(20s, () => not since.outgoing_calls(to_them).is_empty())
-  line = copy last_as_reply(since.outgoing_calls(to_them)).body.lines()[0]
-  Text(line.cut('#').1 else panic("that isn't a link"))
-}
-
-// The settings in `play` add an admin, who is `signed_in("admin")`.
-pub fn signed_in(name: Str) -> TestClient {
-  signing_in = Server.account.sign_in("{name}@example.com", "a-password")
-  as_user(name).with_login(anonymous().post_call(signing_in))
-}
-
-pub fn sign_in_by_form(tab: BrowserTab, name: Str, password: Str) {
-  tab.type("Email", "{name}@example.com")
-  tab.type("Password", password)
-  tab.click("Sign in")
-}
 
 test "signing in takes the right password, which its owner can change" with scenarios, test_tabs {
   play(() => {
@@ -154,8 +131,8 @@ test "the longest name fits on every screen that shows it" with scenarios, test_
     for id in [open, missed] { counter(admin, id, 5, 1) }
     admin.send(Server.trades.accept_offer(traded))
     bo.send(Server.offers.withdraw(missed))
-    helpers.amend(admin, bo, traded, helpers.correct_to(999, 999))
-    helpers.ask(if each(true, false) { admin } else { bo }, traded, :call_off, "W".repeat(200))
+    amend(admin, bo, traded, correct_to(999, 999))
+    ask(if each(true, false) { admin } else { bo }, traded, :call_off, "W".repeat(200))
 
     tab = admin.open_tab("/")
     var too_wide = List<Text>()

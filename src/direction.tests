@@ -7,11 +7,13 @@ import unicode
 import server/scenarios { becomes_true }
 import ../share/amounts { Amounts }
 import ../share/good { Details, Good, Pair }
-import ./account { joined, signed_in }
+import ./account
 import ./goods
 import ./haggles
-import ./helpers { amend, ask, chars_with, correct_to, counter, position, post, trade }
-import ./main { play }
+import ./helpers {
+  amend, ask, chars_with, correct_to, counter, joined, play, position, post, signed_in, trade,
+  walk_away,
+}
 import ./offers
 
 // What's left of a line without its isolates. It's none if one of them isn't closed, or has
@@ -126,7 +128,7 @@ test "no screen, question or notice has a name or a unit loose in its words"
     for id in [traded, ended, declined, open] { counter(admin, id, 9, 1) }
     bo.send(Server.haggles.accept(position(bo, traded)))
     bo.send(Server.offers.withdraw(ended))
-    bo.send(Server.haggles.walk_away(position(bo, declined)))
+    walk_away(bo, declined)
     counter(bo, open, 8, 1)
     amend(admin, bo, traded, correct_to(7))
     ask(bo, traded, correct_to(8))

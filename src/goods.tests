@@ -1,9 +1,6 @@
 import test_tabs { css, role }
 import server/scenarios { anonymous }
-import ./account { joined, signed_in }
-import ./helpers { disguises, good_named, post }
-import ./main { play }
-import ./people { invited }
+import ./helpers { disguises, good_named, invited, joined, play, post, signed_in }
 
 const jerky = Details { name: "jerky", unit: "strip", units: "strips", picture: :meat }
 

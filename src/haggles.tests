@@ -1,10 +1,9 @@
 import tasks
 import test_tabs { css, in_row }
 import server/scenarios { TestClient, wait }
-import ./account { joined, signed_in }
-import ./helpers { counter, play_stocked, post }
+import ./helpers { counter, invited, joined, play_stocked, post, signed_in, walk_away }
 import ./offers
-import ./people { invited }
+import ./people
 
 with scenarios
 
@@ -63,7 +62,7 @@ test "nobody is held to amounts that they've replaced, or accepts ones that they
 test "once either person walks away there's nothing to accept, until one of them tries again" {
   play_countered((ann, bo, id) => {
     leaver = if each(true, false) { copy ann } else { copy bo }
-    leaver.send(Server.haggles.walk_away(helpers.position(leaver, id)))
+    walk_away(leaver, id)
     expect ann.send(Server.haggles.accept(helpers.position(ann, id))) fails e
       and e.message == nothing_proposed
     counter(bo, id, 4, 1)
@@ -95,7 +94,7 @@ test "after 100 moves there are no more counters, but the last can be accepted o
       bo.send(Server.haggles.accept(helpers.position(bo, id)))
       expect ledger(ann) == ["bo: 200 bars of chocolate for 1 bag of coffee"]
     } else {
-      bo.send(Server.haggles.walk_away(helpers.position(bo, id)))
+      walk_away(bo, id)
       expect counter(bo, id, 4, 1) fails e and e.message.contains("too long")
       bo.send(Server.trades.accept_offer(id))
     }

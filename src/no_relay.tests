@@ -5,9 +5,12 @@ import server/scenarios {
   TestClient, anonymous, checkpoint, run_command, send_sigterm, start, wait,
 }
 import ../share/no_relay { no_reset_by_mail }
-import ./account { mailed_code, sign_in_by_form, signed_in }
-import ./main { no_relay_settings, play_with, relay_settings }
-import ./people { find, id_of }
+import ./account
+import ./helpers {
+  id_of, mailed_code, no_relay_settings, person_named, play_with, relay_settings, sign_in_by_form,
+  signed_in,
+}
+import ./people
 import ./reset
 import ./roles { Role }
 
@@ -127,7 +130,7 @@ test "an invitation that's refused leaves the earlier one's role and link as the
     first = invite(admin, "gus", :admin)
     expect ann.send(Server.people.invite_by_hand("Sam", "gus@example.com", :steward)) fails e
       and e.message == "Someone on the crew already has that name."
-    expect find(admin, "gus") is some(gus) and gus.is_invited and gus.role is :admin
+    expect person_named(admin, "gus") is some(gus) and gus.is_invited and gus.role is :admin
     expect use_code(first) and signed_in("gus").send(Server.account.is_admin())
   })
 }
@@ -304,13 +307,13 @@ test "no link that someone kept opens an account that's in use, or outranks them
         :set_inviters_role(whom, role) => {
           admin.send(Server.people.set_role(id_of(admin, whom.name), role))
         }
-        :set_invitees_role(whom, role) => if find(admin, whom.name) is some(person) {
+        :set_invitees_role(whom, role) => if person_named(admin, whom.name) is some(person) {
           expect admin.post_call(Server.people.set_role(person.id, role)).status() is 200 | 400
         }
-        :disable_and_enable(whom) => if find(admin, whom.name) is some(person) {
+        :disable_and_enable(whom) => if person_named(admin, whom.name) is some(person) {
           for is_off in [true, false] { admin.send(Server.people.set_disabled(person.id, is_off)) }
         }
-        :withdraw(whom) => if find(admin, whom.name) is some(person) and person.is_invited {
+        :withdraw(whom) => if person_named(admin, whom.name) is some(person) and person.is_invited {
           admin.send(Server.people.withdraw(person.id))
         }
         :join(whom) => if kept.last_where(it => it.1 == whom) is some(link) and use_code(link.2) {
@@ -321,7 +324,8 @@ test "no link that someone kept opens an account that's in use, or outranks them
 
     for (by, whom, code) in kept {
       if not use_code(code, "the inviter's password") { continue }
-      (holder, invitee) = (find(admin, by.name) else never, find(admin, whom.name) else never)
+      (holder, invitee) =
+        (person_named(admin, by.name) else never, person_named(admin, whom.name) else never)
       expect not has_joined.has(whom.name) and invitee.role.rank() <= holder.role.rank()
       has_joined.add(whom.name)
     }

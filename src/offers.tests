@@ -3,10 +3,12 @@ import tasks
 import test_tabs { css }
 import server/scenarios { TestClient, becomes_true, kill, move_clock, start, wait }
 import ../share/good { Details }
-import ./account { joined, signed_in }
 import ./haggles
-import ./helpers { counter, good_named, pair_named, play_stocked, position, post, revise }
-import ./people { invited }
+import ./helpers {
+  counter, good_named, invited, joined, pair_named, play_stocked, position, post, revise, signed_in,
+  walk_away,
+}
+import ./people
 import ./rates
 import ./swaps
 import ./trades
@@ -90,9 +92,7 @@ test "an offer leaves the board when its time is up" {
   play_stocked(() => {
     ann = joined("ann")
     (term, days) = each((Term.day, 1), (Term.three_days, 3), (Term.week, 7), (Term.four_weeks, 28))
-    _ = ann.send(
-      Server.offers.post(Seen.of(some(pair_named(ann, "tea", "honey"))), one_for_one, "", term)
-    )
+    _ = post(ann, 1, "tea", 1, "honey", term: term)
     wait(24h * days - 1m)
     expect ann.send(Server.offers.board()).size == 1
     wait(1m)
@@ -220,7 +220,7 @@ test "the form warns of the counters that stand, and a slip or Cancel leaves the
     counter(cy, id, 6, 1)
     wait(5s)
     expect tab.texts(css("dialog .alert")) == ["Saving will end 2 counters on this offer."]
-    bo.send(Server.haggles.walk_away(position(bo, id)))
+    walk_away(bo, id)
     wait(5s)
     expect tab.texts(css("dialog .alert")) == ["Saving will end 1 counter on this offer."]
 
@@ -237,8 +237,7 @@ test "the form warns of the counters that stand, and a slip or Cancel leaves the
 test "if an offer ends while its form is open, saving says why and posts nothing" with test_tabs {
   play_stocked(() => {
     (ann, bo) = (joined("ann"), joined("bo"))
-    pair = Seen.of(some(pair_named(ann, "chocolate", "coffee")))
-    id = ann.send(Server.offers.post(pair, Amounts { offered: 2, wanted: 1 }, "", :day))
+    id = post(ann, 2, "chocolate", 1, "coffee", term: :day)
     tab = ann.open_tab(each("/", "/swaps", "/offers/{id}"))
     tab.click(edit_button(2))
     tab.type("You give: amount", "3")
@@ -308,8 +307,7 @@ test "someone who is about to accept an offer as it's edited is told, and trades
 test "an edit that changes nothing else puts the offer first, and its term runs from then" {
   play_stocked(() => {
     (ann, cy) = (joined("ann"), joined("cy"))
-    pair = Seen.of(some(pair_named(ann, "tea", "honey")))
-    id = ann.send(Server.offers.post(pair, one_for_one, "", :day))
+    id = post(ann, 1, "tea", 1, "honey", term: :day)
     _ = post(cy, 7, "chocolate", 1, "coffee")
     wait(20h)
     edited = ann.send(Server.offers.revise(id, one_for_one, "", :three_days))
@@ -444,15 +442,13 @@ test "an offer that ran out before its goods were offered again doesn't come bac
 test "a fast clock ends an offer early, and one that's posted once it's put right gets its term" {
   play_stocked(() => {
     (ann, _, _) = (joined("ann"), joined("bo"), joined("cy"))
-    for_a_day =
-      Server.offers.post(Seen.of(some(pair_named(ann, "tea", "honey"))), one_for_one, "", :day)
-    first = ann.send(for_a_day)
+    first = post(ann, 1, "tea", 1, "honey", term: :day)
     move_clock(720h)
     bos = post(signed_in("bo"), 3, "chocolate", 1, "coffee")
     move_clock(-720h)
 
     expect signed_in("ann").send(Server.offers.one(first)).status is :expired
-    second = signed_in("ann").send(for_a_day)
+    second = post(signed_in("ann"), 1, "tea", 1, "honey", term: :day)
     wait(23h)
     cy = signed_in("cy")
     expect cy.send(Server.offers.board()).map(it => it.id) == [second, bos]
@@ -509,7 +505,6 @@ test "an offer is open for its term, and once it's over no clock brings it back"
   set_time_limit(2m)
   play_stocked(() => {
     (crew, cy, admin) = ([invited("ann"), invited("bo")], joined("cy"), signed_in("admin"))
-    pair = Seen.of(some(pair_named(cy, "tea", "honey")))
     var model = List<ModelOffer>(), clock = 0
     for (hour, event) in opening + events + [(0, :restart)] {
       move_clock(1h * (hour - clock))
@@ -518,7 +513,7 @@ test "an offer is open for its term, and once it's over no clock brings it back"
       var has_dealt = false
       match (event, newest) {
         (:post(poster), _) => {
-          id = signed_in(poster.name).send(Server.offers.post(pair, one_for_one, "", :day))
+          id = post(signed_in(poster.name), 1, "tea", 1, "honey", term: :day)
           model.push(ModelOffer { id, poster, closes: hour + 24 })
           has_dealt = true
         }

@@ -3,32 +3,14 @@ import tasks
 import test_tabs { css, open_tab }
 import server/scenarios { TestClient, anonymous, checkpoint, kill, move_clock, start, wait }
 import ../share/amounts { Amounts }
-import ./account { mailed_code, signed_in }
 import ./haggles
-import ./helpers { counter, pair_named, play_stocked, position, post, trade }
-import ./main { play }
+import ./helpers {
+  counter, id_of, invited, mailed_code, pair_named, play, play_stocked, position, post, signed_in,
+  trade,
+}
 import ./offers
-import ./people
 import ./reset
-import ./roles { Role }
 import ./trades
-
-// Returns someone whom the admin has invited, and their account's id.
-pub fn invited(name: Str, role: Role = :crew) -> (TestClient, Text) {
-  (admin, since) = (signed_in("admin"), checkpoint())
-  admin.send(Server.people.invite(name, "{name}@example.com", role))
-  anonymous().send(Server.reset.set_password(mailed_code(name, since), "a-password"))
-  (signed_in(name), id_of(admin, name))
-}
-
-pub fn find(staff: TestClient, name: Str) -> Person? {
-  everyone = staff.send(Server.people.list())
-  copy try everyone.first_where(it => it.email == "{name}@example.com")
-}
-
-pub fn id_of(staff: TestClient, name: Str) -> Text {
-  find(staff, name)?.id else panic("not listed")
-}
 
 test "an admin invites someone as a steward, demotes them, and disables them"
     with scenarios, test_tabs {

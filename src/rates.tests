@@ -2,13 +2,12 @@ import test_tabs { BrowserTab, css }
 import server/scenarios { TestClient, becomes_true, kill, move_clock, start, wait }
 import ../share/amounts { Amount }
 import ../share/good { Details }
-import ./account { joined, signed_in }
 import ./goods
 import ./haggles
 import ./helpers {
-  amend, correct_to, counter, good_named, play_stocked, position, post, trade, trade_bars,
+  amend, correct_to, counter, good_named, joined, play, play_stocked, position, post, signed_in,
+  trade, trade_bars,
 }
-import ./main { play }
 import ./offers
 import ./requests
 import ./swaps

@@ -1,12 +1,12 @@
 import tasks
 import test_tabs { BrowserTab, css }
 import server/scenarios { TestClient, kill, start, wait }
-import ./account { joined, signed_in }
 import ./goods
-import ./helpers { amend, correct_to, play_stocked, seen_request, trade_bars }
+import ./helpers {
+  amend, correct_to, invited, joined, play_stocked, seen_request, signed_in, trade_bars,
+}
 import ./rates
 import ./swaps
-import ./people { invited }
 
 with scenarios
 

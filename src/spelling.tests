@@ -1,11 +1,10 @@
 import calls { Edit }
 import server/scenarios
 import ../share/good { Details }
-import ./account { joined, signed_in }
+import ./account
 import ./goods
-import ./helpers { chars_with, good_named, play_stocked }
-import ./main { play }
-import ./people { invited }
+import ./helpers { chars_with, good_named, invited, joined, play, play_stocked, signed_in }
+import ./people
 
 const hidden = "That has hidden characters in it. Type it afresh."
 const jerky = Details { name: "jerky", unit: "strip", units: "strips", picture: :meat }

@@ -1,15 +1,13 @@
 import test_tabs { css }
 import server/scenarios { TestClient, becomes_true, move_clock, start, wait }
 import ../share/amounts { Amount, Amounts }
-import ../share/term { Term }
-import ./account { joined, signed_in }
 import ./haggles
 import ./helpers {
-  amend, ask, correct_to, counter, pair_named, play_stocked, position, post, revise, seen_request,
-  trade, trade_bars,
+  amend, ask, correct_to, counter, invited, joined, play_stocked, position, post, revise,
+  seen_request, signed_in, trade, trade_bars, walk_away,
 }
 import ./offers
-import ./people { invited }
+import ./people
 import ./trades
 
 with scenarios, test_tabs
@@ -34,7 +32,7 @@ test "a counter comes first for the person who has to answer it, and counts on t
     counter(ann, id, 4, 1)
     wait(5s)
     expect anns.texts(css(".to-do")) == ["1"] and bos.texts(css(".to-do")) == ["1"]
-    bo.send(Server.haggles.walk_away(position(bo, id)))
+    walk_away(bo, id)
     expect becomes_true(5s, () => bos.is_visible("You have no offers or counters open."))
   })
 }
@@ -188,8 +186,6 @@ test "they're told even if they had taken their counter back, until its poster i
 const was_declined = "ann declined your counter. You can counter again."
 const was_taken_back = "ann took back their own counter. You can counter again."
 
-fn walk_away(by: TestClient, id: Str) { by.send(Server.haggles.walk_away(position(by, id))) }
-
 test "someone whose counter is declined is told, until they counter again" {
   play_stocked(() => {
     (ann, bo, cy) = (joined("ann"), joined("bo"), joined("cy"))
@@ -251,7 +247,7 @@ test "an open offer only leaves its taker's My swaps if they walked away" (steps
         :he_counters => counter(bo, id, 5, 1)
         :she_counters if has_begun =>
           ann.send(Server.haggles.counter(his, Amounts { offered: 4, wanted: 1 }, ""))
-        :he_walks_away if is_standing => bo.send(Server.haggles.walk_away(his))
+        :he_walks_away if is_standing => walk_away(bo, id)
         :she_walks_away if is_standing => ann.send(Server.haggles.walk_away(his))
         :she_edits => id = revise(ann, id, 3)
         else => continue
@@ -534,21 +530,16 @@ fn missed_bars(viewer: TestClient) -> List<Int> {
   viewer.send(Server.swaps.mine()).missed.map(offer => offer.amounts.offered)
 }
 
-fn post_for(poster: TestClient, bars: Amount, term: Term) -> Text {
-  pair = Seen.of(some(pair_named(poster, "chocolate", "coffee")))
-  poster.send(Server.offers.post(pair, Amounts { offered: bars, wanted: 1 }, "", term))
-}
-
 type End = taken_down | runs_out | accepted
 
 test "an old offer that has just ended comes first among them" {
   play_stocked(() => {
     (ann, bo, cy, (sam, _)) = (joined("ann"), joined("bo"), joined("cy"), invited("sam", :steward))
-    first = post_for(ann, 9, :four_weeks)
+    first = post(ann, 9, "chocolate", 1, "coffee", term: :four_weeks)
     counter(cy, first, 20, 1)
     for bars in 1..=6 {
       wait(1m)
-      id = post_for(ann, bars, :week)
+      id = post(ann, bars, "chocolate", 1, "coffee")
       counter(cy, id, 20, 1)
       ann.send(Server.offers.withdraw(id))
     }
@@ -612,7 +603,7 @@ test "the six that ended last are listed, however they ended and whatever the cl
       open_ids = cy.send(Server.offers.board()).map(it => it.id)
       match fate {
         :post => {
-          id = post_for(ann, step + 1, :day)
+          id = post(ann, step + 1, "chocolate", 1, "coffee", term: :day)
           counter(cy, id, 99, 1)
           model.push(Listing { id, bars: step + 1, ends: (hour + 24, step) })
         }

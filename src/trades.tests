@@ -1,8 +1,7 @@
 import tasks
 import test_tabs { css }
 import server/scenarios { anonymous, becomes_true, kill, start, wait }
-import ./account { joined }
-import ./helpers { amend, correct_to, play_stocked, post, trade_bars }
+import ./helpers { amend, correct_to, counter, joined, play_stocked, post, trade_bars }
 import ./offers
 
 with scenarios
@@ -201,7 +200,7 @@ test "an offer's card says that its trade was called off, but not that it was co
   play_stocked(() => {
     (ann, bo, cy) = (joined("ann"), joined("bo"), joined("cy"))
     id = post(ann, 3, "chocolate", 1, "coffee")
-    helpers.counter(cy, id, 5, 1)
+    counter(cy, id, 5, 1)
     bo.send(Server.trades.accept_offer(id))
     (tab, swaps) = (ann.open_tab("/offers/{id}"), cy.open_tab("/swaps"))
     for (change, label) in [(correct_to(4), "Traded"), (:call_off, "Called off")] {

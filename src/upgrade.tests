@@ -8,9 +8,7 @@
 import test_tabs { css }
 import server/scenarios { TestClient, anonymous, checkpoint }
 import ../share/good { Details }
-import ./account { mailed_code, signed_in }
-import ./helpers { good_named, post }
-import ./main { play_with, relay_settings }
+import ./helpers { good_named, mailed_code, play_with, post, relay_settings, signed_in }
 import ./offers
 import ./reset
 import ./swaps
