@@ -1,4 +1,4 @@
-// These tests break each rule in `State.rules` on purpose. The mutations never do, so nothing else
+// These tests break each rule in src/rules/ on purpose. The mutations never do, so nothing else
 // would notice if a rule were weakened or removed.
 import ../share/amounts { Amount, Amounts, Change, Step }
 import ../share/good { Details }
@@ -72,18 +72,52 @@ fn sample_state() -> State {
   db
 }
 
-// Returns whether the rules let `user_id` make this edit to the sample. Sam is the only steward.
+// Whether the rules let this transaction make this edit.
+fn passes(take tx: saved_state.Tx, before: State, make_edit: fn(edit State)) -> Bool {
+  var after = copy before
+  make_edit(edit after)
+  saved_state.run_rules(before, after, edit tx)
+  tx.broken_rule is none
+}
+
+// Sam is the only steward.
+fn tx_by(user_id: Str, now: Moment = Moment.epoch()) -> saved_state.Tx {
+  role = if user_id == "sam" { Role.steward } else { Role.crew }
+  saved_state.fake_tx(user_id, now, role.rank())
+}
+
+// Whether `user_id` may make this edit to the sample.
 fn is_allowed(user_id: Str, make_edit: fn(edit State)) -> Bool {
   is_allowed_at(Moment.epoch(), user_id, make_edit)
 }
 
 fn is_allowed_at(now: Moment, user_id: Str, make_edit: fn(edit State)) -> Bool {
-  before = sample_state()
-  role = if user_id == "sam" { Role.steward } else { Role.crew }
-  var after = copy before, tx = saved_state.fake_tx(user_id, now, role.rank())
-  make_edit(edit after)
-  saved_state.run_rules(before, after, edit tx)
-  tx.broken_rule is none
+  passes(tx_by(user_id, now), sample_state(), make_edit)
+}
+
+// For the rules that read Stet's accounts. Returns the new one's id.
+fn add_account(edit tx: saved_state.Tx, name: Str, is_disabled: Bool = false) -> Text {
+  id = members.add_account(edit tx, "{name}@example.com", members.no_password(), database).id
+  if is_disabled {
+    members.disable(edit tx, id, members.allowed_by_app(), database)
+  }
+
+  id
+}
+
+type Leaver = poster | taker | bystander
+
+// Returns a transaction by the taker, the sample once this person has left, and the ids of the
+// poster and the taker.
+fn once_left(leaver: Leaver) -> (saved_state.Tx, State, (Text, Text)) {
+  var tx = tx_by(""), before = sample_state(), ids = List<Text>()
+  for it in Leaver.all {
+    ids.push(add_account(edit tx, it.name, is_disabled: it == leaver))
+  }
+
+  before.leavers.put(ids[Int(leaver)], ())
+  saved_state.act_as(edit tx, ids[1])
+  (tx, before, (ids[0], ids[1]))
 }
 
 fn may_trade(user_id: Str, trade: Trade, offer_id: Str = "open") -> Bool {
@@ -138,10 +172,8 @@ test "no good is given a name that another has" {
 test "two goods of one name from an earlier release can still be retired" {
   var before = sample_state()
   before.goods.insert("twin", good("tea\u{200b}"))
-  var after = copy before, tx = saved_state.fake_tx("sam", Moment.epoch(), Role.steward.rank())
-  after.goods.put("twin", Good { ..good("tea\u{200b}"), is_retired: true })
-  saved_state.run_rules(before, after, edit tx)
-  expect tx.broken_rule is none
+  retired = Good { ..good("tea\u{200b}"), is_retired: true }
+  expect passes(tx_by("sam"), before, db => db.goods.put("twin", retired))
 }
 
 test "a good that's been offered keeps its name and unit" {
@@ -273,18 +305,16 @@ test "an edit ends the offer, and posts one new version of it, for the same good
 test "a later edit ends the latest version, and no edit is forgotten" {
   var before = sample_state()
   revise(edit before, "open", version_of("open"))
-  var after = copy before, tx = saved_state.fake_tx("ann", Moment.epoch())
   (ended, is_forgotten) = (each("new", "later"), each(false, true))
-  withdraw(edit after, ended, "ann")
-  if is_forgotten {
-    after.latest_ids.remove("open")
-  } else {
-    after.offers.put("newer", version_of("open"))
-    after.latest_ids.put("open", "newer")
-  }
-
-  saved_state.run_rules(before, after, edit tx)
-  expect (tx.broken_rule is none) == (ended == "new" and not is_forgotten)
+  expect passes(tx_by("ann"), before, db => {
+    withdraw(edit db, ended, "ann")
+    if is_forgotten {
+      db.latest_ids.remove("open")
+    } else {
+      db.offers.put("newer", version_of("open"))
+      db.latest_ids.put("open", "newer")
+    }
+  }) == (ended == "new" and not is_forgotten)
 }
 
 test "saved rows in which an earlier version could still be open are noticed" {
@@ -401,11 +431,9 @@ test "a haggle has no more counters after 100 moves" {
   was = Haggle { latest: last, earlier: List.filled(count - 1, asking) }
   var before = sample_state()
   before.haggles.put(("open", "bo"), Private("bo", was))
-  var after = copy before, tx = saved_state.fake_tx("bo", Moment.epoch())
   longer = Haggle { latest: next, earlier: was.earlier + [last] }
-  after.haggles.put(("open", "bo"), Private("bo", longer))
-  saved_state.run_rules(before, after, edit tx)
-  expect (tx.broken_rule is none) == (count == 99 or (last, next) == (asking, leaving))
+  expect passes(tx_by("bo"), before, db => db.haggles.put(("open", "bo"), Private("bo", longer)))
+    == (count == 99 or (last, next) == (asking, leaving))
 }
 
 test "each offer trades once, and its first terms are kept" {
@@ -438,55 +466,29 @@ test "both people agree to a trade's amounts" {
 }
 
 test "nobody trades with someone who has left" {
-  who_left = each("poster", "taker", "bystander")
-  var tx = saved_state.fake_tx("", Moment.epoch()), ids = Map<Text, Text>()
-  for name in ["poster", "taker", "bystander"] {
-    id = members.add_account(edit tx, "{name}@example.com", members.no_password(), database).id
-    if name == who_left {
-      members.disable(edit tx, id, members.allowed_by_app(), database)
-    }
-
-    ids[name] = id
-  }
-
-  (poster_id, taker_id) = (ids.get("poster") else never, ids.get("taker") else never)
-  var before = sample_state()
+  leaver = each(Leaver.poster, :taker, :bystander)
+  var (tx, before, (poster_id, taker_id)) = once_left(leaver)
   before.offers.put("open", offer_by(poster_id))
-  before.leavers.put(ids.get(who_left) else never, ())
-  var after = copy before
-  after.trades.put("open", Trade { ..trade_with(taker_id, 3), poster_id })
-  saved_state.act_as(edit tx, taker_id)
-  saved_state.run_rules(before, after, edit tx)
-  expect (tx.broken_rule is none) == (who_left == "bystander")
+  trade = Trade { ..trade_with(taker_id, 3), poster_id }
+  expect passes(tx, before, db => db.trades.put("open", trade)) == (leaver is :bystander)
 }
 
 test "the leavers are those whose accounts are disabled" {
   (is_disabled, is_listed) = (each(true, false), each(true, false))
-  var tx = saved_state.fake_tx("", Moment.epoch()), after = sample_state()
-  id = members.add_account(edit tx, "bo@example.com", members.no_password(), database).id
-  before = copy after
-  if is_disabled {
-    members.disable(edit tx, id, members.allowed_by_app(), database)
-  }
-
-  if is_listed { after.leavers.put(id, ()) }
-  saved_state.run_rules(before, after, edit tx)
-  expect (tx.broken_rule is none) == (is_disabled == is_listed)
+  var tx = tx_by("")
+  id = add_account(edit tx, "bo", is_disabled: is_disabled)
+  expect passes(tx, sample_state(), db => if is_listed { db.leavers.put(id, ()) })
+    == (is_disabled == is_listed)
 }
 
 test "nobody holds a link that outranks them" {
   (holder, invitee) = (each(Role.crew, :steward, :admin), each(Role.crew, :steward, :admin))
-  var tx = saved_state.fake_tx("", Moment.epoch()), ids = List<Text>()
-  for (name, role) in [("sam", holder), ("hal", invitee)] {
-    id = members.add_account(edit tx, "{name}@example.com", members.no_password(), database).id
-    members.set_role(edit tx, id, role.rank(), members.allowed_by_app(), database)
-    ids.push(id)
-  }
-
-  var after = sample_state()
-  after.link_holders.put(ids[1], ids[0])
-  saved_state.run_rules(sample_state(), after, edit tx)
-  expect (tx.broken_rule is none) == (Int(invitee) <= Int(holder))
+  var tx = tx_by("")
+  (holder_id, invitee_id) = (add_account(edit tx, "sam"), add_account(edit tx, "hal"))
+  members.set_role(edit tx, holder_id, holder.rank(), members.allowed_by_app(), database)
+  members.set_role(edit tx, invitee_id, invitee.rank(), members.allowed_by_app(), database)
+  expect passes(tx, sample_state(), db => db.link_holders.put(invitee_id, holder_id))
+    == (Int(invitee) <= Int(holder))
 }
 
 test "trades are numbered in the order that they're agreed" {
@@ -527,9 +529,8 @@ test "a request that has ended never stands again" {
   var before = sample_state()
   fate = each(Fate.declined, :taken_back, :agreed)
   before.requests.put("traded", Private("bo", Request { ..for_two, fate }))
-  var tx = saved_state.fake_tx(each("ann", "bo"), Moment.epoch())
-  saved_state.run_rules(before, sample_state(), edit tx)
-  expect tx.broken_rule is not none
+  standing = Private("bo", for_two)
+  expect not passes(tx_by(each("ann", "bo")), before, db => db.requests.put("traded", standing))
 }
 
 fn amendment(change: Change) -> Amendment { Amendment { change, at: Moment.epoch() } }
@@ -544,20 +545,17 @@ fn may_amend(
   var before = sample_state()
   if not earlier.is_empty() { before.amendments.put("traded", earlier) }
   before.requests.put("traded", Private("bo", Request { ..for_two, fate: fates.0 }))
-  role = if user_id == "sam" { Role.steward } else { Role.crew }
-  var after = copy before, tx = saved_state.fake_tx(user_id, Moment.epoch(), role.rank())
-  if saved is some(list) {
-    after.amendments.put("traded", list)
-  } else {
-    after.amendments.remove("traded")
-  }
+  passes(tx_by(user_id), before, db => {
+    if saved is some(list) {
+      db.amendments.put("traded", list)
+    } else {
+      db.amendments.remove("traded")
+    }
 
-  if fates.0 != fates.1 {
-    after.requests.put("traded", Private("bo", Request { ..for_two, fate: fates.1 }))
-  }
-
-  saved_state.run_rules(before, after, edit tx)
-  tx.broken_rule is none
+    if fates.0 != fates.1 {
+      db.requests.put("traded", Private("bo", Request { ..for_two, fate: fates.1 }))
+    }
+  })
 }
 
 // This tries every author, change and fate.
@@ -590,27 +588,17 @@ test "no agreed change is rewritten, dropped, slipped in or misdated, or follows
 }
 
 test "nobody asks or agrees to change a trade with someone who has left" {
-  (who_left, is_agreeing) = (each(0, 1, 2), each(true, false))
-  var tx = saved_state.fake_tx("", Moment.epoch()), ids = List<Text>()
-  for name in ["poster", "taker", "bystander"] {
-    ids.push(members.add_account(edit tx, "{name}@example.com", members.no_password(), database).id)
-  }
-
-  members.disable(edit tx, ids[who_left], members.allowed_by_app(), database)
-  asked = Request { ..for_two, by_id: ids[0] }
-  var before = sample_state()
-  before.trades.put("traded", Trade { ..trade_with(ids[1], 3), poster_id: ids[0] })
-  before.requests.put("traded", Private(ids[1], asked))
-  before.leavers.put(ids[who_left], ())
-  var after = copy before
-  if is_agreeing {
-    after.requests.put("traded", Private(ids[1], Request { ..asked, fate: :agreed }))
-    after.amendments.put("traded", [amendment(asked.change)])
-  } else {
-    after.requests.put("traded", Private(ids[1], Request { ..asked, number: 2, by_id: ids[1] }))
-  }
-
-  saved_state.act_as(edit tx, ids[1])
-  saved_state.run_rules(before, after, edit tx)
-  expect (tx.broken_rule is none) == (who_left == 2)
+  (leaver, is_agreeing) = (each(Leaver.poster, :taker, :bystander), each(true, false))
+  var (tx, before, (poster_id, taker_id)) = once_left(leaver)
+  asked = Request { ..for_two, by_id: poster_id }
+  before.trades.put("traded", Trade { ..trade_with(taker_id, 3), poster_id })
+  before.requests.put("traded", Private(taker_id, asked))
+  expect passes(tx, before, db => {
+    if is_agreeing {
+      db.requests.put("traded", Private(taker_id, Request { ..asked, fate: :agreed }))
+      db.amendments.put("traded", [amendment(asked.change)])
+    } else {
+      db.requests.put("traded", Private(taker_id, Request { ..asked, number: 2, by_id: taker_id }))
+    }
+  }) == (leaver is :bystander)
 }
