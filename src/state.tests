@@ -4,6 +4,8 @@ import ../share/amounts { Amount, Amounts, Change, Step }
 import ../share/good { Details }
 import ./rows { Fate, Move, Tick }
 
+// ## The sample
+
 fn good(name: Str, unit: Str = "bar") -> Good {
   Good { details: Details { name, unit, units: "bars", picture: :parcel } }
 }
@@ -72,6 +74,8 @@ fn sample_state() -> State {
   db
 }
 
+// ## Running the rules
+
 // Whether the rules let this transaction make this edit.
 fn passes(take tx: saved_state.Tx, before: State, make_edit: fn(edit State)) -> Bool {
   var after = copy before
@@ -120,9 +124,7 @@ fn once_left(leaver: Leaver) -> (saved_state.Tx, State, (Text, Text)) {
   (tx, before, (ids[0], ids[1]))
 }
 
-fn may_trade(user_id: Str, trade: Trade, offer_id: Str = "open") -> Bool {
-  is_allowed(user_id, db => db.trades.put(offer_id, trade))
-}
+// ## Names
 
 test "only a steward can set someone else's name" {
   expect is_allowed(each("ann", "sam"), db => db.names.put("ann", "Ann"))
@@ -132,6 +134,18 @@ test "only a steward can set someone else's name" {
 test "nobody is given a name that someone else has" {
   expect is_allowed("bo", db => db.names.put("bo", "BO LUND"))
   expect not is_allowed(each("ann", "sam"), db => db.names.put("ann", each(" bo lund", "Bo  Lund")))
+}
+
+test "no good is given a name that another has" {
+  expect is_allowed("sam", db => db.goods.put("tea", good("Tea")))
+  expect not is_allowed("sam", db => db.goods.put(each("new", "beer"), good("tea\u{200b}")))
+}
+
+test "two goods of one name from an earlier release can still be retired" {
+  var before = sample_state()
+  before.goods.insert("twin", good("tea\u{200b}"))
+  retired = Good { ..good("tea\u{200b}"), is_retired: true }
+  expect passes(tx_by("sam"), before, db => db.goods.put("twin", retired))
 }
 
 test "no name or unit is given a control character, a line break or a direction mark" {
@@ -147,33 +161,32 @@ test "no name or unit is given a control character, a line break or a direction 
     == (word == "Jo Ann")
 }
 
-test "nobody ticks off someone else's handover" {
-  id = each("ann", "bo", "sam")
-  ticked = Handover { ticks: [Tick { given: 3, at: Moment.epoch() }] }
-  expect is_allowed(id, db => db.handovers.put(("ann", "traded"), ticked)) == (id == "ann")
+// ## Accounts
 
-  for offer_id in ["traded", "open"] {
-    expect is_allowed(id, db => db.handovers.put((id, offer_id), ticked))
-      == (offer_id == "traded" and id != "sam")
-  }
+test "the leavers are those whose accounts are disabled" {
+  (is_disabled, is_listed) = (each(true, false), each(true, false))
+  var tx = tx_by("")
+  id = add_account(edit tx, "bo", is_disabled: is_disabled)
+  expect passes(tx, sample_state(), db => if is_listed { db.leavers.put(id, ()) })
+    == (is_disabled == is_listed)
 }
+
+test "nobody holds a link that outranks them" {
+  (holder, invitee) = (each(Role.crew, :steward, :admin), each(Role.crew, :steward, :admin))
+  var tx = tx_by("")
+  (holder_id, invitee_id) = (add_account(edit tx, "sam"), add_account(edit tx, "hal"))
+  members.set_role(edit tx, holder_id, holder.rank(), members.allowed_by_app(), database)
+  members.set_role(edit tx, invitee_id, invitee.rank(), members.allowed_by_app(), database)
+  expect passes(tx, sample_state(), db => db.link_holders.put(invitee_id, holder_id))
+    == (Int(invitee) <= Int(holder))
+}
+
+// ## Goods
 
 test "only a steward changes a good, and none is removed" {
   expect is_allowed("sam", db => db.goods.put("honey", good("honey")))
   expect not is_allowed("ann", db => db.goods.put(each("honey", "tea"), good("honey")))
   expect not is_allowed("sam", db => db.goods.remove("tea"))
-}
-
-test "no good is given a name that another has" {
-  expect is_allowed("sam", db => db.goods.put("tea", good("Tea")))
-  expect not is_allowed("sam", db => db.goods.put(each("new", "beer"), good("tea\u{200b}")))
-}
-
-test "two goods of one name from an earlier release can still be retired" {
-  var before = sample_state()
-  before.goods.insert("twin", good("tea\u{200b}"))
-  retired = Good { ..good("tea\u{200b}"), is_retired: true }
-  expect passes(tx_by("sam"), before, db => db.goods.put("twin", retired))
 }
 
 test "a good that's been offered keeps its name and unit" {
@@ -183,6 +196,8 @@ test "a good that's been offered keeps its name and unit" {
   expect not is_allowed("sam", db => db.goods.put(id, good("cabbage")))
   expect not is_allowed("sam", db => db.goods.put(id, good(id, "crumb")))
 }
+
+// ## Offers
 
 test "an offer is posted in its poster's own name, for goods that are on the list" {
   expect is_allowed("bo", db => db.offers.put("new", offer_by("bo")))
@@ -257,6 +272,57 @@ test "an offer isn't both traded and withdrawn by one change" {
   })
 }
 
+fn run_out(edit db: State, id: Str) {
+  db.offers.put(id, Offer { ..(db.offers.get(id) else never), is_past_closing: true })
+}
+
+// When each of the sample's offers closes.
+const closing = Moment.epoch() + 24h
+
+test "an offer runs out only once its closing time has come, and never comes back" {
+  now = each(closing - 1ms, closing)
+  expect is_allowed_at(now, "bo", db => run_out(edit db, "open")) == (now == closing)
+  expect not is_allowed_at(now, each("ann", "sam"), db => db.offers.put("expired", offer_by("ann")))
+  expect not is_allowed_at(closing, "ann", db => db.offers.put("open", Offer {
+    ..offer_by("ann"),
+    amounts: for_one(1),
+    is_past_closing: true,
+  }))
+}
+
+type Deal = post | counter | trade
+
+// Ed posts an offer, or counters or accepts this one.
+fn deal(edit db: State, kind: Deal, id: Str, now: Moment) {
+  match kind {
+    :post => db.offers.put("new", Offer { ..offer_by("ed"), posted_at: now, closes_at: now + 24h })
+    :counter => {
+      latest = Move { ..move("ed", :propose(for_one(9))), at: now }
+      db.haggles.put((id, "ed"), Private("ed", Haggle { latest }))
+    }
+    :trade => db.trades.put(id, Trade { ..trade_with("ed", 3), at: now })
+  }
+}
+
+test "a post, counter or trade ends each overdue offer" {
+  (kind, is_ended) = (each(Deal.post, :counter, :trade), each(true, false))
+  expect is_allowed_at(closing, "ed", db => {
+    deal(edit db, kind, "later", closing)
+    run_out(edit db, "traded")
+    if is_ended { run_out(edit db, "open") }
+  }) == is_ended
+}
+
+test "once its closing time has come, an offer can't be countered, traded or withdrawn" {
+  expect not is_allowed_at(closing, "ann", db => withdraw(edit db, "open", "ann", at: closing))
+  expect not is_allowed_at(closing, "ed", db => {
+    deal(edit db, each(Deal.counter, :trade), "open", closing)
+    for id in ["open", "traded"] { run_out(edit db, id) }
+  })
+}
+
+// ## Edits
+
 // Withdraws an offer, and saves `next` as its second version.
 fn revise(edit db: State, id: Str, next: Offer) {
   withdraw(edit db, id, next.poster_id)
@@ -330,54 +396,7 @@ test "saved rows in which an earlier version could still be open are noticed" {
   expect not rules.has_tidy_versions(db)
 }
 
-fn run_out(edit db: State, id: Str) {
-  db.offers.put(id, Offer { ..(db.offers.get(id) else never), is_past_closing: true })
-}
-
-// When each of the sample's offers closes.
-const closing = Moment.epoch() + 24h
-
-test "an offer runs out only once its closing time has come, and never comes back" {
-  now = each(closing - 1ms, closing)
-  expect is_allowed_at(now, "bo", db => run_out(edit db, "open")) == (now == closing)
-  expect not is_allowed_at(now, each("ann", "sam"), db => db.offers.put("expired", offer_by("ann")))
-  expect not is_allowed_at(closing, "ann", db => db.offers.put("open", Offer {
-    ..offer_by("ann"),
-    amounts: for_one(1),
-    is_past_closing: true,
-  }))
-}
-
-type Deal = post | counter | trade
-
-// Ed posts an offer, or counters or accepts this one.
-fn deal(edit db: State, kind: Deal, id: Str, now: Moment) {
-  match kind {
-    :post => db.offers.put("new", Offer { ..offer_by("ed"), posted_at: now, closes_at: now + 24h })
-    :counter => {
-      latest = Move { ..move("ed", :propose(for_one(9))), at: now }
-      db.haggles.put((id, "ed"), Private("ed", Haggle { latest }))
-    }
-    :trade => db.trades.put(id, Trade { ..trade_with("ed", 3), at: now })
-  }
-}
-
-test "a post, counter or trade ends each overdue offer" {
-  (kind, is_ended) = (each(Deal.post, :counter, :trade), each(true, false))
-  expect is_allowed_at(closing, "ed", db => {
-    deal(edit db, kind, "later", closing)
-    run_out(edit db, "traded")
-    if is_ended { run_out(edit db, "open") }
-  }) == is_ended
-}
-
-test "once its closing time has come, an offer can't be countered, traded or withdrawn" {
-  expect not is_allowed_at(closing, "ann", db => withdraw(edit db, "open", "ann", at: closing))
-  expect not is_allowed_at(closing, "ed", db => {
-    deal(edit db, each(Deal.counter, :trade), "open", closing)
-    for id in ["open", "traded"] { run_out(edit db, id) }
-  })
-}
+// ## Haggles
 
 // Bo's haggle in the sample, once `by_id` has made another move in it.
 fn answered(by_id: Str) -> Haggle {
@@ -436,6 +455,12 @@ test "a haggle has no more counters after 100 moves" {
     == (count == 99 or (last, next) == (asking, leaving))
 }
 
+// ## Trades
+
+fn may_trade(user_id: Str, trade: Trade, offer_id: Str = "open") -> Bool {
+  is_allowed(user_id, db => db.trades.put(offer_id, trade))
+}
+
 test "each offer trades once, and its first terms are kept" {
   expect not may_trade("cy", trade_with("cy", 3), offer_id: "traded")
   expect not is_allowed(each("ann", "bo", "sam"), db => db.trades.remove("traded"))
@@ -473,28 +498,12 @@ test "nobody trades with someone who has left" {
   expect passes(tx, before, db => db.trades.put("open", trade)) == (leaver is :bystander)
 }
 
-test "the leavers are those whose accounts are disabled" {
-  (is_disabled, is_listed) = (each(true, false), each(true, false))
-  var tx = tx_by("")
-  id = add_account(edit tx, "bo", is_disabled: is_disabled)
-  expect passes(tx, sample_state(), db => if is_listed { db.leavers.put(id, ()) })
-    == (is_disabled == is_listed)
-}
-
-test "nobody holds a link that outranks them" {
-  (holder, invitee) = (each(Role.crew, :steward, :admin), each(Role.crew, :steward, :admin))
-  var tx = tx_by("")
-  (holder_id, invitee_id) = (add_account(edit tx, "sam"), add_account(edit tx, "hal"))
-  members.set_role(edit tx, holder_id, holder.rank(), members.allowed_by_app(), database)
-  members.set_role(edit tx, invitee_id, invitee.rank(), members.allowed_by_app(), database)
-  expect passes(tx, sample_state(), db => db.link_holders.put(invitee_id, holder_id))
-    == (Int(invitee) <= Int(holder))
-}
-
 test "trades are numbered in the order that they're agreed" {
   number = each(0, 2, 3)
   expect may_trade("bo", Trade { ..trade_with("bo", 3), number }) == (number == 2)
 }
+
+// ## Requests
 
 fn may_request(user_id: Str, saved: Request, trade_id: Str = "traded") -> Bool {
   is_allowed(user_id, db => db.requests.put(trade_id, Private("bo", saved)))
@@ -601,4 +610,17 @@ test "nobody asks or agrees to change a trade with someone who has left" {
       db.requests.put("traded", Private(taker_id, Request { ..asked, number: 2, by_id: taker_id }))
     }
   }) == (leaver is :bystander)
+}
+
+// ## Ticks
+
+test "nobody ticks off someone else's handover" {
+  id = each("ann", "bo", "sam")
+  ticked = Handover { ticks: [Tick { given: 3, at: Moment.epoch() }] }
+  expect is_allowed(id, db => db.handovers.put(("ann", "traded"), ticked)) == (id == "ann")
+
+  for offer_id in ["traded", "open"] {
+    expect is_allowed(id, db => db.handovers.put((id, offer_id), ticked))
+      == (offer_id == "traded" and id != "sam")
+  }
 }
