@@ -17,9 +17,11 @@ import ./haggles { Position }
 import ./main
 import ./offers
 import ./people { Person }
+import ./reminders { Reminder }
 import ./requests
 import ./reset
 import ./roles { Role }
+import ./swaps
 import ./trades
 
 // ## Starting the server
@@ -178,6 +180,18 @@ pub fn seen_request(viewer: TestClient, trade_id: Str) -> Seen<requests.Position
 pub fn amend(asker: TestClient, other: TestClient, trade_id: Str, change: Change) {
   ask(asker, trade_id, change)
   other.send(Server.requests.agree(seen_request(other, trade_id)))
+}
+
+// ## Reminders
+
+pub fn tick(by: TestClient, shown: Reminder, is_ticked: Bool) {
+  by.send(Server.swaps.set_handed_over(shown.id, Seen.of(shown.owed), is_ticked))
+}
+
+// The words of each of their reminders, in order.
+pub fn errands(viewer: TestClient) -> List<Text> {
+  listed = viewer.send(Server.swaps.handovers())
+  listed.map(it => if it.is_done { "Done: {it.errand}" } else { it.errand })
 }
 
 // ## Characters

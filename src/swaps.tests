@@ -1,10 +1,11 @@
+// The offers and requests in My swaps, and its badge. Its reminders are in reminders.tests.
 import test_tabs { css }
 import server/scenarios { TestClient, becomes_true, move_clock, start, wait }
 import ../share/amounts { Amount, Amounts }
 import ./haggles
 import ./helpers {
-  amend, ask, correct_to, counter, invited, joined, play_stocked, position, post, revise,
-  seen_request, signed_in, trade, trade_bars, walk_away,
+  ask, correct_to, counter, errands, invited, joined, play_stocked, position, post, revise,
+  seen_request, signed_in, tick, trade_bars, walk_away,
 }
 import ./offers
 import ./people
@@ -12,30 +13,7 @@ import ./trades
 
 with scenarios, test_tabs
 
-test "a counter comes first for the person who has to answer it, and counts on their tab" {
-  play_stocked(() => {
-    (ann, bo) = (joined("ann"), joined("bo"))
-    (anns, bos) = (ann.open_tab("/swaps"), bo.open_tab("/swaps"))
-    expect anns.is_visible("You have no offers or counters open.")
-      and anns.count(css(".to-do")) == 0
-
-    id = post(ann, 3, "chocolate", 1, "coffee")
-    _ = post(ann, 2, "tea", 1, "honey")
-    counter(bo, id, 5, 1)
-    counter(joined("cy"), id, 4, 1)
-    wait(5s)
-    expect anns.texts(css(".to-do")) == ["2"] and bos.count(css(".to-do")) == 0
-    expect anns.texts(css(".offer a.button")) == ["Answer 2 counters", "Open"]
-    expect anns.texts(css(".half strong")) == ["3 bars", "1 bag", "2 boxes", "1 jar"]
-    expect bos.texts(css(".offer a.button")) == ["See your counter"]
-
-    counter(ann, id, 4, 1)
-    wait(5s)
-    expect anns.texts(css(".to-do")) == ["1"] and bos.texts(css(".to-do")) == ["1"]
-    walk_away(bo, id)
-    expect becomes_true(5s, () => bos.is_visible("You have no offers or counters open."))
-  })
-}
+// ## The order, and what there is to answer
 
 test "My swaps has requests to answer, counters to answer, open offers, notices and own requests" {
   play_stocked(() => {
@@ -64,6 +42,31 @@ test "My swaps has requests to answer, counters to answer, open offers, notices 
   })
 }
 
+test "a counter comes first for the person who has to answer it, and counts on their tab" {
+  play_stocked(() => {
+    (ann, bo) = (joined("ann"), joined("bo"))
+    (anns, bos) = (ann.open_tab("/swaps"), bo.open_tab("/swaps"))
+    expect anns.is_visible("You have no offers or counters open.")
+      and anns.count(css(".to-do")) == 0
+
+    id = post(ann, 3, "chocolate", 1, "coffee")
+    _ = post(ann, 2, "tea", 1, "honey")
+    counter(bo, id, 5, 1)
+    counter(joined("cy"), id, 4, 1)
+    wait(5s)
+    expect anns.texts(css(".to-do")) == ["2"] and bos.count(css(".to-do")) == 0
+    expect anns.texts(css(".offer a.button")) == ["Answer 2 counters", "Open"]
+    expect anns.texts(css(".half strong")) == ["3 bars", "1 bag", "2 boxes", "1 jar"]
+    expect bos.texts(css(".offer a.button")) == ["See your counter"]
+
+    counter(ann, id, 4, 1)
+    wait(5s)
+    expect anns.texts(css(".to-do")) == ["1"] and bos.texts(css(".to-do")) == ["1"]
+    walk_away(bo, id)
+    expect becomes_true(5s, () => bos.is_visible("You have no offers or counters open."))
+  })
+}
+
 test "a counter from someone who has left doesn't come first" {
   play_stocked(() => {
     (ann, (bo, bo_id)) = (joined("ann"), invited("bo"))
@@ -75,6 +78,62 @@ test "a counter from someone who has left doesn't come first" {
     expect tab.texts(css(".offer a.button")) == ["Open", "Open"] and tab.count(css(".to-do")) == 0
   })
 }
+
+type Taker = bo | cy
+type Event = counter | counter_back | decline | leave | come_back | withdraw | revise | restart
+type Events = List<(Taker, Event)> where it.size <= 8
+
+// A version that an edit has just posted has none.
+fn has_haggle(poster: TestClient, id: Str) -> Bool {
+  not poster.send(Server.haggles.on_offer(id)).is_empty()
+}
+
+// Each taker has countered a different offer of Ann's, so she can try accepting both at the end. An
+// event that's refused changes nothing.
+test "someone is asked to answer exactly the counters that they can accept" (events: Events) {
+  set_time_limit(2m)
+  play_stocked(() => {
+    (ann, admin) = (joined("ann"), signed_in("admin"))
+    var takers = Taker.all.map(it => invited(it.name))
+    var ids = takers.map(_ => post(ann, 3, "chocolate", 1, "coffee"))
+    for i, id in ids { counter(takers[i].0, id, 5, 1) }
+    for (taker, event) in events {
+      (id, (client, taker_id)) = (copy ids[Int(taker)], copy takers[Int(taker)])
+      match event {
+        :counter => _ = counter(client, id, 5, 1) catch _ {}
+        :counter_back => if has_haggle(ann, id) {
+          _ = counter(ann, id, 4, 1) catch _ {}
+        }
+        :decline => if has_haggle(ann, id) {
+          _ = ann.post_call(Server.haggles.walk_away(position(ann, id)))
+        }
+        :leave => admin.send(Server.people.set_disabled(taker_id, true))
+        :come_back => {
+          admin.send(Server.people.set_disabled(taker_id, false))
+          takers[Int(taker)].0 = signed_in(taker.name)
+        }
+        :withdraw => _ = ann.post_call(Server.offers.withdraw(id))
+        :revise => ids[Int(taker)] = revise(ann, id, 2) catch _ { continue }
+        :restart => start([])
+      }
+    }
+
+    (board, own) = (ann.send(Server.offers.board()), ann.send(Server.swaps.mine()).open)
+    badge = ann.send(Server.swaps.to_do_count())
+    her_turn = ids.filter(id => ann.send(Server.haggles.on_offer(id)).any(it => it.turn is :mine))
+    accepted = ids.filter(
+      id => has_haggle(ann, id)
+        and ann.post_call(Server.haggles.accept(position(ann, id))).status() == 200
+    )
+
+    expect her_turn == accepted and badge == accepted.size
+    for listed in [board, own] {
+      expect listed.filter(it => it.turns.has(:mine)).map(it => it.id).sorted() == accepted.sorted()
+    }
+  })
+}
+
+// ## Offers that have been edited
 
 test "an edited offer is in its poster's My swaps once, and not as having ended" {
   play_stocked(() => {
@@ -183,6 +242,8 @@ test "they're told even if they had taken their counter back, until its poster i
   })
 }
 
+// ## Haggles that the poster has walked away from
+
 const was_declined = "ann declined your counter. You can counter again."
 const was_taken_back = "ann took back their own counter. You can counter again."
 
@@ -272,6 +333,8 @@ test "an open offer only leaves its taker's My swaps if they walked away" (steps
   })
 }
 
+// ## Requests
+
 test "a request comes first for the person who has to answer it, and counts on their tab" {
   play_stocked(() => {
     (ann, bo, cy) = (joined("ann"), joined("bo"), joined("cy"))
@@ -338,162 +401,7 @@ test "and it can be agreed once they're back" {
   })
 }
 
-type Taker = bo | cy
-type Event = counter | counter_back | decline | leave | come_back | withdraw | revise | restart
-type Events = List<(Taker, Event)> where it.size <= 8
-
-// A version that an edit has just posted has none.
-fn has_haggle(poster: TestClient, id: Str) -> Bool {
-  not poster.send(Server.haggles.on_offer(id)).is_empty()
-}
-
-// Each taker has countered a different offer of Ann's, so she can try accepting both at the end. An
-// event that's refused changes nothing.
-test "someone is asked to answer exactly the counters that they can accept" (events: Events) {
-  set_time_limit(2m)
-  play_stocked(() => {
-    (ann, admin) = (joined("ann"), signed_in("admin"))
-    var takers = Taker.all.map(it => invited(it.name))
-    var ids = takers.map(_ => post(ann, 3, "chocolate", 1, "coffee"))
-    for i, id in ids { counter(takers[i].0, id, 5, 1) }
-    for (taker, event) in events {
-      (id, (client, taker_id)) = (copy ids[Int(taker)], copy takers[Int(taker)])
-      match event {
-        :counter => _ = counter(client, id, 5, 1) catch _ {}
-        :counter_back => if has_haggle(ann, id) {
-          _ = counter(ann, id, 4, 1) catch _ {}
-        }
-        :decline => if has_haggle(ann, id) {
-          _ = ann.post_call(Server.haggles.walk_away(position(ann, id)))
-        }
-        :leave => admin.send(Server.people.set_disabled(taker_id, true))
-        :come_back => {
-          admin.send(Server.people.set_disabled(taker_id, false))
-          takers[Int(taker)].0 = signed_in(taker.name)
-        }
-        :withdraw => _ = ann.post_call(Server.offers.withdraw(id))
-        :revise => ids[Int(taker)] = revise(ann, id, 2) catch _ { continue }
-        :restart => start([])
-      }
-    }
-
-    (board, own) = (ann.send(Server.offers.board()), ann.send(Server.swaps.mine()).open)
-    badge = ann.send(Server.swaps.to_do_count())
-    her_turn = ids.filter(id => ann.send(Server.haggles.on_offer(id)).any(it => it.turn is :mine))
-    accepted = ids.filter(
-      id => has_haggle(ann, id)
-        and ann.post_call(Server.haggles.accept(position(ann, id))).status() == 200
-    )
-
-    expect her_turn == accepted and badge == accepted.size
-    for listed in [board, own] {
-      expect listed.filter(it => it.turns.has(:mine)).map(it => it.id).sorted() == accepted.sorted()
-    }
-  })
-}
-
-test "each person is told what to hand over, and ticks off only their own half" {
-  play_stocked(() => {
-    (ann, bo) = (joined("ann"), joined("bo"))
-    id = post(ann, 3, "chocolate", 1, "coffee")
-    counter(bo, id, 5, 2)
-    ann.send(Server.haggles.accept(position(ann, id)))
-    (anns, bos) = (ann.open_tab("/swaps"), bo.open_tab("/swaps"))
-    expect anns.texts(css(".handovers label"))
-      == ["Give bo 5 bars of chocolate For 2 bags of coffee, agreed Mar 1"]
-    expect bos.texts(css(".handovers label"))
-      == ["Give ann 2 bags of coffee For 5 bars of chocolate, agreed Mar 1"]
-
-    anns.click("Give bo 5 bars of chocolate")
-    wait(5s)
-    expect anns.count(css(".to-do")) == 0 and bos.texts(css(".to-do")) == ["1"]
-    anns.click("Give bo 5 bars of chocolate")
-    expect anns.texts(css(".to-do")) == ["1"]
-    expect joined("cy").send(Server.swaps.set_handed_over(id, Seen.of(5), true)) fails e
-      and e.message == "That isn't one of your trades."
-  })
-}
-
-fn tick(by: TestClient, shown: Reminder, is_ticked: Bool) {
-  by.send(Server.swaps.set_handed_over(shown.id, Seen.of(shown.owed), is_ticked))
-}
-
-fn errands(viewer: TestClient) -> List<Text> {
-  listed = viewer.send(Server.swaps.handovers())
-  listed.map(it => if it.is_done { "Done: {it.errand}" } else { it.errand })
-}
-
-test "a reminder is for the difference between what's been given and what's now owed" {
-  play_stocked(() => {
-    (ann, bo) = (joined("ann"), joined("bo"))
-    id = trade_bars(ann, bo, 3)
-    (anns, bos) = (ann.open_tab("/swaps"), bo.open_tab("/swaps"))
-    anns.click("Give bo 3 bars of chocolate")
-    amend(ann, bo, id, correct_to(4, 2))
-    wait(5s)
-    expect anns.texts(css(".handovers label"))
-      == ["Give bo 1 more bar of chocolate For 2 bags of coffee, agreed Mar 1, and since corrected"]
-    expect errands(bo) == ["Give ann 2 bags of coffee"]
-
-    anns.click("Give bo 1 more bar of chocolate")
-    expect errands(ann) == ["Done: Give bo 1 more bar of chocolate"]
-    amend(ann, bo, id, :call_off)
-    wait(5s)
-    back = "Get 4 bars of chocolate back from bo"
-    expect anns.texts(css(".handovers label")) == ["{back} Agreed Mar 1, and since called off"]
-    expect anns.texts(css(".to-do")) == ["1"] and bos.count(css(".to-do, .handovers li")) == 0
-
-    anns.click(back)
-    expect anns.is_checked(back) and anns.count(css(".to-do")) == 0
-    anns.click(back)
-    expect errands(ann) == [back] and anns.texts(css(".to-do")) == ["1"]
-  })
-}
-
-test "a tick from a screen that's out of date settles nothing, and none is undone twice" {
-  play_stocked(() => {
-    (ann, bo) = (joined("ann"), joined("bo"))
-    id = trade_bars(ann, bo, 3)
-    [for_three] = ann.send(Server.swaps.handovers()) else never
-    tick(ann, for_three, true)
-    amend(ann, bo, id, correct_to(5))
-    expect tick(ann, for_three, each(true, false)) fails e and e.message.contains("just changed")
-
-    [for_five] = ann.send(Server.swaps.handovers()) else never
-    for is_ticked in [true, true, false, false] { tick(ann, for_five, is_ticked) }
-    expect errands(ann) == ["Give bo 2 more bars of chocolate"]
-    amend(ann, bo, id, correct_to(3))
-    expect errands(ann) == ["Done: Give bo 3 bars of chocolate"]
-  })
-}
-
-test "an old trade that was done comes back on the list when it changes" {
-  play_stocked(() => {
-    (ann, bo) = (joined("ann"), joined("bo"))
-    oldest = trade_bars(ann, bo, 9)
-    tick(ann, ann.send(Server.swaps.handovers())[0], true)
-    ids = [1, 2, 3, 4, 5, 6].map(bars => trade_bars(ann, bo, bars))
-    expect errands(ann).size == 6
-    amend(bo, ann, oldest, correct_to(8))
-    expect errands(ann)[6] == "Get 1 bar of chocolate back from bo"
-    expect ann.send(Server.swaps.to_do_count()) == 7
-
-    // One that's called off with no tick leaves room among the last six.
-    tick(ann, ann.send(Server.swaps.handovers())[6], true)
-    amend(bo, ann, ids[0], :call_off)
-    expect errands(ann)[5..] == ["Done: Get 1 bar of chocolate back from bo"]
-  })
-}
-
-test "an old trade stays on the list until it's ticked off" {
-  play_stocked(() => {
-    (ann, bo) = (joined("ann"), joined("bo"))
-    for bars in 1..=8 { trade(ann, bo, bars, "chocolate", 1, "coffee") }
-    tick(ann, ann.send(Server.swaps.handovers())[6], true)
-    listed = ann.send(Server.swaps.handovers())
-    expect listed.map(it => "{it.owed}").join(" ") == "8 7 6 5 4 3 1"
-  })
-}
+// ## Ended with no trade for you
 
 test "someone can see what became of an offer or a counter that got them no trade" {
   play_stocked(() => {
