@@ -109,7 +109,7 @@ fn check_words(db: State, id: Str, details: Details) {
   check_name_is_free(db, id, details.name)
 }
 
-fn check_name_is_free(db: State, id: Str, name: Str) {
+pub fn check_name_is_free(db: State, id: Str, name: Str) {
   if ids_named(db, name).any(other_id => other_id != id) {
     fail calls.invalid("There's already a good with that name.", field: "name")
   }

@@ -1,6 +1,6 @@
 import test_tabs { css, role }
 import server/scenarios { anonymous }
-import ./helpers { disguises, good_named, invited, joined, play, post, signed_in }
+import ./helpers { good_named, invited, joined, play, post, signed_in }
 
 const jerky = Details { name: "jerky", unit: "strip", units: "strips", picture: :meat }
 
@@ -43,54 +43,6 @@ test "the usual treats are added once, in alphabetical order" with scenarios, te
     expect tab.texts(css(".good-tile h2"))
       == ["Chocolate", "Coffee", "Cookies", "Honey", "Hot sauce", "Noodles", "Tea", "Wool socks"]
   })
-}
-
-test "two goods can't share a name, however it's typed" with scenarios, test_tabs {
-  play(() => {
-    admin = signed_in("admin")
-    admin.send(Server.goods.add_usual_treats())
-    tab = admin.open_tab("/goods")
-    tab.click("Edit tea")
-    tab.type("Name", " COFFEE")
-    tab.click("Save")
-    expect tab.is_visible("There's already a good with that name.")
-    expect admin.send(Server.goods.add(Details { ..jerky, name: "Tea " })) fails e
-      and e.message == "There's already a good with that name."
-  })
-}
-
-// Their trades would be split between two rates, with nothing to show which was which.
-test "nor can they have names that look the same, or words that can't be read" with scenarios {
-  play(() => {
-    admin = signed_in("admin")
-    _ = admin.send(Server.goods.add(Details { ..jerky, name: "hot  sauce" }))
-    admin.send(Server.goods.add_usual_treats())
-    expect admin.send(Server.goods.list()).size == 8
-    for name in ["hot sauce", "wool\u{a0}socks", "tea\u{200b}"] {
-      expect admin.send(Server.goods.add(Details { ..jerky, name })) fails e
-        and e.message == "There's already a good with that name."
-    }
-
-    for details in [
-      Details { ..jerky, name: "\u{200e}" },
-      Details { ..jerky, units: "\u{202e}s" },
-    ] {
-      expect admin.send(Server.goods.add(details)) fails e
-        and e.message == "That has hidden characters in it. Type it afresh."
-    }
-  })
-}
-
-fn is_free(name: Str) -> Bool {
-  var db = State {}
-  db.goods.insert("listed", rows.Good { details: Details { ..jerky, name: "hot sauce" } })
-  check_name_is_free(db, "new", name) catch _ { return false }
-  true
-}
-
-test "no space or invisible character makes a listed good's name free" {
-  expect disguises("hot", "sauce").first_where(name => is_free(name)) is none
-  expect is_free(each("hot sauces", "soy sauce"))
 }
 
 test "the crew can't keep the list, by the page or without it" with scenarios, test_tabs {

@@ -1,7 +1,7 @@
 import calls { Seen }
 import tasks
 import test_tabs { css, open_tab }
-import server/scenarios { TestClient, anonymous, checkpoint, kill, move_clock, start, wait }
+import server/scenarios { anonymous, checkpoint, kill, move_clock, start, wait }
 import ../share/amounts { Amounts }
 import ./haggles
 import ./helpers {

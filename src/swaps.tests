@@ -1,7 +1,7 @@
 // The offers and requests in My swaps, and its badge. Its reminders are in reminders.tests.
 import test_tabs { css }
 import server/scenarios { TestClient, becomes_true, move_clock, start, wait }
-import ../share/amounts { Amount, Amounts }
+import ../share/amounts { Amounts }
 import ./haggles
 import ./helpers {
   ask, correct_to, counter, errands, invited, joined, play_stocked, position, post, revise,
