@@ -85,16 +85,6 @@ pub fn offer_to_edit(db: State, user: User, id: Str, now: Moment) -> Offer {
 
 // An offer that the user may accept as it was posted.
 pub fn offer_to_take(db: State, user: User, id: Str, now: Moment) -> Offer {
-  // The rules would all hold if every trade were refused, so this claims exactly when one may go
-  // on.
-  claim succeeds
-    == (db.offers.row(id) is some(found)
-      and found.poster_id != user.id
-      and found.withdrawn_by is none
-      and not found.is_past_closing
-      and now < found.closes_at
-      and db.trades.row(id) is none)
-
   saved = open_offer(db, id, now)
   if is_poster(user, saved) { fail calls.forbidden("You can't trade with yourself.") }
   saved

@@ -24,7 +24,8 @@ import ./state { database }
 claim never uses private_rows.read_as except [access.haggle, access.request, state.State.rules]
 
 fn main() -> u8 {
-  // No test starts on an earlier release's data, which needs this before its first change.
+  // Data from before `leavers` needs this before its first change. The upgrade tests' data is all
+  // newer than that, so only this claim would notice if it were left out.
   claim before start_up.add_first_admin() { start_up.list_earlier_leavers() returned _ }
 
   system.private_file_modes()  // so that this machine's other users can't read what it saves

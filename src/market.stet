@@ -33,24 +33,7 @@ pub fn Market.swaps(self, from_id: Str, to_id: Str) -> List<Swap> {
 
 // Trades have to be added in the order that they were agreed.
 pub fn Market.add(edit self, trade: Trade) {
-  spec a = trade.offered_id
-  spec b = trade.wanted_id
-  spec amounts = trade.amounts
-  claim is_extended(@swaps(a, b), old @swaps(a, b), Ratio {
-    give: amounts.offered,
-    get: amounts.wanted,
-  })
-
-  claim is_extended(@swaps(b, a), old @swaps(b, a), Ratio {
-    give: amounts.wanted,
-    get: amounts.offered,
-  })
-
-  // A trade never moves the direct rate of any other pair.
-  claim every x: Text, y: Text {
-    (x, y) == (a, b) or (x, y) == (b, a) or @swaps(x, y) == (old self).swaps(x, y)
-  }
-
+  // Its own pair gains one swap each way, and no other pair changes.
   claim every x: Text, y: Text {
     @swaps(x, y) == (old self).swaps(x, y) + going_rate.as_swaps(trade, x, y)
   }
@@ -60,10 +43,6 @@ pub fn Market.add(edit self, trade: Trade) {
   @pairs.get_or_insert((trade.offered_id, trade.wanted_id), []).push(swap)
   @pairs.get_or_insert((trade.wanted_id, trade.offered_id), [])
     .push(Swap { ..swap, ratio: ratio.flipped() })
-}
-
-spec fn is_extended(after: [Swap], before: [Swap], ratio: Ratio) -> Bool {
-  after.last() is some(added) and added.ratio == ratio and after == before + [added]
 }
 
 spec fn Market.has_swapped(self, from_id: Str, to_id: Str) -> Bool {

@@ -90,6 +90,7 @@ export query of_offer(_user: User, db: State, id: Text) -> Trade? {
 // Accepts an offer as it was posted. An edit has a new id, and an offer's goods can't change, so
 // the id is enough to say what the taker agreed to.
 export mutation accept_offer(user: User, edit db: State, edit tx: Tx, id: Text) {
+  // The rules would all hold if every trade were refused, so this claims exactly when one is made.
   claim succeeds
     == (dealing.is_open(old db, id, tx.now)
       and (old db).offers.row(id) is some(posted)
