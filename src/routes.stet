@@ -18,7 +18,7 @@ import ./trades
 // To keep one user from filling the server, add `calls_per_tenant` (`stet doc OVERLOAD`).
 pub fn config() -> http.Config {
   http.Config {
-    logged_params: ["id"],  // The log shows each mutation's id, even a handover's (see NOTES.md).
+    logged_params: ["id"],  // The log shows each mutation's id, even a handover's (see README.md).
   }
 }
 
