@@ -48,10 +48,19 @@ export query is_admin(user: User) -> Bool { user.role >= Role.admin.rank() }
 
 // This always refuses, and the page never calls it. The rates have to come from the crew's own
 // trades, and a stranger with two accounts could set them all.
-export mutation join(name: UserName, email: Text, password: Password, code: Text?) by anyone {
+//
+// The parameters let a call get as far as the refusal. Without them, it would be turned away for
+// its unknown fields, or for a session that has ended.
+export mutation join(
+  edit _session: Session,
+  name: UserName,
+  email: Text,
+  password: Password,
+  code: Text?,
+) by anyone {
   safe to repeat
 
-  _ = (name, email, password, code)  // Without these, a caller would be told of unknown fields.
+  _ = (name, email, password, code)
   fail calls.forbidden("You need an invitation to join.")
 }
 

@@ -31,9 +31,13 @@ test "a visitor can only sign in, and a call to join is refused, with mail or wi
 
     // This is written out, since a typed call would follow a parameter that was renamed.
     details = `"name": "bo", "email": "bo@example.com", "password": "a-password"`
-    for code in ["", `, "code": ""`, `, "code": "k7qm-2x9d-ht4b"`] {
-      reply = anonymous().post("/_calls/account/join", "\{{details}{code}}")
-      expect reply.status() == 403 and reply.contains("You need an invitation to join.")
+    signed_out = signed_in("admin")
+    _ = signed_out.post("/_calls/sign_out", "")
+    for caller in [anonymous(), signed_out] {
+      for code in ["", `, "code": ""`, `, "code": "k7qm-2x9d-ht4b"`] {
+        reply = caller.post("/_calls/account/join", "\{{details}{code}}")
+        expect reply.status() == 403 and reply.contains("You need an invitation to join.")
+      }
     }
 
     wait(1m)
