@@ -54,7 +54,7 @@ export query mine(user: User, db: State, now: Now) -> Swaps {
     }
   }
 
-  missed = last_to_end(db, ended).map(it => offers.shown(db, current, user, it.own_id, now))
+  missed = last_to_end(db, ended).map(id => offers.shown(db, current, user, id, now))
   Swaps { ..swaps, missed }
 }
 
@@ -81,14 +81,15 @@ fn is_still_haggling(offer: Offer) -> Bool { not offer.turns.has(:idle) }
 
 const most_missed = 6
 
-// The offers that ended last, latest first.
-fn last_to_end(db: State, ended: [Versions]) -> List<Versions> {
-  var dated =
-    ended.map(it => (access.ended_at(db, it.latest_id, access.offer(db, it.latest_id)), it))
+// The `own_id` of each of the offers that ended last, latest first.
+fn last_to_end(db: State, ended: [Versions]) -> List<Text> {
+  var dated = ended.map(it => {
+    at = access.ended_at(db, it.latest_id, access.offer(db, it.latest_id))
+    (at, it.latest_id[..], it.own_id[..])
+  })
 
-  // An id sorts after those that were posted before it, which settles a tie.
-  dated.sort_by(it => (it.0, it.1.latest_id[..]))
-  dated[max(0, dated.size - most_missed)..].reversed().map(it => it.1)
+  dated.sort()  // An id sorts after those that were posted before it, which settles a tie.
+  dated[max(0, dated.size - most_missed)..].reversed().map(it => Text(it.2))
 }
 
 // ## Reminders
